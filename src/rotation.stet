@@ -1,0 +1,85 @@
+// Shares out screen time. The slides that could have had a turn are its entrants. Each of them
+// earns its share of that turn's time, and the slide that was shown pays them. The next turn goes
+// to the entrant that's owed the most.
+//
+// A slide that sits out neither earns nor pays, so it comes back just where it left off, with no
+// backlog to take over the screen with.
+
+// Stands for one slide, whatever its name and its files are now.
+pub type SlideNumber = Int
+
+// A slide with a share of 2 gets twice the time of one with a share of 1.
+pub type Share = Int where 1 <= it <= 1000
+
+pub type Entrants = Map<SlideNumber, Share>
+
+// The length of a turn, which is far less than this day.
+pub type TurnMs = Int where 0 <= it <= 86_400_000
+
+pub type Rotation {
+  // In microseconds, so that rounding costs a small share next to nothing.
+  balances: Map<SlideNumber, Int> = Map(),
+}
+
+pub fn Rotation.new() -> Rotation { Rotation {} }
+
+// Returns the microseconds that a slide is behind its share, which are negative if it's ahead.
+pub fn Rotation.owed(self, slide: SlideNumber) -> Int { @balances.get(slide) else 0 }
+
+// Returns the microseconds that a share earns in a turn.
+fn earnings(share: Share, all_shares: Int, length: TurnMs) -> Int {
+  length * 1000 * share / all_shares
+}
+
+// Returns the entrant that would be furthest behind if it missed a turn of this length. A tie goes
+// to the lowest number, so that the order of the names has no effect.
+pub fn Rotation.next(self, entrants: Entrants, length: TurnMs) -> SlideNumber? {
+  claim (result is none) == entrants.is_empty()
+  claim if result is some(chosen) { entrants.has(chosen) }
+
+  all_shares = entrants.values().sum()
+  var best: (Int, SlideNumber)? = none
+  for slide, share in entrants {
+    behind = @owed(slide) + earnings(share, all_shares, length)
+    if best is some((most, leader)) and (behind < most or (behind == most and leader < slide)) {
+      continue
+    }
+
+    best = (behind, slide)
+  }
+
+  best?.1
+}
+
+// Accounts for a turn that has ended.
+pub fn Rotation.charge(edit self, entrants: Entrants, shown: SlideNumber, length: TurnMs) {
+  // No time is made or lost.
+  claim @balances.values().sum() == (old @balances).values().sum()
+
+  // Each slide that waited is owed its share of the turn.
+  claim every slide, share in entrants {
+    if slide != shown {
+      @owed(slide) == (old self).owed(slide) + length * 1000 * share / entrants.values().sum()
+    }
+  }
+
+  // A slide that sat out is left alone.
+  claim every slide: Int {
+    if slide != shown and not entrants.has(slide) { @owed(slide) == (old self).owed(slide) }
+  }
+
+  all_shares = entrants.values().sum()
+  for slide, share in entrants {
+    invariant every other, other_share in entrants {
+      if other != shown {
+        @owed(other)
+          == (old self).owed(other)
+            + if _rest.has(other) { 0 } else { length * 1000 * other_share / all_shares }
+      }
+    }
+
+    earned = earnings(share, all_shares, length)
+    @balances.get_or_insert(slide, 0) += earned
+    @balances.get_or_insert(shown, 0) -= earned
+  }
+}
