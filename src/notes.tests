@@ -1,0 +1,63 @@
+import json
+import zone
+
+fn note_with(fields: Str) -> Note { parse("\{\"share\": 1, \"dishes\": [], {fields}}") }
+
+fn at(text: Str) -> zone.LocalTime { zone.LocalTime.read(text) else panic("that's a local time") }
+
+const full_note =
+  `{"share": 3, "dishes": ["Pancakes"], "hours": ["06:00-11:30"], "last_day": "2027-03-31"}`
+
+test "a note gives its share, dishes and hours" {
+  note = parse(full_note)
+  expect note.share == 3 and note.dishes == ["Pancakes"]
+  expect note.hours == [Hours { opens: 360, closes: 690 }]
+}
+
+test "no part of a note passes for a whole one" {
+  expect parse(full_note[..each(0..full_note.size)]) fails json.Error { .. }
+}
+
+test "a note with a mistake is refused" {
+  contents = each(
+    `{"share": 1}`,
+    `{"dishes": []}`,
+    `{"share": 0, "dishes": []}`,
+    `{"share": 1001, "dishes": []}`,
+    `{"share": 1, "dishes": null}`,
+    `{"share": 1, "dishes": [" "]}`,
+    `{"share": 1, "dishes": ["Soup"], "dishes": []}`,
+    `{"share": 1, "dishes": [], "hour": ["06:00-11:00"]}`,
+    `{"share": 1, "dishes": [], "last_day": "2027-02-30"}`,
+  )
+  expect parse(contents) fails json.Error { .. }
+}
+
+test "hours have to be two different times" {
+  text = each("", "06:00", "6:00-9:00", "06:00-06:00", "24:00-01:00", "06:00-24:01", "06:60-09:00")
+  expect Hours.read(text) is none
+}
+
+test "hours read back as they're written" (hours: Hours) { expect Hours.read("{hours}") == hours }
+
+test "hours include their start and not their end" {
+  note = note_with(`"hours": ["06:00-11:30", "17:00-24:00"]`)
+  expect note.is_due(at("2027-03-01T{each("06:00:00", "11:29:59", "17:00:00", "23:59:59")}"))
+  expect not note.is_due(at("2027-03-01T{each("00:00:00", "05:59:59", "11:30:00")}"))
+}
+
+test "hours may run past midnight" {
+  note = note_with(`"hours": ["22:00-02:00"]`)
+  expect note.is_due(at("2027-03-01T{each("22:00:00", "00:00:00", "01:59:59")}"))
+  expect not note.is_due(at("2027-03-01T{each("02:00:00", "12:00:00", "21:59:59")}"))
+}
+
+test "an empty list of hours is never due" {
+  expect not note_with(`"hours": []`).is_due(at("2027-03-01T12:00:00"))
+}
+
+test "a slide expires when its last day ends" {
+  note = note_with(`"last_day": "2027-03-01"`)
+  expect note.is_due(at("2027-03-01T23:59:59"))
+  expect not note.is_due(at(each("2027-03-02T00:00:00", "9999-01-01T00:00:00")))
+}
