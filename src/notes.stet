@@ -52,6 +52,8 @@ pub data Note {
   hours: List<Hours> = [Hours { opens: 0, closes: minutes_in_day }],
   last_day: time.Date? = none,
   id: Name? = none,
+  // Ties the note to one picture, so that it's never paired with an older or a newer one.
+  picture_sha256: Text? = none,
 }
 
 pub Note is Json

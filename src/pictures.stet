@@ -4,14 +4,6 @@ import crc
 
 pub type Format = png | jpg
 
-pub fn format_of_extension(extension: Str) -> Format? {
-  match extension.lower_ascii() {
-    "png" => :png
-    "jpg" | "jpeg" => :jpg
-    else => none
-  }
-}
-
 // Returns the format that the contents are in, or none unless they're a whole picture.
 pub fn whole_format(contents: [u8]) -> Format? {
   claim never panics

@@ -1,0 +1,103 @@
+// A slide is a picture and a note with the same name, such as burger.png and burger.json.
+import codec
+import io
+import sha256
+import system
+import ./notes { Note }
+import ./pictures
+
+// Files are read whole, so this keeps a stray one from using up the kiosk's memory.
+const max_file_bytes = 256 << 20
+
+// A complete pair. Only this module can make one.
+pub type Slide {
+  pub readonly name: Text,
+  pub readonly note: Note,
+  pub readonly format: pictures.Format,
+  pub readonly picture_digest: Text,
+  pub readonly note_digest: Text,
+}
+
+// Why some files don't make a slide.
+pub type Flaw =
+  | no_note
+  | no_picture
+  | too_many_files
+  | being_written
+  | unreadable(system.FsError)
+  | bad_note(Text)
+  | bad_picture
+  | other_picture
+
+pub fn Flaw.message(self) -> Text {
+  match self {
+    :no_note => "it has no note"
+    :no_picture => "it has no picture"
+    :too_many_files => "it has more than one picture or note"
+    :being_written => "it's still being written"
+    :unreadable(reason) => "it can't be read: {reason}"
+    :bad_note(why) => "its note is incomplete or wrong: {why}"
+    :bad_picture => "its picture isn't a whole PNG or JPEG"
+    :other_picture => "its note is for another picture"
+  }
+}
+
+// Returns whether the flaw may go away with no change to the files.
+pub fn Flaw.may_pass(self) -> Bool { self is :being_written | :unreadable(_) }
+
+type Role = picture | note
+
+fn role_of(file: Str) -> Role? {
+  match (try file.cut_last('.').1).lower_ascii() {
+    "png" | "jpg" | "jpeg" => :picture
+    "json" => :note
+    else => none
+  }
+}
+
+// Returns the name of the slide that a file is part of, if any. Programs that copy files hide them
+// behind a leading dot until they're done.
+pub fn slide_name(file: Str) -> Str? {
+  if file.starts_with(".") or role_of(file) is none { return none }
+  file.cut_last('.').0
+}
+
+fn digest(contents: [u8]) -> Text { codec.hex(sha256.sha256(contents)) }
+
+// Makes a slide from the contents of its files, or fails with a Flaw.
+pub fn Slide.of(name: Str, picture: [u8], note_contents: [u8]) -> Slide {
+  claim if succeeds { pictures.whole_format(picture) == result.format }
+  claim if succeeds { result.picture_digest == digest(picture) }
+
+  note = notes.parse(note_contents) catch e { fail Flaw.bad_note("{e}") }
+  format = pictures.whole_format(picture) else fail Flaw.bad_picture
+  picture_digest = digest(picture)
+  if note.picture_sha256 is some(wanted) and wanted.lower_ascii() != picture_digest {
+    fail Flaw.other_picture
+  }
+
+  Slide { name, note, format, picture_digest, note_digest: digest(note_contents) }
+}
+
+// Reads the slide that these files make, and returns it with its picture. Fails with a Flaw.
+pub fn read(folder: io.Folder, name: Str, files: [Text]) -> (Slide, List<u8>) {
+  claim if succeeds { pictures.whole_format(result.1) == result.0.format }
+
+  picture_file = files.first_where(file => role_of(file) == :picture) else fail Flaw.no_picture
+  note_file = files.first_where(file => role_of(file) == :note) else fail Flaw.no_note
+  if files.size > 2 { fail Flaw.too_many_files }
+
+  (note, picture) = {
+    // Linux can't always tell, so the catalog also waits for the files to stop changing.
+    for file in files {
+      if folder.is_open_for_writing(file) == true { fail Flaw.being_written }
+    }
+
+    (folder.read(note_file, max_file_bytes), folder.read(picture_file, max_file_bytes))
+  } catch io.Error(e) {
+    fail Flaw.unreadable(e.reason)
+  }
+
+  slide = Slide.of(name, picture, note)
+  (slide, picture)
+}
