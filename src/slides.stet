@@ -18,6 +18,12 @@ pub type Slide {
   pub readonly note_digest: Text,
 }
 
+pub Slide is Equal
+
+pub fn Slide.has_same_contents(self, other: Slide) -> Bool {
+  @picture_digest == other.picture_digest and @note_digest == other.note_digest
+}
+
 // Why some files don't make a slide.
 pub type Flaw =
   | no_note

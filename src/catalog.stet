@@ -1,0 +1,161 @@
+// Keeps track of which slides the folder holds. Each look opens the folder again by its path, so it
+// makes no difference whether files changed or the whole folder was replaced.
+import file_details
+import io
+import system
+import tasks
+import ./slides { Flaw, Slide }
+
+// How long files have to stay the same before they're admitted. A new picture and its note seldom
+// arrive at the same instant, and the picture mustn't be shown with the old note's dishes.
+pub const settle_time = 2s
+
+// While the rest of the folder is changing, an update may still be on its way, so a pair waits for
+// it to finish. But it waits no longer than this.
+const longest_wait = 30s
+
+// A look puts off the files that it hasn't read by then, so that a large update holds up no turn.
+const reading_time = 250ms
+
+// Changes whenever its file does. Unlike the modification time, `changed` can't be set back.
+data Stamp { name: Text, device: Int, inode: Int, size: Int, changed: system.FileTime }
+
+type Reading = unread | flawed(Flaw) | complete(Slide)
+
+// The files that have one slide's name.
+type Pair {
+  stamps: List<Stamp>,
+  changed_at: MonotonicTime,
+  reading: Reading = :unread,
+  // Whether they've been read since they settled. An earlier reading may have missed a write that
+  // came within the same tick of the disk's clock.
+  is_settled: Bool = false,
+  is_admitted: Bool = false,
+}
+
+pub type Catalog {
+  path: Path,
+  listing: List<Stamp> = [],
+  changed_at: MonotonicTime = MonotonicTime.distant_past(),
+  pairs: Map<Text, Pair> = Map(),
+  trouble: system.FsError? = none,
+  // Whether the last look put off some reading, so that the next should come soon.
+  pub readonly is_behind: Bool = false,
+}
+
+pub fn Catalog.new(path: Path) -> Catalog { Catalog { path } }
+
+// Returns the slides that were admitted as of the last look, in the order of their files' names.
+pub fn Catalog.slides(self) -> List<Slide> {
+  @pairs.filter_map((_, pair) => {
+    if pair.is_admitted and pair.reading is :complete(slide) { slide } else { none }
+  })
+}
+
+// Brings the catalog up to date. A folder that can't be read has no slides.
+pub fn Catalog.look(edit self) {
+  @look_in(io.Folder.open_to_read(@path)) catch e {
+    if tasks.is_canceled() { return }
+    if @trouble != e.reason { Log.line("can't read the slides: {e}") }
+    @trouble = e.reason
+    @is_behind = false
+    @update_listing([], Clock.monotonic())
+  }
+}
+
+fn Catalog.look_in(edit self, folder: io.Folder) {
+  listing = list_stamps(folder)
+  now = Clock.monotonic()
+  @trouble = none
+  @update_listing(listing, now)
+
+  deadline = Clock.monotonic() + reading_time
+  is_quiet = now - @changed_at >= settle_time
+  @is_behind = false
+  for name, edit pair in @pairs {
+    if pair.needs_reading(now) {
+      if Clock.monotonic() < deadline { pair.read(folder, name, now) } else { @is_behind = true }
+    }
+
+    if pair.is_admitted or pair.reading is not :complete(_) { continue }
+    if pair.is_settled and (is_quiet or now - pair.changed_at >= longest_wait) {
+      pair.is_admitted = true
+      Log.line("{name}: admitted")
+    }
+  }
+}
+
+fn list_stamps(folder: io.Folder) -> List<Stamp> {
+  var stamps = List<Stamp>()
+  for name in folder.list_names() {
+    file = file_details.metadata_in(folder, name) else continue
+    stamps.push(Stamp {
+      name,
+      device: file.device,
+      inode: file.inode,
+      size: file.size,
+      changed: file.changed,
+    })
+  }
+
+  stamps
+}
+
+// Forgets all that's known about a pair if any of its files has changed.
+fn Catalog.update_listing(edit self, take listing: List<Stamp>, now: MonotonicTime) {
+  if listing == @listing { return }
+
+  var groups = Map<Text, List<Stamp>>()
+  for stamp in listing {
+    if slides.slide_name(stamp.name) is some(name) { groups.get_or_insert(name, []).push(stamp) }
+  }
+
+  var earlier = replace(edit @pairs, Map())
+  for name, stamps in groups {
+    @pairs[name] = if earlier.swap_remove(name) is some(pair) and pair.stamps == stamps {
+      pair
+    } else {
+      Pair { stamps, changed_at: now }
+    }
+  }
+
+  for name, _ in earlier { Log.line("{name}: gone") }
+  @listing = listing
+  @changed_at = now
+}
+
+fn Pair.files(self) -> List<Text> { @stamps.map(stamp => stamp.name) }
+
+fn Pair.needs_reading(self, now: MonotonicTime) -> Bool {
+  match @reading {
+    :unread => true
+    :flawed(flaw) if flaw.may_pass() => true
+    :flawed(_) | :complete(_) => not @is_settled and now - @changed_at >= settle_time
+  }
+}
+
+fn Pair.read(edit self, folder: io.Folder, name: Str, now: MonotonicTime) {
+  reading = Reading.complete(slides.read(folder, name, @files()).0) catch flaw { :flawed(flaw) }
+  is_same = reading == @reading
+  is_settled = now - @changed_at >= settle_time
+
+  // Most flaws are just an update in progress, so only those that last are logged.
+  if is_settled and not (@is_settled and is_same) and reading is :flawed(flaw) {
+    Log.line("{name}: held back, because {system.unquoted_line(flaw.message())}")
+  }
+
+  @reading = reading
+  @is_settled = is_settled
+  @is_admitted = @is_admitted and is_same
+}
+
+// Reads an admitted slide's files again, and returns its picture if they haven't changed since.
+pub fn Catalog.fetch(edit self, slide: Slide) -> List<u8>? {
+  edit pair = @pairs.get(slide.name) else return none
+  found = slides.read(io.Folder.open_to_read(@path), slide.name, pair.files()) catch _ { none }
+  if found is some((fresh, picture)) and fresh.has_same_contents(slide) { return picture }
+
+  // The next look finds out what happened.
+  pair = Pair { stamps: pair.stamps, changed_at: Clock.monotonic() }
+  none
+}

@@ -1,0 +1,92 @@
+import io
+import system { FakeDisk, FakeLog }
+import tasks
+import ./samples { note, png }
+
+with Fs, Disk, FileInfo, FileControl = FakeDisk.new(), Log = FakeLog.new()
+
+fn add_slide(name: Str, folder: Str = "slides") {
+  Fs.write_file("{folder}/{name}.png", png(name))
+  Fs.write_file("{folder}/{name}.json", note())
+}
+
+// Looks now and after each second, and returns the names of the slides that are then admitted.
+fn Catalog.names_after(edit self, seconds: Int) -> Text {
+  @look()
+  for _ in 0..seconds {
+    _ = tasks.sleep(1s)
+    @look()
+  }
+
+  @slides().map(slide => slide.name).join(" ")
+}
+
+fn catalog_of(names: [Str]) -> Catalog {
+  for name in names { add_slide(name) }
+  var catalog = Catalog.new("slides")
+  expect catalog.names_after(2) == names.join(" ")
+  catalog
+}
+
+test "a pair is admitted once it has stayed the same for two seconds" {
+  add_slide("a")
+  var catalog = Catalog.new("slides")
+  expect catalog.names_after(1) == ""
+  expect catalog.names_after(1) == "a"
+}
+
+test "a slide leaves as soon as one of its files goes or changes" {
+  var catalog = catalog_of(["a", "b", "c"])
+  io.remove("slides/a.json")
+  io.save("slides/b.png", png("another"))
+  expect catalog.names_after(0) == "c"
+  expect catalog.names_after(2) == "b c"
+}
+
+test "a flaw that lasts is logged once" {
+  Fs.write_file("slides/a.png", png("a"))
+  var catalog = Catalog.new("slides")
+  expect catalog.names_after(10) == ""
+  expect Log.lines == [`"a": held back, because it has no note`]
+}
+
+test "a file that stays open is admitted when it's closed" {
+  add_slide("a")
+  writer = io.open_to_write("slides/a.png")
+  var catalog = Catalog.new("slides")
+  expect catalog.names_after(60) == ""
+  writer.close()
+  expect catalog.names_after(0) == "a"
+}
+
+test "the folder may be missing, and may be replaced" {
+  var catalog = catalog_of(["a"])
+  add_slide("b", "next")
+  io.rename("slides", "old")
+  expect catalog.names_after(5) == ""
+  expect Log.lines.count(line => line.starts_with("can't read the slides")) == 1
+  io.rename("next", "slides")
+  expect catalog.names_after(2) == "b"
+}
+
+test "a new pair waits for the rest of an update, but not forever" {
+  var catalog = catalog_of(["a"])
+  add_slide("b")
+  for second in 1..=30 {
+    Fs.write_file("slides/.upload", "x".repeat(second))
+    expect catalog.names_after(1) == if second < 30 { "a" } else { "a b" }
+  }
+}
+
+test "a slide that changed after the look can't be fetched" {
+  var catalog = catalog_of(["a"])
+  slide = copy catalog.slides()[0]
+  expect catalog.fetch(slide) == png("a")
+  match each(0..3) {
+    0 => io.save("slides/a.png", png("another"))
+    1 => io.save("slides/a.json", note(1, ["Soup"]))
+    else => io.remove_tree("slides")
+  }
+
+  expect catalog.fetch(slide) is none and catalog.slides().is_empty()
+}
