@@ -1,0 +1,63 @@
+import io
+import json
+import system { FakeDisk }
+import tasks
+import ./samples { note, png }
+import ./slides { Slide }
+
+with Fs, Disk, FileInfo, FileControl = FakeDisk.new()
+
+fn slide(label: Str) -> Slide { Slide.of(label, png(label), note()) }
+
+fn Screen.show_sample(edit self, label: Str) {
+  @show(slide(label), png(label), Clock.now(), Clock.now() + 10s)
+}
+
+fn picture_on_screen() -> List<u8> {
+  Fs.files["state/{json.decode<Showing>(io.read("state/now.json")).picture}"]
+}
+
+fn has_copy(label: Str) -> Bool { io.exists("state/pictures/{copy_name(slide(label))}") }
+
+test "now.json names a copy of the picture, until the screen is cleared" {
+  var screen = Screen.open("state")
+  screen.show_sample("a")
+  expect picture_on_screen() == png("a")
+  screen.clear()
+  expect not io.exists("state/now.json") and has_copy("a")
+}
+
+test "a sweep spares the picture on screen, the one before it, and those of admitted slides" {
+  var screen = Screen.open("state")
+  for label in ["a", "b", "c", "d"] { screen.show_sample(label) }
+  screen.sweep([slide("a")])
+  expect has_copy("a") and not has_copy("b") and has_copy("c") and has_copy("d")
+}
+
+test "the last picture of an earlier run outlasts the first turn of the next" {
+  var earlier = Screen.open("state")
+  earlier.show_sample("a")
+
+  var screen = Screen.open("state")
+  expect not io.exists("state/now.json")
+  screen.show_sample("b")
+  screen.sweep([])
+  expect has_copy("a")
+  screen.show_sample("c")
+  screen.sweep([])
+  expect not has_copy("a")
+}
+
+test "a copy is written again only if it's damaged" {
+  var screen = Screen.open("state")
+  screen.show_sample("a")
+  path: Path = "state/pictures/{copy_name(slide("a"))}"
+  before = io.stat(path)
+  _ = tasks.sleep(1s)
+  screen.show_sample("a")
+  expect io.stat(path) == before
+
+  io.save(path, png("a")[..50])
+  screen.show_sample("a")
+  expect picture_on_screen() == png("a")
+}
