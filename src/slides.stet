@@ -16,6 +16,8 @@ pub type Slide {
   pub readonly format: pictures.Format,
   pub readonly picture_digest: Text,
   pub readonly note_digest: Text,
+  // Identifies the note's file on the disk, and stays the same when that's renamed.
+  pub readonly note_file: Text,
 }
 
 pub Slide is Equal
@@ -71,7 +73,7 @@ pub fn slide_name(file: Str) -> Str? {
 fn digest(contents: [u8]) -> Text { codec.hex(sha256.sha256(contents)) }
 
 // Makes a slide from the contents of its files, or fails with a Flaw.
-pub fn Slide.of(name: Str, picture: [u8], note_contents: [u8]) -> Slide {
+pub fn Slide.of(name: Str, picture: [u8], note_contents: [u8], note_file: Str = "") -> Slide {
   claim if succeeds { pictures.whole_format(picture) == result.format }
   claim if succeeds { result.picture_digest == digest(picture) }
 
@@ -82,7 +84,7 @@ pub fn Slide.of(name: Str, picture: [u8], note_contents: [u8]) -> Slide {
     fail Flaw.other_picture
   }
 
-  Slide { name, note, format, picture_digest, note_digest: digest(note_contents) }
+  Slide { name, note, format, picture_digest, note_digest: digest(note_contents), note_file }
 }
 
 // Reads the slide that these files make, and returns it with its picture. Fails with a Flaw.
@@ -93,17 +95,22 @@ pub fn read(folder: io.Folder, name: Str, files: [Text]) -> (Slide, List<u8>) {
   note_file = files.first_where(file => role_of(file) == :note) else fail Flaw.no_note
   if files.size > 2 { fail Flaw.too_many_files }
 
-  (note, picture) = {
-    // Linux can't always tell, so the catalog also waits for the files to stop changing.
-    for file in files {
-      if folder.is_open_for_writing(file) == true { fail Flaw.being_written }
-    }
-
-    (folder.read(note_file, max_file_bytes), folder.read(picture_file, max_file_bytes))
-  } catch io.Error(e) {
+  read_pair(folder, name, picture_file, note_file) catch io.Error(e) {
     fail Flaw.unreadable(e.reason)
   }
+}
 
-  slide = Slide.of(name, picture, note)
+fn read_pair(folder: io.Folder, name: Str, picture_file: Str, note_file: Str) -> (Slide, List<u8>) {
+  // Linux can't always tell, so the catalog also waits for the files to stop changing.
+  for file in [picture_file, note_file] {
+    if folder.is_open_for_writing(file) == true { fail Flaw.being_written }
+  }
+
+  note = folder.read(note_file, max_file_bytes)
+  picture = folder.read(picture_file, max_file_bytes)
+
+  // A removed file's inode is soon used again, so it takes the time to tell the two apart.
+  stat = folder.stat(note_file) else fail Flaw.unreadable(:missing)
+  slide = Slide.of(name, picture, note, "{stat.inode} {stat.modified}")
   (slide, picture)
 }
