@@ -16,8 +16,7 @@ fn traits_of(slide: Slide) -> Traits {
   }
 }
 
-// What two sightings of one slide may have in common, strongest first. The name is last, because
-// slides that are renumbered take each other's names.
+// What two sightings of one slide may have in common.
 type Clue = id | contents | picture_and_name | picture | note_file | name
 
 fn Clue.links(self, a: Traits, b: Traits) -> Bool {
@@ -33,28 +32,117 @@ fn Clue.links(self, a: Traits, b: Traits) -> Bool {
   }
 }
 
-// Returns which of the known slides each of those that are present is, or none for a new one.
-fn recognize(known: [Traits], present: [Traits]) -> List<Size?> {
-  var matches = List<Size?>.filled(present.size, none), is_taken = List.filled(known.size, false)
-  for clue in Clue.all {
-    for at, traits in present {
-      if matches[at] is not none { continue }
-      for candidate, earlier in known {
-        if not is_taken[candidate] and clue.links(earlier, traits) {
-          matches[at] = candidate
-          is_taken[candidate] = true
-          break
-        }
+// Whether two sightings may be of one slide, which has been replaced or renamed in between.
+spec fn resembles(a: Traits, b: Traits) -> Bool {
+  if a.id is not none and b.id is not none { return a.id == b.id }
+  a.name == b.name
+    or a.picture_digest == b.picture_digest
+    or (a.note_file == b.note_file and a.note_digest == b.note_digest)
+}
+
+// Pairs slides that are present with known ones, by their positions in the two lists.
+data Pairing { known_as: List<Size?>, present_as: List<Size?> }
+
+// Whether the two lists agree, and pair only slides that resemble each other.
+spec fn Pairing.is_sound(self, known: [Traits], present: [Traits]) -> Bool {
+  @known_as.size == present.size
+    and @present_as.size == known.size
+    and (every p in 0..present.size {
+      if @known_as[p] is some(k) {
+        k < known.size and @present_as[k] == p and resembles(known[k], present[p])
+      }
+    })
+    and (every k in 0..known.size {
+      if @present_as[k] is some(p) { p < present.size and @known_as[p] == k }
+    })
+}
+
+// Pairs up the slides that are still unpaired, wherever the clue links them.
+fn Pairing.follow(edit self, clue: Clue, known: [Traits], present: [Traits]) {
+  proved require @is_sound(known, present)
+  claim @is_sound(known, present)
+  claim every p in 0..present.size {
+    if (old self).known_as[p] is some(k) { @known_as[p] == k }
+  }
+
+  claim every k in 0..known.size {
+    if @present_as[k] is none { (old self).present_as[k] is none }
+  }
+
+  claim every p in 0..present.size {
+    every k in 0..known.size {
+      if @known_as[p] is none and @present_as[k] is none { not clue.links(known[k], present[p]) }
+    }
+  }
+
+  for at, traits in present {
+    invariant @is_sound(known, present)
+    invariant every p in 0..present.size {
+      if (old self).known_as[p] is some(k) { @known_as[p] == k }
+    }
+
+    invariant every k in 0..known.size {
+      if @present_as[k] is none { (old self).present_as[k] is none }
+    }
+
+    invariant every p in 0..at {
+      every k in 0..known.size {
+        if @known_as[p] is none and @present_as[k] is none { not clue.links(known[k], present[p]) }
+      }
+    }
+
+    if @known_as[at] is none and @find_unpaired(clue, known, traits) is some(found) {
+      @known_as[at] = found
+      @present_as[found] = at
+    }
+  }
+}
+
+fn Pairing.find_unpaired(self, clue: Clue, known: [Traits], traits: Traits) -> Size? {
+  for at, earlier in known {
+    if @present_as[at] is none and clue.links(earlier, traits) { return at }
+  }
+
+  none
+}
+
+// Works out which of the known slides each of those that are present is.
+fn recognize(known: [Traits], present: [Traits]) -> Pairing {
+  // No two slides are taken for the same one, and none for one that it's nothing like.
+  claim result.is_sound(known, present)
+
+  // A slide is new only if every known slide that resembles it is accounted for.
+  claim every p in 0..present.size {
+    every k in 0..known.size {
+      if result.known_as[p] is none and resembles(known[k], present[p]) {
+        result.present_as[k] is not none
       }
     }
   }
 
-  matches
+  var pairing = Pairing {
+    known_as: List<Size?>.filled(present.size, none),
+    present_as: List<Size?>.filled(known.size, none),
+  }
+
+  // The name is the last resort, because slides that are renumbered take each other's names.
+  pairing.follow(:id, known, present)
+  pairing.follow(:contents, known, present)
+  pairing.follow(:picture_and_name, known, present)
+  pairing.follow(:picture, known, present)
+  pairing.follow(:note_file, known, present)
+  pairing.follow(:name, known, present)
+  pairing
 }
 
 data Member { number: SlideNumber, traits: Traits }
 
 pub type Roster { members: List<Member> = [], last_number: SlideNumber = 0 }
+  // No number is ever given out twice.
+  claim every member in @members { member.number <= @last_number }
+  claim every i in 0..@members.size {
+    every j in 0..i { @members[j].number < @members[i].number }
+  }
 
 pub fn Roster.new() -> Roster { Roster {} }
 
@@ -69,13 +157,17 @@ pub fn Roster.knows(self, slide: Slide) -> Bool {
 // Returns the slides by their numbers. Of several copies of one slide, only the first is kept. So a
 // slide that's renamed by copying it and then removing the original is never counted as two.
 pub fn Roster.identify(edit self, admitted: [Slide]) -> Map<SlideNumber, Slide> {
+  // Nobody is dropped or renumbered.
+  claim @members.size >= (old @members).size
+  claim every at, member in old @members { @members[at].number == member.number }
+
   distinct = without_copies(admitted)
   present = distinct.map(traits_of)
-  matches = recognize(@members.map(member => member.traits), present)
+  pairing = recognize(@members.map(member => member.traits), present)
 
   var numbered = Map<SlideNumber, Slide>()
   for at, traits in present {
-    if matches[at] is some(known) {
+    if pairing.known_as[at] is some(known) {
       @members[known].traits = traits
       numbered[@members[known].number] = distinct[at]
     } else {
