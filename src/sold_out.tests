@@ -1,0 +1,75 @@
+import io
+import system { FakeDisk, FakeLog }
+import tasks
+import ./notes
+import ./samples { note }
+
+with Fs, Disk, FileInfo, FileControl = FakeDisk.new(), Log = FakeLog.new()
+
+// Looks now, and after each second.
+fn SoldOut.follow(edit self, seconds: Int) {
+  @look("list")
+  for _ in 0..seconds {
+    _ = tasks.sleep(1s)
+    @look("list")
+  }
+}
+
+fn SoldOut.clears_dishes(self, dishes: [Text]) -> Bool { @clears(notes.parse(note(1, dishes))) }
+
+fn following(text: Str) -> SoldOut {
+  io.save("list", text)
+  var list = SoldOut.new()
+  list.follow(2)
+  list
+}
+
+test "one sold-out dish is enough to rule a slide out" {
+  list = following("Soup\nFish pie\n")
+  expect not list.clears_dishes(["Salad", "Soup"])
+  expect list.clears_dishes(["Salad", "Fish"]) and list.clears_dishes([])
+}
+
+test "case, spaces, line endings and the way that an accent was typed don't matter" {
+  list = following("\u{feff}CRE\u{300}ME brûlée \r\n\r\n\u{a0}soup")
+  expect not list.clears_dishes([each("Crème Brûlée", " Soup")])
+}
+
+test "a dish is sold out at once, and back after two seconds" {
+  var list = following("Soup")
+  io.save("list", "Salad")
+  list.follow(0)
+  expect not list.clears_dishes(["Salad"])
+  list.follow(1)
+  expect not list.clears_dishes(["Soup"])
+  list.follow(1)
+  expect list.clears_dishes(["Soup"])
+}
+
+test "a list that's being rewritten brings no dish back, however long that takes" {
+  var list = following("Soup")
+  writer = io.open_to_write("list")
+  writer.resize(0)
+  writer.add("Salad\n")
+  list.follow(60)
+  expect not list.clears_dishes([each("Soup", "Salad")]) and list.clears_dishes(["Pie"])
+}
+
+test "a list that was empty for a moment as the watcher started isn't trusted" {
+  io.save("list", "")
+  var list = SoldOut.new()
+  list.follow(1)
+  expect not list.clears_dishes(["Soup"])
+}
+
+test "while the list can't be read, only slides with no dishes are cleared" {
+  var list = following("Soup")
+  if each(true, false) { io.remove("list") } else { io.save("list", [0xff, 0xfe, 'S', 0]) }
+  list.follow(10)
+  expect not list.clears_dishes(["Salad"]) and list.clears_dishes([])
+  expect Log.lines.size == 1
+
+  io.save("list", "")
+  list.follow(0)
+  expect list.clears_dishes(["Salad"]) and not list.clears_dishes(["Soup"])
+}
