@@ -52,9 +52,10 @@ pub fn Catalog.slides(self) -> List<Slide> {
   })
 }
 
-// Brings the catalog up to date. A folder that can't be read has no slides.
-pub fn Catalog.look(edit self) {
-  @look_in(io.Folder.open_to_read(@path)) catch e {
+// Brings the catalog up to date. A folder that can't be read has no slides. `is_known` says
+// whether a picture and a note have been admitted together before, in which case they needn't wait.
+pub fn Catalog.look(edit self, is_known: fn(Slide) -> Bool) {
+  @look_in(io.Folder.open_to_read(@path), is_known) catch e {
     if tasks.is_canceled() { return }
     if @trouble != e.reason { Log.line("can't read the slides: {e}") }
     @trouble = e.reason
@@ -63,25 +64,38 @@ pub fn Catalog.look(edit self) {
   }
 }
 
-fn Catalog.look_in(edit self, folder: io.Folder) {
+fn Catalog.look_in(edit self, folder: io.Folder, is_known: fn(Slide) -> Bool) {
   listing = list_stamps(folder)
   now = Clock.monotonic()
   @trouble = none
   @update_listing(listing, now)
+  @read_changes(folder, now)
 
-  deadline = Clock.monotonic() + reading_time
-  is_quiet = now - @changed_at >= settle_time
-  @is_behind = false
+  // New slides are admitted together, so that none takes the place of one that's yet to be read.
+  is_quiet = now - @changed_at >= settle_time and not @is_behind
   for name, edit pair in @pairs {
-    if pair.needs_reading(now) {
-      if Clock.monotonic() < deadline { pair.read(folder, name, now) } else { @is_behind = true }
-    }
+    :complete(slide) = pair.reading else continue
+    if pair.is_admitted { continue }
 
-    if pair.is_admitted or pair.reading is not :complete(_) { continue }
-    if pair.is_settled and (is_quiet or now - pair.changed_at >= longest_wait) {
+    has_waited = pair.is_settled and (is_quiet or now - pair.changed_at >= longest_wait)
+    if has_waited or is_known(slide) {
       pair.is_admitted = true
       Log.line("{name}: admitted")
     }
+  }
+}
+
+fn Catalog.read_changes(edit self, folder: io.Folder, now: MonotonicTime) {
+  // Retries aren't timed, or a file that always fails slowly could keep the rest from being read.
+  for name, edit pair in @pairs {
+    if pair.needs_retry() { pair.read(folder, name, now) }
+  }
+
+  deadline = Clock.monotonic() + reading_time
+  @is_behind = false
+  for name, edit pair in @pairs {
+    if not pair.needs_reading(now) { continue }
+    if Clock.monotonic() < deadline { pair.read(folder, name, now) } else { @is_behind = true }
   }
 }
 
@@ -126,12 +140,10 @@ fn Catalog.update_listing(edit self, take listing: List<Stamp>, now: MonotonicTi
 
 fn Pair.files(self) -> List<Text> { @stamps.map(stamp => stamp.name) }
 
+fn Pair.needs_retry(self) -> Bool { @reading is :flawed(flaw) and flaw.may_pass() }
+
 fn Pair.needs_reading(self, now: MonotonicTime) -> Bool {
-  match @reading {
-    :unread => true
-    :flawed(flaw) if flaw.may_pass() => true
-    :flawed(_) | :complete(_) => not @is_settled and now - @changed_at >= settle_time
-  }
+  @reading is :unread or (not @is_settled and now - @changed_at >= settle_time)
 }
 
 fn Pair.read(edit self, folder: io.Folder, name: Str, now: MonotonicTime) {

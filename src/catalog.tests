@@ -12,10 +12,10 @@ fn add_slide(name: Str, folder: Str = "slides") {
 
 // Looks now and after each second, and returns the names of the slides that are then admitted.
 fn Catalog.names_after(edit self, seconds: Int) -> Text {
-  @look()
+  @look(_ => false)
   for _ in 0..seconds {
     _ = tasks.sleep(1s)
-    @look()
+    @look(_ => false)
   }
 
   @slides().map(slide => slide.name).join(" ")
