@@ -2,8 +2,9 @@
 import tasks
 import zone
 import ./catalog { Catalog, settle_time }
-import ./roster { Roster }
-import ./rotation { Entrants, Rotation, SlideNumber }
+import ./ledger { Ending, Ledger, Played, TurnLength, overtime }
+import ./notes { Note }
+import ./rotation { Entrants, SlideNumber }
 import ./screen { Screen }
 import ./slides { Slide }
 import ./sold_out { SoldOut }
@@ -11,23 +12,18 @@ import ./sold_out { SoldOut }
 // How often the files are looked at.
 const look_interval = 1s
 
-// How long the player keeps a picture up after its turn, if the next one is late.
-const overtime = 5s
-
-pub type TurnLength = Duration where 100ms <= it <= 1h
-
 pub data Settings { slides: Path, sold_out: Path, state: Path, turn: TurnLength, zone: zone.Zone }
 
-data Choice { number: SlideNumber, slide: Slide, entrants: Entrants }
-data Turn { choice: Choice, began: MonotonicTime }
+// The note is the one that came with the picture on screen, though the slide may have changed
+// since.
+data Turn { note: Note, began: MonotonicTime }
 
 type Kiosk {
   settings: Settings,
   catalog: Catalog,
   screen: Screen,
   sold_out: SoldOut = SoldOut.new(),
-  roster: Roster = Roster.new(),
-  rotation: Rotation = Rotation.new(),
+  ledger: Ledger = Ledger.new(),
   admitted: List<Slide> = [],
   numbered: Map<SlideNumber, Slide> = Map(),
   turn: Turn? = none,
@@ -58,16 +54,16 @@ fn Kiosk.play(edit self) {
     @look()
 
     // A signal mustn't stop a change partway through.
-    if @is_time_to_choose() { tasks.uncanceled(forever, () => @change_turn()) }
+    if @reason_to_choose() is some(ending) { tasks.uncanceled(forever, () => @change_turn(ending)) }
     _ = tasks.sleep(@time_to_wait())
   }
 }
 
 fn Kiosk.look(edit self) {
-  @catalog.look(slide => @roster.knows(slide))
+  @catalog.look(slide => @ledger.knows(slide))
   admitted = @catalog.slides()
   if admitted != @admitted {
-    @numbered = @roster.identify(admitted)
+    @numbered = @ledger.identify(admitted)
     @admitted = admitted
   }
 
@@ -77,9 +73,10 @@ fn Kiosk.look(edit self) {
 
 fn Kiosk.time_left(self, turn: Turn) -> Duration { turn.began + @settings.turn - Clock.monotonic() }
 
-fn Kiosk.is_time_to_choose(self) -> Bool {
-  turn = @turn else return true
-  @time_left(turn) <= 0s or @sold_out.rules_out(turn.choice.slide.note)
+fn Kiosk.reason_to_choose(self) -> Ending? {
+  turn = @turn else return :finished
+  if @time_left(turn) <= 0s { return :finished }
+  if @sold_out.rules_out(turn.note) { :sold_out } else { none }
 }
 
 fn Kiosk.time_to_wait(self) -> Duration {
@@ -88,29 +85,26 @@ fn Kiosk.time_to_wait(self) -> Duration {
   @time_left(turn).clamp(0s, look_interval)
 }
 
-fn Kiosk.change_turn(edit self) {
-  @end_turn()
+fn Kiosk.change_turn(edit self, ending: Ending) {
+  _ = @end_turn(ending)
   @begin_turn(@settings.zone.to_local(Clock.now()))
   @screen.sweep(@admitted)
 }
 
-fn Kiosk.end_turn(edit self) {
-  turn = @turn.take() else return
-
-  // Every turn ends a little late. Charging for that would let a millisecond decide each tie, and
-  // slides with equal shares would lose their order.
-  length = min(Clock.monotonic() - turn.began, @settings.turn)
-  @rotation.charge(turn.choice.entrants, turn.choice.number, length.ms())
+fn Kiosk.end_turn(edit self, ending: Ending) -> Played? {
+  turn = try @turn.take()
+  @ledger.end_turn(Clock.monotonic() - turn.began, ending)
 }
 
 // Puts the next slide on the screen, or clears it if none may be shown.
 fn Kiosk.begin_turn(edit self, now: zone.LocalTime) {
   var entrants = entrants_at(now, @numbered, @sold_out)
-  while @rotation.next(entrants, @settings.turn.ms()) is some(number) {
+  while @ledger.next(entrants, @settings.turn) is some(number) {
     slide = @numbered[number]
     if @catalog.fetch(slide) is some(picture) {
       started = Clock.now()
-      @turn = Turn { choice: Choice { number, slide, entrants }, began: Clock.monotonic() }
+      @turn = Turn { note: slide.note, began: Clock.monotonic() }
+      @ledger.begin_turn(number, slide, entrants, started, @settings.turn)
       return @screen.show(slide, picture, started, started + @settings.turn + overtime)
     }
 

@@ -5,9 +5,9 @@ import cli
 import io
 import sockets
 import system
-import tasks
 import zone
-import ./kiosk { Settings, TurnLength }
+import ./kiosk { Settings }
+import ./ledger { TurnLength }
 
 // Keeps a kiosk's promotion loop playing fairly while its slides change.
 data Options {

@@ -1,5 +1,6 @@
 // Recognizes slides after they've been replaced or renamed, so that each keeps its number, and with
 // it its place in the rotation.
+import json { Json }
 import ./rotation { SlideNumber }
 import ./slides { Slide }
 
@@ -140,9 +141,12 @@ data Member { number: SlideNumber, traits: Traits }
 pub type Roster { members: List<Member> = [], last_number: SlideNumber = 0 }
   // No number is ever given out twice.
   claim every member in @members { member.number <= @last_number }
+  // allow(slow-guard): a roster is read once, at the start, and has a few thousand slides at most.
   claim every i in 0..@members.size {
     every j in 0..i { @members[j].number < @members[i].number }
   }
+
+pub Roster is Json, Equal
 
 pub fn Roster.new() -> Roster { Roster {} }
 

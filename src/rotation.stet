@@ -4,6 +4,7 @@
 //
 // A slide that sits out neither earns nor pays, so it comes back just where it left off, with no
 // backlog to take over the screen with.
+import json { Json }
 
 // Stands for one slide, whatever its name and its files are now.
 pub type SlideNumber = Int
@@ -20,6 +21,8 @@ pub type Rotation {
   // In microseconds, so that rounding costs a small share next to nothing.
   balances: Map<SlideNumber, Int> = Map(),
 }
+
+pub Rotation is Json, Equal
 
 pub fn Rotation.new() -> Rotation { Rotation {} }
 
