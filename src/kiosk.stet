@@ -4,6 +4,7 @@ import zone
 import ./catalog { Catalog, settle_time }
 import ./ledger { Ending, Ledger, Played, TurnLength, overtime }
 import ./notes { Note }
+import ./records { Records }
 import ./rotation { Entrants, SlideNumber }
 import ./screen { Screen }
 import ./slides { Slide }
@@ -14,6 +15,8 @@ const look_interval = 1s
 
 pub data Settings { slides: Path, sold_out: Path, state: Path, turn: TurnLength, zone: zone.Zone }
 
+data Choice { number: SlideNumber, slide: Slide, picture: List<u8>, entrants: Entrants }
+
 // The note is the one that came with the picture on screen, though the slide may have changed
 // since.
 data Turn { note: Note, began: MonotonicTime }
@@ -22,41 +25,70 @@ type Kiosk {
   settings: Settings,
   catalog: Catalog,
   screen: Screen,
+  records: Records,
   sold_out: SoldOut = SoldOut.new(),
   ledger: Ledger = Ledger.new(),
+  saved: Ledger = Ledger.new(),  // the ledger as it is on the disk
   admitted: List<Slide> = [],
   numbered: Map<SlideNumber, Slide> = Map(),
   turn: Turn? = none,
 }
 
-// Plays slides until the task is canceled, or the state folder can't be written.
+// Plays slides until the task is canceled. If the state folder can't be written, it clears the
+// screen and fails, since a turn that isn't recorded shouldn't be shown.
 pub fn run(settings: Settings) {
   var kiosk = Kiosk {
     settings,
     catalog: Catalog.new(settings.slides),
     screen: Screen.open(settings.state),
+    records: Records.new(settings.state),
   }
 
   kiosk.play() catch e {
     as_cleanup(() => kiosk.screen.clear())
     fail e
   }
-
-  as_cleanup(() => kiosk.screen.clear())
 }
 
+// A signal only ends the waits between steps, so that no step is left half done.
 fn Kiosk.play(edit self) {
+  tasks.uncanceled(forever, () => @start())
+
   // The first turn waits for the files to settle, so that every slide can enter it.
-  @look()
   _ = tasks.sleep(settle_time)
 
   while tasks.yield_now() {
-    @look()
-
-    // A signal mustn't stop a change partway through.
-    if @reason_to_choose() is some(ending) { tasks.uncanceled(forever, () => @change_turn(ending)) }
+    tasks.uncanceled(forever, () => @step())
     _ = tasks.sleep(@time_to_wait())
   }
+
+  tasks.uncanceled(forever, () => @stop())
+}
+
+fn Kiosk.start(edit self) {
+  @ledger = @records.recover()
+  @saved = @ledger
+  @save(@ledger.end_interrupted_turn(Clock.now()))
+  @look()
+}
+
+fn Kiosk.step(edit self) {
+  @look()
+  if @reason_to_choose() is some(ending) { @change_turn(ending) } else { @save(none) }
+}
+
+fn Kiosk.stop(edit self) {
+  @screen.clear()
+  @save(@end_turn(:stopped))
+
+  // With no last line in the ledger, the log can be moved away and the line won't be repeated.
+  @records.save(@ledger, none)
+}
+
+fn Kiosk.save(edit self, ended: Played?) {
+  if @ledger == @saved { return }
+  @records.save(@ledger, ended)
+  @saved = @ledger
 }
 
 fn Kiosk.look(edit self) {
@@ -85,10 +117,34 @@ fn Kiosk.time_to_wait(self) -> Duration {
   @time_left(turn).clamp(0s, look_interval)
 }
 
+// Puts the next slide on the screen, or clears it if none may be shown.
 fn Kiosk.change_turn(edit self, ending: Ending) {
-  _ = @end_turn(ending)
-  @begin_turn(@settings.zone.to_local(Clock.now()))
+  ended = @end_turn(ending)
+  started = Clock.now()
+  chosen = @choose(@settings.zone.to_local(started))
+  if chosen is some(choice) {
+    @ledger.begin_turn(choice.number, choice.slide, choice.entrants, started, @settings.turn)
+  }
+
+  // A turn is saved before it's shown, so that no crash can keep it out of the log.
+  @save(ended)
+  if chosen is some(choice) { @show(choice, started) } else { @screen.clear() }
   @screen.sweep(@admitted)
+}
+
+fn Kiosk.show(edit self, choice: Choice, started: Moment) {
+  until = Clock.now() + @settings.turn + overtime
+  prepared = @screen.prepare(choice.slide, choice.picture, started, until)
+
+  // A slow disk may have taken long enough since the choice for a dish to sell out.
+  @sold_out.look(@settings.sold_out)
+  if @sold_out.rules_out(choice.slide.note) {
+    @screen.clear()
+    return @save(@ledger.end_turn(0s, :sold_out))
+  }
+
+  @turn = Turn { note: choice.slide.note, began: Clock.monotonic() }
+  @screen.show(prepared)
 }
 
 fn Kiosk.end_turn(edit self, ending: Ending) -> Played? {
@@ -96,22 +152,16 @@ fn Kiosk.end_turn(edit self, ending: Ending) -> Played? {
   @ledger.end_turn(Clock.monotonic() - turn.began, ending)
 }
 
-// Puts the next slide on the screen, or clears it if none may be shown.
-fn Kiosk.begin_turn(edit self, now: zone.LocalTime) {
+// Passes over any slide whose files have changed since the last look.
+fn Kiosk.choose(edit self, now: zone.LocalTime) -> Choice? {
   var entrants = entrants_at(now, @numbered, @sold_out)
   while @ledger.next(entrants, @settings.turn) is some(number) {
     slide = @numbered[number]
-    if @catalog.fetch(slide) is some(picture) {
-      started = Clock.now()
-      @turn = Turn { note: slide.note, began: Clock.monotonic() }
-      @ledger.begin_turn(number, slide, entrants, started, @settings.turn)
-      return @screen.show(slide, picture, started, started + @settings.turn + overtime)
-    }
-
+    if @catalog.fetch(slide) is some(picture) { return Choice { number, slide, picture, entrants } }
     entrants.swap_remove(number)
   }
 
-  @screen.clear()
+  none
 }
 
 // Returns the slides that may be shown now, with their shares.

@@ -3,9 +3,10 @@
 import io
 import json
 import server/scenarios {
-  HostProcess, main_host, move_clock, read_file, read_file_bytes, remove_file, run_command,
-  start_command, wait, write_file,
+  HostProcess, main_host, move_clock, power_loss, read_file, read_file_bytes, remove_file,
+  run_command, set_disk_fault, start_command, wait, write_file,
 }
+import ./ledger { Played }
 import ./samples { note, png }
 import ./screen { Showing }
 
@@ -46,6 +47,24 @@ fn watch(turns: Int) -> Text {
   }
 
   names.join(" ")
+}
+
+fn played(path: Str = "state/played.jsonl") -> List<Played> {
+  (read_file(path) else "").lines().map(line => json.decode<Played>(line))
+}
+
+// Checks that the log has each turn once, and that each slide's total is the sum of its turns.
+fn expect_log_adds_up() {
+  var totals = Map<Int, Int>()
+  for at, turn in played() {
+    totals.get_or_insert(turn.slide, 0) += turn.ms
+    expect turn.turn == at + 1 and turn.total_ms == totals[turn.slide]
+  }
+}
+
+fn stop(process: HostProcess) {
+  process.signal(:term)
+  expect process.wait_for_exit(10s) == 143
 }
 
 test "slides take turns by their shares" {
@@ -189,5 +208,121 @@ test "a wrong command line is refused" {
     expect run_command("{arguments} --turn 0s").exit_code == 2
     expect run_command("--slides a --sold-out b --state a/state").exit_code == 2
     expect run_command("--slides a/pictures --sold-out b --state a").exit_code == 2
+  })
+}
+
+test "the log has each turn's time, and how it ended" {
+  with_kiosk(() => {
+    put_slide("a")
+    put_slide("b", note(1, ["Soup"]))
+    process = start_kiosk()
+    wait(13s)
+    write_file("sold-out.txt", "Soup")
+    for kind in ["png", "json"] { rename("slides/a.{kind}", "slides/z.{kind}") }
+    wait(7s)
+    stop(process)
+
+    turns = played().map(turn => "{turn.slide} {turn.name} {turn.ms / 1000}s {turn.ending.name}")
+    expect turns == ["1 a 10s finished", "2 b 4s sold_out", "1 z 6s stopped"]
+    expect_log_adds_up()
+  })
+}
+
+test "the rotation carries on after a signal, a kill or a power cut, and a rename meanwhile" {
+  with_kiosk(() => {
+    for name in ["a", "b", "c"] { put_slide(name) }
+    process = start_kiosk()
+    expect watch(1) == "a"
+    match each(0..3) {
+      0 => stop(process)
+      1 => process.signal(:kill)
+      else => {
+        main_host().run_function(() => io.sync_tree(".") catch e { panic("{e}") })
+        power_loss()
+      }
+    }
+
+    for kind in ["png", "json"] { rename("slides/a.{kind}", "slides/0.{kind}") }
+    _ = start_kiosk()
+    expect watch(3) == "c b 0"
+    expect_log_adds_up()
+  })
+}
+
+test "whatever fails, the picture is whole and the log has each turn once" {
+  with_kiosk(() => {
+    for name in ["a", "b"] { put_slide(name) }
+    main_host().run_function(() => io.sync_tree(".") catch e { panic("{e}") })
+    var seen = List<Moment>()
+    simulate(() => {
+      process = start_command("{arguments} --turn 1s")
+      wait(2.5s)
+      for _ in 0..3 {
+        if showing() is some(now) {
+          seen.push(now.started)
+          expect read_file_bytes("state/{now.picture}") == png(now.slide)
+        }
+
+        wait(1s)
+      }
+
+      process.signal(:term)
+      _ = process.wait_for_exit(1m)
+    })
+
+    stop(start_kiosk())
+    power_loss()
+    expect_log_adds_up()
+    expect seen.all(started => played().any(turn => turn.started == started))
+  })
+}
+
+test "the log can be moved away while the loop plays" {
+  with_kiosk(() => {
+    put_slide("a")
+    process = start_kiosk()
+    wait(10s)
+    rename("state/played.jsonl", "first.jsonl")
+    stop(process)
+    rename("state/played.jsonl", "second.jsonl")
+    stop(start_kiosk())
+    logs = [played("first.jsonl"), played("second.jsonl"), played()]
+    expect logs.map(log => log.map(turn => turn.turn)) == [[1], [2], [3]]
+  })
+}
+
+test "a dish that sells out while a slow disk saves its turn isn't shown" {
+  with_kiosk(() => {
+    put_slide("a")
+    put_slide("b", note(1, ["Soup"]))
+    _ = start_kiosk()
+    set_disk_fault(:slow(1s))
+    wait(10s)
+    write_file("sold-out.txt", "Soup")
+    for _ in 0..100 {
+      expect on_screen() != "b"
+      wait(100ms)
+    }
+
+    set_disk_fault(:ok)
+    expect played()[1].name == "b" and played()[1].ms == 0
+  })
+}
+
+test "a full disk clears the screen and ends the program" {
+  with_kiosk(() => {
+    put_slide("a")
+    process = start_kiosk()
+    set_disk_fault(:full)
+    expect process.wait_for_exit(20s) == 1 and on_screen() == "-"
+  })
+}
+
+test "a damaged ledger isn't overwritten" {
+  with_kiosk(() => {
+    write_file("state/rotation.json", "nonsense")
+    result = run_command(arguments)
+    expect result.exit_code == 1 and result.stderr.contains("is damaged")
+    expect read_file("state/rotation.json") == "nonsense"
   })
 }

@@ -33,41 +33,60 @@ pub fn Screen.open(folder: Path) -> Screen {
 // A copy is named after its contents, so a new version of a slide never overwrites an old one.
 fn copy_name(slide: Slide) -> Text { "{slide.picture_digest}.{slide.format.name}" }
 
+fn Screen.now(self) -> Path { "{@folder}/now.json" }
+fn Screen.draft(self) -> Path { "{@folder}/.next.json" }
 fn Screen.copies(self) -> Path { "{@folder}/pictures" }
 
-// Nothing here is synced. After a power cut, now.json is cleared and each copy is checked before
-// it's used.
-pub fn Screen.show(edit self, slide: Slide, picture: [u8], started: Moment, until: Moment) {
-  claim before publish(_, _) { keep_copy returned _ }
-  claim if succeeds { @on_screen == copy_name(slide) }
+// A turn whose files are on the disk, where the player doesn't look yet.
+pub unique type Prepared { copy_name: Text }
 
+// Does the slow part of showing a slide. Both files are synced before the player can find them, so
+// that it never finds part of one after a power cut.
+pub fn Screen.prepare(
+  self,
+  slide: Slide,
+  picture: [u8],
+  started: Moment,
+  until: Moment,
+) -> Prepared {
   name = copy_name(slide)
   keep_copy(@copies(), name, picture)
-  publish(@folder, Showing { slide: slide.name, picture: "pictures/{name}", started, until })
-  @previous = replace(edit @on_screen, name)
+
+  showing = Showing { slide: slide.name, picture: "pictures/{name}", started, until }
+  io.save(@draft(), "{json.encode(showing)}\n", durable: false)
+  io.sync(@draft())
+  Prepared { copy_name: name }
 }
 
 // A good copy isn't written again, which spares the kiosk's flash memory.
 fn keep_copy(copies: Path, name: Str, picture: [u8]) {
   existing = io.read("{copies}/{name}") catch io.Error { reason: :missing, .. } { [] }
   if existing == picture { return }
-  io.make_folders(copies, durable: false)
-  io.save("{copies}/{name}", picture, durable: false)
+  io.make_folders(copies)
+  io.save("{copies}/{name}", picture)
 }
 
-fn publish(folder: Path, showing: Showing) {
-  io.save("{folder}/now.json", "{json.encode(showing)}\n", durable: false)
+pub fn Screen.show(edit self, take prepared: Prepared) {
+  claim if succeeds { @on_screen == old prepared.copy_name }
+
+  io.rename(@draft(), @now(), durable: false)
+  @retire_picture()
+  @on_screen = prepared.copy_name
 }
 
 pub fn Screen.clear(edit self) {
-  io.remove("{@folder}/now.json", durable: false)
+  io.remove(@now(), durable: false)
+  @retire_picture()
+}
+
+fn Screen.retire_picture(edit self) {
   if @on_screen.take() is some(name) { @previous = name }
 }
 
 // Removes the copies that are no longer needed.
 pub fn Screen.sweep(self, admitted: [Slide]) {
-  claim before remove_copy(_, name) { @on_screen != name and @previous != name }
-  claim never uses files except [files.read, remove_copy]
+  claim before Screen.remove_copy(_, name) { @on_screen != name and @previous != name }
+  claim never uses files except [files.read, Screen.remove_copy]
 
   // Until there's been a previous picture, any copy could be the last one of an earlier run.
   if @previous is none { return }
@@ -75,10 +94,12 @@ pub fn Screen.sweep(self, admitted: [Slide]) {
   wanted = Set.of(admitted.map(copy_name))
   names = io.list_names(@copies()) catch io.Error { reason: :missing, .. } { [] }
   for name in names {
-    if @on_screen != name and @previous != name and not wanted.has(name) {
-      remove_copy(@copies(), name)
-    }
+    if @on_screen != name and @previous != name and not wanted.has(name) { @remove_copy(name) }
   }
 }
 
-fn remove_copy(copies: Path, name: Str) { io.remove("{copies}/{name}", durable: false) }
+fn Screen.remove_copy(self, name: Str) {
+  // A power cut mustn't bring back a now.json that names this copy.
+  io.sync(@folder)
+  io.remove("{@copies()}/{name}", durable: false)
+}

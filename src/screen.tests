@@ -10,7 +10,7 @@ with Fs, Disk, FileInfo, FileControl = FakeDisk.new()
 fn slide(label: Str) -> Slide { Slide.of(label, png(label), note()) }
 
 fn Screen.show_sample(edit self, label: Str) {
-  @show(slide(label), png(label), Clock.now(), Clock.now() + 10s)
+  @show(@prepare(slide(label), png(label), Clock.now(), Clock.now() + 10s))
 }
 
 fn picture_on_screen() -> List<u8> {
