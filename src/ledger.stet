@@ -100,7 +100,7 @@ pub fn Ledger.end_turn(edit self, elapsed: Duration, ending: Ending) -> Played? 
   ms = elapsed.ms().clamp(0, turn.planned_ms + overtime.ms())
   @totals_ms.get_or_insert(turn.slide, 0) += ms
   @turns_ended += 1
-  Played {
+  played = Played {
     turn: @turns_ended,
     started: turn.started,
     ms,
@@ -110,6 +110,13 @@ pub fn Ledger.end_turn(edit self, elapsed: Duration, ending: Ending) -> Played? 
     total_ms: @totals_ms[turn.slide],
     picture_sha256: turn.picture_sha256,
   }
+
+  for slide in @roster.pass_time(ms) {
+    @rotation.forget(slide)
+    @totals_ms.swap_remove(slide)
+  }
+
+  played
 }
 
 // Accounts for the turn that an earlier run left unfinished, if it did. Only the date can say how

@@ -38,3 +38,24 @@ test "an interrupted turn is no longer than the player allows, whatever the date
   expect restored == ledger
   expect restored.end_interrupted_turn(Moment.epoch() + since)?.ms == ms
 }
+
+fn Ledger.play_for_hours(edit self, name: Str, hours: Int) {
+  number = @identify([slide(name)]).keys()[0]
+  for _ in 0..hours {
+    @begin_turn(number, slide(name), Map.of([number], each => (each, 1)), Moment.epoch(), 1h)
+    _ = @end_turn(1h, :finished)
+  }
+}
+
+test "a slide is forgotten after thirty days away in a row, and its number isn't used again" {
+  var ledger = Ledger.new()
+  for _ in 0..2 {
+    ledger.play_for_hours("a", 1)
+    ledger.play_for_hours("b", 719)
+    expect ledger.knows(slide("a"))
+  }
+
+  ledger.play_for_hours("b", 1)
+  expect not ledger.knows(slide("a")) and ledger.totals_ms.keys() == [2]
+  expect ledger.identify([slide("a"), slide("b")]).keys() == [3, 2]
+}

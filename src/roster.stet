@@ -136,7 +136,15 @@ fn recognize(known: [Traits], present: [Traits]) -> Pairing {
   pairing
 }
 
-data Member { number: SlideNumber, traits: Traits }
+// A slide is forgotten once others have played for this long without it in the folder. That doesn't
+// go by the date, which a kiosk may have wrong.
+const longest_absence_ms = 30 * 24 * 60 * 60 * 1000
+
+data Member {
+  number: SlideNumber,
+  traits: Traits,
+  absent_ms: Int? = none,  // none while it's in the folder
+}
 
 pub type Roster { members: List<Member> = [], last_number: SlideNumber = 0 }
   // No number is ever given out twice.
@@ -169,10 +177,13 @@ pub fn Roster.identify(edit self, admitted: [Slide]) -> Map<SlideNumber, Slide> 
   present = distinct.map(traits_of)
   pairing = recognize(@members.map(member => member.traits), present)
 
+  for edit member in @members { member.absent_ms = member.absent_ms else 0 }
+
   var numbered = Map<SlideNumber, Slide>()
   for at, traits in present {
     if pairing.known_as[at] is some(known) {
       @members[known].traits = traits
+      @members[known].absent_ms = none
       numbered[@members[known].number] = distinct[at]
     } else {
       @last_number += 1
@@ -183,6 +194,19 @@ pub fn Roster.identify(edit self, admitted: [Slide]) -> Map<SlideNumber, Slide> 
 
   numbered
 }
+
+// Counts a turn against the slides that are absent, and returns those that are now forgotten.
+pub fn Roster.pass_time(edit self, ms: Int) -> List<SlideNumber> {
+  for edit member in @members {
+    if member.absent_ms is some(so_far) { member.absent_ms = so_far + ms }
+  }
+
+  forgotten = @members.filter(member => member.is_long_gone()).map(member => member.number)
+  @members.retain(member => not member.is_long_gone())
+  forgotten
+}
+
+fn Member.is_long_gone(self) -> Bool { @absent_ms is some(ms) and ms >= longest_absence_ms }
 
 fn without_copies(admitted: [Slide]) -> List<Slide> {
   var ids = Set<Text>(), contents = Set<(Text, Text)>(), distinct = List<Slide>()

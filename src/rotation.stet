@@ -86,3 +86,5 @@ pub fn Rotation.charge(edit self, entrants: Entrants, shown: SlideNumber, length
     @balances.get_or_insert(shown, 0) -= earned
   }
 }
+
+pub fn Rotation.forget(edit self, slide: SlideNumber) { @balances.swap_remove(slide) }
