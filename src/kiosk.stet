@@ -1,6 +1,7 @@
 // The loop that looks at the folder and the sold-out list, and ends and begins turns.
 import tasks
 import zone
+import ./alarm { Alarm }
 import ./catalog { Catalog, settle_time }
 import ./ledger { Ending, Ledger, Played, TurnLength, overtime }
 import ./notes { Note }
@@ -10,7 +11,7 @@ import ./screen { Screen }
 import ./slides { Slide }
 import ./sold_out { SoldOut }
 
-// How often the files are looked at.
+// How often the files are looked at if no change is reported.
 const look_interval = 1s
 
 pub data Settings { slides: Path, sold_out: Path, state: Path, turn: TurnLength, zone: zone.Zone }
@@ -23,6 +24,7 @@ data Turn { note: Note, began: MonotonicTime }
 
 type Kiosk {
   settings: Settings,
+  alarm: Alarm,
   catalog: Catalog,
   screen: Screen,
   records: Records,
@@ -39,6 +41,7 @@ type Kiosk {
 pub fn run(settings: Settings) {
   var kiosk = Kiosk {
     settings,
+    alarm: Alarm.new(),
     catalog: Catalog.new(settings.slides),
     screen: Screen.open(settings.state),
     records: Records.new(settings.state),
@@ -59,7 +62,7 @@ fn Kiosk.play(edit self) {
 
   while tasks.yield_now() {
     tasks.uncanceled(forever, () => @step())
-    _ = tasks.sleep(@time_to_wait())
+    @alarm.wait(@time_to_wait())
   }
 
   tasks.uncanceled(forever, () => @stop())
@@ -92,6 +95,7 @@ fn Kiosk.save(edit self, ended: Played?) {
 }
 
 fn Kiosk.look(edit self) {
+  @alarm.aim([@settings.slides, @settings.sold_out])
   @catalog.look(slide => @ledger.knows(slide))
   admitted = @catalog.slides()
   if admitted != @admitted {

@@ -106,10 +106,10 @@ test "a slide comes off when its dish sells out, and returns with it" {
     _ = start_kiosk()
     expect on_screen() == "a"
     write_file("sold-out.txt", "soup\n")
-    wait(1s)
+    wait(200ms)
     expect watch(3) == "b b b"
     write_file("sold-out.txt", "soup\npie\n")
-    wait(1s)
+    wait(200ms)
     expect on_screen() == "-"
     write_file("sold-out.txt", "pie\n")
     wait(3s)
@@ -223,7 +223,7 @@ test "the log has each turn's time, and how it ended" {
     stop(process)
 
     turns = played().map(turn => "{turn.slide} {turn.name} {turn.ms / 1000}s {turn.ending.name}")
-    expect turns == ["1 a 10s finished", "2 b 4s sold_out", "1 z 6s stopped"]
+    expect turns == ["1 a 10s finished", "2 b 3s sold_out", "1 z 6s stopped"]
     expect_log_adds_up()
   })
 }
