@@ -4,6 +4,7 @@ import file_details
 import io
 import system
 import tasks
+import ./pictures
 import ./slides { Flaw, Slide }
 
 // How long files have to stay the same before they're admitted. A new picture and its note seldom
@@ -163,6 +164,8 @@ fn Pair.read(edit self, folder: io.Folder, name: Str, now: MonotonicTime) {
 
 // Reads an admitted slide's files again, and returns its picture if they haven't changed since.
 pub fn Catalog.fetch(edit self, slide: Slide) -> List<u8>? {
+  claim if result is some(picture) { pictures.whole_format(picture) is not none }
+
   edit pair = @pairs.get(slide.name) else return none
   found = slides.read(io.Folder.open_to_read(@path), slide.name, pair.files()) catch _ { none }
   if found is some((fresh, picture)) and fresh.has_same_contents(slide) { return picture }

@@ -5,6 +5,7 @@ import ./alarm { Alarm }
 import ./catalog { Catalog, settle_time }
 import ./ledger { Ending, Ledger, Played, TurnLength, overtime }
 import ./notes { Note }
+import ./pictures
 import ./records { Records }
 import ./rotation { Entrants, SlideNumber }
 import ./screen { Screen }
@@ -39,6 +40,11 @@ type Kiosk {
 // Plays slides until the task is canceled. If the state folder can't be written, it clears the
 // screen and fails, since a turn that isn't recorded shouldn't be shown.
 pub fn run(settings: Settings) {
+  // Only the slide that was last chosen is handed to the player, with the picture that was checked.
+  claim before Screen.prepare(_, slide, picture, _, _) {
+    last Kiosk.choose returned some(choice) and choice.slide == slide and choice.picture == picture
+  }
+
   var kiosk = Kiosk {
     settings,
     alarm: Alarm.new(),
@@ -158,8 +164,16 @@ fn Kiosk.end_turn(edit self, ending: Ending) -> Played? {
 
 // Passes over any slide whose files have changed since the last look.
 fn Kiosk.choose(edit self, now: zone.LocalTime) -> Choice? {
+  claim if result is some(choice) { @sold_out.clears(choice.slide.note) }
+  claim if result is some(choice) { choice.slide.note.is_due(now) }
+  claim if result is some(choice) { pictures.whole_format(choice.picture) is not none }
+  claim identical(@sold_out, old @sold_out)
+
   var entrants = entrants_at(now, @numbered, @sold_out)
+  spec all_entrants = entrants
   while @ledger.next(entrants, @settings.turn) is some(number) {
+    invariant every each, _ in entrants { all_entrants.has(each) }
+
     slide = @numbered[number]
     if @catalog.fetch(slide) is some(picture) { return Choice { number, slide, picture, entrants } }
     entrants.swap_remove(number)
@@ -170,6 +184,14 @@ fn Kiosk.choose(edit self, now: zone.LocalTime) -> Choice? {
 
 // Returns the slides that may be shown now, with their shares.
 fn entrants_at(now: zone.LocalTime, numbered: Map<SlideNumber, Slide>, list: SoldOut) -> Entrants {
+  claim every number, slide in numbered {
+    result.has(number) == (slide.note.is_due(now) and list.clears(slide.note))
+  }
+
+  claim every number, share in result {
+    numbered.has(number) and share == numbered[number].note.share
+  }
+
   var entrants: Entrants = Map()
   for number, slide in numbered {
     if slide.note.is_due(now) and list.clears(slide.note) { entrants[number] = slide.note.share }

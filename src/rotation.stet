@@ -34,15 +34,33 @@ fn earnings(share: Share, all_shares: Int, length: TurnMs) -> Int {
   length * 1000 * share / all_shares
 }
 
+spec fn Rotation.owed_after_waiting(self, slide: Int, entrants: Entrants, length: Int) -> Int {
+  @owed(slide) + length * 1000 * (entrants.get(slide) else 0) / max(entrants.values().sum(), 1)
+}
+
 // Returns the entrant that would be furthest behind if it missed a turn of this length. A tie goes
 // to the lowest number, so that the order of the names has no effect.
 pub fn Rotation.next(self, entrants: Entrants, length: TurnMs) -> SlideNumber? {
   claim (result is none) == entrants.is_empty()
   claim if result is some(chosen) { entrants.has(chosen) }
+  claim if result is some(chosen) {
+    every slide, _ in entrants {
+      @owed_after_waiting(slide, entrants, length) <= @owed_after_waiting(chosen, entrants, length)
+    }
+  }
 
   all_shares = entrants.values().sum()
   var best: (Int, SlideNumber)? = none
   for slide, share in entrants {
+    invariant if best is some((most, leader)) {
+      entrants.has(leader) and most == @owed_after_waiting(leader, entrants, length)
+    }
+
+    invariant every other, _ in entrants {
+      _rest.has(other)
+        or (best is some((most, _)) and @owed_after_waiting(other, entrants, length) <= most)
+    }
+
     behind = @owed(slide) + earnings(share, all_shares, length)
     if best is some((most, leader)) and (behind < most or (behind == most and leader < slide)) {
       continue
