@@ -326,3 +326,116 @@ test "a damaged ledger isn't overwritten" {
     expect read_file("state/rotation.json") == "nonsense"
   })
 }
+
+table Spot {
+  a
+  b
+  c
+}
+
+table Dish {
+  soup
+  pie
+}
+
+// What head office and the kitchen may do.
+type Act =
+  | put(Spot, Dish)
+  | cut_picture(Spot)
+  | cut_note(Spot)
+  | remove_picture(Spot)
+  | rename(Spot, Spot)
+  | replace_folder(kept: Spot)
+  | sell_out(Dish?)
+  | idle
+
+// What the test knows of the files. Only complete slides are in it.
+data World { slides: Map<Text, (List<u8>, Dish)> = Map(), sold_out: Dish? = none }
+
+fn World.act(edit self, act: Act, step: Int) {
+  match act {
+    :put(spot, dish) => {
+      put_slide(spot.name, note(1, [dish.name]), "picture {step}")
+      @slides[spot.name] = (png("picture {step}"), dish)
+    }
+    :cut_picture(spot) => @spoil(spot, () => write_file("slides/{spot.name}.png", png("")[..99]))
+    :cut_note(spot) => @spoil(spot, () => write_file("slides/{spot.name}.json", note()[..9]))
+    :remove_picture(spot) => @spoil(spot, () => remove_file("slides/{spot.name}.png"))
+    :rename(from, to) => if @slides.swap_remove(from.name) is some(slide) {
+      for kind in ["png", "json"] {
+        if from != to {
+          rename("slides/{from.name}.{kind}", "slides/{to.name}.{kind}")
+        }
+      }
+
+      @slides[to.name] = slide
+    }
+    :replace_folder(kept) => {
+      @slides.retain((name, _) => name == kept.name)
+      write_file("next/readme.txt", "")
+      for name, (picture, dish) in @slides {
+        write_file("next/{name}.png", picture)
+        write_file("next/{name}.json", note(1, [dish.name]))
+      }
+
+      rename("slides", "./old{step}")
+      rename("next", "slides")
+    }
+    :sell_out(dish) => {
+      write_file("sold-out.txt", dish?.name else "")
+      @sold_out = dish
+    }
+    :idle => {}
+  }
+}
+
+fn World.spoil(edit self, spot: Spot, how: fn()) {
+  how()
+  @slides.swap_remove(spot.name)
+}
+
+fn World.allows(self, name: Str, picture: [u8]) -> Bool {
+  @slides.get(name) is some((whole, dish)) and whole == picture and @sold_out != dish
+}
+
+test "whatever is done to the files, only whole slides that are on sale are shown" (
+  acts: [Act; 16],
+) {
+  set_time_limit(120s)
+  with_kiosk(() => {
+    var world = World {}, last: (Showing, List<u8>)? = none
+    for step, spot in Spot.all { world.act(:put(spot, Dish.all[step % 2]), -1 - step) }
+    _ = start_command("{arguments} --turn 1s")
+    wait(2s)
+
+    for step, act in acts {
+      before = copy world
+      world.act(act, step)
+      acted_at = Clock.now()
+      wait(700ms)
+
+      // A turn's picture is still there, unchanged, when the next has begun.
+      if last is some((earlier, picture)) {
+        expect read_file_bytes("state/{earlier.picture}") == picture
+      }
+
+      now = showing() else {
+        last = none
+        continue
+      }
+
+      picture = read_file_bytes("state/{now.picture}") else panic("the picture is missing")
+      if last?.0 != now {
+        expect world.allows(now.slide, picture)
+          or (now.started <= acted_at and before.allows(now.slide, picture))
+      }
+
+      last = (now, picture)
+    }
+
+    // Once all is quiet, the screen is blank only if it has to be.
+    wait(5s)
+    expect (on_screen() != "-") == world.slides.any((_, slide) => world.sold_out != slide.1)
+    expect_log_adds_up()
+  })
+}
