@@ -2,8 +2,8 @@
 
 ## Open questions about the spec
 - **What makes two slides the same slide?** The spec doesn't say. A slide is taken to be an earlier
-  one if it has the same `id` in its note, or the same picture, or the very same note file, or the
-  same name, in that order. If the name and both files all change at once, only an `id` can tell.
+  one if it has the same `id` in its note, or the same contents in both files, or the very same note
+  file, or the same picture, or the same name, in that order. If the name and both files all change at once, only an `id` can tell.
 - **Should a slide that's on screen come off when its dish sells out?** The spec only says that it
   isn't chosen. Here its turn ends at once. Nothing else that happens to a slide ends a turn early.
 - **Does a missing sold-out list mean that nothing is sold out?** Here it doesn't. While the list

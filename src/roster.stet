@@ -18,7 +18,7 @@ fn traits_of(slide: Slide) -> Traits {
 }
 
 // What two sightings of one slide may have in common.
-type Clue = id | contents | picture_and_name | picture | note_file | name
+type Clue = id | contents | note_file | picture_and_name | picture | name
 
 fn Clue.links(self, a: Traits, b: Traits) -> Bool {
   if a.id is not none and b.id is not none { return self is :id and a.id == b.id }
@@ -26,9 +26,9 @@ fn Clue.links(self, a: Traits, b: Traits) -> Bool {
   match self {
     :id => false
     :contents => a.picture_digest == b.picture_digest and a.note_digest == b.note_digest
+    :note_file => a.note_file == b.note_file and a.note_digest == b.note_digest
     :picture_and_name => a.picture_digest == b.picture_digest and a.name == b.name
     :picture => a.picture_digest == b.picture_digest
-    :note_file => a.note_file == b.note_file and a.note_digest == b.note_digest
     :name => a.name == b.name
   }
 }
@@ -129,9 +129,9 @@ fn recognize(known: [Traits], present: [Traits]) -> Pairing {
   // The name is the last resort, because slides that are renumbered take each other's names.
   pairing.follow(:id, known, present)
   pairing.follow(:contents, known, present)
+  pairing.follow(:note_file, known, present)
   pairing.follow(:picture_and_name, known, present)
   pairing.follow(:picture, known, present)
-  pairing.follow(:note_file, known, present)
   pairing.follow(:name, known, present)
   pairing
 }

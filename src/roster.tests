@@ -28,6 +28,11 @@ test "a slide that's renamed and given a new picture is known by its note's file
   expect numbers([a_and_b(), [slide("z", "new bun", note_file: "b")]]) == "z=2"
 }
 
+test "a slide that's given the picture of one that has left keeps its own number" {
+  before: List<Slide> = [slide("a", "apple", note(1)), slide("b", "bun", note(2))]
+  expect numbers([before, [slide("a", "bun", note(1))]]) == "a=1"
+}
+
 test "slides that are renumbered keep their numbers" {
   shifted: List<Slide> = [slide("a", "cake"), slide("b", "apple"), slide("c", "bun")]
   expect numbers([a_and_b(), shifted]) == "a=3 b=1 c=2"
