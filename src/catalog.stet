@@ -3,7 +3,6 @@
 import file_details
 import io
 import system
-import tasks
 import ./pictures
 import ./slides { Flaw, Slide }
 
@@ -57,7 +56,6 @@ pub fn Catalog.slides(self) -> List<Slide> {
 // whether a picture and a note have been admitted together before, in which case they needn't wait.
 pub fn Catalog.look(edit self, is_known: fn(Slide) -> Bool) {
   @look_in(io.Folder.open_to_read(@path), is_known) catch e {
-    if tasks.is_canceled() { return }
     if @trouble != e.reason { Log.line("can't read the slides: {e}") }
     @trouble = e.reason
     @is_behind = false

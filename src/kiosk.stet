@@ -104,13 +104,25 @@ fn Kiosk.look(edit self) {
   @alarm.aim([@settings.slides, @settings.sold_out])
   @catalog.look(slide => @ledger.knows(slide))
   admitted = @catalog.slides()
-  if admitted != @admitted {
-    @numbered = @ledger.identify(admitted)
-    @admitted = admitted
-  }
+  if admitted != @admitted { @identify(admitted) }
 
   // This comes last, so that it's fresh when a slide is chosen.
   @sold_out.look(@settings.sold_out)
+}
+
+fn Kiosk.identify(edit self, take admitted: List<Slide>) {
+  earlier_copies = @names_of_copies()
+  @numbered = @ledger.identify(admitted)
+  @admitted = admitted
+  for name in @names_of_copies().difference(earlier_copies) {
+    Log.line("{name}: left out, because another slide has the same id or the same files")
+  }
+}
+
+// Returns the admitted slides that got no number of their own.
+fn Kiosk.names_of_copies(self) -> Set<Text> {
+  numbered = Set.of(@numbered.map((_, slide) => slide.name))
+  Set.of(@admitted.map(slide => slide.name)).difference(numbered)
 }
 
 fn Kiosk.time_left(self, turn: Turn) -> Duration { turn.began + @settings.turn - Clock.monotonic() }

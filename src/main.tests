@@ -186,6 +186,16 @@ test "a slide that's replaced or renamed in every turn gets the same turns as if
   })
 }
 
+test "a second copy of a slide gets no extra time, and the operator is told once" {
+  with_kiosk(() => {
+    for name in ["a", "a2"] { put_slide(name, picture: "a") }
+    process = start_kiosk()
+    put_slide("b")
+    expect watch(5) == "a a b a b"
+    expect process.stderr().count("left out") == 1
+  })
+}
+
 test "a signal clears the screen" {
   with_kiosk(() => {
     put_slide("a")
