@@ -142,7 +142,10 @@ fn Kiosk.time_to_wait(self) -> Duration {
 // Puts the next slide on the screen, or clears it if none may be shown.
 fn Kiosk.change_turn(edit self, ending: Ending) {
   ended = @end_turn(ending)
-  started = Clock.now()
+
+  // Each picture goes up a little after this, and comes down as long after its turn. So counting
+  // from here logs the time that it's really on the screen.
+  (started, began) = (Clock.now(), Clock.monotonic())
   chosen = @choose(@settings.zone.to_local(started))
   if chosen is some(choice) {
     @ledger.begin_turn(choice.number, choice.slide, choice.entrants, started, @settings.turn)
@@ -150,12 +153,12 @@ fn Kiosk.change_turn(edit self, ending: Ending) {
 
   // A turn is saved before it's shown, so that no crash can keep it out of the log.
   @save(ended)
-  if chosen is some(choice) { @show(choice, started) } else { @screen.clear() }
+  if chosen is some(choice) { @show(choice, started, began) } else { @screen.clear() }
   @screen.sweep(@admitted)
 }
 
-fn Kiosk.show(edit self, choice: Choice, started: Moment) {
-  until = Clock.now() + @settings.turn + overtime
+fn Kiosk.show(edit self, choice: Choice, started: Moment, began: MonotonicTime) {
+  until = started + @settings.turn + overtime
   prepared = @screen.prepare(choice.slide, choice.picture, started, until)
 
   // A slow disk may have taken long enough since the choice for a dish to sell out.
@@ -165,7 +168,7 @@ fn Kiosk.show(edit self, choice: Choice, started: Moment) {
     return @save(@ledger.end_turn(0s, :sold_out))
   }
 
-  @turn = Turn { note: choice.slide.note, began: Clock.monotonic() }
+  @turn = Turn { note: choice.slide.note, began }
   @screen.show(prepared)
 }
 

@@ -319,6 +319,21 @@ test "a dish that sells out while a slow disk saves its turn isn't shown" {
   })
 }
 
+test "a slow disk doesn't make turns longer than the log says" {
+  with_kiosk(() => {
+    for name in ["a", "b"] { put_slide(name) }
+    _ = start_kiosk()
+    set_disk_fault(:slow(500ms))
+    wait(55s)
+    set_disk_fault(:ok)
+    turns = played()
+    expect turns.size == 5
+    for at in 1..turns.size {
+      expect (turns[at].started - turns[at - 1].started).ms() == turns[at - 1].ms
+    }
+  })
+}
+
 test "a full disk clears the screen and ends the program" {
   with_kiosk(() => {
     put_slide("a")
