@@ -17,3 +17,29 @@
 5. Slides that may be shown get the screen in proportion to their shares.
 6. Replacing or renaming a slide never resets its share of time, and nor does a restart.
 7. The log has each turn once, with the time that the slide received.
+
+## Other rules
+- A new or changed pair is admitted once its files, and the rest of the folder, have stayed the same
+  for 2 seconds. If other files keep changing, it waits for at most 30. Meanwhile the slide sits out.
+- A picture and a note that were last admitted together are admitted at once, under any name.
+- A picture and a note that are updated more than 2 seconds apart, in a folder that's otherwise
+  quiet, are taken for a pair in between, unless the note has `picture_sha256`.
+- A file that's open for writing is incomplete. Linux only tells that to the file's owner or root,
+  on a local disk. Elsewhere, the wait and the checks of the contents have to do.
+- A slide is held back if its note has an unknown field, if it has two pictures, or if either file
+  is a link or is over 256 MiB. Subfolders, other kinds of file and names that begin with a dot are
+  ignored. The folder itself may be a link, or missing.
+- Slides with the same `id`, or with the same contents in both files, are one slide. The first by
+  name plays. Slides with different ids are never the same slide.
+- A slide earns no time while it's sold out, out of hours, incomplete or away, so it has no backlog
+  when it returns. A new slide starts level.
+- A slide is forgotten after 30 days of play without it. If it comes back, it's a new slide.
+- A dish is back once the list has been readable, closed and without it for 2 seconds. After a
+  start, no dish is promoted until the list has been readable and closed for 2 seconds.
+- The first turn begins 2 seconds after the program starts. The time zone is read only then.
+- If a dish sells out between its slide being chosen and shown, the turn is logged with 0 ms.
+- If the log is moved away around a crash, the last line may be repeated in the new log, with the
+  same `turn`, or be missing.
+- A damaged rotation.json stops the program, and isn't overwritten.
+- The state folder and the slides' folder can't be inside each other, and only one copy of the
+  program can use a state folder.
