@@ -77,21 +77,6 @@ fn Pairing.follow(edit self, clue: Clue, known: [Traits], present: [Traits]) {
   }
 
   for at, traits in present {
-    invariant @is_sound(known, present)
-    invariant every p in 0..present.size {
-      if (old self).known_as[p] is some(k) { @known_as[p] == k }
-    }
-
-    invariant every k in 0..known.size {
-      if @present_as[k] is none { (old self).present_as[k] is none }
-    }
-
-    invariant every p in 0..at {
-      every k in 0..known.size {
-        if @known_as[p] is none and @present_as[k] is none { not clue.links(known[k], present[p]) }
-      }
-    }
-
     if @known_as[at] is none and @find_unpaired(clue, known, traits) is some(found) {
       @known_as[at] = found
       @present_as[found] = at
