@@ -3,7 +3,13 @@
 ## Open questions about the spec
 - **What makes two slides the same slide?** The spec doesn't say. A slide is taken to be an earlier
   one if it has the same `id` in its note, or the same contents in both files, or the very same note
-  file, or the same picture, or the same name, in that order. If the name and both files all change at once, only an `id` can tell.
+  file, or the same picture and name, or the same picture, or the same name, in that order. If the
+  name and both files all change at once, only an `id` can tell. So too if a slide leaves the folder
+  and another arrives with its picture or its name: without ids, that's taken for the same slide.
+- **Who is an unfinished slide?** It's recognized in the same way, by whichever of its files are
+  whole, and its number is kept for it. A picture that isn't whole is presumed to be the one that
+  its name had before. A picture with no note counts only under its old name, and a note with no
+  picture doesn't count.
 - **Should a slide that's on screen come off when its dish sells out?** The spec only says that it
   isn't chosen. Here its turn ends at once. Nothing else that happens to a slide ends a turn early.
 - **Does a missing sold-out list mean that nothing is sold out?** Here it doesn't. While the list

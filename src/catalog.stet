@@ -4,7 +4,7 @@ import file_details
 import io
 import system
 import ./pictures
-import ./slides { Flaw, Slide }
+import ./slides { Flaw, Sighting, Slide }
 
 // How long files have to stay the same before they're admitted. A new picture and its note seldom
 // arrive at the same instant, and the picture mustn't be shown with the old note's dishes.
@@ -31,6 +31,7 @@ type Pair {
   // came within the same tick of the disk's clock.
   is_settled: Bool = false,
   is_admitted: Bool = false,
+  glimpse: Sighting? = none,  // of files that have settled with a flaw
 }
 
 pub type Catalog {
@@ -49,6 +50,16 @@ pub fn Catalog.new(path: Path) -> Catalog { Catalog { path } }
 pub fn Catalog.slides(self) -> List<Slide> {
   @pairs.filter_map((_, pair) => {
     if pair.is_admitted and pair.reading is :complete(slide) { slide } else { none }
+  })
+}
+
+// Returns the slides that are in the folder but aren't admitted. A note with no picture doesn't
+// count, since that's what is left behind when a picture is renamed and given a new note.
+pub fn Catalog.unfinished(self) -> List<Sighting> {
+  @pairs.filter_map((name, pair) => {
+    if pair.is_admitted or not slides.has_picture(pair.files()) { return none }
+    if pair.reading is :complete(slide) { return slide.sighting() }
+    pair.glimpse else Sighting { name }
   })
 }
 
@@ -153,6 +164,7 @@ fn Pair.read(edit self, folder: io.Folder, name: Str, now: MonotonicTime) {
   // Most flaws are just an update in progress, so only those that last are logged.
   if is_settled and not (@is_settled and is_same) and reading is :flawed(flaw) {
     Log.line("{name}: held back, because {system.unquoted_line(flaw.message())}")
+    @glimpse = slides.glimpse(folder, name, @files())
   }
 
   @reading = reading

@@ -112,7 +112,7 @@ fn Kiosk.look(edit self) {
 
 fn Kiosk.identify(edit self, take admitted: List<Slide>) {
   earlier_copies = @names_of_copies()
-  @numbered = @ledger.identify(admitted)
+  @numbered = @ledger.identify(admitted, @catalog.unfinished())
   @admitted = admitted
   for name in @names_of_copies().difference(earlier_copies) {
     Log.line("{name}: left out, because another slide has the same id or the same files")

@@ -2,7 +2,7 @@
 import json { Json }
 import ./roster { Roster }
 import ./rotation { Entrants, Rotation, SlideNumber }
-import ./slides { Slide }
+import ./slides { Sighting, Slide }
 
 pub type TurnLength = Duration where 100ms <= it <= 1h
 type TurnLengthMs = Int where 100 <= it <= 3_600_000
@@ -55,11 +55,15 @@ pub fn Ledger.new() -> Ledger { Ledger {} }
 pub fn Ledger.knows(self, slide: Slide) -> Bool { @roster.knows(slide) }
 
 // Returns the admitted slides by their numbers.
-pub fn Ledger.identify(edit self, admitted: [Slide]) -> Map<SlideNumber, Slide> {
+pub fn Ledger.identify(
+  edit self,
+  admitted: [Slide],
+  unfinished: [Sighting] = [],
+) -> Map<SlideNumber, Slide> {
   // Nothing that happens in the folder changes what any slide is owed, or has had.
   claim identical(self, Ledger { ..old self, roster: @roster })
 
-  @roster.identify(admitted)
+  @roster.identify(admitted, unfinished)
 }
 
 pub fn Ledger.next(self, entrants: Entrants, planned: TurnLength) -> SlideNumber? {

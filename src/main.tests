@@ -186,6 +186,78 @@ test "a slide that's replaced or renamed in every turn gets the same turns as if
   })
 }
 
+// Returns each slide and number that the log has had, once.
+fn numbers_played() -> Text {
+  Set.of(played().map(turn => "{turn.name}={turn.slide}")).keys().sorted().join(" ")
+}
+
+// Returns once lunch and tea have each had a turn.
+fn start_lunch_and_tea() -> HostProcess {
+  put_slide("lunch", picture: "bun")
+  put_slide("tea")
+  process = start_kiosk()
+  wait(20s)
+  process
+}
+
+test "a slide keeps its number while it's unfinished, though another arrives with its picture" {
+  with_kiosk(() => {
+    process = start_lunch_and_tea()
+    match each(0..4) {
+      0 => write_file("slides/lunch.json", note(2)[..9])
+      1 => remove_file("slides/lunch.json")
+      2 => write_file("slides/lunch.png", png("bun")[..99])
+      else => write_file("slides/lunch.jpg", "a second picture")
+    }
+
+    put_slide("dinner", note(3), "bun")
+    match each("short", "long", "restart") {
+      "short" => wait(4s)
+      "long" => {
+        wait(1m)
+        expect played().any(turn => turn.name == "dinner")
+      }
+      else => {
+        stop(process)
+        _ = start_kiosk()
+      }
+    }
+
+    if read_file("slides/lunch.jpg") is not none { remove_file("slides/lunch.jpg") }
+    put_slide("lunch", note(2), "bun")
+    wait(1m)
+    expect numbers_played() == "dinner=3 lunch=1 tea=2"
+    expect_log_adds_up()
+  })
+}
+
+test "a renamed slide keeps its number while it's unfinished, though another takes its name" {
+  with_kiosk(() => {
+    _ = start_lunch_and_tea()
+    for kind in ["png", "json"] { rename("slides/lunch.{kind}", "slides/supper.{kind}") }
+    (file, whole) = each(("supper.json", copy note(2).bytes), ("supper.png", png("new bun")))
+    write_file("slides/{file}", whole[..9])
+    put_slide("lunch", note(3), "soup")
+    wait(4s)
+    write_file("slides/{file}", whole)
+    wait(1m)
+    expect numbers_played() == "lunch=1 lunch=3 supper=1 tea=2"
+  })
+}
+
+test "files that a change leaves behind don't keep a slide from its number" {
+  with_kiosk(() => {
+    _ = start_lunch_and_tea()
+    rename("slides/lunch.png", "slides/supper.png")
+    write_file("slides/supper.json", note(2))
+    if each(false, true) { put_slide("lunch", note(3)[..9], "soup") }
+    rename("slides/tea.png", "slides/old tea.png")
+    put_slide("tea", note(2), "new tea")
+    wait(1m)
+    expect numbers_played() == "lunch=1 supper=1 tea=2"
+  })
+}
+
 test "a second copy of a slide gets no extra time, and the operator is told once" {
   with_kiosk(() => {
     for name in ["a", "a2"] { put_slide(name, picture: "a") }

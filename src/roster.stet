@@ -2,7 +2,7 @@
 // it its place in the rotation.
 import json { Json }
 import ./rotation { SlideNumber }
-import ./slides { Slide }
+import ./slides { Sighting, Slide }
 
 // What a slide looked like when it was last seen.
 data Traits { id: Text?, name: Text, picture_digest: Text, note_digest: Text, note_file: Text }
@@ -20,24 +20,27 @@ fn traits_of(slide: Slide) -> Traits {
 // What two sightings of one slide may have in common.
 type Clue = id | contents | note_file | picture_and_name | picture | name
 
-fn Clue.links(self, a: Traits, b: Traits) -> Bool {
+fn Clue.links(self, a: Traits, b: Sighting) -> Bool {
   if a.id is not none and b.id is not none { return self is :id and a.id == b.id }
 
   match self {
     :id => false
     :contents => a.picture_digest == b.picture_digest and a.note_digest == b.note_digest
     :note_file => a.note_file == b.note_file and a.note_digest == b.note_digest
-    :picture_and_name => a.picture_digest == b.picture_digest and a.name == b.name
-    :picture => a.picture_digest == b.picture_digest
+    // A picture that's still arriving may turn out to be the same one.
+    :picture_and_name =>
+      a.name == b.name and (b.picture_digest is none or a.picture_digest == b.picture_digest)
+    // A picture with no note may be an old one that has been put aside.
+    :picture => a.picture_digest == b.picture_digest and b.note_digest is not none
     :name => a.name == b.name
   }
 }
 
 // Whether two sightings may be of one slide, which has been replaced or renamed in between.
-spec fn resembles(a: Traits, b: Traits) -> Bool {
+spec fn resembles(a: Traits, b: Sighting) -> Bool {
   if a.id is not none and b.id is not none { return a.id == b.id }
   a.name == b.name
-    or a.picture_digest == b.picture_digest
+    or (a.picture_digest == b.picture_digest and b.note_digest is not none)
     or (a.note_file == b.note_file and a.note_digest == b.note_digest)
 }
 
@@ -45,7 +48,7 @@ spec fn resembles(a: Traits, b: Traits) -> Bool {
 data Pairing { known_as: List<Size?>, present_as: List<Size?> }
 
 // Whether the two lists agree, and pair only slides that resemble each other.
-spec fn Pairing.is_sound(self, known: [Traits], present: [Traits]) -> Bool {
+spec fn Pairing.is_sound(self, known: [Traits], present: [Sighting]) -> Bool {
   @known_as.size == present.size
     and @present_as.size == known.size
     and (every p in 0..present.size {
@@ -59,7 +62,7 @@ spec fn Pairing.is_sound(self, known: [Traits], present: [Traits]) -> Bool {
 }
 
 // Pairs up the slides that are still unpaired, wherever the clue links them.
-fn Pairing.follow(edit self, clue: Clue, known: [Traits], present: [Traits]) {
+fn Pairing.follow(edit self, clue: Clue, known: [Traits], present: [Sighting]) {
   proved require @is_sound(known, present)
   claim @is_sound(known, present)
   claim every p in 0..present.size {
@@ -76,24 +79,24 @@ fn Pairing.follow(edit self, clue: Clue, known: [Traits], present: [Traits]) {
     }
   }
 
-  for at, traits in present {
-    if @known_as[at] is none and @find_unpaired(clue, known, traits) is some(found) {
+  for at, sighting in present {
+    if @known_as[at] is none and @find_unpaired(clue, known, sighting) is some(found) {
       @known_as[at] = found
       @present_as[found] = at
     }
   }
 }
 
-fn Pairing.find_unpaired(self, clue: Clue, known: [Traits], traits: Traits) -> Size? {
+fn Pairing.find_unpaired(self, clue: Clue, known: [Traits], sighting: Sighting) -> Size? {
   for at, earlier in known {
-    if @present_as[at] is none and clue.links(earlier, traits) { return at }
+    if @present_as[at] is none and clue.links(earlier, sighting) { return at }
   }
 
   none
 }
 
 // Works out which of the known slides each of those that are present is.
-fn recognize(known: [Traits], present: [Traits]) -> Pairing {
+fn recognize(known: [Traits], present: [Sighting]) -> Pairing {
   // No two slides are taken for the same one, and none for one that it's nothing like.
   claim result.is_sound(known, present)
 
@@ -153,27 +156,34 @@ pub fn Roster.knows(self, slide: Slide) -> Bool {
 
 // Returns the slides by their numbers. Of several copies of one slide, only the first is kept. So a
 // slide that's renamed by copying it and then removing the original is never counted as two.
-pub fn Roster.identify(edit self, admitted: [Slide]) -> Map<SlideNumber, Slide> {
+//
+// An unfinished slide gets no number, but it keeps the one that it had from going to another.
+pub fn Roster.identify(
+  edit self,
+  admitted: [Slide],
+  unfinished: [Sighting] = [],
+) -> Map<SlideNumber, Slide> {
   // Nobody is dropped or renumbered.
   claim @members.size >= (old @members).size
   claim every at, member in old @members { @members[at].number == member.number }
 
   distinct = without_copies(admitted)
-  present = distinct.map(traits_of)
+  present = distinct.map(slide => slide.sighting()) + unfinished
   pairing = recognize(@members.map(member => member.traits), present)
 
   for edit member in @members { member.absent_ms = member.absent_ms else 0 }
 
   var numbered = Map<SlideNumber, Slide>()
-  for at, traits in present {
+  for at, slide in distinct {
+    traits = traits_of(slide)
     if pairing.known_as[at] is some(known) {
       @members[known].traits = traits
       @members[known].absent_ms = none
-      numbered[@members[known].number] = distinct[at]
+      numbered[@members[known].number] = slide
     } else {
       @last_number += 1
       @members.push(Member { number: @last_number, traits })
-      numbered[@last_number] = distinct[at]
+      numbered[@last_number] = slide
     }
   }
 

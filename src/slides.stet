@@ -26,6 +26,25 @@ pub fn Slide.has_same_contents(self, other: Slide) -> Bool {
   @picture_digest == other.picture_digest and @note_digest == other.note_digest
 }
 
+// What there is to recognize a slide by. For an unfinished one, whatever can't be told is none.
+pub data Sighting {
+  name: Text,
+  id: Text? = none,
+  picture_digest: Text? = none,
+  note_digest: Text? = none,
+  note_file: Text? = none,
+}
+
+pub fn Slide.sighting(self) -> Sighting {
+  Sighting {
+    name: @name,
+    id: @note.id,
+    picture_digest: @picture_digest,
+    note_digest: @note_digest,
+    note_file: @note_file,
+  }
+}
+
 // Why some files don't make a slide.
 pub type Flaw =
   | no_note
@@ -70,6 +89,8 @@ pub fn slide_name(file: Str) -> Str? {
   file.cut_last('.').0
 }
 
+pub fn has_picture(files: [Text]) -> Bool { files.any(file => role_of(file) == :picture) }
+
 fn digest(contents: [u8]) -> Text { codec.hex(sha256.sha256(contents)) }
 
 // Makes a slide from the contents of its files, or fails with a Flaw.
@@ -108,9 +129,31 @@ fn read_pair(folder: io.Folder, name: Str, picture_file: Str, note_file: Str) ->
 
   note = folder.read(note_file, max_file_bytes)
   picture = folder.read(picture_file, max_file_bytes)
+  identity = identity_of(folder, note_file) else fail Flaw.unreadable(:missing)
+  (Slide.of(name, picture, note, identity), picture)
+}
 
-  // A removed file's inode is soon used again, so it takes the time to tell the two apart.
-  stat = folder.stat(note_file) else fail Flaw.unreadable(:missing)
-  slide = Slide.of(name, picture, note, "{stat.inode} {stat.modified}")
-  (slide, picture)
+// A removed file's inode is soon used again, so it takes the time to tell the two apart.
+fn identity_of(folder: io.Folder, file: Str) -> Text? {
+  stat = try folder.stat(file)
+  "{stat.inode} {stat.modified}"
+}
+
+// Finds out what it can about files that don't make a slide. `read` has already said what's wrong
+// with them, so here a file that can't be read just tells nothing.
+pub fn glimpse(folder: io.Folder, name: Str, files: [Text]) -> Sighting {
+  var sighting = Sighting { name }
+  if files.filter(file => role_of(file) == :picture) is [file] {
+    picture = folder.read(file, max_file_bytes) catch _ { [] }
+    if pictures.whole_format(picture) is not none { sighting.picture_digest = digest(picture) }
+  }
+
+  if files.filter(file => role_of(file) == :note) is [file] {
+    contents = folder.read(file, max_file_bytes) catch _ { return sighting }
+    sighting.id = notes.parse(contents).id catch _ { none }
+    sighting.note_digest = digest(contents)
+    sighting.note_file = identity_of(folder, file) catch _ { none }
+  }
+
+  sighting
 }
