@@ -3,9 +3,10 @@
 ## Open questions about the spec
 - **What makes two slides the same slide?** The spec doesn't say. A slide is taken to be an earlier
   one if it has the same `id` in its note, or the same contents in both files, or the very same note
-  file, or the same picture and name, or the same picture, or the same name, in that order. If the
-  name and both files all change at once, only an `id` can tell. So too if a slide leaves the folder
-  and another arrives with its picture or its name: without ids, that's taken for the same slide.
+  file, or the same picture and name, or the same picture, or the same name, in that order. Of
+  several that fit equally, it's the one that was in the folder last. If the name and both files all
+  change at once, only an `id` can tell. So too if a slide leaves the folder and another arrives
+  with its picture or its name: without ids, that's taken for the same slide.
 - **Who is an unfinished slide?** It's recognized in the same way, by whichever of its files are
   whole, and its number is kept for it. A picture that isn't whole is presumed to be the one that
   its name had before. A picture with no note counts only under its old name, and a note with no

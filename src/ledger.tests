@@ -39,6 +39,14 @@ test "an interrupted turn is no longer than the player allows, whatever the date
   expect restored.end_interrupted_turn(Moment.epoch() + since)?.ms == ms
 }
 
+test "a ledger that was saved before roll calls were counted keeps its slides" {
+  var ledger = json.decode<Ledger>(
+    `{"roster": {"last_number": 7, "members": [{"number": 7, "traits":`
+      + `{"name": "a", "picture_digest": "", "note_digest": "", "note_file": ""}}]}}`
+  )
+  expect ledger.identify([slide("a"), slide("b")]).keys() == [7, 8]
+}
+
 fn Ledger.play_for_hours(edit self, name: Str, hours: Int) {
   number = @identify([slide(name)]).keys()[0]
   for _ in 0..hours {

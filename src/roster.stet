@@ -48,12 +48,12 @@ spec fn resembles(a: Traits, b: Sighting) -> Bool {
 data Pairing { known_as: List<Size?>, present_as: List<Size?> }
 
 // Whether the two lists agree, and pair only slides that resemble each other.
-spec fn Pairing.is_sound(self, known: [Traits], present: [Sighting]) -> Bool {
+spec fn Pairing.is_sound(self, known: [Member], present: [Sighting]) -> Bool {
   @known_as.size == present.size
     and @present_as.size == known.size
     and (every p in 0..present.size {
       if @known_as[p] is some(k) {
-        k < known.size and @present_as[k] == p and resembles(known[k], present[p])
+        k < known.size and @present_as[k] == p and resembles(known[k].traits, present[p])
       }
     })
     and (every k in 0..known.size {
@@ -62,7 +62,7 @@ spec fn Pairing.is_sound(self, known: [Traits], present: [Sighting]) -> Bool {
 }
 
 // Pairs up the slides that are still unpaired, wherever the clue links them.
-fn Pairing.follow(edit self, clue: Clue, known: [Traits], present: [Sighting]) {
+fn Pairing.follow(edit self, clue: Clue, known: [Member], present: [Sighting]) {
   proved require @is_sound(known, present)
   claim @is_sound(known, present)
   claim every p in 0..present.size {
@@ -75,7 +75,9 @@ fn Pairing.follow(edit self, clue: Clue, known: [Traits], present: [Sighting]) {
 
   claim every p in 0..present.size {
     every k in 0..known.size {
-      if @known_as[p] is none and @present_as[k] is none { not clue.links(known[k], present[p]) }
+      if @known_as[p] is none and @present_as[k] is none {
+        not clue.links(known[k].traits, present[p])
+      }
     }
   }
 
@@ -87,23 +89,27 @@ fn Pairing.follow(edit self, clue: Clue, known: [Traits], present: [Sighting]) {
   }
 }
 
-fn Pairing.find_unpaired(self, clue: Clue, known: [Traits], sighting: Sighting) -> Size? {
-  for at, earlier in known {
-    if @present_as[at] is none and clue.links(earlier, sighting) { return at }
+// Several slides may have had one name or one picture. Then it's the one that had it last.
+fn Pairing.find_unpaired(self, clue: Clue, known: [Member], sighting: Sighting) -> Size? {
+  var found: Size? = none
+  for at, member in known {
+    if @present_as[at] is not none { continue }
+    if found is some(best) and member.last_call <= known[best].last_call { continue }
+    if clue.links(member.traits, sighting) { found = at }
   }
 
-  none
+  found
 }
 
 // Works out which of the known slides each of those that are present is.
-fn recognize(known: [Traits], present: [Sighting]) -> Pairing {
+fn recognize(known: [Member], present: [Sighting]) -> Pairing {
   // No two slides are taken for the same one, and none for one that it's nothing like.
   claim result.is_sound(known, present)
 
   // A slide is new only if every known slide that resembles it is accounted for.
   claim every p in 0..present.size {
     every k in 0..known.size {
-      if result.known_as[p] is none and resembles(known[k], present[p]) {
+      if result.known_as[p] is none and resembles(known[k].traits, present[p]) {
         result.present_as[k] is not none
       }
     }
@@ -132,9 +138,10 @@ data Member {
   number: SlideNumber,
   traits: Traits,
   absent_ms: Int? = none,  // none while it's in the folder
+  last_call: Int = 0,      // the last roll call that it was admitted for
 }
 
-pub type Roster { members: List<Member> = [], last_number: SlideNumber = 0 }
+pub type Roster { members: List<Member> = [], last_number: SlideNumber = 0, roll_calls: Int = 0 }
   // No number is ever given out twice.
   claim every member in @members { member.number <= @last_number }
   // allow(slow-guard): a roster is read once, at the start, and has a few thousand slides at most.
@@ -169,20 +176,21 @@ pub fn Roster.identify(
 
   distinct = without_copies(admitted)
   present = distinct.map(slide => slide.sighting()) + unfinished
-  pairing = recognize(@members.map(member => member.traits), present)
+  pairing = recognize(@members, present)
 
+  @roll_calls += 1
   for edit member in @members { member.absent_ms = member.absent_ms else 0 }
 
   var numbered = Map<SlideNumber, Slide>()
   for at, slide in distinct {
     traits = traits_of(slide)
     if pairing.known_as[at] is some(known) {
-      @members[known].traits = traits
-      @members[known].absent_ms = none
-      numbered[@members[known].number] = slide
+      number = @members[known].number
+      @members[known] = Member { number, traits, last_call: @roll_calls }
+      numbered[number] = slide
     } else {
       @last_number += 1
-      @members.push(Member { number: @last_number, traits })
+      @members.push(Member { number: @last_number, traits, last_call: @roll_calls })
       numbered[@last_number] = slide
     }
   }

@@ -63,6 +63,19 @@ test "two slides may share a picture" {
   expect numbers([before, [slide("lunch", "bun", note(3))]]) == "lunch=2"
 }
 
+test "of two slides that have had a name, the later keeps its number when it's replaced" {
+  renamed: List<Slide> = [slide("a", "bun", note_file: "b")]
+  replaced: List<Slide> = [slide("a", "cake", note(2))]
+  expect numbers([a_and_b(), renamed, [], replaced]) == "a=2"
+}
+
+test "of two slides that have had a picture, the later keeps its number when it's renamed" {
+  both: List<Slide> = [slide("a", "bun", note(1)), slide("b", "bun", note(2))]
+  renamed: List<Slide> = [slide("z", "bun", note(3))]
+  kept = each(0, 1)
+  expect numbers([both, [both[kept]], [], renamed]) == "z={kept + 1}"
+}
+
 type Edit = keep | rename | new_picture | new_note | replace_both | rename_with_new_note
 
 // Each round replaces the whole folder, and the names may be passed from one slide to another.
