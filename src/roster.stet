@@ -8,6 +8,15 @@ import ./slides { Sighting, Slide }
 data Traits { id: Text?, name: Text, picture_digest: Text, note_digest: Text, note_file: Text }
 
 fn traits_of(slide: Slide) -> Traits {
+  // What's remembered of a slide is all that's seen of it.
+  claim slide.sighting() == Sighting {
+    name: result.name,
+    id: result.id,
+    picture_digest: result.picture_digest,
+    note_digest: result.note_digest,
+    note_file: result.note_file,
+  }
+
   Traits {
     id: slide.note.id,
     name: slide.name,
@@ -18,7 +27,14 @@ fn traits_of(slide: Slide) -> Traits {
 }
 
 // What two sightings of one slide may have in common.
-type Clue = id | contents | note_file | picture_and_name | picture | name
+table Clue         | weight: Int {
+  id               | 6
+  contents         | 5
+  note_file        | 4
+  picture_and_name | 3
+  picture          | 2
+  name             | 1
+}
 
 fn Clue.links(self, a: Traits, b: Sighting) -> Bool {
   if a.id is not none and b.id is not none { return self is :id and a.id == b.id }
@@ -36,24 +52,35 @@ fn Clue.links(self, a: Traits, b: Sighting) -> Bool {
   }
 }
 
-// Whether two sightings may be of one slide, which has been replaced or renamed in between.
-spec fn resembles(a: Traits, b: Sighting) -> Bool {
-  if a.id is not none and b.id is not none { return a.id == b.id }
-  a.name == b.name
-    or (a.picture_digest == b.picture_digest and b.note_digest is not none)
-    or (a.note_file == b.note_file and a.note_digest == b.note_digest)
+// How strong the case is that a sighting is of a known slide, in the order that NOTES.md gives.
+// It's 0 if they can't be the same slide.
+spec fn likeness(known: Member, seen: Sighting) -> Int {
+  was = known.traits
+  if was.id is not none and seen.id is not none {
+    return if was.id == seen.id { 6 } else { 0 }
+  }
+
+  same_picture = seen.picture_digest == was.picture_digest
+  same_note = seen.note_digest == was.note_digest
+  if same_note and same_picture { return 5 }
+  if same_note and seen.note_file == was.note_file { return 4 }
+  if seen.name == was.name {
+    return if same_picture or seen.picture_digest is none { 3 } else { 1 }
+  }
+
+  if same_picture and seen.note_digest is not none { 2 } else { 0 }
 }
 
 // Pairs slides that are present with known ones, by their positions in the two lists.
 data Pairing { known_as: List<Size?>, present_as: List<Size?> }
 
-// Whether the two lists agree, and pair only slides that resemble each other.
-spec fn Pairing.is_sound(self, known: [Member], present: [Sighting]) -> Bool {
+// Whether the two lists agree, and pair only slides that are at least this alike.
+spec fn Pairing.is_sound(self, known: [Member], present: [Sighting], least: Int) -> Bool {
   @known_as.size == present.size
     and @present_as.size == known.size
     and (every p in 0..present.size {
       if @known_as[p] is some(k) {
-        k < known.size and @present_as[k] == p and resembles(known[k].traits, present[p])
+        k < known.size and @present_as[k] == p and likeness(known[k], present[p]) >= least
       }
     })
     and (every k in 0..known.size {
@@ -61,27 +88,50 @@ spec fn Pairing.is_sound(self, known: [Member], present: [Sighting]) -> Bool {
     })
 }
 
-// Pairs up the slides that are still unpaired, wherever the clue links them.
-fn Pairing.follow(edit self, clue: Clue, known: [Member], present: [Sighting]) {
-  proved require @is_sound(known, present)
-  claim @is_sound(known, present)
-  claim every p in 0..present.size {
-    if (old self).known_as[p] is some(k) { @known_as[p] == k }
-  }
-
-  claim every k in 0..known.size {
-    if @present_as[k] is none { (old self).present_as[k] is none }
-  }
-
-  claim every p in 0..present.size {
-    every k in 0..known.size {
-      if @known_as[p] is none and @present_as[k] is none {
-        not clue.links(known[k].traits, present[p])
-      }
+// Whether these two are paired, or one of them has a better match. Between equal matches, the
+// better is the known slide that was here last, or the sighting that's listed first.
+spec fn Pairing.settles(self, known: [Member], present: [Sighting], k: Int, p: Int) -> Bool {
+  wanted = likeness(known[k], present[p])
+  if @known_as[p] is some(other) {
+    got = likeness(known[other], present[p])
+    if got > wanted or (got == wanted and known[other].last_call >= known[k].last_call) {
+      return true
     }
   }
 
+  rival = @present_as[k] else return false
+  got = likeness(known[k], present[rival])
+  got > wanted or (got == wanted and rival < p)
+}
+
+// Whether every match that's at least this strong has been made, or has lost to a better one.
+spec fn Pairing.is_best(self, known: [Member], present: [Sighting], least: Int) -> Bool {
+  @is_sound(known, present, least) and every p in 0..present.size {
+    every k in 0..known.size {
+      if likeness(known[k], present[p]) >= least { @settles(known, present, k, p) }
+    }
+  }
+}
+
+// Pairs up the slides that are still unpaired, wherever the clue links them.
+fn Pairing.follow(edit self, clue: Clue, known: [Member], present: [Sighting]) {
+  proved require @is_best(known, present, clue.weight + 1)
+  claim @is_best(known, present, clue.weight)
+
   for at, sighting in present {
+    invariant @is_sound(known, present, clue.weight)
+    invariant every p in 0..present.size {
+      if @known_as[p] is some(k) and likeness(known[k], present[p]) == clue.weight { p < at }
+    }
+
+    invariant every p in 0..present.size {
+      every k in 0..known.size {
+        if likeness(known[k], present[p]) >= clue.weight + if p < at { 0 } else { 1 } {
+          @settles(known, present, k, p)
+        }
+      }
+    }
+
     if @known_as[at] is none and @find_unpaired(clue, known, sighting) is some(found) {
       @known_as[at] = found
       @present_as[found] = at
@@ -91,6 +141,17 @@ fn Pairing.follow(edit self, clue: Clue, known: [Member], present: [Sighting]) {
 
 // Several slides may have had one name or one picture. Then it's the one that had it last.
 fn Pairing.find_unpaired(self, clue: Clue, known: [Member], sighting: Sighting) -> Size? {
+  proved require @present_as.size == known.size
+  claim if result is some(k) {
+    k < known.size and @present_as[k] is none and clue.links(known[k].traits, sighting)
+  }
+
+  claim every k in 0..known.size {
+    if @present_as[k] is none and clue.links(known[k].traits, sighting) {
+      result is some(best) and known[k].last_call <= known[best].last_call
+    }
+  }
+
   var found: Size? = none
   for at, member in known {
     if @present_as[at] is not none { continue }
@@ -103,17 +164,9 @@ fn Pairing.find_unpaired(self, clue: Clue, known: [Member], sighting: Sighting) 
 
 // Works out which of the known slides each of those that are present is.
 fn recognize(known: [Member], present: [Sighting]) -> Pairing {
-  // No two slides are taken for the same one, and none for one that it's nothing like.
-  claim result.is_sound(known, present)
-
-  // A slide is new only if every known slide that resembles it is accounted for.
-  claim every p in 0..present.size {
-    every k in 0..known.size {
-      if result.known_as[p] is none and resembles(known[k].traits, present[p]) {
-        result.present_as[k] is not none
-      }
-    }
-  }
+  // No two slides are taken for the same one, and none for one that it's nothing like. A match is
+  // passed over only for a better one, so a slide is new only if all that it resembles are taken.
+  claim result.is_best(known, present, 1)
 
   var pairing = Pairing {
     known_as: List<Size?>.filled(present.size, none),
@@ -130,6 +183,33 @@ fn recognize(known: [Member], present: [Sighting]) -> Pairing {
   pairing
 }
 
+// Whether the two have a name, an id, a note file or all of their contents in common.
+spec fn share_more_than_a_picture(known: Member, seen: Sighting) -> Bool {
+  was = known.traits
+  seen.name == was.name
+    or (seen.id is not none and seen.id == was.id)
+    or (seen.note_digest == was.note_digest
+      and (seen.note_file == was.note_file or seen.picture_digest == was.picture_digest))
+}
+
+// A slide that has kept its name and its picture, finished or not, keeps its number, however many
+// others have that picture.
+pub proof fn staying_keeps_the_number(
+  known: List<Member>,
+  present: List<Sighting>,
+  k: Size,
+  p: Size,
+) {
+  require k < known.size and p < present.size
+  require present[p].name == known[k].traits.name
+  require present[p].picture_digest == known[k].traits.picture_digest
+  require present[p].id is none or present[p].id == known[k].traits.id
+  require every at, other in known { at == k or not share_more_than_a_picture(other, present[p]) }
+  require every at, other in present { at == p or not share_more_than_a_picture(known[k], other) }
+
+  claim recognize(known, present).known_as[p] == k
+}
+
 // A slide is forgotten once others have played for this long without it in the folder. That doesn't
 // go by the date, which a kiosk may have wrong.
 const longest_absence_ms = 30 * 24 * 60 * 60 * 1000
@@ -144,6 +224,7 @@ data Member {
 pub type Roster { members: List<Member> = [], last_number: SlideNumber = 0, roll_calls: Int = 0 }
   // No number is ever given out twice.
   claim every member in @members { member.number <= @last_number }
+  claim every member in @members { member.last_call <= @roll_calls }
   // allow(slow-guard): a roster is read once, at the start, and has a few thousand slides at most.
   claim every i in 0..@members.size {
     every j in 0..i { @members[j].number < @members[i].number }
@@ -174,15 +255,46 @@ pub fn Roster.identify(
   claim @members.size >= (old @members).size
   claim every at, member in old @members { @members[at].number == member.number }
 
+  // Each slide gets the number of the known slide that it's recognized as, or else an unused one.
+  spec before = old @members
+  spec slides = without_copies(admitted)
+  spec matches = recognize(before, sightings(slides, unfinished)).known_as
+  claim result.size == slides.size
+  claim every at, slide in slides { result.get(number_for(at, matches, old self)) == slide }
+
+  // Each is remembered as it is now, and any other as it was.
+  claim every member in @members {
+    if result.get(member.number) is some(slide) {
+      member.traits == traits_of(slide)
+        and member.absent_ms is none
+        and member.last_call == @roll_calls
+    }
+  }
+
+  claim every at, member in before {
+    if not result.has(member.number) {
+      @members[at] == Member { ..member, absent_ms: member.absent_ms else 0 }
+    }
+  }
+
   distinct = without_copies(admitted)
-  present = distinct.map(slide => slide.sighting()) + unfinished
-  pairing = recognize(@members, present)
+  pairing = recognize(@members, sightings(distinct, unfinished))
 
   @roll_calls += 1
   for edit member in @members { member.absent_ms = member.absent_ms else 0 }
 
   var numbered = Map<SlideNumber, Slide>()
   for at, slide in distinct {
+    invariant numbered.size == at and @last_number == old @last_number + newcomers(matches[..at])
+    invariant every number, _ in numbered { number <= @last_number }
+    invariant every k, member in before {
+      numbered.has(member.number) == (pairing.present_as[k] is some(p) and p < at)
+    }
+
+    invariant every done in 0..at {
+      numbered.get(number_for(done, matches, old self)) == distinct[done]
+    }
+
     traits = traits_of(slide)
     if pairing.known_as[at] is some(known) {
       number = @members[known].number
@@ -198,6 +310,22 @@ pub fn Roster.identify(
   numbered
 }
 
+spec fn newcomers(matches: [Size?]) -> Int { matches.count(known => known is none) }
+
+// The known slide's number if there's a match, and otherwise the next that has never been used.
+spec fn number_for(at: Int, matches: [Size?], roster: Roster) -> Int {
+  if matches.get(at) is some(some(k)) and roster.members.get(k) is some(member) {
+    return member.number
+  }
+
+  roster.last_number + newcomers(matches[..at.clamp(0, matches.size)]) + 1
+}
+
+// The admitted slides come first, so that they win a tie.
+fn sightings(admitted: [Slide], unfinished: [Sighting]) -> List<Sighting> {
+  admitted.map(slide => slide.sighting()) + unfinished
+}
+
 // Counts a turn against the slides that are absent, and returns those that are now forgotten.
 pub fn Roster.pass_time(edit self, ms: Int) -> List<SlideNumber> {
   for edit member in @members {
@@ -211,9 +339,43 @@ pub fn Roster.pass_time(edit self, ms: Int) -> List<SlideNumber> {
 
 fn Member.is_long_gone(self) -> Bool { @absent_ms is some(ms) and ms >= longest_absence_ms }
 
+spec fn is_copy(a: Slide, b: Slide) -> Bool {
+  a.note.id == b.note.id
+    and (a.note.id is not none
+      or (a.picture_digest == b.picture_digest and a.note_digest == b.note_digest))
+}
+
 fn without_copies(admitted: [Slide]) -> List<Slide> {
+  // Each slide is there once.
+  claim every slide in result { admitted.has(slide) }
+  claim every slide in admitted {
+    any kept in result { is_copy(slide, kept) }
+  }
+
+  claim every i in 0..result.size {
+    every j in 0..i { not is_copy(result[i], result[j]) }
+  }
+
   var ids = Set<Text>(), contents = Set<(Text, Text)>(), distinct = List<Slide>()
   for slide in admitted {
+    invariant every kept in distinct {
+      if kept.note.id is some(id) {
+        ids.has(id)
+      } else {
+        contents.has((kept.picture_digest, kept.note_digest))
+      }
+    }
+
+    invariant every id in ids {
+      any kept in distinct { kept.note.id == id }
+    }
+
+    invariant every files in contents {
+      any kept in distinct {
+        kept.note.id is none and (kept.picture_digest, kept.note_digest) == files
+      }
+    }
+
     is_first = if slide.note.id is some(id) {
       ids.add(id)
     } else {
