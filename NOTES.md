@@ -15,6 +15,8 @@
   isn't chosen. Here its turn ends at once. Nothing else that happens to a slide ends a turn early.
 - **Does a missing sold-out list mean that nothing is sold out?** Here it doesn't. While the list
   can't be read, only slides that feature no dish are chosen.
+- **When are two names the same dish?** When they differ only in the ways that README.md lists.
+  `Cafe` isn't `Café`, since in some languages an accent is all that tells two dishes apart.
 
 ## Rules that must always hold
 1. A slide is never chosen while one of its dishes is listed as sold out.
@@ -43,6 +45,7 @@
 - A slide is forgotten after 30 days of play without it. If it comes back, it's a new slide.
 - A dish is back once the list has been readable, closed and without it for 2 seconds. After a
   start, no dish is promoted until the list has been readable and closed for 2 seconds.
+- A sold-out list with a zero byte in it, as UTF-16 has, counts as unreadable.
 - The first turn begins 2 seconds after the program starts. The time zone is read only then.
 - If a dish sells out between its slide being chosen and shown, the turn is logged with 0 ms.
 - If the log is moved away around a crash, the last line may be repeated in the new log, with the

@@ -117,6 +117,25 @@ test "a slide comes off when its dish sells out, and returns with it" {
   })
 }
 
+test "a slide comes off however the kitchen has typed its dish" {
+  with_kiosk(() => {
+    put_slide("a", note(1, ["Chef's Big Café"]))
+    _ = start_kiosk()
+    expect on_screen() == "a"
+    write_file(
+      "sold-out.txt",
+      each(
+        "Chef's Big  Café\n",
+        "Chef's\u{a0}Big Café\n",
+        "Chef’s Big Café\n",
+        "Soup\rChef's Big Café\rPie\r",
+      ),
+    )
+    wait(200ms)
+    expect watch(2) == "- -"
+  })
+}
+
 test "hours and last days go by the kiosk's own time zone" {
   scenarios.run(main, autostart: false, settings: ["TZ=EST5"], () => {
     put_slide("early", note(more: `"hours": ["04:00-05:00"]`))

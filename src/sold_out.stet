@@ -5,17 +5,17 @@
 import file_details
 import io
 import system
-import unicode
 import ./catalog { settle_time }
+import ./dishes { DishKey }
 import ./notes { Note }
 
-// What one look at the file found. Dishes are kept as their `unicode.name_key`.
-type Reading = whole(Set<Text>) | being_written(Set<Text>) | unreadable
+// What one look at the file found.
+type Reading = whole(Set<DishKey>) | being_written(Set<DishKey>) | unreadable
 
 pub type SoldOut {
-  dishes: Set<Text> = Set(),
+  dishes: Set<DishKey> = Set(),
   // When the list stopped naming each of those dishes that it no longer has.
-  taken_off: Map<Text, MonotonicTime> = Map(),
+  taken_off: Map<DishKey, MonotonicTime> = Map(),
   whole_since: MonotonicTime? = none,
   // Until the list has been followed for a while, there's no knowing what it had a moment ago.
   has_settled: Bool = false,
@@ -27,21 +27,39 @@ pub fn SoldOut.new() -> SoldOut { SoldOut {} }
 
 // Returns whether the note features a dish that's sold out.
 pub fn SoldOut.rules_out(self, note: Note) -> Bool {
-  note.dishes.any(dish => @dishes.has(unicode.name_key(dish)))
+  claim result == any dish in note.dishes { @dishes.has(dishes.key(dish)) }
+
+  note.dishes.any(dish => @dishes.has(dishes.key(dish)))
 }
 
 // Returns whether every dish that the note features is known to be on sale.
 pub fn SoldOut.clears(self, note: Note) -> Bool {
   claim if result {
-    every dish in note.dishes { not @dishes.has(unicode.name_key(dish)) }
+    every dish in note.dishes { not @dishes.has(dishes.key(dish)) }
   }
 
   claim if not @is_readable { result == note.dishes.is_empty() }
+
+  // Once the list has settled, nothing else holds a slide back.
+  claim if @is_readable and @has_settled { result == not @rules_out(note) }
 
   note.dishes.is_empty() or (@is_readable and @has_settled and not @rules_out(note))
 }
 
 pub fn SoldOut.look(edit self, path: Path) {
+  // Either no dish is promoted, or the file has just been read and every line of it is sold out.
+  claim if @is_readable {
+    last file_details.open_regular_file(opened) returned _ and opened == path
+  }
+
+  claim if @is_readable {
+    last io.File.read_all returned contents
+      and contents.utf8() is some(text)
+      and every dish: DishKey {
+        if dishes.lists(text.char_list(), dish) { @dishes.has(dish) }
+      }
+  }
+
   var complaint: Text? = none
   reading = read(path) catch e {
     complaint = "can't be read: {e.unquoted()}"
@@ -61,12 +79,13 @@ pub fn SoldOut.look(edit self, path: Path) {
 fn read(path: Path) -> Reading {
   is_open = io.is_open_for_writing(path) == true
   contents = file_details.open_regular_file(path).read_all()
-  listed = parse(contents.utf8() else fail io.error(path, :not_utf8))
-  if is_open { :being_written(listed) } else { :whole(listed) }
-}
+  text = contents.utf8() else fail io.error(path, :not_utf8)
 
-fn parse(text: Str) -> Set<Text> {
-  Set.of(text.lines().map(line => unicode.name_key(line)).filter(dish => not dish.is_empty()))
+  // This is UTF-16, or what a power cut has left of a list, and would pass for a shorter one.
+  if contents.has(0) { fail io.error(path, :not_utf8) }
+
+  listed = dishes.parse_list(text.char_list())
+  if is_open { :being_written(listed) } else { :whole(listed) }
 }
 
 fn SoldOut.update(edit self, reading: Reading, now: MonotonicTime) {
@@ -80,6 +99,25 @@ fn SoldOut.update(edit self, reading: Reading, now: MonotonicTime) {
     every dish in old @dishes { @dishes.has(dish) }
   }
 
+  // A dish stays sold out only while the list has named it within the last two seconds.
+  claim if reading is :whole(listed) {
+    every dish in @dishes {
+      listed.has(dish)
+        or ((old @dishes).has(dish) and now - ((old @taken_off).get(dish) else now) < 2s)
+    }
+  }
+
+  // It's back only once a whole list has been without it for that long.
+  claim every dish in old @dishes {
+    @dishes.has(dish) or ((old @taken_off).get(dish) is some(since) and now - since >= 2s)
+  }
+
+  claim every dish, since in @taken_off {
+    reading is :whole(listed)
+      and not listed.has(dish)
+      and since == ((old @taken_off).get(dish) else now)
+  }
+
   claim @is_readable == (reading is not :unreadable)
 
   @is_readable = reading is not :unreadable
@@ -90,9 +128,18 @@ fn SoldOut.update(edit self, reading: Reading, now: MonotonicTime) {
   @whole_since = none
 }
 
-fn SoldOut.replace_list(edit self, listed: Set<Text>, now: MonotonicTime) {
-  var taken_off = Map<Text, MonotonicTime>()
-  for dish in @dishes.difference(listed) {
+fn SoldOut.replace_list(edit self, listed: Set<DishKey>, now: MonotonicTime) {
+  var taken_off = Map<DishKey, MonotonicTime>()
+  unlisted = @dishes.difference(listed)
+  for dish in unlisted {
+    invariant every other: DishKey {
+      taken_off.has(other)
+        == (@dishes.has(other)
+          and not listed.has(other)
+          and not _rest.has(other)
+          and now - (@taken_off.get(other) else now) < 2s)
+    }
+
     since = @taken_off.get(dish) else now
     if now - since < settle_time { taken_off[dish] = since }
   }

@@ -62,9 +62,23 @@ test "a list that was empty for a moment as the watcher started isn't trusted" {
   expect not list.clears_dishes(["Soup"])
 }
 
+test "a list that's open for writing as the watcher starts isn't trusted, and it says so once" {
+  _writer = io.open_to_write("list")
+  var list = SoldOut.new()
+  list.follow(10)
+  expect not list.clears_dishes(["Soup"])
+  expect Log.lines == ["no dish is promoted while the sold-out list is open for writing"]
+}
+
 test "while the list can't be read, only slides with no dishes are cleared" {
   var list = following("Soup")
-  if each(true, false) { io.remove("list") } else { io.save("list", [0xff, 0xfe, 'S', 0]) }
+  match each(0..4) {
+    0 => io.remove("list")
+    1 => io.save("list", [0xff, 0xfe, 'S', 0])
+    2 => io.save("list", ['S', 0, 'o', 0, 'u', 0, 'p', 0])
+    else => io.save("list", [0, 0, 0, 0])
+  }
+
   list.follow(10)
   expect not list.clears_dishes(["Salad"]) and list.clears_dishes([])
   expect Log.lines.size == 1

@@ -1,0 +1,115 @@
+// Reads and compares the names of dishes. Head office types them in the notes and the kitchen in
+// the sold-out list, with different programs, so the same name is seldom the same bytes.
+import unicode
+
+// What's left of a name without all that depends on how it was typed.
+pub type DishKey = Text
+
+// Apostrophes and quotation marks, and what people type in their place.
+fn is_quote(c: Char) -> Bool {
+  c is '\'' | '"' | '`' | '´' | '«' | '»' | '‹' | '›' | '\u{2018}'..='\u{201f}' | '\u{2032}'
+    or c is '\u{2b9}'..='\u{2bd}' | '\u{5f3}' | '\u{5f4}' | '\u{1ffd}'
+}
+
+fn is_dash(c: Char) -> Bool { c is '-' | '\u{2010}'..='\u{2015}' | '\u{2212}' }
+
+// Whether a character helps to tell one dish from another.
+fn counts(c: Char) -> Bool {
+  claim if c.is_space() or c is '\'' | '‘' | '’' | '"' | '“' | '”' | '-' | '–' | '—' { not result }
+  claim if c is 'a'..='z' | 'A'..='Z' | '0'..='9' { result }
+
+  if c is 'a'..='z' | 'A'..='Z' | '0'..='9' { return true }
+  not (c < ' ' or c.is_space() or is_quote(c) or is_dash(c) or unicode.is_default_ignorable(c))
+}
+
+fn text_of(chars: [Char]) -> Text {
+  var text = ""
+  for c in chars { text.push_char(c) }
+  text
+}
+
+// Folding turns some quotes into accents, and other characters into quotes, so it filters twice.
+fn key_of_chars(name: [Char]) -> DishKey {
+  folded = unicode.name_key(unicode.nfkc(text_of(name.filter(counts))))
+  text_of(folded.char_list().filter(counts))
+}
+
+pub fn key(name: Str) -> DishKey { key_of_chars(name.char_list()) }
+
+// Spaces, hyphens and quotes never hide a dish, wherever they are and however many there are.
+pub proof fn spelling_is_ignored(
+  start: List<Char>,
+  one: List<Char>,
+  other: List<Char>,
+  end: List<Char>,
+  a: List<Char>,
+  b: List<Char>,
+) {
+  require a == start + one + end and b == start + other + end
+  require every c in one + other { not counts(c) }
+
+  claim key_of_chars(a) == key_of_chars(b)
+
+  // The key depends on nothing but these.
+  prove a.filter(counts) == b.filter(counts)
+}
+
+// These are all that Unicode says end a line.
+spec fn ends_line(c: Char) -> Bool { Int(c) is 0x0a | 0x0b | 0x0c | 0x0d | 0x85 | 0x2028 | 0x2029 }
+
+// A byte order mark may be all that's left of a list that has been emptied.
+fn is_blank(c: Char) -> Bool { c.is_space() or c == '\u{feff}' }
+
+// Whether the text has a whole line from one position to another, and it isn't blank.
+spec fn is_line(text: [Char], from: Int, to: Int) -> Bool {
+  0 <= from < to <= text.size
+    and (from == 0 or ends_line(text[from - 1]))
+    and (to == text.size or ends_line(text[to]))
+    and (every at in from..to { not ends_line(text[at]) })
+    and not text[from..to].all(is_blank)
+}
+
+// Whether some line of a list names the dish.
+pub spec fn lists(text: [Char], dish: DishKey) -> Bool {
+  any from in 0..text.size {
+    any to in 0..=text.size {
+      is_line(text, from, to) and key_of_chars(text[from..to]) == dish
+    }
+  }
+}
+
+// Returns the dishes that a list names.
+pub fn parse_list(text: [Char]) -> Set<DishKey> {
+  // No line is missed, however it ends, and none is made up.
+  claim every dish: DishKey {
+    if lists(text, dish) { result.has(dish) }
+  }
+
+  claim every dish in result { lists(text, dish) }
+
+  var listed = Set<DishKey>(), start = 0
+  for end in 0..text.size + 1 {
+    invariant 0 <= start <= end and (start == 0 or start > text.size or ends_line(text[start - 1]))
+    invariant every inside in start..end { inside < text.size and not ends_line(text[inside]) }
+    invariant every dish in listed { lists(text, dish) }
+    invariant every from in 0..text.size {
+      every to in 0..end {
+        if is_line(text, from, to) { listed.has(key_of_chars(text[from..to])) }
+      }
+    }
+
+    if end < text.size and text[end] is not '\n'..='\r' | '\u{85}' | '\u{2028}' | '\u{2029}' {
+      continue
+    }
+
+    line = text[start..end]
+    if not line.all(is_blank) {
+      prove is_line(text, start, end)
+      listed.add(key_of_chars(line))
+    }
+
+    start = end + 1
+  }
+
+  listed
+}
