@@ -78,20 +78,20 @@ pub spec fn lists(text: [Char], dish: DishKey) -> Bool {
   }
 }
 
-// Returns the dishes that a list names.
-pub fn parse_list(text: [Char]) -> Set<DishKey> {
+// Returns the dishes that a list names, each with a line that names it.
+pub fn parse_list(text: [Char]) -> Map<DishKey, Text> {
   // No line is missed, however it ends, and none is made up.
   claim every dish: DishKey {
     if lists(text, dish) { result.has(dish) }
   }
 
-  claim every dish in result { lists(text, dish) }
+  claim every dish, _ in result { lists(text, dish) }
 
-  var listed = Set<DishKey>(), start = 0
+  var listed = Map<DishKey, Text>(), start = 0
   for end in 0..text.size + 1 {
     invariant 0 <= start <= end and (start == 0 or start > text.size or ends_line(text[start - 1]))
     invariant every inside in start..end { inside < text.size and not ends_line(text[inside]) }
-    invariant every dish in listed { lists(text, dish) }
+    invariant every dish, _ in listed { lists(text, dish) }
     invariant every from in 0..text.size {
       every to in 0..end {
         if is_line(text, from, to) { listed.has(key_of_chars(text[from..to])) }
@@ -105,7 +105,7 @@ pub fn parse_list(text: [Char]) -> Set<DishKey> {
     line = text[start..end]
     if not line.all(is_blank) {
       prove is_line(text, start, end)
-      listed.add(key_of_chars(line))
+      listed[key_of_chars(line)] = text_of(line)
     }
 
     start = end + 1

@@ -36,7 +36,8 @@ test "no character is told from its other case, or from its parts" {
 test "a line may end in any way, and blank ones are skipped" {
   end = each("\n", "\r\n", "\r", "\u{b}", "\u{c}", "\u{85}", "\u{2028}", "\u{2029}")
   text = "\u{feff}{end}Soup{end}{end} {end}Fish pie{each("", end)}"
-  expect parse_list(text.char_list()) == Set.of([key("Soup"), key("Fish pie")])
+  expect parse_list(text.char_list())
+    == Map.of(["Soup", "Fish pie"], line => (key(line), copy line))
 }
 
 test "a dish can be listed, whatever it's called" (name: List<Char>) {

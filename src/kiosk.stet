@@ -84,6 +84,7 @@ fn Kiosk.start(edit self) {
 fn Kiosk.step(edit self) {
   @look()
   if @reason_to_choose() is some(ending) { @change_turn(ending) } else { @save(none) }
+  if not @catalog.is_behind { @sold_out.report_unknown_dishes(@admitted) }
 }
 
 fn Kiosk.stop(edit self) {

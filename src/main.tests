@@ -136,6 +136,22 @@ test "a slide comes off however the kitchen has typed its dish" {
   })
 }
 
+test "the operator is told once each time that a dish is listed and no slide features it" {
+  with_kiosk(() => {
+    put_slide("a", note(1, ["Café", "Soup"]))
+    write_file("sold-out.txt", "Cafe\nsoup\n")
+    process = start_kiosk()
+    for list in ["Cafe\n", "", "Cafe\n"] {
+      wait(20s)
+      write_file("sold-out.txt", list)
+    }
+
+    wait(1s)
+    notices = process.stderr().lines().filter(line => line.contains("is listed as sold out"))
+    expect notices.size == 2 and notices.all(line => line.contains(`"Cafe"`))
+  })
+}
+
 test "hours and last days go by the kiosk's own time zone" {
   scenarios.run(main, autostart: false, settings: ["TZ=EST5"], () => {
     put_slide("early", note(more: `"hours": ["04:00-05:00"]`))

@@ -8,9 +8,12 @@ import system
 import ./catalog { settle_time }
 import ./dishes { DishKey }
 import ./notes { Note }
+import ./slides { Slide }
+
+type Lines = Map<DishKey, Text>
 
 // What one look at the file found.
-type Reading = whole(Set<DishKey>) | being_written(Set<DishKey>) | unreadable
+type Reading = whole(Lines) | being_written(Lines) | unreadable
 
 pub type SoldOut {
   dishes: Set<DishKey> = Set(),
@@ -20,7 +23,9 @@ pub type SoldOut {
   // Until the list has been followed for a while, there's no knowing what it had a moment ago.
   has_settled: Bool = false,
   is_readable: Bool = false,
-  complaint: Text? = none,  // the last one that was logged, if it still stands
+  lines: Lines = Map(),             // of the last whole list
+  looked_up: Set<DishKey> = Set(),  // those of its dishes that have been looked for in the notes
+  complaint: Text? = none,          // the last one that was logged, if it still stands
 }
 
 pub fn SoldOut.new() -> SoldOut { SoldOut {} }
@@ -67,6 +72,7 @@ pub fn SoldOut.look(edit self, path: Path) {
   }
 
   @update(reading, Clock.monotonic())
+  if reading is :whole(lines) { @lines = lines }
 
   if reading is :being_written(_) and not @has_settled { complaint = "is open for writing" }
   if complaint != @complaint and complaint is some(why) {
@@ -74,6 +80,20 @@ pub fn SoldOut.look(edit self, path: Path) {
   }
 
   @complaint = complaint
+}
+
+// No way of comparing names catches every misspelling, so this says which new lines matched
+// nothing.
+pub fn SoldOut.report_unknown_dishes(edit self, admitted: [Slide]) {
+  @looked_up.retain(dish => @lines.has(dish))
+  if @looked_up.size == @lines.size { return }
+
+  featured = Set.of(admitted.flat_map(slide => slide.note.dishes.map(dish => dishes.key(dish))))
+  for dish, line in @lines {
+    if @looked_up.add(dish) and not featured.has(dish) {
+      Log.line("{line} is listed as sold out, but no slide features a dish of that name")
+    }
+  }
 }
 
 fn read(path: Path) -> Reading {
@@ -91,7 +111,7 @@ fn read(path: Path) -> Reading {
 fn SoldOut.update(edit self, reading: Reading, now: MonotonicTime) {
   // A dish that's listed is sold out at once.
   claim if reading is :whole(listed) | :being_written(listed) {
-    every dish in listed { @dishes.has(dish) }
+    every dish, _ in listed { @dishes.has(dish) }
   }
 
   // A list that's missing or unfinished brings no dish back.
@@ -121,9 +141,9 @@ fn SoldOut.update(edit self, reading: Reading, now: MonotonicTime) {
   claim @is_readable == (reading is not :unreadable)
 
   @is_readable = reading is not :unreadable
-  if reading is :whole(listed) { return @replace_list(listed, now) }
+  if reading is :whole(listed) { return @replace_list(Set.of(listed.keys()), now) }
 
-  if reading is :being_written(listed) { @dishes.add_all(listed) }
+  if reading is :being_written(listed) { @dishes.extend(listed.keys()) }
   @taken_off.clear()
   @whole_since = none
 }
