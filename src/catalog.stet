@@ -3,7 +3,6 @@
 import file_details
 import io
 import system
-import ./pictures
 import ./slides { Flaw, Sighting, Slide }
 
 // How long files have to stay the same before they're admitted. A new picture and its note seldom
@@ -174,7 +173,15 @@ fn Pair.read(edit self, folder: io.Folder, name: Str, now: MonotonicTime) {
 
 // Reads an admitted slide's files again, and returns its picture if they haven't changed since.
 pub fn Catalog.fetch(edit self, slide: Slide) -> List<u8>? {
-  claim if result is some(picture) { pictures.whole_format(picture) is not none }
+  claim if result is some(picture) { slide.is_pictured_by(picture) }
+
+  // It's refused exactly if the folder doesn't hold that same slide, complete, at this moment.
+  claim (result is not none)
+    == (last slides.read(_, name, _) returned (fresh, _)
+      and name == slide.name
+      and fresh.note == slide.note
+      and fresh.has_same_contents(slide))
+  claim if (old @pairs).has(slide.name) { slides.read called or io.Folder.open_to_read failed _ }
 
   edit pair = @pairs.get(slide.name) else return none
   found = slides.read(io.Folder.open_to_read(@path), slide.name, pair.files()) catch _ { none }

@@ -5,7 +5,6 @@ import ./alarm { Alarm }
 import ./catalog { Catalog, settle_time }
 import ./ledger { Ending, Ledger, Played, TurnLength, overtime }
 import ./notes { Note }
-import ./pictures
 import ./records { Records }
 import ./rotation { Entrants, SlideNumber }
 import ./screen { Screen }
@@ -178,17 +177,43 @@ fn Kiosk.end_turn(edit self, ending: Ending) -> Played? {
   @ledger.end_turn(Clock.monotonic() - turn.began, ending)
 }
 
+spec fn has_changed(slide: Slide) -> Bool { Catalog.fetch(_, slide) returned none }
+
 // Passes over any slide whose files have changed since the last look.
 fn Kiosk.choose(edit self, now: zone.LocalTime) -> Choice? {
   claim if result is some(choice) { @sold_out.clears(choice.slide.note) }
   claim if result is some(choice) { choice.slide.note.is_due(now) }
-  claim if result is some(choice) { pictures.whole_format(choice.picture) is not none }
-  claim identical(@sold_out, old @sold_out)
+  claim if result is some(choice) { choice.slide.is_pictured_by(choice.picture) }
+  claim identical(self, Kiosk { ..old self, catalog: @catalog })
+
+  // Every slide that may be shown is an entrant, with its share, unless its files have changed.
+  claim every number, slide in @numbered {
+    if slide.note.is_due(now) and @sold_out.clears(slide.note) {
+      has_changed(slide)
+        or (result is some(choice) and choice.entrants.get(number) == slide.note.share)
+    }
+  }
+
+  // No other slide is.
+  claim if result is some(choice) {
+    every number, _ in choice.entrants {
+      @numbered.get(number) is some(slide)
+        and slide.note.is_due(now)
+        and @sold_out.clears(slide.note)
+    }
+  }
+
+  // The turn goes to the entrant that's owed the most.
+  claim if result is some(choice) {
+    @numbered.get(choice.number) == choice.slide
+      and @ledger.rotation.is_most_owed(choice.number, choice.entrants, @settings.turn.ms())
+  }
 
   var entrants = entrants_at(now, @numbered, @sold_out)
   spec all_entrants = entrants
   while @ledger.next(entrants, @settings.turn) is some(number) {
-    invariant every each, _ in entrants { all_entrants.has(each) }
+    invariant every each, share in entrants { all_entrants.get(each) == share }
+    invariant every each, _ in all_entrants { entrants.has(each) or has_changed(@numbered[each]) }
 
     slide = @numbered[number]
     if @catalog.fetch(slide) is some(picture) { return Choice { number, slide, picture, entrants } }

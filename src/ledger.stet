@@ -42,7 +42,7 @@ pub Played is Json { is_saved = true }
 
 pub type Ledger {
   roster: Roster = Roster.new(),
-  rotation: Rotation = Rotation.new(),
+  pub readonly rotation: Rotation = Rotation.new(),
   totals_ms: Map<SlideNumber, Int> = Map(),
   turns_ended: Int = 0,
   turn: Turn? = none,

@@ -38,16 +38,17 @@ spec fn Rotation.owed_after_waiting(self, slide: Int, entrants: Entrants, length
   @owed(slide) + length * 1000 * (entrants.get(slide) else 0) / max(entrants.values().sum(), 1)
 }
 
+pub spec fn Rotation.is_most_owed(self, chosen: Int, entrants: Entrants, length: Int) -> Bool {
+  entrants.has(chosen) and every slide, _ in entrants {
+    @owed_after_waiting(slide, entrants, length) <= @owed_after_waiting(chosen, entrants, length)
+  }
+}
+
 // Returns the entrant that would be furthest behind if it missed a turn of this length. A tie goes
 // to the lowest number, so that the order of the names has no effect.
 pub fn Rotation.next(self, entrants: Entrants, length: TurnMs) -> SlideNumber? {
   claim (result is none) == entrants.is_empty()
-  claim if result is some(chosen) { entrants.has(chosen) }
-  claim if result is some(chosen) {
-    every slide, _ in entrants {
-      @owed_after_waiting(slide, entrants, length) <= @owed_after_waiting(chosen, entrants, length)
-    }
-  }
+  claim if result is some(chosen) { @is_most_owed(chosen, entrants, length) }
 
   all_shares = entrants.values().sum()
   var best: (Int, SlideNumber)? = none

@@ -22,8 +22,16 @@ pub type Slide {
 
 pub Slide is Equal
 
+// Whether this is the slide's own picture, and whole.
+pub fn Slide.is_pictured_by(self, picture: [u8]) -> Bool {
+  @picture_digest == digest(picture) and pictures.whole_format(picture) == @format
+}
+
 pub fn Slide.has_same_contents(self, other: Slide) -> Bool {
-  @picture_digest == other.picture_digest and @note_digest == other.note_digest
+  @picture_digest == other.picture_digest
+    and @note_digest == other.note_digest
+    and @format == other.format
+    and @note == other.note
 }
 
 // What there is to recognize a slide by. For an unfinished one, whatever can't be told is none.
@@ -95,8 +103,15 @@ fn digest(contents: [u8]) -> Text { codec.hex(sha256.sha256(contents)) }
 
 // Makes a slide from the contents of its files, or fails with a Flaw.
 pub fn Slide.of(name: Str, picture: [u8], note_contents: [u8], note_file: Str = "") -> Slide {
-  claim if succeeds { pictures.whole_format(picture) == result.format }
-  claim if succeeds { result.picture_digest == digest(picture) }
+  claim if succeeds { result.name == name and result.is_pictured_by(picture) }
+  claim if succeeds {
+    notes.parse(note_contents) == result.note and result.note_digest == digest(note_contents)
+  }
+
+  // A note that names its picture is paired with no other.
+  claim if succeeds and result.note.picture_sha256 is some(wanted) {
+    wanted.lower_ascii() == digest(picture)
+  }
 
   note = notes.parse(note_contents) catch e { fail Flaw.bad_note("{e}") }
   format = pictures.whole_format(picture) else fail Flaw.bad_picture
@@ -110,7 +125,12 @@ pub fn Slide.of(name: Str, picture: [u8], note_contents: [u8], note_file: Str = 
 
 // Reads the slide that these files make, and returns it with its picture. Fails with a Flaw.
 pub fn read(folder: io.Folder, name: Str, files: [Text]) -> (Slide, List<u8>) {
-  claim if succeeds { pictures.whole_format(result.1) == result.0.format }
+  claim if succeeds { result.0.name == name and result.0.is_pictured_by(result.1) }
+
+  // Linux has been asked about each file, and hasn't said that it's open for writing.
+  claim before io.Folder.read(_, file, _) {
+    any io.Folder.is_open_for_writing(_, asked) returned answer { asked == file and answer != true }
+  }
 
   picture_file = files.first_where(file => role_of(file) == :picture) else fail Flaw.no_picture
   note_file = files.first_where(file => role_of(file) == :note) else fail Flaw.no_note
