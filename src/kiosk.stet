@@ -44,6 +44,20 @@ pub fn run(settings: Settings) {
     last Kiosk.choose returned some(choice) and choice.slide == slide and choice.picture == picture
   }
 
+  // The turn that's accounted for is the one that was chosen, among the same entrants.
+  claim before Ledger.begin_turn(_, number, slide, entrants, _, planned) {
+    last Kiosk.choose returned some(choice)
+      and choice.number == number
+      and choice.slide == slide
+      and identical(choice.entrants, entrants)
+      and planned == settings.turn
+  }
+
+  // The choice goes by the local time at that moment.
+  claim before Kiosk.choose(chooser, now) {
+    last Clock.now returned moment and now == chooser.settings.zone.to_local(moment)
+  }
+
   var kiosk = Kiosk {
     settings,
     alarm: Alarm.new(),
@@ -81,6 +95,17 @@ fn Kiosk.start(edit self) {
 }
 
 fn Kiosk.step(edit self) {
+  // It never leaves the screen empty, or a turn running over, without choosing again.
+  claim if succeeds {
+    Kiosk.change_turn called
+      or (@turn is some(turn)
+        and not @sold_out.rules_out(turn.note)
+        and any Clock.monotonic returned now { now < turn.began + @settings.turn })
+  }
+
+  // A slide is chosen only after a fresh look at the files.
+  claim before Kiosk.choose(_, _) { Catalog.look called and SoldOut.look called }
+
   @look()
   if @reason_to_choose() is some(ending) { @change_turn(ending) } else { @save(none) }
   if not @catalog.is_behind { @sold_out.report_unknown_dishes(@admitted) }
@@ -141,6 +166,12 @@ fn Kiosk.time_to_wait(self) -> Duration {
 
 // Puts the next slide on the screen, or clears it if none may be shown.
 fn Kiosk.change_turn(edit self, ending: Ending) {
+  // A slide that's chosen is shown, unless its dish has sold out in between.
+  claim if succeeds {
+    last Kiosk.choose returned chosen
+      and if chosen is some(choice) { Screen.show called or @sold_out.rules_out(choice.slide.note) }
+  }
+
   ended = @end_turn(ending)
 
   // Each picture goes up a little after this, and comes down as long after its turn. So counting

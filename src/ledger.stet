@@ -79,6 +79,14 @@ pub fn Ledger.begin_turn(
   planned: TurnLength,
 ) {
   require @turn is none
+  claim identical(self, Ledger { ..old self, turn: @turn })
+  claim @turn is some(turn)
+    and turn.slide == number
+    and turn.name == slide.name
+    and turn.picture_sha256 == slide.picture_digest
+    and identical(turn.entrants, old entrants)
+    and turn.started == now
+    and turn.planned_ms == planned.ms()
 
   @turn = Turn {
     slide: number,
@@ -93,6 +101,18 @@ pub fn Ledger.begin_turn(
 // Accounts for the turn that's under way, if there is one.
 pub fn Ledger.end_turn(edit self, elapsed: Duration, ending: Ending) -> Played? {
   claim @turn is none and (result is none) == (old @turn is none)
+  claim if result is none { identical(self, old self) }
+
+  // The rotation is charged for this turn, and that's all that changes what a slide is owed, until
+  // it's forgotten.
+  claim if old @turn is some(turn) and result is some(played) {
+    every slide: Int {
+      (old @roster).outlasts(slide, played.ms)
+        or @rotation.owed(slide)
+          == (old @rotation).charged(turn.entrants, turn.slide, min(played.ms, turn.planned_ms))
+            .owed(slide)
+    }
+  }
 
   turn = @turn.take() else return none
 

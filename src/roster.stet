@@ -326,8 +326,27 @@ fn sightings(admitted: [Slide], unfinished: [Sighting]) -> List<Sighting> {
   admitted.map(slide => slide.sighting()) + unfinished
 }
 
+// Whether a turn of this length takes a slide to thirty days of play without it.
+pub spec fn Roster.outlasts(self, slide: Int, ms: Int) -> Bool {
+  any member in @members {
+    member.number == slide and member.absent_ms is some(so_far) and so_far + ms >= 2_592_000_000
+  }
+}
+
 // Counts a turn against the slides that are absent, and returns those that are now forgotten.
 pub fn Roster.pass_time(edit self, ms: Int) -> List<SlideNumber> {
+  claim every slide in result { (old self).outlasts(slide, ms) }
+
+  // The rest are remembered as they were.
+  claim @last_number == old @last_number
+  claim every member in old @members {
+    result.has(member.number) or any kept in @members {
+      kept.number == member.number
+        and kept.traits == member.traits
+        and (kept.absent_ms is none) == (member.absent_ms is none)
+    }
+  }
+
   for edit member in @members {
     if member.absent_ms is some(so_far) { member.absent_ms = so_far + ms }
   }

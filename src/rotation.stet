@@ -106,4 +106,11 @@ pub fn Rotation.charge(edit self, entrants: Entrants, shown: SlideNumber, length
   }
 }
 
+// For claims, which can't call a method that edits.
+pub fn Rotation.charged(self, entrants: Entrants, shown: SlideNumber, length: TurnMs) -> Rotation {
+  var after = copy self
+  after.charge(entrants, shown, length)
+  after
+}
+
 pub fn Rotation.forget(edit self, slide: SlideNumber) { @balances.swap_remove(slide) }
