@@ -85,12 +85,22 @@ pub fn Rotation.charge(edit self, entrants: Entrants, shown: SlideNumber, length
     }
   }
 
+  // The slide that was shown pays for no more than its turn.
+  claim if entrants.has(shown) {
+    @owed(shown) >= (old self).owed_after_waiting(shown, entrants, length) - length * 1000
+  }
+
   // A slide that sat out is left alone.
+  claim every slide, _ in @balances {
+    slide == shown or entrants.has(slide) or (old @balances).has(slide)
+  }
+
   claim every slide: Int {
     if slide != shown and not entrants.has(slide) { @owed(slide) == (old self).owed(slide) }
   }
 
   all_shares = entrants.values().sum()
+  spec var paid = 0
   for slide, share in entrants {
     invariant every other, other_share in entrants {
       if other != shown {
@@ -100,7 +110,19 @@ pub fn Rotation.charge(edit self, entrants: Entrants, shown: SlideNumber, length
       }
     }
 
+    invariant paid * all_shares
+      <= length * 1000 * (all_shares - _rest.entry_list().sum(entry => entry.value))
+    invariant if entrants.has(shown) {
+      @owed(shown) + paid
+        == if _rest.has(shown) {
+          (old self).owed(shown)
+        } else {
+          (old self).owed_after_waiting(shown, entrants, length)
+        }
+    }
+
     earned = earnings(share, all_shares, length)
+    spec paid += earned
     @balances.get_or_insert(slide, 0) += earned
     @balances.get_or_insert(shown, 0) -= earned
   }
@@ -114,3 +136,23 @@ pub fn Rotation.charged(self, entrants: Entrants, shown: SlideNumber, length: Tu
 }
 
 pub fn Rotation.forget(edit self, slide: SlideNumber) { @balances.swap_remove(slide) }
+
+// While the same slides take turns, none ever gets more than one turn ahead of its share. This
+// function is only here to say so.
+pub fn after_steady_turns(entrants: Entrants, length: TurnMs, turns: Size) -> Rotation {
+  claim every slide: Int { result.owed(slide) >= -length * 1000 }
+
+  var rotation = Rotation.new()
+  for _ in 0..turns {
+    invariant rotation.balances.values().sum() == 0
+    invariant every slide, _ in rotation.balances { entrants.has(slide) }
+    invariant every slide: Int { rotation.owed(slide) >= -length * 1000 }
+
+    shown = rotation.next(entrants, length) else break
+    prove rotation.balances.is_empty() or any _, owed in rotation.balances { owed >= 0 }
+    prove rotation.owed_after_waiting(shown, entrants, length) >= 0
+    rotation.charge(entrants, shown, length)
+  }
+
+  rotation
+}
