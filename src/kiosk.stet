@@ -58,6 +58,20 @@ pub fn run(settings: Settings) {
     last Clock.now returned moment and now == chooser.settings.zone.to_local(moment)
   }
 
+  // Nothing gets around the claims on these.
+  claim never uses Screen.show except [Kiosk.show]
+  claim never uses Screen.show except [Kiosk.play]
+  claim never uses Screen.remove_copy except [Kiosk.play]
+  claim never uses files except [
+    files.read,
+    Screen.prepare,
+    Screen.show,
+    Screen.clear,
+    Screen.remove_copy,
+    Records.recover,
+    Records.save,
+  ]
+
   var kiosk = Kiosk {
     settings,
     alarm: Alarm.new(),
@@ -72,14 +86,33 @@ pub fn run(settings: Settings) {
   }
 }
 
+spec fn was_shown_last(copy_name: Str) -> Bool {
+  last Screen.show(_, prepared) returned _ and prepared.copy_name == copy_name
+}
+
+// Whether the screen's record of its last copy has changed just as now.json has.
+spec fn follows_the_screen(before: Text?, after: Text?) -> Bool {
+  if Screen.show returned _ {
+    after is some(name) and was_shown_last(name)
+  } else {
+    Screen.show never called and after == before
+  }
+}
+
 // A signal only ends the waits between steps, so that no step is left half done.
 fn Kiosk.play(edit self) {
+  // The copy that now.json was last made to name is never removed.
+  claim before Screen.remove_copy(_, name) { not was_shown_last(name) }
+
   tasks.uncanceled(forever, () => @start())
 
   // The first turn waits for the files to settle, so that every slide can enter it.
   _ = tasks.sleep(settle_time)
 
   while tasks.yield_now() {
+    invariant Screen.show never called
+      or (@screen.last_shown() is some(name) and was_shown_last(name))
+
     tasks.uncanceled(forever, () => @step())
     @alarm.wait(@time_to_wait())
   }
@@ -189,6 +222,24 @@ fn Kiosk.change_turn(edit self, ending: Ending) {
 }
 
 fn Kiosk.show(edit self, choice: Choice, started: Moment, began: MonotonicTime) {
+  proved require choice.slide.is_pictured_by(choice.picture)
+  claim if succeeds {
+    follows_the_screen((old @screen).last_shown(), @screen.last_shown())
+  }
+
+  // What's shown is the draft that has just been written, and its copy is still there.
+  claim before Screen.show(_, prepared) {
+    Screen.prepare.calls.size == 1
+      and any Screen.prepare returned ready { ready.copy_name == prepared.copy_name }
+  }
+
+  claim Screen.remove_copy never called
+
+  // The list is read again after the slow part, and has none of the slide's dishes.
+  claim before SoldOut.look(_, _) { Screen.prepare returned _ }
+  claim before SoldOut.rules_out(_, _) { SoldOut.look called }
+  claim before Screen.show(_, _) { last SoldOut.rules_out(_, choice.slide.note) returned false }
+
   until = started + @settings.turn + overtime
   prepared = @screen.prepare(choice.slide, choice.picture, started, until)
 

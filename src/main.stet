@@ -24,6 +24,8 @@ Options is cli.Cli {
   turn as "--turn DURATION"
 }
 
+claim never uses files except [files.read, io.make_folders, io.lock, kiosk.run]
+
 // How long the program has to tidy up after a signal.
 const grace = 10s
 

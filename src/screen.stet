@@ -36,9 +36,10 @@ fn copy_name(slide: Slide) -> Text { "{slide.picture_digest}.{slide.format.name}
 fn Screen.now(self) -> Path { "{@folder}/now.json" }
 fn Screen.draft(self) -> Path { "{@folder}/.next.json" }
 fn Screen.copies(self) -> Path { "{@folder}/pictures" }
+fn Screen.copy_path(self, name: Str) -> Path { "{@folder}/pictures/{name}" }
 
 // A turn whose files are on the disk, where the player doesn't look yet.
-pub unique type Prepared { copy_name: Text }
+pub unique type Prepared { pub readonly copy_name: Text }
 
 // Does the slow part of showing a slide. Both files are synced before the player can find them, so
 // that it never finds part of one after a power cut.
@@ -49,8 +50,38 @@ pub fn Screen.prepare(
   started: Moment,
   until: Moment,
 ) -> Prepared {
+  proved require slide.is_pictured_by(picture)
+
+  // The draft of now.json names the slide and a copy, and that copy holds the picture.
+  claim if succeeds {
+    last io.save(path, text, _) returned _
+      and path == @draft()
+      and text
+        == "{json.encode(Showing { slide: slide.name, picture: "pictures/{result.copy_name}", started, until })}\n".bytes
+  }
+
+  claim if succeeds {
+    (any io.save(path, saved, durable) returned _ {
+      path == @copy_path(result.copy_name) and saved == picture and durable
+    })
+      or any io.read(path, _) returned found {
+        path == @copy_path(result.copy_name) and found == picture
+      }
+  }
+
+  // Nothing else is written, and a copy's name is never used for another picture.
+  claim if succeeds {
+    result.copy_name == "{slide.picture_digest}.{slide.format.name}"
+  }
+
+  claim before io.save(path, saved, _) {
+    path == @draft() or (path == @copy_path(copy_name(slide)) and saved == picture)
+  }
+
+  claim never uses files except [files.read, io.save, io.sync, io.make_folders]
+
   name = copy_name(slide)
-  keep_copy(@copies(), name, picture)
+  @keep_copy(name, picture)
 
   showing = Showing { slide: slide.name, picture: "pictures/{name}", started, until }
   io.save(@draft(), "{json.encode(showing)}\n", durable: false)
@@ -59,15 +90,21 @@ pub fn Screen.prepare(
 }
 
 // A good copy isn't written again, which spares the kiosk's flash memory.
-fn keep_copy(copies: Path, name: Str, picture: [u8]) {
-  existing = io.read("{copies}/{name}") catch io.Error { reason: :missing, .. } { [] }
-  if existing == picture { return }
-  io.make_folders(copies)
-  io.save("{copies}/{name}", picture)
+fn Screen.keep_copy(self, name: Str, picture: [u8]) {
+  existing = io.read(@copy_path(name)) catch io.Error { reason: :missing, .. } { none }
+  if existing is some(contents) and contents == picture { return }
+  io.make_folders(@copies())
+  io.save(@copy_path(name), picture)
 }
 
 pub fn Screen.show(edit self, take prepared: Prepared) {
-  claim if succeeds { @on_screen == old prepared.copy_name }
+  claim if succeeds {
+    @on_screen == old prepared.copy_name and io.rename returned _
+  }
+
+  claim if succeeds and old @on_screen is not none { @previous == old @on_screen }
+  claim before io.rename(from, to, _) { from == (old self).draft() and to == (old self).now() }
+  claim never uses files except [io.rename]
 
   io.rename(@draft(), @now(), durable: false)
   @retire_picture()
@@ -75,6 +112,13 @@ pub fn Screen.show(edit self, take prepared: Prepared) {
 }
 
 pub fn Screen.clear(edit self) {
+  claim if succeeds {
+    io.remove returned _ and @last_shown() == (old self).last_shown()
+  }
+
+  claim before io.remove(path, _) { path == (old self).now() }
+  claim never uses files except [io.remove]
+
   io.remove(@now(), durable: false)
   @retire_picture()
 }
@@ -82,6 +126,9 @@ pub fn Screen.clear(edit self) {
 fn Screen.retire_picture(edit self) {
   if @on_screen.take() is some(name) { @previous = name }
 }
+
+// The copy that was shown last, whether or not it's still on the screen.
+pub spec fn Screen.last_shown(self) -> Text? { @on_screen else @previous }
 
 // Removes the copies that are no longer needed.
 pub fn Screen.sweep(self, admitted: [Slide]) {
@@ -99,7 +146,10 @@ pub fn Screen.sweep(self, admitted: [Slide]) {
 }
 
 fn Screen.remove_copy(self, name: Str) {
+  claim before io.remove(path, _) { path == @copy_path(name) and io.sync(@folder) returned _ }
+  claim never uses files except [io.sync, io.remove]
+
   // A power cut mustn't bring back a now.json that names this copy.
   io.sync(@folder)
-  io.remove("{@copies()}/{name}", durable: false)
+  io.remove(@copy_path(name), durable: false)
 }
