@@ -30,7 +30,6 @@ type Kiosk {
   records: Records,
   sold_out: SoldOut = SoldOut.new(),
   ledger: Ledger = Ledger.new(),
-  saved: Ledger = Ledger.new(),  // the ledger as it is on the disk
   admitted: List<Slide> = [],
   numbered: Map<SlideNumber, Slide> = Map(),
   turn: Turn? = none,
@@ -39,26 +38,9 @@ type Kiosk {
 // Plays slides until the task is canceled. If the state folder can't be written, it clears the
 // screen and fails, since a turn that isn't recorded shouldn't be shown.
 pub fn run(settings: Settings) {
-  // Only the slide that was last chosen is handed to the player, with the picture that was checked.
-  claim before Screen.prepare(_, slide, picture, _, _) {
-    last Kiosk.choose returned some(choice) and choice.slide == slide and choice.picture == picture
-  }
-
-  // The turn that's accounted for is the one that was chosen, among the same entrants.
-  claim before Ledger.begin_turn(_, number, slide, entrants, _, planned) {
-    last Kiosk.choose returned some(choice)
-      and choice.number == number
-      and choice.slide == slide
-      and identical(choice.entrants, entrants)
-      and planned == settings.turn
-  }
-
-  // The choice goes by the local time at that moment.
-  claim before Kiosk.choose(chooser, now) {
-    last Clock.now returned moment and now == chooser.settings.zone.to_local(moment)
-  }
-
   // Nothing gets around the claims on these.
+  claim never uses Ledger.begin_turn except [Kiosk.change_turn]
+  claim never uses Screen.prepare except [Kiosk.change_turn]
   claim never uses Screen.show except [Kiosk.show]
   claim never uses Screen.show except [Kiosk.play]
   claim never uses Screen.remove_copy except [Kiosk.play]
@@ -101,6 +83,8 @@ spec fn follows_the_screen(before: Text?, after: Text?) -> Bool {
 
 // A signal only ends the waits between steps, so that no step is left half done.
 fn Kiosk.play(edit self) {
+  proved require @turn is none
+
   // The copy that now.json was last made to name is never removed.
   claim before Screen.remove_copy(_, name) { not was_shown_last(name) }
 
@@ -110,6 +94,7 @@ fn Kiosk.play(edit self) {
   _ = tasks.sleep(settle_time)
 
   while tasks.yield_now() {
+    invariant @is_in_step()
     invariant Screen.show never called
       or (@screen.last_shown() is some(name) and was_shown_last(name))
 
@@ -120,14 +105,42 @@ fn Kiosk.play(edit self) {
   tasks.uncanceled(forever, () => @stop())
 }
 
+// Whether every turn that has begun is on the disk, and every one that has ended is in the log.
+spec fn Kiosk.is_recorded(self) -> Bool {
+  @ledger.has_same_totals(@records.saved) and @ledger.open_turn() == @records.saved.open_turn()
+}
+
+// Whether the ledger has a turn under way just when the screen has.
+spec fn Kiosk.is_in_step(self) -> Bool {
+  opaque
+  @is_recorded() and (@turn is none) == (@ledger.open_turn() is none)
+}
+
 fn Kiosk.start(edit self) {
-  @ledger = @records.recover()
-  @saved = @ledger
+  proved require @turn is none
+  claim if succeeds { @is_in_step() }
+
+  @records.recover()
+  @ledger = @records.saved
   @save(@ledger.end_interrupted_turn(Clock.now()))
   @look()
 }
 
 fn Kiosk.step(edit self) {
+  proved require @is_in_step()
+  claim if succeeds { @is_in_step() }
+  claim if succeeds {
+    follows_the_screen((old @screen).last_shown(), @screen.last_shown())
+  }
+
+  claim before Screen.remove_copy(_, name) {
+    if Screen.show returned _ {
+      not was_shown_last(name)
+    } else {
+      Screen.show never called and (old @screen).last_shown() != name
+    }
+  }
+
   // It never leaves the screen empty, or a turn running over, without choosing again.
   claim if succeeds {
     Kiosk.change_turn called
@@ -145,6 +158,9 @@ fn Kiosk.step(edit self) {
 }
 
 fn Kiosk.stop(edit self) {
+  proved require @is_in_step()
+  claim if succeeds { @records.saved.open_turn() is none }
+
   @screen.clear()
   @save(@end_turn(:stopped))
 
@@ -153,12 +169,17 @@ fn Kiosk.stop(edit self) {
 }
 
 fn Kiosk.save(edit self, ended: Played?) {
-  if @ledger == @saved { return }
-  @records.save(@ledger, ended)
-  @saved = @ledger
+  proved require @ledger.follows(@records.saved, ended)
+  claim if succeeds { @is_recorded() }
+  claim identical(self, Kiosk { ..old self, records: @records })
+
+  if @ledger != @records.saved { @records.save(@ledger, ended) }
 }
 
 fn Kiosk.look(edit self) {
+  claim @ledger.has_same_totals(old @ledger) and @ledger.open_turn() == (old @ledger).open_turn()
+  claim identical(@records, old @records) and identical(@screen, old @screen) and @turn == old @turn
+
   @alarm.aim([@settings.slides, @settings.sold_out])
   @catalog.look(slide => @ledger.knows(slide))
   admitted = @catalog.slides()
@@ -199,6 +220,39 @@ fn Kiosk.time_to_wait(self) -> Duration {
 
 // Puts the next slide on the screen, or clears it if none may be shown.
 fn Kiosk.change_turn(edit self, ending: Ending) {
+  proved require @is_in_step()
+  claim if succeeds { @is_in_step() }
+  claim if succeeds {
+    follows_the_screen((old @screen).last_shown(), @screen.last_shown())
+  }
+
+  claim before Screen.remove_copy(_, name) {
+    if Screen.show returned _ {
+      not was_shown_last(name)
+    } else {
+      Screen.show never called and (old @screen).last_shown() != name
+    }
+  }
+
+  // Only the slide that was last chosen is handed to the player, with the picture that was checked.
+  claim before Screen.prepare(_, slide, picture, _, _) {
+    last Kiosk.choose returned some(choice) and choice.slide == slide and choice.picture == picture
+  }
+
+  // The turn that's accounted for is the one that was chosen, among the same entrants.
+  claim before Ledger.begin_turn(_, number, slide, entrants, _, planned) {
+    last Kiosk.choose returned some(choice)
+      and choice.number == number
+      and choice.slide == slide
+      and identical(choice.entrants, entrants)
+      and planned == old @settings.turn
+  }
+
+  // The choice goes by the local time at that moment.
+  claim before Kiosk.choose(_, now) {
+    last Clock.now returned moment and now == (old @settings).zone.to_local(moment)
+  }
+
   // A slide that's chosen is shown, unless its dish has sold out in between.
   claim if succeeds {
     last Kiosk.choose returned chosen
@@ -223,6 +277,12 @@ fn Kiosk.change_turn(edit self, ending: Ending) {
 
 fn Kiosk.show(edit self, choice: Choice, started: Moment, began: MonotonicTime) {
   proved require choice.slide.is_pictured_by(choice.picture)
+
+  // No turn is shown before it has been saved.
+  proved require @is_recorded()
+    and @ledger.open_turn() == (choice.number, started)
+    and @turn is none
+  claim if succeeds { @is_in_step() }
   claim if succeeds {
     follows_the_screen((old @screen).last_shown(), @screen.last_shown())
   }
@@ -255,6 +315,10 @@ fn Kiosk.show(edit self, choice: Choice, started: Moment, began: MonotonicTime) 
 }
 
 fn Kiosk.end_turn(edit self, ending: Ending) -> Played? {
+  claim before Ledger.end_turn(_, elapsed, _) {
+    old @turn is some(turn) and last Clock.monotonic returned now and elapsed == now - turn.began
+  }
+
   turn = try @turn.take()
   @ledger.end_turn(Clock.monotonic() - turn.began, ending)
 }

@@ -52,6 +52,62 @@ pub Ledger is Json, Equal
 
 pub fn Ledger.new() -> Ledger { Ledger {} }
 
+pub spec fn Ledger.total_ms(self, slide: Int) -> Int { @totals_ms.get(slide) else 0 }
+
+// The slide that has the turn that's under way, and when that began.
+pub spec fn Ledger.open_turn(self) -> (SlideNumber, Moment)? {
+  if @turn is some(turn) { (turn.slide, turn.started) } else { none }
+}
+
+// Whether the two have counted the same turns.
+pub spec fn Ledger.has_same_totals(self, other: Ledger) -> Bool {
+  @turns_ended == other.turns_ended
+    and every slide: Int { @total_ms(slide) == other.total_ms(slide) }
+}
+
+// Whether this line, or none, is just what the log needs to get from an earlier ledger to this one.
+pub spec fn Ledger.follows(self, earlier: Ledger, ended: Played?) -> Bool {
+  line = ended
+    else return @has_same_totals(earlier)
+      and (earlier.open_turn() is none or @open_turn() == earlier.open_turn())
+
+  earlier.open_turn() == (line.slide, line.started)
+    and line.turn == earlier.turns_ended + 1
+    and line.turn == @turns_ended
+    and line.total_ms == earlier.total_ms(line.slide) + line.ms
+    and every slide: Int {
+      @total_ms(slide)
+          == (if slide == line.slide { line.total_ms } else { earlier.total_ms(slide) })
+        or @roster.has_forgotten(slide)
+    }
+}
+
+// Whether a log has each of the ledger's turns once and in order, and adds up for this slide.
+spec fn Ledger.is_told_by(self, log: [Played], slide: Int) -> Bool {
+  log.size == @turns_ended and @total_ms(slide) == time_in(log, slide) and every at, line in log {
+    line.turn == at + 1 and (line.slide != slide or line.total_ms == time_in(log[..at + 1], slide))
+  }
+}
+
+spec fn time_in(log: [Played], slide: Int) -> Int {
+  log.sum(line => if line.slide == slide { line.ms } else { 0 })
+}
+
+// A log that begins empty, and only gets the lines that `follows` allows, always adds up.
+pub proof fn the_log_adds_up(
+  log: List<Played>,
+  earlier: Ledger,
+  later: Ledger,
+  ended: Played?,
+  slide: SlideNumber,
+) {
+  require earlier.is_told_by(log, slide) and later.follows(earlier, ended)
+  require not later.roster.has_forgotten(slide)
+
+  claim Ledger.new().is_told_by([], slide)
+  claim later.is_told_by(if ended is some(line) { log + [line] } else { log }, slide)
+}
+
 pub fn Ledger.knows(self, slide: Slide) -> Bool { @roster.knows(slide) }
 
 // Returns the admitted slides by their numbers.
@@ -79,6 +135,7 @@ pub fn Ledger.begin_turn(
   planned: TurnLength,
 ) {
   require @turn is none
+  proved require @open_turn() is none
   claim identical(self, Ledger { ..old self, turn: @turn })
   claim @turn is some(turn)
     and turn.slide == number
@@ -102,6 +159,15 @@ pub fn Ledger.begin_turn(
 pub fn Ledger.end_turn(edit self, elapsed: Duration, ending: Ending) -> Played? {
   claim @turn is none and (result is none) == (old @turn is none)
   claim if result is none { identical(self, old self) }
+  claim @follows(old self, result)
+
+  // The line has the time that has passed, up to when the player would take the picture down.
+  claim if old @turn is some(turn) and result is some(played) {
+    played.ms == max(0, min(elapsed.ms(), turn.planned_ms + 5000))
+      and played.name == turn.name
+      and played.picture_sha256 == turn.picture_sha256
+      and played.ending == ending
+  }
 
   // The rotation is charged for this turn, and that's all that changes what a slide is owed, until
   // it's forgotten.

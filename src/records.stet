@@ -23,7 +23,10 @@ pub Damaged is Shown {
 // Someone who locks the log for longer than this has stopped the loop, which should be noticed.
 const longest_lock_wait = 5s
 
-pub type Records { folder: Path }
+pub type Records {
+  folder: Path,
+  pub readonly saved: Ledger = Ledger.new(),  // the ledger as it is on the disk
+}
 
 pub fn Records.new(folder: Path) -> Records { Records { folder } }
 
@@ -34,9 +37,9 @@ fn Records.open_log(self) -> io.Appender {
   io.open_appender("{@folder}/played.jsonl", wait: longest_lock_wait)
 }
 
-// Returns the ledger as it was last saved, and brings the log up to date with it.
-pub fn Records.recover(self) -> Ledger {
-  contents = io.read(@ledger_path()) catch io.Error { reason: :missing, .. } { return Ledger.new() }
+// Loads the ledger as it was last saved, if it was, and brings the log up to date with it.
+pub fn Records.recover(edit self) {
+  contents = io.read(@ledger_path()) catch io.Error { reason: :missing, .. } { return }
   saved = json.decode_saved<Saved>(contents) catch e {
     fail Damaged { path: "{@ledger_path().display()}", why: "{e}" }
   }
@@ -44,7 +47,7 @@ pub fn Records.recover(self) -> Ledger {
   // The last run may have been killed before this was synced, and the log mustn't get ahead of it.
   io.sync_parent(@ledger_path())
   if saved.last_entry is some(entry) { @finish_logging(entry) }
-  saved.ledger
+  @saved = saved.ledger
 }
 
 fn Records.finish_logging(self, entry: LogEntry) {
@@ -63,9 +66,13 @@ fn Records.finish_logging(self, entry: LogEntry) {
 
 // Saves the ledger, and logs the turn that has just ended in it, if any. After a failure, the only
 // safe thing to call is `recover`.
-pub fn Records.save(self, current: Ledger, ended: Played?) {
+pub fn Records.save(edit self, current: Ledger, ended: Played?) {
+  // No turn is left out of the log, or logged again.
+  proved require current.follows(@saved, ended)
+  claim if succeeds { identical(@saved, current) }
   claim before io.Appender.add(_, _) { io.save returned _ }
 
+  @saved = current
   played = ended else return io.save(@ledger_path(), json.encode(Saved { ledger: current }))
 
   var log = @open_log()

@@ -333,9 +333,17 @@ pub spec fn Roster.outlasts(self, slide: Int, ms: Int) -> Bool {
   }
 }
 
+// Whether this number has been given out, and can't be again.
+pub spec fn Roster.has_forgotten(self, slide: Int) -> Bool {
+  slide <= @last_number and every member in @members { member.number != slide }
+}
+
 // Counts a turn against the slides that are absent, and returns those that are now forgotten.
 pub fn Roster.pass_time(edit self, ms: Int) -> List<SlideNumber> {
-  claim every slide in result { (old self).outlasts(slide, ms) }
+  claim every slide in result { (old self).outlasts(slide, ms) and @has_forgotten(slide) }
+  claim every slide: Int {
+    if (old self).outlasts(slide, ms) { result.has(slide) }
+  }
 
   // The rest are remembered as they were.
   claim @last_number == old @last_number
