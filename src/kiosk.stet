@@ -39,6 +39,7 @@ type Kiosk {
 // screen and fails, since a turn that isn't recorded shouldn't be shown.
 pub fn run(settings: Settings) {
   // Nothing gets around the claims on these.
+  claim never uses Records.recover except [Kiosk.start]
   claim never uses Ledger.begin_turn except [Kiosk.change_turn]
   claim never uses Screen.prepare except [Kiosk.change_turn]
   claim never uses Screen.show except [Kiosk.show]

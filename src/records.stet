@@ -39,6 +39,18 @@ fn Records.open_log(self) -> io.Appender {
 
 // Loads the ledger as it was last saved, if it was, and brings the log up to date with it.
 pub fn Records.recover(edit self) {
+  // Only a missing file starts the rotation over.
+  claim if succeeds {
+    io.read failed io.Error { reason: :missing, .. }
+      or (last io.read(path, _) returned contents
+        and path == @ledger_path()
+        and json.decode_saved<Saved>(contents) returns found
+        and identical(@saved, found.ledger)
+        and if found.last_entry is some(entry) { Records.finish_logging(_, entry) returned _ })
+  }
+
+  claim never uses files except [files.read, io.sync_parent, Records.finish_logging]
+
   contents = io.read(@ledger_path()) catch io.Error { reason: :missing, .. } { return }
   saved = json.decode_saved<Saved>(contents) catch e {
     fail Damaged { path: "{@ledger_path().display()}", why: "{e}" }
@@ -51,6 +63,31 @@ pub fn Records.recover(edit self) {
 }
 
 fn Records.finish_logging(self, entry: LogEntry) {
+  // The line is only ever written in its own place, and nothing before that is cut.
+  claim before io.Appender.add(log, line) { log.size == entry.at and line == entry.line.bytes }
+  claim before io.Appender.cut_to(log, size) {
+    size == entry.at and log.size <= entry.at + entry.line.size
+  }
+
+  claim never uses files except [
+    files.read,
+    Records.open_log,
+    io.Appender.cut_to,
+    io.Appender.add,
+    io.Appender.sync,
+  ]
+
+  // It's written unless it's there already, or this is another log.
+  claim if succeeds {
+    io.Appender.add returned _
+      or (any io.File.read_exact(_, at, _) returned some(found) {
+        at == entry.at and found == entry.line.bytes
+      })
+      or any Records.open_log returned log {
+        not (entry.at <= log.size <= entry.at + entry.line.size)
+      }
+  }
+
   var log = @open_log()
 
   // A log of any other size isn't the one that this line was for, and mustn't be cut.
@@ -64,19 +101,44 @@ fn Records.finish_logging(self, entry: LogEntry) {
   log.sync()
 }
 
+fn line_of(played: Played) -> Text { "{json.encode(played)}\n" }
+
 // Saves the ledger, and logs the turn that has just ended in it, if any. After a failure, the only
 // safe thing to call is `recover`.
 pub fn Records.save(edit self, current: Ledger, ended: Played?) {
   // No turn is left out of the log, or logged again.
   proved require current.follows(@saved, ended)
   claim if succeeds { identical(@saved, current) }
-  claim before io.Appender.add(_, _) { io.save returned _ }
+
+  // The ledger is saved with the line and its place, and then the line is logged there, once.
+  claim before io.save(path, _, durable) { path == (old self).ledger_path() and durable }
+  claim before io.Appender.add(log, line) {
+    ended is some(played)
+      and line == line_of(played).bytes
+      and last io.save(_, text, _) returned _
+      and text
+        == json.encode(Saved {
+          ledger: current,
+          last_entry: LogEntry { at: log.size, line: line_of(played) },
+        }).bytes
+  }
+
+  claim io.Appender.add.calls.size <= 1
+  claim if succeeds and ended is not none {
+    io.Appender.add returned _ and after io.Appender.add returned _ { io.Appender.sync returned _ }
+  }
+
+  claim if succeeds and ended is none {
+    last io.save(_, text, _) returned _ and text == json.encode(Saved { ledger: current }).bytes
+  }
+
+  claim never uses files except [io.save, Records.open_log, io.Appender.add, io.Appender.sync]
 
   @saved = current
   played = ended else return io.save(@ledger_path(), json.encode(Saved { ledger: current }))
 
   var log = @open_log()
-  entry = LogEntry { at: log.size, line: "{json.encode(played)}\n" }
+  entry = LogEntry { at: log.size, line: line_of(played) }
   io.save(@ledger_path(), json.encode(Saved { ledger: current, last_entry: entry }))
   log.add(entry.line)
   log.sync()
