@@ -571,3 +571,53 @@ test "whatever is done to the files, only whole slides that are on sale are show
     expect_log_adds_up()
   })
 }
+
+// What head office may do to slides that all have one picture, so that any could pass for another.
+type Update =
+  | finish(Spot)  // adds the slide, or completes it with a new note
+  | stall_note(Spot)
+  | stall_picture(Spot)
+  | rename(Spot)
+  | restart
+
+test "however updates stall and overlap, each slide keeps one number" (updates: [Update; 8]) {
+  set_time_limit(120s)
+  with_kiosk(() => {
+    // Each name begins with its slide's letter, which lets the test tell who was who.
+    var names = Map<Text, Text>(), stalled = Set<Text>()
+    var process = start_command("{arguments} --turn 2s")
+    finishes = Spot.all.map(spot => Update.finish(spot))
+    for step, update in finishes[..1] + updates[..] + finishes {
+      match update {
+        :finish(spot) => {
+          put_slide(names.get_or_insert(spot.name, spot.name), note(100 + step), "bun")
+          stalled.swap_remove(spot.name)
+        }
+        :stall_note(spot) | :stall_picture(spot) => {
+          name = names.get(spot.name) else continue
+          write_file("slides/{name}.{if update is :stall_note(_) { "json" } else { "png" }}", "")
+          stalled.add(spot.name)
+        }
+        :rename(spot) => {
+          // Renamed before it's finished, it would have no more claim than the next to arrive.
+          if stalled.has(spot.name) { continue }
+          edit name = names.get(spot.name) else continue
+          former = replace(edit name, "{spot.name}{step}")
+          for kind in ["png", "json"] { rename("slides/{former}.{kind}", "slides/{name}.{kind}") }
+        }
+        :restart => {
+          process.signal(:kill)
+          process = start_command("{arguments} --turn 2s")
+        }
+      }
+
+      wait(3.5s)
+    }
+
+    wait(15s)
+    identities = Set.of(played().map(turn => (copy turn.name[..1], turn.slide))).keys()
+    expect identities.map(pair => pair.0).sorted() == ["a", "b", "c"]
+    expect identities.map(pair => pair.1).sorted() == [1, 2, 3]
+    expect_log_adds_up()
+  })
+}
