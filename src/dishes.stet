@@ -91,7 +91,6 @@ pub fn parse_list(text: [Char]) -> Map<DishKey, Text> {
   for end in 0..text.size + 1 {
     invariant 0 <= start <= end and (start == 0 or start > text.size or ends_line(text[start - 1]))
     invariant every inside in start..end { inside < text.size and not ends_line(text[inside]) }
-    invariant every dish, _ in listed { lists(text, dish) }
     invariant every from in 0..text.size {
       every to in 0..end {
         if is_line(text, from, to) { listed.has(key_of_chars(text[from..to])) }

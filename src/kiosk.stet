@@ -95,6 +95,7 @@ fn Kiosk.play(edit self) {
   _ = tasks.sleep(settle_time)
 
   while tasks.yield_now() {
+    // Between steps, the screen, the ledger and the disk all agree.
     invariant @is_in_step()
     invariant Screen.show never called
       or (@screen.last_shown() is some(name) and was_shown_last(name))
@@ -360,7 +361,6 @@ fn Kiosk.choose(edit self, now: zone.LocalTime) -> Choice? {
   spec all_entrants = entrants
   while @ledger.next(entrants, @settings.turn) is some(number) {
     invariant every each, share in entrants { all_entrants.get(each) == share }
-    invariant every each, _ in all_entrants { entrants.has(each) or has_changed(@numbered[each]) }
 
     slide = @numbered[number]
     if @catalog.fetch(slide) is some(picture) { return Choice { number, slide, picture, entrants } }

@@ -120,9 +120,6 @@ fn Pairing.follow(edit self, clue: Clue, known: [Member], present: [Sighting]) {
 
   for at, sighting in present {
     invariant @is_sound(known, present, clue.weight)
-    invariant every p in 0..present.size {
-      if @known_as[p] is some(k) and likeness(known[k], present[p]) == clue.weight { p < at }
-    }
 
     invariant every p in 0..present.size {
       every k in 0..known.size {

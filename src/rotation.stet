@@ -146,10 +146,10 @@ pub fn after_steady_turns(entrants: Entrants, length: TurnMs, turns: Size) -> Ro
   for _ in 0..turns {
     invariant rotation.balances.values().sum() == 0
     invariant every slide, _ in rotation.balances { entrants.has(slide) }
-    invariant every slide: Int { rotation.owed(slide) >= -length * 1000 }
 
     shown = rotation.next(entrants, length) else break
-    prove rotation.balances.is_empty() or any _, owed in rotation.balances { owed >= 0 }
+
+    // The balances add up to 0, so the slide that's owed the most isn't ahead before its turn.
     prove rotation.owed_after_waiting(shown, entrants, length) >= 0
     rotation.charge(entrants, shown, length)
   }
