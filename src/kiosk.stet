@@ -120,7 +120,7 @@ spec fn Kiosk.is_in_step(self) -> Bool {
 
 fn Kiosk.start(edit self) {
   proved require @turn is none
-  claim if succeeds { @is_in_step() }
+  claim if succeeds { Records.recover returned _ and @is_in_step() }
 
   @records.recover()
   @ledger = @records.saved
@@ -153,6 +153,7 @@ fn Kiosk.step(edit self) {
 
   // A slide is chosen only after a fresh look at the files.
   claim before Kiosk.choose(_, _) { Catalog.look called and SoldOut.look called }
+  claim before SoldOut.look(_, path) { path == old @settings.sold_out }
 
   @look()
   if @reason_to_choose() is some(ending) { @change_turn(ending) } else { @save(none) }
