@@ -34,7 +34,8 @@
 - A picture and a note that are updated more than 2 seconds apart, in a folder that's otherwise
   quiet, are taken for a pair in between, unless the note has `picture_sha256`.
 - A file that's open for writing is incomplete. Linux only tells that to the file's owner or root,
-  on a local disk. Elsewhere, the wait and the checks of the contents have to do.
+  on a local disk, and the program can't ask about a sold-out list that's a link. In those cases,
+  the wait and the checks of the contents have to do.
 - A slide is held back if its note has an unknown field, if it has two pictures, or if either file
   is a link or is over 256 MiB. Subfolders, other kinds of file and names that begin with a dot are
   ignored. The folder itself may be a link, or missing.
