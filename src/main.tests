@@ -530,10 +530,7 @@ fn World.allows(self, name: Str, picture: [u8]) -> Bool {
   @slides.get(name) is some((whole, dish)) and whole == picture and @sold_out != dish
 }
 
-test "whatever is done to the files, only whole slides that are on sale are shown" (
-  acts: [Act; 16],
-) {
-  set_time_limit(120s)
+fn expect_only_fit_slides_are_shown(acts: [Act]) {
   with_kiosk(() => {
     var world = World {}, last: (Showing, List<u8>)? = none
     for step, spot in Spot.all { world.act(:put(spot, Dish.all[step % 2]), -1 - step) }
@@ -546,8 +543,9 @@ test "whatever is done to the files, only whole slides that are on sale are show
       acted_at = Clock.now()
       wait(700ms)
 
-      // A turn's picture is still there, unchanged, when the next has begun.
-      if last is some((earlier, picture)) {
+      // A turn's picture is still there, unchanged, until the next turn has ended too.
+      if last is some((earlier, picture))
+          and played().all(turn => turn.started <= earlier.started) {
         expect read_file_bytes("state/{earlier.picture}") == picture
       }
 
@@ -570,6 +568,17 @@ test "whatever is done to the files, only whole slides that are on sale are show
     expect (on_screen() != "-") == world.slides.any((_, slide) => world.sold_out != slide.1)
     expect_log_adds_up()
   })
+}
+
+test "whatever is done to the files, only whole slides that are on sale are shown" (
+  acts: [Act; 16],
+) {
+  set_time_limit(120s)
+  expect_only_fit_slides_are_shown(acts)
+}
+
+test "a slide may be removed in its turn, and the next cut short at once" {
+  expect_only_fit_slides_are_shown([:idle, :idle, :remove_picture(:b), :sell_out(:soup), :idle])
 }
 
 // What head office may do to slides that all have one picture, so that any could pass for another.
