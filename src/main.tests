@@ -183,6 +183,16 @@ test "the picture on screen outlasts its slide" {
   })
 }
 
+test "what the state folder already had in pictures/ is left alone" {
+  with_kiosk(() => {
+    path = each("state/pictures/logo.png", "state/pictures/holiday/beach.jpg")
+    write_file(path, "the operator's own")
+    put_slide("a")
+    _ = start_kiosk()
+    expect watch(3) == "a a a" and read_file(path) == "the operator's own"
+  })
+}
+
 test "a folder that's replaced just before a turn carries on from where it was" {
   with_kiosk(() => {
     for name in ["a", "b", "c"] { put_slide(name) }
