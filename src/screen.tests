@@ -34,6 +34,36 @@ test "a sweep spares the picture on screen, the one before it, and those of admi
   expect has_copy("a") and not has_copy("b") and has_copy("c") and has_copy("d")
 }
 
+// Plays some slides that are never admitted, so that each copy is swept as soon as it can be.
+fn play_and_sweep() {
+  var screen = Screen.open("state")
+  for label in ["a", "b", "c"] {
+    screen.show_sample(label)
+    screen.sweep([])
+  }
+}
+
+test "the screen removes nothing that it couldn't have made, however like a copy it's named" {
+  digest = slide("z").picture_digest
+  stem = each("logo", ".logo", "2027", "cafe", digest, digest[1..], "{digest}00", "g{digest[1..]}")
+  name = "{each(stem, stem.upper_ascii())}{each("", ".png", ".jpg", ".PNG", ".gif", ".png.bak")}"
+  if name == "{digest}.png" or name == "{digest}.jpg" { return }
+
+  path = "state/{each("", "pictures/")}{name}{each("", "/inside.png")}"
+  Fs.write_file(path, "somebody's")
+  play_and_sweep()
+  expect Fs.files.get(path) == "somebody's".bytes
+}
+
+test "whatever a crash leaves of a copy is swept away" {
+  Disk.power_loss_after = each(0..12)
+  _ = Screen.open("state").prepare(slide("z"), png("z"), Clock.now(), Clock.now()) catch _ { none }
+  Disk.restart(each(0..4))
+  Disk.power_loss_after = -1
+  play_and_sweep()
+  expect io.list_names("state/pictures") == [copy_name(slide("b")), copy_name(slide("c"))].sorted()
+}
+
 test "the last picture of an earlier run outlasts the first turn of the next" {
   var earlier = Screen.open("state")
   earlier.show_sample("a")
