@@ -30,7 +30,7 @@ claim never uses files except [files.read, io.make_folders, io.lock, kiosk.run]
 const grace = 10s
 
 fn serve(settings: Settings) -> u8 {
-  // Replacing the slides would take the state with them, and the screen removes unknown pictures.
+  // Replacing the slides would take the state with them, and a slide could pass for a stale copy.
   if io.is_within(settings.state, settings.slides)
       or io.is_within(settings.slides, settings.state) {
     return cli.report(cli.invalid("slideloop", "--slides and --state can't be inside each other"))

@@ -1,7 +1,9 @@
 // What the player sees. now.json names the picture to show, and is missing if there's none. That
 // picture is a copy in pictures/, so nothing that happens to the slides' folder can touch it.
+import file_trees
 import io
 import json { Json }
+import ./pictures { Format }
 import ./slides { Slide }
 
 // The contents of now.json.
@@ -32,6 +34,17 @@ pub fn Screen.open(folder: Path) -> Screen {
 
 // A copy is named after its contents, so a new version of a slide never overwrites an old one.
 fn copy_name(slide: Slide) -> Text { "{slide.picture_digest}.{slide.format.name}" }
+
+const hex_digits = ascii_set("0123456789abcdef")
+
+// Whether a file in pictures/ is a copy, or what a crash has left of one. Others may be there too.
+fn is_copy(name: Str) -> Bool {
+  if file_trees.is_unfinished(name) { return true }
+  (digest, some(extension)) = name.cut('.') else return false
+  digest.size == 64
+    and digest.bytes.all(c => hex_digits.has(c))
+    and Format.from_name(extension) is not none
+}
 
 fn Screen.now(self) -> Path { "{@folder}/now.json" }
 fn Screen.draft(self) -> Path { "{@folder}/.next.json" }
@@ -140,7 +153,7 @@ pub fn Screen.sweep(self, admitted: [Slide]) {
 
   wanted = Set.of(admitted.map(copy_name))
   names = io.list_names(@copies()) catch io.Error { reason: :missing, .. } { [] }
-  for name in names {
+  for name in names.filter(name => is_copy(name)) {
     if @on_screen != name and @previous != name and not wanted.has(name) { @remove_copy(name) }
   }
 }
