@@ -74,6 +74,15 @@ with kiosk("100ms") as process:
         assert 1 not in counts(next_turns(30))
     wait_for(lambda: on_screen() == "d-burger")
 
+    # Nor does one that's reached through a link.
+    write("kitchen/list.txt", "burger\n")
+    os.symlink("kitchen/list.txt", "link")
+    os.rename("link", "sold-out.txt")
+    assert 1 not in counts(next_turns(5))
+    with open("kitchen/list.txt", "w"):
+        assert 1 not in counts(next_turns(40))
+    wait_for(lambda: on_screen() == "d-burger")
+
 # That run was killed. In this one, only a sold-out dish or a signal can end a turn.
 with kiosk("1h") as process:
     killed = showing()
