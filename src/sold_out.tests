@@ -1,3 +1,4 @@
+import file_details
 import io
 import system { FakeDisk, FakeLog }
 import tasks
@@ -53,6 +54,35 @@ test "a list that's being rewritten brings no dish back, however long that takes
   writer.add("Salad\n")
   list.follow(60)
   expect not list.clears_dishes([each("Soup", "Salad")]) and list.clears_dishes(["Pie"])
+}
+
+// Makes a name for a file of this folder, in each way that there is.
+fn link(file: Literal, name: Path) {
+  match each("relative", "absolute", "by a linked folder", "hard") {
+    "relative" => file_details.make_symlink("{file}", name)
+    "absolute" => file_details.make_symlink("/here/{file}", name)
+    "by a linked folder" => file_details.make_symlink("alias/{file}", name)
+    else => file_details.make_hard_link("{file}", name)
+  }
+}
+
+test "however the list is reached, a dish is back only once its writer has closed it" {
+  Fs.write_file("today", "Soup")
+  file_details.make_symlink(".", "alias")
+  link("today", "latest")
+  if each(false, true) { link("latest", "list") } else { link("today", "list") }
+  var list = SoldOut.new()
+  list.follow(2)
+  expect list.clears_dishes(["Pie"])
+
+  writer = io.open_to_write("today")
+  writer.resize(0)
+  list.follow(5)
+  expect not list.clears_dishes(["Soup"])
+
+  writer.close()
+  list.follow(2)
+  expect list.clears_dishes(["Soup"])
 }
 
 test "a list that was empty for a moment as the watcher started isn't trusted" {
