@@ -96,8 +96,14 @@ pub fn SoldOut.report_unknown_dishes(edit self, admitted: [Slide]) {
   }
 }
 
+// Linux can't tell for a link, so this asks about the file that it leads to. That's the one that
+// the operator named, and the limits allow no other.
+fn is_open_for_writing(path: Path) -> Bool {
+  io.is_open_for_writing(system.any_path(io.real_path(path))) == true
+}
+
 fn read(path: Path) -> Reading {
-  is_open = io.is_open_for_writing(path) == true
+  is_open = is_open_for_writing(path)
   contents = file_details.open_regular_file(path).read_all()
   text = contents.utf8() else fail io.error(path, :not_utf8)
 
