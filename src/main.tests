@@ -136,6 +136,17 @@ test "a slide comes off however the kitchen has typed its dish" {
   })
 }
 
+test "a Turkish dish comes off when it's listed in capitals" {
+  with_kiosk(() => {
+    put_slide("a", note(1, ["Kıymalı pide"]))
+    _ = start_kiosk()
+    expect on_screen() == "a"
+    write_file("sold-out.txt", "KIYMALI PİDE\n")
+    wait(200ms)
+    expect watch(2) == "- -"
+  })
+}
+
 test "the operator is told once each time that a dish is listed and no slide features it" {
   with_kiosk(() => {
     put_slide("a", note(1, ["Café", "Soup"]))
