@@ -27,9 +27,16 @@ test "different dishes stay different" {
 test "no character is told from its other case, or from its parts" {
   for code in 0..0x3100 {
     name = "a{Char.of(u32(code)) else continue}"
-    for other in [unicode.nfd(name), unicode.lower(name), unicode.upper(name)] {
-      if unicode.name_key(other) == unicode.name_key(name) { expect key(other) == key(name) }
-    }
+    others = [
+      unicode.nfd(name),
+      unicode.lower(name),
+      unicode.upper(name),
+      // Turkish pairs I with ı, and i with İ.
+      unicode.lower(name.replace("I", "ı")),
+      unicode.upper(name.replace("i", "İ")),
+    ]
+
+    for other in others { expect key(other) == key(name) }
   }
 }
 
