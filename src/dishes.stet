@@ -28,9 +28,14 @@ fn text_of(chars: [Char]) -> Text {
   text
 }
 
+// Turkish pairs I with ı and İ with i, and other languages I with i. So all four are one letter.
+fn without_case(name: Str) -> Text {
+  unicode.name_key(name.replace("ı", "i")).replace("i\u{307}", "i")
+}
+
 // Folding turns some quotes into accents, and other characters into quotes, so it filters twice.
 fn key_of_chars(name: [Char]) -> DishKey {
-  folded = unicode.name_key(unicode.nfkc(text_of(name.filter(counts))))
+  folded = without_case(unicode.nfkc(text_of(name.filter(counts))))
   text_of(folded.char_list().filter(counts))
 }
 
