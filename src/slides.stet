@@ -3,6 +3,7 @@ import codec
 import io
 import sha256
 import system
+import unix { FileInfo }
 import ./notes { Note }
 import ./pictures
 
@@ -149,13 +150,18 @@ fn read_pair(folder: io.Folder, name: Str, picture_file: Str, note_file: Str) ->
 
   note = folder.read(note_file, max_file_bytes)
   picture = folder.read(picture_file, max_file_bytes)
-  identity = identity_of(folder, note_file) else fail Flaw.unreadable(:missing)
-  (Slide.of(name, picture, note, identity), picture)
+  (Slide.of(name, picture, note, identity_of(folder, note_file)), picture)
 }
 
-// A removed file's inode is soon used again, so it takes the time to tell the two apart.
-fn identity_of(folder: io.Folder, file: Str) -> Text? {
-  stat = try folder.stat(file)
+// A removed file's inode is soon used again, so it takes the time to tell the two apart. An archive
+// brings its own modification times, so they're only for a disk that keeps no time of creation.
+fn identity_of(folder: io.Folder, name: Str) -> Text {
+  file = folder.open(name)
+  stat = file.stat()
+  if FileInfo.id_of(file.handle) is :ok(id) and id.created is some(created) {
+    return "{stat.inode} {created}"
+  }
+
   "{stat.inode} {stat.modified}"
 }
 
