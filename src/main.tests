@@ -1,5 +1,6 @@
 // These tests run the real main on a simulated machine, and watch it as the player would. The
 // machine's clock starts just after 09:00 UTC on 2027-03-01.
+import file_details
 import io
 import json
 import server/scenarios {
@@ -311,6 +312,23 @@ test "files that a change leaves behind don't keep a slide from its number" {
     put_slide("tea", note(2), "new tea")
     wait(1m)
     expect numbers_played() == "lunch=1 supper=1 tea=2"
+  })
+}
+
+test "a replaced slide keeps its number, though its note is a hard link to another's" {
+  with_kiosk(() => {
+    put_slide("a")
+    write_file("slides/b.png", png("b"))
+    main_host().run_function(() => {
+      file_details.make_hard_link("slides/a.json", "slides/b.json") catch e { panic("{e}") }
+    })
+
+    _ = start_kiosk()
+    wait(20s)
+    for kind in ["png", "json"] { rename("slides/a.{kind}", "./old.{kind}") }
+    write_file("slides/b.png", png("new b"))
+    wait(1m)
+    expect on_screen() == "b" and numbers_played() == "a=1 b=2"
   })
 }
 
