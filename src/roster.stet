@@ -207,6 +207,32 @@ pub proof fn staying_keeps_the_number(
   claim recognize(known, present).known_as[p] == k
 }
 
+// Whether the two have a name, an id or all of their contents in common.
+spec fn share_more_than_one_file(known: Member, seen: Sighting) -> Bool {
+  was = known.traits
+  seen.name == was.name
+    or (seen.id is not none and seen.id == was.id)
+    or (seen.note_digest == was.note_digest and seen.picture_digest == was.picture_digest)
+}
+
+// A slide whose note is untouched keeps its number when its picture is replaced, however many
+// others have that note, or seem to have that very file.
+pub proof fn a_new_picture_keeps_the_number(
+  known: List<Member>,
+  present: List<Sighting>,
+  k: Size,
+  p: Size,
+) {
+  require k < known.size and p < present.size
+  require present[p].name == known[k].traits.name and present[p].id == known[k].traits.id
+  require present[p].note_digest == known[k].traits.note_digest
+  require present[p].note_file == known[k].traits.note_file
+  require every at, other in known { at == k or not share_more_than_one_file(other, present[p]) }
+  require every at, other in present { at == p or not share_more_than_one_file(known[k], other) }
+
+  claim recognize(known, present).known_as[p] == k
+}
+
 // A slide is forgotten once others have played for this long without it in the folder. That doesn't
 // go by the date, which a kiosk may have wrong.
 const longest_absence_ms = 30 * 24 * 60 * 60 * 1000
