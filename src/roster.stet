@@ -27,13 +27,14 @@ fn traits_of(slide: Slide) -> Traits {
 }
 
 // What two sightings of one slide may have in common.
-table Clue         | weight: Int {
-  id               | 6
-  contents         | 5
-  note_file        | 4
-  picture_and_name | 3
-  picture          | 2
-  name             | 1
+table Clue           | weight: Int {
+  id                 | 7
+  contents           | 6
+  note_file_and_name | 5
+  note_file          | 4
+  picture_and_name   | 3
+  picture            | 2
+  name               | 1
 }
 
 fn Clue.links(self, a: Traits, b: Sighting) -> Bool {
@@ -42,6 +43,9 @@ fn Clue.links(self, a: Traits, b: Sighting) -> Bool {
   match self {
     :id => false
     :contents => a.picture_digest == b.picture_digest and a.note_digest == b.note_digest
+    // Hard links let several slides have one note.
+    :note_file_and_name =>
+      a.name == b.name and a.note_file == b.note_file and a.note_digest == b.note_digest
     :note_file => a.note_file == b.note_file and a.note_digest == b.note_digest
     // A picture that's still arriving may turn out to be the same one.
     :picture_and_name =>
@@ -57,13 +61,16 @@ fn Clue.links(self, a: Traits, b: Sighting) -> Bool {
 spec fn likeness(known: Member, seen: Sighting) -> Int {
   was = known.traits
   if was.id is not none and seen.id is not none {
-    return if was.id == seen.id { 6 } else { 0 }
+    return if was.id == seen.id { 7 } else { 0 }
   }
 
   same_picture = seen.picture_digest == was.picture_digest
   same_note = seen.note_digest == was.note_digest
-  if same_note and same_picture { return 5 }
-  if same_note and seen.note_file == was.note_file { return 4 }
+  if same_note and same_picture { return 6 }
+  if same_note and seen.note_file == was.note_file {
+    return if seen.name == was.name { 5 } else { 4 }
+  }
+
   if seen.name == was.name {
     return if same_picture or seen.picture_digest is none { 3 } else { 1 }
   }
@@ -173,6 +180,7 @@ fn recognize(known: [Member], present: [Sighting]) -> Pairing {
   // The name is the last resort, because slides that are renumbered take each other's names.
   pairing.follow(:id, known, present)
   pairing.follow(:contents, known, present)
+  pairing.follow(:note_file_and_name, known, present)
   pairing.follow(:note_file, known, present)
   pairing.follow(:picture_and_name, known, present)
   pairing.follow(:picture, known, present)
