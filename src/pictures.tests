@@ -15,6 +15,17 @@ test "no part of a picture passes, even with zeros in place of the rest" {
   }
 }
 
+// The sample, with as many more bytes of pixels as a small photo has.
+fn large_jpeg() -> List<u8> {
+  end = sample_jpeg.size - 2
+  concat([sample_jpeg[..end], List.filled(70_000, u8(0x55)), sample_jpeg[end..]])
+}
+
+test "a download that broke off, and began again in the same file, isn't a whole picture" {
+  expect whole_format(large_jpeg()) == :jpg
+  expect whole_format(concat([large_jpeg()[..30_000], large_jpeg()])) is none
+}
+
 test "a PNG with any byte damaged is refused" {
   for at in 0..sample_png.size {
     var damaged = copy sample_png
