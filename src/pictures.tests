@@ -26,6 +26,18 @@ test "a download that broke off, and began again in the same file, isn't a whole
   expect whole_format(concat([large_jpeg()[..30_000], large_jpeg()])) is none
 }
 
+test "a picture that's cut among its pixels isn't made whole by any picture after it" {
+  for picture in [copy sample_png, copy sample_jpeg] {
+    pixels =
+      picture.find_bytes("IDAT") else picture.find_bytes([0xff, 0xda]) else panic("it has some")
+    for size in pixels..picture.size {
+      for next in [copy sample_png, copy sample_jpeg, large_jpeg()] {
+        expect whole_format(concat([picture[..size], next])) is none
+      }
+    }
+  }
+}
+
 test "a PNG with any byte damaged is refused" {
   for at in 0..sample_png.size {
     var damaged = copy sample_png
