@@ -37,6 +37,9 @@ const start_of_image = 0xd8
 const end_of_image = 0xd9
 const start_of_scan = 0xda
 
+// Six bytes, and two for each of at most four colors.
+const longest_scan_header = 14
+
 // Each marker is 0xff and a code. Most begin a segment that gives its length, and skipping those
 // keeps the end of an embedded thumbnail from passing for the end of the picture.
 fn is_whole_jpeg(contents: [u8]) -> Bool {
@@ -45,12 +48,19 @@ fn is_whole_jpeg(contents: [u8]) -> Bool {
   while rest is [0xff, code, ..] {
     match code {
       pictures.end_of_image => return has_pixels
+      // A second start, or a second frame's header, means that it broke off and another began.
+      pictures.start_of_image => return false
+      0xc0..=0xc2 if has_pixels => return false
       0xff => rest = rest[1..]                // This is padding.
       0x00 | 0xd0..=0xd7 => rest = rest[2..]  // These come among the pixels, and have no length.
       else => {
         length = Int(rest.be16(2) else return false)
         if length < 2 or length > rest.size - 2 { return false }
-        if code == start_of_scan { has_pixels = true }
+        if code == start_of_scan {
+          if length > longest_scan_header { return false }
+          has_pixels = true
+        }
+
         rest = rest[2 + length..]
       }
     }
