@@ -43,6 +43,11 @@ test "a slide leaves as soon as one of its files goes or changes" {
   expect catalog.names_after(2) == "b c"
 }
 
+test "a subfolder that's named like a picture doesn't hold a slide back" {
+  Fs.write_file("slides/a.jpg/draft.txt", "")
+  _ = catalog_of(["a"])
+}
+
 test "a flaw that lasts is logged once" {
   Fs.write_file("slides/a.png", png("a"))
   var catalog = Catalog.new("slides")
