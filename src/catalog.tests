@@ -1,3 +1,4 @@
+import file_details
 import io
 import system { FakeDisk, FakeLog }
 import tasks
@@ -46,6 +47,14 @@ test "a slide leaves as soon as one of its files goes or changes" {
 test "a subfolder that's named like a picture doesn't hold a slide back" {
   Fs.write_file("slides/a.jpg/draft.txt", "")
   _ = catalog_of(["a"])
+}
+
+test "what isn't a file or a link makes no difference, whatever it's named" {
+  var catalog = catalog_of(["a"])
+  path: Path = "slides/{each("a", "b")}{each("", ".jpg", ".jpeg", ".PNG", ".JSON", ".txt")}"
+  if each(false, true) { io.make_folders(path) } else { file_details.make_pipe(path, 0o644) }
+  expect catalog.names_after(5) == "a" and catalog.unfinished().is_empty()
+  expect Log.lines == [`"a": admitted`]
 }
 
 test "a flaw that lasts is logged once" {
