@@ -17,7 +17,14 @@ const longest_wait = 30s
 const reading_time = 250ms
 
 // Changes whenever its file does. Unlike the modification time, `changed` can't be set back.
-data Stamp { name: Text, device: Int, inode: Int, size: Int, changed: system.FileTime }
+data Stamp {
+  name: Text,
+  kind: system.FileKind,
+  device: Int,
+  inode: Int,
+  size: Int,
+  changed: system.FileTime,
+}
 
 type Reading = unread | flawed(Flaw) | complete(Slide)
 
@@ -114,6 +121,7 @@ fn list_stamps(folder: io.Folder) -> List<Stamp> {
     file = file_details.metadata_in(folder, name) else continue
     stamps.push(Stamp {
       name,
+      kind: file.kind,
       device: file.device,
       inode: file.inode,
       size: file.size,
@@ -130,6 +138,8 @@ fn Catalog.update_listing(edit self, take listing: List<Stamp>, now: MonotonicTi
 
   var groups = Map<Text, List<Stamp>>()
   for stamp in listing {
+    // A link counts, so that the operator is told why its slide is held back.
+    if stamp.kind is not :file | :link { continue }
     if slides.slide_name(stamp.name) is some(name) { groups.get_or_insert(name, []).push(stamp) }
   }
 
