@@ -405,6 +405,18 @@ test "the rotation carries on after a signal, a kill or a power cut, and a renam
   })
 }
 
+test "an interrupted turn keeps its time, though the kiosk comes back with an earlier date" {
+  with_kiosk(() => {
+    put_slide("a")
+    process = start_kiosk()
+    wait(8s)
+    process.signal(:kill)
+    move_clock(-1h)
+    _ = start_kiosk()
+    expect played().map(turn => (turn.ending, turn.ms)) == [(:interrupted, 15_000)]
+  })
+}
+
 test "whatever fails, the picture is whole and the log has each turn once" {
   with_kiosk(() => {
     for name in ["a", "b"] { put_slide(name) }
