@@ -212,6 +212,12 @@ pub fn Ledger.end_turn(edit self, elapsed: Duration, ending: Ending) -> Played? 
 // Accounts for the turn that an earlier run left unfinished, if it did. Only the date can say how
 // long ago that began.
 pub fn Ledger.end_interrupted_turn(edit self, now: Moment) -> Played? {
+  // It gets less than the longest that a turn can be only if the clock shows that it was shorter.
+  claim if old @turn is some(turn) and result is some(played) {
+    played.ms == turn.planned_ms + 5000
+      or (turn.started <= now and played.ms == (now - turn.started).ms())
+  }
+
   started = try @turn?.started
   @end_turn(now - started, :interrupted)
 }
