@@ -210,7 +210,7 @@ pub fn Ledger.end_turn(edit self, elapsed: Duration, ending: Ending) -> Played? 
 }
 
 // Accounts for the turn that an earlier run left unfinished, if it did. Only the date can say how
-// long ago that began.
+// long ago that began, and it says nothing if it has gone back.
 pub fn Ledger.end_interrupted_turn(edit self, now: Moment) -> Played? {
   // It gets less than the longest that a turn can be only if the clock shows that it was shorter.
   claim if old @turn is some(turn) and result is some(played) {
@@ -219,5 +219,5 @@ pub fn Ledger.end_interrupted_turn(edit self, now: Moment) -> Played? {
   }
 
   started = try @turn?.started
-  @end_turn(now - started, :interrupted)
+  @end_turn(if now < started { forever } else { now - started }, :interrupted)
 }

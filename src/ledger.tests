@@ -33,7 +33,7 @@ test "a turn ends only once" {
 test "an interrupted turn is no longer than the player allows, whatever the date does" {
   var ledger = Ledger.new()
   _ = ledger.begin_among(["a", "b"])
-  (since, ms) = each((3s, 3000), (24h, 15_000), (-1h, 0))
+  (since, ms) = each((3s, 3000), (24h, 15_000), (-1h, 15_000))
   var restored = json.decode<Ledger>(json.encode(ledger))
   expect restored == ledger
   expect restored.end_interrupted_turn(Moment.epoch() + since)?.ms == ms
