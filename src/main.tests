@@ -179,6 +179,16 @@ test "hours and last days go by the kiosk's own time zone" {
   })
 }
 
+test "now.json lets the player keep the picture up until five seconds after its turn" {
+  with_kiosk(() => {
+    put_slide("a")
+    _ = start_kiosk()
+    now = showing() else panic("a is on screen")
+    wait(10s)
+    expect now.started == played()[0].started and now.until == now.started + 15s
+  })
+}
+
 test "the picture on screen outlasts its slide" {
   with_kiosk(() => {
     put_slide("a")
