@@ -264,8 +264,8 @@ fn Kiosk.change_turn(edit self, ending: Ending) {
 
   ended = @end_turn(ending)
 
-  // Each picture goes up a little after this, and comes down as long after its turn. So counting
-  // from here logs the time that it's really on the screen.
+  // Each picture goes up a little after this, and comes down about as long after its turn. So
+  // counting from here comes closest to the time that it's really on the screen.
   (started, began) = (Clock.now(), Clock.monotonic())
   chosen = @choose(@settings.zone.to_local(started))
   if chosen is some(choice) {
