@@ -5,11 +5,11 @@
   writing, and only on a local disk. Otherwise a writer that empties the list, and takes over 2
   seconds to fill it, has sold-out dishes promoted meanwhile. Writing a new file and renaming it is
   always safe. The alternative is to wait much longer before a dish is back.
-- **Should `picture_sha256` be required?** Here it's optional, and nothing else stops two mistakes. A
-  picture and a note that are updated more than 2 seconds apart are taken for a pair in between, so a
-  sold-out dish's picture can play under the old note. And a JPEG has no checksum, so one that has
-  its end but not its middle passes for whole once it's closed, as after a download in parts or an
-  overwrite in place that broke off.
+- **Should `picture_sha256` be required?** Here it's optional, and nothing else stops two mistakes.
+  A picture and a note that are updated more than 2 seconds apart are taken for a pair in between,
+  so a sold-out dish's picture can play under the old note. And a JPEG has no checksum, so one that
+  has its end but not its middle passes for whole once it's closed, as after a download in parts or
+  an overwrite in place that broke off.
 - **What makes two slides the same slide?** The spec doesn't say. A slide is taken to be an earlier
   one if it has the same `id` in its note, or the same contents in both files, or the very same note
   file and name, or the very same note file, or the same picture and name, or the same picture, or
