@@ -5,37 +5,9 @@
   writing, and only on a local disk. Otherwise a writer that empties the list, and takes over 2
   seconds to fill it, has sold-out dishes promoted meanwhile. Writing a new file and renaming it is
   always safe. The alternative is to wait much longer before a dish is back.
-- **Should `picture_sha256` be required?** Here it's optional, and nothing else stops two mistakes.
-  A picture and a note that are updated more than 2 seconds apart are taken for a pair in between,
-  so a sold-out dish's picture can play under the old note. And a JPEG has no checksum, so one that
-  has its end but not its middle passes for whole once it's closed, as after a download in parts or
-  an overwrite in place that broke off.
-- **What makes two slides the same slide?** The spec doesn't say. A slide is taken to be an earlier
-  one if it has the same `id` in its note, or the same contents in both files, or the very same note
-  file and name, or the very same note file, or the same picture and name, or the same picture, or
-  the same name, in that order. Of several that fit equally, it's the one that was in the folder
-  last. That goes wrong in two ways, and requiring an `id` in every note would settle both:
-  - A slide with a new name and a new picture starts as a new slide, unless its note's file was only
-    renamed. That's so of `burger-v2` in place of `burger-v1` in a fresh folder, even if the notes
-    read the same. Matching by a note's contents alone would confuse slides whose notes are alike.
-  - If a slide leaves and another arrives with its picture or its name, the newcomer takes its
-    number, and the first is new if it returns. Ids prevent that only if both have one.
-- **Who is an unfinished slide?** It's recognized in the same way, by whichever of its files are
-  whole, and its number is kept for it. A picture that isn't whole is presumed to be the one that
-  its name had before, so the number stays with the name even if that slide has been renamed with a
-  new note. A picture with no note counts only under its old name, and a note with no picture
-  doesn't count.
 - **Should the other slides play on if one's picture won't fit in the state folder?** Here the
   program exits, and does so again whenever that slide is chosen, logging an interrupted turn that
   was never shown. The alternative is to pass over the slide, which could hide a full disk.
-- **Should a slide that's on screen come off when its dish sells out?** The spec only says that it
-  isn't chosen. Here its turn ends at once. Nothing else that happens to a slide ends a turn early.
-- **Does a missing sold-out list mean that nothing is sold out?** Here it doesn't. While the list
-  can't be read, only slides that feature no dish are chosen. One that has been chosen already has
-  its turn.
-- **When are two names the same dish?** When they differ only in the ways that README.md lists.
-  `Cafe` isn't `Café`, since in some languages an accent is all that tells two dishes apart. So too
-  `ΓΥΡΟΣ` isn't `γύρος`, though Greek capitals drop their accents.
 
 ## Rules that must always hold
 1. A slide is never chosen while one of its dishes is listed as sold out.
@@ -55,6 +27,14 @@
 - A slide is held back if its note has an unknown field, if it has two pictures, or if either file
   is a link or is over 256 MiB. Subfolders, other kinds of file and names that begin with a dot are
   ignored. The folder itself may be a link, or missing.
+- A slide is taken to be an earlier one if it has the same `id` in its note, or the same contents in
+  both files, or the very same note file and name, or the very same note file, or the same picture
+  and name, or the same picture, or the same name, in that order. Of several that fit equally, it's
+  the one that was in the folder last. A note's contents alone never make a match.
+- An unfinished slide is recognized in the same way, by whichever of its files are whole, and its
+  number is kept for it. A picture that isn't whole is presumed to be the one that its name had
+  before, so the number stays with the name even if that slide has been renamed with a new note. A
+  picture with no note counts only under its old name, and a note with no picture doesn't count.
 - Slides with the same `id`, or with the same contents in both files, are one slide. The first by
   name plays. Slides with different ids are never the same slide.
 - On a disk that keeps no times of creation, a new note can pass for the very same file as a removed
@@ -64,7 +44,12 @@
 - A slide is forgotten after 30 days of play without it. If it comes back, it's a new slide.
 - A dish is back once the list has been readable, closed and without it for 2 seconds. After a
   start, no dish is promoted until the list has been readable and closed for 2 seconds.
-- In a dish's name, I, i, İ and ı are one letter.
+- A slide's turn ends at once when its dish sells out. Nothing else that happens to a slide ends a
+  turn early.
+- While the list is missing or can't be read, only slides that feature no dish are chosen. One that
+  has been chosen already has its turn.
+- Two names are the same dish only if they differ in the ways that README.md lists. `Cafe` isn't
+  `Café`, and `ΓΥΡΟΣ` isn't `γύρος`. I, i, İ and ı are one letter.
 - A sold-out list with a zero byte in it, as UTF-16 has, counts as unreadable.
 - The first turn begins 2 seconds after the program starts. The time zone is read only then.
 - If a dish sells out between its slide being chosen and shown, the turn is logged with 0 ms.
