@@ -20,8 +20,8 @@ fn with_kiosk(scene: fn()) {
 }
 
 // Returns half a second into the first turn.
-fn start_kiosk() -> HostProcess {
-  process = start_command(arguments)
+fn start_kiosk(options: Str = "") -> HostProcess {
+  process = start_command("{arguments} {options}")
   wait(2.5s)
   process
 }
@@ -40,11 +40,11 @@ fn showing() -> Showing? { json.decode<Showing>(try read_file("state/now.json"))
 fn on_screen() -> Text { showing()?.slide else "-" }
 
 // Returns the name that's on the screen in each of some turns, with - for none.
-fn watch(turns: Int) -> Text {
+fn watch(turns: Int, each_lasting: Duration = 10s) -> Text {
   var names = List<Text>()
   for _ in 0..turns {
     names.push(on_screen())
-    wait(10s)
+    wait(each_lasting)
   }
 
   names.join(" ")
@@ -508,6 +508,40 @@ test "a full disk clears the screen and ends the program" {
     process = start_kiosk()
     set_disk_fault(:full)
     expect process.wait_for_exit(20s) == 1 and on_screen() == "-"
+  })
+}
+
+const megabyte = 1 << 20
+
+fn limit_files_to(bytes: Int) {
+  main_host().edit_disk(disk => { disk.max_file_size = bytes })
+}
+
+// Its picture is 2 MB, and from now on no file over 1 MB can be written.
+fn put_misfit(name: Str, text: Str = note(), picture: Str = "huge") {
+  limit_files_to(3 * megabyte)
+  put_slide(name, text, picture.pad_end(2 * megabyte))
+  limit_files_to(megabyte)
+}
+
+fn files_in_pictures() -> List<Text> {
+  main_host().run_function(() => io.list_names("state/pictures") catch e { panic("{e}") })
+}
+
+fn times_passed_over(process: HostProcess, name: Str) -> Int {
+  process.stderr().count("\"{name}\": passed over")
+}
+
+test "the other slides play on past a picture that won't fit" {
+  with_kiosk(() => {
+    for name in ["a", "b"] { put_slide(name) }
+    put_misfit("big")
+    process = start_kiosk("--turn 1s")
+    expect watch(40, 1s) == "a b ".repeat(20).trim()
+    expect process.exit_code() is none
+    expect numbers_played() == "a=1 b=2" and files_in_pictures().size == 2
+    expect times_passed_over(process, "big") == 1 and process.stderr().count("too large") == 1
+    expect_log_adds_up()
   })
 }
 
