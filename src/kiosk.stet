@@ -251,6 +251,11 @@ fn Kiosk.change_turn(edit self, ending: Ending) {
       and planned == old @settings.turn
   }
 
+  // No turn is accounted for until the player has a copy of its picture.
+  claim before Ledger.begin_turn(_, _, slide, _, _, _) {
+    last Screen.keep_copy(_, _, picture) returned _ and slide.is_pictured_by(picture)
+  }
+
   // The choice goes by the local time at that moment.
   claim before Kiosk.choose(_, now) {
     last Clock.now returned moment and now == (old @settings).zone.to_local(moment)

@@ -1,5 +1,6 @@
 // These tests run the real main on a simulated machine, and watch it as the player would. The
 // machine's clock starts just after 09:00 UTC on 2027-03-01.
+import codec
 import file_details
 import io
 import json
@@ -7,6 +8,7 @@ import server/scenarios {
   HostProcess, main_host, move_clock, power_loss, read_file, read_file_bytes, remove_file,
   run_command, set_disk_fault, start_command, wait, write_file,
 }
+import sha256
 import ./ledger { Played }
 import ./samples { note, png }
 import ./screen { Showing }
@@ -541,6 +543,42 @@ test "the other slides play on past a picture that won't fit" {
     expect process.exit_code() is none
     expect numbers_played() == "a=1 b=2" and files_in_pictures().size == 2
     expect times_passed_over(process, "big") == 1 and process.stderr().count("too large") == 1
+    expect_log_adds_up()
+  })
+}
+
+fn copy_of(picture: Str) -> Text {
+  "state/pictures/{codec.hex(sha256.sha256(png(picture)))}.png"
+}
+
+fn set_free_bytes(bytes: Int) {
+  main_host().edit_disk(disk => { disk.free_bytes = bytes })
+}
+
+fn set_mode(path: Path, mode: Int) {
+  main_host().run_function(() => file_details.chmod(path, mode) catch e { panic("{e}") })
+}
+
+test "whatever keeps a picture from being copied, its slide gets no time and the others play" {
+  with_kiosk(() => {
+    for name in ["a", "b", "leaving"] { put_slide(name) }
+    process = start_kiosk("--turn 1s")
+    wait(3s)
+    remove_file("slides/leaving.png")
+    picture = "big".pad_end(100_000)
+    put_slide("big", note(each(1, 50)), picture)
+    match each(0..6) {
+      0 => limit_files_to(50_000)
+      1 => set_free_bytes(50_000)
+      2 => main_host().edit_disk(disk => disk.denied.push(copy_of(picture)))
+      3 => write_file("{copy_of(picture)}/inside", "")
+      4 => main_host().edit_disk(disk => { disk.folders[copy_of(picture)] = true })
+      else => set_mode("state/pictures", 0o555)
+    }
+
+    turns = watch(70, 1s)
+    expect process.exit_code() is none and turns.count("a") == 35 and turns.count("b") == 35
+    expect played().all(turn => turn.name != "big") and times_passed_over(process, "big") == 1
     expect_log_adds_up()
   })
 }
