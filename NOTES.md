@@ -5,18 +5,18 @@
   writing, and only on a local disk. Otherwise a writer that empties the list, and takes over 2
   seconds to fill it, has sold-out dishes promoted meanwhile. Writing a new file and renaming it is
   always safe. The alternative is to wait much longer before a dish is back.
-- **Should the other slides play on if one's picture won't fit in the state folder?** Here the
-  program exits, and does so again whenever that slide is chosen, logging an interrupted turn that
-  was never shown. The alternative is to pass over the slide, which could hide a full disk.
 
 ## Rules that must always hold
 1. A slide is never chosen while one of its dishes is listed as sold out.
 2. A slide is never chosen while its picture or its note is incomplete.
 3. A slide is never chosen outside its hours, or after its last day.
-4. The picture on screen stays readable until its turn ends, whatever happens to the folder.
+4. The picture on screen stays readable until its turn ends, whatever happens to the folder, and
+   however short of room the disk is.
 5. Slides that may be shown get the screen in proportion to their shares.
 6. Replacing or renaming a slide never resets its share of time, and nor does a restart.
 7. The log has each turn once, with the time that the slide received.
+8. A slide that was passed over is never given time in the log, and never stops the others from
+   playing.
 
 ## Other rules
 - A new or changed pair is admitted once its files, and the rest of the folder, have stayed the same
@@ -39,8 +39,13 @@
   name plays. Slides with different ids are never the same slide.
 - On a disk that keeps no times of creation, a new note can pass for the very same file as a removed
   one, if it has the same contents and modification time.
-- A slide earns no time while it's sold out, out of hours, incomplete or away, so it has no backlog
-  when it returns. A new slide starts level.
+- A slide earns no time while it's sold out, out of hours, incomplete, passed over or away, so it
+  has no backlog when it returns. A new slide starts level.
+- Slides with the same picture share one copy, so they're passed over together. A restart tries a
+  failed copy afresh, and reports it again.
+- When a copy fails as a turn changes, the last picture stays up meanwhile, and that time is logged
+  to no slide. Later tries are made during other slides' turns.
+- A copy that can't be removed is reported on standard error, and stops nothing.
 - A slide is forgotten after 30 days of play without it. If it comes back, it's a new slide.
 - A dish is back once the list has been readable, closed and without it for 2 seconds. After a
   start, no dish is promoted until the list has been readable and closed for 2 seconds.

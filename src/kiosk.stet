@@ -1,9 +1,11 @@
 // The loop that looks at the folder and the sold-out list, and ends and begins turns.
+import system
 import tasks
 import zone
 import ./alarm { Alarm }
 import ./catalog { Catalog, settle_time }
 import ./ledger { Ending, Ledger, Played, TurnLength, overtime }
+import ./misfits { Misfits }
 import ./notes { Note }
 import ./records { Records }
 import ./rotation { Entrants, SlideNumber }
@@ -13,6 +15,9 @@ import ./sold_out { SoldOut }
 
 // How often the files are looked at if no change is reported.
 const look_interval = 1s
+
+// A step puts off the copies that it hasn't tried again by then, so that they hold up no turn.
+const retrying_time = 250ms
 
 pub data Settings { slides: Path, sold_out: Path, state: Path, turn: TurnLength, zone: zone.Zone }
 
@@ -33,20 +38,25 @@ type Kiosk {
   admitted: List<Slide> = [],
   numbered: Map<SlideNumber, Slide> = Map(),
   turn: Turn? = none,
+  misfits: Misfits = Misfits.new(),
+  has_retries_left: Bool = false,
+  sweep_trouble: system.FsError? = none,  // the last that was logged, if it still stands
 }
 
-// Plays slides until the task is canceled. If the state folder can't be written, it clears the
-// screen and fails, since a turn that isn't recorded shouldn't be shown.
+// Plays slides until the task is canceled. If its records or now.json can't be written, it clears
+// the screen and fails, since a turn that isn't recorded shouldn't be shown.
 pub fn run(settings: Settings) {
   // Nothing gets around the claims on these.
   claim never uses Records.recover except [Kiosk.start]
   claim never uses Ledger.begin_turn except [Kiosk.change_turn]
+  claim never uses Screen.keep_copy except [Kiosk.try_to_copy]
   claim never uses Screen.prepare except [Kiosk.change_turn]
   claim never uses Screen.show except [Kiosk.show]
   claim never uses Screen.show except [Kiosk.play]
   claim never uses Screen.remove_copy except [Kiosk.play]
   claim never uses files except [
     files.read,
+    Screen.keep_copy,
     Screen.prepare,
     Screen.show,
     Screen.clear,
@@ -157,6 +167,7 @@ fn Kiosk.step(edit self) {
 
   @look()
   if @reason_to_choose() is some(ending) { @change_turn(ending) } else { @save(none) }
+  @retry_copies()
   if not @catalog.is_behind { @sold_out.report_unknown_dishes(@admitted) }
 }
 
@@ -216,7 +227,7 @@ fn Kiosk.reason_to_choose(self) -> Ending? {
 }
 
 fn Kiosk.time_to_wait(self) -> Duration {
-  if @catalog.is_behind { return 0s }
+  if @catalog.is_behind or @has_retries_left { return 0s }
   turn = @turn else return look_interval
   @time_left(turn).clamp(0s, look_interval)
 }
@@ -238,8 +249,12 @@ fn Kiosk.change_turn(edit self, ending: Ending) {
   }
 
   // Only the slide that was last chosen is handed to the player, with the picture that was checked.
-  claim before Screen.prepare(_, slide, picture, _, _) {
+  claim before Screen.keep_copy(_, slide, picture) {
     last Kiosk.choose returned some(choice) and choice.slide == slide and choice.picture == picture
+  }
+
+  claim before Screen.prepare(_, slide, _, _) {
+    last Kiosk.choose returned some(choice) and choice.slide == slide
   }
 
   // The turn that's accounted for is the one that was chosen, among the same entrants.
@@ -261,31 +276,82 @@ fn Kiosk.change_turn(edit self, ending: Ending) {
     last Clock.now returned moment and now == (old @settings).zone.to_local(moment)
   }
 
-  // A slide that's chosen is shown, unless its dish has sold out in between.
+  // The last slide that's chosen is shown, unless its dish has sold out in between.
   claim if succeeds {
     last Kiosk.choose returned chosen
       and if chosen is some(choice) { Screen.show called or @sold_out.rules_out(choice.slide.note) }
   }
 
   ended = @end_turn(ending)
-
-  // Each picture goes up a little after this, and comes down about as long after its turn. So
-  // counting from here comes closest to the time that it's really on the screen.
-  (started, began) = (Clock.now(), Clock.monotonic())
-  chosen = @choose(@settings.zone.to_local(started))
-  if chosen is some(choice) {
+  next = @choose_and_copy()
+  if next is some((choice, started, _)) {
     @ledger.begin_turn(choice.number, choice.slide, choice.entrants, started, @settings.turn)
   }
 
   // A turn is saved before it's shown, so that no crash can keep it out of the log.
   @save(ended)
-  if chosen is some(choice) { @show(choice, started, began) } else { @screen.clear() }
-  @screen.sweep(@admitted)
+  if next is some((choice, started, began)) {
+    @show(choice, started, began)
+  } else {
+    @screen.clear()
+  }
+
+  @sweep()
+}
+
+// Chooses until a slide's picture can be copied, and returns that choice with its time.
+fn Kiosk.choose_and_copy(edit self) -> (Choice, Moment, MonotonicTime)? {
+  loop {
+    // Each picture goes up a little after this, and comes down about as long after its turn. So
+    // counting from here comes closest to the time that it's really on the screen.
+    (started, began) = (Clock.now(), Clock.monotonic())
+    choice = try @choose(@settings.zone.to_local(started))
+    if @try_to_copy(choice.slide, choice.picture) { return (choice, started, began) }
+
+    // A dish may have sold out while that was failing.
+    @sold_out.look(@settings.sold_out)
+  }
+}
+
+// Returns whether the player now has a copy of the picture. If not, its slides sit out.
+fn Kiosk.try_to_copy(edit self, slide: Slide, picture: [u8]) -> Bool {
+  proved require slide.is_pictured_by(picture)
+
+  @screen.keep_copy(slide, picture) catch e {
+    @misfits.add(slide, e.reason, Clock.monotonic())
+    return false
+  }
+
+  @misfits.remove(slide)
+  true
+}
+
+// A slide that was passed over enters no turn until this has copied its picture, or it would earn
+// time while it waits.
+fn Kiosk.retry_copies(edit self) {
+  now = Clock.monotonic()
+  @has_retries_left = false
+  for slide in @misfits.due_for_retry(@numbered, now) {
+    @has_retries_left = Clock.monotonic() - now >= retrying_time
+    if @has_retries_left { break }
+    if @catalog.fetch(slide) is some(picture) { _ = @try_to_copy(slide, picture) }
+  }
+
+  @misfits.report(@numbered)
+  @misfits.forget_replaced(now)
+}
+
+// Whatever is left under the name of a copy that has failed goes too. Trouble here stops nothing,
+// since the slides that have their copies can still play.
+fn Kiosk.sweep(edit self) {
+  earlier_trouble = @sweep_trouble.take()
+  @screen.sweep(@admitted.filter(slide => not @misfits.has(slide))) catch e {
+    if earlier_trouble != e.reason { Log.line("can't remove old copies: {e}") }
+    @sweep_trouble = e.reason
+  }
 }
 
 fn Kiosk.show(edit self, choice: Choice, started: Moment, began: MonotonicTime) {
-  proved require choice.slide.is_pictured_by(choice.picture)
-
   // No turn is shown before it has been saved.
   proved require @is_recorded()
     and @ledger.open_turn() == (choice.number, started)
@@ -309,7 +375,7 @@ fn Kiosk.show(edit self, choice: Choice, started: Moment, began: MonotonicTime) 
   claim before Screen.show(_, _) { last SoldOut.rules_out(_, choice.slide.note) returned false }
 
   until = started + @settings.turn + overtime
-  prepared = @screen.prepare(choice.slide, choice.picture, started, until)
+  prepared = @screen.prepare(choice.slide, started, until)
 
   // A slow disk may have taken long enough since the choice for a dish to sell out.
   @sold_out.look(@settings.sold_out)
@@ -319,6 +385,7 @@ fn Kiosk.show(edit self, choice: Choice, started: Moment, began: MonotonicTime) 
   }
 
   @turn = Turn { note: choice.slide.note, began }
+  @misfits.note_played(choice.number)
   @screen.show(prepared)
 }
 
@@ -340,9 +407,10 @@ fn Kiosk.choose(edit self, now: zone.LocalTime) -> Choice? {
   claim if result is some(choice) { choice.slide.is_pictured_by(choice.picture) }
   claim identical(self, Kiosk { ..old self, catalog: @catalog })
 
-  // Every slide that may be shown is an entrant, with its share, unless its files have changed.
+  // Every slide that may be shown is an entrant, with its share, unless its files have changed or
+  // its picture couldn't be copied.
   claim every number, slide in @numbered {
-    if slide.note.is_due(now) and @sold_out.clears(slide.note) {
+    if slide.note.is_due(now) and @sold_out.clears(slide.note) and not @misfits.has(slide) {
       has_changed(slide)
         or (result is some(choice) and choice.entrants.get(number) == slide.note.share)
     }
@@ -354,6 +422,7 @@ fn Kiosk.choose(edit self, now: zone.LocalTime) -> Choice? {
       @numbered.get(number) is some(slide)
         and slide.note.is_due(now)
         and @sold_out.clears(slide.note)
+        and not @misfits.has(slide)
     }
   }
 
@@ -363,7 +432,7 @@ fn Kiosk.choose(edit self, now: zone.LocalTime) -> Choice? {
       and @ledger.rotation.is_most_owed(choice.number, choice.entrants, @settings.turn.ms())
   }
 
-  var entrants = entrants_at(now, @numbered, @sold_out)
+  var entrants = entrants_at(now, @numbered, @sold_out, @misfits)
   spec all_entrants = entrants
   while @ledger.next(entrants, @settings.turn) is some(number) {
     invariant every each, share in entrants { all_entrants.get(each) == share }
@@ -377,9 +446,15 @@ fn Kiosk.choose(edit self, now: zone.LocalTime) -> Choice? {
 }
 
 // Returns the slides that may be shown now, with their shares.
-fn entrants_at(now: zone.LocalTime, numbered: Map<SlideNumber, Slide>, list: SoldOut) -> Entrants {
+fn entrants_at(
+  now: zone.LocalTime,
+  numbered: Map<SlideNumber, Slide>,
+  list: SoldOut,
+  misfits: Misfits,
+) -> Entrants {
   claim every number, slide in numbered {
-    result.has(number) == (slide.note.is_due(now) and list.clears(slide.note))
+    result.has(number)
+      == (slide.note.is_due(now) and list.clears(slide.note) and not misfits.has(slide))
   }
 
   claim every number, share in result {
@@ -388,7 +463,9 @@ fn entrants_at(now: zone.LocalTime, numbered: Map<SlideNumber, Slide>, list: Sol
 
   var entrants: Entrants = Map()
   for number, slide in numbered {
-    if slide.note.is_due(now) and list.clears(slide.note) { entrants[number] = slide.note.share }
+    if slide.note.is_due(now) and list.clears(slide.note) and not misfits.has(slide) {
+      entrants[number] = slide.note.share
+    }
   }
 
   entrants

@@ -5,11 +5,13 @@ import file_details
 import io
 import json
 import server/scenarios {
-  HostProcess, main_host, move_clock, power_loss, read_file, read_file_bytes, remove_file,
-  run_command, set_disk_fault, start_command, wait, write_file,
+  HostProcess, consistently, wait_for, main_host, move_clock, power_loss, read_file,
+  read_file_bytes, remove_file, run_command, set_disk_fault, start_command, wait, write_file,
 }
 import sha256
+import system
 import ./ledger { Played }
+import ./rotation { Rotation }
 import ./samples { note, png }
 import ./screen { Showing }
 
@@ -527,7 +529,9 @@ fn put_misfit(name: Str, text: Str = note(), picture: Str = "huge") {
 }
 
 fn files_in_pictures() -> List<Text> {
-  main_host().run_function(() => io.list_names("state/pictures") catch e { panic("{e}") })
+  main_host().run_function(() => io.list_names("state/pictures") catch e {
+    if e.reason is :missing { [] } else { panic("{e}") }
+  })
 }
 
 fn times_passed_over(process: HostProcess, name: Str) -> Int {
@@ -544,6 +548,129 @@ test "the other slides play on past a picture that won't fit" {
     expect numbers_played() == "a=1 b=2" and files_in_pictures().size == 2
     expect times_passed_over(process, "big") == 1 and process.stderr().count("too large") == 1
     expect_log_adds_up()
+  })
+}
+
+test "a slide comes back when there's room for its picture, with no backlog" {
+  with_kiosk(() => {
+    for name in ["a", "b"] { put_slide(name) }
+    put_misfit("big")
+    _ = start_kiosk("--turn 1s")
+    wait(each(40s, 32s))
+    limit_files_to(3 * megabyte)
+    wait_for(60s, () => on_screen() == "big")
+    turns = watch(30, 1s)
+    expect ["a", "b", "big"].all(name => 9 <= turns.words().filter(word => word == name).size <= 11)
+    expect_log_adds_up()
+  })
+}
+
+test "a slide keeps its number and its total while its picture won't fit" {
+  with_kiosk(() => {
+    for name in ["a", "b", "big"] { put_slide(name) }
+    process = start_kiosk("--turn 1s")
+    wait(6s)
+    put_misfit("big")
+    wait(10s)
+    expect times_passed_over(process, "big") == 1
+    put_slide("big", picture: "small again")
+    wait_for(8s, () => on_screen() == "big")
+    wait(1s)
+    turns = played().filter(turn => turn.name == "big")
+    expect turns.map(turn => turn.slide) == [3, 3, 3]
+    expect turns[2].total_ms == turns[1].total_ms + turns[2].ms
+    expect_log_adds_up()
+  })
+}
+
+test "the screen stays clear if the only picture won't fit" {
+  with_kiosk(() => {
+    put_misfit("big")
+    process = start_kiosk("--turn 1s")
+    expect consistently(40s, () => on_screen() == "-")
+    expect process.exit_code() is none and played().is_empty() and files_in_pictures().is_empty()
+  })
+}
+
+test "nothing plays if nothing at all can be written" {
+  with_kiosk(() => {
+    put_slide("a")
+    write_file("state/now.json", "an earlier run's")
+    if each(false, true) { set_free_bytes(0) } else { limit_files_to(0) }
+    expect run_command(arguments).exit_code == 1 and read_file("state/now.json") is none
+  })
+}
+
+// Just the part of rotation.json that says what each slide is owed.
+data SavedRotation { ledger: SavedLedger }
+data SavedLedger { rotation: Rotation }
+
+SavedRotation is json.Json
+
+fn owed(slide: Int) -> Int {
+  saved = read_file("state/rotation.json") else panic("the ledger has been saved")
+  json.decode<SavedRotation>(saved).ledger.rotation.owed(slide)
+}
+
+test "what a slide is owed doesn't change while it's passed over, whatever its share" {
+  with_kiosk(() => {
+    put_slide("a", note(each(1, 7)))
+    put_slide("b")
+    put_misfit("big", note(each(1, 3)))
+    process = start_kiosk("--turn 1s")
+    wait_for(20s, () => times_passed_over(process, "big") == 1)
+    before = owed(3)
+    expect consistently(100s, () => owed(3) == before)
+  })
+}
+
+fn stat_of(path: Path) -> system.Stat? {
+  main_host().run_function(() => io.stat(path) catch e { panic("{e}") })
+}
+
+test "a copy that fails is tried once in 30 seconds, even if two slides have that picture" {
+  with_kiosk(() => {
+    picture = "huge".pad_end(100_000)
+    for (name, share) in [("big", 1), ("twin", 2)] { put_slide(name, note(share), picture) }
+    set_free_bytes(50_000)
+    process = start_kiosk("--turn 1s")
+
+    // Each try makes a file in pictures/, and removes it.
+    var tries = List<Int>()
+    for second in 1..=70 {
+      before = stat_of("state/pictures")
+      wait(1s)
+      if stat_of("state/pictures") != before { tries.push(second) }
+    }
+
+    expect tries == [30, 60]
+    expect times_passed_over(process, "big") == 1 and times_passed_over(process, "twin") == 1
+  })
+}
+
+test "a slide that's passed over is reported again only once it has played or has a new picture" {
+  with_kiosk(() => {
+    put_slide("a")
+    put_misfit("big")
+    process = start_kiosk("--turn 1s")
+    wait(5s)
+    write_file("slides/big.json", note(2))
+    wait(5s)
+    for kind in ["png", "json"] { rename("slides/big.{kind}", "slides/large.{kind}") }
+    wait(30s)
+    expect process.stderr().count("passed over") == 1
+
+    put_misfit("large", note(2), "another")
+    wait(10s)
+    expect process.stderr().count("passed over") == 2
+
+    limit_files_to(3 * megabyte)
+    wait_for(60s, () => on_screen() == "large")
+    wait_for(5s, () => on_screen() == "a")
+    limit_files_to(megabyte)
+    remove_file(copy_of("another".pad_end(2 * megabyte)))
+    wait(40s)
+    expect process.stderr().count("passed over") == 3
   })
 }
 

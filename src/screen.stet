@@ -51,21 +51,42 @@ fn Screen.draft(self) -> Path { "{@folder}/.next.json" }
 fn Screen.copies(self) -> Path { "{@folder}/pictures" }
 fn Screen.copy_path(self, name: Str) -> Path { "{@folder}/pictures/{name}" }
 
+// Makes sure that pictures/ has the slide's picture. It's synced before the player can find it, so
+// that it never finds part of one after a power cut. A good copy isn't written again, which spares
+// the kiosk's flash memory.
+pub fn Screen.keep_copy(self, slide: Slide, picture: [u8]) {
+  proved require slide.is_pictured_by(picture)
+
+  // The copy holds the picture.
+  claim if succeeds {
+    (any io.save(path, saved, durable) returned _ {
+      path == @copy_path(copy_name(slide)) and saved == picture and durable
+    })
+      or any io.read(path, _) returned found {
+        path == @copy_path(copy_name(slide)) and found == picture
+      }
+  }
+
+  // Nothing else is written, and a copy's name is never used for another picture.
+  claim before io.save(path, saved, _) {
+    path == @copy_path("{slide.picture_digest}.{slide.format.name}") and saved == picture
+  }
+
+  claim never uses files except [files.read, io.save, io.make_folders]
+
+  path = @copy_path(copy_name(slide))
+  existing = io.read(path) catch io.Error { reason: :missing, .. } { none }
+  if existing is some(contents) and contents == picture { return }
+  io.make_folders(@copies())
+  io.save(path, picture)
+}
+
 // A turn whose files are on the disk, where the player doesn't look yet.
 pub unique type Prepared { pub readonly copy_name: Text }
 
-// Does the slow part of showing a slide. Both files are synced before the player can find them, so
-// that it never finds part of one after a power cut.
-pub fn Screen.prepare(
-  self,
-  slide: Slide,
-  picture: [u8],
-  started: Moment,
-  until: Moment,
-) -> Prepared {
-  proved require slide.is_pictured_by(picture)
-
-  // The draft of now.json names the slide and a copy, and that copy holds the picture.
+// Writes and syncs the next now.json, for a slide whose picture has been copied.
+pub fn Screen.prepare(self, slide: Slide, started: Moment, until: Moment) -> Prepared {
+  // The draft of now.json names the slide and its copy.
   claim if succeeds {
     last io.save(path, text, _) returned _
       and path == @draft()
@@ -74,40 +95,18 @@ pub fn Screen.prepare(
   }
 
   claim if succeeds {
-    (any io.save(path, saved, durable) returned _ {
-      path == @copy_path(result.copy_name) and saved == picture and durable
-    })
-      or any io.read(path, _) returned found {
-        path == @copy_path(result.copy_name) and found == picture
-      }
-  }
-
-  // Nothing else is written, and a copy's name is never used for another picture.
-  claim if succeeds {
     result.copy_name == "{slide.picture_digest}.{slide.format.name}"
   }
 
-  claim before io.save(path, saved, _) {
-    path == @draft() or (path == @copy_path(copy_name(slide)) and saved == picture)
-  }
-
-  claim never uses files except [files.read, io.save, io.sync, io.make_folders]
+  // Nothing else is written.
+  claim before io.save(path, _, _) { path == @draft() }
+  claim never uses files except [io.save, io.sync]
 
   name = copy_name(slide)
-  @keep_copy(name, picture)
-
   showing = Showing { slide: slide.name, picture: "pictures/{name}", started, until }
   io.save(@draft(), "{json.encode(showing)}\n", durable: false)
   io.sync(@draft())
   Prepared { copy_name: name }
-}
-
-// A good copy isn't written again, which spares the kiosk's flash memory.
-fn Screen.keep_copy(self, name: Str, picture: [u8]) {
-  existing = io.read(@copy_path(name)) catch io.Error { reason: :missing, .. } { none }
-  if existing is some(contents) and contents == picture { return }
-  io.make_folders(@copies())
-  io.save(@copy_path(name), picture)
 }
 
 pub fn Screen.show(edit self, take prepared: Prepared) {
@@ -143,24 +142,32 @@ fn Screen.retire_picture(edit self) {
 // The copy that was shown last, whether or not it's still on the screen.
 pub spec fn Screen.last_shown(self) -> Text? { @on_screen else @previous }
 
-// Removes the copies that are no longer needed.
-pub fn Screen.sweep(self, admitted: [Slide]) {
+// Removes the copies that are no longer needed. It goes on past any that it can't remove, and then
+// fails.
+pub fn Screen.sweep(self, needed: [Slide]) {
   claim before Screen.remove_copy(_, name) { @on_screen != name and @previous != name }
   claim never uses files except [files.read, Screen.remove_copy]
 
   // Until there's been a previous picture, any copy could be the last one of an earlier run.
   if @previous is none { return }
 
-  wanted = Set.of(admitted.map(copy_name))
+  wanted = Set.of(needed.map(copy_name))
   names = io.list_names(@copies()) catch io.Error { reason: :missing, .. } { [] }
+  var failure: io.Error? = none
   for name in names.filter(name => is_copy(name)) {
-    if @on_screen != name and @previous != name and not wanted.has(name) { @remove_copy(name) }
+    if @on_screen == name or @previous == name or wanted.has(name) { continue }
+    @remove_copy(name) catch e { failure = e }
   }
+
+  if failure is some(e) { fail e }
 }
 
 fn Screen.remove_copy(self, name: Str) {
   claim before io.remove(path, _) { path == @copy_path(name) and io.sync(@folder) returned _ }
-  claim never uses files except [io.sync, io.remove]
+  claim never uses files except [files.read, io.sync, io.remove]
+
+  // A folder is somebody else's, whatever it's named.
+  if io.stat(@copy_path(name))?.kind == :folder { return }
 
   // A power cut mustn't bring back a now.json that names this copy.
   io.sync(@folder)

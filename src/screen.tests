@@ -10,7 +10,8 @@ with Fs, Disk, FileInfo, FileControl = FakeDisk.new()
 fn slide(label: Str) -> Slide { Slide.of(label, png(label), note()) }
 
 fn Screen.show_sample(edit self, label: Str) {
-  @show(@prepare(slide(label), png(label), Clock.now(), Clock.now() + 10s))
+  @keep_copy(slide(label), png(label))
+  @show(@prepare(slide(label), Clock.now(), Clock.now() + 10s))
 }
 
 fn picture_on_screen() -> List<u8> {
@@ -57,7 +58,7 @@ test "the screen removes nothing that it couldn't have made, however like a copy
 
 test "whatever a crash leaves of a copy is swept away" {
   Disk.power_loss_after = each(0..12)
-  _ = Screen.open("state").prepare(slide("z"), png("z"), Clock.now(), Clock.now()) catch _ { none }
+  Screen.open("state").keep_copy(slide("z"), png("z")) catch _ {}
   Disk.restart(each(0..4))
   Disk.power_loss_after = -1
   play_and_sweep()

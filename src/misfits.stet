@@ -1,0 +1,61 @@
+// Remembers the pictures that couldn't be copied into the state folder, for lack of room or for any
+// other reason. Their slides sit out until a later try succeeds.
+import system
+import ./rotation { SlideNumber }
+import ./slides { Slide }
+
+// How long a copy that has failed is left alone, which spares the kiosk's flash memory.
+const retry_interval = 30s
+
+data Failure { at: MonotonicTime, reason: system.FsError }
+
+pub type Misfits {
+  // By the picture's digest, since slides with the same picture share one copy.
+  failures: Map<Text, Failure> = Map(),
+  // The digest that each slide was last reported with, unless it has played since.
+  reported: Map<SlideNumber, Text> = Map(),
+}
+
+pub fn Misfits.new() -> Misfits { Misfits {} }
+
+pub fn Misfits.has(self, slide: Slide) -> Bool { @failures.has(slide.picture_digest) }
+
+pub fn Misfits.add(edit self, slide: Slide, reason: system.FsError, now: MonotonicTime) {
+  @failures[slide.picture_digest] = Failure { at: now, reason }
+}
+
+pub fn Misfits.remove(edit self, slide: Slide) { @failures.swap_remove(slide.picture_digest) }
+
+// Returns a slide for each copy that may be tried again, with the longest wait first.
+pub fn Misfits.due_for_retry(
+  self,
+  numbered: Map<SlideNumber, Slide>,
+  now: MonotonicTime,
+) -> List<Slide> {
+  var due = Map<Text, Slide>()
+  for _, slide in numbered {
+    failure = @failures.get(slide.picture_digest) else continue
+    if now - failure.at >= retry_interval { due[slide.picture_digest] = slide }
+  }
+
+  due.values().sorted_by(slide => @failures[slide.picture_digest].at)
+}
+
+// Names the slides that have begun to sit out.
+pub fn Misfits.report(edit self, numbered: Map<SlideNumber, Slide>) {
+  for number, slide in numbered {
+    failure = @failures.get(slide.picture_digest) else continue
+    if @reported.get(number) == slide.picture_digest { continue }
+    @reported[number] = slide.picture_digest
+    Log.line("{slide.name}: passed over, because its picture can't be copied: {failure.reason}")
+  }
+}
+
+// If the slide has to sit out after this, it's reported again.
+pub fn Misfits.note_played(edit self, number: SlideNumber) { @reported.swap_remove(number) }
+
+// Forgets the pictures that have been replaced, once they could be tried again anyway.
+pub fn Misfits.forget_replaced(edit self, now: MonotonicTime) {
+  current = Set.of(@reported.values())
+  @failures.retain((digest, failure) => current.has(digest) or now - failure.at < retry_interval)
+}
