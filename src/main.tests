@@ -710,6 +710,27 @@ test "whatever keeps a picture from being copied, its slide gets no time and the
   })
 }
 
+// Its picture is 100 kB.
+fn put_large_slide(name: Str, text: Str = note()) { put_slide(name, text, name.pad_end(100_000)) }
+
+test "new slides play after a restart, though they fit only once the old copies are gone" {
+  with_kiosk(() => {
+    write_file("state/pictures/logo.png", "the operator's own")
+    for name in ["old1", "old2"] { put_large_slide(name) }
+    process = start_kiosk("--turn 1s")
+    wait(2s)
+    stop(process)
+
+    rename("slides", "old")
+    for name in ["new1", "new2"] { put_large_slide(name) }
+    set_free_bytes(each(50_000, 20_000))
+    _ = start_kiosk("--turn 1s")
+    wait(60s)
+    expect watch(4, 1s) is "new1 new2 new1 new2" | "new2 new1 new2 new1"
+    expect read_file("state/pictures/logo.png") == "the operator's own"
+  })
+}
+
 test "a damaged ledger isn't overwritten" {
   with_kiosk(() => {
     write_file("state/rotation.json", "nonsense")
