@@ -731,6 +731,90 @@ test "new slides play after a restart, though they fit only once the old copies 
   })
 }
 
+test "whichever change to the disk fails, no part of a failed copy is left" {
+  with_kiosk(() => {
+    put_slide("a")
+    process = start_command(arguments)
+    wait(1s)
+    passing = each(0..10)
+    main_host().edit_disk(disk => { disk.failing_changes = [passing] })
+    wait(5s)
+    if times_passed_over(process, "a") == 1 { expect files_in_pictures().is_empty() }
+  })
+}
+
+// Watches as the player would, and restarts the program whenever it exits. Returns the slides that
+// were on screen in the last few seconds.
+fn supervise(edit process: HostProcess, seconds: Int) -> Set<Text> {
+  var seen = Set<Text>()
+  for left in reverse 0..seconds {
+    wait(1s)
+    if process.exit_code() is not none { process = start_command("{arguments} --turn 1s") }
+    now = showing() else continue
+    expect read_file_bytes("state/{now.picture}") is not none
+    if left < 5 { seen.add(now.slide) }
+  }
+
+  seen
+}
+
+test "however a copy stops being needed, its room goes to a slide that needs it" {
+  set_time_limit(120s)
+  with_kiosk(() => {
+    put_large_slide("old", note(more: `"id": "x", "last_day": "2027-03-01"`))
+    has_company = each(false, true)
+    if has_company { put_slide("small") }
+    var process = start_kiosk("--turn 1s")
+    wait(2s)
+    interruption = each("none", "stop", "kill")
+    if interruption == "stop" { stop(process) }
+    if interruption == "kill" { process.signal(:kill) }
+
+    put_large_slide("new")
+    match each("removed", "expired", "no hours", "superseded") {
+      "removed" => remove_file("slides/old.png")
+      "expired" => move_clock(24h)
+      "no hours" => write_file("slides/old.json", note(more: `"hours": []`))
+      else => write_file("slides/new.json", note(more: `"id": "x"`))
+    }
+
+    // With no room at all, even the ledger can't be saved.
+    set_free_bytes(if interruption == "none" { 50_000 } else { each(50_000, 0) })
+    expect supervise(edit process, 70).keys().sorted()
+      == if has_company { ["new", "small"] } else { ["new"] }
+    expect_log_adds_up()
+  })
+}
+
+test "the picture on screen stays to the end of its turn, though its room is needed" {
+  with_kiosk(() => {
+    put_large_slide("old")
+    _ = start_kiosk("--turn 1m")
+    rename("slides", "gone")
+    put_large_slide("new")
+    set_free_bytes(50_000)
+    path = copy_of("old".pad_end(100_000))
+    expect consistently(59s, () => on_screen() == "old" and read_file_bytes(path) is not none)
+
+    // A player may have read now.json just before it went.
+    wait(1.5s)
+    expect on_screen() == "-" and read_file_bytes(path) is not none
+    wait_for(60s, () => on_screen() == "new")
+  })
+}
+
+test "a slide that's only sold out or out of hours keeps its room from one that won't fit" {
+  with_kiosk(() => {
+    put_large_slide("a", note(1, ["Soup"], `"hours": ["09:00-10:00"]`))
+    _ = start_kiosk("--turn 1s")
+    put_large_slide("big")
+    set_free_bytes(50_000)
+    if each(false, true) { write_file("sold-out.txt", "Soup") } else { move_clock(1h) }
+    wait(70s)
+    expect on_screen() == "-" and read_file_bytes(copy_of("a".pad_end(100_000))) is not none
+  })
+}
+
 test "a damaged ledger isn't overwritten" {
   with_kiosk(() => {
     write_file("state/rotation.json", "nonsense")
