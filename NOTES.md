@@ -45,6 +45,10 @@
   failed copy afresh, and reports it again.
 - When a copy fails as a turn changes, the last picture stays up meanwhile, and that time is logged
   to no slide. Later tries are made during other slides' turns.
+- A copy is needed while its slide is admitted, has a number and hasn't expired. So a slide that's
+  only sold out or out of hours doesn't give up its room to one that won't fit.
+- If the disk is so full that the program has to exit, it first takes 2 seconds to remove the copies
+  that aren't needed, so that the next run can use their room.
 - A copy that can't be removed is reported on standard error, and stops nothing.
 - A slide is forgotten after 30 days of play without it. If it comes back, it's a new slide.
 - A dish is back once the list has been readable, closed and without it for 2 seconds. After a

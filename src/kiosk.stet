@@ -1,4 +1,5 @@
 // The loop that looks at the folder and the sold-out list, and ends and begins turns.
+import io
 import system
 import tasks
 import zone
@@ -9,7 +10,7 @@ import ./misfits { Misfits }
 import ./notes { Note }
 import ./records { Records }
 import ./rotation { Entrants, SlideNumber }
-import ./screen { Screen }
+import ./screen { Screen, opening_time }
 import ./slides { Slide }
 import ./sold_out { SoldOut }
 
@@ -53,7 +54,7 @@ pub fn run(settings: Settings) {
   claim never uses Screen.prepare except [Kiosk.change_turn]
   claim never uses Screen.show except [Kiosk.show]
   claim never uses Screen.show except [Kiosk.play]
-  claim never uses Screen.remove_copy except [Kiosk.play]
+  claim never uses Screen.remove_copy except [Kiosk.play, Kiosk.give_up]
   claim never uses files except [
     files.read,
     Screen.keep_copy,
@@ -74,9 +75,23 @@ pub fn run(settings: Settings) {
   }
 
   kiosk.play() catch e {
-    as_cleanup(() => kiosk.screen.clear())
+    as_cleanup(() => kiosk.give_up(is_disk_full: e is io.Error { reason: :full, .. }))
     fail e
   }
+}
+
+// Old copies may be what has filled the disk, and then they'd stop the next run too.
+fn Kiosk.give_up(edit self, is_disk_full: Bool) {
+  claim before Screen.remove_copy(_, _) { Screen.clear returned _ }
+
+  @screen.clear()
+  if not is_disk_full { return }
+
+  // The first look may be this run's first, and then no new slide is admitted until the second.
+  @look()
+  _ = tasks.sleep(max(opening_time, settle_time))
+  @look()
+  @sweep(is_disk_full)
 }
 
 spec fn was_shown_last(copy_name: Str) -> Bool {
@@ -308,6 +323,9 @@ fn Kiosk.choose_and_copy(edit self) -> (Choice, Moment, MonotonicTime)? {
     choice = try @choose(@settings.zone.to_local(started))
     if @try_to_copy(choice.slide, choice.picture) { return (choice, started, began) }
 
+    // The next copy, or the ledger, may need the room.
+    @sweep()
+
     // A dish may have sold out while that was failing.
     @sold_out.look(@settings.sold_out)
   }
@@ -331,7 +349,7 @@ fn Kiosk.try_to_copy(edit self, slide: Slide, picture: [u8]) -> Bool {
 fn Kiosk.retry_copies(edit self) {
   now = Clock.monotonic()
   @has_retries_left = false
-  for slide in @misfits.due_for_retry(@numbered, now) {
+  for slide in @misfits.due_for_retry(@unexpired_slides(), now) {
     @has_retries_left = Clock.monotonic() - now >= retrying_time
     if @has_retries_left { break }
     if @catalog.fetch(slide) is some(picture) { _ = @try_to_copy(slide, picture) }
@@ -341,11 +359,21 @@ fn Kiosk.retry_copies(edit self) {
   @misfits.forget_replaced(now)
 }
 
-// Whatever is left under the name of a copy that has failed goes too. Trouble here stops nothing,
-// since the slides that have their copies can still play.
-fn Kiosk.sweep(edit self) {
+// Returns the slides that may be shown now or later, and so need copies.
+fn Kiosk.unexpired_slides(self) -> List<Slide> {
+  now = @settings.zone.to_local(Clock.now())
+  @numbered.filter_map((_, slide) => if slide.note.has_expired(now) { none } else { slide })
+}
+
+// Trouble here stops nothing, since the slides that have their copies can still play.
+fn Kiosk.sweep(edit self, is_disk_full: Bool = false) {
+  var needed = @unexpired_slides()
+  is_short_of_room = is_disk_full or needed.any(slide => @misfits.has(slide))
+
+  // Whatever is left under the name of a copy that has failed goes too.
+  needed.retain(slide => not @misfits.has(slide))
   earlier_trouble = @sweep_trouble.take()
-  @screen.sweep(@admitted.filter(slide => not @misfits.has(slide))) catch e {
+  @screen.sweep(needed, is_short_of_room) catch e {
     if earlier_trouble != e.reason { Log.line("can't remove old copies: {e}") }
     @sweep_trouble = e.reason
   }

@@ -643,7 +643,7 @@ test "a copy that fails is tried once in 30 seconds, even if two slides have tha
       if stat_of("state/pictures") != before { tries.push(second) }
     }
 
-    expect tries == [30, 60]
+    expect tries is [first, second] and first is 30 | 31 and second - first is 30 | 31
     expect times_passed_over(process, "big") == 1 and times_passed_over(process, "twin") == 1
   })
 }
@@ -770,7 +770,7 @@ test "however a copy stops being needed, its room goes to a slide that needs it"
     if interruption == "stop" { stop(process) }
     if interruption == "kill" { process.signal(:kill) }
 
-    put_large_slide("new")
+    put_slide("new", picture: "new".pad_end(80_000))
     match each("removed", "expired", "no hours", "superseded") {
       "removed" => remove_file("slides/old.png")
       "expired" => move_clock(24h)

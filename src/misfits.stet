@@ -27,13 +27,9 @@ pub fn Misfits.add(edit self, slide: Slide, reason: system.FsError, now: Monoton
 pub fn Misfits.remove(edit self, slide: Slide) { @failures.swap_remove(slide.picture_digest) }
 
 // Returns a slide for each copy that may be tried again, with the longest wait first.
-pub fn Misfits.due_for_retry(
-  self,
-  numbered: Map<SlideNumber, Slide>,
-  now: MonotonicTime,
-) -> List<Slide> {
+pub fn Misfits.due_for_retry(self, candidates: [Slide], now: MonotonicTime) -> List<Slide> {
   var due = Map<Text, Slide>()
-  for _, slide in numbered {
+  for slide in candidates {
     failure = @failures.get(slide.picture_digest) else continue
     if now - failure.at >= retry_interval { due[slide.picture_digest] = slide }
   }

@@ -80,3 +80,12 @@ pub fn Note.is_due(self, now: zone.LocalTime) -> Bool {
   minute = minute_of(now.time)
   @hours.any(hours => hours.include(minute))
 }
+
+// Returns whether the note will never again let its slide be shown.
+pub fn Note.has_expired(self, now: zone.LocalTime) -> Bool {
+  claim every later: zone.LocalTime {
+    if result and later.date >= now.date { not @is_due(later) }
+  }
+
+  @hours.is_empty() or (@last_day is some(day) and now.date > day)
+}

@@ -18,16 +18,20 @@ pub data Showing {
 
 pub Showing is Json
 
+// How long a player may take to open a picture after it has read now.json.
+pub const opening_time = 2s
+
 pub type Screen {
   folder: Path,
   on_screen: Text? = none,
   // A player that read now.json just before it changed may be about to open this.
   previous: Text? = none,
+  retired_at: MonotonicTime,  // when that came off the screen, or else when this run began
 }
 
 // Clears the screen, in case an earlier run was killed.
 pub fn Screen.open(folder: Path) -> Screen {
-  var screen = Screen { folder }
+  var screen = Screen { folder, retired_at: Clock.monotonic() }
   screen.clear()
   screen
 }
@@ -136,7 +140,10 @@ pub fn Screen.clear(edit self) {
 }
 
 fn Screen.retire_picture(edit self) {
-  if @on_screen.take() is some(name) { @previous = name }
+  if @on_screen.take() is some(name) {
+    @previous = name
+    @retired_at = Clock.monotonic()
+  }
 }
 
 // The copy that was shown last, whether or not it's still on the screen.
@@ -144,18 +151,30 @@ pub spec fn Screen.last_shown(self) -> Text? { @on_screen else @previous }
 
 // Removes the copies that are no longer needed. It goes on past any that it can't remove, and then
 // fails.
-pub fn Screen.sweep(self, needed: [Slide]) {
-  claim before Screen.remove_copy(_, name) { @on_screen != name and @previous != name }
+pub fn Screen.sweep(self, needed: [Slide], is_short_of_room: Bool = false) {
+  claim before Screen.remove_copy(_, name) { @on_screen != name }
+  claim before Screen.remove_copy(_, name) {
+    @previous != name
+      or (is_short_of_room and last Clock.monotonic returned now and now - @retired_at >= 2s)
+  }
+
   claim never uses files except [files.read, Screen.remove_copy]
 
+  // The previous picture normally stays through the next turn, but that may be waiting for its
+  // room.
+  spares_previous = not is_short_of_room or Clock.monotonic() - @retired_at < opening_time
+
   // Until there's been a previous picture, any copy could be the last one of an earlier run.
-  if @previous is none { return }
+  if spares_previous and @previous is none { return }
 
   wanted = Set.of(needed.map(copy_name))
   names = io.list_names(@copies()) catch io.Error { reason: :missing, .. } { [] }
   var failure: io.Error? = none
   for name in names.filter(name => is_copy(name)) {
-    if @on_screen == name or @previous == name or wanted.has(name) { continue }
+    if @on_screen == name or (spares_previous and @previous == name) or wanted.has(name) {
+      continue
+    }
+
     @remove_copy(name) catch e { failure = e }
   }
 
