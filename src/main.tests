@@ -122,6 +122,39 @@ test "a slide comes off when its dish sells out, and returns with it" {
   })
 }
 
+// Linux tells only root and a file's owner whether it's open for writing.
+fn give_list_to_another_user() {
+  main_host()
+    .run_function(() => file_details.chown("sold-out.txt", 1001, none) catch e { panic("{e}") })
+  main_host().edit_disk(disk => { disk.user = 1000 })
+}
+
+// Returns once the list has said Burger for the first 10 seconds.
+fn start_burger_and_fries() -> HostProcess {
+  put_slide("burger", note(1, ["Burger"]))
+  put_slide("fries", note(1, ["Fries"]))
+  write_file("sold-out.txt", "Burger\n")
+  process = start_kiosk("--turn 1s")
+  wait(7.5s)
+  process
+}
+
+test "a sold-out dish doesn't play while another user rewrites the list" {
+  with_kiosk(() => {
+    give_list_to_another_user()
+    process = start_burger_and_fries()
+    write_file("sold-out.txt", "")
+    expect main_host()
+        .run_function(() => io.is_open_for_writing("sold-out.txt") catch e { panic("{e}") })
+      is none
+    expect consistently(20s, () => on_screen() == "fries")
+    write_file("sold-out.txt", "Burger\n")
+    expect consistently(40s, () => on_screen() == "fries")
+    expect played().all(turn => turn.name == "fries")
+    expect process.stderr().count("30 seconds") == 1
+  })
+}
+
 test "a slide comes off however the kitchen has typed its dish" {
   with_kiosk(() => {
     put_slide("a", note(1, ["Chef's Big Café"]))
