@@ -65,6 +65,16 @@ pub fn SoldOut.look(edit self, path: Path) {
       }
   }
 
+  // No dish is back in under 30 seconds, unless Linux has just said that nobody is writing the
+  // list.
+  claim every dish in old @dishes {
+    @dishes.has(dish)
+      or last io.is_open_for_writing returned some(false)
+      or ((old @taken_off).get(dish) is some(since)
+        and last Clock.monotonic returned now
+        and now - since >= 30s)
+  }
+
   var complaint: Text? = none
   reading = read(path) catch e {
     complaint = "can't be read: {e.unquoted()}"

@@ -117,3 +117,35 @@ test "while the list can't be read, only slides with no dishes are cleared" {
   list.follow(0)
   expect list.clears_dishes(["Salad"]) and not list.clears_dishes(["Soup"])
 }
+
+// Linux tells only root and a file's owner whether it's open for writing.
+fn let_system_tell(can_tell: Bool) {
+  Fs.user = 0
+  file_details.chown("list", if can_tell { 1000 } else { 1001 }, none)
+  Fs.user = 1000
+  expect (io.is_open_for_writing("list") is not none) == can_tell
+}
+
+type Seconds = Int where 0 <= it <= 29
+
+// The writer empties the list, holds it open, and then lists the dish again.
+data Rewrite { can_tell_at_first: Bool, held: Seconds, changes_owner_at: Seconds, rest: Seconds }
+
+test "no writer that takes under 30 seconds brings a dish back" (rewrites: [Rewrite; 3]) {
+  var list = following("Soup")
+  for rewrite in rewrites {
+    let_system_tell(rewrite.can_tell_at_first)
+    writer = io.open_to_write("list")
+    writer.resize(0)
+    list.follow(0)
+    for second in 0..rewrite.held {
+      if second == rewrite.changes_owner_at { let_system_tell(not rewrite.can_tell_at_first) }
+      list.follow(1)
+      expect not list.clears_dishes(["Soup"]) and list.clears_dishes(["Pie"])
+    }
+
+    writer.add("Soup")
+    writer.close()
+    list.follow(rewrite.rest)
+  }
+}
