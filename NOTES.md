@@ -1,10 +1,8 @@
 # Notes
 
 ## Open questions about the spec
-- **Who writes the sold-out list?** Linux tells only a file's owner or root that it's open for
-  writing, and only on a local disk. Otherwise a writer that empties the list, and takes over 2
-  seconds to fill it, has sold-out dishes promoted meanwhile. Writing a new file and renaming it is
-  always safe. The alternative is to wait much longer before a dish is back.
+- **Should some room be kept for the records?** Here a picture is copied whenever it fits. If that
+  leaves too little for rotation.json and the log, the program exits with 1 until room is made.
 
 ## Rules that must always hold
 1. A slide is never chosen while one of its dishes is listed as sold out.
@@ -17,6 +15,8 @@
 7. The log has each turn once, with the time that the slide received.
 8. A slide that was passed over is never given time in the log, and never stops the others from
    playing.
+9. A dish that was seen to be sold out never comes back just because a writer holds the list open
+   for under 30 seconds.
 
 ## Other rules
 - A new or changed pair is admitted once its files, and the rest of the folder, have stayed the same
@@ -51,8 +51,10 @@
   that aren't needed, so that the next run can use their room.
 - A copy that can't be removed is reported on standard error, and stops nothing.
 - A slide is forgotten after 30 days of play without it. If it comes back, it's a new slide.
-- A dish is back once the list has been readable, closed and without it for 2 seconds. After a
-  start, no dish is promoted until the list has been readable and closed for 2 seconds.
+- A dish is back once the list has been readable, closed and without it for 2 seconds. While the
+  system won't say whether it's closed, that takes 30 seconds, and if it begins to say so again, 2
+  more at most. After a start, no dish is promoted until the list has been readable, and not known
+  to be open, for 2 seconds.
 - A slide's turn ends at once when its dish sells out. Nothing else that happens to a slide ends a
   turn early.
 - While the list is missing or can't be read, only slides that feature no dish are chosen. One that

@@ -155,6 +155,31 @@ test "a sold-out dish doesn't play while another user rewrites the list" {
   })
 }
 
+test "a dish is back after 30 seconds, or after 2 if the system says that the list is closed" {
+  with_kiosk(() => {
+    can_tell = each(false, true)
+    if not can_tell { give_list_to_another_user() }
+    process = start_burger_and_fries()
+    write_file("sold-out.txt", "")
+    expect consistently(if can_tell { 2s } else { 30s }, () => on_screen() == "fries")
+    wait(5s)
+    expect played().any(turn => turn.name == "burger")
+    expect process.stderr().count("30 seconds") == if can_tell { 0 } else { 1 }
+  })
+}
+
+test "with another user's list, a start still takes 2 seconds and a dish comes off at once" {
+  with_kiosk(() => {
+    give_list_to_another_user()
+    put_slide("a", note(1, ["Soup"]))
+    _ = start_kiosk()
+    expect on_screen() == "a"
+    write_file("sold-out.txt", "Soup")
+    wait(200ms)
+    expect on_screen() == "-"
+  })
+}
+
 test "a slide comes off however the kitchen has typed its dish" {
   with_kiosk(() => {
     put_slide("a", note(1, ["Chef's Big Café"]))

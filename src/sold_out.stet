@@ -10,22 +10,31 @@ import ./dishes { DishKey }
 import ./notes { Note }
 import ./slides { Slide }
 
+// How long a dish has to stay off a list that, for all the system will say, is still being written.
+const unchecked_wait = 30s
+
 type Lines = Map<DishKey, Text>
 
 // What one look at the file found.
-type Reading = whole(Lines) | being_written(Lines) | unreadable
+type Reading =
+  | closed(Lines)
+  | unchecked(Lines)  // the system won't say whether it's open for writing
+  | being_written(Lines)
+  | unreadable
 
 pub type SoldOut {
   dishes: Set<DishKey> = Set(),
   // When the list stopped naming each of those dishes that it no longer has.
   taken_off: Map<DishKey, MonotonicTime> = Map(),
-  whole_since: MonotonicTime? = none,
+  whole_since: MonotonicTime? = none,  // closed or unchecked
+  closed_since: MonotonicTime? = none,
   // Until the list has been followed for a while, there's no knowing what it had a moment ago.
   has_settled: Bool = false,
   is_readable: Bool = false,
   lines: Lines = Map(),             // of the last whole list
   looked_up: Set<DishKey> = Set(),  // those of its dishes that have been looked for in the notes
   complaint: Text? = none,          // the last one that was logged, if it still stands
+  has_announced_longer_wait: Bool = false,
 }
 
 pub fn SoldOut.new() -> SoldOut { SoldOut {} }
@@ -82,7 +91,14 @@ pub fn SoldOut.look(edit self, path: Path) {
   }
 
   @update(reading, Clock.monotonic())
-  if reading is :whole(lines) { @lines = lines }
+  if reading is :closed(lines) | :unchecked(lines) { @lines = lines }
+
+  if reading is :unchecked(_) and not @has_announced_longer_wait {
+    Log.line(
+      "the system won't say whether the sold-out list is open for writing, so a dish is back only after 30 seconds off it"
+    )
+    @has_announced_longer_wait = true
+  }
 
   if reading is :being_written(_) and not @has_settled { complaint = "is open for writing" }
   if complaint != @complaint and complaint is some(why) {
@@ -108,8 +124,8 @@ pub fn SoldOut.report_unknown_dishes(edit self, admitted: [Slide]) {
 
 // Linux can't tell for a link, so this asks about the file that it leads to. That's the one that
 // the operator named, and the limits allow no other.
-fn is_open_for_writing(path: Path) -> Bool {
-  io.is_open_for_writing(system.any_path(io.real_path(path))) == true
+fn is_open_for_writing(path: Path) -> Bool? {
+  io.is_open_for_writing(system.any_path(io.real_path(path)))
 }
 
 fn read(path: Path) -> Reading {
@@ -121,43 +137,62 @@ fn read(path: Path) -> Reading {
   if contents.has(0) { fail io.error(path, :not_utf8) }
 
   listed = dishes.parse_list(text.char_list())
-  if is_open { :being_written(listed) } else { :whole(listed) }
+  match is_open {
+    some(true) => :being_written(listed)
+    some(false) => :closed(listed)
+    none => :unchecked(listed)
+  }
+}
+
+// How long a dish has to have been off the list: two seconds if the system has said for that long
+// that the list is closed, and otherwise thirty.
+spec fn required_wait(
+  reading: Reading,
+  closed_since: MonotonicTime?,
+  now: MonotonicTime,
+) -> Duration {
+  if reading is :closed(_) and closed_since is some(since) and now - since >= 2s { 2s } else { 30s }
 }
 
 fn SoldOut.update(edit self, reading: Reading, now: MonotonicTime) {
   // A dish that's listed is sold out at once.
-  claim if reading is :whole(listed) | :being_written(listed) {
+  claim if reading is :closed(listed) | :unchecked(listed) | :being_written(listed) {
     every dish, _ in listed { @dishes.has(dish) }
   }
 
   // A list that's missing or unfinished brings no dish back.
-  claim if reading is not :whole(_) {
+  claim if reading is :being_written(_) | :unreadable {
     every dish in old @dishes { @dishes.has(dish) }
   }
 
-  // A dish stays sold out only while the list has named it within the last two seconds.
-  claim if reading is :whole(listed) {
+  // A dish stays sold out only while the list has named it within the wait.
+  spec wait = required_wait(reading, old @closed_since, now)
+  claim if reading is :closed(listed) | :unchecked(listed) {
     every dish in @dishes {
       listed.has(dish)
-        or ((old @dishes).has(dish) and now - ((old @taken_off).get(dish) else now) < 2s)
+        or ((old @dishes).has(dish) and now - ((old @taken_off).get(dish) else now) < wait)
     }
   }
 
   // It's back only once a whole list has been without it for that long.
   claim every dish in old @dishes {
-    @dishes.has(dish) or ((old @taken_off).get(dish) is some(since) and now - since >= 2s)
+    @dishes.has(dish) or ((old @taken_off).get(dish) is some(since) and now - since >= wait)
   }
 
   claim every dish, since in @taken_off {
-    reading is :whole(listed)
+    reading is :closed(listed) | :unchecked(listed)
       and not listed.has(dish)
       and since == ((old @taken_off).get(dish) else now)
   }
 
+  claim @closed_since == if reading is :closed(_) { old @closed_since else now } else { none }
   claim @is_readable == (reading is not :unreadable)
 
   @is_readable = reading is not :unreadable
-  if reading is :whole(listed) { return @replace_list(Set.of(listed.keys()), now) }
+  @closed_since = if reading is :closed(_) { @closed_since else now } else { none }
+  if reading is :closed(listed) | :unchecked(listed) {
+    return @replace_list(Set.of(listed.keys()), now)
+  }
 
   if reading is :being_written(listed) { @dishes.extend(listed.keys()) }
   @taken_off.clear()
@@ -165,6 +200,10 @@ fn SoldOut.update(edit self, reading: Reading, now: MonotonicTime) {
 }
 
 fn SoldOut.replace_list(edit self, listed: Set<DishKey>, now: MonotonicTime) {
+  // One answer isn't enough, since it may have come just before a writer opened the list.
+  has_stayed_closed = @closed_since is some(closed) and now - closed >= settle_time
+  wait = if has_stayed_closed { settle_time } else { unchecked_wait }
+
   var taken_off = Map<DishKey, MonotonicTime>()
   unlisted = @dishes.difference(listed)
   for dish in unlisted {
@@ -173,11 +212,11 @@ fn SoldOut.replace_list(edit self, listed: Set<DishKey>, now: MonotonicTime) {
         == (@dishes.has(other)
           and not listed.has(other)
           and not _rest.has(other)
-          and now - (@taken_off.get(other) else now) < 2s)
+          and now - (@taken_off.get(other) else now) < wait)
     }
 
     since = @taken_off.get(dish) else now
-    if now - since < settle_time { taken_off[dish] = since }
+    if now - since < wait { taken_off[dish] = since }
   }
 
   @dishes = listed.union(Set.of(taken_off.keys()))

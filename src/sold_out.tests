@@ -149,3 +149,31 @@ test "no writer that takes under 30 seconds brings a dish back" (rewrites: [Rewr
     list.follow(rewrite.rest)
   }
 }
+
+test "the 30 seconds begin again after the list has been unreadable, and are announced once" {
+  var list = following("Soup")
+  let_system_tell(false)
+  writer = io.open_to_write("list")
+  writer.resize(0)
+  list.follow(20)
+  writer.write_at(0, [0])
+  list.follow(0)
+  writer.resize(0)
+  list.follow(29)
+  expect not list.clears_dishes(["Soup"])
+  list.follow(1)
+  expect list.clears_dishes(["Soup"])
+  expect Log.lines.count(line => line.contains("30 seconds")) == 1
+}
+
+test "once the system says that the list is closed, a dish is back in two seconds" {
+  var list = following("Soup")
+  io.save("list", "")
+  let_system_tell(false)
+  list.follow(10)
+  let_system_tell(true)
+  list.follow(1)
+  expect not list.clears_dishes(["Soup"])
+  list.follow(1)
+  expect list.clears_dishes(["Soup"])
+}
