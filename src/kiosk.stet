@@ -51,6 +51,7 @@ pub fn run(settings: Settings) {
   claim never uses Records.recover except [Kiosk.start]
   claim never uses Ledger.begin_turn except [Kiosk.change_turn]
   claim never uses Screen.keep_copy except [Kiosk.try_to_copy]
+  claim never uses Misfits.add except [Kiosk.try_to_copy]
   claim never uses Screen.prepare except [Kiosk.change_turn]
   claim never uses Screen.show except [Kiosk.show]
   claim never uses Screen.show except [Kiosk.play]
@@ -98,12 +99,29 @@ spec fn was_shown_last(copy_name: Str) -> Bool {
   last Screen.show(_, prepared) returned _ and prepared.copy_name == copy_name
 }
 
+// Whether now.json has been removed since it was last written.
+spec fn has_been_cleared() -> Bool {
+  after Screen.show returned _ { Screen.clear returned _ }
+}
+
 // Whether the screen's record of its last copy has changed just as now.json has.
-spec fn follows_the_screen(before: Text?, after: Text?) -> Bool {
+spec fn follows_the_screen(before: Screen, after: Screen) -> Bool {
   if Screen.show returned _ {
-    after is some(name) and was_shown_last(name)
+    not after.is_blank() and after.last_shown() is some(name) and was_shown_last(name)
   } else {
-    Screen.show never called and after == before
+    Screen.show never called
+      and after.last_shown() == before.last_shown()
+      and if after.is_blank() { before.is_blank() or Screen.clear returned _ }
+  }
+}
+
+// Whether now.json doesn't name this copy, given how the screen was at first.
+spec fn is_off_the_screen(before: Screen, name: Str) -> Bool {
+  if Screen.show returned _ {
+    not was_shown_last(name)
+  } else {
+    Screen.show never called
+      and (before.last_shown() != name or before.is_blank() or Screen.clear returned _)
   }
 }
 
@@ -111,8 +129,8 @@ spec fn follows_the_screen(before: Text?, after: Text?) -> Bool {
 fn Kiosk.play(edit self) {
   proved require @turn is none
 
-  // The copy that now.json was last made to name is never removed.
-  claim before Screen.remove_copy(_, name) { not was_shown_last(name) }
+  // The copy that now.json names is never removed.
+  claim before Screen.remove_copy(_, name) { not was_shown_last(name) or has_been_cleared() }
 
   tasks.uncanceled(forever, () => @start())
 
@@ -124,6 +142,7 @@ fn Kiosk.play(edit self) {
     invariant @is_in_step()
     invariant Screen.show never called
       or (@screen.last_shown() is some(name) and was_shown_last(name))
+    invariant if @screen.is_blank() { has_been_cleared() }
 
     tasks.uncanceled(forever, () => @step())
     @alarm.wait(@time_to_wait())
@@ -156,17 +175,8 @@ fn Kiosk.start(edit self) {
 fn Kiosk.step(edit self) {
   proved require @is_in_step()
   claim if succeeds { @is_in_step() }
-  claim if succeeds {
-    follows_the_screen((old @screen).last_shown(), @screen.last_shown())
-  }
-
-  claim before Screen.remove_copy(_, name) {
-    if Screen.show returned _ {
-      not was_shown_last(name)
-    } else {
-      Screen.show never called and (old @screen).last_shown() != name
-    }
-  }
+  claim if succeeds { follows_the_screen(old @screen, @screen) }
+  claim before Screen.remove_copy(_, name) { is_off_the_screen(old @screen, name) }
 
   // It never leaves the screen empty, or a turn running over, without choosing again.
   claim if succeeds {
@@ -251,17 +261,8 @@ fn Kiosk.time_to_wait(self) -> Duration {
 fn Kiosk.change_turn(edit self, ending: Ending) {
   proved require @is_in_step()
   claim if succeeds { @is_in_step() }
-  claim if succeeds {
-    follows_the_screen((old @screen).last_shown(), @screen.last_shown())
-  }
-
-  claim before Screen.remove_copy(_, name) {
-    if Screen.show returned _ {
-      not was_shown_last(name)
-    } else {
-      Screen.show never called and (old @screen).last_shown() != name
-    }
-  }
+  claim if succeeds { follows_the_screen(old @screen, @screen) }
+  claim before Screen.remove_copy(_, name) { is_off_the_screen(old @screen, name) }
 
   // Only the slide that was last chosen is handed to the player, with the picture that was checked.
   claim before Screen.keep_copy(_, slide, picture) {
@@ -286,9 +287,24 @@ fn Kiosk.change_turn(edit self, ending: Ending) {
     last Screen.keep_copy(_, _, picture) returned _ and slide.is_pictured_by(picture)
   }
 
+  // That copy is still there when the slide goes up.
+  claim before Screen.show(_, _) {
+    after Screen.keep_copy returned _ { Screen.remove_copy never called }
+  }
+
+  // The turn's time leaves out the copies that failed before it.
+  claim before Ledger.begin_turn(_, _, _, _, started, _) {
+    last Clock.now returned moment and started == moment
+  }
+
   // The choice goes by the local time at that moment.
   claim before Kiosk.choose(_, now) {
     last Clock.now returned moment and now == (old @settings).zone.to_local(moment)
+  }
+
+  // The list is read again after each copy that fails.
+  claim before Kiosk.choose(_, _) {
+    after Screen.keep_copy failed _ { SoldOut.look called }
   }
 
   // The last slide that's chosen is shown, unless its dish has sold out in between.
@@ -317,6 +333,8 @@ fn Kiosk.change_turn(edit self, ending: Ending) {
 // Chooses until a slide's picture can be copied, and returns that choice with its time.
 fn Kiosk.choose_and_copy(edit self) -> (Choice, Moment, MonotonicTime)? {
   loop {
+    invariant Screen.keep_copy never returned _
+
     // Each picture goes up a little after this, and comes down about as long after its turn. So
     // counting from here comes closest to the time that it's really on the screen.
     (started, began) = (Clock.now(), Clock.monotonic())
@@ -334,6 +352,12 @@ fn Kiosk.choose_and_copy(edit self) -> (Choice, Moment, MonotonicTime)? {
 // Returns whether the player now has a copy of the picture. If not, its slides sit out.
 fn Kiosk.try_to_copy(edit self, slide: Slide, picture: [u8]) -> Bool {
   proved require slide.is_pictured_by(picture)
+
+  // A slide is passed over exactly if its copy fails, and no slide with another picture is.
+  claim result == (Screen.keep_copy returned _) and @misfits.has(slide) == not result
+  claim every other: Slide {
+    other.picture_digest == slide.picture_digest or @misfits.has(other) == (old @misfits).has(other)
+  }
 
   @screen.keep_copy(slide, picture) catch e {
     @misfits.add(slide, e.reason, Clock.monotonic())
@@ -385,9 +409,7 @@ fn Kiosk.show(edit self, choice: Choice, started: Moment, began: MonotonicTime) 
     and @ledger.open_turn() == (choice.number, started)
     and @turn is none
   claim if succeeds { @is_in_step() }
-  claim if succeeds {
-    follows_the_screen((old @screen).last_shown(), @screen.last_shown())
-  }
+  claim if succeeds { follows_the_screen(old @screen, @screen) }
 
   // What's shown is the draft that has just been written, and its copy is still there.
   claim before Screen.show(_, prepared) {
@@ -409,6 +431,7 @@ fn Kiosk.show(edit self, choice: Choice, started: Moment, began: MonotonicTime) 
   @sold_out.look(@settings.sold_out)
   if @sold_out.rules_out(choice.slide.note) {
     @screen.clear()
+    prove @screen.last_shown() == (old @screen).last_shown()
     return @save(@ledger.end_turn(0s, :sold_out))
   }
 

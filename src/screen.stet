@@ -149,6 +149,8 @@ fn Screen.retire_picture(edit self) {
 // The copy that was shown last, whether or not it's still on the screen.
 pub spec fn Screen.last_shown(self) -> Text? { @on_screen else @previous }
 
+pub spec fn Screen.is_blank(self) -> Bool { @on_screen is none }
+
 // Removes the copies that are no longer needed. It goes on past any that it can't remove, and then
 // fails.
 pub fn Screen.sweep(self, needed: [Slide], is_short_of_room: Bool = false) {
