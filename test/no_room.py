@@ -1,0 +1,27 @@
+#!/usr/bin/env python3
+"""Has Linux refuse any file over 1 MB, beside the largest picture that's allowed."""
+import os, pathlib, resource
+from helpers import kiosk, next_turns, on_screen, played, png, put_slide, wait_for, write
+
+LARGEST = 256 << 20
+
+
+def times_passed_over():
+    return pathlib.Path("kiosk.log").read_text().count('"big": passed over')
+
+
+write("sold-out.txt", "")
+for name in ["a", "b"]:
+    put_slide("slides", name, png(name))
+
+with kiosk("100ms") as process:
+    resource.prlimit(process.pid, resource.RLIMIT_FSIZE, (1 << 20, 1 << 20))
+    wait_for(on_screen)
+    put_slide("slides", "big", png("", LARGEST - len(png(""))))
+    wait_for(times_passed_over)
+    assert sorted(turn["name"] for turn in next_turns(10)) == ["a"] * 5 + ["b"] * 5
+    assert times_passed_over() == 1 and len(os.listdir("state/pictures")) == 2
+    assert {turn["name"] for turn in played()} == {"a", "b"}
+
+    write("slides/big.png", png("small"))
+    wait_for(lambda: any(turn["name"] == "big" and turn["slide"] == 3 for turn in played()))
