@@ -1,27 +1,37 @@
 # Notes
 
 ## Open questions about the spec
-- **Should some room be kept for the records?** Here a picture is copied whenever it fits. If that
-  leaves too little for rotation.json and the log, the program exits with 1 until room is made.
+- **Should an edition that's being replaced keep the others out?** Here it doesn't, since a pair
+  that isn't admitted counts for nothing. So if a deal is corrected on its day, the standing edition
+  may have a turn, at its own price, in the 2 to 30 seconds that the new files take to settle.
+- **Should a slide that's held back for 30 days be forgotten?** Here it is, though its files are in
+  the folder. One that's admitted never is, however long it waits.
 
 ## Rules that must always hold
 1. A slide is never chosen while one of its dishes is listed as sold out.
 2. A slide is never chosen while its picture or its note is incomplete.
-3. A slide is never chosen outside its hours, or after its last day.
+3. No pair is chosen before its first day, after its last, outside its weekdays and hours, or while
+   another edition is in force.
 4. The picture on screen stays readable until its turn ends, whatever happens to the folder, and
    however short of room the disk is.
 5. Slides that may be shown get the screen in proportion to their shares.
-6. Replacing or renaming a slide never resets its share of time, and nor does a restart.
+6. Replacing or renaming a slide never resets its share of time, and nor does a restart or a change
+   of edition. Extra editions never earn it more time.
 7. The log has each turn once, with the time that the slide received.
 8. A slide that was passed over is never given time in the log, and never stops the others from
    playing.
 9. A dish that was seen to be sold out never comes back just because a writer holds the list open
    for under 30 seconds.
+10. The preview lists a pair at a minute exactly when a kiosk with that folder, enough room and
+    nothing sold out may choose it then.
 
 ## Other rules
 - A new or changed pair is admitted once its files, and the rest of the folder, have stayed the same
-  for 2 seconds. If other files keep changing, it waits for at most 30. Meanwhile the slide sits out.
-- A picture and a note that were last admitted together are admitted at once, under any name.
+  for 2 seconds. If other files keep changing, it waits for at most 30. Meanwhile it counts for
+  nothing, so its slide sits out unless it has another edition.
+- A picture and a note that were last admitted together are admitted at once, under any name. That
+  goes for every edition. One that has left is remembered until its slide gets a new pair, or
+  another pair has its name.
 - A file that's open for writing is incomplete. Where Linux won't tell, the wait and the checks of
   the contents have to do.
 - A slide is held back if its note has an unknown field, if it has two pictures, or if either file
@@ -31,26 +41,36 @@
   both files, or the very same note file and name, or the very same note file, or the same picture
   and name, or the same picture, or the same name, in that order. Of several that fit equally, it's
   the one that was in the folder last. A note's contents alone never make a match.
+- A slide with several editions is matched by whichever fits best. So it keeps its number if it gains
+  or loses its `id` just as other editions come or go.
 - An unfinished slide is recognized in the same way, by whichever of its files are whole, and its
   number is kept for it. A picture that isn't whole is presumed to be the one that its name had
   before, so the number stays with the name even if that slide has been renamed with a new note. A
   picture with no note counts only under its old name, and a note with no picture doesn't count.
-- Slides with the same `id`, or with the same contents in both files, are one slide. The first by
-  name plays. Slides with different ids are never the same slide.
+- Pairs with the same contents in both files are one slide, and the first by name plays. Slides with
+  different ids are never the same slide.
+- "First by name" goes by the bytes of the name without its extension, so `a` is before `a-2`.
+- Of editions with the same `first_day`, all but the first by name are called left out, though one
+  of them may still come into force after that one's last day.
 - On a disk that keeps no times of creation, a new note can pass for the very same file as a removed
   one, if it has the same contents and modification time.
-- A slide earns no time while it's sold out, out of hours, incomplete, passed over or away, so it
-  has no backlog when it returns. A new slide starts level.
+- A slide earns no time while it's waiting for its first day, sold out, out of hours, incomplete,
+  passed over or away, so it has no backlog when it returns. A new slide starts level.
 - Slides with the same picture share one copy, so they're passed over together. A restart tries a
   failed copy afresh, and reports it again.
 - When a copy fails as a turn changes, the last picture stays up meanwhile, and that time is logged
   to no slide. Later tries are made during other slides' turns.
-- A copy is needed while its slide is admitted, has a number and hasn't expired. So a slide that's
-  only sold out or out of hours doesn't give up its room to one that won't fit.
+- A copy is needed while its pair is admitted and hasn't expired, unless the edition in force will
+  outlast it. So a slide that's only sold out or out of hours doesn't give up its room to one that
+  won't fit, and nor does an edition that's waiting to return. But while the edition in force is
+  passed over, that slide's other editions give up theirs.
+- No room is kept for the records. A picture is copied whenever it fits, and if that leaves too
+  little for rotation.json and the log, the program exits with 1 until room is made.
 - If the disk is so full that the program has to exit, it first takes 2 seconds to remove the copies
   that aren't needed, so that the next run can use their room.
 - A copy that can't be removed is reported on standard error, and stops nothing.
-- A slide is forgotten after 30 days of play without it. If it comes back, it's a new slide.
+- A slide is forgotten after 30 days of play with none of its editions admitted. If it comes back,
+  it's a new slide.
 - A dish is back once the list has been readable, closed and without it for 2 seconds. While the
   system won't say whether it's closed, that takes 30 seconds, and if it begins to say so again, 2
   more at most. After a start, no dish is promoted until the list has been readable, and not known
@@ -73,3 +93,5 @@
 - A damaged rotation.json stops the program, and isn't overwritten.
 - The state folder and the slides' folder can't be inside each other, and only one copy of the
   program can use a state folder.
+- The preview names what a kiosk would call left out, too, but that doesn't change its exit code. It
+  ignores `--turn` and the time zone.
