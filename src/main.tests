@@ -10,6 +10,7 @@ import server/scenarios {
 }
 import sha256
 import system
+import time
 import ./ledger { Played }
 import ./rotation { Rotation }
 import ./samples { note, png }
@@ -238,6 +239,28 @@ test "hours and last days go by the kiosk's own time zone" {
     expect watch(2) == "- late"
     move_clock(1h)
     expect watch(2) == "late -"
+  })
+}
+
+// Sets the clock to a time in March 2027, such as "05T01:00".
+fn set_clock(day_and_time: Str) {
+  moment = time.parse("2027-03-{day_and_time}:00Z") else panic("that's a time")
+  move_clock(moment - main_host().run_function(() => Clock.now()))
+}
+
+fn put_coffee_pancakes_and_wings() {
+  put_slide("coffee", note(more: `"hours": ["06:00-22:00"]`))
+  put_slide("pancakes", note(3, more: `"hours": ["Mon-Fri 06:00-10:30", "Sat-Sun 08:00-12:00"]`))
+  put_slide("wings", note(2, more: `"hours": ["Fri-Sat 21:00-02:00"], "last_day": "2027-03-06"`))
+}
+
+test "Friday night's slide plays on into Saturday, but not past its last day" {
+  with_kiosk(() => {
+    put_coffee_pancakes_and_wings()
+    (day, shown) = each(("05", "- -"), ("06", "wings wings"), ("07", "- -"))
+    set_clock("{day}T01:00")
+    _ = start_kiosk("--turn 1s")
+    expect watch(2, 1s) == shown
   })
 }
 

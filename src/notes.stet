@@ -10,21 +10,62 @@ const minutes_in_day = 24 * 60
 // Minutes since midnight. The midnight that ends the day is 24:00.
 type Minute = Int where 0 <= it <= minutes_in_day
 
-// A part of each day, written as "06:00-11:30". It runs past midnight if it ends before it begins.
-pub data Hours { opens: Minute, closes: Minute } where opens < minutes_in_day and opens != closes
+// From 1 for Monday to 7 for Sunday.
+type Weekday = Int where 1 <= it <= 7
+
+const weekday_names: [Str; 7] = ["Mon", "Tue", "Wed", "Thu", "Fri", "Sat", "Sun"]
+
+// Written as "Fri" or "Mon-Fri". It runs past Sunday if it ends before it begins.
+pub data Days { first: Weekday, last: Weekday }
+
+const every_day = Days { first: 1, last: 7 }
+
+fn format_days(days: Days) -> Text {
+  first = weekday_names[days.first - 1]
+  if days.first == days.last { first } else { "{first}-{weekday_names[days.last - 1]}" }
+}
+
+fn parse_days(text: Str) -> Days? {
+  (head, tail) = text.cut('-')
+  first = try parse_weekday(head)
+  last = try parse_weekday(tail else return Days { first, last: first })
+  if first == last { none } else { Days { first, last } }
+}
+
+fn parse_weekday(text: Str) -> Weekday? { (try weekday_names.find(text)) + 1 }
+
+fn Days.include(self, day: Weekday) -> Bool {
+  if @first <= @last { @first <= day <= @last } else { day >= @first or day <= @last }
+}
+
+// A part of some days, written as "Mon-Fri 06:00-11:30", or as either half of that. It runs past
+// midnight if it ends before it begins.
+pub data Hours {
+  days: Days = every_day,  // on which it begins
+  opens: Minute,
+  closes: Minute,
+} where opens < minutes_in_day and opens != closes
 
 pub Hours is Shown, FromText {
-  misfit = "must be two different times of day, like 06:00-11:30"
+  misfit = "must be days, two different times of day or both, like Mon-Fri 06:00-11:30"
 
-  fn text(self) -> Text { "{format_minute(@opens)}-{format_minute(@closes)}" }
+  fn text(self) -> Text {
+    "{format_days(@days)} {format_minute(@opens)}-{format_minute(@closes)}"
+  }
 
   fn read(text: Str) -> Hours? {
-    (first, last) = text.cut('-')
-    opens = try parse_minute(first)
-    closes = try parse_minute(try last)
-    if opens == minutes_in_day or opens == closes { return none }
-    Hours { opens, closes }
+    if text.cut(' ') is (days, some(times)) { return parse_times(times, try parse_days(days)) }
+    days = parse_days(text) else return parse_times(text, every_day)
+    Hours { days, opens: 0, closes: minutes_in_day }
   }
+}
+
+fn parse_times(text: Str, days: Days) -> Hours? {
+  (first, last) = text.cut('-')
+  opens = try parse_minute(first)
+  closes = try parse_minute(try last)
+  if opens == minutes_in_day or opens == closes { return none }
+  Hours { days, opens, closes }
 }
 
 fn format_minute(minute: Minute) -> Text {
@@ -39,8 +80,10 @@ fn parse_minute(text: Str) -> Minute? {
 
 fn minute_of(clock: time.TimeOfDay) -> Minute { Int(clock.hour) * 60 + Int(clock.minute) }
 
-fn Hours.include(self, minute: Minute) -> Bool {
-  if @opens < @closes { @opens <= minute < @closes } else { minute >= @opens or minute < @closes }
+fn Hours.include(self, today: Weekday, minute: Minute) -> Bool {
+  if @opens < @closes { return @days.include(today) and @opens <= minute < @closes }
+  yesterday = if today == 1 { 7 } else { today - 1 }
+  (@days.include(today) and minute >= @opens) or (@days.include(yesterday) and minute < @closes)
 }
 
 pub type Name = Text where not unicode.trim(it).is_empty(), "can't be blank"
@@ -65,20 +108,28 @@ pub fn parse(contents: [u8]) -> Note { json.decode_strict<Note>(contents) }
 // How many minutes it is from one time of day until the clock next shows another.
 spec fn minutes_until(from: Int, to: Int) -> Int { (to - from).floor_mod(1440) }
 
-pub spec fn is_in_hours(note: Note, clock: time.TimeOfDay) -> Bool {
+spec fn days_until(from: Int, to: Int) -> Int { (to - from).floor_mod(7) }
+
+// Whether some hours haven't closed since the clock last showed their opening time, and that was on
+// one of their days.
+pub spec fn is_in_hours(note: Note, now: zone.LocalTime) -> Bool {
+  minute = Int(now.time.hour) * 60 + now.time.minute
   any hours in note.hours {
-    minutes_until(hours.opens, Int(clock.hour) * 60 + clock.minute)
-      <= minutes_until(hours.opens, hours.closes - 1)
+    minutes_until(hours.opens, minute) <= minutes_until(hours.opens, hours.closes - 1)
+      and days_until(
+        hours.days.first,
+        now.date.weekday() - if minute < hours.opens { 1 } else { 0 },
+      ) <= days_until(hours.days.first, hours.days.last)
   }
 }
 
 // Returns whether the note lets its slide be shown at this local time.
 pub fn Note.is_due(self, now: zone.LocalTime) -> Bool {
-  claim result == (is_in_hours(self, now.time) and not (@last_day is some(day) and day < now.date))
+  claim result == (is_in_hours(self, now) and not (@last_day is some(day) and day < now.date))
 
   if @last_day is some(day) and now.date > day { return false }
-  minute = minute_of(now.time)
-  @hours.any(hours => hours.include(minute))
+  (today, minute) = (now.date.weekday(), minute_of(now.time))
+  @hours.any(hours => hours.include(today, minute))
 }
 
 // Returns whether the note will never again let its slide be shown.

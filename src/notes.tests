@@ -52,6 +52,57 @@ test "hours may run past midnight" {
   expect not note.is_due(at("2027-03-01T{each("02:00:00", "12:00:00", "21:59:59")}"))
 }
 
+test "days have to be spelled exactly, and a range needs two different ones" {
+  days =
+    each("Friday", "fri", "FRI", "Mon-Mon", "Mon,Tue", "Mon-", "-Fri", "Mon-Wed-Fri", "Mon - Fri")
+  expect Hours.read(days) is none and Hours.read("{days} 10:00-11:00") is none
+}
+
+test "one space goes between the days and the times, and none anywhere else" {
+  text = each(
+    "Fri ",
+    " Fri",
+    " 10:00-11:00",
+    "Fri  10:00-11:00",
+    "Fri\t10:00-11:00",
+    "Fri10:00-11:00",
+    "Fri 10:00-11:00 ",
+    "10:00-11:00 Fri",
+    "Fri Sat",
+    "Fri 10:00-10:00",
+  )
+  expect Hours.read(text) is none
+}
+
+// Returns the days from Monday 2027-03-01 to Sunday on which the hours include this time.
+fn days_due(hours: Str, clock: Str) -> Text {
+  note = note_with("\"hours\": [\"{hours}\"]")
+  [1, 2, 3, 4, 5, 6, 7]
+    .filter(day => note.is_due(at("2027-03-0{day}T{clock}")))
+    .map(day => "{day}")
+    .join("")
+}
+
+test "hours may be for a day, or for a range that may wrap" {
+  expect days_due("Fri 17:00-19:00", each("17:00:00", "18:59:59")) == "5"
+  expect days_due("Fri 17:00-19:00", each("16:59:59", "19:00:00")) == ""
+  expect days_due("Mon-Fri 06:00-10:30", "08:00:00") == "12345"
+  expect days_due("Sat-Mon 06:00-10:30", "08:00:00") == "167"
+  expect days_due(each("Tue-Mon 06:00-10:30", "06:00-10:30"), "08:00:00") == "1234567"
+}
+
+test "days alone are whole days" {
+  clock = each("00:00:00", "23:59:59")
+  expect days_due("Sat-Sun", clock) == "67" and days_due("Wed", clock) == "3"
+}
+
+test "hours that run past midnight belong to the day on which they begin" {
+  expect days_due("Fri-Sat 21:00-02:00", "21:00:00") == "56"
+  expect days_due("Fri-Sat 21:00-02:00", "01:59:59") == "67"
+  expect days_due("Sun 21:00-02:00", "00:00:00") == "1"
+  expect days_due("Sun 21:00-00:00", "00:00:00") == ""
+}
+
 test "an empty list of hours is never due" {
   expect not note_with(`"hours": []`).is_due(at("2027-03-01T12:00:00"))
 }
