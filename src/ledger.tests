@@ -67,3 +67,15 @@ test "a slide is forgotten after thirty days away in a row, and its number isn't
   expect not ledger.knows(slide("a")) and ledger.totals_ms.keys() == [2]
   expect ledger.identify([slide("a"), slide("b")]).keys() == [3, 2]
 }
+
+test "a slide that's waiting for its first day isn't forgotten" {
+  var ledger = Ledger.new()
+  waiting = Slide.of("a", png("a"), note(more: `"first_day": "2028-01-01"`))
+  expect ledger.identify([waiting, slide("b")]).keys() == [1, 2]
+  for _ in 0..721 {
+    ledger.begin_turn(2, slide("b"), Map.of([2], each => (each, 1)), Moment.epoch(), 1h)
+    _ = ledger.end_turn(1h, :finished)
+  }
+
+  expect ledger.identify([waiting]).keys() == [1]
+}

@@ -264,6 +264,25 @@ test "Friday night's slide plays on into Saturday, but not past its last day" {
   })
 }
 
+// Returns the finished turns that began on this day of March 2027.
+fn played_on(day: Int) -> List<Played> {
+  played().filter(turn => time.date(turn.started).day == day)
+}
+
+fn names_of(turns: [Played]) -> Text { turns.map(turn => turn.name).join(" ") }
+
+test "a slide that's sent ahead waits for its first day, and has no backlog" {
+  with_kiosk(() => {
+    put_slide("plain")
+    put_slide("launch", note(more: `"first_day": "2027-03-02"`))
+    set_clock("01T23:58")
+    _ = start_kiosk("--turn 1s")
+    wait(140s)
+    expect played_on(1).size >= 115 and played_on(1).all(turn => turn.name == "plain")
+    expect names_of(played_on(2)[..20]).count("launch") == 10
+  })
+}
+
 test "now.json lets the player keep the picture up until five seconds after its turn" {
   with_kiosk(() => {
     put_slide("a")

@@ -93,11 +93,14 @@ pub data Note {
   // This has no default, since a note that forgot it would get past the sold-out list.
   dishes: List<Name>,
   hours: List<Hours> = [Hours { opens: 0, closes: minutes_in_day }],
+  first_day: time.Date? = none,
   last_day: time.Date? = none,
   id: Name? = none,
   // Ties the note to one picture, so that it's never paired with an older or a newer one.
   picture_sha256: Text? = none,
 }
+  where not (first_day is some(first) and last_day is some(last) and first > last),
+    "first_day is after last_day"
 
 pub Note is Json
 
@@ -123,11 +126,23 @@ pub spec fn is_in_hours(note: Note, now: zone.LocalTime) -> Bool {
   }
 }
 
+pub spec fn is_in_dates(note: Note, date: time.Date) -> Bool {
+  not (note.first_day is some(first) and date < first)
+    and not (note.last_day is some(last) and last < date)
+}
+
+// Returns whether the note's first and last days allow this date.
+pub fn Note.allows(self, date: time.Date) -> Bool {
+  claim result == is_in_dates(self, date)
+
+  (@first_day else date) <= date <= (@last_day else date)
+}
+
 // Returns whether the note lets its slide be shown at this local time.
 pub fn Note.is_due(self, now: zone.LocalTime) -> Bool {
-  claim result == (is_in_hours(self, now) and not (@last_day is some(day) and day < now.date))
+  claim result == (is_in_hours(self, now) and is_in_dates(self, now.date))
 
-  if @last_day is some(day) and now.date > day { return false }
+  if not @allows(now.date) { return false }
   (today, minute) = (now.date.weekday(), minute_of(now.time))
   @hours.any(hours => hours.include(today, minute))
 }

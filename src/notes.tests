@@ -29,6 +29,8 @@ test "a note with a mistake is refused" {
     `{"share": 1, "dishes": ["Soup"], "dishes": []}`,
     `{"share": 1, "dishes": [], "hour": ["06:00-11:00"]}`,
     `{"share": 1, "dishes": [], "last_day": "2027-02-30"}`,
+    `{"share": 1, "dishes": [], "first_day": "2027-02-30"}`,
+    `{"share": 1, "dishes": [], "first_day": "2027-03-09", "last_day": "2027-03-08"}`,
   )
   expect parse(contents) fails json.Error { .. }
 }
@@ -111,4 +113,19 @@ test "a slide expires when its last day ends" {
   note = note_with(`"last_day": "2027-03-01"`)
   expect note.is_due(at("2027-03-01T23:59:59"))
   expect not note.is_due(at(each("2027-03-02T00:00:00", "9999-01-01T00:00:00")))
+}
+
+test "a slide waits for the midnight that begins its first day" {
+  note = note_with(`"first_day": "2027-03-02"`)
+  early = at(each("0000-01-01T00:00:00", "2027-03-01T23:59:59"))
+  expect not note.is_due(early) and not note.has_expired(early)
+  expect note.is_due(at(each("2027-03-02T00:00:00", "9999-12-31T23:59:59")))
+}
+
+test "first and last days cut at midnight, whatever the hours" {
+  note = note_with(
+    `"hours": ["Fri-Sat 21:00-02:00"], "first_day": "2027-03-06", "last_day": "2027-03-06"`
+  )
+  expect note.is_due(at(each("2027-03-06T00:00:00", "2027-03-06T23:59:59")))
+  expect not note.is_due(at(each("2027-03-05T23:59:59", "2027-03-07T00:00:00")))
 }
