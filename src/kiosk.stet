@@ -2,9 +2,11 @@
 import io
 import system
 import tasks
+import time
 import zone
 import ./alarm { Alarm }
 import ./catalog { Catalog, settle_time }
+import ./editions { Editions }
 import ./ledger { Ending, Ledger, Played, TurnLength, overtime }
 import ./misfits { Misfits }
 import ./notes { Note }
@@ -37,7 +39,7 @@ type Kiosk {
   sold_out: SoldOut = SoldOut.new(),
   ledger: Ledger = Ledger.new(),
   admitted: List<Slide> = [],
-  numbered: Map<SlideNumber, Slide> = Map(),
+  numbered: Map<SlideNumber, Editions> = Map(),
   turn: Turn? = none,
   misfits: Misfits = Misfits.new(),
   has_retries_left: Bool = false,
@@ -229,19 +231,15 @@ fn Kiosk.look(edit self) {
 }
 
 fn Kiosk.identify(edit self, take admitted: List<Slide>) {
-  earlier_copies = @names_of_copies()
+  for name in editions.left_out(admitted).difference(editions.left_out(@admitted)) {
+    editions.report_left_out(name)
+  }
+
   @numbered = @ledger.identify(admitted, @catalog.unfinished())
   @admitted = admitted
-  for name in @names_of_copies().difference(earlier_copies) {
-    Log.line("{name}: left out, because another slide has the same id or the same files")
-  }
 }
 
-// Returns the admitted slides that got no number of their own.
-fn Kiosk.names_of_copies(self) -> Set<Text> {
-  numbered = Set.of(@numbered.map((_, slide) => slide.name))
-  Set.of(@admitted.map(slide => slide.name)).difference(numbered)
-}
+fn Kiosk.today(self) -> time.Date { @settings.zone.to_local(Clock.now()).date }
 
 fn Kiosk.time_left(self, turn: Turn) -> Duration { turn.began + @settings.turn - Clock.monotonic() }
 
@@ -379,14 +377,17 @@ fn Kiosk.retry_copies(edit self) {
     if @catalog.fetch(slide) is some(picture) { _ = @try_to_copy(slide, picture) }
   }
 
-  @misfits.report(@numbered)
+  @misfits.report(@numbered, @today())
   @misfits.forget_replaced(now)
 }
 
 // Returns the slides that may be shown now or later, and so need copies.
 fn Kiosk.unexpired_slides(self) -> List<Slide> {
   now = @settings.zone.to_local(Clock.now())
-  @numbered.filter_map((_, slide) => if slide.note.has_expired(now) { none } else { slide })
+  @numbered.filter_map((_, slide) => {
+    pair = try slide.in_force(now.date)
+    if pair.note.has_expired(now) { none } else { pair }
+  })
 }
 
 // Trouble here stops nothing, since the slides that have their copies can still play.
@@ -458,12 +459,12 @@ fn Kiosk.choose(edit self, now: zone.LocalTime) -> Choice? {
   claim if result is some(choice) { choice.slide.is_pictured_by(choice.picture) }
   claim identical(self, Kiosk { ..old self, catalog: @catalog })
 
-  // Every slide that may be shown is an entrant, with its share, unless its files have changed or
-  // its picture couldn't be copied.
+  // Every slide that may be shown is an entrant, with the share of its edition in force, unless
+  // that one's files have changed or its picture couldn't be copied.
   claim every number, slide in @numbered {
-    if slide.note.is_due(now) and @sold_out.clears(slide.note) and not @misfits.has(slide) {
-      has_changed(slide)
-        or (result is some(choice) and choice.entrants.get(number) == slide.note.share)
+    if slide.due_at(now) is some(pair) and @sold_out.clears(pair.note) and not @misfits.has(pair) {
+      has_changed(pair)
+        or (result is some(choice) and choice.entrants.get(number) == pair.note.share)
     }
   }
 
@@ -471,15 +472,16 @@ fn Kiosk.choose(edit self, now: zone.LocalTime) -> Choice? {
   claim if result is some(choice) {
     every number, _ in choice.entrants {
       @numbered.get(number) is some(slide)
-        and slide.note.is_due(now)
-        and @sold_out.clears(slide.note)
-        and not @misfits.has(slide)
+        and slide.due_at(now) is some(pair)
+        and @sold_out.clears(pair.note)
+        and not @misfits.has(pair)
     }
   }
 
-  // The turn goes to the entrant that's owed the most.
+  // The turn goes to the entrant that's owed the most, and to no edition but the one in force.
   claim if result is some(choice) {
-    @numbered.get(choice.number) == choice.slide
+    @numbered.get(choice.number) is some(slide)
+      and slide.in_force(now.date) == choice.slide
       and @ledger.rotation.is_most_owed(choice.number, choice.entrants, @settings.turn.ms())
   }
 
@@ -488,7 +490,7 @@ fn Kiosk.choose(edit self, now: zone.LocalTime) -> Choice? {
   while @ledger.next(entrants, @settings.turn) is some(number) {
     invariant every each, share in entrants { all_entrants.get(each) == share }
 
-    slide = @numbered[number]
+    slide = @numbered[number].due_at(now) else panic("every entrant is due")
     if @catalog.fetch(slide) is some(picture) { return Choice { number, slide, picture, entrants } }
     entrants.swap_remove(number)
   }
@@ -499,23 +501,23 @@ fn Kiosk.choose(edit self, now: zone.LocalTime) -> Choice? {
 // Returns the slides that may be shown now, with their shares.
 fn entrants_at(
   now: zone.LocalTime,
-  numbered: Map<SlideNumber, Slide>,
+  numbered: Map<SlideNumber, Editions>,
   list: SoldOut,
   misfits: Misfits,
 ) -> Entrants {
   claim every number, slide in numbered {
     result.has(number)
-      == (slide.note.is_due(now) and list.clears(slide.note) and not misfits.has(slide))
+      == (slide.due_at(now) is some(pair) and list.clears(pair.note) and not misfits.has(pair))
   }
 
   claim every number, share in result {
-    numbered.has(number) and share == numbered[number].note.share
+    numbered.has(number) and share == numbered[number].due_at(now)?.note.share
   }
 
   var entrants: Entrants = Map()
   for number, slide in numbered {
-    if slide.note.is_due(now) and list.clears(slide.note) and not misfits.has(slide) {
-      entrants[number] = slide.note.share
+    if slide.due_at(now) is some(pair) and list.clears(pair.note) and not misfits.has(pair) {
+      entrants[number] = pair.note.share
     }
   }
 

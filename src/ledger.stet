@@ -1,5 +1,6 @@
 // All that outlasts a restart: who the slides are, what each is owed, and whose turn it is.
 import json { Json }
+import ./editions { Editions }
 import ./roster { Roster }
 import ./rotation { Entrants, Rotation, SlideNumber }
 import ./slides { Sighting, Slide }
@@ -115,7 +116,7 @@ pub fn Ledger.identify(
   edit self,
   admitted: [Slide],
   unfinished: [Sighting] = [],
-) -> Map<SlideNumber, Slide> {
+) -> Map<SlideNumber, Editions> {
   // Nothing that happens in the folder changes what any slide is owed, or has had.
   claim identical(self, Ledger { ..old self, roster: @roster })
 

@@ -9,8 +9,9 @@ fn Ledger.begin_among(edit self, names: [Str]) -> Text {
   numbered = @identify(names.map(name => slide(name)))
   entrants: Entrants = Map.of(numbered.keys(), number => (number, 1))
   number = @next(entrants, 10s) else panic("there are entrants")
-  @begin_turn(number, numbered[number], entrants, Moment.epoch(), 10s)
-  numbered[number].name
+  chosen = numbered[number].pairs[0]
+  @begin_turn(number, chosen, entrants, Moment.epoch(), 10s)
+  chosen.name
 }
 
 test "turns that end a little late keep their order, and are logged as they were" {

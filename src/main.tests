@@ -242,9 +242,9 @@ test "hours and last days go by the kiosk's own time zone" {
   })
 }
 
-// Sets the clock to a time in March 2027, such as "05T01:00".
+// Sets the clock to a time in March 2027, such as "05T01:00:00".
 fn set_clock(day_and_time: Str) {
-  moment = time.parse("2027-03-{day_and_time}:00Z") else panic("that's a time")
+  moment = time.parse("2027-03-{day_and_time}Z") else panic("that's a time")
   move_clock(moment - main_host().run_function(() => Clock.now()))
 }
 
@@ -258,7 +258,7 @@ test "Friday night's slide plays on into Saturday, but not past its last day" {
   with_kiosk(() => {
     put_coffee_pancakes_and_wings()
     (day, shown) = each(("05", "- -"), ("06", "wings wings"), ("07", "- -"))
-    set_clock("{day}T01:00")
+    set_clock("{day}T01:00:00")
     _ = start_kiosk("--turn 1s")
     expect watch(2, 1s) == shown
   })
@@ -275,11 +275,90 @@ test "a slide that's sent ahead waits for its first day, and has no backlog" {
   with_kiosk(() => {
     put_slide("plain")
     put_slide("launch", note(more: `"first_day": "2027-03-02"`))
-    set_clock("01T23:58")
+    set_clock("01T23:58:00")
     _ = start_kiosk("--turn 1s")
     wait(140s)
     expect played_on(1).size >= 115 and played_on(1).all(turn => turn.name == "plain")
     expect names_of(played_on(2)[..20]).count("launch") == 10
+  })
+}
+
+const deal_fields = `"id": "burger", "first_day": "2027-03-02", "last_day": "2027-03-02"`
+
+fn put_burger_deal_and_plain(deal: Str = note(3, more: deal_fields)) {
+  put_slide("burger", note(more: `"id": "burger"`))
+  put_slide("deal", deal)
+  put_slide("plain")
+}
+
+test "a one-day deal takes over its slide's number and total, and hands them back" {
+  set_time_limit(120s)
+  with_kiosk(() => {
+    put_burger_deal_and_plain()
+    set_clock("01T23:58:00")
+    var process = start_kiosk("--turn 1s")
+    restart_day = each(0..=3)
+    for day in 1..=3 {
+      wait(if day == 1 { 10s } else { 45s })
+      if day == restart_day {
+        stop(process)
+        expect not process.stderr().contains("left out")
+        process = start_kiosk("--turn 1s")
+      }
+
+      wait(3s)
+      set_clock("0{day}T23:59:55")
+      wait(5s)
+    }
+
+    expect names_of(played_on(1)[..10]) == "burger plain ".repeat(5).trim()
+    expect 29 <= played_on(2)[..40].count(turn => turn.name == "deal") <= 31
+    expect 19 <= played_on(3)[..40].count(turn => turn.name == "burger") <= 21
+    for (day, edition) in [(1, "burger"), (2, "deal"), (3, "burger")] {
+      expect played_on(day).all(turn => turn.name == edition or turn.name == "plain")
+    }
+
+    expect numbers_played() == "burger=1 deal=1 plain=2"
+    expect_log_adds_up()
+    expect not process.stderr().contains("left out")
+  })
+}
+
+test "no other edition stands in for one that's sold out, out of hours or passed over" {
+  with_kiosk(() => {
+    put_burger_deal_and_plain()
+    write_file("sold-out.txt", "Bacon\n")
+    match each(0..4) {
+      0 => put_slide("deal", note(3, ["Bacon"], deal_fields))
+      1 => put_slide("deal", note(3, more: deal_fields + `, "hours": ["17:00-19:00"]`))
+      2 => put_slide("deal", note(3, more: deal_fields + `, "hours": []`))
+      else => put_misfit("deal", note(3, more: deal_fields))
+    }
+
+    set_clock("02T12:00:00")
+    _ = start_kiosk("--turn 1s")
+    expect watch(6, 1s) == "plain ".repeat(6).trim()
+  })
+}
+
+test "an edition that isn't admitted counts for nothing" {
+  with_kiosk(() => {
+    put_burger_deal_and_plain()
+    write_file("slides/deal.png", png("deal")[..100])
+    set_clock("02T12:00:00")
+    _ = start_kiosk("--turn 1s")
+    expect watch(4, 1s) == "burger plain burger plain"
+  })
+}
+
+test "next month's edition takes over when this month's expires, and the turn at midnight runs on" {
+  with_kiosk(() => {
+    put_slide("march", note(more: `"id": "burger", "last_day": "2027-03-01"`))
+    put_slide("next", note(more: `"id": "burger"` + each("", `, "first_day": "2027-03-02"`)))
+    set_clock("01T23:59:45")
+    _ = start_kiosk()
+    expect watch(4) == "march march next next"
+    expect played().all(turn => turn.slide == 1 and turn.ending == :finished and turn.ms >= 10_000)
   })
 }
 

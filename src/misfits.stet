@@ -1,6 +1,8 @@
 // Remembers the pictures that couldn't be copied into the state folder, for lack of room or for any
 // other reason. Their slides sit out until a later try succeeds.
 import system
+import time
+import ./editions { Editions }
 import ./rotation { SlideNumber }
 import ./slides { Slide }
 
@@ -38,8 +40,9 @@ pub fn Misfits.due_for_retry(self, candidates: [Slide], now: MonotonicTime) -> L
 }
 
 // Names the slides that have begun to sit out.
-pub fn Misfits.report(edit self, numbered: Map<SlideNumber, Slide>) {
-  for number, slide in numbered {
+pub fn Misfits.report(edit self, numbered: Map<SlideNumber, Editions>, today: time.Date) {
+  for number, editions in numbered {
+    slide = editions.in_force(today) else continue
     failure = @failures.get(slide.picture_digest) else continue
     if @reported.get(number) == slide.picture_digest { continue }
     @reported[number] = slide.picture_digest

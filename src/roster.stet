@@ -1,6 +1,7 @@
 // Recognizes slides after they've been replaced or renamed, so that each keeps its number, and with
 // it its place in the rotation.
 import json { Json }
+import ./editions { Editions }
 import ./rotation { SlideNumber }
 import ./slides { Sighting, Slide }
 
@@ -273,22 +274,21 @@ pub fn Roster.knows(self, slide: Slide) -> Bool {
   })
 }
 
-// Returns the slides by their numbers. Of several copies of one slide, only the first is kept. So a
-// slide that's renamed by copying it and then removing the original is never counted as two.
+// Returns the slides by their numbers. All the editions of a slide share one.
 //
 // An unfinished slide gets no number, but it keeps the one that it had from going to another.
 pub fn Roster.identify(
   edit self,
   admitted: [Slide],
   unfinished: [Sighting] = [],
-) -> Map<SlideNumber, Slide> {
+) -> Map<SlideNumber, Editions> {
   // Nobody is dropped or renumbered.
   claim @members.size >= (old @members).size
   claim every at, member in old @members { @members[at].number == member.number }
 
   // Each slide gets the number of the known slide that it's recognized as, or else an unused one.
   spec before = old @members
-  spec slides = without_copies(admitted)
+  spec slides = editions.group(admitted)
   spec matches = recognize(before, sightings(slides, unfinished)).known_as
   claim result.size == slides.size
   claim every at, slide in slides { result.get(number_for(at, matches, old self)) == slide }
@@ -296,7 +296,7 @@ pub fn Roster.identify(
   // Each is remembered as it is now, and any other as it was.
   claim every member in @members {
     if result.get(member.number) is some(slide) {
-      member.traits == traits_of(slide)
+      member.traits == traits_of(slide.pairs[0])
         and member.absent_ms is none
         and member.last_call == @roll_calls
     }
@@ -308,13 +308,13 @@ pub fn Roster.identify(
     }
   }
 
-  distinct = without_copies(admitted)
+  distinct = editions.group(admitted)
   pairing = recognize(@members, sightings(distinct, unfinished))
 
   @roll_calls += 1
   for edit member in @members { member.absent_ms = member.absent_ms else 0 }
 
-  var numbered = Map<SlideNumber, Slide>()
+  var numbered = Map<SlideNumber, Editions>()
   for at, slide in distinct {
     invariant numbered.size == at and @last_number == old @last_number + newcomers(matches[..at])
     invariant every number, _ in numbered { number <= @last_number }
@@ -326,7 +326,7 @@ pub fn Roster.identify(
       numbered.get(number_for(done, matches, old self)) == distinct[done]
     }
 
-    traits = traits_of(slide)
+    traits = traits_of(slide.pairs[0])
     if pairing.known_as[at] is some(known) {
       number = @members[known].number
       @members[known] = Member { number, traits, last_call: @roll_calls }
@@ -353,8 +353,8 @@ spec fn number_for(at: Int, matches: [Size?], roster: Roster) -> Int {
 }
 
 // The admitted slides come first, so that they win a tie.
-fn sightings(admitted: [Slide], unfinished: [Sighting]) -> List<Sighting> {
-  admitted.map(slide => slide.sighting()) + unfinished
+fn sightings(admitted: [Editions], unfinished: [Sighting]) -> List<Sighting> {
+  admitted.map(slide => slide.pairs[0].sighting()) + unfinished
 }
 
 // Whether a turn of this length takes a slide to thirty days of play without it.
@@ -396,52 +396,3 @@ pub fn Roster.pass_time(edit self, ms: Int) -> List<SlideNumber> {
 }
 
 fn Member.is_long_gone(self) -> Bool { @absent_ms is some(ms) and ms >= longest_absence_ms }
-
-spec fn is_copy(a: Slide, b: Slide) -> Bool {
-  a.note.id == b.note.id
-    and (a.note.id is not none
-      or (a.picture_digest == b.picture_digest and a.note_digest == b.note_digest))
-}
-
-fn without_copies(admitted: [Slide]) -> List<Slide> {
-  // Each slide is there once.
-  claim every slide in result { admitted.has(slide) }
-  claim every slide in admitted {
-    any kept in result { is_copy(slide, kept) }
-  }
-
-  claim every i in 0..result.size {
-    every j in 0..i { not is_copy(result[i], result[j]) }
-  }
-
-  var ids = Set<Text>(), contents = Set<(Text, Text)>(), distinct = List<Slide>()
-  for slide in admitted {
-    invariant every kept in distinct {
-      if kept.note.id is some(id) {
-        ids.has(id)
-      } else {
-        contents.has((kept.picture_digest, kept.note_digest))
-      }
-    }
-
-    invariant every id in ids {
-      any kept in distinct { kept.note.id == id }
-    }
-
-    invariant every files in contents {
-      any kept in distinct {
-        kept.note.id is none and (kept.picture_digest, kept.note_digest) == files
-      }
-    }
-
-    is_first = if slide.note.id is some(id) {
-      ids.add(id)
-    } else {
-      contents.add((slide.picture_digest, slide.note_digest))
-    }
-
-    if is_first { distinct.push(slide) }
-  }
-
-  distinct
-}

@@ -9,9 +9,9 @@ fn with_id(id: Str) -> Text { note(more: "\"id\": \"{id}\"") }
 
 // Shows the roster one folder after another, and returns the numbers of the slides in the last.
 fn numbers(folders: [List<Slide>]) -> Text {
-  var roster = Roster.new(), numbered = Map<SlideNumber, Slide>()
+  var roster = Roster.new(), numbered = Map<SlideNumber, Editions>()
   for folder in folders { numbered = roster.identify(folder) }
-  numbered.map((number, each) => "{each.name}={number}").join(" ")
+  numbered.map((number, each) => "{each.pairs.map(pair => pair.name).join("+")}={number}").join(" ")
 }
 
 fn a_and_b() -> List<Slide> { [slide("a", "apple"), slide("b", "bun")] }
@@ -99,6 +99,8 @@ test "every slide keeps its number through any run of edits" (rounds: List<([Edi
     folder =
       files.sorted().map(((name, picture, text)) => slide(name, picture, text, "{fresh} {name}"))
     numbered = roster.identify(folder)
-    for at, (name, _, _) in files { expect numbered[at + 1].name == name }
+    for at, (name, _, _) in files {
+      expect numbered[at + 1].pairs.map(pair => pair.name) == [name]
+    }
   }
 }
