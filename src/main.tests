@@ -351,6 +351,25 @@ test "an edition that isn't admitted counts for nothing" {
   })
 }
 
+test "a folder that's replaced by one with the same editions never lets the wrong one play" {
+  with_kiosk(() => {
+    put_burger_deal_and_plain()
+    set_clock("02T12:00:00")
+    process = start_kiosk("--turn 1s")
+    is_restarted = each(false, true)
+    if is_restarted {
+      stop(process)
+      _ = start_command("{arguments} --turn 1s")
+      wait(1.5s)
+    }
+
+    rename("slides", "old")
+    put_burger_deal_and_plain()
+    wait(10s)
+    expect numbers_played() == "deal=1 plain=2"
+  })
+}
+
 test "next month's edition takes over when this month's expires, and the turn at midnight runs on" {
   with_kiosk(() => {
     put_slide("march", note(more: `"id": "burger", "last_day": "2027-03-01"`))

@@ -5,7 +5,7 @@ import ./editions { Editions }
 import ./rotation { SlideNumber }
 import ./slides { Sighting, Slide }
 
-// What a slide looked like when it was last seen.
+// What one edition of a slide looked like when it was last seen.
 data Traits { id: Text?, name: Text, picture_digest: Text, note_digest: Text, note_file: Text }
 
 fn traits_of(slide: Slide) -> Traits {
@@ -57,10 +57,32 @@ fn Clue.links(self, a: Traits, b: Sighting) -> Bool {
   }
 }
 
-// How strong the case is that a sighting is of a known slide, in the order that NOTES.md gives.
-// It's 0 if they can't be the same slide.
-spec fn likeness(known: Member, seen: Sighting) -> Int {
-  was = known.traits
+// What's seen of each of one slide's editions.
+type Sightings = List<Sighting>
+
+fn Clue.links_any(self, known: Member, seen: [Sighting]) -> Bool {
+  claim if result { likeness(known, seen) >= @weight }
+  claim if likeness(known, seen) == @weight { result }
+
+  seen.any(edition => known.has_edition(was => @links(was, edition)))
+}
+
+// How strong the case is that a slide is a known one, going by the editions that are most alike.
+spec fn likeness(known: Member, seen: [Sighting]) -> Int {
+  claim every was in known.editions() {
+    every edition in seen { pair_likeness(was, edition) <= result }
+  }
+
+  claim result == 0 or any was in known.editions() {
+    any edition in seen { pair_likeness(was, edition) == result }
+  }
+
+  known.editions().flat_map(was => seen.map(edition => pair_likeness(was, edition))).max() else 0
+}
+
+// The same for one edition of each, in the order that NOTES.md gives. It's 0 if they can't be of
+// the same slide.
+spec fn pair_likeness(was: Traits, seen: Sighting) -> Int {
   if was.id is not none and seen.id is not none {
     return if was.id == seen.id { 7 } else { 0 }
   }
@@ -83,7 +105,7 @@ spec fn likeness(known: Member, seen: Sighting) -> Int {
 data Pairing { known_as: List<Size?>, present_as: List<Size?> }
 
 // Whether the two lists agree, and pair only slides that are at least this alike.
-spec fn Pairing.is_sound(self, known: [Member], present: [Sighting], least: Int) -> Bool {
+spec fn Pairing.is_sound(self, known: [Member], present: [Sightings], least: Int) -> Bool {
   @known_as.size == present.size
     and @present_as.size == known.size
     and (every p in 0..present.size {
@@ -98,7 +120,7 @@ spec fn Pairing.is_sound(self, known: [Member], present: [Sighting], least: Int)
 
 // Whether these two are paired, or one of them has a better match. Between equal matches, the
 // better is the known slide that was here last, or the sighting that's listed first.
-spec fn Pairing.settles(self, known: [Member], present: [Sighting], k: Int, p: Int) -> Bool {
+spec fn Pairing.settles(self, known: [Member], present: [Sightings], k: Int, p: Int) -> Bool {
   wanted = likeness(known[k], present[p])
   if @known_as[p] is some(other) {
     got = likeness(known[other], present[p])
@@ -113,7 +135,7 @@ spec fn Pairing.settles(self, known: [Member], present: [Sighting], k: Int, p: I
 }
 
 // Whether every match that's at least this strong has been made, or has lost to a better one.
-spec fn Pairing.is_best(self, known: [Member], present: [Sighting], least: Int) -> Bool {
+spec fn Pairing.is_best(self, known: [Member], present: [Sightings], least: Int) -> Bool {
   @is_sound(known, present, least) and every p in 0..present.size {
     every k in 0..known.size {
       if likeness(known[k], present[p]) >= least { @settles(known, present, k, p) }
@@ -122,11 +144,11 @@ spec fn Pairing.is_best(self, known: [Member], present: [Sighting], least: Int) 
 }
 
 // Pairs up the slides that are still unpaired, wherever the clue links them.
-fn Pairing.follow(edit self, clue: Clue, known: [Member], present: [Sighting]) {
+fn Pairing.follow(edit self, clue: Clue, known: [Member], present: [Sightings]) {
   proved require @is_best(known, present, clue.weight + 1)
   claim @is_best(known, present, clue.weight)
 
-  for at, sighting in present {
+  for at, seen in present {
     invariant @is_sound(known, present, clue.weight)
 
     invariant every p in 0..present.size {
@@ -137,7 +159,7 @@ fn Pairing.follow(edit self, clue: Clue, known: [Member], present: [Sighting]) {
       }
     }
 
-    if @known_as[at] is none and @find_unpaired(clue, known, sighting) is some(found) {
+    if @known_as[at] is none and @find_unpaired(clue, known, seen) is some(found) {
       @known_as[at] = found
       @present_as[found] = at
     }
@@ -145,14 +167,14 @@ fn Pairing.follow(edit self, clue: Clue, known: [Member], present: [Sighting]) {
 }
 
 // Several slides may have had one name or one picture. Then it's the one that had it last.
-fn Pairing.find_unpaired(self, clue: Clue, known: [Member], sighting: Sighting) -> Size? {
+fn Pairing.find_unpaired(self, clue: Clue, known: [Member], seen: [Sighting]) -> Size? {
   proved require @present_as.size == known.size
   claim if result is some(k) {
-    k < known.size and @present_as[k] is none and clue.links(known[k].traits, sighting)
+    k < known.size and @present_as[k] is none and likeness(known[k], seen) >= clue.weight
   }
 
   claim every k in 0..known.size {
-    if @present_as[k] is none and clue.links(known[k].traits, sighting) {
+    if @present_as[k] is none and likeness(known[k], seen) == clue.weight {
       result is some(best) and known[k].last_call <= known[best].last_call
     }
   }
@@ -161,14 +183,14 @@ fn Pairing.find_unpaired(self, clue: Clue, known: [Member], sighting: Sighting) 
   for at, member in known {
     if @present_as[at] is not none { continue }
     if found is some(best) and member.last_call <= known[best].last_call { continue }
-    if clue.links(member.traits, sighting) { found = at }
+    if clue.links_any(member, seen) { found = at }
   }
 
   found
 }
 
 // Works out which of the known slides each of those that are present is.
-fn recognize(known: [Member], present: [Sighting]) -> Pairing {
+fn recognize(known: [Member], present: [Sightings]) -> Pairing {
   // No two slides are taken for the same one, and none for one that it's nothing like. A match is
   // passed over only for a better one, so a slide is new only if all that it resembles are taken.
   claim result.is_best(known, present, 1)
@@ -189,55 +211,91 @@ fn recognize(known: [Member], present: [Sighting]) -> Pairing {
   pairing
 }
 
-// Whether the two have a name, an id, a note file or all of their contents in common.
-spec fn share_more_than_a_picture(known: Member, seen: Sighting) -> Bool {
-  was = known.traits
-  seen.name == was.name
-    or (seen.id is not none and seen.id == was.id)
-    or (seen.note_digest == was.note_digest
-      and (seen.note_file == was.note_file or seen.picture_digest == was.picture_digest))
+// Whether any editions of the two have a name, an id, a note file or all of their contents in
+// common.
+spec fn share_more_than_a_picture(known: Member, editions: [Sighting]) -> Bool {
+  any was in known.editions() {
+    any seen in editions {
+      seen.name == was.name
+        or (seen.id is not none and seen.id == was.id)
+        or (seen.note_digest == was.note_digest
+          and (seen.note_file == was.note_file or seen.picture_digest == was.picture_digest))
+    }
+  }
 }
 
 // A slide that has kept its name and its picture, finished or not, keeps its number, however many
-// others have that picture.
+// others have that picture. It's enough that one of its editions has.
 pub proof fn staying_keeps_the_number(
   known: List<Member>,
-  present: List<Sighting>,
+  present: List<Sightings>,
   k: Size,
   p: Size,
+  was: Traits,
+  seen: Sighting,
 ) {
   require k < known.size and p < present.size
-  require present[p].name == known[k].traits.name
-  require present[p].picture_digest == known[k].traits.picture_digest
-  require present[p].id is none or present[p].id == known[k].traits.id
+  require known[k].editions().has(was) and present[p].has(seen)
+  require seen.name == was.name and seen.picture_digest == was.picture_digest
+  require seen.id is none or seen.id == was.id
   require every at, other in known { at == k or not share_more_than_a_picture(other, present[p]) }
   require every at, other in present { at == p or not share_more_than_a_picture(known[k], other) }
 
   claim recognize(known, present).known_as[p] == k
 }
 
-// Whether the two have a name, an id or all of their contents in common.
-spec fn share_more_than_one_file(known: Member, seen: Sighting) -> Bool {
-  was = known.traits
-  seen.name == was.name
-    or (seen.id is not none and seen.id == was.id)
-    or (seen.note_digest == was.note_digest and seen.picture_digest == was.picture_digest)
+// Whether any editions of the two have a name, an id or all of their contents in common.
+spec fn share_more_than_one_file(known: Member, editions: [Sighting]) -> Bool {
+  any was in known.editions() {
+    any seen in editions {
+      seen.name == was.name
+        or (seen.id is not none and seen.id == was.id)
+        or (seen.note_digest == was.note_digest and seen.picture_digest == was.picture_digest)
+    }
+  }
 }
 
 // A slide whose note is untouched keeps its number when its picture is replaced, however many
 // others have that note, or seem to have that very file.
 pub proof fn a_new_picture_keeps_the_number(
   known: List<Member>,
-  present: List<Sighting>,
+  present: List<Sightings>,
   k: Size,
   p: Size,
+  was: Traits,
+  seen: Sighting,
 ) {
   require k < known.size and p < present.size
-  require present[p].name == known[k].traits.name and present[p].id == known[k].traits.id
-  require present[p].note_digest == known[k].traits.note_digest
-  require present[p].note_file == known[k].traits.note_file
+  require known[k].editions().has(was) and present[p].has(seen)
+  require seen.name == was.name and seen.id == was.id
+  require seen.note_digest == was.note_digest and seen.note_file == was.note_file
   require every at, other in known { at == k or not share_more_than_one_file(other, present[p]) }
   require every at, other in present { at == p or not share_more_than_one_file(known[k], other) }
+
+  claim recognize(known, present).known_as[p] == k
+}
+
+// A slide keeps its number while its id stays, whichever of its editions come and go.
+pub proof fn a_new_edition_keeps_the_number(
+  known: List<Member>,
+  present: List<Sightings>,
+  k: Size,
+  p: Size,
+  id: Text,
+) {
+  require k < known.size and p < present.size
+  require every at, other in known {
+    (at == k) == any was in other.editions() { was.id == id }
+  }
+
+  require any seen in present[p] { seen.id == id }
+  require every was in known[k].editions() { was.id == id }
+  require every seen in present[p] { seen.id == id }
+
+  // An unfinished edition, which is listed later, may have the id too.
+  require every other in present[..p] {
+    every seen in other { seen.id != id }
+  }
 
   claim recognize(known, present).known_as[p] == k
 }
@@ -249,9 +307,22 @@ const longest_absence_ms = 30 * 24 * 60 * 60 * 1000
 data Member {
   number: SlideNumber,
   traits: Traits,
+  other_editions: List<Traits> = [],
   absent_ms: Int? = none,  // none while it's in the folder
   last_call: Int = 0,      // the last roll call that it was admitted for
 }
+
+spec fn Member.editions(self) -> [Traits] { [@traits] + @other_editions }
+
+fn Member.has_edition(self, test: fn(Traits) -> Bool) -> Bool {
+  test(@traits) or @other_editions.any(test)
+}
+
+fn Traits.are_of(self, pair: Slide) -> Bool {
+  @picture_digest == pair.picture_digest and @note_digest == pair.note_digest
+}
+
+fn Member.knows(self, pair: Slide) -> Bool { @has_edition(was => was.are_of(pair)) }
 
 pub type Roster { members: List<Member> = [], last_number: SlideNumber = 0, roll_calls: Int = 0 }
   // No number is ever given out twice.
@@ -267,12 +338,7 @@ pub Roster is Json, Equal
 pub fn Roster.new() -> Roster { Roster {} }
 
 // Returns whether this very picture has been admitted with this very note.
-pub fn Roster.knows(self, slide: Slide) -> Bool {
-  @members.any(member => {
-    member.traits.picture_digest == slide.picture_digest
-      and member.traits.note_digest == slide.note_digest
-  })
-}
+pub fn Roster.knows(self, slide: Slide) -> Bool { @members.any(member => member.knows(slide)) }
 
 // Returns the slides by their numbers. All the editions of a slide share one.
 //
@@ -297,6 +363,7 @@ pub fn Roster.identify(
   claim every member in @members {
     if result.get(member.number) is some(slide) {
       member.traits == traits_of(slide.pairs[0])
+        and member.other_editions == slide.pairs[1..].map(traits_of)
         and member.absent_ms is none
         and member.last_call == @roll_calls
     }
@@ -327,13 +394,14 @@ pub fn Roster.identify(
     }
 
     traits = traits_of(slide.pairs[0])
+    other_editions = slide.pairs[1..].map(traits_of)
     if pairing.known_as[at] is some(known) {
       number = @members[known].number
-      @members[known] = Member { number, traits, last_call: @roll_calls }
+      @members[known] = Member { number, traits, other_editions, last_call: @roll_calls }
       numbered[number] = slide
     } else {
       @last_number += 1
-      @members.push(Member { number: @last_number, traits, last_call: @roll_calls })
+      @members.push(Member { number: @last_number, traits, other_editions, last_call: @roll_calls })
       numbered[@last_number] = slide
     }
   }
@@ -353,8 +421,9 @@ spec fn number_for(at: Int, matches: [Size?], roster: Roster) -> Int {
 }
 
 // The admitted slides come first, so that they win a tie.
-fn sightings(admitted: [Editions], unfinished: [Sighting]) -> List<Sighting> {
-  admitted.map(slide => slide.pairs[0].sighting()) + unfinished
+fn sightings(admitted: [Editions], unfinished: [Sighting]) -> List<Sightings> {
+  admitted.map(slide => slide.pairs.map(pair => pair.sighting()))
+    + unfinished.map(pair => List.filled(1, pair))
 }
 
 // Whether a turn of this length takes a slide to thirty days of play without it.
@@ -382,6 +451,7 @@ pub fn Roster.pass_time(edit self, ms: Int) -> List<SlideNumber> {
     result.has(member.number) or any kept in @members {
       kept.number == member.number
         and kept.traits == member.traits
+        and kept.other_editions == member.other_editions
         and (kept.absent_ms is none) == (member.absent_ms is none)
     }
   }

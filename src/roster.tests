@@ -52,6 +52,21 @@ test "an id can be added to a slide, or dropped" {
   expect numbers([a_and_b(), [slide("b", "bun", with_id("bread"))], a_and_b()]) == "a=1 b=2"
 }
 
+fn edition(name: Str, picture: Str) -> Slide { slide(name, picture, with_id("bread")) }
+
+test "editions share a number, whichever of them come and go" {
+  both: List<Slide> = [edition("b", "bun"), edition("z", "roll")]
+  expect numbers([a_and_b(), both]) == "b+z=2"
+  expect numbers([a_and_b(), both, [edition("a", "apple")]]) == "a=2"
+}
+
+test "a slide keeps its number if it gains an id and an edition at once, or loses both" {
+  both: List<Slide> = [edition("0", "roll"), edition("b", "bun")]
+  folder = each(both, both.reversed())
+  expect numbers([a_and_b(), folder]).ends_with("=2")
+  expect numbers([a_and_b(), folder, a_and_b()]) == "a=1 b=2"
+}
+
 test "a slide that's copied and then removed is one slide throughout" {
   both: List<Slide> = [slide("b", "bun"), slide("z", "bun")]
   expect numbers([a_and_b(), both]) == "b=2"
