@@ -356,11 +356,17 @@ test "a folder that's replaced by one with the same editions never lets the wron
     put_burger_deal_and_plain()
     set_clock("02T12:00:00")
     process = start_kiosk("--turn 1s")
-    is_restarted = each(false, true)
-    if is_restarted {
-      stop(process)
-      _ = start_command("{arguments} --turn 1s")
-      wait(1.5s)
+    match each("at once", "just after a restart", "file by file") {
+      "just after a restart" => {
+        stop(process)
+        _ = start_command("{arguments} --turn 1s")
+        wait(1.5s)
+      }
+      "file by file" => {
+        remove_file("slides/deal.json")
+        wait(200ms)
+      }
+      else => {}
     }
 
     rename("slides", "old")

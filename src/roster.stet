@@ -324,6 +324,17 @@ fn Traits.are_of(self, pair: Slide) -> Bool {
 
 fn Member.knows(self, pair: Slide) -> Bool { @has_edition(was => was.are_of(pair)) }
 
+// Returns the editions that have left and are worth remembering. A folder that's emptied and filled
+// again loses them one at a time, and if one had to settle again, another would play in its place.
+// A new pair clears them, so that they never pile up.
+fn Member.departed(self, slide: Editions, names_in_use: Set<Text>) -> List<Traits> {
+  if not slide.pairs.all(pair => @knows(pair)) { return [] }
+
+  (@other_editions + [@traits]).filter(
+    was => not names_in_use.has(was.name) and not slide.pairs.any(pair => was.are_of(pair))
+  )
+}
+
 pub type Roster { members: List<Member> = [], last_number: SlideNumber = 0, roll_calls: Int = 0 }
   // No number is ever given out twice.
   claim every member in @members { member.number <= @last_number }
@@ -359,11 +370,11 @@ pub fn Roster.identify(
   claim result.size == slides.size
   claim every at, slide in slides { result.get(number_for(at, matches, old self)) == slide }
 
-  // Each is remembered as it is now, and any other as it was.
+  // Each is remembered as it is now, with any editions that have left, and any other as it was.
   claim every member in @members {
     if result.get(member.number) is some(slide) {
       member.traits == traits_of(slide.pairs[0])
-        and member.other_editions == slide.pairs[1..].map(traits_of)
+        and (every pair in slide.pairs[1..] { member.other_editions.has(traits_of(pair)) })
         and member.absent_ms is none
         and member.last_call == @roll_calls
     }
@@ -377,6 +388,7 @@ pub fn Roster.identify(
 
   distinct = editions.group(admitted)
   pairing = recognize(@members, sightings(distinct, unfinished))
+  names = Set.of(admitted.map(pair => pair.name))
 
   @roll_calls += 1
   for edit member in @members { member.absent_ms = member.absent_ms else 0 }
@@ -394,9 +406,10 @@ pub fn Roster.identify(
     }
 
     traits = traits_of(slide.pairs[0])
-    other_editions = slide.pairs[1..].map(traits_of)
+    var other_editions = slide.pairs[1..].map(traits_of)
     if pairing.known_as[at] is some(known) {
       number = @members[known].number
+      other_editions += @members[known].departed(slide, names)
       @members[known] = Member { number, traits, other_editions, last_call: @roll_calls }
       numbered[number] = slide
     } else {

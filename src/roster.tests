@@ -67,6 +67,25 @@ test "a slide keeps its number if it gains an id and an edition at once, or lose
   expect numbers([a_and_b(), folder, a_and_b()]) == "a=1 b=2"
 }
 
+test "an edition that has left is known until its slide has a new pair or its name is taken" {
+  var roster = Roster.new()
+  pairs: List<Slide> = [edition("a", "bun"), edition("b", "roll")]
+  (stays, leaves) = each((0, 1), (1, 0))
+  for folder in [pairs, [pairs[stays]], [], [pairs[stays]]] { _ = roster.identify(folder) }
+  expect roster.knows(pairs[leaves])
+
+  _ = roster.identify([pairs[stays], each(edition("c", "bap"), slide(pairs[leaves].name, "pie"))])
+  expect roster.knows(pairs[stays]) and not roster.knows(pairs[leaves])
+}
+
+test "editions don't pile up, however often they're renamed or replaced" {
+  var roster = Roster.new()
+  for day in 0..20 {
+    _ = roster.identify([edition("a{day}", "bun"), edition("b{day}", "roll {day / 3}")])
+    expect roster.members.map(member => member.other_editions.size) == [1]
+  }
+}
+
 test "a slide that's copied and then removed is one slide throughout" {
   both: List<Slide> = [slide("b", "bun"), slide("z", "bun")]
   expect numbers([a_and_b(), both]) == "b=2"
