@@ -105,3 +105,21 @@ pub fn Editions.due_at(self, now: zone.LocalTime) -> read Slide? {
   pair = try @in_force(now.date)
   if pair.note.is_due(now) { pair } else { none }
 }
+
+// Returns the editions that haven't expired, less those that the one in force will outlast.
+pub fn Editions.remaining(self, now: zone.LocalTime) -> List<Slide> {
+  // None that may play again is missed.
+  claim every later: zone.LocalTime {
+    if later.date >= now.date and @due_at(later) is some(pair) { result.has(pair) }
+  }
+
+  current = @in_force(now.date)
+  @pairs.filter(pair => {
+    not pair.note.has_expired(now) and not (current is some(rival) and outlasts(rival, pair))
+  })
+}
+
+fn outlasts(a: Slide, b: Slide) -> Bool {
+  outranks(a, b)
+    and (a.note.last_day is none or (b.note.last_day is some(day) and a.note.allows(day)))
+}

@@ -55,3 +55,10 @@ test "an edition is left out only if another has the same first day, or both hav
   pairs = [edition("a-2"), edition("a"), edition("b", 2), edition("c", 2), edition("d", 3)]
   expect left_out(pairs[..] + [edition("other", id: "y")]).keys() == ["a-2", "c"]
 }
+
+test "an edition remains until it expires, or the one in force will outlast it" {
+  pairs = [edition("a"), edition("b", 1, 3), edition("c", 2, 3), edition("d", 5)]
+  (day, wanted) = each((1, "abcd"), (2, "acd"), (3, "acd"), (4, "ad"), (5, "d"))
+  noon = zone.LocalTime.read("{march(day)}T12:00:00") else panic("that's a local time")
+  expect group(pairs)[0].remaining(noon).map(pair => pair.name).join("") == wanted
+}

@@ -371,7 +371,7 @@ fn Kiosk.try_to_copy(edit self, slide: Slide, picture: [u8]) -> Bool {
 fn Kiosk.retry_copies(edit self) {
   now = Clock.monotonic()
   @has_retries_left = false
-  for slide in @misfits.due_for_retry(@unexpired_slides(), now) {
+  for slide in @misfits.due_for_retry(@pairs_needing_copies(), now) {
     @has_retries_left = Clock.monotonic() - now >= retrying_time
     if @has_retries_left { break }
     if @catalog.fetch(slide) is some(picture) { _ = @try_to_copy(slide, picture) }
@@ -381,18 +381,26 @@ fn Kiosk.retry_copies(edit self) {
   @misfits.forget_replaced(now)
 }
 
-// Returns the slides that may be shown now or later, and so need copies.
-fn Kiosk.unexpired_slides(self) -> List<Slide> {
+// Returns the pairs that may be shown now or later, and so need copies. If the edition in force is
+// passed over, its slide's others don't count, since it may be waiting for their room.
+fn Kiosk.pairs_needing_copies(self) -> List<Slide> {
   now = @settings.zone.to_local(Clock.now())
-  @numbered.filter_map((_, slide) => {
-    pair = try slide.in_force(now.date)
-    if pair.note.has_expired(now) { none } else { pair }
-  })
+  var needed = List<Slide>()
+  for _, slide in @numbered {
+    var pairs = slide.remaining(now)
+    if slide.in_force(now.date) is some(current) and @misfits.has(current) {
+      pairs.retain(pair => pair.name == current.name)
+    }
+
+    needed.append(pairs)
+  }
+
+  needed
 }
 
 // Trouble here stops nothing, since the slides that have their copies can still play.
 fn Kiosk.sweep(edit self, is_disk_full: Bool = false) {
-  var needed = @unexpired_slides()
+  var needed = @pairs_needing_copies()
   is_short_of_room = is_disk_full or needed.any(slide => @misfits.has(slide))
 
   // Whatever is left under the name of a copy that has failed goes too.

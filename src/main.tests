@@ -1019,6 +1019,37 @@ test "a slide that's only sold out or out of hours keeps its room from one that 
   })
 }
 
+test "a standing edition keeps its room during a deal, and returns on a full disk" {
+  with_kiosk(() => {
+    put_large_slide("burger", note(more: `"id": "burger"`))
+    put_slide("deal", note(more: deal_fields))
+    _ = start_kiosk("--turn 1s")
+    put_large_slide("big")
+    set_free_bytes(50_000)
+    set_clock("02T12:00:00")
+    wait(70s)
+    set_clock("03T12:00:00")
+    wait(3s)
+    expect on_screen() == "burger" and numbers_played() == "burger=1 deal=1"
+  })
+}
+
+test "editions that don't both fit each get the room while they're in force" {
+  with_kiosk(() => {
+    put_large_slide("burger", note(more: `"id": "burger"`))
+    put_large_slide("deal", note(more: deal_fields))
+    process = start_kiosk("--turn 1s")
+    set_free_bytes(50_000)
+    for (day, edition) in [("02", "deal"), ("03", "burger")] {
+      set_clock("{day}T12:00:00")
+      wait_for(40s, () => on_screen() == edition)
+      expect times_passed_over(process, edition) == 1
+    }
+
+    expect_log_adds_up()
+  })
+}
+
 test "a damaged ledger isn't overwritten" {
   with_kiosk(() => {
     write_file("state/rotation.json", "nonsense")
