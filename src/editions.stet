@@ -2,7 +2,7 @@
 import time
 import zone
 import ./notes { is_in_dates }
-import ./slides { Slide }
+import ./slides { Slide, name_bytes }
 
 // All the pairs of one slide. A slide with no id has just one.
 pub type Editions { pub readonly pairs: List<Slide> } where pairs.size > 0
@@ -44,7 +44,7 @@ pub fn group(admitted: [Slide]) -> List<Editions> {
 }
 
 fn first_by_name(pairs: [Slide]) -> read Slide {
-  pairs.min_by(pair => pair.name_bytes()) else panic("a group is never empty")
+  pairs.min_by(pair => name_bytes(pair.name)) else panic("a group is never empty")
 }
 
 // Returns the names of the pairs that come after another of the same slide only by their names.
@@ -69,12 +69,12 @@ fn start(pair: Slide) -> Int { pair.note.first_day?.day_number() else Int.min_va
 fn outranks(a: Slide, b: Slide) -> Bool {
   claim result
     == if a.note.first_day == b.note.first_day {
-      a.name_bytes() < b.name_bytes()
+      name_bytes(a.name) < name_bytes(b.name)
     } else {
       a.note.first_day is some(later) and not (b.note.first_day is some(day) and day > later)
     }
 
-  if start(a) == start(b) { a.name_bytes() < b.name_bytes() } else { start(a) > start(b) }
+  if start(a) == start(b) { name_bytes(a.name) < name_bytes(b.name) } else { start(a) > start(b) }
 }
 
 // Only the dates count. If an edition that can't play let another stand in, that one could show the

@@ -5,10 +5,10 @@ import unicode
 import zone
 import ./rotation { Share }
 
-const minutes_in_day = 24 * 60
+pub const minutes_in_day = 24 * 60
 
 // Minutes since midnight. The midnight that ends the day is 24:00.
-type Minute = Int where 0 <= it <= minutes_in_day
+pub type Minute = Int where 0 <= it <= minutes_in_day
 
 // From 1 for Monday to 7 for Sunday.
 type Weekday = Int where 1 <= it <= 7
@@ -68,7 +68,7 @@ fn parse_times(text: Str, days: Days) -> Hours? {
   Hours { days, opens, closes }
 }
 
-fn format_minute(minute: Minute) -> Text {
+pub fn format_minute(minute: Minute) -> Text {
   "{(minute / 60).zero_pad(2)}:{(minute % 60).zero_pad(2)}"
 }
 

@@ -24,7 +24,7 @@ pub type Slide {
 pub Slide is Equal
 
 // What names are ordered by. A name that isn't UTF-8 has escapes, which would sort elsewhere.
-pub fn Slide.name_bytes(self) -> List<u8> { system.raw_name_bytes(@name) }
+pub fn name_bytes(name: Str) -> List<u8> { system.raw_name_bytes(name) }
 
 // Whether this is the slide's own picture, and whole.
 pub fn Slide.is_pictured_by(self, picture: [u8]) -> Bool {

@@ -1,0 +1,89 @@
+// Works out what a kiosk would play on one day, if nothing were sold out.
+import time
+import zone
+import ./editions { Editions }
+import ./notes { Minute, format_minute, minutes_in_day }
+import ./rotation { Share }
+import ./slides { Slide, name_bytes }
+
+data Entrant { name: Text, share: Share }
+
+// A part of the day in which the same pairs may play.
+data Stretch { begins: Minute, ends: Minute, entrants: List<Entrant> }
+
+// Returns a line for each stretch of the day.
+pub fn of_day(admitted: [Slide], date: time.Date) -> Text {
+  stretches(editions.group(admitted), date).map(stretch => "{line_for(stretch)}\n").join("")
+}
+
+// The day goes by the clock's face, so it has each minute once, even if the clocks change.
+fn local_time(date: time.Date, minute: Int) -> zone.LocalTime {
+  require 0 <= minute < minutes_in_day
+
+  zone.LocalTime {
+    date,
+    time: time.TimeOfDay { hour: minute / 60, minute: minute % 60, second: 0, ms: 0 },
+  }
+}
+
+fn entrants_at(slides: [Editions], now: zone.LocalTime) -> List<Entrant> {
+  claim every entrant: Entrant {
+    result.has(entrant) == any slide in slides {
+      slide.due_at(now) is some(pair)
+        and entrant.name == pair.name
+        and entrant.share == pair.note.share
+    }
+  }
+
+  slides.filter_map(slide => {
+    pair = try slide.due_at(now)
+    Entrant { name: pair.name, share: pair.note.share }
+  })
+}
+
+fn stretches(slides: [Editions], date: time.Date) -> List<Stretch> {
+  // They cover the day, and none could be longer.
+  claim result.size > 0 and result[0].begins == 0 and result[result.size - 1].ends == 1440
+  claim every i in 1..result.size {
+    result[i].begins == result[i - 1].ends and result[i].entrants != result[i - 1].entrants
+  }
+
+  // Each has just the pairs that may play, at every one of its minutes.
+  claim every stretch in result {
+    stretch.begins < stretch.ends and every minute in stretch.begins..stretch.ends {
+      stretch.entrants == entrants_at(slides, local_time(date, minute))
+    }
+  }
+
+  var found = List<Stretch>()
+  for minute in 0..minutes_in_day {
+    entrants = entrants_at(slides, local_time(date, minute))
+    if found.size > 0 and found[found.size - 1].entrants == entrants {
+      found[found.size - 1].ends = minute + 1
+    } else {
+      found.push(Stretch { begins: minute, ends: minute + 1, entrants })
+    }
+  }
+
+  found
+}
+
+fn line_for(stretch: Stretch) -> Text {
+  all_shares = stretch.entrants.sum(entrant => entrant.share)
+  parts = stretch.entrants.sorted_by(entrant => name_bytes(entrant.name)).map(entrant => {
+    tenths = tenths_of_a_percent(entrant.share, all_shares)
+    "{quoted_line(entrant.name)} {tenths / 10}.{tenths % 10}%"
+  })
+
+  playing = if parts.is_empty() { "nothing" } else { parts.join(" ") }
+  "{format_minute(stretch.begins)}-{format_minute(stretch.ends)} {playing}"
+}
+
+fn tenths_of_a_percent(share: Share, all_shares: Int) -> Int {
+  require share <= all_shares
+
+  // It's the nearest, and a half goes up.
+  claim (2 * result - 1) * all_shares <= 2000 * share < (2 * result + 1) * all_shares
+
+  (2000 * share + all_shares) / (2 * all_shares)
+}
