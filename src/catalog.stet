@@ -132,10 +132,7 @@ fn list_stamps(folder: io.Folder) -> List<Stamp> {
   stamps
 }
 
-// Forgets all that's known about a pair if any of its files has changed.
-fn Catalog.update_listing(edit self, take listing: List<Stamp>, now: MonotonicTime) {
-  if listing == @listing { return }
-
+fn by_slide_name(listing: [Stamp]) -> Map<Text, List<Stamp>> {
   var groups = Map<Text, List<Stamp>>()
   for stamp in listing {
     // A link counts, so that the operator is told why its slide is held back.
@@ -143,8 +140,15 @@ fn Catalog.update_listing(edit self, take listing: List<Stamp>, now: MonotonicTi
     if slides.slide_name(stamp.name) is some(name) { groups.get_or_insert(name, []).push(stamp) }
   }
 
+  groups
+}
+
+// Forgets all that's known about a pair if any of its files has changed.
+fn Catalog.update_listing(edit self, take listing: List<Stamp>, now: MonotonicTime) {
+  if listing == @listing { return }
+
   var earlier = replace(edit @pairs, Map())
-  for name, stamps in groups {
+  for name, stamps in by_slide_name(listing) {
     @pairs[name] = if earlier.swap_remove(name) is some(pair) and pair.stamps == stamps {
       pair
     } else {
@@ -172,13 +176,36 @@ fn Pair.read(edit self, folder: io.Folder, name: Str, now: MonotonicTime) {
 
   // Most flaws are just an update in progress, so only those that last are logged.
   if is_settled and not (@is_settled and is_same) and reading is :flawed(flaw) {
-    Log.line("{name}: held back, because {system.unquoted_line(flaw.message())}")
+    report_held_back(name, flaw)
     @glimpse = slides.glimpse(folder, name, @files())
   }
 
   @reading = reading
   @is_settled = is_settled
   @is_admitted = @is_admitted and is_same
+}
+
+fn report_held_back(name: Str, flaw: Flaw) {
+  Log.line("{name}: held back, because {system.unquoted_line(flaw.message())}")
+}
+
+pub data Survey { admitted: List<Slide> = [], has_held_back: Bool = false }
+
+// Reads the folder once, as if its files had settled. Fails if it can't be listed.
+pub fn survey(path: Path) -> Survey {
+  folder = io.Folder.open_to_read(path)
+  var found = Survey {}
+  for name, stamps in by_slide_name(list_stamps(folder)) {
+    (slide, _) = slides.read(folder, name, stamps.map(stamp => stamp.name)) catch flaw {
+      report_held_back(name, flaw)
+      found.has_held_back = true
+      continue
+    }
+
+    found.admitted.push(slide)
+  }
+
+  found
 }
 
 // Reads an admitted slide's files again, and returns its picture if they haven't changed since.

@@ -5,7 +5,7 @@ import file_details
 import io
 import json
 import server/scenarios {
-  HostProcess, consistently, wait_for, main_host, move_clock, power_loss, read_file,
+  CommandResult, HostProcess, consistently, wait_for, main_host, move_clock, power_loss, read_file,
   read_file_bytes, remove_file, run_command, set_disk_fault, start_command, wait, write_file,
 }
 import sha256
@@ -1056,6 +1056,148 @@ test "a damaged ledger isn't overwritten" {
     result = run_command(arguments)
     expect result.exit_code == 1 and result.stderr.contains("is damaged")
     expect read_file("state/rotation.json") == "nonsense"
+  })
+}
+
+fn preview_of(date: Str) -> CommandResult { run_command("--slides slides --preview {date}") }
+
+fn prints(lines: [Str]) -> CommandResult { CommandResult { stdout: lines.join("\n") + "\n" } }
+
+test "the preview has a line for each stretch of the day" {
+  with_kiosk(() => {
+    put_coffee_pancakes_and_wings()
+    expect preview_of("2027-03-05") == prints([
+      `00:00-06:00 nothing`,
+      `06:00-10:30 "coffee" 25.0% "pancakes" 75.0%`,
+      `10:30-21:00 "coffee" 100.0%`,
+      `21:00-22:00 "coffee" 33.3% "wings" 66.7%`,
+      `22:00-24:00 "wings" 100.0%`,
+    ])
+    expect preview_of("2027-03-06") == prints([
+      `00:00-02:00 "wings" 100.0%`,
+      `02:00-06:00 nothing`,
+      `06:00-08:00 "coffee" 100.0%`,
+      `08:00-12:00 "coffee" 25.0% "pancakes" 75.0%`,
+      `12:00-21:00 "coffee" 100.0%`,
+      `21:00-22:00 "coffee" 33.3% "wings" 66.7%`,
+      `22:00-24:00 "wings" 100.0%`,
+    ])
+    expect preview_of("2027-03-07") == prints([
+      `00:00-06:00 nothing`,
+      `06:00-08:00 "coffee" 100.0%`,
+      `08:00-12:00 "coffee" 25.0% "pancakes" 75.0%`,
+      `12:00-22:00 "coffee" 100.0%`,
+      `22:00-24:00 nothing`,
+    ])
+  })
+}
+
+test "the preview joins hours that meet, and counts a copy once" {
+  with_kiosk(() => {
+    put_slide("a", note(more: `"hours": ["Sat-Mon"]`))
+    for name in ["b", "c"] {
+      put_slide(name, note(15, more: `"hours": ["00:00-10:00", "10:00-24:00"]`), "b")
+    }
+
+    (date, line) = each(
+      ("2027-03-01", `00:00-24:00 "a" 6.3% "b" 93.8%`),
+      ("2027-03-02", `00:00-24:00 "b" 100.0%`),
+    )
+    stderr = "\"c\": left out, because another slide has the same id or the same files\n"
+    expect preview_of(date) == CommandResult { ..prints([line]), stderr }
+  })
+}
+
+test "the preview lists the edition in force, as if nothing were sold out, beside a kiosk" {
+  with_kiosk(() => {
+    put_burger_deal_and_plain(note(3, ["Bacon"], deal_fields))
+    write_file("sold-out.txt", "Bacon\n")
+    _ = start_kiosk("--turn 1s")
+    expect preview_of("2027-03-02") == prints([`00:00-24:00 "deal" 75.0% "plain" 25.0%`])
+    expect watch(4, 1s) == "burger plain burger plain"
+  })
+}
+
+test "the preview doesn't wait, needs no room, and goes by the clock's face in any time zone" {
+  with_kiosk(() => {
+    put_slide("a", note(more: `"hours": ["02:00-03:00"]`))
+    set_disk_fault(:full, optional: true)
+    began = Clock.monotonic()
+    place = each("EST5EDT,M3.2.0,M11.1.0", "No/Where")
+    expect run_command("TZ={place} --slides slides --preview {each("2027-03-14", "2027-11-07")}")
+      == prints(["00:00-02:00 nothing", `02:00-03:00 "a" 100.0%`, "03:00-24:00 nothing"])
+    expect Clock.monotonic() - began < 1s
+  })
+}
+
+fn expect_held_back_by_both(count: Int) {
+  result = preview_of("2027-03-01")
+  expect result.exit_code == 1 and result.stdout == "00:00-24:00 \"plain\" 100.0%\n"
+
+  process = start_kiosk("--turn 1s")
+  expect watch(3, 1s) == "plain plain plain"
+  reasons = process.stderr().lines().filter(line => line.contains(": held back, because"))
+  expect reasons.size == count and result.stderr.lines().sorted() == reasons.sorted()
+}
+
+test "wrong days hold a slide back, and the preview gives the kiosk's reasons" {
+  with_kiosk(() => {
+    put_slide("plain")
+    for at, hours in ["Friday 10:00-11:00", "fri 10:00-11:00", "Mon-Mon", "Mon,Tue"] {
+      put_slide("wrong{at}", note(more: "\"hours\": [\"{hours}\"]"))
+    }
+
+    put_slide("backward", note(more: `"first_day": "2027-03-09", "last_day": "2027-03-08"`))
+    expect_held_back_by_both(5)
+  })
+}
+
+test "the preview holds back every other kind of flawed pair, and ignores what a kiosk does" {
+  with_kiosk(() => {
+    for name in ["plain", "cut", "two", "no note", "no picture", "link", ".hidden", "sub/a"] {
+      put_slide(name)
+    }
+
+    put_slide("other", note(more: `"picture_sha256": "00"`))
+    write_file("slides/cut.png", png("cut")[..100])
+    write_file("slides/two.jpg", "a second picture")
+    write_file("slides/readme.txt", "")
+    for file in ["no note.json", "no picture.png", "link.png"] { remove_file("slides/{file}") }
+    main_host().run_function(() => {
+      file_details.make_symlink("plain.png", "slides/link.png") catch e { panic("{e}") }
+    })
+
+    expect_held_back_by_both(6)
+  })
+}
+
+test "the preview of an empty folder has nothing, and one that can't be listed has no preview" {
+  with_kiosk(() => {
+    main_host().run_function(() => io.make_folders("slides") catch e { panic("{e}") })
+    expect preview_of("2027-03-01") == prints(["00:00-24:00 nothing"])
+
+    main_host().edit_disk(disk => disk.denied.push("slides"))
+    result =
+      run_command("--slides {each("missing", "sold-out.txt", "slides")} --preview 2027-03-01")
+    expect result.exit_code == 1 and result.stdout == ""
+    expect result.stderr.contains("can't read the slides")
+  })
+}
+
+test "a preview needs a real date and no kiosk's files, and a kiosk still needs both of its own" {
+  with_kiosk(() => {
+    put_slide("a")
+    options = each(
+      "--preview 2027-02-30",
+      "--preview 2027-3-1",
+      "--preview 2027-03-01 --state state",
+      "--preview 2027-03-01 --sold-out sold-out.txt",
+      "--sold-out sold-out.txt",
+      "--state state",
+      "",
+    )
+    result = run_command("--slides slides {options}")
+    expect result.exit_code == 2 and result.stdout == "" and stat_of("state") is none
   })
 }
 

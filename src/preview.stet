@@ -1,6 +1,8 @@
 // Works out what a kiosk would play on one day, if nothing were sold out.
+import io
 import time
 import zone
+import ./catalog
 import ./editions { Editions }
 import ./notes { Minute, format_minute, minutes_in_day }
 import ./rotation { Share }
@@ -11,8 +13,21 @@ data Entrant { name: Text, share: Share }
 // A part of the day in which the same pairs may play.
 data Stretch { begins: Minute, ends: Minute, entrants: List<Entrant> }
 
+// Prints the day's loop, and returns the exit code.
+pub fn run(folder: Path, date: time.Date) -> u8 {
+  claim never uses files except [files.read]
+
+  survey = catalog.survey(folder) catch e {
+    return io.report(1, "slideloop: can't read the slides: {e}")
+  }
+
+  for name in editions.left_out(survey.admitted) { editions.report_left_out(name) }
+  io.write_stdout(of_day(survey.admitted, date)) catch e { return io.report(1, "slideloop: {e}") }
+  if survey.has_held_back { 1 } else { 0 }
+}
+
 // Returns a line for each stretch of the day.
-pub fn of_day(admitted: [Slide], date: time.Date) -> Text {
+fn of_day(admitted: [Slide], date: time.Date) -> Text {
   stretches(editions.group(admitted), date).map(stretch => "{line_for(stretch)}\n").join("")
 }
 
