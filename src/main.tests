@@ -376,6 +376,25 @@ test "a folder that's replaced by one with the same editions never lets the wron
   })
 }
 
+test "a slide gets the same turns, however many editions it has and however often they change" {
+  with_kiosk(() => {
+    put_slide("a", note(4))
+    for day in 1..=each(1, 9) {
+      put_slide("b{day}", note(more: "\"id\": \"b\", \"first_day\": \"2027-03-0{day}\""))
+    }
+
+    _ = start_kiosk()
+    var shown = ""
+    for _ in 0..10 {
+      shown += on_screen()[..1]
+      move_clock(24h)
+      wait(10s)
+    }
+
+    expect shown == "aabaaaabaa"
+  })
+}
+
 test "next month's edition takes over when this month's expires, and the turn at midnight runs on" {
   with_kiosk(() => {
     put_slide("march", note(more: `"id": "burger", "last_day": "2027-03-01"`))
@@ -1369,6 +1388,101 @@ test "however updates stall and overlap, each slide keeps one number" (updates: 
     identities = Set.of(played().map(turn => (copy turn.name[..1], turn.slide))).keys()
     expect identities.map(pair => pair.0).sorted() == ["a", "b", "c"]
     expect identities.map(pair => pair.1).sorted() == [1, 2, 3]
+    expect_log_adds_up()
+  })
+}
+
+// A day in the week that begins on Monday 2027-03-01.
+type Day = Int where 1 <= it <= 7
+
+// Which of the day's four quarters something begins in.
+type Quarter = Int where 0 <= it <= 3
+
+// An entry in `hours`. It lasts one to three quarters of a day, or if it has none, the whole day.
+data Slot { first: Day, last: Day, opens: Quarter, quarters: Quarter }
+
+fn Slot.entry(self) -> Text {
+  names = "Mon Tue Wed Thu Fri Sat Sun".words().list()
+  days = Set.of([names[@first - 1], names[@last - 1]]).keys().join("-")
+  if @quarters == 0 { return days }
+  "{days} {(@opens * 6).zero_pad(2)}:00-{((@opens + @quarters) % 4 * 6).zero_pad(2)}:00"
+}
+
+// Marks off the quarters of the week that it covers, one by one.
+fn Slot.quarters_of_week(self) -> List<Int> {
+  (opens, length) = if @quarters == 0 { (0, 4) } else { (@opens, @quarters) }
+  var marked = List<Int>(), day: Int = @first
+  loop {
+    for step in 0..length { marked.push(((day - 1) * 4 + opens + step) % 28) }
+    if day == @last { return marked }
+    day = day % 7 + 1
+  }
+}
+
+// What head office may send as one pair.
+data Campaign { is_edition: Bool, first_day: Day?, last_day: Day?, slots: [Slot; 2]? }
+
+fn Campaign.note_text(self) -> Text {
+  var fields = List<Text>()
+  if @is_edition { fields.push(`"id": "x"`) }
+  if @first_day is some(day) { fields.push("\"first_day\": \"2027-03-0{day}\"") }
+  if @last_day is some(day) { fields.push("\"last_day\": \"2027-03-0{day}\"") }
+  if @slots is some(slots) {
+    fields.push("\"hours\": {json.encode(slots.map(slot => slot.entry()))}")
+  }
+
+  note(more: fields.join(", "))
+}
+
+const campaign_names: List<Text> = ["a", "a-2", "b", "c"]
+
+// The ticket's rules, written plainly and apart from the program's.
+fn may_play(campaigns: [Campaign], day: Day, quarter: Int) -> List<Text> {
+  var dated = [0, 1, 2, 3].filter(
+    at => (campaigns[at].first_day else 1) <= day <= (campaigns[at].last_day else 7)
+  )
+  in_force = dated
+    .filter(at => campaigns[at].is_edition)
+    .sorted_by(at => -(campaigns[at].first_day else 0))
+    .get(0)
+  dated.retain(at => not campaigns[at].is_edition or in_force == at)
+  dated.retain(at => {
+    slots = campaigns[at].slots else return true
+    slots.any(slot => slot.quarters_of_week().has((day - 1) * 4 + quarter))
+  })
+
+  dated.map(at => campaign_names[at])
+}
+
+test "the preview, a kiosk and a plain model agree on what may play" (
+  campaigns: [Campaign; 4],
+  day: Day,
+) {
+  set_time_limit(120s)
+  with_kiosk(() => {
+    for at, campaign in campaigns { put_slide(campaign_names[at], campaign.note_text()) }
+    lines = preview_of("2027-03-0{day}").stdout.lines().map(line => copy line)
+    _ = start_kiosk("--turn 1s")
+    for quarter in 0..4 {
+      wanted = may_play(campaigns, day, quarter)
+      clock = "{(quarter * 6).zero_pad(2)}:00"
+      line = lines.first_where(line => line[..5] <= clock < line[6..11]) else panic("it has a gap")
+      expect campaign_names.filter(name => line.contains("\"{name}\"")) == wanted
+
+      set_clock("0{day}T{clock}:00")
+      wait(1s)
+      expect Set.of(watch(8, 1s).words().filter(name => name != "-")).keys().sorted().join(" ")
+        == wanted.join(" ")
+    }
+
+    // The editions have had one number between them, and every other pair one of its own.
+    owners = Set.of(played().map(turn => {
+      is_edition = campaigns[campaign_names.find(turn.name) else panic("it was sent")].is_edition
+      (if is_edition { "x" } else { copy turn.name }, turn.slide)
+    }))
+
+    expect Set.of(owners.map(pair => pair.0)).size == owners.size
+    expect Set.of(owners.map(pair => pair.1)).size == owners.size
     expect_log_adds_up()
   })
 }
