@@ -16,9 +16,9 @@ def write(path, contents):
     path.write_bytes(contents if isinstance(contents, bytes) else contents.encode())
 
 
-def put_slide(folder, name, picture, share=1, dishes=()):
+def put_slide(folder, name, picture, share=1, dishes=(), **more):
     write(f"{folder}/{name}.png", picture)
-    write(f"{folder}/{name}.json", json.dumps({"share": share, "dishes": list(dishes)}))
+    write(f"{folder}/{name}.json", json.dumps({"share": share, "dishes": list(dishes), **more}))
 
 
 @contextlib.contextmanager
