@@ -34,6 +34,7 @@ fn of_day(admitted: [Slide], date: time.Date) -> Text {
 // The day goes by the clock's face, so it has each minute once, even if the clocks change.
 fn local_time(date: time.Date, minute: Int) -> zone.LocalTime {
   require 0 <= minute < minutes_in_day
+  claim result.date == date and Int(result.time.hour) * 60 + result.time.minute == minute
 
   zone.LocalTime {
     date,

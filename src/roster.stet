@@ -73,11 +73,25 @@ spec fn likeness(known: Member, seen: [Sighting]) -> Int {
     every edition in seen { pair_likeness(was, edition) <= result }
   }
 
-  claim result == 0 or any was in known.editions() {
-    any edition in seen { pair_likeness(was, edition) == result }
+  claim result == 0 or are_alike(known, seen, result)
+
+  best_likeness(known, seen, 7)
+}
+
+spec fn best_likeness(known: Member, seen: [Sighting], most: Int) -> Int {
+  claim result >= 0 and (result == 0 or are_alike(known, seen, result))
+  claim every was in known.editions() {
+    every edition in seen { not (result < pair_likeness(was, edition) <= most) }
   }
 
-  known.editions().flat_map(was => seen.map(edition => pair_likeness(was, edition))).max() else 0
+  if most <= 0 { return 0 }
+  if are_alike(known, seen, most) { most } else { best_likeness(known, seen, most - 1) }
+}
+
+spec fn are_alike(known: Member, seen: [Sighting], just: Int) -> Bool {
+  any was in known.editions() {
+    any edition in seen { pair_likeness(was, edition) == just }
+  }
 }
 
 // The same for one edition of each, in the order that NOTES.md gives. It's 0 if they can't be of
@@ -170,11 +184,11 @@ fn Pairing.follow(edit self, clue: Clue, known: [Member], present: [Sightings]) 
 fn Pairing.find_unpaired(self, clue: Clue, known: [Member], seen: [Sighting]) -> Size? {
   proved require @present_as.size == known.size
   claim if result is some(k) {
-    k < known.size and @present_as[k] is none and likeness(known[k], seen) >= clue.weight
+    k < known.size and @present_as[k] is none and clue.links_any(known[k], seen)
   }
 
   claim every k in 0..known.size {
-    if @present_as[k] is none and likeness(known[k], seen) == clue.weight {
+    if @present_as[k] is none and clue.links_any(known[k], seen) {
       result is some(best) and known[k].last_call <= known[best].last_call
     }
   }
@@ -335,6 +349,13 @@ fn Member.departed(self, slide: Editions, names_in_use: Set<Text>) -> List<Trait
   )
 }
 
+spec fn Member.adds_only(self, slide: Editions, earlier: Member?) -> Bool {
+  every was in @other_editions {
+    (any pair in slide.pairs { was == traits_of(pair) })
+      or (earlier is some(member) and member.editions().has(was))
+  }
+}
+
 pub type Roster { members: List<Member> = [], last_number: SlideNumber = 0, roll_calls: Int = 0 }
   // No number is ever given out twice.
   claim every member in @members { member.number <= @last_number }
@@ -380,6 +401,11 @@ pub fn Roster.identify(
     }
   }
 
+  // No edition is remembered but those that it has now, and those that it had.
+  claim every at, member in @members {
+    if result.get(member.number) is some(slide) { member.adds_only(slide, before.get(at)) }
+  }
+
   claim every at, member in before {
     if not result.has(member.number) {
       @members[at] == Member { ..member, absent_ms: member.absent_ms else 0 }
@@ -403,6 +429,14 @@ pub fn Roster.identify(
 
     invariant every done in 0..at {
       numbered.get(number_for(done, matches, old self)) == distinct[done]
+    }
+
+    invariant every k, member in @members {
+      if numbered.get(member.number) is some(done) {
+        member.adds_only(done, before.get(k))
+      } else {
+        k < before.size and member.editions() == before[k].editions()
+      }
     }
 
     traits = traits_of(slide.pairs[0])
