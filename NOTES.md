@@ -29,9 +29,9 @@
 - A new or changed pair is admitted once its files, and the rest of the folder, have stayed the same
   for 2 seconds. If other files keep changing, it waits for at most 30. Meanwhile it counts for
   nothing, so its slide sits out unless it has another edition.
-- A picture and a note that were last admitted together are admitted at once, under any name. That
-  goes for every edition. One that has left is remembered until its slide gets a new pair, or
-  another pair has its name.
+- A picture and a note that were last admitted together are admitted at once, under any name. One
+  of several editions waits only until the rest of the folder has been read. An edition that has
+  left is remembered until its slide gets a new pair, or another pair has its name.
 - A file that's open for writing is incomplete. Where Linux won't tell, the wait and the checks of
   the contents have to do.
 - A slide is held back if its note has an unknown field, if it has two pictures, or if either file

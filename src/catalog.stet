@@ -71,8 +71,9 @@ pub fn Catalog.unfinished(self) -> List<Sighting> {
 
 // Brings the catalog up to date. A folder that can't be read has no slides. `is_known` says
 // whether a picture and a note have been admitted together before, in which case they needn't wait.
-pub fn Catalog.look(edit self, is_known: fn(Slide) -> Bool) {
-  @look_in(io.Folder.open_to_read(@path), is_known) catch e {
+// `had_others` says whether their slide had other editions then.
+pub fn Catalog.look(edit self, is_known: fn(Slide) -> Bool, had_others: fn(Slide) -> Bool) {
+  @look_in(io.Folder.open_to_read(@path), is_known, had_others) catch e {
     if @trouble != e.reason { Log.line("can't read the slides: {e}") }
     @trouble = e.reason
     @is_behind = false
@@ -80,7 +81,12 @@ pub fn Catalog.look(edit self, is_known: fn(Slide) -> Bool) {
   }
 }
 
-fn Catalog.look_in(edit self, folder: io.Folder, is_known: fn(Slide) -> Bool) {
+fn Catalog.look_in(
+  edit self,
+  folder: io.Folder,
+  is_known: fn(Slide) -> Bool,
+  had_others: fn(Slide) -> Bool,
+) {
   listing = list_stamps(folder)
   now = Clock.monotonic()
   @trouble = none
@@ -89,12 +95,15 @@ fn Catalog.look_in(edit self, folder: io.Folder, is_known: fn(Slide) -> Bool) {
 
   // New slides are admitted together, so that none takes the place of one that's yet to be read.
   is_quiet = now - @changed_at >= settle_time and not @is_behind
+
+  // So are known editions, or one could play while the one that's in force is yet to be read.
+  has_unread = @pairs.any((_, pair) => pair.reading is :unread)
   for name, edit pair in @pairs {
     :complete(slide) = pair.reading else continue
     if pair.is_admitted { continue }
 
     has_waited = pair.is_settled and (is_quiet or now - pair.changed_at >= longest_wait)
-    if has_waited or is_known(slide) {
+    if has_waited or (is_known(slide) and not (has_unread and had_others(slide))) {
       pair.is_admitted = true
       Log.line("{name}: admitted")
     }

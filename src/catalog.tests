@@ -13,10 +13,10 @@ fn add_slide(name: Str, folder: Str = "slides") {
 
 // Looks now and after each second, and returns the names of the slides that are then admitted.
 fn Catalog.names_after(edit self, seconds: Int) -> Text {
-  @look(_ => false)
+  @look(_ => false, _ => false)
   for _ in 0..seconds {
     _ = tasks.sleep(1s)
-    @look(_ => false)
+    @look(_ => false, _ => false)
   }
 
   @slides().map(slide => slide.name).join(" ")

@@ -222,7 +222,7 @@ fn Kiosk.look(edit self) {
   claim identical(@records, old @records) and identical(@screen, old @screen) and @turn == old @turn
 
   @alarm.aim([@settings.slides, @settings.sold_out])
-  @catalog.look(slide => @ledger.knows(slide))
+  @catalog.look(slide => @ledger.knows(slide), slide => @ledger.knows_others(slide))
   admitted = @catalog.slides()
   if admitted != @admitted { @identify(admitted) }
 

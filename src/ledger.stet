@@ -110,6 +110,7 @@ pub proof fn the_log_adds_up(
 }
 
 pub fn Ledger.knows(self, slide: Slide) -> Bool { @roster.knows(slide) }
+pub fn Ledger.knows_others(self, slide: Slide) -> Bool { @roster.knows_others(slide) }
 
 // Returns the admitted slides by their numbers.
 pub fn Ledger.identify(

@@ -376,6 +376,26 @@ test "a folder that's replaced by one with the same editions never lets the wron
   })
 }
 
+test "after a restart, no edition plays just because a slow disk has kept the rest unread" {
+  with_kiosk(() => {
+    put_burger_deal_and_plain()
+    for name in ["c", "cc"] { put_slide(name, note(more: `"hours": []`)) }
+    set_clock("02T12:00:00")
+    stop(start_kiosk("--turn 1s"))
+
+    // The first look runs out of time at c, and the second at cc.
+    _ = start_command("{arguments} --turn 1s")
+    for (name, until) in [("c", 500ms), ("cc", 2.5s)] {
+      set_disk_fault(:stalled("slides/{name}.png"))
+      wait(until)
+    }
+
+    set_disk_fault(:ok)
+    wait(10s)
+    expect numbers_played() == "deal=1 plain=4"
+  })
+}
+
 test "a slide gets the same turns, however many editions it has and however often they change" {
   with_kiosk(() => {
     put_slide("a", note(4))

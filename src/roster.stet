@@ -372,6 +372,11 @@ pub fn Roster.new() -> Roster { Roster {} }
 // Returns whether this very picture has been admitted with this very note.
 pub fn Roster.knows(self, slide: Slide) -> Bool { @members.any(member => member.knows(slide)) }
 
+// Returns whether the pair is known as one of several editions.
+pub fn Roster.knows_others(self, slide: Slide) -> Bool {
+  @members.any(member => not member.other_editions.is_empty() and member.knows(slide))
+}
+
 // Returns the slides by their numbers. All the editions of a slide share one.
 //
 // An unfinished slide gets no number, but it keeps the one that it had from going to another.
