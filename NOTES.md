@@ -41,8 +41,8 @@
   both files, or the very same note file and name, or the very same note file, or the same picture
   and name, or the same picture, or the same name, in that order. Of several that fit equally, it's
   the one that was in the folder last. A note's contents alone never make a match.
-- A slide with several editions is matched by whichever fits best. So it keeps its number if it gains
-  or loses its `id` just as other editions come or go.
+- A slide with several editions is matched by whichever fits best. So it keeps its number if it
+  gains or loses its `id` just as other editions come or go.
 - An unfinished slide is recognized in the same way, by whichever of its files are whole, and its
   number is kept for it. A picture that isn't whole is presumed to be the one that its name had
   before, so the number stays with the name even if that slide has been renamed with a new note. A
@@ -60,10 +60,10 @@
   failed copy afresh, and reports it again.
 - When a copy fails as a turn changes, the last picture stays up meanwhile, and that time is logged
   to no slide. Later tries are made during other slides' turns.
-- A copy is needed while its pair is admitted and hasn't expired, unless the edition in force will
-  outlast it. So a slide that's only sold out or out of hours doesn't give up its room to one that
-  won't fit, and nor does an edition that's waiting to return. But while the edition in force is
-  passed over, that slide's other editions give up theirs.
+- A copy is needed while its pair is admitted and hasn't expired, unless the edition in force has
+  replaced it for good. So a slide that's only sold out or out of hours doesn't give up its room to
+  one that won't fit, and nor does an edition that's waiting to return. But while the edition in
+  force is passed over, that slide's other editions give up theirs.
 - No room is kept for the records. A picture is copied whenever it fits, and if that leaves too
   little for rotation.json and the log, the program exits with 1 until room is made.
 - If the disk is so full that the program has to exit, it first takes 2 seconds to remove the copies
