@@ -1,11 +1,11 @@
 # Notes
 
 ## Open questions about the spec
-- **Should an edition that's being replaced keep the others out?** Here it doesn't, since a pair
-  that isn't admitted counts for nothing. So if a deal is corrected on its day, the standing edition
-  may have a turn, at its own price, in the 2 to 30 seconds that the new files take to settle.
-- **Should a slide that's held back for 30 days be forgotten?** Here it is, though its files are in
-  the folder. One that's admitted never is, however long it waits.
+- **Should a hold give way to a slide that needs the held picture's room?** Here it doesn't, since a
+  slide that's passed over can't be chosen. So on a disk with room for only one of the two, the new
+  slide waits out the hold, and then up to 33 seconds of blank screen for its next try.
+- **Should a hold end when the held slide's hours or last day do?** Here it doesn't, just as a turn
+  doesn't. So an offer whose files are removed as it closes may stay up for 60 seconds more.
 
 ## Rules that must always hold
 1. A slide is never chosen while one of its dishes is listed as sold out.
@@ -24,11 +24,14 @@
    for under 30 seconds.
 10. The preview lists a pair at a minute exactly when a kiosk with that folder, enough room and
     nothing sold out may choose it then.
+11. A hold never keeps a slide that could be chosen off the screen.
+12. No hold lasts beyond 60 seconds.
 
 ## Other rules
 - A new or changed pair is admitted once its files, and the rest of the folder, have stayed the same
   for 2 seconds. If other files keep changing, it waits for at most 30. Meanwhile it counts for
-  nothing, so its slide sits out unless it has another edition.
+  nothing, so its slide sits out unless it has another edition. It keeps no other edition out, so
+  while a deal is being corrected, the standing edition may have a turn at its own price.
 - A picture and a note that were last admitted together are admitted at once, under any name. One
   of several editions waits only until the rest of the folder has been read. An edition that has
   left is remembered until its slide gets a new pair, or another pair has its name.
@@ -59,7 +62,7 @@
 - Slides with the same picture share one copy, so they're passed over together. A restart tries a
   failed copy afresh, and reports it again.
 - When a copy fails as a turn changes, the last picture stays up meanwhile, and that time is logged
-  to no slide. Later tries are made during other slides' turns.
+  to no slide, unless the turn is then held over. Later tries are made during other slides' turns.
 - A copy is needed while its pair is admitted and hasn't expired, unless the edition in force has
   replaced it for good. So a slide that's only sold out or out of hours doesn't give up its room to
   one that won't fit, and nor does an edition that's waiting to return. But while the edition in
@@ -69,16 +72,23 @@
 - If the disk is so full that the program has to exit, it first takes 2 seconds to remove the copies
   that aren't needed, so that the next run can use their room.
 - A copy that can't be removed is reported on standard error, and stops nothing.
-- A slide is forgotten after 30 days of play with none of its editions admitted. If it comes back,
-  it's a new slide.
+- A slide is forgotten after 30 days of play with none of its editions admitted, even if it's in the
+  folder and only held back. If it comes back, it's a new slide.
 - A dish is back once the list has been readable, closed and without it for 2 seconds. While the
   system won't say whether it's closed, that takes 30 seconds, and if it begins to say so again, 2
   more at most. After a start, no dish is promoted until the list has been readable, and not known
   to be open, for 2 seconds.
-- A slide's turn ends at once when its dish sells out. Nothing else that happens to a slide ends a
-  turn early.
+- A slide's turn ends at once when its dish sells out, even during a hold, and it isn't held over
+  then. Nothing else that happens to a slide ends a turn early.
 - While the list is missing or can't be read, only slides that feature no dish are chosen. One that
-  has been chosen already has its turn.
+  has been chosen already has its turn, and may be held over.
+- A turn is held over if no slide can follow it and its own slide has no admitted pair. The hold
+  ends when a slide can be chosen or that one is admitted again, and never outlasts the run.
+- A hold's `until` is never later than 60 seconds after the turn should have ended. The program ends
+  the hold 0.2 seconds before that, so that `until` is still ahead of the clock.
+- Once `until` has passed, because the program was held up or the clock was set forward, the picture
+  counts as having come down. Then no hold begins or goes on.
+- A hold counts in its slide's `ms` and `total_ms`, but changes nothing that any slide is owed.
 - Two names are the same dish only if they differ in the ways that README.md lists. `Cafe` isn't
   `Café`, and `ΓΥΡΟΣ` isn't `γύρος`. I, i, İ and ı are one letter.
 - A sold-out list with a zero byte in it, as UTF-16 has, counts as unreadable.
@@ -86,8 +96,8 @@
 - If a dish sells out between its slide being chosen and shown, the turn is logged with 0 ms.
 - A turn is timed from its slide's choice to the next choice. Checking a picture takes about 3 ms
   for each MB on a server, and that much of a large picture's turn really goes to the one before.
-- An interrupted turn is timed by the date. If that's before the turn began, it's logged as the
-  longest that a turn can be.
+- An interrupted turn is timed by the date, up to its last `until`. If the date is before the turn
+  began, it's logged as lasting until then.
 - If the log is moved away around a crash, the last line may be repeated in the new log, with the
   same `turn`, or be missing.
 - A damaged rotation.json stops the program, and isn't overwritten.
