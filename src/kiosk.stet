@@ -7,7 +7,7 @@ import zone
 import ./alarm { Alarm }
 import ./catalog { Catalog, settle_time }
 import ./editions { Editions }
-import ./ledger { Ending, Ledger, Played, TurnLength, overtime }
+import ./ledger { Ending, Ledger, Played, TurnLength, usual_overtime }
 import ./misfits { Misfits }
 import ./notes { Note }
 import ./records { Records }
@@ -433,7 +433,7 @@ fn Kiosk.show(edit self, choice: Choice, started: Moment, began: MonotonicTime) 
   claim before SoldOut.rules_out(_, _) { SoldOut.look called }
   claim before Screen.show(_, _) { last SoldOut.rules_out(_, choice.slide.note) returned false }
 
-  until = started + @settings.turn + overtime
+  until = started + @settings.turn + usual_overtime
   prepared = @screen.prepare(choice.slide, started, until)
 
   // A slow disk may have taken long enough since the choice for a dish to sell out.

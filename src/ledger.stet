@@ -8,8 +8,13 @@ import ./slides { Sighting, Slide }
 pub type TurnLength = Duration where 100ms <= it <= 1h
 type TurnLengthMs = Int where 100 <= it <= 3_600_000
 
-// How long the player keeps a picture up after its turn, if the next one is late.
-pub const overtime = 5s
+// How long the player may keep a picture up after its turn should have ended. At first that only
+// allows for the next turn being late, and it grows while the turn is held over.
+pub type Overtime = Duration where usual_overtime <= it <= longest_hold
+type OvertimeMs = Int where 5000 <= it <= 60_000
+
+pub const usual_overtime = 5s
+pub const longest_hold = 60s
 
 data Turn {
   slide: SlideNumber,
@@ -18,6 +23,7 @@ data Turn {
   entrants: Entrants,
   started: Moment,
   planned_ms: TurnLengthMs,
+  overtime_ms: OvertimeMs = 5000,
 }
 
 pub type Ending =
@@ -26,6 +32,7 @@ pub type Ending =
   | stopped  // by a signal
   // by a kill, a power cut or a failure, so its time is the most that it can have had
   | interrupted
+  | held_over  // finished, after its picture had stayed up for want of another
 
 // One line of the log.
 pub data Played {
@@ -146,6 +153,7 @@ pub fn Ledger.begin_turn(
     and identical(turn.entrants, old entrants)
     and turn.started == now
     and turn.planned_ms == planned.ms()
+    and turn.overtime_ms == 5000
 
   @turn = Turn {
     slide: number,
@@ -154,7 +162,18 @@ pub fn Ledger.begin_turn(
     entrants,
     started: now,
     planned_ms: planned.ms(),
+    overtime_ms: usual_overtime.ms(),
   }
+}
+
+// Lets the turn that's under way be logged for this much longer than was planned.
+pub fn Ledger.extend_turn(edit self, overtime: Overtime) {
+  proved require @open_turn() is not none
+  claim identical(self, Ledger { ..old self, turn: @turn })
+  claim old @turn is some(turn) and identical(@turn, Turn { ..turn, overtime_ms: overtime.ms() })
+
+  edit turn = @turn else panic("a turn is under way")
+  turn.overtime_ms = overtime.ms()
 }
 
 // Accounts for the turn that's under way, if there is one.
@@ -165,7 +184,7 @@ pub fn Ledger.end_turn(edit self, elapsed: Duration, ending: Ending) -> Played? 
 
   // The line has the time that has passed, up to when the player would take the picture down.
   claim if old @turn is some(turn) and result is some(played) {
-    played.ms == max(0, min(elapsed.ms(), turn.planned_ms + 5000))
+    played.ms == max(0, min(elapsed.ms(), turn.planned_ms + turn.overtime_ms))
       and played.name == turn.name
       and played.picture_sha256 == turn.picture_sha256
       and played.ending == ending
@@ -189,7 +208,7 @@ pub fn Ledger.end_turn(edit self, elapsed: Duration, ending: Ending) -> Played? 
   @rotation.charge(turn.entrants, turn.slide, elapsed.ms().clamp(0, turn.planned_ms))
 
   // If the watcher was held up for longer than this, the player took the picture down by itself.
-  ms = elapsed.ms().clamp(0, turn.planned_ms + overtime.ms())
+  ms = elapsed.ms().clamp(0, turn.planned_ms + turn.overtime_ms)
   @totals_ms.get_or_insert(turn.slide, 0) += ms
   @turns_ended += 1
   played = Played {
@@ -214,9 +233,10 @@ pub fn Ledger.end_turn(edit self, elapsed: Duration, ending: Ending) -> Played? 
 // Accounts for the turn that an earlier run left unfinished, if it did. Only the date can say how
 // long ago that began, and it says nothing if it has gone back.
 pub fn Ledger.end_interrupted_turn(edit self, now: Moment) -> Played? {
-  // It gets less than the longest that a turn can be only if the clock shows that it was shorter.
+  // It gets less than the longest that the player allowed only if the clock shows that it was
+  // shorter.
   claim if old @turn is some(turn) and result is some(played) {
-    played.ms == turn.planned_ms + 5000
+    played.ms == turn.planned_ms + turn.overtime_ms
       or (turn.started <= now and played.ms == (now - turn.started).ms())
   }
 

@@ -40,6 +40,35 @@ test "an interrupted turn is no longer than the player allows, whatever the date
   expect restored.end_interrupted_turn(Moment.epoch() + since)?.ms == ms
 }
 
+test "a turn that's extended is logged with its extra time, which changes nothing that's owed" {
+  var plain = Ledger.new()
+  _ = plain.begin_among(["a", "b"])
+  var extended = copy plain
+  extended.extend_turn(30s)
+
+  (elapsed, ms) = each((22s, 22_000), (1h, 40_000))
+  expect extended.end_turn(elapsed, :held_over)?.total_ms == ms
+  _ = plain.end_turn(10s, :finished)
+  expect extended.rotation == plain.rotation
+}
+
+test "a turn that's extended and then interrupted is as long as the player allowed" {
+  var ledger = Ledger.new()
+  _ = ledger.begin_among(["a"])
+  ledger.extend_turn(30s)
+  (since, ms) = each((22s, 22_000), (24h, 40_000), (-1h, 40_000))
+  var restored = json.decode<Ledger>(json.encode(ledger))
+  expect restored.end_interrupted_turn(Moment.epoch() + since)?.ms == ms
+}
+
+test "a turn that was saved before there were holds has five seconds of overtime" {
+  var ledger = json.decode<Ledger>(
+    `{"turn": {"slide": 1, "name": "a", "picture_sha256": "", "entrants": [[1, 1]],`
+      + `"started": "1970-01-01T00:00:00Z", "planned_ms": 10000}}`
+  )
+  expect ledger.end_interrupted_turn(Moment.epoch() + 1h)?.ms == 15_000
+}
+
 test "a ledger that was saved before roll calls were counted keeps its slides" {
   var ledger = json.decode<Ledger>(
     `{"roster": {"last_number": 7, "members": [{"number": 7, "traits":`
