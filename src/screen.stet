@@ -127,6 +127,16 @@ pub fn Screen.show(edit self, take prepared: Prepared) {
   @on_screen = prepared.copy_name
 }
 
+// Replaces now.json by a draft for the picture that's up. The one before it stays the one before.
+pub fn Screen.renew(self, take prepared: Prepared) {
+  require @on_screen == prepared.copy_name
+  claim if succeeds { io.rename returned _ }
+  claim before io.rename(from, to, _) { from == @draft() and to == @now() }
+  claim never uses files except [io.rename]
+
+  io.rename(@draft(), @now(), durable: false)
+}
+
 pub fn Screen.clear(edit self) {
   claim if succeeds {
     io.remove returned _ and @last_shown() == (old self).last_shown()

@@ -35,6 +35,16 @@ test "a sweep spares the picture on screen, the one before it, and those of admi
   expect has_copy("a") and not has_copy("b") and has_copy("c") and has_copy("d")
 }
 
+test "renewing now.json changes what it says, and still spares the picture before" {
+  var screen = Screen.open("state")
+  for label in ["a", "b"] { screen.show_sample(label) }
+  until = Clock.now() + 1m
+  screen.renew(screen.prepare(slide("b"), Clock.now(), until))
+  screen.sweep([])
+  expect json.decode<Showing>(io.read("state/now.json")).until == until
+  expect picture_on_screen() == png("b") and has_copy("a")
+}
+
 // Plays some slides that are never admitted, so that each copy is swept as soon as it can be.
 fn play_and_sweep() {
   var screen = Screen.open("state")
