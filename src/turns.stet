@@ -1,0 +1,74 @@
+// The turn that's on the screen, and how long it may stay there if it's held over.
+//
+// Lengths go by the monotonic clock, here called `tick`. But the player goes by the date, `now`.
+import ./ledger { Overtime, TurnLength, longest_hold, usual_overtime }
+import ./rotation { SlideNumber }
+import ./slides { Slide }
+
+// During a hold, `until` is up to this far ahead.
+const longest_lead = 9s
+
+// It moves on by this much at a time, which spares the kiosk's flash memory.
+const renewal_interval = 3s
+
+// A hold ends this long before its last `until`, so that the program is there before the player.
+const closing_time = 200ms
+
+// `until` is put right once the date has been moved by this much.
+const clock_tolerance = 100ms
+
+pub data Turn {
+  number: SlideNumber,
+  slide: Slide,  // as it was chosen, though it may have changed since
+  started: Moment,
+  began: MonotonicTime,
+  planned_end: MonotonicTime,
+  until: Moment,       // as now.json has it
+  overtime: Overtime,  // how long that is after the planned end
+  is_held_over: Bool = false,
+}
+
+pub fn Turn.new(
+  number: SlideNumber,
+  slide: Slide,
+  started: Moment,
+  began: MonotonicTime,
+  planned: TurnLength,
+) -> Turn {
+  Turn {
+    number,
+    slide,
+    started,
+    began,
+    planned_end: began + planned,
+    until: started + planned + usual_overtime,
+    overtime: usual_overtime,
+  }
+}
+
+fn Turn.end_of_hold(self) -> MonotonicTime { @planned_end + longest_hold - closing_time }
+
+pub fn Turn.time_left(self, tick: MonotonicTime) -> Duration {
+  if @is_held_over { @end_of_hold() - tick } else { @planned_end - tick }
+}
+
+// The player takes the picture down by itself when the overtime is over.
+pub fn Turn.time_on_screen(self, tick: MonotonicTime) -> Duration {
+  min(tick, @planned_end + @overtime) - @began
+}
+
+// Returns whether the clocks allow a hold. They don't once the player has taken the picture down.
+pub fn Turn.may_stay_up(self, tick: MonotonicTime, now: Moment) -> Bool {
+  @planned_end <= tick < min(@end_of_hold(), @planned_end + @overtime) and now < @until
+}
+
+// Returns the turn with the `until` that its hold needs next, or none if the one it has will do.
+pub fn Turn.renewed(self, tick: MonotonicTime, now: Moment) -> Turn? {
+  require @may_stay_up(tick, now)
+
+  late = tick - @planned_end
+  overtime = min((late + longest_lead).round_down(renewal_interval), longest_hold)
+  until = now + (overtime - late)
+  if overtime == @overtime and (until - @until).abs() < clock_tolerance { return none }
+  Turn { ..self, until, overtime }
+}
