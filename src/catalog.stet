@@ -59,6 +59,9 @@ pub fn Catalog.slides(self) -> List<Slide> {
   })
 }
 
+// Unlike a list from `slides`, this allows for any change that `fetch` has found since.
+pub fn Catalog.admits(self, slide: Slide) -> Bool { @pairs.get(slide.name)?.is_admitted == true }
+
 // Returns the slides that are in the folder but aren't admitted. A note with no picture doesn't
 // count, since that's what is left behind when a picture is renamed and given a new note.
 pub fn Catalog.unfinished(self) -> List<Sighting> {

@@ -7,14 +7,14 @@ import zone
 import ./alarm { Alarm }
 import ./catalog { Catalog, settle_time }
 import ./editions { Editions }
-import ./ledger { Ending, Ledger, Played, TurnLength, usual_overtime }
+import ./ledger { Ending, Ledger, Played, TurnLength }
 import ./misfits { Misfits }
-import ./notes { Note }
 import ./records { Records }
 import ./rotation { Entrants, SlideNumber }
 import ./screen { Screen, opening_time }
 import ./slides { Slide }
 import ./sold_out { SoldOut }
+import ./turns { Turn }
 
 // How often the files are looked at if no change is reported.
 const look_interval = 1s
@@ -25,10 +25,6 @@ const retrying_time = 250ms
 pub data Settings { slides: Path, sold_out: Path, state: Path, turn: TurnLength, zone: zone.Zone }
 
 data Choice { number: SlideNumber, slide: Slide, picture: List<u8>, entrants: Entrants }
-
-// The note is the one that came with the picture on screen, though the slide may have changed
-// since.
-data Turn { note: Note, began: MonotonicTime }
 
 type Kiosk {
   settings: Settings,
@@ -63,6 +59,7 @@ pub fn run(settings: Settings) {
     Screen.keep_copy,
     Screen.prepare,
     Screen.show,
+    Screen.renew,
     Screen.clear,
     Screen.remove_copy,
     Records.recover,
@@ -184,7 +181,8 @@ fn Kiosk.step(edit self) {
   claim if succeeds {
     Kiosk.change_turn called
       or (@turn is some(turn)
-        and not @sold_out.rules_out(turn.note)
+        and not turn.is_held_over
+        and not @sold_out.rules_out(turn.slide.note)
         and any Clock.monotonic returned now { now < turn.began + @settings.turn })
   }
 
@@ -241,21 +239,25 @@ fn Kiosk.identify(edit self, take admitted: List<Slide>) {
 
 fn Kiosk.today(self) -> time.Date { @settings.zone.to_local(Clock.now()).date }
 
-fn Kiosk.time_left(self, turn: Turn) -> Duration { turn.began + @settings.turn - Clock.monotonic() }
-
 fn Kiosk.reason_to_choose(self) -> Ending? {
   turn = @turn else return :finished
-  if @time_left(turn) <= 0s { return :finished }
-  if @sold_out.rules_out(turn.note) { :sold_out } else { none }
+  is_sold_out = @sold_out.rules_out(turn.slide.note)
+  if turn.is_held_over {
+    return if is_sold_out { :sold_out } else { :held_over }
+  }
+
+  if turn.time_left(Clock.monotonic()) <= 0s { return :finished }
+  if is_sold_out { :sold_out } else { none }
 }
 
 fn Kiosk.time_to_wait(self) -> Duration {
   if @catalog.is_behind or @has_retries_left { return 0s }
   turn = @turn else return look_interval
-  @time_left(turn).clamp(0s, look_interval)
+  turn.time_left(Clock.monotonic()).clamp(0s, look_interval)
 }
 
-// Puts the next slide on the screen, or clears it if none may be shown.
+// Puts the next slide on the screen. If none may be shown, it holds the turn over or clears the
+// screen.
 fn Kiosk.change_turn(edit self, ending: Ending) {
   proved require @is_in_step()
   claim if succeeds { @is_in_step() }
@@ -267,8 +269,10 @@ fn Kiosk.change_turn(edit self, ending: Ending) {
     last Kiosk.choose returned some(choice) and choice.slide == slide and choice.picture == picture
   }
 
+  // The only other draft is for the slide that's held over.
   claim before Screen.prepare(_, slide, _, _) {
-    last Kiosk.choose returned some(choice) and choice.slide == slide
+    last Kiosk.choose returned chosen
+      and slide == if chosen is some(choice) { some(choice.slide) } else { (old @turn)?.slide }
   }
 
   // The turn that's accounted for is the one that was chosen, among the same entrants.
@@ -311,8 +315,17 @@ fn Kiosk.change_turn(edit self, ending: Ending) {
       and if chosen is some(choice) { Screen.show called or @sold_out.rules_out(choice.slide.note) }
   }
 
+  // The choice goes by what's owed after this turn, so the turn is ended first, and that's undone
+  // if it's held over.
+  (turn, ledger_in_turn) = (copy @turn, copy @ledger)
   ended = @end_turn(ending)
   next = @choose_and_copy()
+  if next is none and turn is some(last) and @may_hold(last) {
+    @ledger = ledger_in_turn
+    @hold(last)
+    return @sweep()
+  }
+
   if next is some((choice, started, _)) {
     @ledger.begin_turn(choice.number, choice.slide, choice.entrants, started, @settings.turn)
   }
@@ -326,6 +339,37 @@ fn Kiosk.change_turn(edit self, ending: Ending) {
   }
 
   @sweep()
+}
+
+// Returns whether a turn that no slide can follow is to keep the screen.
+fn Kiosk.may_hold(self, turn: Turn) -> Bool {
+  has_admitted_pair =
+    @numbered.get(turn.number) is some(slide) and slide.pairs.any(pair => @catalog.admits(pair))
+
+  not has_admitted_pair
+    and not @sold_out.rules_out(turn.slide.note)
+    and turn.may_stay_up(Clock.monotonic(), Clock.now())
+}
+
+// Keeps a turn's picture up for a little longer.
+fn Kiosk.hold(edit self, turn: Turn) {
+  if not turn.is_held_over {
+    Log.line("{turn.slide.name}: held over, because it isn't ready and no slide can follow it")
+  }
+
+  held = Turn { ..turn, is_held_over: true }
+  @turn = held
+  renewed = held.renewed(Clock.monotonic(), Clock.now()) else return @save(none)
+
+  // The time is saved before the player is allowed it, so that no crash can keep it out of the log.
+  @ledger.extend_turn(renewed.overtime)
+  @save(none)
+  prepared = @screen.prepare(held.slide, held.started, renewed.until)
+
+  // A slow disk may have taken so long that the player has taken the picture down.
+  if not held.may_stay_up(Clock.monotonic(), Clock.now()) { return }
+  @screen.renew(prepared)
+  @turn = renewed
 }
 
 // Chooses until a slide's picture can be copied, and returns that choice with its time.
@@ -433,8 +477,8 @@ fn Kiosk.show(edit self, choice: Choice, started: Moment, began: MonotonicTime) 
   claim before SoldOut.rules_out(_, _) { SoldOut.look called }
   claim before Screen.show(_, _) { last SoldOut.rules_out(_, choice.slide.note) returned false }
 
-  until = started + @settings.turn + usual_overtime
-  prepared = @screen.prepare(choice.slide, started, until)
+  turn = Turn.new(choice.number, choice.slide, started, began, @settings.turn)
+  prepared = @screen.prepare(choice.slide, started, turn.until)
 
   // A slow disk may have taken long enough since the choice for a dish to sell out.
   @sold_out.look(@settings.sold_out)
@@ -444,18 +488,20 @@ fn Kiosk.show(edit self, choice: Choice, started: Moment, began: MonotonicTime) 
     return @save(@ledger.end_turn(0s, :sold_out))
   }
 
-  @turn = Turn { note: choice.slide.note, began }
+  @turn = turn
   @misfits.note_played(choice.number)
   @screen.show(prepared)
 }
 
 fn Kiosk.end_turn(edit self, ending: Ending) -> Played? {
   claim before Ledger.end_turn(_, elapsed, _) {
-    old @turn is some(turn) and last Clock.monotonic returned now and elapsed == now - turn.began
+    old @turn is some(turn)
+      and last Clock.monotonic returned now
+      and elapsed == min(now, turn.planned_end + turn.overtime) - turn.began
   }
 
   turn = try @turn.take()
-  @ledger.end_turn(Clock.monotonic() - turn.began, ending)
+  @ledger.end_turn(turn.time_on_screen(Clock.monotonic()), ending)
 }
 
 spec fn has_changed(slide: Slide) -> Bool { Catalog.fetch(_, slide) returned none }

@@ -1037,7 +1037,9 @@ test "the picture on screen stays to the end of its turn, though its room is nee
     put_large_slide("new")
     set_free_bytes(50_000)
     path = copy_of("old".pad_end(100_000))
-    expect consistently(59s, () => on_screen() == "old" and read_file_bytes(path) is not none)
+
+    // No slide can follow it, so it's held over for a second minute.
+    expect consistently(119s, () => on_screen() == "old" and read_file_bytes(path) is not none)
 
     // A player may have read now.json just before it went.
     wait(1.5s)
@@ -1095,6 +1097,146 @@ test "a damaged ledger isn't overwritten" {
     result = run_command(arguments)
     expect result.exit_code == 1 and result.stderr.contains("is damaged")
     expect read_file("state/rotation.json") == "nonsense"
+  })
+}
+
+fn kiosk_time() -> Moment { main_host().run_function(() => Clock.now()) }
+
+fn delete_folder() {
+  main_host().run_function(() => io.remove_tree("slides") catch e { panic("{e}") })
+}
+
+// Returns one second into a turn of a, which lasts for two.
+fn start_a(text: Str = note(), others: [Str] = []) -> (HostProcess, Showing) {
+  put_slide("a", text)
+  for name in others { put_slide(name) }
+  process = start_kiosk("--turn 2s")
+  wait(500ms)
+  turn = showing() else panic("a is on screen")
+  expect turn.slide == "a"
+  (process, turn)
+}
+
+// Whether this turn still has the screen. If so, the player has to be able to keep it there.
+fn is_up(turn: Showing) -> Bool {
+  now = showing() else return false
+  if now.started != turn.started { return false }
+  expect now == Showing { ..turn, until: now.until }
+  expect read_file_bytes("state/{now.picture}") is not none
+  expect 0s < now.until - kiosk_time() <= 10s
+  true
+}
+
+// Looks ten times a second until the turn has left the screen, and returns how long that took.
+fn time_until_down(turn: Showing) -> Duration {
+  var waited = 0s
+  while is_up(turn) {
+    expect waited < 2m
+    wait(100ms)
+    waited += 100ms
+  }
+
+  waited
+}
+
+fn endings() -> Text {
+  played().map(turn => "{turn.name} {turn.ending.name}").join(", ")
+}
+
+fn times_held_over(process: HostProcess) -> Int { process.stderr().count("held over") }
+
+test "the last picture stays up until a new folder's slide can follow it" {
+  with_kiosk(() => {
+    (process, turn) = start_a(others: ["b"])
+    delete_folder()
+    put_slide("c", folder: "next")
+    expect consistently(10s, () => is_up(turn))
+    rename("next", "slides")
+    expect time_until_down(turn) <= 4s
+
+    next = showing() else panic("the screen is blank")
+    expect next.slide == "c" and endings() == "a held_over"
+    expect (played()[0].ms - (next.started - turn.started).ms()).abs() <= 500
+    expect times_held_over(process) == 1 and process.stderr().contains(`"a": held over`)
+  })
+}
+
+test "a hold ends after 60 seconds, and the picture doesn't come back" {
+  with_kiosk(() => {
+    (_, turn) = start_a(others: ["b"])
+    delete_folder()
+    _ = time_until_down(turn)
+    expect 61.5s <= kiosk_time() - turn.started <= 62s
+    expect consistently(70s, () => showing() is none)
+    expect endings() == "a held_over" and 61_500 <= played()[0].ms <= 62_000
+  })
+}
+
+test "the screen is never blank while eight slides are replaced at a file a second" {
+  with_kiosk(() => {
+    for number in 1..=8 { put_slide("old{number}") }
+    _ = start_kiosk("--turn 2s")
+    wait(16s)
+    delete_folder()
+    for number in 1..=8 {
+      for (kind, contents) in [("png", png("new{number}")), ("json", copy note().bytes)] {
+        expect consistently(1s, () => showing() is not none)
+        write_file("slides/new{number}.{kind}", contents)
+      }
+    }
+
+    expect consistently(30s, () => showing() is not none)
+    for number in 1..=8 { expect played().any(turn => turn.name == "new{number}") }
+    expect_log_adds_up()
+  })
+}
+
+test "the only slide's old picture stays up until its new one is whole" {
+  with_kiosk(() => {
+    (_, turn) = start_a()
+    write_file("slides/a.png", png("new")[..100])
+    expect consistently(8s, () => is_up(turn))
+    write_file("slides/a.png", png("new"))
+    expect time_until_down(turn) <= 4s
+    expect read_file_bytes("state/{showing()?.picture else "none"}") == png("new")
+
+    wait(2.5s)
+    expect endings() == "a held_over, a finished" and numbers_played() == "a=1"
+    expect played()[1].total_ms == played()[0].ms + played()[1].ms
+  })
+}
+
+test "a turn that another slide can follow isn't held over" {
+  with_kiosk(() => {
+    (process, turn) = start_a(others: ["b"])
+    for kind in ["png", "json"] { remove_file("slides/a.{kind}") }
+    _ = time_until_down(turn)
+    expect on_screen() == "b" and endings() == "a finished" and 2000 <= played()[0].ms <= 2050
+    expect times_held_over(process) == 0
+  })
+}
+
+test "a hold ends when its slide is admitted again, though it may not be shown" {
+  with_kiosk(() => {
+    (_, turn) = start_a()
+    write_file("slides/a.json", note()[..9])
+    expect consistently(8s, () => is_up(turn))
+    write_file("slides/a.json", note(more: `"hours": []`))
+    expect time_until_down(turn) <= 4s
+    expect on_screen() == "-" and endings() == "a held_over"
+  })
+}
+
+test "a signal ends a hold, and a restart doesn't take it up" {
+  with_kiosk(() => {
+    (process, turn) = start_a(others: ["b"])
+    delete_folder()
+    expect consistently(11s, () => is_up(turn))
+    stop(process)
+    expect on_screen() == "-" and endings() == "a stopped" and 11_500 <= played()[0].ms <= 12_500
+
+    _ = start_command("{arguments} --turn 2s")
+    expect consistently(20s, () => on_screen() == "-") and played().size == 1
   })
 }
 
@@ -1336,7 +1478,9 @@ fn expect_only_fit_slides_are_shown(acts: [Act]) {
       }
 
       picture = read_file_bytes("state/{now.picture}") else panic("the picture is missing")
-      if last?.0 != now {
+
+      // A turn that's held over gets a new `until`, but isn't chosen again.
+      if last.map(seen => Showing { ..seen.0, until: now.until }) != now {
         expect world.allows(now.slide, picture)
           or (now.started <= acted_at and before.allows(now.slide, picture))
       }
@@ -1344,8 +1488,8 @@ fn expect_only_fit_slides_are_shown(acts: [Act]) {
       last = (now, picture)
     }
 
-    // Once all is quiet, the screen is blank only if it has to be.
-    wait(5s)
+    // Once all is quiet, and any hold is over, the screen is blank only if it has to be.
+    wait(if world.slides.any((_, slide) => world.sold_out != slide.1) { 5s } else { 62s })
     expect (on_screen() != "-") == world.slides.any((_, slide) => world.sold_out != slide.1)
     expect_log_adds_up()
   })

@@ -64,7 +64,7 @@ pub fn Turn.may_stay_up(self, tick: MonotonicTime, now: Moment) -> Bool {
 
 // Returns the turn with the `until` that its hold needs next, or none if the one it has will do.
 pub fn Turn.renewed(self, tick: MonotonicTime, now: Moment) -> Turn? {
-  require @may_stay_up(tick, now)
+  require tick >= @planned_end
 
   late = tick - @planned_end
   overtime = min((late + longest_lead).round_down(renewal_interval), longest_hold)
