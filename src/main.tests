@@ -1240,6 +1240,186 @@ test "a signal ends a hold, and a restart doesn't take it up" {
   })
 }
 
+test "a dish that sells out takes its picture down at once, before a hold or during one" {
+  with_kiosk(() => {
+    (process, turn) = start_a(note(1, ["Soup"]))
+    delete_folder()
+    (delay, holds) = each((500ms, 0), (10s, 1))
+    wait(delay)
+    write_file("sold-out.txt", "Soup")
+    expect time_until_down(turn) <= 200ms
+    write_file("sold-out.txt", "")
+    expect consistently(10s, () => on_screen() == "-")
+    expect endings() == "a sold_out" and (played()[0].ms - 1000 - delay.ms()).abs() <= 200
+    expect times_held_over(process) == holds
+  })
+}
+
+test "a turn is held over though the list has gone with the folder" {
+  with_kiosk(() => {
+    (_, turn) = start_a(note(1, ["Soup"]))
+    delete_folder()
+    remove_file("sold-out.txt")
+    expect consistently(20s, () => is_up(turn))
+  })
+}
+
+test "a hold ends as soon as a slide that was waiting may be shown" {
+  with_kiosk(() => {
+    (text, free_after) =
+      each((note(1, ["Soup"]), 22s), (note(more: `"hours": ["09:01-10:00"]`), 28s))
+    put_slide("b", text)
+    write_file("sold-out.txt", "Soup")
+    set_clock("01T09:00:29")
+    (_, turn) = start_a()
+    remove_file("slides/a.png")
+    wait(20s)
+    write_file("sold-out.txt", "")
+    expect (20s + time_until_down(turn) - free_after).abs() <= 1.2s
+    expect on_screen() == "b" and endings() == "a held_over"
+  })
+}
+
+test "a slide that has another edition admitted isn't held over" {
+  with_kiosk(() => {
+    put_slide("later", note(more: `"id": "x", "first_day": "2027-04-01"`))
+    (process, turn) = start_a(note(more: `"id": "x"`))
+    remove_file("slides/a.png")
+    _ = time_until_down(turn)
+    expect on_screen() == "-" and endings() == "a finished" and times_held_over(process) == 0
+  })
+}
+
+test "each hold is reported, and none costs its slide a turn" {
+  with_kiosk(() => {
+    (process, _) = start_a(others: ["b", "c"])
+    for _ in 0..2 {
+      rename("slides", "away")
+      wait(20s)
+      rename("away", "slides")
+      wait_for(2s, () => on_screen() == "b")
+      wait(5s)
+    }
+
+    expect endings() == "a held_over, b finished, c finished, a held_over, b finished, c finished"
+    expect times_held_over(process) == 2
+    expect_log_adds_up()
+  })
+}
+
+test "a hold goes on past a slide that's passed over, and old copies still give it their room" {
+  with_kiosk(() => {
+    for name in ["b", "c"] { put_large_slide(name) }
+    (process, _) = start_a()
+    wait(6s)
+    turn = showing() else panic("a is on screen again")
+    delete_folder()
+    put_slide("new", picture: "new".pad_end(200_000))
+    set_free_bytes(50_000)
+
+    expect 30s <= time_until_down(turn) <= 35s and on_screen() == "new"
+    expect endings() == "a finished, b finished, c finished, a held_over"
+    expect times_passed_over(process, "new") == 1 and times_held_over(process) == 1
+  })
+}
+
+test "a hold that's killed is logged up to its last until, and isn't taken up again" {
+  with_kiosk(() => {
+    (process, _) = start_a()
+    delete_folder()
+    wait(each(20s, 59s))
+    process.signal(:kill)
+    last = showing() else panic("it was held over")
+    expect last.until - last.started <= 62s
+
+    move_clock(each(1h, -1h))
+    _ = start_kiosk("--turn 2s")
+    expect on_screen() == "-" and endings() == "a interrupted"
+    expect played()[0].ms == (last.until - last.started).ms()
+  })
+}
+
+test "a picture that the player has taken down isn't brought back" {
+  with_kiosk(() => {
+    (_, turn) = start_a()
+    delete_folder()
+    (delay, ending) = each((500ms, "a finished"), (10s, "a held_over"))
+    wait(delay)
+    last = showing() else panic("a is on screen")
+    if each(false, true) { main_host().pause(15s) } else { move_clock(1h) }
+
+    expect consistently(30s, () => showing() is none or showing() == last)
+    expect on_screen() == "-" and endings() == ending
+    expect played()[0].ms <= (last.until - turn.started).ms()
+  })
+}
+
+test "a picture isn't brought back if its until passes while a slow disk saves the next" {
+  with_kiosk(() => {
+    (_, turn) = start_a()
+    delete_folder()
+    wait(10s)
+    last = showing() else panic("a is held over")
+    set_disk_fault(:slow(4s))
+    expect consistently(40s, () => showing() is none or showing() == last)
+    set_disk_fault(:ok)
+    expect on_screen() == "-" and endings() == "a held_over"
+    expect played()[0].ms == (last.until - turn.started).ms()
+  })
+}
+
+test "a hold outlasts a disk that takes a second for each sync" {
+  with_kiosk(() => {
+    (_, turn) = start_a()
+    delete_folder()
+    set_disk_fault(:slow(1s))
+    expect consistently(60.5s, () => is_up(turn))
+
+    // The disk may keep now.json from being removed on time, but the player goes by `until`.
+    expect showing()?.until == turn.started + 62s
+    wait_for(10s, () => showing() is none)
+    expect endings() == "a held_over" and 61_500 <= played()[0].ms <= 62_000
+  })
+}
+
+test "a date that's set back doesn't lengthen a hold, or leave until far ahead" {
+  with_kiosk(() => {
+    (_, turn) = start_a()
+    delete_folder()
+    delay = each(0s, 20s, 55s)
+    wait(delay)
+    move_clock(-1h)
+    wait(1.5s)
+    expect 61.5s <= 2.5s + delay + time_until_down(turn) <= 62s
+  })
+}
+
+test "whatever fails during a hold, its picture is whole and its time is logged once" {
+  with_kiosk(() => {
+    put_slide("a")
+    main_host().run_function(() => io.sync_tree(".") catch e { panic("{e}") })
+    (process, turn) = start_a()
+    rename("slides", "away")
+    var seen_for = 0s
+    began = Clock.monotonic() - (kiosk_time() - turn.started)
+    simulate(() => {
+      for _ in 0..6 {
+        wait(1s)
+        now = showing() else continue
+        expect now.started == turn.started and read_file_bytes("state/{now.picture}") == png("a")
+        if kiosk_time() < now.until { seen_for = Clock.monotonic() - began }
+      }
+    })
+
+    process.signal(:term)
+    _ = process.wait_for_exit(1m)
+    stop(start_kiosk())
+    expect played()[0].ms >= seen_for.ms() - 10
+    expect played().count(line => line.started == turn.started) == 1
+    expect_log_adds_up()
+  })
+}
+
 fn preview_of(date: Str) -> CommandResult { run_command("--slides slides --preview {date}") }
 
 fn prints(lines: [Str]) -> CommandResult { CommandResult { stdout: lines.join("\n") + "\n" } }

@@ -5,11 +5,11 @@ import ./ledger { Overtime, TurnLength, longest_hold, usual_overtime }
 import ./rotation { SlideNumber }
 import ./slides { Slide }
 
-// During a hold, `until` is up to this far ahead.
+// During a hold, `until` is put this far ahead.
 const longest_lead = 9s
 
-// It moves on by this much at a time, which spares the kiosk's flash memory.
-const renewal_interval = 3s
+// It's then left alone until it's this close, which spares the kiosk's flash memory.
+const shortest_lead = 6s
 
 // A hold ends this long before its last `until`, so that the program is there before the player.
 const closing_time = 200ms
@@ -67,8 +67,12 @@ pub fn Turn.renewed(self, tick: MonotonicTime, now: Moment) -> Turn? {
   require tick >= @planned_end
 
   late = tick - @planned_end
-  overtime = min((late + longest_lead).round_down(renewal_interval), longest_hold)
-  until = now + (overtime - late)
-  if overtime == @overtime and (until - @until).abs() < clock_tolerance { return none }
-  Turn { ..self, until, overtime }
+  is_due = @overtime - late <= shortest_lead
+  overtime = if is_due { min(late.round_down(1ms) + longest_lead, longest_hold) } else { @overtime }
+
+  // The two clocks are never read at quite the same instant, so the date counts only if it's moved.
+  by_date = now + (overtime - late)
+  until = @until + (overtime - @overtime)
+  if (by_date - until).abs() >= clock_tolerance { return Turn { ..self, until: by_date, overtime } }
+  if overtime == @overtime { none } else { Turn { ..self, until, overtime } }
 }
