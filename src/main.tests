@@ -1686,6 +1686,38 @@ test "a slide may be removed in its turn, and the next cut short at once" {
   expect_only_fit_slides_are_shown([:idle, :idle, :remove_picture(:b), :sell_out(:soup), :idle])
 }
 
+test "whatever is done to the files, a hold bridges an empty folder and keeps no slide waiting" (
+  acts: [Act; 8],
+) {
+  set_time_limit(120s)
+  with_kiosk(() => {
+    var world = World {}
+    world.act(:put(:a, :soup), -1)
+    _ = start_kiosk("--turn 1s")
+    for step, act in acts {
+      was_blank = showing() is none
+      world.act(act, step)
+
+      // A slide that was chosen just before the act goes up just after it.
+      wait(100ms)
+      last = showing()
+      wait(4.4s)
+
+      if world.slides.any((_, slide) => world.sold_out != slide.1) {
+        now = showing() else panic("the screen is blank")
+        expect kiosk_time() - now.started <= 1.1s
+        expect world.allows(now.slide, read_file_bytes("state/{now.picture}") else [])
+      } else if was_blank {
+        expect showing() is none
+      } else if world.slides.is_empty() and act is not :sell_out(some(_)) {
+        expect last is some(turn) and is_up(turn)
+      }
+    }
+
+    expect_log_adds_up()
+  })
+}
+
 // What head office may do to slides that all have one picture, so that any could pass for another.
 type Update =
   | finish(Spot)  // adds the slide, or completes it with a new note
