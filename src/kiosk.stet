@@ -53,6 +53,8 @@ pub fn run(settings: Settings) {
   claim never uses Screen.prepare except [Kiosk.change_turn]
   claim never uses Screen.show except [Kiosk.show]
   claim never uses Screen.show except [Kiosk.play]
+  claim never uses Screen.renew except [Kiosk.hold]
+  claim never uses Kiosk.hold except [Kiosk.change_turn]
   claim never uses Screen.remove_copy except [Kiosk.play, Kiosk.give_up]
   claim never uses files except [
     files.read,
@@ -183,7 +185,7 @@ fn Kiosk.step(edit self) {
       or (@turn is some(turn)
         and not turn.is_held_over
         and not @sold_out.rules_out(turn.slide.note)
-        and any Clock.monotonic returned now { now < turn.began + @settings.turn })
+        and any Clock.monotonic returned now { now < turn.planned_end })
   }
 
   // A slide is chosen only after a fresh look at the files.
@@ -315,14 +317,27 @@ fn Kiosk.change_turn(edit self, ending: Ending) {
       and if chosen is some(choice) { Screen.show called or @sold_out.rules_out(choice.slide.note) }
   }
 
+  // A turn is held over only when no slide can be chosen, and never once its dish has sold out.
+  claim before Kiosk.hold(_, held) {
+    last Kiosk.choose returned none
+      and old @turn == held
+      and last Kiosk.may_hold(_, held) returned true
+  }
+
+  // Otherwise the picture is replaced or taken down.
+  claim if succeeds {
+    Kiosk.hold called or Screen.show called or Screen.clear returned _
+  }
+
   // The choice goes by what's owed after this turn, so the turn is ended first, and that's undone
   // if it's held over.
   (turn, ledger_in_turn) = (copy @turn, copy @ledger)
   ended = @end_turn(ending)
   next = @choose_and_copy()
-  if next is none and turn is some(last) and @may_hold(last) {
+  prove last Kiosk.choose returned chosen and chosen?.slide == next?.0.slide
+  if next is none and turn is some(current) and @may_hold(current) {
     @ledger = ledger_in_turn
-    @hold(last)
+    @hold(current)
     return @sweep()
   }
 
@@ -343,6 +358,13 @@ fn Kiosk.change_turn(edit self, ending: Ending) {
 
 // Returns whether a turn that no slide can follow is to keep the screen.
 fn Kiosk.may_hold(self, turn: Turn) -> Bool {
+  claim if result {
+    not @sold_out.rules_out(turn.slide.note)
+      and last Clock.monotonic returned tick
+      and turn.planned_end <= tick
+      and tick - turn.planned_end < 60s
+  }
+
   has_admitted_pair =
     @numbered.get(turn.number) is some(slide) and slide.pairs.any(pair => @catalog.admits(pair))
 
@@ -353,6 +375,17 @@ fn Kiosk.may_hold(self, turn: Turn) -> Bool {
 
 // Keeps a turn's picture up for a little longer.
 fn Kiosk.hold(edit self, turn: Turn) {
+  proved require @is_recorded() and @ledger.open_turn() is not none
+  claim if succeeds { @is_in_step() }
+  claim identical(@screen, old @screen)
+
+  // now.json changes only in its `until`, and only if the one that it has hasn't passed.
+  claim before Screen.prepare(_, slide, started, _) {
+    slide == turn.slide and started == turn.started
+  }
+
+  claim before Screen.renew(_, _) { last Clock.now returned now and now < turn.until }
+
   if not turn.is_held_over {
     Log.line("{turn.slide.name}: held over, because it isn't ready and no slide can follow it")
   }
@@ -471,6 +504,14 @@ fn Kiosk.show(edit self, choice: Choice, started: Moment, began: MonotonicTime) 
   }
 
   claim Screen.remove_copy never called
+
+  // The turn is timed from its choice, and goes up unless its dish has sold out.
+  claim if succeeds { Screen.show called or @sold_out.rules_out(choice.slide.note) }
+  claim if @turn is some(turn) {
+    turn.slide == choice.slide
+      and turn.began == began
+      and turn.planned_end == began + @settings.turn
+  }
 
   // The list is read again after the slow part, and has none of the slide's dishes.
   claim before SoldOut.look(_, _) { Screen.prepare returned _ }

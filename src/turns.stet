@@ -59,12 +59,25 @@ pub fn Turn.time_on_screen(self, tick: MonotonicTime) -> Duration {
 
 // Returns whether the clocks allow a hold. They don't once the player has taken the picture down.
 pub fn Turn.may_stay_up(self, tick: MonotonicTime, now: Moment) -> Bool {
+  claim if result {
+    @planned_end <= tick and tick - @planned_end < 60s and now < @until
+  }
+
   @planned_end <= tick < min(@end_of_hold(), @planned_end + @overtime) and now < @until
 }
 
 // Returns the turn with the `until` that its hold needs next, or none if the one it has will do.
 pub fn Turn.renewed(self, tick: MonotonicTime, now: Moment) -> Turn? {
   require tick >= @planned_end
+
+  // `until` is at most 10 seconds ahead, and stays ahead for as long as the hold may last.
+  spec next = result else self
+  claim if @may_stay_up(tick, now) { now < next.until }
+  claim if @overtime - (tick - @planned_end) <= 9s { next.until - now <= 10s }
+
+  // It's within a tenth of a second of the overtime that's logged, which is 60 seconds at most.
+  claim (next.until - (now + (next.overtime - (tick - @planned_end)))).abs() < 100ms
+  claim next == Turn { ..self, until: next.until, overtime: next.overtime }
 
   late = tick - @planned_end
   is_due = @overtime - late <= shortest_lead
