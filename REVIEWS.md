@@ -57,3 +57,66 @@ These follow the written rules, but could hurt. I saw each one happen.
   a JPEG with zeros for its pixels passed for whole.
 - **Without `id`,** `burger-v1` replaced by `burger-v2` in a new folder started again from nothing.
 - **Accents count.** `Cafe` on the list didn't stop `Café`, though standard error gave its notice.
+
+## 2027-01-09, a second review, at a971a05
+I looked where the first review didn't, with the built program: moving, locking and linking the log;
+restoring rotation.json; giving a slide an `id`; 27 settings of TZ, a midnight and a change to
+summer time; every letter in its other cases; a list that's a pipe, is relinked, or is replaced
+hundreds of times a second; `nohup` and closed streams; failing system calls; memory over 2,000
+turns; and the ticket's fifth case. I didn't try the four bugs above again, and no code has changed.
+
+### Bugs, worst first
+**1. Moving the log away as a turn ends stops the program, and loses that turn.**
+- Input: `a` and `b` play, with turns of 2 seconds. As turn 2 ends, rename `state/played.jsonl`. To
+  hit the moment, wait for a name that begins with `.rotation` to appear in `state`. Copying the log
+  and emptying it does the same. By chance, with turns of 100 ms, 3 of 224 runs of `mv` hit it.
+- Right answer: it plays on, and turn 2 is in one of the two logs. README.md says "Move it away
+  whenever you want a new one". NOTES.md allows a missing line only around a crash (rule 7).
+- What it did: it cleared the screen and exited with 1, saying `"state/played.jsonl": it has changed
+  since it was read`. After a restart, turn 2 was in neither log, though `b`'s `total_ms` counted
+  it. Turn 3, which never went up, was logged as `interrupted`.
+
+**2. A slide's share is reset if its first deal arrives before its `id` does.**
+- Input: `burger` has no `id`, and has played for a while beside `fries`. Add `deal`, with
+  `"id": "burger"` and a `first_day` in March. Four seconds later, add that id to `burger.json`, and
+  change nothing else.
+- Right answer: `burger` keeps its number and its total, as it does if the two steps are swapped.
+  SPEC.md and rule 6 say that neither a replacement nor a change of edition resets a share. The
+  order of matching in NOTES.md puts `id` first, so here it conflicts with them.
+- What it did: `burger` was slide 1 with a `total_ms` of 7,011. Its next line was for slide 3, with
+  1,001. Standard error gave no warning.
+
+**3. When the clock is set forward, the screen goes blank and the time is logged as shown.**
+- Input: on the simulated machine, `a` and `b` play with `--turn 1m`. One second into `a`'s turn,
+  the clock is set forward by 2 minutes, as when a kiosk gets the time from the network.
+- Right answer: the log has the time that `a` received (rule 7). NOTES.md says that the picture
+  counts as having come down once the clock is set past `until`, so that's about a second.
+- What it did: now.json kept an `until` that had passed for the rest of the minute, so a player
+  would show nothing. The turn was logged as `finished`, with an `ms` of 60,004.
+
+**4. One damaged file that isn't a slide stops all the slides.**
+- Input: `a` and `b` are whole, beside a `Thumbs.db` whose details can't be read, as on a worn card.
+  I made that fault with `strace -f -P Thumbs.db -e inject=newfstatat,statx:error=EIO`.
+- Right answer: `a` and `b` play. NOTES.md says that other kinds of file are ignored.
+- What it did: the screen stayed blank, and it said `can't read the slides: "slides/Thumbs.db"`.
+
+The first review's bug 1 has one more case: the invisible characters U+007F to U+009F, other than
+U+0085, hide a dish too.
+
+### For the owner to decide
+No written rule clearly forbids these, but they could hurt. I saw each one happen.
+- **A corrected note doesn't take a sold-out dish down.** With `Burger` on the list, I added it to
+  the dishes of the slide on screen. The slide stayed up for the other 19 seconds of its turn.
+- **Ignored files still delay slides.** With a file in `slides/.sync/` replaced every second, a
+  first start was blank for 31 seconds. A slide that got a new picture every 20 seconds never
+  played, and standard error never mentioned it.
+- **A reader that locks the log stops the loop.** Under a shared `flock` of 4 seconds, a dish that
+  had sold out stayed up throughout. When the lock lasted over 5, the program exited with 1.
+- **Restoring rotation.json, as the program advises, logs a turn twice.** With an older copy, the
+  log's turns ran 1 to 6 and then 3, 4, 5, and the totals went back.
+- **Shorter turns can give a newcomer the screen to itself.** After `a` had a turn of 60 seconds, I
+  swapped `b` for `c` and restarted with turns of 2. `c` had 15 in a row, though shares were equal.
+- **A list that's kept open brings no dish back, and nothing says why.** A writer emptied it and
+  didn't close it. The dish was still off 45 seconds later, with nothing on standard error.
+- **Links out of the state folder are refused.** With pictures/ linked to another folder, every
+  slide was passed over. With played.jsonl linked, the program exited with 1 after its first turn.
