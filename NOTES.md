@@ -1,11 +1,7 @@
 # Notes
 
 ## Open questions about the spec
-- **Should a hold give way to a slide that needs the held picture's room?** Here it doesn't, since a
-  slide that's passed over can't be chosen. So on a disk with room for only one of the two, the new
-  slide waits out the hold, and then up to 33 seconds of blank screen for its next try.
-- **Should a hold end when the held slide's hours or last day do?** Here it doesn't, just as a turn
-  doesn't. So an offer whose files are removed as it closes may stay up for 60 seconds more.
+None.
 
 ## Rules that must always hold
 1. A slide is never chosen while one of its dishes is listed as sold out.
@@ -84,6 +80,10 @@
   has been chosen already has its turn, and may be held over.
 - A turn is held over if no slide can follow it and its own slide has no admitted pair. The hold
   ends when a slide can be chosen or that one is admitted again, and never outlasts the run.
+- A hold doesn't give up its picture's room. So on a disk with room for only one of the two, a new
+  slide waits out the hold, and then up to 33 seconds of blank screen for its next try.
+- A hold doesn't end with its slide's hours or last day. So an offer whose files are removed as it
+  closes may stay up for 60 seconds more.
 - A hold's `until` is never later than 60 seconds after the turn should have ended. The program ends
   the hold 0.2 seconds before that, so that `until` is still ahead of the clock.
 - Once `until` has passed, because the program was held up or the clock was set forward, the picture
