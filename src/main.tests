@@ -211,6 +211,28 @@ test "a Turkish dish comes off when it's listed in capitals" {
   })
 }
 
+test "quotation marks, dashes and controls hide no dish, and other differences still count" {
+  with_kiosk(() => {
+    (dish, line, is_same) = each(
+      ("「特製」ラーメン", "特製ラーメン", true),
+      ("「特製」カレー", `"特製"カレー`, true),
+      ("『匠』バーガー", "｢匠｣バーガー", true),
+      ("牛肉面", "《牛肉面》", true),
+      ("Ham-Egg", "Ham\u{5be}Egg", true),
+      ("Chef\u{92}s Pie", "Chef's Pie", true),
+      ("Soup", "Soup\u{7f}", true),
+      ("ビール", "ビル", false),
+      ("Combo 1+1", "Combo 11", false),
+      ("Café", "Cafe", false),
+    )
+    put_slide("a", note(1, [dish]))
+    write_file("sold-out.txt", line)
+    process = start_kiosk("--turn 1s")
+    expect watch(3, 1s) == if is_same { "- - -" } else { "a a a" }
+    expect process.stderr().contains("no slide features") == not is_same
+  })
+}
+
 test "the operator is told once each time that a dish is listed and no slide features it" {
   with_kiosk(() => {
     put_slide("a", note(1, ["Café", "Soup"]))
