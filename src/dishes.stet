@@ -13,9 +13,20 @@ fn is_quote(c: Char) -> Bool {
 
 fn is_dash(c: Char) -> Bool { c is '-' | '\u{2010}'..='\u{2015}' | '\u{2212}' }
 
+// Unicode 17's Quotation_Mark, Dash and Cc, as its own lists give them, and Chinese title marks.
+spec fn is_mark(c: Char) -> Bool {
+  Int(c) is 0x22 | 0x27 | 0xab | 0xbb | 0x2018..=0x201f | 0x2039 | 0x203a | 0x2e42 | 0x300c..=0x300f
+    or Int(c) is 0x301d..=0x301f | 0xfe41..=0xfe44 | 0xff02 | 0xff07 | 0xff62 | 0xff63
+    or Int(c) is 0x2d | 0x58a | 0x5be | 0x1400 | 0x1806 | 0x2010..=0x2015 | 0x2053 | 0x207b | 0x208b
+    or Int(c) is 0x2212 | 0x2e17 | 0x2e1a | 0x2e3a | 0x2e3b | 0x2e40 | 0x2e5d | 0x301c | 0x3030
+    or Int(c) is 0x30a0 | 0xfe31 | 0xfe32 | 0xfe58 | 0xfe63 | 0xff0d | 0x10d6e | 0x10ead
+    or Int(c) is 0..=0x1f | 0x7f..=0x9f
+    or c is '《' | '》' | '〈' | '〉'
+}
+
 // Whether a character helps to tell one dish from another.
 fn counts(c: Char) -> Bool {
-  claim if c.is_space() or c is '\'' | '‘' | '’' | '"' | '“' | '”' | '-' | '–' | '—' { not result }
+  claim if c.is_space() or is_mark(c) { not result }
   claim if c is 'a'..='z' | 'A'..='Z' | '0'..='9' { result }
 
   if c is 'a'..='z' | 'A'..='Z' | '0'..='9' { return true }

@@ -40,6 +40,38 @@ test "no character is told from its other case, or from its parts" {
   }
 }
 
+fn chars_with(properties: [Str]) -> Set<Char> {
+  var chars = Set<Char>()
+  for property in properties {
+    for range in (unicode.property_ranges(property) else panic("Unicode has it")).chunks(2) {
+      for code in range[0]..=range[1] { chars.add(Char.of(u32(code)) else continue) }
+    }
+  }
+
+  chars
+}
+
+fn marks() -> Set<Char> {
+  chars_with(["Quotation_Mark", "Pi", "Pf", "Dash", "Pd", "Cc"])
+    .union(Set.of("《》〈〉".char_list()))
+}
+
+test "no quotation mark, dash or control hides a dish, in a note or in the list" {
+  for mark in marks() {
+    for name in ["{mark}Café", "Ca{mark}{mark}fé", "Cafe{mark}\u{301}", "Café{mark}"] {
+      expect key(name) == key("Café")
+      if not mark.is_space() { expect parse_list(name.char_list()).keys() == [key("Café")] }
+    }
+  }
+}
+
+test "all other punctuation counts, but for primes, Hebrew quotes and other forms of the marks" {
+  ignored = marks().union(Set.of("′׳\u{05f4}".char_list()))
+  for c in chars_with(["P"]).difference(ignored) {
+    expect (key("a{c}b") == key("ab")) == unicode.nfkc("{c}").chars.all(part => ignored.has(part))
+  }
+}
+
 test "a line may end in any way, and blank ones are skipped" {
   end = each("\n", "\r\n", "\r", "\u{b}", "\u{c}", "\u{85}", "\u{2028}", "\u{2029}")
   text = "\u{feff}{end}Soup{end}{end} {end}Fish pie{each("", end)}"
