@@ -4,7 +4,8 @@
 None.
 
 ## Rules that must always hold
-1. A slide is never chosen while one of its dishes is listed as sold out.
+1. A slide is never chosen while one of its dishes is listed as sold out. No quotation mark, dash or
+   control character hides a sold-out dish.
 2. A slide is never chosen while its picture or its note is incomplete.
 3. No pair is chosen before its first day, after its last, outside its weekdays and hours, or while
    another edition is in force.
@@ -91,7 +92,10 @@ None.
 - A hold counts in its slide's `ms` and `total_ms`, but changes nothing that any slide is owed.
 - Two names are the same dish only if they differ in the ways that README.md lists. `Cafe` isn't
   `Café`, and `ΓΥΡΟΣ` isn't `γύρος`. I, i, İ and ı are one letter.
-- A sold-out list with a zero byte in it, as UTF-16 has, counts as unreadable.
+- Quotation marks include Unicode's initial and final punctuation (Pi and Pf), and what people type
+  in their place, such as `´` and `′`. The `ー` of Japanese is a letter, and not a dash.
+- A sold-out list with a zero byte in it, as UTF-16 has, counts as unreadable, though that's a
+  control too.
 - The first turn begins 2 seconds after the program starts. The time zone is read only then.
 - If a dish sells out between its slide being chosen and shown, the turn is logged with 0 ms.
 - A turn is timed from its slide's choice to the next choice. Checking a picture takes about 3 ms

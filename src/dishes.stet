@@ -5,13 +5,34 @@ import unicode
 // What's left of a name without all that depends on how it was typed.
 pub type DishKey = Text
 
-// Apostrophes and quotation marks, and what people type in their place.
-fn is_quote(c: Char) -> Bool {
-  c is '\'' | '"' | '`' | '´' | '«' | '»' | '‹' | '›' | '\u{2018}'..='\u{201f}' | '\u{2032}'
-    or c is '\u{2b9}'..='\u{2bd}' | '\u{5f3}' | '\u{5f4}' | '\u{1ffd}'
+// Returns the characters that have one of Unicode's properties.
+fn chars_with(property: Str) -> List<Char> {
+  ranges = unicode.property_ranges(property) else panic("Unicode has that property")
+  var chars = List<Char>()
+  for range in ranges.chunks(2) {
+    for code in range[0]..=range[1] { chars.push(Char.of(u32(code)) else continue) }
+  }
+
+  chars
 }
 
-fn is_dash(c: Char) -> Bool { c is '-' | '\u{2010}'..='\u{2015}' | '\u{2212}' }
+const quotation_marks = chars_with("Quotation_Mark")
+const dashes = chars_with("Dash")
+
+// Apostrophes and quotation marks, and what people type in their place.
+fn is_quote(c: Char) -> Bool {
+  quotation_marks.has(c)
+    or unicode.category(c) is :initial_punctuation | :final_punctuation
+    or c is '`' | '´' | '\u{2032}' | '\u{2b9}'..='\u{2bd}' | '\u{5f3}' | '\u{5f4}' | '\u{1ffd}'
+    or c is '\u{3008}'..='\u{300b}'  // Chinese title marks
+}
+
+// Unicode has promised never to add to these.
+fn is_control(c: Char) -> Bool { c < ' ' or c is '\u{7f}'..='\u{9f}' }
+
+fn is_invisible(c: Char) -> Bool {
+  c.is_space() or is_control(c) or unicode.is_default_ignorable(c)
+}
 
 // Unicode 17's Quotation_Mark, Dash and Cc, as its own lists give them, and Chinese title marks.
 spec fn is_mark(c: Char) -> Bool {
@@ -30,7 +51,7 @@ fn counts(c: Char) -> Bool {
   claim if c is 'a'..='z' | 'A'..='Z' | '0'..='9' { result }
 
   if c is 'a'..='z' | 'A'..='Z' | '0'..='9' { return true }
-  not (c < ' ' or c.is_space() or is_quote(c) or is_dash(c) or unicode.is_default_ignorable(c))
+  not (is_invisible(c) or is_quote(c) or dashes.has(c))
 }
 
 fn text_of(chars: [Char]) -> Text {

@@ -40,20 +40,9 @@ test "no character is told from its other case, or from its parts" {
   }
 }
 
-fn chars_with(properties: [Str]) -> Set<Char> {
-  var chars = Set<Char>()
-  for property in properties {
-    for range in (unicode.property_ranges(property) else panic("Unicode has it")).chunks(2) {
-      for code in range[0]..=range[1] { chars.add(Char.of(u32(code)) else continue) }
-    }
-  }
-
-  chars
-}
-
 fn marks() -> Set<Char> {
-  chars_with(["Quotation_Mark", "Pi", "Pf", "Dash", "Pd", "Cc"])
-    .union(Set.of("《》〈〉".char_list()))
+  classes = ["Quotation_Mark", "Pi", "Pf", "Dash", "Pd", "Cc"].flat_map(name => chars_with(name))
+  Set.of(classes + "《》〈〉".char_list())
 }
 
 test "no quotation mark, dash or control hides a dish, in a note or in the list" {
@@ -67,7 +56,7 @@ test "no quotation mark, dash or control hides a dish, in a note or in the list"
 
 test "all other punctuation counts, but for primes, Hebrew quotes and other forms of the marks" {
   ignored = marks().union(Set.of("′׳\u{05f4}".char_list()))
-  for c in chars_with(["P"]).difference(ignored) {
+  for c in Set.of(chars_with("P")).difference(ignored) {
     expect (key("a{c}b") == key("ab")) == unicode.nfkc("{c}").chars.all(part => ignored.has(part))
   }
 }
