@@ -418,6 +418,31 @@ test "after a restart, no edition plays just because a slow disk has kept the re
   })
 }
 
+test "a deal that came while the kiosk was off has the first turn, though the disk is slow" {
+  with_kiosk(() => {
+    set_clock("06T12:00:00")
+    put_slide("burger", note(more: `"id": "b"`))
+    for number in 0..10 { put_slide("c{number}", note(more: `"hours": ["Mon"]`)) }
+    process = start_kiosk("--turn 1s")
+    wait(5.5s)
+    stop(process)
+    turns_before = played().size
+    put_slide("deal", note(more: `"id": "b", "first_day": "2027-03-06"`))
+    wait(5s)
+
+    // Each of the ten pictures takes a second to read.
+    _ = start_command("{arguments} --turn 10s")
+    for number in 0..10 {
+      set_disk_fault(:stalled("slides/c{number}.png"), optional: true)
+      expect consistently(if number == 1 { 3s } else { 1s }, () => on_screen() != "burger")
+    }
+
+    set_disk_fault(:ok)
+    expect consistently(15s, () => on_screen() != "burger")
+    expect names_of(played()[turns_before..]) == "deal" and numbers_played() == "burger=1 deal=1"
+  })
+}
+
 test "a slide gets the same turns, however many editions it has and however often they change" {
   with_kiosk(() => {
     put_slide("a", note(4))
