@@ -1909,3 +1909,61 @@ test "the preview, a kiosk and a plain model agree on what may play" (
     expect_log_adds_up()
   })
 }
+
+table Delay | length: Duration {
+  slight    | 0s
+  short     | 300ms
+  long      | 3s
+  very_long | 35s
+}
+
+// A pair that's in the folder at a start. It's known if it was there for the run before, too.
+data Found { is_edition: Bool, first_day: Day?, is_known: Bool, delay: Delay }
+
+fn Found.put(self, name: Str) {
+  campaign = Campaign {
+    is_edition: @is_edition,
+    first_day: @first_day,
+    last_day: none,
+    slots: none,
+  }
+
+  put_slide(name, campaign.note_text())
+}
+
+test "however slowly the folder is read after a start, just what the preview lists plays" (
+  pairs: [Found; 4],
+  is_late: Bool,
+) {
+  set_time_limit(120s)
+  with_kiosk(() => {
+    set_clock("06T12:00:00")
+    for at, pair in pairs {
+      if pair.is_known { pair.put("p{at}") }
+    }
+
+    stop(start_kiosk("--turn 1h"))
+    turns_before = played().size
+    for at, pair in pairs {
+      if not pair.is_known { pair.put("p{at}") }
+    }
+
+    // The folder may be on a disk that's mounted after the program has started.
+    listed = preview_of("2027-03-06").stdout
+    if is_late { rename("slides", "away") }
+    _ = start_command("{arguments} --turn 2s")
+    wait(if is_late { 5.5s } else { 1.9s })
+    if is_late { rename("away", "slides") }
+    for at, pair in pairs {
+      set_disk_fault(:stalled("slides/p{at}.png"), optional: true)
+      wait(pair.delay.length)
+    }
+
+    set_disk_fault(:ok)
+    wait(16s)
+    for at in 0..pairs.size {
+      expect played()[turns_before..].any(turn => turn.name == "p{at}")
+        == listed.contains("\"p{at}\"")
+    }
+  })
+}
