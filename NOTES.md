@@ -8,7 +8,8 @@ None.
    control character hides a sold-out dish.
 2. A slide is never chosen while its picture or its note is incomplete.
 3. No pair is chosen before its first day, after its last, outside its weekdays and hours, or while
-   another edition is in force.
+   another edition is in force. If the folder doesn't change after a start, only the edition that
+   the preview lists may play, however large the folder or slow the disk.
 4. The picture on screen stays readable until its turn ends, whatever happens to the folder, and
    however short of room the disk is.
 5. Slides that may be shown get the screen in proportion to their shares.
@@ -29,9 +30,11 @@ None.
   for 2 seconds. If other files keep changing, it waits for at most 30. Meanwhile it counts for
   nothing, so its slide sits out unless it has another edition. It keeps no other edition out, so
   while a deal is being corrected, the standing edition may have a turn at its own price.
-- A picture and a note that were last admitted together are admitted at once, under any name. One
-  of several editions waits only until the rest of the folder has been read. An edition that has
-  left is remembered until its slide gets a new pair, or another pair has its name.
+- After a start, no pair is admitted until the folder has been there for 2 seconds and all of it has
+  been read. If it changes meanwhile, that wait ends after 30 seconds at most.
+- From then on, a picture and a note that were last admitted together are admitted at once, under
+  any name. One of several editions waits only until the rest of the folder has been read. An
+  edition that has left is remembered until its slide gets a new pair, or another pair has its name.
 - A file that's open for writing is incomplete. Where Linux won't tell, the wait and the checks of
   the contents have to do.
 - A slide is held back if its note has an unknown field, if it has two pictures, or if either file
@@ -96,7 +99,7 @@ None.
   in their place, such as `´` and `′`. The `ー` of Japanese is a letter, and not a dash.
 - A sold-out list with a zero byte in it, as UTF-16 has, counts as unreadable, though that's a
   control too.
-- The first turn begins 2 seconds after the program starts. The time zone is read only then.
+- The time zone is read only as the program starts.
 - If a dish sells out between its slide being chosen and shown, the turn is logged with 0 ms.
 - A turn is timed from its slide's choice to the next choice. Checking a picture takes about 3 ms
   for each MB on a server, and that much of a large picture's turn really goes to the one before.

@@ -40,11 +40,16 @@ type Pair {
   glimpse: Sighting? = none,  // of files that have settled with a flaw
 }
 
+// No pair is admitted until the folder that a run begins with has been read. Any file in it may be
+// an edition that's in force, and another would play in its place.
+type Start = unlisted | reading(since: MonotonicTime) | over
+
 pub type Catalog {
   path: Path,
   listing: List<Stamp> = [],
   changed_at: MonotonicTime = MonotonicTime.distant_past(),
   pairs: Map<Text, Pair> = Map(),
+  start: Start = :unlisted,
   trouble: system.FsError? = none,
   // Whether the last look put off some reading, so that the next should come soon.
   pub readonly is_behind: Bool = false,
@@ -73,13 +78,14 @@ pub fn Catalog.unfinished(self) -> List<Sighting> {
 }
 
 // Brings the catalog up to date. A folder that can't be read has no slides. `is_known` says
-// whether a picture and a note have been admitted together before, in which case they needn't wait.
-// `had_others` says whether their slide had other editions then.
+// whether a picture and a note have been admitted together before, in which case they needn't
+// settle. `had_others` says whether their slide had other editions then.
 pub fn Catalog.look(edit self, is_known: fn(Slide) -> Bool, had_others: fn(Slide) -> Bool) {
   @look_in(io.Folder.open_to_read(@path), is_known, had_others) catch e {
     if @trouble != e.reason { Log.line("can't read the slides: {e}") }
     @trouble = e.reason
     @is_behind = false
+    if @start is :reading(_) { @start = :unlisted }
     @update_listing([], Clock.monotonic())
   }
 }
@@ -95,6 +101,9 @@ fn Catalog.look_in(
   @trouble = none
   @update_listing(listing, now)
   @read_changes(folder, now)
+  if @start is :unlisted { @start = :reading(now) }
+  if @start is :reading(since) and not @may_end_start(since, now) { return }
+  @start = :over
 
   // New slides are admitted together, so that none takes the place of one that's yet to be read.
   is_quiet = now - @changed_at >= settle_time and not @is_behind
@@ -111,6 +120,13 @@ fn Catalog.look_in(
       Log.line("{name}: admitted")
     }
   }
+}
+
+// A folder that stays the same is read to its end, however long that takes. One that's changing may
+// never be.
+fn Catalog.may_end_start(self, since: MonotonicTime, now: MonotonicTime) -> Bool {
+  (now - since >= settle_time and not @is_behind)
+    or (now - since >= longest_wait and @changed_at > since)
 }
 
 fn Catalog.read_changes(edit self, folder: io.Folder, now: MonotonicTime) {

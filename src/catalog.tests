@@ -92,6 +92,17 @@ test "a new pair waits for the rest of an update, but not forever" {
   }
 }
 
+test "a known pair waits for a start, but not for a folder that keeps changing" {
+  add_slide("a")
+  var catalog = Catalog.new("slides")
+  for second in 0..=2 {
+    Fs.write_file("slides/.upload", "x".repeat(second))
+    catalog.look(_ => true, _ => false)
+    expect catalog.slides().is_empty() == (second < 2)
+    _ = tasks.sleep(1s)
+  }
+}
+
 test "a slide that changed after the look can't be fetched" {
   var catalog = catalog_of(["a"])
   slide = copy catalog.slides()[0]

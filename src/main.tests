@@ -443,6 +443,26 @@ test "a deal that came while the kiosk was off has the first turn, though the di
   })
 }
 
+test "a start waits for no more than 30 seconds, if pairs change faster than they can be read" {
+  with_kiosk(() => {
+    put_slide("a")
+    stop(start_kiosk("--turn 1h"))
+    _ = start_command("{arguments} --turn 1h")
+    for second in 0..35 {
+      // Each look runs out of time at b or c, and never reaches d.
+      for name in ["b", "c", "d"] { put_slide(name, picture: "{name}{second}") }
+      set_disk_fault(
+        :stalled("slides/{if second % 2 == 0 { "b" } else { "c" }}.png"),
+        optional: true,
+      )
+      wait(1s)
+    }
+
+    expect on_screen() == "a"
+    set_disk_fault(:ok)
+  })
+}
+
 test "a slide gets the same turns, however many editions it has and however often they change" {
   with_kiosk(() => {
     put_slide("a", note(4))
