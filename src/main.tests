@@ -60,9 +60,11 @@ fn played(path: Str = "state/played.jsonl") -> List<Played> {
 }
 
 // Checks that the log has each turn once, and that each slide's total is the sum of its turns.
-fn expect_log_adds_up() {
+fn expect_log_adds_up() { expect_to_add_up(played()) }
+
+fn expect_to_add_up(turns: [Played]) {
   var totals = Map<Int, Int>()
-  for at, turn in played() {
+  for at, turn in turns {
     totals.get_or_insert(turn.slide, 0) += turn.ms
     expect turn.turn == at + 1 and turn.total_ms == totals[turn.slide]
   }
@@ -780,6 +782,35 @@ test "the log can be moved away while the loop plays" {
     stop(start_kiosk())
     logs = [played("first.jsonl"), played("second.jsonl"), played()]
     expect logs.map(log => log.map(turn => turn.turn)) == [[1], [2], [3]]
+  })
+}
+
+fn is_saving_rotation() -> Bool {
+  main_host().edit_disk(disk => disk.files.any((path, _) => path.contains("state/.rotation")))
+}
+
+test "the log can be renamed or emptied just as a turn ends" {
+  with_kiosk(() => {
+    for name in ["a", "b"] { put_slide(name) }
+    process = start_kiosk("--turn 2s")
+    wait(3s)
+    set_disk_fault(:slow(100ms))
+    while not is_saving_rotation() { wait(10ms) }
+    is_renamed = each(true, false)
+    if is_renamed {
+      rename("state/played.jsonl", "old.jsonl")
+    } else {
+      write_file("state/played.jsonl", "")
+    }
+
+    set_disk_fault(:ok)
+    expect consistently(5s, () => showing() is not none)
+    stop(process)
+
+    turns = played("old.jsonl") + played()
+    expect turns.map(turn => turn.turn) == if is_renamed { [1, 2, 3, 4, 5] } else { [2, 3, 4, 5] }
+    expect turns.all(turn => turn.ending != :interrupted)
+    if is_renamed { expect_to_add_up(turns) }
   })
 }
 
