@@ -15,7 +15,8 @@ None.
 5. Slides that may be shown get the screen in proportion to their shares.
 6. Replacing or renaming a slide never resets its share of time, and nor does a restart or a change
    of edition. Extra editions never earn it more time.
-7. The log has each turn once, with the time that the slide received.
+7. The log has each turn once, with the time that the slide received. Moving the log never stops the
+   loop, and never loses or repeats a turn, within the limits that README.md gives.
 8. A slide that was passed over is never given time in the log, and never stops the others from
    playing.
 9. A dish that was seen to be sold out never comes back just because a writer holds the list open
@@ -105,8 +106,6 @@ None.
   for each MB on a server, and that much of a large picture's turn really goes to the one before.
 - An interrupted turn is timed by the date, up to its last `until`. If the date is before the turn
   began, it's logged as lasting until then.
-- If the log is moved away around a crash, the last line may be repeated in the new log, with the
-  same `turn`, or be missing.
 - A damaged rotation.json stops the program, and isn't overwritten.
 - The state folder and the slides' folder can't be inside each other, and only one copy of the
   program can use a state folder.

@@ -193,7 +193,8 @@ fn Kiosk.step(edit self) {
   claim before SoldOut.look(_, path) { path == old @settings.sold_out }
 
   @look()
-  if @reason_to_choose() is some(ending) { @change_turn(ending) } else { @save(none) }
+  if @reason_to_choose() is some(ending) { @change_turn(ending) }
+  @save(none)
   @retry_copies()
   if not @catalog.is_behind { @sold_out.report_unknown_dishes(@admitted) }
 }
@@ -214,7 +215,7 @@ fn Kiosk.save(edit self, ended: Played?) {
   claim if succeeds { @is_recorded() }
   claim identical(self, Kiosk { ..old self, records: @records })
 
-  if @ledger != @records.saved { @records.save(@ledger, ended) }
+  if @ledger != @records.saved or @records.has_first_entry { @records.save(@ledger, ended) }
 }
 
 fn Kiosk.look(edit self) {

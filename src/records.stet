@@ -26,16 +26,21 @@ const longest_lock_wait = 5s
 pub type Records {
   folder: Path,
   pub readonly saved: Ledger = Ledger.new(),  // the ledger as it is on the disk
+  // Whether that's saved with the first line of a log. If so it should be saved again without it,
+  // or the next run could take a new, empty log for one that never got the line.
+  pub readonly has_first_entry: Bool = false,
 }
 
 pub fn Records.new(folder: Path) -> Records { Records { folder } }
 
 fn Records.ledger_path(self) -> Path { "{@folder}/rotation.json" }
+fn Records.log_path(self) -> Path { "{@folder}/played.jsonl" }
 
 // The log is opened for each line, so that it can be moved away at any time.
-fn Records.open_log(self) -> io.Appender {
-  io.open_appender("{@folder}/played.jsonl", wait: longest_lock_wait)
-}
+fn Records.open_log(self) -> io.Appender { io.open_appender(@log_path(), wait: longest_lock_wait) }
+
+// Opening the log also finds out, before a turn is saved, whether its line can be written.
+fn Records.log_size(self) -> Size { @open_log().size }
 
 // Loads the ledger as it was last saved, if it was, and brings the log up to date with it.
 pub fn Records.recover(edit self) {
@@ -46,7 +51,10 @@ pub fn Records.recover(edit self) {
         and path == @ledger_path()
         and json.decode_saved<Saved>(contents) returns found
         and identical(@saved, found.ledger)
-        and if found.last_entry is some(entry) { Records.finish_logging(_, entry) returned _ })
+        and if found.last_entry is some(entry) {
+          Records.finish_logging(_, entry) returned _
+            or Records.finish_logging(_, entry) failed io.Error { reason: :changed, .. }
+        })
   }
 
   claim never uses files except [files.read, io.sync_parent, Records.finish_logging]
@@ -58,15 +66,20 @@ pub fn Records.recover(edit self) {
 
   // The last run may have been killed before this was synced, and the log mustn't get ahead of it.
   io.sync_parent(@ledger_path())
-  if saved.last_entry is some(entry) { @finish_logging(entry) }
   @saved = saved.ledger
+  entry = saved.last_entry else return
+
+  // A log that's moved meanwhile is left as it is, just as if it had gone before the start.
+  @finish_logging(entry) catch io.Error { reason: :changed, .. } {}
+  @has_first_entry = entry.at == 0
 }
 
 fn Records.finish_logging(self, entry: LogEntry) {
-  // The line is only ever written in its own place, and nothing before that is cut.
+  // The line is only ever written in its own place, and no line before that is cut.
   claim before io.Appender.add(log, line) { log.size == entry.at and line == entry.line.bytes }
   claim before io.Appender.cut_to(log, size) {
-    size == entry.at and log.size <= entry.at + entry.line.size
+    (size == entry.at and log.size <= entry.at + entry.line.size)
+      or last has_only_zeros returned true
   }
 
   claim never uses files except [
@@ -80,9 +93,8 @@ fn Records.finish_logging(self, entry: LogEntry) {
   // It's written unless it's there already, or this is another log.
   claim if succeeds {
     io.Appender.add returned _
-      or (any io.File.read_exact(_, at, _) returned some(found) {
-        at == entry.at and found == entry.line.bytes
-      })
+      or has_only_zeros returned true
+      or (any io.File.read_exact returned some(found) { found == entry.line.bytes })
       or any Records.open_log returned log {
         not (entry.at <= log.size <= entry.at + entry.line.size)
       }
@@ -93,12 +105,20 @@ fn Records.finish_logging(self, entry: LogEntry) {
   // A log of any other size isn't the one that this line was for, and mustn't be cut.
   if not (entry.at <= log.size <= entry.at + entry.line.size) { return }
 
-  if log.file.read_exact(entry.at, entry.line.size) != entry.line.bytes {
+  // If the log was moved as the line was saved, the line is all that the new log has.
+  if log.file.read_exact(max(log.size - entry.line.size, 0), entry.line.size) != entry.line.bytes {
     log.cut_to(entry.at)
+
+    // If the log was emptied just before that cut, the cut has filled it with zeros.
+    if has_only_zeros(log.file) { return log.cut_to(0) }
     log.add(entry.line)
   }
 
   log.sync()
+}
+
+fn has_only_zeros(log: io.File) -> Bool {
+  log.read_exact(0, 1) is some([0]) and log.read_all().all(byte => byte == 0)
 }
 
 fn line_of(played: Played) -> Text { "{json.encode(played)}\n" }
@@ -110,36 +130,46 @@ pub fn Records.save(edit self, current: Ledger, ended: Played?) {
   proved require current.follows(@saved, ended)
   claim if succeeds { identical(@saved, current) }
 
-  // The ledger is saved with the line and its place, and then the line is logged there, once.
+  // The ledger is saved with the line and its place, and then the line is logged, once.
   claim before io.save(path, _, durable) { path == (old self).ledger_path() and durable }
-  claim before io.Appender.add(log, line) {
-    ended is some(played)
+  claim before io.append_lines(path, line, header, _) {
+    path == (old self).log_path()
+      and header.is_empty()
+      and ended is some(played)
       and line == line_of(played).bytes
+      and last Records.log_size returned size
       and last io.save(_, text, _) returned _
       and text
         == json.encode(Saved {
           ledger: current,
-          last_entry: LogEntry { at: log.size, line: line_of(played) },
+          last_entry: LogEntry { at: size, line: line_of(played) },
         }).bytes
   }
 
-  claim io.Appender.add.calls.size <= 1
+  claim io.append_lines.calls.size <= 1
   claim if succeeds and ended is not none {
-    io.Appender.add returned _ and after io.Appender.add returned _ { io.Appender.sync returned _ }
+    io.append_lines returned _ or io.append_lines failed io.Error { reason: :changed, .. }
   }
 
   claim if succeeds and ended is none {
     last io.save(_, text, _) returned _ and text == json.encode(Saved { ledger: current }).bytes
   }
 
-  claim never uses files except [io.save, Records.open_log, io.Appender.add, io.Appender.sync]
+  claim never uses files except [io.save, Records.log_size, io.append_lines]
 
   @saved = current
+  @has_first_entry = false
   played = ended else return io.save(@ledger_path(), json.encode(Saved { ledger: current }))
 
-  var log = @open_log()
-  entry = LogEntry { at: log.size, line: line_of(played) }
+  entry = LogEntry { at: @log_size(), line: line_of(played) }
   io.save(@ledger_path(), json.encode(Saved { ledger: current, last_entry: entry }))
-  log.add(entry.line)
-  log.sync()
+
+  // The line goes with a log that's renamed during this call. It fails with `changed` if the log is
+  // removed or emptied, and then the line isn't written again, since a copy may have it.
+  io.append_lines(
+    @log_path(),
+    entry.line,
+    wait: longest_lock_wait,
+  ) catch io.Error { reason: :changed, .. } {}
+  @has_first_entry = entry.at == 0
 }
