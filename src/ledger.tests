@@ -109,3 +109,69 @@ test "a slide that's waiting for its first day isn't forgotten" {
 
   expect ledger.identify([waiting]).keys() == [1]
 }
+
+type Spot = Int where 0 <= it <= 3
+
+table Id {
+  x
+  y
+}
+
+// What happens to a pair between two looks. Each keeps its name and its picture throughout.
+type Change = stay | come_or_go | gain(Id)
+
+// A turn is under way during each look, and may last through several.
+data Round { changes: [Change; 4], next: Spot?, seconds: Spot }
+
+// The ticket's rule, written plainly. A slide goes by its id, or else by its one pair's name.
+data Model { numbers: Map<Text, Int> = Map(), totals: Map<Int, Int> = Map(), last: Int = 0 }
+
+fn Model.look(edit self, folder: [Slide]) {
+  for key, pairs in folder.group_by(pair => pair.note.id else pair.name) {
+    had = (pairs.map(pair => pair.name) + [key]).filter_map(name => @numbers.swap_remove(name))
+    if had.is_empty() { @last += 1 }
+    @numbers[key] = had.min_by(number => (-(@totals.get(number) else 0), number)) else @last
+  }
+}
+
+test "whenever pairs gain ids, each slide has the larger total, and no number comes back" (
+  rounds: [Round; 10],
+) {
+  var ledger = Ledger.new(), model = Model {}
+  var ids = List<Id?>.filled(4, none), is_here = [true, true, false, false]
+  for round in rounds {
+    for at, change in round.changes {
+      if change is :come_or_go { is_here[at] = not is_here[at] }
+      if change is :gain(id) and ids[at] is none { ids[at] = id }
+    }
+
+    folder = [0, 1, 2, 3].filter(at => is_here[at]).map(at => {
+      text = note(more: if ids[at] is some(id) { "\"id\": \"{id.name}\"" } else { "" })
+      Slide.of("p{at}", png("p{at}"), text, "p{at}")
+    })
+
+    before = copy ledger.rotation
+    numbered = ledger.identify(folder)
+    model.look(folder)
+    for number, each in numbered {
+      expect each.pairs.all(pair => model.numbers[pair.note.id else pair.name] == number)
+      expect ledger.rotation.owed(number) == before.owed(number)
+    }
+
+    ledger = json.decode<Ledger>(json.encode(ledger))
+    number = numbered.keys().get(round.next else continue) else continue
+    if ledger.end_turn(1s * round.seconds, :finished) is some(line) {
+      model.totals.get_or_insert(line.slide, 0) += line.ms
+      expect line.total_ms == model.totals[line.slide]
+
+      // Nothing is kept for a number that has been given up.
+      for old_number in 1..=model.last {
+        if model.numbers.values().has(old_number) { continue }
+        expect not ledger.totals_ms.has(old_number) and ledger.rotation.owed(old_number) == 0
+      }
+    }
+
+    entrants: Entrants = Map.of(numbered.keys(), each => (each, 1))
+    ledger.begin_turn(number, numbered[number].pairs[0], entrants, Moment.epoch(), 10s)
+  }
+}
