@@ -14,7 +14,7 @@ None.
    however short of room the disk is.
 5. Slides that may be shown get the screen in proportion to their shares.
 6. Replacing or renaming a slide never resets its share of time, and nor does a restart or a change
-   of edition. Extra editions never earn it more time.
+   of edition. Extra editions never earn it more time. Slides that become one keep the larger total.
 7. The log has each turn once, with the time that the slide received. Moving the log never stops the
    loop, and never loses or repeats a turn, within the limits that README.md gives.
 8. A slide that was passed over is never given time in the log, and never stops the others from
@@ -47,6 +47,11 @@ None.
   the one that was in the folder last. A note's contents alone never make a match.
 - A slide with several editions is matched by whichever fits best. So it keeps its number if it
   gains or loses its `id` just as other editions come or go.
+- Slides become one as the pair that gains the id is admitted. They do even if one has been away, or
+  if several gain a new id at once. They don't if another pair in the folder has the old slide's
+  contents or its very note file, since that one carries on as the old slide.
+- Their totals are compared as they've been logged so far. A turn that's under way runs on, and is
+  logged under the number and total that it began with.
 - An unfinished slide is recognized in the same way, by whichever of its files are whole, and its
   number is kept for it. A picture that isn't whole is presumed to be the one that its name had
   before, so the number stays with the name even if that slide has been renamed with a new note. A

@@ -322,7 +322,7 @@ fn Kiosk.change_turn(edit self, ending: Ending) {
   claim before Kiosk.hold(_, held) {
     last Kiosk.choose returned none
       and old @turn == held
-      and last Kiosk.may_hold(_, held) returned true
+      and last Kiosk.may_hold(_, held, _) returned true
   }
 
   // Otherwise the picture is replaced or taken down.
@@ -336,7 +336,7 @@ fn Kiosk.change_turn(edit self, ending: Ending) {
   ended = @end_turn(ending)
   next = @choose_and_copy()
   prove last Kiosk.choose returned chosen and chosen?.slide == next?.0.slide
-  if next is none and turn is some(current) and @may_hold(current) {
+  if next is none and turn is some(current) and @may_hold(current, ledger_in_turn) {
     @ledger = ledger_in_turn
     @hold(current)
     return @sweep()
@@ -358,7 +358,7 @@ fn Kiosk.change_turn(edit self, ending: Ending) {
 }
 
 // Returns whether a turn that no slide can follow is to keep the screen.
-fn Kiosk.may_hold(self, turn: Turn) -> Bool {
+fn Kiosk.may_hold(self, turn: Turn, ledger_in_turn: Ledger) -> Bool {
   claim if result {
     not @sold_out.rules_out(turn.slide.note)
       and last Clock.monotonic returned tick
@@ -366,8 +366,9 @@ fn Kiosk.may_hold(self, turn: Turn) -> Bool {
       and tick - turn.planned_end < 60s
   }
 
+  number = ledger_in_turn.current_number(turn.number)
   has_admitted_pair =
-    @numbered.get(turn.number) is some(slide) and slide.pairs.any(pair => @catalog.admits(pair))
+    @numbered.get(number) is some(slide) and slide.pairs.any(pair => @catalog.admits(pair))
 
   not has_admitted_pair
     and not @sold_out.rules_out(turn.slide.note)

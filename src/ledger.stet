@@ -119,6 +119,21 @@ pub proof fn the_log_adds_up(
 pub fn Ledger.knows(self, slide: Slide) -> Bool { @roster.knows(slide) }
 pub fn Ledger.knows_others(self, slide: Slide) -> Bool { @roster.knows_others(slide) }
 
+pub fn Ledger.current_number(self, number: SlideNumber) -> SlideNumber {
+  @roster.current_number(number)
+}
+
+// Of several slides that become one, returns the one whose number, total and balance are kept.
+fn Ledger.survivor(self, numbers: [SlideNumber]) -> SlideNumber {
+  require not numbers.is_empty()
+  claim numbers.has(result) and every other in numbers {
+    @total_ms(other) < @total_ms(result)
+      or (@total_ms(other) == @total_ms(result) and result <= other)
+  }
+
+  numbers.max_by(number => (@totals_ms.get(number) else 0, -number)) else panic("it isn't empty")
+}
+
 // Returns the admitted slides by their numbers.
 pub fn Ledger.identify(
   edit self,
@@ -127,6 +142,14 @@ pub fn Ledger.identify(
 ) -> Map<SlideNumber, Editions> {
   // Nothing that happens in the folder changes what any slide is owed, or has had.
   claim identical(self, Ledger { ..old self, roster: @roster })
+
+  claim before Roster.join(_, union, kept) {
+    last Ledger.survivor(_, numbers) returned best and numbers == union.numbers and kept == best
+  }
+
+  for union in @roster.unions(admitted, unfinished) {
+    @roster.join(union, @survivor(union.numbers))
+  }
 
   @roster.identify(admitted, unfinished)
 }

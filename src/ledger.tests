@@ -175,3 +175,39 @@ test "whenever pairs gain ids, each slide has the larger total, and no number co
     ledger.begin_turn(number, numbered[number].pairs[0], entrants, Moment.epoch(), 10s)
   }
 }
+
+// Returns the numbers in the last folder, which follows a turn of burger's beside a deal.
+fn numbers_after(folders: [List<Slide>]) -> Text {
+  var ledger = Ledger.new()
+  ledger.play_for_hours("burger", 1)
+  var numbered = ledger.identify([slide("burger"), pair("deal", "deal", "x")])
+  for folder in folders { numbered = ledger.identify(folder) }
+  numbered.map((number, each) => "{each.pairs[0].name}={number}").join(" ")
+}
+
+fn pair(name: Str, picture: Str, id: Str) -> Slide {
+  Slide.of(name, png(picture), note(more: "\"id\": \"{id}\""), name)
+}
+
+test "slides become one only if a pair with no id keeps both its name and its picture" {
+  expect numbers_after([[pair("burger", "burger", "x")]]) == "burger=1"
+  expect numbers_after([[pair("burger", "new", "x")]]) == "burger=2"
+  expect numbers_after([[pair("new", "burger", "x")]]) == "new=2"
+  expect numbers_after([[pair("burger", "burger", "y")], [pair("burger", "burger", "x")]])
+    == "burger=2"
+}
+
+test "a pair that gains an id takes its slide along, unless another pair is more like that" {
+  (text, numbers) = each((note(2), "burger=1 twin=3"), (note(), "burger=2 twin=1"))
+  twin = Slide.of("twin", png("burger"), text, "twin")
+  expect numbers_after([[pair("burger", "burger", "x"), twin]]) == numbers
+}
+
+test "a pair that took another slide's number before slides could become one stays with it" {
+  var ledger = Ledger.new()
+  ledger.play_for_hours("burger", 1)
+  _ = ledger.identify([pair("deal", "deal", "x")])
+  editions: List<Slide> = [pair("burger", "burger", "x"), pair("deal", "deal", "x")]
+  _ = ledger.roster.identify(editions)
+  expect ledger.identify(editions).keys() == [2]
+}

@@ -1487,6 +1487,16 @@ test "a hold ends when its slide is admitted again, though it may not be shown" 
   })
 }
 
+test "a hold ends when its slide is admitted again, though under another's number" {
+  with_kiosk(() => {
+    put_slide("0", note(more: `"id": "x", "first_day": "2027-04-01"`))
+    (_, turn) = start_a()
+    write_file("slides/a.json", note(more: `"id": "x", "hours": []`))
+    expect time_until_down(turn) <= 4s
+    expect on_screen() == "-" and endings() == "a held_over" and numbers_played() == "a=2"
+  })
+}
+
 test "a signal ends a hold, and a restart doesn't take it up" {
   with_kiosk(() => {
     (process, turn) = start_a(others: ["b"])

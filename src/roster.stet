@@ -203,22 +203,30 @@ fn Pairing.find_unpaired(self, clue: Clue, known: [Member], seen: [Sighting]) ->
   found
 }
 
-// Works out which of the known slides each of those that are present is.
-fn recognize(known: [Member], present: [Sightings]) -> Pairing {
-  // No two slides are taken for the same one, and none for one that it's nothing like. A match is
-  // passed over only for a better one, so a slide is new only if all that it resembles are taken.
-  claim result.is_best(known, present, 1)
+// Makes the matches that count for more than a picture and a name.
+fn recognize_by_notes(known: [Member], present: [Sightings]) -> Pairing {
+  claim result.is_best(known, present, 4)
 
   var pairing = Pairing {
     known_as: List<Size?>.filled(present.size, none),
     present_as: List<Size?>.filled(known.size, none),
   }
 
-  // The name is the last resort, because slides that are renumbered take each other's names.
   pairing.follow(:id, known, present)
   pairing.follow(:contents, known, present)
   pairing.follow(:note_file_and_name, known, present)
   pairing.follow(:note_file, known, present)
+  pairing
+}
+
+// Works out which of the known slides each of those that are present is.
+fn recognize(known: [Member], present: [Sightings]) -> Pairing {
+  // No two slides are taken for the same one, and none for one that it's nothing like. A match is
+  // passed over only for a better one, so a slide is new only if all that it resembles are taken.
+  claim result.is_best(known, present, 1)
+
+  // The name is the last resort, because slides that are renumbered take each other's names.
+  var pairing = recognize_by_notes(known, present)
   pairing.follow(:picture_and_name, known, present)
   pairing.follow(:picture, known, present)
   pairing.follow(:name, known, present)
@@ -336,6 +344,10 @@ fn Traits.are_of(self, pair: Slide) -> Bool {
   @picture_digest == pair.picture_digest and @note_digest == pair.note_digest
 }
 
+fn Traits.are_kept_by(self, pair: Slide) -> Bool {
+  @name == pair.name and @picture_digest == pair.picture_digest
+}
+
 fn Member.knows(self, pair: Slide) -> Bool { @has_edition(was => was.are_of(pair)) }
 
 // Returns the editions that have left and are worth remembering. A folder that's emptied and filled
@@ -356,9 +368,17 @@ spec fn Member.adds_only(self, slide: Editions, earlier: Member?) -> Bool {
   }
 }
 
-pub type Roster { members: List<Member> = [], last_number: SlideNumber = 0, roll_calls: Int = 0 }
+pub type Roster {
+  members: List<Member> = [],
+  last_number: SlideNumber = 0,
+  roll_calls: Int = 0,
+  // The numbers that have been given up since the last turn ended, each with the one it joined.
+  joined: Map<SlideNumber, SlideNumber> = Map(),
+}
   // No number is ever given out twice.
   claim every member in @members { member.number <= @last_number }
+  claim every number, _ in @joined { number <= @last_number }
+  claim every member in @members { not @joined.has(member.number) }
   claim every member in @members { member.last_call <= @roll_calls }
   // allow(slow-guard): a roster is read once, at the start, and has a few thousand slides at most.
   claim every i in 0..@members.size {
@@ -375,6 +395,68 @@ pub fn Roster.knows(self, slide: Slide) -> Bool { @members.any(member => member.
 // Returns whether the pair is known as one of several editions.
 pub fn Roster.knows_others(self, slide: Slide) -> Bool {
   @members.any(member => not member.other_editions.is_empty() and member.knows(slide))
+}
+
+// Known slides that are now one, because pairs that had no id have gained this one.
+pub data Union { id: Text, numbers: List<SlideNumber> }
+
+// A pair that has gained an id brings its old slide along, if it has kept its name and its picture
+// and nothing else in the folder is more like that slide.
+pub fn Roster.unions(self, admitted: [Slide], unfinished: [Sighting]) -> List<Union> {
+  // This spares most changes the slow part.
+  names = Set.of(@members.filter(member => member.traits.id is none).map(each => each.traits.name))
+  if not admitted.any(pair => pair.note.id is not none and names.has(pair.name)) { return [] }
+
+  slides = editions.group(admitted)
+  pairing = recognize_by_notes(@members, sightings(slides, unfinished))
+  var unions = List<Union>()
+  for at, slide in slides {
+    id = slide.pairs[0].note.id else continue
+    owner = pairing.known_as[at]
+    var found = slide.pairs.filter_map(pair => {
+      if owner is some(k) and @members[k].has_edition(was => was.are_kept_by(pair)) { return none }
+      pairing.find_unpaired(:picture_and_name, @members, [pair.sighting()])
+    })
+
+    if owner is some(k) { found.push(k) }
+    if found.size > 1 {
+      unions.push(Union { id, numbers: found.map(k => @members[k].number) })
+    }
+  }
+
+  unions
+}
+
+// Leaves just one of a union's slides, and gives that the id, by which `identify` will find it.
+pub fn Roster.join(edit self, union: Union, kept: SlideNumber) {
+  // The others' numbers are never used again, and no other slide is touched.
+  claim @last_number == old @last_number
+  claim every member in old @members {
+    if member.number == kept {
+      @members.has(Member { ..member, traits: Traits { ..member.traits, id: union.id } })
+    } else if union.numbers.has(member.number) {
+      @has_forgotten(member.number)
+    } else {
+      @members.has(member)
+    }
+  }
+
+  leaving = @members.filter(member => member.number != kept and union.numbers.has(member.number))
+  @members.retain(member => member.number == kept or not union.numbers.has(member.number))
+  if @members.find_where(member => member.number == kept) is some(at) {
+    @members[at].traits.id = union.id
+  }
+
+  for _, edit number in @joined {
+    if union.numbers.has(number) { number = kept }
+  }
+
+  for member in leaving { @joined[member.number] = kept }
+}
+
+// Returns the number that a slide goes by now, given the one that it had as this turn began.
+pub fn Roster.current_number(self, number: SlideNumber) -> SlideNumber {
+  @joined.get(number) else number
 }
 
 // Returns the slides by their numbers. All the editions of a slide share one.
@@ -478,9 +560,10 @@ fn sightings(admitted: [Editions], unfinished: [Sighting]) -> List<Sightings> {
     + unfinished.map(pair => List.filled(1, pair))
 }
 
-// Whether a turn of this length takes a slide to thirty days of play without it.
+// Whether a slide has joined another, or a turn of this length takes it to thirty days of play
+// without it.
 pub spec fn Roster.outlasts(self, slide: Int, ms: Int) -> Bool {
-  any member in @members {
+  @joined.has(slide) or any member in @members {
     member.number == slide and member.absent_ms is some(so_far) and so_far + ms >= 2_592_000_000
   }
 }
@@ -491,6 +574,7 @@ pub spec fn Roster.has_forgotten(self, slide: Int) -> Bool {
 }
 
 // Counts a turn against the slides that are absent, and returns those that are now forgotten.
+// That includes any that have joined others, since the turn may still have been theirs.
 pub fn Roster.pass_time(edit self, ms: Int) -> List<SlideNumber> {
   claim every slide in result { (old self).outlasts(slide, ms) and @has_forgotten(slide) }
   claim every slide: Int {
@@ -514,7 +598,7 @@ pub fn Roster.pass_time(edit self, ms: Int) -> List<SlideNumber> {
 
   forgotten = @members.filter(member => member.is_long_gone()).map(member => member.number)
   @members.retain(member => not member.is_long_gone())
-  forgotten
+  forgotten + replace(edit @joined, Map()).keys()
 }
 
 fn Member.is_long_gone(self) -> Bool { @absent_ms is some(ms) and ms >= longest_absence_ms }
