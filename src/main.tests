@@ -1802,6 +1802,47 @@ test "the preview holds back every other kind of flawed pair, and ignores what a
   })
 }
 
+// From now on, just these files in the folder give an error, even for their details.
+fn damage(files: [Text]) {
+  main_host().edit_disk(disk => { disk.denied = files.map(file => "slides/{file}") })
+}
+
+test "a Thumbs.db that can't be read holds nothing back" {
+  with_kiosk(() => {
+    for name in ["a", "b", "c"] { put_slide(name) }
+    write_file("slides/Thumbs.db", "")
+    damage(["Thumbs.db"])
+    _ = start_kiosk("--turn 1s")
+    expect watch(3, 1s) == "a b c"
+    expect preview_of("2027-03-01") == prints([`00:00-24:00 "a" 33.3% "b" 33.3% "c" 33.3%`])
+  })
+}
+
+test "a picture that can't be read holds back only its own slide, and only for that long" {
+  with_kiosk(() => {
+    for name in ["a", "b", "c"] { put_slide(name) }
+    process = start_command("{arguments} --turn 1s")
+    if each(false, true) { wait(5s) }
+    damage(["c.png"])
+    wait(2.5s)
+    expect watch(10, 1s).words().all(name => name is "a" | "b")
+
+    reason = `"c": held back, because it can't be read: access is denied`
+    expect process.stderr().count("held back") == 1 and process.stderr().contains(reason)
+    expect preview_of("2027-03-01") == CommandResult {
+      ..prints([`00:00-24:00 "a" 50.0% "b" 50.0%`]),
+      stderr: "{reason}\n",
+      exit_code: 1,
+    }
+
+    damage([])
+    wait_for(8s, () => on_screen() == "c")
+    wait(2s)
+    expect numbers_played() == "a=1 b=2 c=3"
+    expect_log_adds_up()
+  })
+}
+
 test "the preview of an empty folder has nothing, and one that can't be listed has no preview" {
   with_kiosk(() => {
     main_host().run_function(() => io.make_folders("slides") catch e { panic("{e}") })
