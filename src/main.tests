@@ -1843,6 +1843,52 @@ test "a picture that can't be read holds back only its own slide, and only for t
   })
 }
 
+// The last two are subfolders.
+const entries: List<Text> = ["a.png", "a.json", "b.png", "b.json", "a.txt", ".b.png", "c", "a.jpg"]
+
+type Damage = details | contents | details_on_and_off
+
+test "whichever files can't be read, and however, all other pairs play and are admitted on time" (
+  is_damaged: [Bool; 8],
+  how: Damage,
+) {
+  set_time_limit(120s)
+  with_kiosk(() => {
+    for name in ["a", "b"] { put_slide(name) }
+    for file in ["a.txt", ".b.png", "c/inside", "a.jpg/inside"] { write_file("slides/{file}", "") }
+    process = start_kiosk("--turn 1s")
+    damaged = entries.filter(entry => is_damaged[entries.find(entry) else panic("it's there")])
+    whole = ["a", "b", "new"].filter(
+      name => not damaged.has("{name}.png") and not damaged.has("{name}.json")
+    )
+
+    if how is :contents {
+      for file in damaged { set_mode("slides/{file}", 0) }
+    }
+
+    put_slide("new")
+    for second in 0..3 {
+      if how is not :contents { damage(damaged) }
+      if how is :details_on_and_off and second == 1 { damage([]) }
+      wait(1.05s)
+    }
+
+    expect process.stderr().contains(`"new": admitted`)
+    wait(2s)
+    expect Set.of(watch(4, 1s).words().map(name => copy name))
+      == Set.of(whole.map(name => copy name))
+
+    result = preview_of("2027-03-01")
+    expect result.exit_code == if whole.size == 3 { 0 } else { 1 }
+    for name in ["a", "b", "new"] {
+      held_back = "\"{name}\": held back, because it can't be read"
+      expect result.stdout.contains("\"{name}\"") == whole.has(name)
+      expect result.stderr.contains(held_back) == not whole.has(name)
+      expect process.stderr().count(held_back) == if whole.has(name) { 0 } else { 1 }
+    }
+  })
+}
+
 test "the preview of an empty folder has nothing, and one that can't be listed has no preview" {
   with_kiosk(() => {
     main_host().run_function(() => io.make_folders("slides") catch e { panic("{e}") })
