@@ -25,6 +25,7 @@ None.
     nothing sold out may choose it then.
 11. A hold never keeps a slide that could be chosen off the screen.
 12. No hold lasts beyond 60 seconds.
+13. One file that can't be read never keeps another pair from playing.
 
 ## Other rules
 - A new or changed pair is admitted once its files, and the rest of the folder, have stayed the same
@@ -41,6 +42,9 @@ None.
 - A slide is held back if its note has an unknown field, if it has two pictures, or if either file
   is a link or is over 256 MiB. Subfolders, other kinds of file and names that begin with a dot are
   ignored. The folder itself may be a link, or missing.
+- A picture or note whose details can't be read counts as unreadable, even if its contents can be.
+  Anything else with such a name does too, unless the folder's listing says what it is. An error
+  that comes or goes isn't a change to the folder, so no other pair waits for it.
 - A slide is taken to be an earlier one if it has the same `id` in its note, or the same contents in
   both files, or the very same note file and name, or the very same note file, or the same picture
   and name, or the same picture, or the same name, in that order. Of several that fit equally, it's

@@ -3,6 +3,7 @@
 import file_details
 import io
 import system
+import unix { FileInfo }
 import ./slides { Flaw, Sighting, Slide }
 
 // How long files have to stay the same before they're admitted. A new picture and its note seldom
@@ -16,15 +17,12 @@ const longest_wait = 30s
 // A look puts off the files that it hasn't read by then, so that a large update holds up no turn.
 const reading_time = 250ms
 
-// Changes whenever its file does. Unlike the modification time, `changed` can't be set back.
-data Stamp {
-  name: Text,
-  kind: system.FileKind,
-  device: Int,
-  inode: Int,
-  size: Int,
-  changed: system.FileTime,
-}
+// These change whenever their file does. Unlike the modification time, `changed` can't be set back.
+data Details { device: Int, inode: Int, size: Int, changed: system.FileTime }
+
+type Lookup = found(Details) | failed(system.FsError)
+
+data Stamp { name: Text, kind: system.FileKind, lookup: Lookup }
 
 type Reading = unread | flawed(Flaw) | complete(Slide)
 
@@ -143,28 +141,66 @@ fn Catalog.read_changes(edit self, folder: io.Folder, now: MonotonicTime) {
   }
 }
 
+// Fails only if the folder itself can't be listed.
 fn list_stamps(folder: io.Folder) -> List<Stamp> {
-  var stamps = List<Stamp>()
-  for name in folder.list_names() {
-    file = file_details.metadata_in(folder, name) else continue
-    stamps.push(Stamp {
-      name,
-      kind: file.kind,
-      device: file.device,
-      inode: file.inode,
-      size: file.size,
-      changed: file.changed,
-    })
+  var stamps = folder.list_names().filter_map(name => stamp_of(folder, name))
+
+  // The folder may still know that a file with no details is, say, only a subfolder.
+  if stamps.any(stamp => stamp.kind is :unknown)
+      and FileInfo.read_folder(folder.handle) is :ok(all) {
+    kinds = Map.of(all, entry => (copy entry.name, entry.kind))
+    for edit stamp in stamps {
+      if stamp.kind is :unknown {
+        stamp.kind = kinds.get(slides.name_bytes(stamp.name)) else :unknown
+      }
+    }
   }
 
   stamps
+}
+
+fn stamp_of(folder: io.Folder, name: Str) -> Stamp? {
+  found = file_details.metadata_in(folder, name) catch e {
+    return Stamp { name, kind: :unknown, lookup: :failed(e.reason) }
+  }
+
+  file = try found
+  details = Details {
+    device: file.device,
+    inode: file.inode,
+    size: file.size,
+    changed: file.changed,
+  }
+
+  Stamp { name, kind: file.kind, lookup: :found(details) }
+}
+
+// An error that comes or goes is no sign of an update, so it mustn't keep other pairs waiting.
+fn shows_update(before: [Stamp], after: [Stamp]) -> Bool {
+  if before.size != after.size { return true }
+  for at, stamp in after {
+    was = before[at]
+    if was.name != stamp.name { return true }
+    if was.lookup is :found(_) and stamp.lookup is :found(_) and was != stamp { return true }
+  }
+
+  false
+}
+
+// Without its details there's no telling when a file changes, so it counts as unreadable.
+fn read_slide(folder: io.Folder, name: Str, stamps: [Stamp]) -> Slide {
+  for stamp in stamps {
+    if stamp.lookup is :failed(reason) { fail Flaw.unreadable(reason) }
+  }
+
+  slides.read(folder, name, stamps.map(stamp => stamp.name)).0
 }
 
 fn by_slide_name(listing: [Stamp]) -> Map<Text, List<Stamp>> {
   var groups = Map<Text, List<Stamp>>()
   for stamp in listing {
     // A link counts, so that the operator is told why its slide is held back.
-    if stamp.kind is not :file | :link { continue }
+    if stamp.kind is not :file | :link | :unknown { continue }
     if slides.slide_name(stamp.name) is some(name) { groups.get_or_insert(name, []).push(stamp) }
   }
 
@@ -185,8 +221,8 @@ fn Catalog.update_listing(edit self, take listing: List<Stamp>, now: MonotonicTi
   }
 
   for name, _ in earlier { Log.line("{name}: gone") }
+  if shows_update(@listing, listing) { @changed_at = now }
   @listing = listing
-  @changed_at = now
 }
 
 fn Pair.files(self) -> List<Text> { @stamps.map(stamp => stamp.name) }
@@ -198,7 +234,7 @@ fn Pair.needs_reading(self, now: MonotonicTime) -> Bool {
 }
 
 fn Pair.read(edit self, folder: io.Folder, name: Str, now: MonotonicTime) {
-  reading = Reading.complete(slides.read(folder, name, @files()).0) catch flaw { :flawed(flaw) }
+  reading = Reading.complete(read_slide(folder, name, @stamps)) catch flaw { :flawed(flaw) }
   is_same = reading == @reading
   is_settled = now - @changed_at >= settle_time
 
@@ -224,7 +260,7 @@ pub fn survey(path: Path) -> Survey {
   folder = io.Folder.open_to_read(path)
   var found = Survey {}
   for name, stamps in by_slide_name(list_stamps(folder)) {
-    (slide, _) = slides.read(folder, name, stamps.map(stamp => stamp.name)) catch flaw {
+    slide = read_slide(folder, name, stamps) catch flaw {
       report_held_back(name, flaw)
       found.has_held_back = true
       continue
