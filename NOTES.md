@@ -1,7 +1,9 @@
 # Notes
 
 ## Open questions about the spec
-None.
+- **Does "moving the log never loses or repeats a turn" have to hold through a crash too?** Here it
+  does, unless the crash comes just as that turn is being logged. The next run can't see a log that
+  has been moved, so it can't tell whether the line got there. README.md gives this limit.
 
 ## Rules that must always hold
 1. A slide is never chosen while one of its dishes is listed as sold out. No quotation mark, dash or

@@ -120,3 +120,7 @@ No written rule clearly forbids these, but they could hurt. I saw each one happe
   didn't close it. The dish was still off 45 seconds later, with nothing on standard error.
 - **Links out of the state folder are refused.** With pictures/ linked to another folder, every
   slide was passed over. With played.jsonl linked, the program exited with 1 after its first turn.
+
+## 2027-01-09, since those reviews
+The first review's bugs 1 and 2, and the second's 1, 2 and 4, have been fixed. The owner has made
+both open questions into rules, and left everything else above as it is.
