@@ -107,9 +107,9 @@ test "a slide that changed after the look can't be fetched" {
   var catalog = catalog_of(["a"])
   slide = copy catalog.slides()[0]
   expect catalog.fetch(slide) == png("a")
-  match each(0..3) {
-    0 => io.save("slides/a.png", png("another"))
-    1 => io.save("slides/a.json", note(1, ["Soup"]))
+  match each("new picture", "new note", "folder gone") {
+    "new picture" => io.save("slides/a.png", png("another"))
+    "new note" => io.save("slides/a.json", note(1, ["Soup"]))
     else => io.remove_tree("slides")
   }
 

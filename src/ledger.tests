@@ -123,7 +123,8 @@ type Change = stay | come_or_go | gain(Id)
 // A turn is under way during each look, and may last through several.
 data Round { changes: [Change; 4], next: Spot?, seconds: Spot }
 
-// The ticket's rule, written plainly. A slide goes by its id, or else by its one pair's name.
+// The rule on slides that become one, written plainly. A slide goes by its id, or else by its one
+// pair's name.
 data Model { numbers: Map<Text, Int> = Map(), totals: Map<Int, Int> = Map(), last: Int = 0 }
 
 fn Model.look(edit self, folder: [Slide]) {

@@ -37,8 +37,18 @@ fn put_slide(name: Str, text: Str = note(), picture: Str? = none, folder: Str = 
   write_file("{folder}/{name}.json", text)
 }
 
-fn rename(from: Path, to: Path) {
-  main_host().run_function(() => io.rename(from, to) catch e { panic("{e}") })
+// Does something with the files of the kiosk's machine, which isn't expected to fail.
+fn on_machine<R>(act: fn() -> R fails io.Error) -> R {
+  main_host().run_function(() => act() catch e { panic("{e}") })
+}
+
+fn sync_disk() { on_machine(() => io.sync_tree(".")) }
+
+fn rename(from: Path, to: Path) { on_machine(() => io.rename(from, to)) }
+
+// `folder` is where the pair goes.
+fn rename_pair(from: Str, to: Str, folder: Path = "slides") {
+  for kind in ["png", "json"] { rename("slides/{from}.{kind}", "{folder}/{to}.{kind}") }
 }
 
 fn showing() -> Showing? { json.decode<Showing>(try read_file("state/now.json")) }
@@ -128,8 +138,7 @@ test "a slide comes off when its dish sells out, and returns with it" {
 
 // Linux tells only root and a file's owner whether it's open for writing.
 fn give_list_to_another_user() {
-  main_host()
-    .run_function(() => file_details.chown("sold-out.txt", 1001, none) catch e { panic("{e}") })
+  on_machine(() => file_details.chown("sold-out.txt", 1001, none))
   main_host().edit_disk(disk => { disk.user = 1000 })
 }
 
@@ -148,9 +157,7 @@ test "a sold-out dish doesn't play while another user rewrites the list" {
     give_list_to_another_user()
     process = start_burger_and_fries()
     write_file("sold-out.txt", "")
-    expect main_host()
-        .run_function(() => io.is_open_for_writing("sold-out.txt") catch e { panic("{e}") })
-      is none
+    expect on_machine(() => io.is_open_for_writing("sold-out.txt")) is none
     expect consistently(20s, () => on_screen() == "fries")
     write_file("sold-out.txt", "Burger\n")
     expect consistently(40s, () => on_screen() == "fries")
@@ -270,7 +277,7 @@ test "hours and last days go by the kiosk's own time zone" {
 // Sets the clock to a time in March 2027, such as "05T01:00:00".
 fn set_clock(day_and_time: Str) {
   moment = time.parse("2027-03-{day_and_time}Z") else panic("that's a time")
-  move_clock(moment - main_host().run_function(() => Clock.now()))
+  move_clock(moment - kiosk_time())
 }
 
 fn put_coffee_pancakes_and_wings() {
@@ -353,10 +360,10 @@ test "no other edition stands in for one that's sold out, out of hours or passed
   with_kiosk(() => {
     put_burger_deal_and_plain()
     write_file("sold-out.txt", "Bacon\n")
-    match each(0..4) {
-      0 => put_slide("deal", note(3, ["Bacon"], deal_fields))
-      1 => put_slide("deal", note(3, more: deal_fields + `, "hours": ["17:00-19:00"]`))
-      2 => put_slide("deal", note(3, more: deal_fields + `, "hours": []`))
+    match each("sold out", "out of hours", "no hours", "passed over") {
+      "sold out" => put_slide("deal", note(3, ["Bacon"], deal_fields))
+      "out of hours" => put_slide("deal", note(3, more: deal_fields + `, "hours": ["17:00-19:00"]`))
+      "no hours" => put_slide("deal", note(3, more: deal_fields + `, "hours": []`))
       else => put_misfit("deal", note(3, more: deal_fields))
     }
 
@@ -511,9 +518,9 @@ test "the picture on screen outlasts its slide" {
     put_slide("a")
     _ = start_kiosk()
     before = showing() else panic("a is on screen")
-    match each(0..3) {
-      0 => write_file("slides/a.png", "")
-      1 => put_slide("a", picture: "another")
+    match each("emptied", "replaced", "folder gone") {
+      "emptied" => write_file("slides/a.png", "")
+      "replaced" => put_slide("a", picture: "another")
       else => rename("slides", "old")
     }
 
@@ -559,7 +566,7 @@ test "a slide that's replaced or renamed in every turn gets the same turns as if
       shown += on_screen()[..1]
       if change is "replace" | "both" { write_file("slides/{name}.png", png("b{turn}")) }
       if change is "rename" | "both" {
-        for kind in ["png", "json"] { rename("slides/{name}.{kind}", "slides/b{turn}.{kind}") }
+        rename_pair(name, "b{turn}")
         name = "b{turn}"
       }
 
@@ -587,10 +594,10 @@ fn start_lunch_and_tea() -> HostProcess {
 test "a slide keeps its number while it's unfinished, though another arrives with its picture" {
   with_kiosk(() => {
     process = start_lunch_and_tea()
-    match each(0..4) {
-      0 => write_file("slides/lunch.json", note(2)[..9])
-      1 => remove_file("slides/lunch.json")
-      2 => write_file("slides/lunch.png", png("bun")[..99])
+    match each("note cut short", "no note", "picture cut short", "two pictures") {
+      "note cut short" => write_file("slides/lunch.json", note(2)[..9])
+      "no note" => remove_file("slides/lunch.json")
+      "picture cut short" => write_file("slides/lunch.png", png("bun")[..99])
       else => write_file("slides/lunch.jpg", "a second picture")
     }
 
@@ -618,7 +625,7 @@ test "a slide keeps its number while it's unfinished, though another arrives wit
 test "a renamed slide keeps its number while it's unfinished, though another takes its name" {
   with_kiosk(() => {
     _ = start_lunch_and_tea()
-    for kind in ["png", "json"] { rename("slides/lunch.{kind}", "slides/supper.{kind}") }
+    rename_pair("lunch", "supper")
     (file, whole) = each(("supper.json", copy note(2).bytes), ("supper.png", png("new bun")))
     write_file("slides/{file}", whole[..9])
     put_slide("lunch", note(3), "soup")
@@ -646,13 +653,10 @@ test "a replaced slide keeps its number, though its note is a hard link to anoth
   with_kiosk(() => {
     put_slide("a")
     write_file("slides/b.png", png("b"))
-    main_host().run_function(() => {
-      file_details.make_hard_link("slides/a.json", "slides/b.json") catch e { panic("{e}") }
-    })
-
+    on_machine(() => file_details.make_hard_link("slides/a.json", "slides/b.json"))
     _ = start_kiosk()
     wait(20s)
-    for kind in ["png", "json"] { rename("slides/a.{kind}", "./old.{kind}") }
+    rename_pair("a", "old", folder: ".")
     write_file("slides/b.png", png("new b"))
     wait(1m)
     expect on_screen() == "b" and numbers_played() == "a=1 b=2"
@@ -767,7 +771,7 @@ test "the log has each turn's time, and how it ended" {
     process = start_kiosk()
     wait(13s)
     write_file("sold-out.txt", "Soup")
-    for kind in ["png", "json"] { rename("slides/a.{kind}", "slides/z.{kind}") }
+    rename_pair("a", "z")
     wait(7s)
     stop(process)
 
@@ -782,16 +786,16 @@ test "the rotation carries on after a signal, a kill or a power cut, and a renam
     for name in ["a", "b", "c"] { put_slide(name) }
     process = start_kiosk()
     expect watch(1) == "a"
-    match each(0..3) {
-      0 => stop(process)
-      1 => process.signal(:kill)
+    match each("signal", "kill", "power cut") {
+      "signal" => stop(process)
+      "kill" => process.signal(:kill)
       else => {
-        main_host().run_function(() => io.sync_tree(".") catch e { panic("{e}") })
+        sync_disk()
         power_loss()
       }
     }
 
-    for kind in ["png", "json"] { rename("slides/a.{kind}", "slides/0.{kind}") }
+    rename_pair("a", "0")
     _ = start_kiosk()
     expect watch(3) == "c b 0"
     expect_log_adds_up()
@@ -813,7 +817,7 @@ test "an interrupted turn keeps its time, though the kiosk comes back with an ea
 test "whatever fails, the picture is whole and the log has each turn once" {
   with_kiosk(() => {
     for name in ["a", "b"] { put_slide(name) }
-    main_host().run_function(() => io.sync_tree(".") catch e { panic("{e}") })
+    sync_disk()
     var seen = List<Moment>()
     simulate(() => {
       process = start_command("{arguments} --turn 1s")
@@ -1032,9 +1036,7 @@ fn put_misfit(name: Str, text: Str = note(), picture: Str = "huge") {
 }
 
 fn files_in_pictures() -> List<Text> {
-  main_host().run_function(() => io.list_names("state/pictures") catch e {
-    if e.reason is :missing { [] } else { panic("{e}") }
-  })
+  on_machine(() => io.list_names("state/pictures") catch io.Error { reason: :missing, .. } { [] })
 }
 
 fn times_passed_over(process: HostProcess, name: Str) -> Int {
@@ -1127,9 +1129,7 @@ test "what a slide is owed doesn't change while it's passed over, whatever its s
   })
 }
 
-fn stat_of(path: Path) -> system.Stat? {
-  main_host().run_function(() => io.stat(path) catch e { panic("{e}") })
-}
+fn stat_of(path: Path) -> system.Stat? { on_machine(() => io.stat(path)) }
 
 test "a copy that fails is tried once in 30 seconds, even if two slides have that picture" {
   with_kiosk(() => {
@@ -1159,7 +1159,7 @@ test "a slide that's passed over is reported again only once it has played or ha
     wait(5s)
     write_file("slides/big.json", note(2))
     wait(5s)
-    for kind in ["png", "json"] { rename("slides/big.{kind}", "slides/large.{kind}") }
+    rename_pair("big", "large")
     wait(30s)
     expect process.stderr().count("passed over") == 1
 
@@ -1185,9 +1185,7 @@ fn set_free_bytes(bytes: Int) {
   main_host().edit_disk(disk => { disk.free_bytes = bytes })
 }
 
-fn set_mode(path: Path, mode: Int) {
-  main_host().run_function(() => file_details.chmod(path, mode) catch e { panic("{e}") })
-}
+fn set_mode(path: Path, mode: Int) { on_machine(() => file_details.chmod(path, mode)) }
 
 test "whatever keeps a picture from being copied, its slide gets no time and the others play" {
   with_kiosk(() => {
@@ -1197,12 +1195,12 @@ test "whatever keeps a picture from being copied, its slide gets no time and the
     remove_file("slides/leaving.png")
     picture = "big".pad_end(100_000)
     put_slide("big", note(each(1, 50)), picture)
-    match each(0..6) {
-      0 => limit_files_to(50_000)
-      1 => set_free_bytes(50_000)
-      2 => main_host().edit_disk(disk => disk.denied.push(copy_of(picture)))
-      3 => write_file("{copy_of(picture)}/inside", "")
-      4 => main_host().edit_disk(disk => { disk.folders[copy_of(picture)] = true })
+    match each("too large", "no room", "denied", "full folder", "empty folder", "read-only") {
+      "too large" => limit_files_to(50_000)
+      "no room" => set_free_bytes(50_000)
+      "denied" => main_host().edit_disk(disk => disk.denied.push(copy_of(picture)))
+      "full folder" => write_file("{copy_of(picture)}/inside", "")
+      "empty folder" => main_host().edit_disk(disk => { disk.folders[copy_of(picture)] = true })
       else => set_mode("state/pictures", 0o555)
     }
 
@@ -1362,9 +1360,7 @@ test "a damaged ledger isn't overwritten" {
 
 fn kiosk_time() -> Moment { main_host().run_function(() => Clock.now()) }
 
-fn delete_folder() {
-  main_host().run_function(() => io.remove_tree("slides") catch e { panic("{e}") })
-}
+fn delete_folder() { on_machine(() => io.remove_tree("slides")) }
 
 // Returns one second into a turn of a, which lasts for two.
 fn start_a(text: Str = note(), others: [Str] = []) -> (HostProcess, Showing) {
@@ -1667,7 +1663,7 @@ test "a date that's set back doesn't lengthen a hold, or leave until far ahead" 
 test "whatever fails during a hold, its picture is whole and its time is logged once" {
   with_kiosk(() => {
     put_slide("a")
-    main_host().run_function(() => io.sync_tree(".") catch e { panic("{e}") })
+    sync_disk()
     (process, turn) = start_a()
     rename("slides", "away")
     var seen_for = 0s
@@ -1794,10 +1790,7 @@ test "the preview holds back every other kind of flawed pair, and ignores what a
     write_file("slides/two.jpg", "a second picture")
     write_file("slides/readme.txt", "")
     for file in ["no note.json", "no picture.png", "link.png"] { remove_file("slides/{file}") }
-    main_host().run_function(() => {
-      file_details.make_symlink("plain.png", "slides/link.png") catch e { panic("{e}") }
-    })
-
+    on_machine(() => file_details.make_symlink("plain.png", "slides/link.png"))
     expect_held_back_by_both(6)
   })
 }
@@ -1891,7 +1884,7 @@ test "whichever files can't be read, and however, all other pairs play and are a
 
 test "the preview of an empty folder has nothing, and one that can't be listed has no preview" {
   with_kiosk(() => {
-    main_host().run_function(() => io.make_folders("slides") catch e { panic("{e}") })
+    on_machine(() => io.make_folders("slides"))
     expect preview_of("2027-03-01") == prints(["00:00-24:00 nothing"])
 
     main_host().edit_disk(disk => disk.denied.push("slides"))
@@ -1954,12 +1947,7 @@ fn World.act(edit self, act: Act, step: Int) {
     :cut_note(spot) => @spoil(spot, () => write_file("slides/{spot.name}.json", note()[..9]))
     :remove_picture(spot) => @spoil(spot, () => remove_file("slides/{spot.name}.png"))
     :rename(from, to) => if @slides.swap_remove(from.name) is some(slide) {
-      for kind in ["png", "json"] {
-        if from != to {
-          rename("slides/{from.name}.{kind}", "slides/{to.name}.{kind}")
-        }
-      }
-
+      if from != to { rename_pair(from.name, to.name) }
       @slides[to.name] = slide
     }
     :replace_folder(kept) => {
@@ -2106,7 +2094,7 @@ test "however updates stall and overlap, each slide keeps one number" (updates: 
           if stalled.has(spot.name) { continue }
           edit name = names.get(spot.name) else continue
           former = replace(edit name, "{spot.name}{step}")
-          for kind in ["png", "json"] { rename("slides/{former}.{kind}", "slides/{name}.{kind}") }
+          rename_pair(former, name)
         }
         :restart => {
           process.signal(:kill)
@@ -2169,7 +2157,7 @@ fn Campaign.note_text(self) -> Text {
 
 const campaign_names: List<Text> = ["a", "a-2", "b", "c"]
 
-// The ticket's rules, written plainly and apart from the program's.
+// The rules on days, hours and editions, written plainly and apart from the program's.
 fn may_play(campaigns: [Campaign], day: Day, quarter: Int) -> List<Text> {
   var dated = [0, 1, 2, 3].filter(
     at => (campaigns[at].first_day else 1) <= day <= (campaigns[at].last_day else 7)

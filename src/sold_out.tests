@@ -102,10 +102,10 @@ test "a list that's open for writing as the watcher starts isn't trusted, and it
 
 test "while the list can't be read, only slides with no dishes are cleared" {
   var list = following("Soup")
-  match each(0..4) {
-    0 => io.remove("list")
-    1 => io.save("list", [0xff, 0xfe, 'S', 0])
-    2 => io.save("list", ['S', 0, 'o', 0, 'u', 0, 'p', 0])
+  match each("missing", "UTF-16 with a mark", "UTF-16", "zeros") {
+    "missing" => io.remove("list")
+    "UTF-16 with a mark" => io.save("list", [0xff, 0xfe, 'S', 0])
+    "UTF-16" => io.save("list", ['S', 0, 'o', 0, 'u', 0, 'p', 0])
     else => io.save("list", [0, 0, 0, 0])
   }
 
