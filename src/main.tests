@@ -1,89 +1,38 @@
 // These tests run the real main on a simulated machine, and watch it as the player would. The
 // machine's clock starts just after 09:00 UTC on 2027-03-01.
-import codec
 import file_details
 import io
 import json
-import server/scenarios {
-  CommandResult, HostProcess, consistently, wait_for, main_host, move_clock, power_loss, read_file,
-  read_file_bytes, remove_file, run_command, set_disk_fault, start_command, wait, write_file,
-}
-import sha256
 import sim
-import system
-import time
+import server/scenarios {
+  CommandResult, HostProcess, consistently, main_host, move_clock, power_loss, read_file,
+  read_file_bytes, remove_file, run_command, set_disk_fault, start_command, wait, wait_for,
+  write_file,
+}
 import ./ledger { Played }
 import ./rotation { Rotation }
 import ./samples { note, png }
 import ./screen { Showing }
+import ./scenes/helpers/folders {
+  deal_fields, delete_folder, put_burger_deal_and_plain, put_coffee_pancakes_and_wings,
+  put_large_slide, put_misfit, put_slide, rename_pair, start_a,
+}
+import ./scenes/helpers/machine {
+  arguments, kiosk_time, limit_files_to, megabyte, on_machine, rename, set_clock, set_free_bytes,
+  set_mode, start_kiosk, stat_of, stop, sync_disk,
+}
+import ./scenes/helpers/outputs {
+  copy_of, endings, expect_log_adds_up, expect_to_add_up, is_up, names_of, numbers_played,
+  on_screen, played, played_on, preview_of, prints, showing, time_until_down, times_held_over,
+  times_passed_over, watch,
+}
 
 with scenarios
 
-const arguments = "--slides slides --sold-out sold-out.txt --state state"
-
-fn with_kiosk(scene: fn()) {
-  scenarios.run(main, autostart: false, files: [("sold-out.txt", "")], scene)
-}
-
-// Returns half a second into the first turn.
-fn start_kiosk(options: Str = "") -> HostProcess {
-  process = start_command("{arguments} {options}")
-  wait(2.5s)
-  process
-}
-
-fn put_slide(name: Str, text: Str = note(), picture: Str? = none, folder: Str = "slides") {
-  write_file("{folder}/{name}.png", png(picture else name))
-  write_file("{folder}/{name}.json", text)
-}
-
-// Does something with the files of the kiosk's machine, which isn't expected to fail.
-fn on_machine<R>(act: fn() -> R fails io.Error) -> R {
-  main_host().run_function(() => act() catch e { panic("{e}") })
-}
-
-fn sync_disk() { on_machine(() => io.sync_tree(".")) }
-
-fn rename(from: Path, to: Path) { on_machine(() => io.rename(from, to)) }
-
-// `folder` is where the pair goes.
-fn rename_pair(from: Str, to: Str, folder: Path = "slides") {
-  for kind in ["png", "json"] { rename("slides/{from}.{kind}", "{folder}/{to}.{kind}") }
-}
-
-fn showing() -> Showing? { json.decode<Showing>(try read_file("state/now.json")) }
-
-fn on_screen() -> Text { showing()?.slide else "-" }
-
-// Returns the name that's on the screen in each of some turns, with - for none.
-fn watch(turns: Int, each_lasting: Duration = 10s) -> Text {
-  var names = List<Text>()
-  for _ in 0..turns {
-    names.push(on_screen())
-    wait(each_lasting)
-  }
-
-  names.join(" ")
-}
-
-fn played(path: Str = "state/played.jsonl") -> List<Played> {
-  (read_file(path) else "").lines().map(line => json.decode<Played>(line))
-}
-
-// Checks that the log has each turn once, and that each slide's total is the sum of its turns.
-fn expect_log_adds_up() { expect_to_add_up(played()) }
-
-fn expect_to_add_up(turns: [Played]) {
-  var totals = Map<Int, Int>()
-  for at, turn in turns {
-    totals.get_or_insert(turn.slide, 0) += turn.ms
-    expect turn.turn == at + 1 and turn.total_ms == totals[turn.slide]
-  }
-}
-
-fn stop(process: HostProcess) {
-  process.signal(:term)
-  expect process.wait_for_exit(10s) == 143
+// Runs a scene on a machine that has the program and an empty sold-out list. `settings` are
+// environment variables.
+pub fn with_kiosk(settings: [Str] = [], scene: fn()) {
+  scenarios.run(main, autostart: false, settings: settings, files: [("sold-out.txt", "")], scene)
 }
 
 test "slides take turns by their shares" {
@@ -260,7 +209,8 @@ test "the operator is told once each time that a dish is listed and no slide fea
 }
 
 test "hours and last days go by the kiosk's own time zone" {
-  scenarios.run(main, autostart: false, settings: ["TZ=EST5"], () => {
+  with_kiosk(settings: ["TZ=EST5"], () => {
+    remove_file("sold-out.txt")
     put_slide("early", note(more: `"hours": ["04:00-05:00"]`))
     put_slide("late", note(more: `"hours": ["22:00-02:00"], "last_day": "2027-03-01"`))
     _ = start_kiosk()
@@ -274,18 +224,6 @@ test "hours and last days go by the kiosk's own time zone" {
   })
 }
 
-// Sets the clock to a time in March 2027, such as "05T01:00:00".
-fn set_clock(day_and_time: Str) {
-  moment = time.parse("2027-03-{day_and_time}Z") else panic("that's a time")
-  move_clock(moment - kiosk_time())
-}
-
-fn put_coffee_pancakes_and_wings() {
-  put_slide("coffee", note(more: `"hours": ["06:00-22:00"]`))
-  put_slide("pancakes", note(3, more: `"hours": ["Mon-Fri 06:00-10:30", "Sat-Sun 08:00-12:00"]`))
-  put_slide("wings", note(2, more: `"hours": ["Fri-Sat 21:00-02:00"], "last_day": "2027-03-06"`))
-}
-
 test "Friday night's slide plays on into Saturday, but not past its last day" {
   with_kiosk(() => {
     put_coffee_pancakes_and_wings()
@@ -295,13 +233,6 @@ test "Friday night's slide plays on into Saturday, but not past its last day" {
     expect watch(2, 1s) == shown
   })
 }
-
-// Returns the finished turns that began on this day of March 2027.
-fn played_on(day: Int) -> List<Played> {
-  played().filter(turn => time.date(turn.started).day == day)
-}
-
-fn names_of(turns: [Played]) -> Text { turns.map(turn => turn.name).join(" ") }
 
 test "a slide that's sent ahead waits for its first day, and has no backlog" {
   with_kiosk(() => {
@@ -313,14 +244,6 @@ test "a slide that's sent ahead waits for its first day, and has no backlog" {
     expect played_on(1).size >= 115 and played_on(1).all(turn => turn.name == "plain")
     expect names_of(played_on(2)[..20]).count("launch") == 10
   })
-}
-
-const deal_fields = `"id": "burger", "first_day": "2027-03-02", "last_day": "2027-03-02"`
-
-fn put_burger_deal_and_plain(deal: Str = note(3, more: deal_fields)) {
-  put_slide("burger", note(more: `"id": "burger"`))
-  put_slide("deal", deal)
-  put_slide("plain")
 }
 
 test "a one-day deal takes over its slide's number and total, and hands them back" {
@@ -575,11 +498,6 @@ test "a slide that's replaced or renamed in every turn gets the same turns as if
 
     expect shown == "aabaaaabaa"
   })
-}
-
-// Returns each slide and number that the log has had, once.
-fn numbers_played() -> Text {
-  Set.of(played().map(turn => "{turn.name}={turn.slide}")).keys().sorted().join(" ")
 }
 
 // Returns once lunch and tea have each had a turn.
@@ -1022,25 +940,8 @@ test "a full disk clears the screen and ends the program" {
   })
 }
 
-const megabyte = 1 << 20
-
-fn limit_files_to(bytes: Int) {
-  main_host().edit_disk(disk => { disk.max_file_size = bytes })
-}
-
-// Its picture is 2 MB, and from now on no file over 1 MB can be written.
-fn put_misfit(name: Str, text: Str = note(), picture: Str = "huge") {
-  limit_files_to(3 * megabyte)
-  put_slide(name, text, picture.pad_end(2 * megabyte))
-  limit_files_to(megabyte)
-}
-
 fn files_in_pictures() -> List<Text> {
   on_machine(() => io.list_names("state/pictures") catch io.Error { reason: :missing, .. } { [] })
-}
-
-fn times_passed_over(process: HostProcess, name: Str) -> Int {
-  process.stderr().count("\"{name}\": passed over")
 }
 
 test "the other slides play on past a picture that won't fit" {
@@ -1108,6 +1009,7 @@ test "nothing plays if nothing at all can be written" {
 
 // Just the part of rotation.json that says what each slide is owed.
 data SavedRotation { ledger: SavedLedger }
+
 data SavedLedger { rotation: Rotation }
 
 SavedRotation is json.Json
@@ -1128,8 +1030,6 @@ test "what a slide is owed doesn't change while it's passed over, whatever its s
     expect consistently(100s, () => owed(3) == before)
   })
 }
-
-fn stat_of(path: Path) -> system.Stat? { on_machine(() => io.stat(path)) }
 
 test "a copy that fails is tried once in 30 seconds, even if two slides have that picture" {
   with_kiosk(() => {
@@ -1177,16 +1077,6 @@ test "a slide that's passed over is reported again only once it has played or ha
   })
 }
 
-fn copy_of(picture: Str) -> Text {
-  "state/pictures/{codec.hex(sha256.sha256(png(picture)))}.png"
-}
-
-fn set_free_bytes(bytes: Int) {
-  main_host().edit_disk(disk => { disk.free_bytes = bytes })
-}
-
-fn set_mode(path: Path, mode: Int) { on_machine(() => file_details.chmod(path, mode)) }
-
 test "whatever keeps a picture from being copied, its slide gets no time and the others play" {
   with_kiosk(() => {
     for name in ["a", "b", "leaving"] { put_slide(name) }
@@ -1210,9 +1100,6 @@ test "whatever keeps a picture from being copied, its slide gets no time and the
     expect_log_adds_up()
   })
 }
-
-// Its picture is 100 kB.
-fn put_large_slide(name: Str, text: Str = note()) { put_slide(name, text, name.pad_end(100_000)) }
 
 test "new slides play after a restart, though they fit only once the old copies are gone" {
   with_kiosk(() => {
@@ -1357,49 +1244,6 @@ test "a damaged ledger isn't overwritten" {
     expect read_file("state/rotation.json") == "nonsense"
   })
 }
-
-fn kiosk_time() -> Moment { main_host().run_function(() => Clock.now()) }
-
-fn delete_folder() { on_machine(() => io.remove_tree("slides")) }
-
-// Returns one second into a turn of a, which lasts for two.
-fn start_a(text: Str = note(), others: [Str] = []) -> (HostProcess, Showing) {
-  put_slide("a", text)
-  for name in others { put_slide(name) }
-  process = start_kiosk("--turn 2s")
-  wait(500ms)
-  turn = showing() else panic("a is on screen")
-  expect turn.slide == "a"
-  (process, turn)
-}
-
-// Whether this turn still has the screen. If so, the player has to be able to keep it there.
-fn is_up(turn: Showing) -> Bool {
-  now = showing() else return false
-  if now.started != turn.started { return false }
-  expect now == Showing { ..turn, until: now.until }
-  expect read_file_bytes("state/{now.picture}") is not none
-  expect 0s < now.until - kiosk_time() <= 10s
-  true
-}
-
-// Looks ten times a second until the turn has left the screen, and returns how long that took.
-fn time_until_down(turn: Showing) -> Duration {
-  var waited = 0s
-  while is_up(turn) {
-    expect waited < 2m
-    wait(100ms)
-    waited += 100ms
-  }
-
-  waited
-}
-
-fn endings() -> Text {
-  played().map(turn => "{turn.name} {turn.ending.name}").join(", ")
-}
-
-fn times_held_over(process: HostProcess) -> Int { process.stderr().count("held over") }
 
 test "the last picture stays up until a new folder's slide can follow it" {
   with_kiosk(() => {
@@ -1685,10 +1529,6 @@ test "whatever fails during a hold, its picture is whole and its time is logged 
     expect_log_adds_up()
   })
 }
-
-fn preview_of(date: Str) -> CommandResult { run_command("--slides slides --preview {date}") }
-
-fn prints(lines: [Str]) -> CommandResult { CommandResult { stdout: lines.join("\n") + "\n" } }
 
 test "the preview has a line for each stretch of the day" {
   with_kiosk(() => {
