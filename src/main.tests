@@ -12,7 +12,6 @@ import server/scenarios {
 import ./ledger { Played }
 import ./rotation { Rotation }
 import ./samples { note, png }
-import ./screen { Showing }
 import ./scenes/helpers/folders {
   deal_fields, delete_folder, put_burger_deal_and_plain, put_coffee_pancakes_and_wings,
   put_large_slide, put_misfit, put_slide, rename_pair, start_a,
@@ -26,6 +25,7 @@ import ./scenes/helpers/outputs {
   on_screen, played, played_on, preview_of, prints, showing, time_until_down, times_held_over,
   times_passed_over, watch,
 }
+import ./scenes/helpers/world { Act, Spot, World }
 
 with scenarios
 
@@ -33,18 +33,6 @@ with scenarios
 // environment variables.
 pub fn with_kiosk(settings: [Str] = [], scene: fn()) {
   scenarios.run(main, autostart: false, settings: settings, files: [("sold-out.txt", "")], scene)
-}
-
-test "an incomplete slide waits until it's whole" {
-  with_kiosk(() => {
-    put_slide("a")
-    put_slide("b", note(100))
-    write_file("slides/b.png", png("b")[..100])
-    _ = start_kiosk()
-    expect watch(3) == "a a a"
-    write_file("slides/b.png", png("b"))
-    expect watch(2) == "a b"
-  })
 }
 
 test "hours and last days go by the kiosk's own time zone" {
@@ -1437,93 +1425,6 @@ test "the preview holds back every other kind of flawed pair, and ignores what a
   })
 }
 
-// From now on, just these files in the folder give an error, even for their details.
-fn damage(files: [Text]) {
-  main_host().edit_disk(disk => { disk.denied = files.map(file => "slides/{file}") })
-}
-
-test "a Thumbs.db that can't be read holds nothing back" {
-  with_kiosk(() => {
-    for name in ["a", "b", "c"] { put_slide(name) }
-    write_file("slides/Thumbs.db", "")
-    damage(["Thumbs.db"])
-    _ = start_kiosk("--turn 1s")
-    expect watch(3, 1s) == "a b c"
-    expect preview_of("2027-03-01") == prints([`00:00-24:00 "a" 33.3% "b" 33.3% "c" 33.3%`])
-  })
-}
-
-test "a picture that can't be read holds back only its own slide, and only for that long" {
-  with_kiosk(() => {
-    for name in ["a", "b", "c"] { put_slide(name) }
-    process = start_command("{arguments} --turn 1s")
-    if each(false, true) { wait(5s) }
-    damage(["c.png"])
-    wait(2.5s)
-    expect watch(10, 1s).words().all(name => name is "a" | "b")
-
-    reason = `"c": held back, because it can't be read: access is denied`
-    expect process.stderr().count("held back") == 1 and process.stderr().contains(reason)
-    expect preview_of("2027-03-01") == CommandResult {
-      ..prints([`00:00-24:00 "a" 50.0% "b" 50.0%`]),
-      stderr: "{reason}\n",
-      exit_code: 1,
-    }
-
-    damage([])
-    wait_for(8s, () => on_screen() == "c")
-    wait(2s)
-    expect numbers_played() == "a=1 b=2 c=3"
-    expect_log_adds_up()
-  })
-}
-
-// The last two are subfolders.
-const entries: List<Text> = ["a.png", "a.json", "b.png", "b.json", "a.txt", ".b.png", "c", "a.jpg"]
-
-type Damage = details | contents | details_on_and_off
-
-test "whichever files can't be read, and however, all other pairs play and are admitted on time" (
-  is_damaged: [Bool; 8],
-  how: Damage,
-) {
-  set_time_limit(120s)
-  with_kiosk(() => {
-    for name in ["a", "b"] { put_slide(name) }
-    for file in ["a.txt", ".b.png", "c/inside", "a.jpg/inside"] { write_file("slides/{file}", "") }
-    process = start_kiosk("--turn 1s")
-    damaged = entries.filter(entry => is_damaged[entries.find(entry) else panic("it's there")])
-    whole = ["a", "b", "new"].filter(
-      name => not damaged.has("{name}.png") and not damaged.has("{name}.json")
-    )
-
-    if how is :contents {
-      for file in damaged { set_mode("slides/{file}", 0) }
-    }
-
-    put_slide("new")
-    for second in 0..3 {
-      if how is not :contents { damage(damaged) }
-      if how is :details_on_and_off and second == 1 { damage([]) }
-      wait(1.05s)
-    }
-
-    expect process.stderr().contains(`"new": admitted`)
-    wait(2s)
-    expect Set.of(watch(4, 1s).words().map(name => copy name))
-      == Set.of(whole.map(name => copy name))
-
-    result = preview_of("2027-03-01")
-    expect result.exit_code == if whole.size == 3 { 0 } else { 1 }
-    for name in ["a", "b", "new"] {
-      held_back = "\"{name}\": held back, because it can't be read"
-      expect result.stdout.contains("\"{name}\"") == whole.has(name)
-      expect result.stderr.contains(held_back) == not whole.has(name)
-      expect process.stderr().count(held_back) == if whole.has(name) { 0 } else { 1 }
-    }
-  })
-}
-
 test "the preview of an empty folder has nothing, and one that can't be listed has no preview" {
   with_kiosk(() => {
     on_machine(() => io.make_folders("slides"))
@@ -1552,125 +1453,6 @@ test "a preview needs a real date and no kiosk's files, and a kiosk still needs 
     result = run_command("--slides slides {options}")
     expect result.exit_code == 2 and result.stdout == "" and stat_of("state") is none
   })
-}
-
-table Spot {
-  a
-  b
-  c
-}
-
-table Dish {
-  soup
-  pie
-}
-
-// What head office and the kitchen may do.
-type Act =
-  | put(Spot, Dish)
-  | cut_picture(Spot)
-  | cut_note(Spot)
-  | remove_picture(Spot)
-  | rename(Spot, Spot)
-  | replace_folder(kept: Spot)
-  | sell_out(Dish?)
-  | idle
-
-// What the test knows of the files. Only complete slides are in it.
-data World { slides: Map<Text, (List<u8>, Dish)> = Map(), sold_out: Dish? = none }
-
-fn World.act(edit self, act: Act, step: Int) {
-  match act {
-    :put(spot, dish) => {
-      put_slide(spot.name, note(1, [dish.name]), "picture {step}")
-      @slides[spot.name] = (png("picture {step}"), dish)
-    }
-    :cut_picture(spot) => @spoil(spot, () => write_file("slides/{spot.name}.png", png("")[..99]))
-    :cut_note(spot) => @spoil(spot, () => write_file("slides/{spot.name}.json", note()[..9]))
-    :remove_picture(spot) => @spoil(spot, () => remove_file("slides/{spot.name}.png"))
-    :rename(from, to) => if @slides.swap_remove(from.name) is some(slide) {
-      if from != to { rename_pair(from.name, to.name) }
-      @slides[to.name] = slide
-    }
-    :replace_folder(kept) => {
-      @slides.retain((name, _) => name == kept.name)
-      write_file("next/readme.txt", "")
-      for name, (picture, dish) in @slides {
-        write_file("next/{name}.png", picture)
-        write_file("next/{name}.json", note(1, [dish.name]))
-      }
-
-      rename("slides", "./old{step}")
-      rename("next", "slides")
-    }
-    :sell_out(dish) => {
-      write_file("sold-out.txt", dish?.name else "")
-      @sold_out = dish
-    }
-    :idle => {}
-  }
-}
-
-fn World.spoil(edit self, spot: Spot, how: fn()) {
-  how()
-  @slides.swap_remove(spot.name)
-}
-
-fn World.allows(self, name: Str, picture: [u8]) -> Bool {
-  @slides.get(name) is some((whole, dish)) and whole == picture and @sold_out != dish
-}
-
-fn expect_only_fit_slides_are_shown(acts: [Act]) {
-  with_kiosk(() => {
-    var world = World {}, last: (Showing, List<u8>)? = none
-    for step, spot in Spot.all { world.act(:put(spot, Dish.all[step % 2]), -1 - step) }
-    _ = start_command("{arguments} --turn 1s")
-    wait(2s)
-
-    for step, act in acts {
-      before = copy world
-      world.act(act, step)
-      acted_at = Clock.now()
-      wait(700ms)
-
-      // A turn's picture is still there, unchanged, until the next turn has ended too.
-      if last is some((earlier, picture))
-          and played().all(turn => turn.started <= earlier.started) {
-        expect read_file_bytes("state/{earlier.picture}") == picture
-      }
-
-      now = showing() else {
-        last = none
-        continue
-      }
-
-      picture = read_file_bytes("state/{now.picture}") else panic("the picture is missing")
-
-      // A turn that's held over gets a new `until`, but isn't chosen again.
-      if last.map(seen => Showing { ..seen.0, until: now.until }) != now {
-        expect world.allows(now.slide, picture)
-          or (now.started <= acted_at and before.allows(now.slide, picture))
-      }
-
-      last = (now, picture)
-    }
-
-    // Once all is quiet, and any hold is over, the screen is blank only if it has to be.
-    wait(if world.slides.any((_, slide) => world.sold_out != slide.1) { 5s } else { 62s })
-    expect (on_screen() != "-") == world.slides.any((_, slide) => world.sold_out != slide.1)
-    expect_log_adds_up()
-  })
-}
-
-test "whatever is done to the files, only whole slides that are on sale are shown" (
-  acts: [Act; 16],
-) {
-  set_time_limit(120s)
-  expect_only_fit_slides_are_shown(acts)
-}
-
-test "a slide may be removed in its turn, and the next cut short at once" {
-  expect_only_fit_slides_are_shown([:idle, :idle, :remove_picture(:b), :sell_out(:soup), :idle])
 }
 
 test "whatever is done to the files, a hold bridges an empty folder and keeps no slide waiting" (
