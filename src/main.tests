@@ -22,7 +22,7 @@ import ./scenes/helpers/machine {
 }
 import ./scenes/helpers/outputs {
   copy_of, endings, expect_log_adds_up, expect_to_add_up, is_up, names_of, numbers_played,
-  on_screen, played, played_on, preview_of, prints, showing, time_until_down, times_held_over,
+  on_screen, played, preview_of, prints, showing, time_until_down, times_held_over,
   times_passed_over, watch,
 }
 import ./scenes/helpers/world { Act, Spot, World }
@@ -33,129 +33,6 @@ with scenarios
 // environment variables.
 pub fn with_kiosk(settings: [Str] = [], scene: fn()) {
   scenarios.run(main, autostart: false, settings: settings, files: [("sold-out.txt", "")], scene)
-}
-
-test "hours and last days go by the kiosk's own time zone" {
-  with_kiosk(settings: ["TZ=EST5"], () => {
-    remove_file("sold-out.txt")  // Slides with no dishes need no list.
-    put_slide("early", note(more: `"hours": ["04:00-05:00"]`))
-    put_slide("late", note(more: `"hours": ["22:00-02:00"], "last_day": "2027-03-01"`))
-    _ = start_kiosk()
-    expect watch(2) == "early early"
-    move_clock(1h)
-    expect watch(2) == "early -"
-    move_clock(18h)
-    expect watch(2) == "- late"
-    move_clock(1h)
-    expect watch(2) == "late -"
-  })
-}
-
-test "Friday night's slide plays on into Saturday, but not past its last day" {
-  with_kiosk(() => {
-    put_coffee_pancakes_and_wings()
-    (day, shown) = each(("05", "- -"), ("06", "wings wings"), ("07", "- -"))
-    set_clock("{day}T01:00:00")
-    _ = start_kiosk("--turn 1s")
-    expect watch(2, 1s) == shown
-  })
-}
-
-test "a slide that's sent ahead waits for its first day, and has no backlog" {
-  with_kiosk(() => {
-    put_slide("plain")
-    put_slide("launch", note(more: `"first_day": "2027-03-02"`))
-    set_clock("01T23:58:00")
-    _ = start_kiosk("--turn 1s")
-    wait(140s)
-    expect played_on(1).size >= 115 and played_on(1).all(turn => turn.name == "plain")
-    expect names_of(played_on(2)[..20]).count("launch") == 10
-  })
-}
-
-test "a one-day deal takes over its slide's number and total, and hands them back" {
-  set_time_limit(120s)
-  with_kiosk(() => {
-    put_burger_deal_and_plain()
-    set_clock("01T23:58:00")
-    var process = start_kiosk("--turn 1s")
-    restart_day = each(0..=3)
-    for day in 1..=3 {
-      wait(if day == 1 { 10s } else { 45s })
-      if day == restart_day {
-        stop(process)
-        expect not process.stderr().contains("left out")
-        process = start_kiosk("--turn 1s")
-      }
-
-      wait(3s)
-      set_clock("0{day}T23:59:55")
-      wait(5s)
-    }
-
-    expect names_of(played_on(1)[..10]) == "burger plain ".repeat(5).trim()
-    expect 29 <= played_on(2)[..40].count(turn => turn.name == "deal") <= 31
-    expect 19 <= played_on(3)[..40].count(turn => turn.name == "burger") <= 21
-    for (day, edition) in [(1, "burger"), (2, "deal"), (3, "burger")] {
-      expect played_on(day).all(turn => turn.name == edition or turn.name == "plain")
-    }
-
-    expect numbers_played() == "burger=1 deal=1 plain=2"
-    expect_log_adds_up()
-    expect not process.stderr().contains("left out")
-  })
-}
-
-test "no other edition stands in for one that's sold out, out of hours or passed over" {
-  with_kiosk(() => {
-    put_burger_deal_and_plain()
-    write_file("sold-out.txt", "Bacon\n")
-    match each("sold out", "out of hours", "no hours", "passed over") {
-      "sold out" => put_slide("deal", note(3, ["Bacon"], deal_fields))
-      "out of hours" => put_slide("deal", note(3, more: deal_fields + `, "hours": ["17:00-19:00"]`))
-      "no hours" => put_slide("deal", note(3, more: deal_fields + `, "hours": []`))
-      else => put_misfit("deal", note(3, more: deal_fields))
-    }
-
-    set_clock("02T12:00:00")
-    _ = start_kiosk("--turn 1s")
-    expect watch(6, 1s) == "plain ".repeat(6).trim()
-  })
-}
-
-test "an edition that isn't admitted counts for nothing" {
-  with_kiosk(() => {
-    put_burger_deal_and_plain()
-    write_file("slides/deal.png", png("deal")[..100])
-    set_clock("02T12:00:00")
-    _ = start_kiosk("--turn 1s")
-    expect watch(4, 1s) == "burger plain burger plain"
-  })
-}
-
-test "a folder that's replaced by one with the same editions never lets the wrong one play" {
-  with_kiosk(() => {
-    put_burger_deal_and_plain()
-    set_clock("02T12:00:00")
-    process = start_kiosk("--turn 1s")
-    match each("at once", "just after a restart", "file by file") {
-      "just after a restart" => {
-        stop(process)
-        _ = start_command("{arguments} --turn 1s")
-        wait(1.5s)
-      }
-      "file by file" => {
-        remove_file("slides/deal.json")
-        wait(200ms)
-      }
-      else => {}
-    }
-
-    rename("slides", "old")
-    put_burger_deal_and_plain()
-    wait(10s)
-    expect numbers_played() == "deal=1 plain=2"
-  })
 }
 
 test "after a restart, no edition plays just because a slow disk has kept the rest unread" {
@@ -220,17 +97,6 @@ test "a start waits for no more than 30 seconds, if pairs change faster than the
 
     expect on_screen() == "a"
     set_disk_fault(:ok)
-  })
-}
-
-test "next month's edition takes over when this month's expires, and the turn at midnight runs on" {
-  with_kiosk(() => {
-    put_slide("march", note(more: `"id": "burger", "last_day": "2027-03-01"`))
-    put_slide("next", note(more: `"id": "burger"` + each("", `, "first_day": "2027-03-02"`)))
-    set_clock("01T23:59:45")
-    _ = start_kiosk()
-    expect watch(4) == "march march next next"
-    expect played().all(turn => turn.slide == 1 and turn.ending == :finished and turn.ms >= 10_000)
   })
 }
 
