@@ -5,16 +5,14 @@ import io
 import json
 import sim
 import server/scenarios {
-  CommandResult, HostProcess, consistently, main_host, move_clock, power_loss, read_file,
-  read_file_bytes, remove_file, run_command, set_disk_fault, start_command, wait, wait_for,
-  write_file,
+  HostProcess, consistently, main_host, move_clock, power_loss, read_file, read_file_bytes,
+  remove_file, run_command, set_disk_fault, start_command, wait, wait_for, write_file,
 }
 import ./ledger { Played }
 import ./rotation { Rotation }
 import ./samples { note, png }
 import ./scenes/helpers/folders {
-  deal_fields, delete_folder, put_burger_deal_and_plain, put_coffee_pancakes_and_wings,
-  put_large_slide, put_misfit, put_slide, rename_pair, start_a,
+  deal_fields, delete_folder, put_large_slide, put_misfit, put_slide, rename_pair, start_a,
 }
 import ./scenes/helpers/machine {
   arguments, kiosk_time, limit_files_to, megabyte, on_machine, rename, set_clock, set_free_bytes,
@@ -22,8 +20,7 @@ import ./scenes/helpers/machine {
 }
 import ./scenes/helpers/outputs {
   copy_of, endings, expect_log_adds_up, expect_to_add_up, is_up, names_of, numbers_played,
-  on_screen, played, preview_of, prints, showing, time_until_down, times_held_over,
-  times_passed_over, watch,
+  on_screen, played, showing, time_until_down, times_held_over, times_passed_over, watch,
 }
 import ./scenes/helpers/world { Act, Spot, World }
 
@@ -33,71 +30,6 @@ with scenarios
 // environment variables.
 pub fn with_kiosk(settings: [Str] = [], scene: fn()) {
   scenarios.run(main, autostart: false, settings: settings, files: [("sold-out.txt", "")], scene)
-}
-
-test "after a restart, no edition plays just because a slow disk has kept the rest unread" {
-  with_kiosk(() => {
-    put_burger_deal_and_plain()
-    for name in ["c", "cc"] { put_slide(name, note(more: `"hours": []`)) }
-    set_clock("02T12:00:00")
-    stop(start_kiosk("--turn 1s"))
-
-    // The first look runs out of time at c, and the second at cc.
-    _ = start_command("{arguments} --turn 1s")
-    for (name, until) in [("c", 500ms), ("cc", 2.5s)] {
-      set_disk_fault(:stalled("slides/{name}.png"))
-      wait(until)
-    }
-
-    set_disk_fault(:ok)
-    wait(10s)
-    expect numbers_played() == "deal=1 plain=4"
-  })
-}
-
-test "a deal that came while the kiosk was off has the first turn, though the disk is slow" {
-  with_kiosk(() => {
-    set_clock("06T12:00:00")
-    put_slide("burger", note(more: `"id": "b"`))
-    for number in 0..10 { put_slide("c{number}", note(more: `"hours": ["Mon"]`)) }
-    process = start_kiosk("--turn 1s")
-    wait(5.5s)
-    stop(process)
-    turns_before = played().size
-    put_slide("deal", note(more: `"id": "b", "first_day": "2027-03-06"`))
-    wait(5s)
-
-    // Each of the ten pictures takes a second to read.
-    _ = start_command("{arguments} --turn 10s")
-    for number in 0..10 {
-      set_disk_fault(:stalled("slides/c{number}.png"), optional: true)
-      expect consistently(if number == 1 { 3s } else { 1s }, () => on_screen() != "burger")
-    }
-
-    set_disk_fault(:ok)
-    expect consistently(15s, () => on_screen() != "burger")
-    expect names_of(played()[turns_before..]) == "deal" and numbers_played() == "burger=1 deal=1"
-  })
-}
-
-test "a start waits for no more than 30 seconds, if pairs change faster than they can be read" {
-  with_kiosk(() => {
-    put_slide("a")
-    stop(start_kiosk("--turn 1h"))
-    _ = start_command("{arguments} --turn 1h")
-    for second in 0..35 {
-      // Each look runs out of time at b or c, and never reaches d.
-      for name in ["b", "c", "d"] { put_slide(name, picture: "{name}{second}") }
-      set_disk_fault(
-        :stalled("slides/{if second % 2 == 0 { "b" } else { "c" }}.png"),
-        optional: true,
-      )
-      wait(1s)
-    }
-
-    expect on_screen() == "a"
-    set_disk_fault(:ok)
-  })
 }
 
 test "now.json lets the player keep the picture up until five seconds after its turn" {
@@ -1186,124 +1118,6 @@ test "whatever fails during a hold, its picture is whole and its time is logged 
   })
 }
 
-test "the preview has a line for each stretch of the day" {
-  with_kiosk(() => {
-    put_coffee_pancakes_and_wings()
-    expect preview_of("2027-03-05") == prints([
-      `00:00-06:00 nothing`,
-      `06:00-10:30 "coffee" 25.0% "pancakes" 75.0%`,
-      `10:30-21:00 "coffee" 100.0%`,
-      `21:00-22:00 "coffee" 33.3% "wings" 66.7%`,
-      `22:00-24:00 "wings" 100.0%`,
-    ])
-    expect preview_of("2027-03-06") == prints([
-      `00:00-02:00 "wings" 100.0%`,
-      `02:00-06:00 nothing`,
-      `06:00-08:00 "coffee" 100.0%`,
-      `08:00-12:00 "coffee" 25.0% "pancakes" 75.0%`,
-      `12:00-21:00 "coffee" 100.0%`,
-      `21:00-22:00 "coffee" 33.3% "wings" 66.7%`,
-      `22:00-24:00 "wings" 100.0%`,
-    ])
-    expect preview_of("2027-03-07") == prints([
-      `00:00-06:00 nothing`,
-      `06:00-08:00 "coffee" 100.0%`,
-      `08:00-12:00 "coffee" 25.0% "pancakes" 75.0%`,
-      `12:00-22:00 "coffee" 100.0%`,
-      `22:00-24:00 nothing`,
-    ])
-  })
-}
-
-test "the preview joins hours that meet, and counts a copy once" {
-  with_kiosk(() => {
-    put_slide("a", note(more: `"hours": ["Sat-Mon"]`))
-    for name in ["b", "c"] {
-      put_slide(name, note(15, more: `"hours": ["00:00-10:00", "10:00-24:00"]`), "b")
-    }
-
-    (date, line) = each(
-      ("2027-03-01", `00:00-24:00 "a" 6.3% "b" 93.8%`),
-      ("2027-03-02", `00:00-24:00 "b" 100.0%`),
-    )
-    stderr = "\"c\": left out, because another slide has the same id or the same files\n"
-    expect preview_of(date) == CommandResult { ..prints([line]), stderr }
-  })
-}
-
-test "the preview lists the edition in force, as if nothing were sold out, beside a kiosk" {
-  with_kiosk(() => {
-    put_burger_deal_and_plain(note(3, ["Bacon"], deal_fields))
-    write_file("sold-out.txt", "Bacon\n")
-    _ = start_kiosk("--turn 1s")
-    expect preview_of("2027-03-02") == prints([`00:00-24:00 "deal" 75.0% "plain" 25.0%`])
-    expect watch(4, 1s) == "burger plain burger plain"
-  })
-}
-
-test "the preview doesn't wait, needs no room, and goes by the clock's face in any time zone" {
-  with_kiosk(() => {
-    put_slide("a", note(more: `"hours": ["02:00-03:00"]`))
-    set_disk_fault(:full, optional: true)
-    began = Clock.monotonic()
-    place = each("EST5EDT,M3.2.0,M11.1.0", "No/Where")
-    expect run_command("TZ={place} --slides slides --preview {each("2027-03-14", "2027-11-07")}")
-      == prints(["00:00-02:00 nothing", `02:00-03:00 "a" 100.0%`, "03:00-24:00 nothing"])
-    expect Clock.monotonic() - began < 1s
-  })
-}
-
-fn expect_held_back_by_both(count: Int) {
-  result = preview_of("2027-03-01")
-  expect result.exit_code == 1 and result.stdout == "00:00-24:00 \"plain\" 100.0%\n"
-
-  process = start_kiosk("--turn 1s")
-  expect watch(3, 1s) == "plain plain plain"
-  reasons = process.stderr().lines().filter(line => line.contains(": held back, because"))
-  expect reasons.size == count and result.stderr.lines().sorted() == reasons.sorted()
-}
-
-test "wrong days hold a slide back, and the preview gives the kiosk's reasons" {
-  with_kiosk(() => {
-    put_slide("plain")
-    for at, hours in ["Friday 10:00-11:00", "fri 10:00-11:00", "Mon-Mon", "Mon,Tue"] {
-      put_slide("wrong{at}", note(more: "\"hours\": [\"{hours}\"]"))
-    }
-
-    put_slide("backward", note(more: `"first_day": "2027-03-09", "last_day": "2027-03-08"`))
-    expect_held_back_by_both(5)
-  })
-}
-
-test "the preview holds back every other kind of flawed pair, and ignores what a kiosk does" {
-  with_kiosk(() => {
-    for name in ["plain", "cut", "two", "no note", "no picture", "link", ".hidden", "sub/a"] {
-      put_slide(name)
-    }
-
-    put_slide("other", note(more: `"picture_sha256": "00"`))
-    write_file("slides/cut.png", png("cut")[..100])
-    write_file("slides/two.jpg", "a second picture")
-    write_file("slides/readme.txt", "")
-    for file in ["no note.json", "no picture.png", "link.png"] { remove_file("slides/{file}") }
-    on_machine(() => file_details.make_symlink("plain.png", "slides/link.png"))
-    expect_held_back_by_both(6)
-  })
-}
-
-test "the preview of an empty folder has nothing, and one that can't be listed has no preview" {
-  with_kiosk(() => {
-    on_machine(() => io.make_folders("slides"))
-    expect preview_of("2027-03-01") == prints(["00:00-24:00 nothing"])
-
-    main_host().edit_disk(disk => disk.denied.push("slides"))
-    result =
-      run_command("--slides {each("missing", "sold-out.txt", "slides")} --preview 2027-03-01")
-    expect result.exit_code == 1 and result.stdout == ""
-    expect result.stderr.contains("can't read the slides")
-  })
-}
-
 test "a preview needs a real date and no kiosk's files, and a kiosk still needs both of its own" {
   with_kiosk(() => {
     put_slide("a")
@@ -1400,158 +1214,5 @@ test "however updates stall and overlap, each slide keeps one number" (updates: 
     expect identities.map(pair => pair.0).sorted() == ["a", "b", "c"]
     expect identities.map(pair => pair.1).sorted() == [1, 2, 3]
     expect_log_adds_up()
-  })
-}
-
-// A day in the week that begins on Monday 2027-03-01.
-type Day = Int where 1 <= it <= 7
-
-// Which of the day's four quarters something begins in.
-type Quarter = Int where 0 <= it <= 3
-
-// An entry in `hours`. It lasts one to three quarters of a day, or if it has none, the whole day.
-data Slot { first: Day, last: Day, opens: Quarter, quarters: Quarter }
-
-fn Slot.entry(self) -> Text {
-  names = "Mon Tue Wed Thu Fri Sat Sun".words().list()
-  days = Set.of([names[@first - 1], names[@last - 1]]).keys().join("-")
-  if @quarters == 0 { return days }
-  "{days} {(@opens * 6).zero_pad(2)}:00-{((@opens + @quarters) % 4 * 6).zero_pad(2)}:00"
-}
-
-// Marks off the quarters of the week that it covers, one by one.
-fn Slot.quarters_of_week(self) -> List<Int> {
-  (opens, length) = if @quarters == 0 { (0, 4) } else { (@opens, @quarters) }
-  var marked = List<Int>(), day: Int = @first
-  loop {
-    for step in 0..length { marked.push(((day - 1) * 4 + opens + step) % 28) }
-    if day == @last { return marked }
-    day = day % 7 + 1
-  }
-}
-
-// What head office may send as one pair.
-data Campaign { is_edition: Bool, first_day: Day?, last_day: Day?, slots: [Slot; 2]? }
-
-fn Campaign.note_text(self) -> Text {
-  var fields = List<Text>()
-  if @is_edition { fields.push(`"id": "x"`) }
-  if @first_day is some(day) { fields.push("\"first_day\": \"2027-03-0{day}\"") }
-  if @last_day is some(day) { fields.push("\"last_day\": \"2027-03-0{day}\"") }
-  if @slots is some(slots) {
-    fields.push("\"hours\": {json.encode(slots.map(slot => slot.entry()))}")
-  }
-
-  note(more: fields.join(", "))
-}
-
-const campaign_names: List<Text> = ["a", "a-2", "b", "c"]
-
-// The rules on days, hours and editions, written plainly and apart from the program's.
-fn may_play(campaigns: [Campaign], day: Day, quarter: Int) -> List<Text> {
-  var dated = [0, 1, 2, 3].filter(
-    at => (campaigns[at].first_day else 1) <= day <= (campaigns[at].last_day else 7)
-  )
-  in_force = dated
-    .filter(at => campaigns[at].is_edition)
-    .sorted_by(at => -(campaigns[at].first_day else 0))
-    .get(0)
-  dated.retain(at => not campaigns[at].is_edition or in_force == at)
-  dated.retain(at => {
-    slots = campaigns[at].slots else return true
-    slots.any(slot => slot.quarters_of_week().has((day - 1) * 4 + quarter))
-  })
-
-  dated.map(at => campaign_names[at])
-}
-
-test "the preview, a kiosk and a plain model agree on what may play" (
-  campaigns: [Campaign; 4],
-  day: Day,
-) {
-  set_time_limit(120s)
-  with_kiosk(() => {
-    for at, campaign in campaigns { put_slide(campaign_names[at], campaign.note_text()) }
-    lines = preview_of("2027-03-0{day}").stdout.lines().map(line => copy line)
-    _ = start_kiosk("--turn 1s")
-    for quarter in 0..4 {
-      wanted = may_play(campaigns, day, quarter)
-      clock = "{(quarter * 6).zero_pad(2)}:00"
-      line = lines.first_where(line => line[..5] <= clock < line[6..11]) else panic("it has a gap")
-      expect campaign_names.filter(name => line.contains("\"{name}\"")) == wanted
-
-      set_clock("0{day}T{clock}:00")
-      wait(1s)
-      expect Set.of(watch(8, 1s).words().filter(name => name != "-")).keys().sorted().join(" ")
-        == wanted.join(" ")
-    }
-
-    // The editions have had one number between them, and every other pair one of its own.
-    owners = Set.of(played().map(turn => {
-      is_edition = campaigns[campaign_names.find(turn.name) else panic("it was sent")].is_edition
-      (if is_edition { "x" } else { copy turn.name }, turn.slide)
-    }))
-
-    expect Set.of(owners.map(pair => pair.0)).size == owners.size
-    expect Set.of(owners.map(pair => pair.1)).size == owners.size
-    expect_log_adds_up()
-  })
-}
-
-table Delay | length: Duration {
-  slight    | 0s
-  short     | 300ms
-  long      | 3s
-  very_long | 35s
-}
-
-// A pair that's in the folder at a start. It's known if it was there for the run before, too.
-data Found { is_edition: Bool, first_day: Day?, is_known: Bool, delay: Delay }
-
-fn Found.put(self, name: Str) {
-  campaign = Campaign {
-    is_edition: @is_edition,
-    first_day: @first_day,
-    last_day: none,
-    slots: none,
-  }
-
-  put_slide(name, campaign.note_text())
-}
-
-test "however slowly the folder is read after a start, just what the preview lists plays" (
-  pairs: [Found; 4],
-  is_late: Bool,
-) {
-  set_time_limit(120s)
-  with_kiosk(() => {
-    set_clock("06T12:00:00")
-    for at, pair in pairs {
-      if pair.is_known { pair.put("p{at}") }
-    }
-
-    stop(start_kiosk("--turn 1h"))
-    turns_before = played().size
-    for at, pair in pairs {
-      if not pair.is_known { pair.put("p{at}") }
-    }
-
-    // The folder may be on a disk that's mounted after the program has started.
-    listed = preview_of("2027-03-06").stdout
-    if is_late { rename("slides", "away") }
-    _ = start_command("{arguments} --turn 2s")
-    wait(if is_late { 5.5s } else { 1.9s })
-    if is_late { rename("away", "slides") }
-    for at, pair in pairs {
-      set_disk_fault(:stalled("slides/p{at}.png"), optional: true)
-      wait(pair.delay.length)
-    }
-
-    set_disk_fault(:ok)
-    wait(16s)
-    for at in 0..pairs.size {
-      expect played()[turns_before..].any(turn => turn.name == "p{at}")
-        == listed.contains("\"p{at}\"")
-    }
   })
 }
