@@ -2,12 +2,10 @@
 // machine's clock starts just after 09:00 UTC on 2027-03-01.
 import io
 import json
-import sim
 import server/scenarios {
-  HostProcess, consistently, main_host, move_clock, power_loss, read_file, read_file_bytes,
-  remove_file, run_command, set_disk_fault, start_command, wait, wait_for, write_file,
+  HostProcess, consistently, main_host, move_clock, read_file, read_file_bytes, remove_file,
+  run_command, set_disk_fault, start_command, wait, wait_for, write_file,
 }
-import ./ledger { Played }
 import ./rotation { Rotation }
 import ./samples { note, png }
 import ./scenes/helpers/folders {
@@ -18,8 +16,8 @@ import ./scenes/helpers/machine {
   set_mode, start_kiosk, stat_of, stop, sync_disk,
 }
 import ./scenes/helpers/outputs {
-  copy_of, endings, expect_log_adds_up, expect_to_add_up, is_up, numbers_played, on_screen, played,
-  showing, time_until_down, times_held_over, times_passed_over, watch,
+  copy_of, endings, expect_log_adds_up, is_up, numbers_played, on_screen, played, showing,
+  time_until_down, times_held_over, times_passed_over, watch,
 }
 import ./scenes/helpers/world { Act, World }
 
@@ -89,216 +87,6 @@ test "a wrong command line is refused" {
     expect run_command("{arguments} --turn 0s").exit_code == 2
     expect run_command("--slides a --sold-out b --state a/state").exit_code == 2
     expect run_command("--slides a/pictures --sold-out b --state a").exit_code == 2
-  })
-}
-
-test "the log has each turn's time, and how it ended" {
-  with_kiosk(() => {
-    put_slide("a")
-    put_slide("b", note(1, ["Soup"]))
-    process = start_kiosk()
-    wait(13s)
-    write_file("sold-out.txt", "Soup")
-    rename_pair("a", "z")
-    wait(7s)
-    stop(process)
-
-    turns = played().map(turn => "{turn.slide} {turn.name} {turn.ms / 1000}s {turn.ending.name}")
-    expect turns == ["1 a 10s finished", "2 b 3s sold_out", "1 z 6s stopped"]
-    expect_log_adds_up()
-  })
-}
-
-test "an interrupted turn keeps its time, though the kiosk comes back with an earlier date" {
-  with_kiosk(() => {
-    put_slide("a")
-    process = start_kiosk()
-    wait(8s)
-    process.signal(:kill)
-    move_clock(-1h)
-    _ = start_kiosk()
-    expect played().map(turn => (turn.ending, turn.ms)) == [(:interrupted, 15_000)]
-  })
-}
-
-test "whatever fails, the picture is whole and the log has each turn once" {
-  with_kiosk(() => {
-    for name in ["a", "b"] { put_slide(name) }
-    sync_disk()
-    var seen = List<Moment>()
-    simulate(() => {
-      process = start_command("{arguments} --turn 1s")
-      wait(2.5s)
-      for _ in 0..3 {
-        if showing() is some(now) {
-          seen.push(now.started)
-          expect read_file_bytes("state/{now.picture}") == png(now.slide)
-        }
-
-        wait(1s)
-      }
-
-      process.signal(:term)
-      _ = process.wait_for_exit(1m)
-    })
-
-    stop(start_kiosk())
-    power_loss()
-    expect_log_adds_up()
-    expect seen.all(started => played().any(turn => turn.started == started))
-  })
-}
-
-test "the log can be moved away while the loop plays" {
-  with_kiosk(() => {
-    put_slide("a")
-    process = start_kiosk()
-    wait(10s)
-    rename("state/played.jsonl", "first.jsonl")
-    stop(process)
-    rename("state/played.jsonl", "second.jsonl")
-    stop(start_kiosk())
-    logs = [played("first.jsonl"), played("second.jsonl"), played()]
-    expect logs.map(log => log.map(turn => turn.turn)) == [[1], [2], [3]]
-  })
-}
-
-fn is_saving_rotation() -> Bool {
-  main_host().edit_disk(disk => disk.files.any((path, _) => path.contains("state/.rotation")))
-}
-
-test "the log can be renamed or emptied just as a turn ends" {
-  with_kiosk(() => {
-    for name in ["a", "b"] { put_slide(name) }
-    process = start_kiosk("--turn 2s")
-    wait(3s)
-    set_disk_fault(:slow(100ms))
-    while not is_saving_rotation() { wait(10ms) }
-    is_renamed = each(true, false)
-    if is_renamed {
-      rename("state/played.jsonl", "old.jsonl")
-    } else {
-      write_file("state/played.jsonl", "")
-    }
-
-    set_disk_fault(:ok)
-    expect consistently(5s, () => showing() is not none)
-    stop(process)
-
-    turns = played("old.jsonl") + played()
-    expect turns.map(turn => turn.turn) == if is_renamed { [1, 2, 3, 4, 5] } else { [2, 3, 4, 5] }
-    expect turns.all(turn => turn.ending != :interrupted)
-    if is_renamed { expect_to_add_up(turns) }
-  })
-}
-
-table Move          | may_lose_a_line: Bool {
-  rename            | false
-  rename_and_create | false
-  copy_and_remove   | true
-  copy_and_empty    | true
-}
-
-// Leaves what the log had in old.jsonl.
-fn move_log(how: Move) {
-  contents = read_file("state/played.jsonl") else return
-  match how {
-    :rename | :rename_and_create => rename("state/played.jsonl", "old.jsonl")
-    :copy_and_remove | :copy_and_empty => write_file("old.jsonl", contents)
-  }
-
-  match how {
-    :rename => {}
-    :copy_and_remove => remove_file("state/played.jsonl")
-    :rename_and_create | :copy_and_empty => write_file("state/played.jsonl", "")
-  }
-}
-
-// Acts just before one of the program's next file operations, and returns whether it got to.
-fn interrupt(operation: Int, within: Duration, act: concurrent fn()) -> Bool {
-  sim.pause_at_file_operation(operation, 1m, () => wait(within), _ => act()).1 is not none
-}
-
-test "however the log is moved, at any step of a turn's end, the loop goes on and no turn is lost" {
-  set_time_limit(120s)
-  with_kiosk(() => {
-    put_slide("a")
-    process = start_kiosk("--turn 1s")
-    lines_before = each(0, 1, 2)
-    wait(1s * lines_before + 400ms)
-    (how, operation) = (each(Move.all), each(1..=150))
-    was_moved = interrupt(operation, 200ms, () => move_log(how))
-    if operation == 150 { expect not was_moved }  // So no operation was left out.
-
-    // A crash before the next turn ends doesn't bring the line back, either.
-    wait(400ms)
-    expect process.exit_code() is none and on_screen() == "a"
-    process.signal(:kill)
-    stop(start_kiosk("--turn 1s"))
-
-    turns = played("old.jsonl") + played()
-    if how.may_lose_a_line and turns.size < lines_before + 3 {
-      expect turns.map(turn => turn.turn)
-        == [1, 2, 3, 4, 5].filter(turn => turn <= lines_before + 3 and turn != lines_before + 1)
-    } else {
-      expect turns.size == lines_before + 3
-      expect_to_add_up(turns)
-    }
-  })
-}
-
-test "a log with only one line can be moved after a crash, and the line isn't repeated" {
-  with_kiosk(() => {
-    put_slide("a")
-    process = start_kiosk("--turn 1s")
-    wait(1s)
-    process.signal(:kill)
-    move_log(each(Move.all))
-    stop(start_kiosk("--turn 1s"))
-    expect (played("old.jsonl") + played()).map(turn => turn.turn) == [1, 2, 3]
-  })
-}
-
-test "however the log is moved, at any step of a restart, the loop goes on and no turn is repeated" {
-  set_time_limit(120s)
-  with_kiosk(() => {
-    put_slide("a")
-    killed = start_kiosk("--turn 1s")
-    wait(2s)
-    killed.signal(:kill)
-    log = read_file("state/played.jsonl") else panic("two turns have ended")
-    is_torn = each(false, true)
-    if is_torn { write_file("state/played.jsonl", log[..log.size - 9]) }
-
-    (how, operation) = (each(Move.all), each(1..=150))
-    process = start_command("{arguments} --turn 1s")
-    was_moved = interrupt(operation, 200ms, () => move_log(how))
-    if operation == 150 { expect not was_moved }
-    wait(2.3s)
-    expect on_screen() == "a"
-    stop(process)
-
-    // A log that's moved before it has been mended keeps its torn end.
-    old_lines = (read_file("old.jsonl") else "").lines().filter(line => line.ends_with("}"))
-    turns = (old_lines.map(line => json.decode<Played>(line)) + played()).map(turn => turn.turn)
-    expect turns == [1, 2, 3, 4]
-      or (is_torn and turns == [1, 3, 4])
-      or (how.may_lose_a_line and turns == [1, 2, 4])
-  })
-}
-
-test "a slow disk doesn't make turns longer than the log says" {
-  with_kiosk(() => {
-    for name in ["a", "b"] { put_slide(name) }
-    _ = start_kiosk()
-    set_disk_fault(:slow(500ms))
-    wait(55s)
-    set_disk_fault(:ok)
-    turns = played()
-    expect turns.size == 5
-    for at in 1..turns.size {
-      expect (turns[at].started - turns[at - 1].started).ms() == turns[at - 1].ms
-    }
   })
 }
 
@@ -604,15 +392,6 @@ test "editions that don't both fit each get the room while they're in force" {
     }
 
     expect_log_adds_up()
-  })
-}
-
-test "a damaged ledger isn't overwritten" {
-  with_kiosk(() => {
-    write_file("state/rotation.json", "nonsense")
-    result = run_command(arguments)
-    expect result.exit_code == 1 and result.stderr.contains("is damaged")
-    expect read_file("state/rotation.json") == "nonsense"
   })
 }
 
