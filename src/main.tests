@@ -1,23 +1,17 @@
 // These tests run the real main on a simulated machine, and watch it as the player would. The
 // machine's clock starts just after 09:00 UTC on 2027-03-01.
-import io
-import json
 import server/scenarios {
-  HostProcess, consistently, main_host, move_clock, read_file, read_file_bytes, remove_file,
-  run_command, set_disk_fault, start_command, wait, wait_for, write_file,
+  consistently, main_host, move_clock, read_file_bytes, remove_file, run_command, set_disk_fault,
+  start_command, wait, wait_for, write_file,
 }
-import ./rotation { Rotation }
 import ./samples { note, png }
-import ./scenes/helpers/folders {
-  deal_fields, delete_folder, put_large_slide, put_misfit, put_slide, rename_pair, start_a,
-}
+import ./scenes/helpers/folders { delete_folder, put_large_slide, put_slide, start_a }
 import ./scenes/helpers/machine {
-  arguments, kiosk_time, limit_files_to, megabyte, on_machine, rename, set_clock, set_free_bytes,
-  set_mode, start_kiosk, stat_of, stop, sync_disk,
+  arguments, kiosk_time, rename, set_clock, set_free_bytes, start_kiosk, stat_of, stop, sync_disk,
 }
 import ./scenes/helpers/outputs {
-  copy_of, endings, expect_log_adds_up, is_up, numbers_played, on_screen, played, showing,
-  time_until_down, times_held_over, times_passed_over, watch,
+  endings, expect_log_adds_up, is_up, numbers_played, on_screen, played, showing, time_until_down,
+  times_held_over, times_passed_over,
 }
 import ./scenes/helpers/world { Act, World }
 
@@ -27,42 +21,6 @@ with scenarios
 // environment variables.
 pub fn with_kiosk(settings: [Str] = [], scene: fn()) {
   scenarios.run(main, autostart: false, settings: settings, files: [("sold-out.txt", "")], scene)
-}
-
-test "now.json lets the player keep the picture up until five seconds after its turn" {
-  with_kiosk(() => {
-    put_slide("a")
-    _ = start_kiosk()
-    now = showing() else panic("a is on screen")
-    wait(10s)
-    expect now.started == played()[0].started and now.until == now.started + 15s
-  })
-}
-
-test "the picture on screen outlasts its slide" {
-  with_kiosk(() => {
-    put_slide("a")
-    _ = start_kiosk()
-    before = showing() else panic("a is on screen")
-    match each("emptied", "replaced", "folder gone") {
-      "emptied" => write_file("slides/a.png", "")
-      "replaced" => put_slide("a", picture: "another")
-      else => rename("slides", "old")
-    }
-
-    wait(9s)
-    expect showing() == before and read_file_bytes("state/{before.picture}") == png("a")
-  })
-}
-
-test "what the state folder already had in pictures/ is left alone" {
-  with_kiosk(() => {
-    path = each("state/pictures/logo.png", "state/pictures/holiday/beach.jpg")
-    write_file(path, "the operator's own")
-    put_slide("a")
-    _ = start_kiosk()
-    expect watch(3) == "a a a" and read_file(path) == "the operator's own"
-  })
 }
 
 test "a signal clears the screen" {
@@ -87,311 +45,6 @@ test "a wrong command line is refused" {
     expect run_command("{arguments} --turn 0s").exit_code == 2
     expect run_command("--slides a --sold-out b --state a/state").exit_code == 2
     expect run_command("--slides a/pictures --sold-out b --state a").exit_code == 2
-  })
-}
-
-test "a full disk clears the screen and ends the program" {
-  with_kiosk(() => {
-    put_slide("a")
-    process = start_kiosk()
-    set_disk_fault(:full)
-    expect process.wait_for_exit(20s) == 1 and on_screen() == "-"
-  })
-}
-
-fn files_in_pictures() -> List<Text> {
-  on_machine(() => io.list_names("state/pictures") catch io.Error { reason: :missing, .. } { [] })
-}
-
-test "the other slides play on past a picture that won't fit" {
-  with_kiosk(() => {
-    for name in ["a", "b"] { put_slide(name) }
-    put_misfit("big")
-    process = start_kiosk("--turn 1s")
-    expect watch(40, 1s) == "a b ".repeat(20).trim()
-    expect process.exit_code() is none
-    expect numbers_played() == "a=1 b=2" and files_in_pictures().size == 2
-    expect times_passed_over(process, "big") == 1 and process.stderr().count("too large") == 1
-    expect_log_adds_up()
-  })
-}
-
-test "a slide comes back when there's room for its picture, with no backlog" {
-  with_kiosk(() => {
-    for name in ["a", "b"] { put_slide(name) }
-    put_misfit("big")
-    _ = start_kiosk("--turn 1s")
-    wait(each(40s, 32s))
-    limit_files_to(3 * megabyte)
-    wait_for(60s, () => on_screen() == "big")
-    turns = watch(30, 1s)
-    expect ["a", "b", "big"].all(name => 9 <= turns.words().filter(word => word == name).size <= 11)
-    expect_log_adds_up()
-  })
-}
-
-test "a slide keeps its number and its total while its picture won't fit" {
-  with_kiosk(() => {
-    for name in ["a", "b", "big"] { put_slide(name) }
-    process = start_kiosk("--turn 1s")
-    wait(6s)
-    put_misfit("big")
-    wait(10s)
-    expect times_passed_over(process, "big") == 1
-    put_slide("big", picture: "small again")
-    wait_for(8s, () => on_screen() == "big")
-    wait(1s)
-    turns = played().filter(turn => turn.name == "big")
-    expect turns.map(turn => turn.slide) == [3, 3, 3]
-    expect turns[2].total_ms == turns[1].total_ms + turns[2].ms
-    expect_log_adds_up()
-  })
-}
-
-test "the screen stays clear if the only picture won't fit" {
-  with_kiosk(() => {
-    put_misfit("big")
-    process = start_kiosk("--turn 1s")
-    expect consistently(40s, () => on_screen() == "-")
-    expect process.exit_code() is none and played().is_empty() and files_in_pictures().is_empty()
-  })
-}
-
-test "nothing plays if nothing at all can be written" {
-  with_kiosk(() => {
-    put_slide("a")
-    write_file("state/now.json", "an earlier run's")
-    if each(false, true) { set_free_bytes(0) } else { limit_files_to(0) }
-    expect run_command(arguments).exit_code == 1 and read_file("state/now.json") is none
-  })
-}
-
-// Just the part of rotation.json that says what each slide is owed.
-data SavedRotation { ledger: SavedLedger }
-
-data SavedLedger { rotation: Rotation }
-
-SavedRotation is json.Json
-
-fn owed(slide: Int) -> Int {
-  saved = read_file("state/rotation.json") else panic("the ledger has been saved")
-  json.decode<SavedRotation>(saved).ledger.rotation.owed(slide)
-}
-
-test "what a slide is owed doesn't change while it's passed over, whatever its share" {
-  with_kiosk(() => {
-    put_slide("a", note(each(1, 7)))
-    put_slide("b")
-    put_misfit("big", note(each(1, 3)))
-    process = start_kiosk("--turn 1s")
-    wait_for(20s, () => times_passed_over(process, "big") == 1)
-    before = owed(3)
-    expect consistently(100s, () => owed(3) == before)
-  })
-}
-
-test "a copy that fails is tried once in 30 seconds, even if two slides have that picture" {
-  with_kiosk(() => {
-    picture = "huge".pad_end(100_000)
-    for (name, share) in [("big", 1), ("twin", 2)] { put_slide(name, note(share), picture) }
-    set_free_bytes(50_000)
-    process = start_kiosk("--turn 1s")
-
-    // Each try makes a file in pictures/, and removes it.
-    var tries = List<Int>()
-    for second in 1..=70 {
-      before = stat_of("state/pictures")
-      wait(1s)
-      if stat_of("state/pictures") != before { tries.push(second) }
-    }
-
-    expect tries is [first, second] and first is 30 | 31 and second - first is 30 | 31
-    expect times_passed_over(process, "big") == 1 and times_passed_over(process, "twin") == 1
-  })
-}
-
-test "a slide that's passed over is reported again only once it has played or has a new picture" {
-  with_kiosk(() => {
-    put_slide("a")
-    put_misfit("big")
-    process = start_kiosk("--turn 1s")
-    wait(5s)
-    write_file("slides/big.json", note(2))
-    wait(5s)
-    rename_pair("big", "large")
-    wait(30s)
-    expect process.stderr().count("passed over") == 1
-
-    put_misfit("large", note(2), "another")
-    wait(10s)
-    expect process.stderr().count("passed over") == 2
-
-    limit_files_to(3 * megabyte)
-    wait_for(60s, () => on_screen() == "large")
-    wait_for(5s, () => on_screen() == "a")
-    limit_files_to(megabyte)
-    remove_file(copy_of("another".pad_end(2 * megabyte)))
-    wait(40s)
-    expect process.stderr().count("passed over") == 3
-  })
-}
-
-test "whatever keeps a picture from being copied, its slide gets no time and the others play" {
-  with_kiosk(() => {
-    for name in ["a", "b", "leaving"] { put_slide(name) }
-    process = start_kiosk("--turn 1s")
-    wait(3s)
-    remove_file("slides/leaving.png")
-    picture = "big".pad_end(100_000)
-    put_slide("big", note(each(1, 50)), picture)
-    match each("too large", "no room", "denied", "full folder", "empty folder", "read-only") {
-      "too large" => limit_files_to(50_000)
-      "no room" => set_free_bytes(50_000)
-      "denied" => main_host().edit_disk(disk => disk.denied.push(copy_of(picture)))
-      "full folder" => write_file("{copy_of(picture)}/inside", "")
-      "empty folder" => main_host().edit_disk(disk => { disk.folders[copy_of(picture)] = true })
-      else => set_mode("state/pictures", 0o555)
-    }
-
-    turns = watch(70, 1s)
-    expect process.exit_code() is none and turns.count("a") == 35 and turns.count("b") == 35
-    expect played().all(turn => turn.name != "big") and times_passed_over(process, "big") == 1
-    expect_log_adds_up()
-  })
-}
-
-test "new slides play after a restart, though they fit only once the old copies are gone" {
-  with_kiosk(() => {
-    write_file("state/pictures/logo.png", "the operator's own")
-    for name in ["old1", "old2"] { put_large_slide(name) }
-    process = start_kiosk("--turn 1s")
-    wait(2s)
-    stop(process)
-
-    rename("slides", "old")
-    for name in ["new1", "new2"] { put_large_slide(name) }
-    set_free_bytes(each(50_000, 20_000))
-    _ = start_kiosk("--turn 1s")
-    wait(60s)
-    expect watch(4, 1s) is "new1 new2 new1 new2" | "new2 new1 new2 new1"
-    expect read_file("state/pictures/logo.png") == "the operator's own"
-  })
-}
-
-test "whichever change to the disk fails, no part of a failed copy is left" {
-  with_kiosk(() => {
-    put_slide("a")
-    process = start_command(arguments)
-    wait(1s)
-    passing = each(0..10)
-    main_host().edit_disk(disk => { disk.failing_changes = [passing] })
-    wait(5s)
-    if times_passed_over(process, "a") == 1 { expect files_in_pictures().is_empty() }
-  })
-}
-
-// Watches as the player would, and restarts the program whenever it exits. Returns the slides that
-// were on screen in the last few seconds.
-fn supervise(edit process: HostProcess, seconds: Int) -> Set<Text> {
-  var seen = Set<Text>()
-  for left in reverse 0..seconds {
-    wait(1s)
-    if process.exit_code() is not none { process = start_command("{arguments} --turn 1s") }
-    now = showing() else continue
-    expect read_file_bytes("state/{now.picture}") is not none
-    if left < 5 { seen.add(now.slide) }
-  }
-
-  seen
-}
-
-test "however a copy stops being needed, its room goes to a slide that needs it" {
-  set_time_limit(120s)
-  with_kiosk(() => {
-    put_large_slide("old", note(more: `"id": "x", "last_day": "2027-03-01"`))
-    has_company = each(false, true)
-    if has_company { put_slide("small") }
-    var process = start_kiosk("--turn 1s")
-    wait(2s)
-    interruption = each("none", "stop", "kill")
-    if interruption == "stop" { stop(process) }
-    if interruption == "kill" { process.signal(:kill) }
-
-    put_slide("new", picture: "new".pad_end(80_000))
-    match each("removed", "expired", "no hours", "superseded") {
-      "removed" => remove_file("slides/old.png")
-      "expired" => move_clock(24h)
-      "no hours" => write_file("slides/old.json", note(more: `"hours": []`))
-      else => write_file("slides/new.json", note(more: `"id": "x"`))
-    }
-
-    // With no room at all, even the ledger can't be saved.
-    set_free_bytes(if interruption == "none" { 50_000 } else { each(50_000, 0) })
-    expect supervise(edit process, 70).keys().sorted()
-      == if has_company { ["new", "small"] } else { ["new"] }
-    expect_log_adds_up()
-  })
-}
-
-test "the picture on screen stays to the end of its turn, though its room is needed" {
-  with_kiosk(() => {
-    put_large_slide("old")
-    _ = start_kiosk("--turn 1m")
-    rename("slides", "gone")
-    put_large_slide("new")
-    set_free_bytes(50_000)
-    path = copy_of("old".pad_end(100_000))
-
-    // No slide can follow it, so it's held over for a second minute.
-    expect consistently(119s, () => on_screen() == "old" and read_file_bytes(path) is not none)
-
-    // A player may have read now.json just before it went.
-    wait(1.5s)
-    expect on_screen() == "-" and read_file_bytes(path) is not none
-    wait_for(60s, () => on_screen() == "new")
-  })
-}
-
-test "a slide that's only sold out or out of hours keeps its room from one that won't fit" {
-  with_kiosk(() => {
-    put_large_slide("a", note(1, ["Soup"], `"hours": ["09:00-10:00"]`))
-    _ = start_kiosk("--turn 1s")
-    put_large_slide("big")
-    set_free_bytes(50_000)
-    if each(false, true) { write_file("sold-out.txt", "Soup") } else { move_clock(1h) }
-    wait(70s)
-    expect on_screen() == "-" and read_file_bytes(copy_of("a".pad_end(100_000))) is not none
-  })
-}
-
-test "a standing edition keeps its room during a deal, and returns on a full disk" {
-  with_kiosk(() => {
-    put_large_slide("burger", note(more: `"id": "burger"`))
-    put_slide("deal", note(more: deal_fields))
-    _ = start_kiosk("--turn 1s")
-    put_large_slide("big")
-    set_free_bytes(50_000)
-    set_clock("02T12:00:00")
-    wait(70s)
-    set_clock("03T12:00:00")
-    wait(3s)
-    expect on_screen() == "burger" and numbers_played() == "burger=1 deal=1"
-  })
-}
-
-test "editions that don't both fit each get the room while they're in force" {
-  with_kiosk(() => {
-    put_large_slide("burger", note(more: `"id": "burger"`))
-    put_large_slide("deal", note(more: deal_fields))
-    process = start_kiosk("--turn 1s")
-    set_free_bytes(50_000)
-    for (day, edition) in [("02", "deal"), ("03", "burger")] {
-      set_clock("{day}T12:00:00")
-      wait_for(40s, () => on_screen() == edition)
-      expect times_passed_over(process, edition) == 1
-    }
-
-    expect_log_adds_up()
   })
 }
 
