@@ -1,9 +1,11 @@
-// These tests run the real main on a simulated machine, and watch it as the player would. The
+// The tests of the command line and of signals. They, and the scenes in scenes/, which has a file
+// for each rule, run the real main on a simulated machine and watch it as the player would. The
 // machine's clock starts just after 09:00 UTC on 2027-03-01.
-import server/scenarios { run_command }
+import unix
+import server/scenarios { run_command, wait }
 import ./scenes/helpers/folders { put_slide }
 import ./scenes/helpers/machine { arguments, start_kiosk, stat_of }
-import ./scenes/helpers/outputs { on_screen }
+import ./scenes/helpers/outputs { endings, on_screen, played, showing }
 
 with scenarios
 
@@ -22,6 +24,18 @@ test "a signal clears the screen" {
   })
 }
 
+test "SIGINT and SIGHUP end the turn, and then the program by the same signal" {
+  with_kiosk(() => {
+    put_slide("a")
+    process = start_kiosk()
+    wait(2.5s)
+    (signal, exit_code) = each((unix.SignalKind.int, 130), (:hup, 129))
+    process.signal(signal)
+    expect process.wait_for_exit(1s) == exit_code and showing() is none
+    expect endings() == "a stopped" and (played()[0].ms - 3000).abs() <= 50
+  })
+}
+
 test "a second copy refuses to start, and leaves the screen alone" {
   with_kiosk(() => {
     put_slide("a")
@@ -35,6 +49,22 @@ test "a wrong command line is refused" {
     expect run_command("{arguments} --turn 0s").exit_code == 2
     expect run_command("--slides a --sold-out b --state a/state").exit_code == 2
     expect run_command("--slides a/pictures --sold-out b --state a").exit_code == 2
+  })
+}
+
+test "a turn may last from 100 ms to an hour" {
+  with_kiosk(() => {
+    put_slide("a")
+    _ = start_kiosk("--turn {each("100ms", "1h")}")
+    expect on_screen() == "a"
+  })
+}
+
+test "any other turn, or an unknown time zone, is refused before the state folder is made" {
+  with_kiosk(() => {
+    put_slide("a")
+    command = each("{arguments} --turn 99ms", "{arguments} --turn 61m", "TZ=No/Where {arguments}")
+    expect run_command(command).exit_code == 2 and stat_of("state") is none
   })
 }
 

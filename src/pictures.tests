@@ -1,5 +1,4 @@
-const sample_png: [u8] = embed "../test/pictures/sample.png"
-const sample_jpeg: [u8] = embed "../test/pictures/sample.jpg"
+import ./samples { sample_jpeg, sample_png }
 
 test "whole pictures are recognized" {
   expect whole_format(sample_png) == :png and whole_format(sample_jpeg) == :jpg

@@ -2,7 +2,8 @@
 import crc
 import json
 
-const sample_png: [u8] = embed "../test/pictures/sample.png"
+pub const sample_png: [u8] = embed "../test/pictures/sample.png"
+pub const sample_jpeg: [u8] = embed "../test/pictures/sample.jpg"
 
 // Returns a real PNG, which is different for each label.
 pub fn png(label: Str) -> List<u8> {

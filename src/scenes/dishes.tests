@@ -6,7 +6,7 @@ import /src/main { with_kiosk }
 import /src/samples { note }
 import ./helpers/folders { put_slide }
 import ./helpers/machine { on_machine, start_kiosk }
-import ./helpers/outputs { on_screen, played, watch }
+import ./helpers/outputs { endings, on_screen, played, watch }
 
 with scenarios
 
@@ -41,6 +41,32 @@ test "a slide comes off when its dish sells out, and returns with it" {
     write_file("sold-out.txt", "pie\n")
     wait(3s)
     expect watch(2) == "a a"
+  })
+}
+
+test "a turn runs on if its note gains a sold-out dish, and then the slide sits out" {
+  with_kiosk(() => {
+    put_slide("a", note(9))
+    put_slide("b")
+    write_file("sold-out.txt", "Burger\n")
+    _ = start_kiosk()
+    wait(500ms)
+    write_file("slides/a.json", note(9, ["Burger"]))
+    wait(30s)
+    expect endings() == "a finished, b finished, b finished" and 10_000 <= played()[0].ms <= 10_050
+  })
+}
+
+test "a turn runs on if the list becomes unreadable, and then no dish is promoted" {
+  with_kiosk(() => {
+    put_slide("a", note(9, ["Soup"]))
+    put_slide("b")
+    process = start_kiosk()
+    wait(500ms)
+    write_file("sold-out.txt", concat(["Caf", [0xe9]]))
+    wait(30s)
+    expect endings() == "a finished, b finished, b finished" and 10_000 <= played()[0].ms <= 10_050
+    expect process.stderr().count("no dish is promoted while the sold-out list can't be read") == 1
   })
 }
 

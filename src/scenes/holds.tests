@@ -134,6 +134,18 @@ test "a turn is held over though the list has gone with the folder" {
   })
 }
 
+test "a hold goes on past its slide's last day" {
+  with_kiosk(() => {
+    set_clock("01T23:59:52")
+    (_, turn) = start_a(note(more: `"last_day": "2027-03-01"`))
+    delete_folder()
+    expect consistently(60.5s, () => is_up(turn))
+    _ = time_until_down(turn)
+    expect 61.8s <= kiosk_time() - turn.started <= 62s and on_screen() == "-"
+    expect endings() == "a held_over" and (played()[0].ms - 61_800).abs() <= 50
+  })
+}
+
 test "a hold ends as soon as a slide that was waiting may be shown" {
   with_kiosk(() => {
     (text, free_after) =

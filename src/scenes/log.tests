@@ -1,13 +1,16 @@
 // The log has each turn once, with the time that the slide received.
+import io
+import json
 import server/scenarios {
   move_clock, power_loss, read_file, read_file_bytes, run_command, set_disk_fault, start_command,
   wait, write_file,
 }
+import /src/ledger { Played }
 import /src/main { with_kiosk }
 import /src/samples { note, png }
-import ./helpers/folders { put_slide, rename_pair }
-import ./helpers/machine { arguments, start_kiosk, stop, sync_disk }
-import ./helpers/outputs { expect_log_adds_up, played, showing }
+import ./helpers/folders { put_slide, rename_pair, start_a }
+import ./helpers/machine { arguments, kiosk_time, on_machine, start_kiosk, stop, sync_disk }
+import ./helpers/outputs { endings, expect_log_adds_up, played, showing }
 
 with scenarios
 
@@ -80,6 +83,41 @@ test "whatever fails, the picture is whole and the log has each turn once" {
     power_loss()
     expect_log_adds_up()
     expect seen.all(started => played().any(turn => turn.started == started))
+  })
+}
+
+test "a restart mends the last line, and leaves an earlier one alone though it begins with a zero" {
+  with_kiosk(() => {
+    (process, _) = start_a()
+    wait(4s)
+    process.signal(:kill)
+    log = read_file("state/played.jsonl") else panic("two turns have ended")
+    damaged = "\u{0}{log[1..]}"
+    write_file("state/played.jsonl", damaged[..damaged.size - 9])
+
+    _ = start_command("{arguments} --turn 2s")
+    wait(1s)
+    mended = read_file("state/played.jsonl") else panic("the log is still there")
+    expect log.lines().size == 2 and mended.starts_with(damaged)
+    added = mended[damaged.size..].lines().map(line => json.decode<Played>(line))
+    expect added.map(line => (line.turn, line.ending)) == [(3, :interrupted)]
+  })
+}
+
+test "a lock on the log ends the program after 5 seconds, and its turn is logged as interrupted" {
+  with_kiosk(() => {
+    (process, first) = start_a()
+    wait(2s)
+    log = on_machine(() => io.open("state/played.jsonl"))
+    on_machine(() => log.lock(shared: true))
+    expect process.wait_for_exit(10s) == 1 and showing() is none
+    expect (kiosk_time() - first.started - 9s).abs() <= 200ms
+
+    on_machine(() => log.unlock())
+    _ = start_command("{arguments} --turn 2s")
+    wait(1s)
+    expect endings() == "a finished, a interrupted"
+    expect played()[1].ms == 7000 and (played()[1].total_ms - 9000).abs() <= 50
   })
 }
 

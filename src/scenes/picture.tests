@@ -1,7 +1,9 @@
 // The picture on screen stays readable until its turn ends.
+import codec
+import sha256
 import server/scenarios { consistently, read_file, read_file_bytes, wait, wait_for, write_file }
 import /src/main { with_kiosk }
-import /src/samples { png }
+import /src/samples { note, png, sample_jpeg }
 import ./helpers/folders { put_large_slide, put_slide }
 import ./helpers/machine { rename, set_free_bytes, start_kiosk }
 import ./helpers/outputs { copy_of, on_screen, played, showing, watch }
@@ -15,6 +17,22 @@ test "now.json lets the player keep the picture up until five seconds after its 
     now = showing() else panic("a is on screen")
     wait(10s)
     expect now.started == played()[0].started and now.until == now.started + 15s
+  })
+}
+
+test "a copy is named by its picture's digest and real format, whatever the file's extension" {
+  with_kiosk(() => {
+    write_file("slides/a.JPEG", sample_jpeg)
+    write_file("slides/a.JSON", note())
+    write_file("slides/b.jpg", png("b"))
+    write_file("slides/b.json", note())
+    _ = start_kiosk()
+    for (name, picture, extension) in [("a", copy sample_jpeg, "jpg"), ("b", png("b"), "png")] {
+      path = "pictures/{codec.hex(sha256.sha256(picture))}.{extension}"
+      expect on_screen() == name and showing()?.picture == path
+      expect read_file_bytes("state/{path}") == picture
+      wait(10s)
+    }
   })
 }
 
