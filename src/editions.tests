@@ -1,15 +1,14 @@
-import json
 import system
-import ./samples { note, png }
+import ./samples { sample_pair }
 
 fn march(day: Int) -> time.Date { time.Date.of(2027, 3, day) else panic("that's in March") }
 
 // Its first and last days are in March 2027.
 fn edition(name: Str, first: Int? = none, last: Int? = none, id: Str = "x") -> Slide {
   days = [("first_day", first), ("last_day", last)].filter_map(
-    ((field, day)) => ", \"{field}\": \"{march(try day)}\""
+    ((field, day)) => "\"{field}\": \"{march(try day)}\""
   )
-  Slide.of(name, png(name), note(more: "\"id\": {json.quote(id)}{days.join("")}"))
+  sample_pair(name, id: id, more: days.join(", "))
 }
 
 // Returns the name that's in force on each of the first five days, with - for none.
@@ -23,7 +22,7 @@ fn names(slides: [Editions]) -> Text {
 }
 
 test "pairs with one id are one slide, and so are copies" {
-  copies = ["c-2", "c"].map(name => Slide.of(name, png("a"), note()))
+  copies = ["c-2", "c"].map(name => sample_pair(name, "a"))
   expect names(group([edition("a"), edition("b", id: "y"), edition("z", 2)] + copies)) == "a+z b c"
   expect group([]).is_empty()
 }

@@ -1,12 +1,10 @@
 import json
-import ./samples { note, png }
+import ./samples { sample_pair }
 import ./slides { Slide }
-
-fn slide(name: Str) -> Slide { Slide.of(name, png(name), note(), name) }
 
 // Begins a turn of ten seconds among the named slides, and returns the name of the one that has it.
 fn Ledger.begin_among(edit self, names: [Str]) -> Text {
-  numbered = @identify(names.map(name => slide(name)))
+  numbered = @identify(names.map(name => sample_pair(name)))
   entrants: Entrants = Map.of(numbered.keys(), number => (number, 1))
   number = @next(entrants, 10s) else panic("there are entrants")
   chosen = numbered[number].pairs[0]
@@ -74,13 +72,13 @@ test "a ledger that was saved before roll calls were counted keeps its slides" {
     `{"roster": {"last_number": 7, "members": [{"number": 7, "traits":`
       + `{"name": "a", "picture_digest": "", "note_digest": "", "note_file": ""}}]}}`
   )
-  expect ledger.identify([slide("a"), slide("b")]).keys() == [7, 8]
+  expect ledger.identify([sample_pair("a"), sample_pair("b")]).keys() == [7, 8]
 }
 
 fn Ledger.play_for_hours(edit self, name: Str, hours: Int) {
-  number = @identify([slide(name)]).keys()[0]
+  number = @identify([sample_pair(name)]).keys()[0]
   for _ in 0..hours {
-    @begin_turn(number, slide(name), Map.of([number], each => (each, 1)), Moment.epoch(), 1h)
+    @begin_turn(number, sample_pair(name), Map.of([number], each => (each, 1)), Moment.epoch(), 1h)
     _ = @end_turn(1h, :finished)
   }
 }
@@ -90,20 +88,20 @@ test "a slide is forgotten after thirty days away in a row, and its number isn't
   for _ in 0..2 {
     ledger.play_for_hours("a", 1)
     ledger.play_for_hours("b", 719)
-    expect ledger.knows(slide("a"))
+    expect ledger.knows(sample_pair("a"))
   }
 
   ledger.play_for_hours("b", 1)
-  expect not ledger.knows(slide("a")) and ledger.totals_ms.keys() == [2]
-  expect ledger.identify([slide("a"), slide("b")]).keys() == [3, 2]
+  expect not ledger.knows(sample_pair("a")) and ledger.totals_ms.keys() == [2]
+  expect ledger.identify([sample_pair("a"), sample_pair("b")]).keys() == [3, 2]
 }
 
 test "a slide that's waiting for its first day isn't forgotten" {
   var ledger = Ledger.new()
-  waiting = Slide.of("a", png("a"), note(more: `"first_day": "2028-01-01"`))
-  expect ledger.identify([waiting, slide("b")]).keys() == [1, 2]
+  waiting = sample_pair("a", more: `"first_day": "2028-01-01"`)
+  expect ledger.identify([waiting, sample_pair("b")]).keys() == [1, 2]
   for _ in 0..721 {
-    ledger.begin_turn(2, slide("b"), Map.of([2], each => (each, 1)), Moment.epoch(), 1h)
+    ledger.begin_turn(2, sample_pair("b"), Map.of([2], each => (each, 1)), Moment.epoch(), 1h)
     _ = ledger.end_turn(1h, :finished)
   }
 
@@ -146,11 +144,8 @@ test "whenever pairs gain ids, each slide has the larger total, and no number co
       if change is :gain(id) and ids[at] is none { ids[at] = id }
     }
 
-    folder = [0, 1, 2, 3].filter(at => is_here[at]).map(at => {
-      text = note(more: if ids[at] is some(id) { "\"id\": \"{id.name}\"" } else { "" })
-      Slide.of("p{at}", png("p{at}"), text, "p{at}")
-    })
-
+    folder =
+      [0, 1, 2, 3].filter(at => is_here[at]).map(at => sample_pair("p{at}", id: ids[at]?.name))
     before = copy ledger.rotation
     numbered = ledger.identify(folder)
     model.look(folder)
@@ -181,34 +176,30 @@ test "whenever pairs gain ids, each slide has the larger total, and no number co
 fn numbers_after(folders: [List<Slide>]) -> Text {
   var ledger = Ledger.new()
   ledger.play_for_hours("burger", 1)
-  var numbered = ledger.identify([slide("burger"), pair("deal", "deal", "x")])
+  var numbered = ledger.identify([sample_pair("burger"), sample_pair("deal", id: "x")])
   for folder in folders { numbered = ledger.identify(folder) }
   numbered.map((number, each) => "{each.pairs[0].name}={number}").join(" ")
 }
 
-fn pair(name: Str, picture: Str, id: Str) -> Slide {
-  Slide.of(name, png(picture), note(more: "\"id\": \"{id}\""), name)
-}
-
 test "slides become one only if a pair with no id keeps both its name and its picture" {
-  expect numbers_after([[pair("burger", "burger", "x")]]) == "burger=1"
-  expect numbers_after([[pair("burger", "new", "x")]]) == "burger=2"
-  expect numbers_after([[pair("new", "burger", "x")]]) == "new=2"
-  expect numbers_after([[pair("burger", "burger", "y")], [pair("burger", "burger", "x")]])
+  expect numbers_after([[sample_pair("burger", id: "x")]]) == "burger=1"
+  expect numbers_after([[sample_pair("burger", "new", id: "x")]]) == "burger=2"
+  expect numbers_after([[sample_pair("new", "burger", id: "x")]]) == "new=2"
+  expect numbers_after([[sample_pair("burger", id: "y")], [sample_pair("burger", id: "x")]])
     == "burger=2"
 }
 
 test "a pair that gains an id takes its slide along, unless another pair is more like that" {
-  (text, numbers) = each((note(2), "burger=1 twin=3"), (note(), "burger=2 twin=1"))
-  twin = Slide.of("twin", png("burger"), text, "twin")
-  expect numbers_after([[pair("burger", "burger", "x"), twin]]) == numbers
+  (share, numbers) = each((2, "burger=1 twin=3"), (1, "burger=2 twin=1"))
+  twin = sample_pair("twin", "burger", share)
+  expect numbers_after([[sample_pair("burger", id: "x"), twin]]) == numbers
 }
 
 test "a pair that took another slide's number before slides could become one stays with it" {
   var ledger = Ledger.new()
   ledger.play_for_hours("burger", 1)
-  _ = ledger.identify([pair("deal", "deal", "x")])
-  editions: List<Slide> = [pair("burger", "burger", "x"), pair("deal", "deal", "x")]
+  _ = ledger.identify([sample_pair("deal", id: "x")])
+  editions: List<Slide> = [sample_pair("burger", id: "x"), sample_pair("deal", id: "x")]
   _ = ledger.roster.identify(editions)
   expect ledger.identify(editions).keys() == [2]
 }

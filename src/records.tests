@@ -1,8 +1,7 @@
 import io
 import system { FakeDisk }
 import ./rotation { Entrants }
-import ./samples { note, png }
-import ./slides { Slide }
+import ./samples { sample_pair }
 
 with Fs, Disk, FileInfo, FileControl = FakeDisk.new()
 
@@ -10,7 +9,7 @@ with Fs, Disk, FileInfo, FileControl = FakeDisk.new()
 fn record_two_turns() -> (Ledger, Text) {
   io.make_folders("state")
   var records = Records.new("state"), current = Ledger.new()
-  slide = Slide.of("a", png("a"), note())
+  slide = sample_pair("a")
   _ = current.identify([slide])
   entrants: Entrants = Map.of_pairs([(1, 1), (2, 3)])
   for _ in 0..2 {

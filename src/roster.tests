@@ -1,11 +1,4 @@
-import ./samples { note, png }
-
-// Unless it's given, the note's file is a different one for each name.
-fn slide(name: Str, picture: Str, text: Str = note(), note_file: Str? = none) -> Slide {
-  Slide.of(name, png(picture), text, note_file else name)
-}
-
-fn with_id(id: Str) -> Text { note(more: "\"id\": \"{id}\"") }
+import ./samples { sample_pair }
 
 // Shows the roster one folder after another, and returns the numbers of the slides in the last.
 fn numbers(folders: [List<Slide>]) -> Text {
@@ -14,54 +7,57 @@ fn numbers(folders: [List<Slide>]) -> Text {
   numbered.map((number, each) => "{each.pairs.map(pair => pair.name).join("+")}={number}").join(" ")
 }
 
-fn a_and_b() -> List<Slide> { [slide("a", "apple"), slide("b", "bun")] }
+fn a_and_b() -> List<Slide> { [sample_pair("a", "apple"), sample_pair("b", "bun")] }
 
 test "a replaced slide keeps its number, and a new one gets the next" {
-  expect numbers([a_and_b(), [slide("b", "new bun", note(5)), slide("c", "cake")]]) == "b=2 c=3"
+  expect numbers([a_and_b(), [sample_pair("b", "new bun", share: 5), sample_pair("c", "cake")]])
+    == "b=2 c=3"
 }
 
 test "a renamed slide keeps its number, even with a new note" {
-  expect numbers([a_and_b(), [slide("z", "bun", note(each(1, 5)))]]) == "z=2"
+  expect numbers([a_and_b(), [sample_pair("z", "bun", share: each(1, 5))]]) == "z=2"
 }
 
 test "a slide that's renamed and given a new picture is known by its note's file" {
-  expect numbers([a_and_b(), [slide("z", "new bun", note_file: "b")]]) == "z=2"
+  expect numbers([a_and_b(), [sample_pair("z", "new bun", note_file: "b")]]) == "z=2"
 }
 
 test "a slide that's given the picture of one that has left keeps its own number" {
-  before: List<Slide> = [slide("a", "apple", note(1)), slide("b", "bun", note(2))]
-  expect numbers([before, [slide("a", "bun", note(1))]]) == "a=1"
+  before: List<Slide> = [sample_pair("a", "apple", share: 1), sample_pair("b", "bun", share: 2)]
+  expect numbers([before, [sample_pair("a", "bun", share: 1)]]) == "a=1"
 }
 
 test "slides that are renumbered keep their numbers" {
-  shifted: List<Slide> = [slide("a", "cake"), slide("b", "apple"), slide("c", "bun")]
+  shifted: List<Slide> = [
+    sample_pair("a", "cake"),
+    sample_pair("b", "apple"),
+    sample_pair("c", "bun"),
+  ]
   expect numbers([a_and_b(), shifted]) == "a=3 b=1 c=2"
 }
 
 test "a slide keeps its number while it's away" {
-  expect numbers([a_and_b(), [], [slide("c", "cake")], a_and_b()]) == "a=1 b=2"
+  expect numbers([a_and_b(), [], [sample_pair("c", "cake")], a_and_b()]) == "a=1 b=2"
 }
 
 test "an id follows a slide through any change, and tells it from one with another id" {
-  before: List<Slide> = [slide("a", "apple", with_id("fruit"))]
-  after: List<Slide> = [slide("a", "apple", with_id("pie")), slide("z", "pear", with_id("fruit"))]
+  before: List<Slide> = [sample_pair("a", "apple", id: "fruit")]
+  after: List<Slide> = [sample_pair("a", "apple", id: "pie"), sample_pair("z", "pear", id: "fruit")]
   expect numbers([before, after]) == "a=2 z=1"
 }
 
 test "an id can be added to a slide, or dropped" {
-  expect numbers([a_and_b(), [slide("b", "bun", with_id("bread"))], a_and_b()]) == "a=1 b=2"
+  expect numbers([a_and_b(), [sample_pair("b", "bun", id: "bread")], a_and_b()]) == "a=1 b=2"
 }
 
-fn edition(name: Str, picture: Str) -> Slide { slide(name, picture, with_id("bread")) }
-
 test "editions share a number, whichever of them come and go" {
-  both: List<Slide> = [edition("b", "bun"), edition("z", "roll")]
+  both: List<Slide> = [sample_pair("b", "bun", id: "bread"), sample_pair("z", "roll", id: "bread")]
   expect numbers([a_and_b(), both]) == "b+z=2"
-  expect numbers([a_and_b(), both, [edition("a", "apple")]]) == "a=2"
+  expect numbers([a_and_b(), both, [sample_pair("a", "apple", id: "bread")]]) == "a=2"
 }
 
 test "a slide keeps its number if it gains an id and an edition at once, or loses both" {
-  both: List<Slide> = [edition("0", "roll"), edition("b", "bun")]
+  both: List<Slide> = [sample_pair("0", "roll", id: "bread"), sample_pair("b", "bun", id: "bread")]
   folder = each(both, both.reversed())
   expect numbers([a_and_b(), folder]).ends_with("=2")
   expect numbers([a_and_b(), folder, a_and_b()]) == "a=1 b=2"
@@ -69,43 +65,52 @@ test "a slide keeps its number if it gains an id and an edition at once, or lose
 
 test "an edition that has left is known until its slide has a new pair or its name is taken" {
   var roster = Roster.new()
-  pairs: List<Slide> = [edition("a", "bun"), edition("b", "roll")]
+  pairs: List<Slide> = [sample_pair("a", "bun", id: "bread"), sample_pair("b", "roll", id: "bread")]
   (stays, leaves) = each((0, 1), (1, 0))
   for folder in [pairs, [pairs[stays]], [], [pairs[stays]]] { _ = roster.identify(folder) }
   expect roster.knows(pairs[leaves])
 
-  _ = roster.identify([pairs[stays], each(edition("c", "bap"), slide(pairs[leaves].name, "pie"))])
+  _ = roster.identify([
+    pairs[stays],
+    each(sample_pair("c", "bap", id: "bread"), sample_pair(pairs[leaves].name, "pie")),
+  ])
   expect roster.knows(pairs[stays]) and not roster.knows(pairs[leaves])
 }
 
 test "editions don't pile up, however often they're renamed or replaced" {
   var roster = Roster.new()
   for day in 0..20 {
-    _ = roster.identify([edition("a{day}", "bun"), edition("b{day}", "roll {day / 3}")])
+    _ = roster.identify([
+      sample_pair("a{day}", "bun", id: "bread"),
+      sample_pair("b{day}", "roll {day / 3}", id: "bread"),
+    ])
     expect roster.members.map(member => member.other_editions.size) == [1]
   }
 }
 
 test "a slide that's copied and then removed is one slide throughout" {
-  both: List<Slide> = [slide("b", "bun"), slide("z", "bun")]
+  both: List<Slide> = [sample_pair("b", "bun"), sample_pair("z", "bun")]
   expect numbers([a_and_b(), both]) == "b=2"
-  expect numbers([a_and_b(), both, [slide("z", "bun")]]) == "z=2"
+  expect numbers([a_and_b(), both, [sample_pair("z", "bun")]]) == "z=2"
 }
 
 test "two slides may share a picture" {
-  before: List<Slide> = [slide("dinner", "bun", note(1)), slide("lunch", "bun", note(2))]
-  expect numbers([before, [slide("lunch", "bun", note(3))]]) == "lunch=2"
+  before: List<Slide> = [
+    sample_pair("dinner", "bun", share: 1),
+    sample_pair("lunch", "bun", share: 2),
+  ]
+  expect numbers([before, [sample_pair("lunch", "bun", share: 3)]]) == "lunch=2"
 }
 
 test "of two slides that have had a name, the later keeps its number when it's replaced" {
-  renamed: List<Slide> = [slide("a", "bun", note_file: "b")]
-  replaced: List<Slide> = [slide("a", "cake", note(2))]
+  renamed: List<Slide> = [sample_pair("a", "bun", note_file: "b")]
+  replaced: List<Slide> = [sample_pair("a", "cake", share: 2)]
   expect numbers([a_and_b(), renamed, [], replaced]) == "a=2"
 }
 
 test "of two slides that have had a picture, the later keeps its number when it's renamed" {
-  both: List<Slide> = [slide("a", "bun", note(1)), slide("b", "bun", note(2))]
-  renamed: List<Slide> = [slide("z", "bun", note(3))]
+  both: List<Slide> = [sample_pair("a", "bun", share: 1), sample_pair("b", "bun", share: 2)]
+  renamed: List<Slide> = [sample_pair("z", "bun", share: 3)]
   kept = each(0, 1)
   expect numbers([both, [both[kept]], [], renamed]) == "z={kept + 1}"
 }
@@ -115,8 +120,8 @@ type Edit = keep | rename | new_picture | new_note | replace_both | rename_with_
 // Each round replaces the whole folder, and the names may be passed from one slide to another.
 test "every slide keeps its number through any run of edits" (rounds: List<([Edit; 4], Bool)>) {
   var roster = Roster.new(), fresh = 0
-  var files = List.filled_by(4, at => ("name {at}", "picture {at}", note()))
-  _ = roster.identify(files.map(((name, picture, text)) => slide(name, picture, text)))
+  var files = List.filled_by(4, at => ("name {at}", "picture {at}", 1))
+  _ = roster.identify(files.map(((name, picture, share)) => sample_pair(name, picture, share)))
   for (edits, passes_names) in rounds.first_items(20) {
     var free_name = "first free {fresh}"
     for at, change in edits {
@@ -127,11 +132,12 @@ test "every slide keeps its number through any run of edits" (rounds: List<([Edi
       }
 
       if change is :new_picture | :replace_both { files[at].1 = "picture {fresh + 4}" }
-      if change is :new_note | :replace_both | :rename_with_new_note { files[at].2 = note(fresh) }
+      if change is :new_note | :replace_both | :rename_with_new_note { files[at].2 = fresh }
     }
 
-    folder =
-      files.sorted().map(((name, picture, text)) => slide(name, picture, text, "{fresh} {name}"))
+    folder = files.sorted().map(
+      ((name, picture, share)) => sample_pair(name, picture, share, note_file: "{fresh} {name}")
+    )
     numbered = roster.identify(folder)
     for at, (name, _, _) in files {
       expect numbered[at + 1].pairs.map(pair => pair.name) == [name]

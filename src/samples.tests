@@ -1,6 +1,7 @@
-// Pictures and notes for the other tests.
+// Pictures, notes and pairs for the other tests.
 import crc
 import json
+import ./slides { Slide }
 
 pub const sample_png: [u8] = embed "../test/pictures/sample.png"
 pub const sample_jpeg: [u8] = embed "../test/pictures/sample.jpg"
@@ -21,4 +22,20 @@ pub fn png(label: Str) -> List<u8> {
 pub fn note(share: Int = 1, dishes: [Text] = [], more: Str = "") -> Text {
   rest = if more.is_empty() { "" } else { ", {more}" }
   "\{\"share\": {share}, \"dishes\": [{dishes.map(dish => json.quote(dish)).join(", ")}]{rest}}"
+}
+
+// Unless they're given, each name has a picture and a note file of its own. `more` is any other
+// fields of the note, as JSON.
+pub fn sample_pair(
+  name: Str,
+  picture: Str? = none,
+  share: Int = 1,
+  id: Str? = none,
+  more: Str = "",
+  note_file: Str? = none,
+) -> Slide {
+  var fields = List<Text>()
+  if id is some(given) { fields.push("\"id\": {json.quote(given)}") }
+  if not more.is_empty() { fields.push(more) }
+  Slide.of(name, png(picture else name), note(share, more: fields.join(", ")), note_file else name)
 }

@@ -2,23 +2,20 @@ import io
 import json
 import system { FakeDisk }
 import tasks
-import ./samples { note, png }
-import ./slides { Slide }
+import ./samples { png, sample_pair }
 
 with Fs, Disk, FileInfo, FileControl = FakeDisk.new()
 
-fn slide(label: Str) -> Slide { Slide.of(label, png(label), note()) }
-
 fn Screen.show_sample(edit self, label: Str) {
-  @keep_copy(slide(label), png(label))
-  @show(@prepare(slide(label), Clock.now(), Clock.now() + 10s))
+  @keep_copy(sample_pair(label), png(label))
+  @show(@prepare(sample_pair(label), Clock.now(), Clock.now() + 10s))
 }
 
 fn picture_on_screen() -> List<u8> {
   Fs.files["state/{json.decode<Showing>(io.read("state/now.json")).picture}"]
 }
 
-fn has_copy(label: Str) -> Bool { io.exists("state/pictures/{copy_name(slide(label))}") }
+fn has_copy(label: Str) -> Bool { io.exists("state/pictures/{copy_name(sample_pair(label))}") }
 
 test "now.json names a copy of the picture, until the screen is cleared" {
   var screen = Screen.open("state")
@@ -31,7 +28,7 @@ test "now.json names a copy of the picture, until the screen is cleared" {
 test "a sweep spares the picture on screen, the one before it, and those of admitted slides" {
   var screen = Screen.open("state")
   for label in ["a", "b", "c", "d"] { screen.show_sample(label) }
-  screen.sweep([slide("a")])
+  screen.sweep([sample_pair("a")])
   expect has_copy("a") and not has_copy("b") and has_copy("c") and has_copy("d")
 }
 
@@ -39,7 +36,7 @@ test "renewing now.json changes what it says, and still spares the picture befor
   var screen = Screen.open("state")
   for label in ["a", "b"] { screen.show_sample(label) }
   until = Clock.now() + 1m
-  screen.renew(screen.prepare(slide("b"), Clock.now(), until))
+  screen.renew(screen.prepare(sample_pair("b"), Clock.now(), until))
   screen.sweep([])
   expect json.decode<Showing>(io.read("state/now.json")).until == until
   expect picture_on_screen() == png("b") and has_copy("a")
@@ -55,7 +52,7 @@ fn play_and_sweep() {
 }
 
 test "the screen removes nothing that it couldn't have made, however like a copy it's named" {
-  digest = slide("z").picture_digest
+  digest = sample_pair("z").picture_digest
   stem = each("logo", ".logo", "2027", "cafe", digest, digest[1..], "{digest}00", "g{digest[1..]}")
   name = "{each(stem, stem.upper_ascii())}{each("", ".png", ".jpg", ".PNG", ".gif", ".png.bak")}"
   if name == "{digest}.png" or name == "{digest}.jpg" { return }
@@ -68,11 +65,12 @@ test "the screen removes nothing that it couldn't have made, however like a copy
 
 test "whatever a crash leaves of a copy is swept away" {
   Disk.power_loss_after = each(0..12)
-  Screen.open("state").keep_copy(slide("z"), png("z")) catch _ {}
+  Screen.open("state").keep_copy(sample_pair("z"), png("z")) catch _ {}
   Disk.restart(each(0..4))
   Disk.power_loss_after = -1
   play_and_sweep()
-  expect io.list_names("state/pictures") == [copy_name(slide("b")), copy_name(slide("c"))].sorted()
+  expect io.list_names("state/pictures")
+    == [copy_name(sample_pair("b")), copy_name(sample_pair("c"))].sorted()
 }
 
 test "the last picture of an earlier run outlasts the first turn of the next" {
@@ -92,7 +90,7 @@ test "the last picture of an earlier run outlasts the first turn of the next" {
 test "a copy is written again only if it's damaged" {
   var screen = Screen.open("state")
   screen.show_sample("a")
-  path: Path = "state/pictures/{copy_name(slide("a"))}"
+  path: Path = "state/pictures/{copy_name(sample_pair("a"))}"
   before = io.stat(path)
   _ = tasks.sleep(1s)
   screen.show_sample("a")

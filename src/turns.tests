@@ -1,12 +1,10 @@
-import ./samples { note, png }
+import ./samples { sample_pair }
 
 // Both clocks, this long after the sample turn began.
 fn tick(since: Duration) -> MonotonicTime { MonotonicTime.distant_past() + 24h + since }
 fn date(since: Duration) -> Moment { Moment.epoch() + 24h + since }
 
-fn turn_of_two_seconds() -> Turn {
-  Turn.new(1, Slide.of("a", png("a"), note()), date(0s), tick(0s), 2s)
-}
+fn turn_of_two_seconds() -> Turn { Turn.new(1, sample_pair("a"), date(0s), tick(0s), 2s) }
 
 test "a hold can begin only between the turn's end and its until" {
   (since, may) = each((1999ms, false), (2s, true), (6999ms, true), (7s, false))
