@@ -1,7 +1,10 @@
 #!/usr/bin/env python3
 """Plays head office, the kitchen and the player at once, with real files, links and signals."""
 import collections, hashlib, os, pathlib, shutil, signal, threading, time
-from helpers import kiosk, next_turns, on_screen, played, png, put_slide, showing, wait_for, write
+from helpers import (
+    assert_adds_up, kiosk, next_turns, on_screen, played, png, put_slide, showing, stderr, wait_for,
+    write,
+)
 
 player_faults = []
 
@@ -37,7 +40,7 @@ threading.Thread(target=player, daemon=True).start()
 
 # Neither the folder nor the list is there at first.
 with kiosk("100ms") as process:
-    wait_for(lambda: "can't read the slides" in pathlib.Path("kiosk.log").read_text())
+    wait_for(lambda: "can't read the slides" in stderr())
     write("sold-out.txt", "")
     fill("slides", "")
     wait_for(on_screen)
@@ -94,9 +97,6 @@ with kiosk("1h") as process:
     assert process.wait(30) == -signal.SIGTERM and showing() is None
 
 assert not player_faults, player_faults
-totals = collections.Counter()
-for number, turn in enumerate(played(), 1):
-    totals[turn["slide"]] += turn["ms"]
-    assert (turn["turn"], turn["total_ms"]) == (number, totals[turn["slide"]])
+assert_adds_up(played())
 endings = [turn["ending"] for turn in played()]
 assert endings.count("interrupted") == 1 and endings[-1] == "stopped"

@@ -1,7 +1,7 @@
 #!/usr/bin/env python3
 """Holds turns over with real files and signals, and watches now.json as the player would."""
 import datetime, pathlib, shutil, signal, time
-from helpers import kiosk, on_screen, played, png, put_slide, showing, wait_for, write
+from helpers import kiosk, on_screen, played, png, put_slide, showing, stderr, wait_for, write
 
 
 def ahead(now):
@@ -10,7 +10,7 @@ def ahead(now):
 
 
 def holds():
-    return pathlib.Path("kiosk.log").read_text().count("held over")
+    return stderr().count("held over")
 
 
 def is_up(turn):

@@ -1,15 +1,12 @@
 #!/usr/bin/env python3
 """Runs far more slides than a kiosk would have, and then the largest picture that's allowed."""
-import os, pathlib, shutil
-from helpers import kiosk, next_turns, on_screen, png, put_slide, wait_for, write
+import os, shutil
+from helpers import (
+    kiosk, next_turns, on_screen, png, put_largest_and_too_large, put_slide, stderr, wait_for,
+    write,
+)
 
 SLIDES = 2000
-LARGEST = 256 << 20
-
-
-def log():
-    return pathlib.Path("kiosk.log").read_text()
-
 
 write("sold-out.txt", "".join(f"dish {number}\n" for number in range(1, 2 * SLIDES, 2)))
 for number in range(SLIDES):
@@ -18,17 +15,15 @@ for number in range(SLIDES):
     put_slide("next", f"b{number}", picture, 1, [f"Dish {number}"])
 
 with kiosk("100ms"):
-    wait_for(lambda: log().count("admitted") == SLIDES)
+    wait_for(lambda: stderr().count("admitted") == SLIDES)
     before = next_turns(10)
     os.rename("slides", "old")
     os.rename("next", "slides")
-    wait_for(lambda: log().count("admitted") == 2 * SLIDES)
+    wait_for(lambda: stderr().count("admitted") == 2 * SLIDES)
     turns = before + next_turns(10)
     assert len({turn["slide"] for turn in turns}) == 20
     assert all(turn["slide"] <= SLIDES and int(turn["name"][1:]) % 2 == 0 for turn in turns)
 
     shutil.rmtree("slides")
-    put_slide("slides", "largest", png("", LARGEST - len(png(""))))
-    put_slide("slides", "too-large", b"")
-    os.truncate("slides/too-large.png", LARGEST + 1)
-    wait_for(lambda: on_screen() == "largest" and '"too-large": held back' in log())
+    put_largest_and_too_large()
+    wait_for(lambda: on_screen() == "largest" and '"too-large": held back' in stderr())

@@ -1,7 +1,7 @@
 #!/usr/bin/env python3
 """Renames the log as fast as it can while turns end, and then removes and empties it."""
-import collections, contextlib, json, os, pathlib, time
-from helpers import kiosk, next_turns, png, put_slide, write
+import contextlib, json, os, pathlib, time
+from helpers import assert_adds_up, kiosk, next_turns, png, put_slide, write
 
 LOG = "state/played.jsonl"
 
@@ -38,12 +38,10 @@ with kiosk("100ms") as process:
     process.terminate()
     process.wait(30)
 
-totals = collections.Counter()
 lines = "".join(pathlib.Path(log).read_text() for log in [*renamed, LOG]).splitlines()
-for number, turn in enumerate(map(json.loads, lines), 1):
-    totals[turn["slide"]] += turn["ms"]
-    assert (turn["turn"], turn["total_ms"]) == (number, totals[turn["slide"]])
-    assert turn["ending"] != "interrupted"
+turns = [json.loads(line) for line in lines]
+assert_adds_up(turns)
+assert all(turn["ending"] != "interrupted" for turn in turns)
 
 with kiosk("100ms") as process:
     next_turns(1)

@@ -1,13 +1,13 @@
 #!/usr/bin/env python3
 """Has Linux refuse any file over 1 MB, beside the largest picture that's allowed."""
-import os, pathlib, resource
-from helpers import kiosk, next_turns, on_screen, played, png, put_slide, wait_for, write
-
-LARGEST = 256 << 20
+import os, resource
+from helpers import (
+    kiosk, largest_png, next_turns, on_screen, played, png, put_slide, stderr, wait_for, write,
+)
 
 
 def times_passed_over():
-    return pathlib.Path("kiosk.log").read_text().count('"big": passed over')
+    return stderr().count('"big": passed over')
 
 
 write("sold-out.txt", "")
@@ -17,7 +17,7 @@ for name in ["a", "b"]:
 with kiosk("100ms") as process:
     resource.prlimit(process.pid, resource.RLIMIT_FSIZE, (1 << 20, 1 << 20))
     wait_for(on_screen)
-    put_slide("slides", "big", png("", LARGEST - len(png(""))))
+    put_slide("slides", "big", largest_png())
     wait_for(times_passed_over)
     assert sorted(turn["name"] for turn in next_turns(10)) == ["a"] * 5 + ["b"] * 5
     assert times_passed_over() == 1 and len(os.listdir("state/pictures")) == 2

@@ -1,11 +1,10 @@
 #!/usr/bin/env python3
 """Previews thousands of slides and editions beside a running kiosk, and then the largest picture."""
 import datetime, os, pathlib, shutil, subprocess
-from helpers import kiosk, next_turns, png, put_slide, write
+from helpers import kiosk, next_turns, png, put_largest_and_too_large, put_slide, write
 
 SLIDES = 1000
 EDITIONS = 1000
-LARGEST = 256 << 20
 
 
 def preview(date):
@@ -39,9 +38,7 @@ with kiosk("100ms"):
     assert {turn["name"] for turn in next_turns(5)} == {"standing"}
 
 shutil.rmtree("slides")
-put_slide("slides", "largest", png("", LARGEST - len(png(""))))
-put_slide("slides", "too-large", b"")
-os.truncate("slides/too-large.png", LARGEST + 1)
+put_largest_and_too_large()
 files = sorted(pathlib.Path().rglob("*"))
 result = preview(first)
 assert (result.returncode, result.stdout) == (1, '00:00-24:00 "largest" 100.0%\n')
