@@ -26,8 +26,8 @@ data Stamp { name: Text, kind: system.FileKind, lookup: Lookup }
 
 type Reading = unread | flawed(Flaw) | complete(Slide)
 
-// The files that have one slide's name.
-type Pair {
+// The files that have one name, which may or may not make a pair.
+type Candidate {
   stamps: List<Stamp>,
   changed_at: MonotonicTime,
   reading: Reading = :unread,
@@ -46,7 +46,7 @@ pub type Catalog {
   path: Path,
   listing: List<Stamp> = [],
   changed_at: MonotonicTime = MonotonicTime.distant_past(),
-  pairs: Map<Text, Pair> = Map(),
+  candidates: Map<Text, Candidate> = Map(),
   start: Start = :unlisted,
   trouble: system.FsError? = none,
   // Whether the last look put off some reading, so that the next should come soon.
@@ -57,21 +57,23 @@ pub fn Catalog.new(path: Path) -> Catalog { Catalog { path } }
 
 // Returns the slides that were admitted as of the last look, in the order of their files' names.
 pub fn Catalog.slides(self) -> List<Slide> {
-  @pairs.filter_map((_, pair) => {
-    if pair.is_admitted and pair.reading is :complete(slide) { slide } else { none }
+  @candidates.filter_map((_, candidate) => {
+    if candidate.is_admitted and candidate.reading is :complete(slide) { slide } else { none }
   })
 }
 
 // Unlike a list from `slides`, this allows for any change that `fetch` has found since.
-pub fn Catalog.admits(self, slide: Slide) -> Bool { @pairs.get(slide.name)?.is_admitted == true }
+pub fn Catalog.admits(self, slide: Slide) -> Bool {
+  @candidates.get(slide.name)?.is_admitted == true
+}
 
 // Returns the slides that are in the folder but aren't admitted. A note with no picture doesn't
 // count, since that's what is left behind when a picture is renamed and given a new note.
 pub fn Catalog.unfinished(self) -> List<Sighting> {
-  @pairs.filter_map((name, pair) => {
-    if pair.is_admitted or not slides.has_picture(pair.files()) { return none }
-    if pair.reading is :complete(slide) { return slide.sighting() }
-    pair.glimpse else Sighting { name }
+  @candidates.filter_map((name, candidate) => {
+    if candidate.is_admitted or not slides.has_picture(candidate.files()) { return none }
+    if candidate.reading is :complete(slide) { return slide.sighting() }
+    candidate.glimpse else Sighting { name }
   })
 }
 
@@ -107,14 +109,14 @@ fn Catalog.look_in(
   is_quiet = now - @changed_at >= settle_time and not @is_behind
 
   // So are known editions, or one could play while the one that's in force is yet to be read.
-  has_unread = @pairs.any((_, pair) => pair.reading is :unread)
-  for name, edit pair in @pairs {
-    :complete(slide) = pair.reading else continue
-    if pair.is_admitted { continue }
+  has_unread = @candidates.any((_, candidate) => candidate.reading is :unread)
+  for name, edit candidate in @candidates {
+    :complete(slide) = candidate.reading else continue
+    if candidate.is_admitted { continue }
 
-    has_waited = pair.is_settled and (is_quiet or now - pair.changed_at >= longest_wait)
+    has_waited = candidate.is_settled and (is_quiet or now - candidate.changed_at >= longest_wait)
     if has_waited or (is_known(slide) and not (has_unread and had_others(slide))) {
-      pair.is_admitted = true
+      candidate.is_admitted = true
       Log.line("{name}: admitted")
     }
   }
@@ -129,15 +131,15 @@ fn Catalog.may_end_start(self, since: MonotonicTime, now: MonotonicTime) -> Bool
 
 fn Catalog.read_changes(edit self, folder: io.Folder, now: MonotonicTime) {
   // Retries aren't timed, or a file that always fails slowly could keep the rest from being read.
-  for name, edit pair in @pairs {
-    if pair.needs_retry() { pair.read(folder, name, now) }
+  for name, edit candidate in @candidates {
+    if candidate.needs_retry() { candidate.read(folder, name, now) }
   }
 
   deadline = Clock.monotonic() + reading_time
   @is_behind = false
-  for name, edit pair in @pairs {
-    if not pair.needs_reading(now) { continue }
-    if Clock.monotonic() < deadline { pair.read(folder, name, now) } else { @is_behind = true }
+  for name, edit candidate in @candidates {
+    if not candidate.needs_reading(now) { continue }
+    if Clock.monotonic() < deadline { candidate.read(folder, name, now) } else { @is_behind = true }
   }
 }
 
@@ -207,16 +209,17 @@ fn by_slide_name(listing: [Stamp]) -> Map<Text, List<Stamp>> {
   groups
 }
 
-// Forgets all that's known about a pair if any of its files has changed.
+// Forgets all that's known about a candidate if any of its files has changed.
 fn Catalog.update_listing(edit self, take listing: List<Stamp>, now: MonotonicTime) {
   if listing == @listing { return }
 
-  var earlier = replace(edit @pairs, Map())
+  var earlier = replace(edit @candidates, Map())
   for name, stamps in by_slide_name(listing) {
-    @pairs[name] = if earlier.swap_remove(name) is some(pair) and pair.stamps == stamps {
-      pair
+    @candidates[name] = if earlier.swap_remove(name) is some(candidate)
+        and candidate.stamps == stamps {
+      candidate
     } else {
-      Pair { stamps, changed_at: now }
+      Candidate { stamps, changed_at: now }
     }
   }
 
@@ -225,15 +228,15 @@ fn Catalog.update_listing(edit self, take listing: List<Stamp>, now: MonotonicTi
   @listing = listing
 }
 
-fn Pair.files(self) -> List<Text> { @stamps.map(stamp => stamp.name) }
+fn Candidate.files(self) -> List<Text> { @stamps.map(stamp => stamp.name) }
 
-fn Pair.needs_retry(self) -> Bool { @reading is :flawed(flaw) and flaw.may_pass() }
+fn Candidate.needs_retry(self) -> Bool { @reading is :flawed(flaw) and flaw.may_pass() }
 
-fn Pair.needs_reading(self, now: MonotonicTime) -> Bool {
+fn Candidate.needs_reading(self, now: MonotonicTime) -> Bool {
   @reading is :unread or (not @is_settled and now - @changed_at >= settle_time)
 }
 
-fn Pair.read(edit self, folder: io.Folder, name: Str, now: MonotonicTime) {
+fn Candidate.read(edit self, folder: io.Folder, name: Str, now: MonotonicTime) {
   reading = Reading.complete(read_slide(folder, name, @stamps)) catch flaw { :flawed(flaw) }
   is_same = reading == @reading
   is_settled = now - @changed_at >= settle_time
@@ -282,13 +285,15 @@ pub fn Catalog.fetch(edit self, slide: Slide) -> List<u8>? {
       and name == slide.name
       and fresh.note == slide.note
       and fresh.has_same_contents(slide))
-  claim if (old @pairs).has(slide.name) { slides.read called or io.Folder.open_to_read failed _ }
+  claim if (old @candidates).has(slide.name) {
+    slides.read called or io.Folder.open_to_read failed _
+  }
 
-  edit pair = @pairs.get(slide.name) else return none
-  found = slides.read(io.Folder.open_to_read(@path), slide.name, pair.files()) catch _ { none }
+  edit candidate = @candidates.get(slide.name) else return none
+  found = slides.read(io.Folder.open_to_read(@path), slide.name, candidate.files()) catch _ { none }
   if found is some((fresh, picture)) and fresh.has_same_contents(slide) { return picture }
 
   // The next look finds out what happened.
-  pair = Pair { stamps: pair.stamps, changed_at: Clock.monotonic() }
+  candidate = Candidate { stamps: candidate.stamps, changed_at: Clock.monotonic() }
   none
 }
