@@ -1,10 +1,10 @@
-// Keeps track of which slides the folder holds. Each look opens the folder again by its path, so it
+// Keeps track of which pairs the folder holds. Each look opens the folder again by its path, so it
 // makes no difference whether files changed or the whole folder was replaced.
 import file_details
 import io
 import system
 import unix { FileInfo }
-import ./slides { Flaw, Sighting, Slide }
+import ./pairs { Flaw, Sighting, Pair }
 
 // How long files have to stay the same before they're admitted. A new picture and its note seldom
 // arrive at the same instant, and the picture mustn't be shown with the old note's dishes.
@@ -24,7 +24,7 @@ type Lookup = found(Details) | failed(system.FsError)
 
 data Stamp { name: Text, kind: system.FileKind, lookup: Lookup }
 
-type Reading = unread | flawed(Flaw) | complete(Slide)
+type Reading = unread | flawed(Flaw) | complete(Pair)
 
 // The files that have one name, which may or may not make a pair.
 type Candidate {
@@ -55,32 +55,30 @@ pub type Catalog {
 
 pub fn Catalog.new(path: Path) -> Catalog { Catalog { path } }
 
-// Returns the slides that were admitted as of the last look, in the order of their files' names.
-pub fn Catalog.slides(self) -> List<Slide> {
+// Returns the pairs that were admitted as of the last look, in the order of their files' names.
+pub fn Catalog.admitted(self) -> List<Pair> {
   @candidates.filter_map((_, candidate) => {
-    if candidate.is_admitted and candidate.reading is :complete(slide) { slide } else { none }
+    if candidate.is_admitted and candidate.reading is :complete(pair) { pair } else { none }
   })
 }
 
-// Unlike a list from `slides`, this allows for any change that `fetch` has found since.
-pub fn Catalog.admits(self, slide: Slide) -> Bool {
-  @candidates.get(slide.name)?.is_admitted == true
-}
+// Unlike a list from `admitted`, this allows for any change that `fetch` has found since.
+pub fn Catalog.admits(self, pair: Pair) -> Bool { @candidates.get(pair.name)?.is_admitted == true }
 
-// Returns the slides that are in the folder but aren't admitted. A note with no picture doesn't
+// Returns what can be seen of the files that aren't admitted. A note with no picture doesn't
 // count, since that's what is left behind when a picture is renamed and given a new note.
 pub fn Catalog.unfinished(self) -> List<Sighting> {
   @candidates.filter_map((name, candidate) => {
-    if candidate.is_admitted or not slides.has_picture(candidate.files()) { return none }
-    if candidate.reading is :complete(slide) { return slide.sighting() }
+    if candidate.is_admitted or not pairs.has_picture(candidate.files()) { return none }
+    if candidate.reading is :complete(pair) { return pair.sighting() }
     candidate.glimpse else Sighting { name }
   })
 }
 
-// Brings the catalog up to date. A folder that can't be read has no slides. `is_known` says
+// Brings the catalog up to date. A folder that can't be read has no pairs. `is_known` says
 // whether a picture and a note have been admitted together before, in which case they needn't
 // settle. `had_others` says whether their slide had other editions then.
-pub fn Catalog.look(edit self, is_known: fn(Slide) -> Bool, had_others: fn(Slide) -> Bool) {
+pub fn Catalog.look(edit self, is_known: fn(Pair) -> Bool, had_others: fn(Pair) -> Bool) {
   @look_in(io.Folder.open_to_read(@path), is_known, had_others) catch e {
     if @trouble != e.reason { Log.line("can't read the slides: {e}") }
     @trouble = e.reason
@@ -93,8 +91,8 @@ pub fn Catalog.look(edit self, is_known: fn(Slide) -> Bool, had_others: fn(Slide
 fn Catalog.look_in(
   edit self,
   folder: io.Folder,
-  is_known: fn(Slide) -> Bool,
-  had_others: fn(Slide) -> Bool,
+  is_known: fn(Pair) -> Bool,
+  had_others: fn(Pair) -> Bool,
 ) {
   listing = list_stamps(folder)
   now = Clock.monotonic()
@@ -105,17 +103,17 @@ fn Catalog.look_in(
   if @start is :reading(since) and not @may_end_start(since, now) { return }
   @start = :over
 
-  // New slides are admitted together, so that none takes the place of one that's yet to be read.
+  // New pairs are admitted together, so that none takes the place of one that's yet to be read.
   is_quiet = now - @changed_at >= settle_time and not @is_behind
 
   // So are known editions, or one could play while the one that's in force is yet to be read.
   has_unread = @candidates.any((_, candidate) => candidate.reading is :unread)
   for name, edit candidate in @candidates {
-    :complete(slide) = candidate.reading else continue
+    :complete(pair) = candidate.reading else continue
     if candidate.is_admitted { continue }
 
     has_waited = candidate.is_settled and (is_quiet or now - candidate.changed_at >= longest_wait)
-    if has_waited or (is_known(slide) and not (has_unread and had_others(slide))) {
+    if has_waited or (is_known(pair) and not (has_unread and had_others(pair))) {
       candidate.is_admitted = true
       Log.line("{name}: admitted")
     }
@@ -153,7 +151,7 @@ fn list_stamps(folder: io.Folder) -> List<Stamp> {
     kinds = Map.of(all, entry => (copy entry.name, entry.kind))
     for edit stamp in stamps {
       if stamp.kind is :unknown {
-        stamp.kind = kinds.get(slides.name_bytes(stamp.name)) else :unknown
+        stamp.kind = kinds.get(pairs.name_bytes(stamp.name)) else :unknown
       }
     }
   }
@@ -190,20 +188,20 @@ fn shows_update(before: [Stamp], after: [Stamp]) -> Bool {
 }
 
 // Without its details there's no telling when a file changes, so it counts as unreadable.
-fn read_slide(folder: io.Folder, name: Str, stamps: [Stamp]) -> Slide {
+fn read_candidate(folder: io.Folder, name: Str, stamps: [Stamp]) -> Pair {
   for stamp in stamps {
     if stamp.lookup is :failed(reason) { fail Flaw.unreadable(reason) }
   }
 
-  slides.read(folder, name, stamps.map(stamp => stamp.name)).0
+  pairs.read(folder, name, stamps.map(stamp => stamp.name)).0
 }
 
-fn by_slide_name(listing: [Stamp]) -> Map<Text, List<Stamp>> {
+fn by_pair_name(listing: [Stamp]) -> Map<Text, List<Stamp>> {
   var groups = Map<Text, List<Stamp>>()
   for stamp in listing {
-    // A link counts, so that the operator is told why its slide is held back.
+    // A link counts, so that the operator is told why its pair is held back.
     if stamp.kind is not :file | :link | :unknown { continue }
-    if slides.slide_name(stamp.name) is some(name) { groups.get_or_insert(name, []).push(stamp) }
+    if pairs.pair_name(stamp.name) is some(name) { groups.get_or_insert(name, []).push(stamp) }
   }
 
   groups
@@ -214,7 +212,7 @@ fn Catalog.update_listing(edit self, take listing: List<Stamp>, now: MonotonicTi
   if listing == @listing { return }
 
   var earlier = replace(edit @candidates, Map())
-  for name, stamps in by_slide_name(listing) {
+  for name, stamps in by_pair_name(listing) {
     @candidates[name] = if earlier.swap_remove(name) is some(candidate)
         and candidate.stamps == stamps {
       candidate
@@ -237,14 +235,14 @@ fn Candidate.needs_reading(self, now: MonotonicTime) -> Bool {
 }
 
 fn Candidate.read(edit self, folder: io.Folder, name: Str, now: MonotonicTime) {
-  reading = Reading.complete(read_slide(folder, name, @stamps)) catch flaw { :flawed(flaw) }
+  reading = Reading.complete(read_candidate(folder, name, @stamps)) catch flaw { :flawed(flaw) }
   is_same = reading == @reading
   is_settled = now - @changed_at >= settle_time
 
   // Most flaws are just an update in progress, so only those that last are logged.
   if is_settled and not (@is_settled and is_same) and reading is :flawed(flaw) {
     report_held_back(name, flaw)
-    @glimpse = slides.glimpse(folder, name, @files())
+    @glimpse = pairs.glimpse(folder, name, @files())
   }
 
   @reading = reading
@@ -256,42 +254,40 @@ fn report_held_back(name: Str, flaw: Flaw) {
   Log.line("{name}: held back, because {system.unquoted_line(flaw.message())}")
 }
 
-pub data Survey { admitted: List<Slide> = [], has_held_back: Bool = false }
+pub data Survey { admitted: List<Pair> = [], has_held_back: Bool = false }
 
 // Reads the folder once, as if its files had settled. Fails if it can't be listed.
 pub fn survey(path: Path) -> Survey {
   folder = io.Folder.open_to_read(path)
   var found = Survey {}
-  for name, stamps in by_slide_name(list_stamps(folder)) {
-    slide = read_slide(folder, name, stamps) catch flaw {
+  for name, stamps in by_pair_name(list_stamps(folder)) {
+    pair = read_candidate(folder, name, stamps) catch flaw {
       report_held_back(name, flaw)
       found.has_held_back = true
       continue
     }
 
-    found.admitted.push(slide)
+    found.admitted.push(pair)
   }
 
   found
 }
 
-// Reads an admitted slide's files again, and returns its picture if they haven't changed since.
-pub fn Catalog.fetch(edit self, slide: Slide) -> List<u8>? {
-  claim if result is some(picture) { slide.is_pictured_by(picture) }
+// Reads an admitted pair's files again, and returns its picture if they haven't changed since.
+pub fn Catalog.fetch(edit self, pair: Pair) -> List<u8>? {
+  claim if result is some(picture) { pair.is_pictured_by(picture) }
 
-  // It's refused exactly if the folder doesn't hold that same slide, complete, at this moment.
+  // It's refused exactly if the folder doesn't hold that same pair, complete, at this moment.
   claim (result is not none)
-    == (last slides.read(_, name, _) returned (fresh, _)
-      and name == slide.name
-      and fresh.note == slide.note
-      and fresh.has_same_contents(slide))
-  claim if (old @candidates).has(slide.name) {
-    slides.read called or io.Folder.open_to_read failed _
-  }
+    == (last pairs.read(_, name, _) returned (fresh, _)
+      and name == pair.name
+      and fresh.note == pair.note
+      and fresh.has_same_contents(pair))
+  claim if (old @candidates).has(pair.name) { pairs.read called or io.Folder.open_to_read failed _ }
 
-  edit candidate = @candidates.get(slide.name) else return none
-  found = slides.read(io.Folder.open_to_read(@path), slide.name, candidate.files()) catch _ { none }
-  if found is some((fresh, picture)) and fresh.has_same_contents(slide) { return picture }
+  edit candidate = @candidates.get(pair.name) else return none
+  found = pairs.read(io.Folder.open_to_read(@path), pair.name, candidate.files()) catch _ { none }
+  if found is some((fresh, picture)) and fresh.has_same_contents(pair) { return picture }
 
   // The next look finds out what happened.
   candidate = Candidate { stamps: candidate.stamps, changed_at: Clock.monotonic() }

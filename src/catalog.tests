@@ -6,12 +6,12 @@ import ./samples { note, png }
 
 with Fs, Disk, FileInfo, FileControl = FakeDisk.new(), Log = FakeLog.new()
 
-fn add_slide(name: Str, folder: Str = "slides") {
+fn add_pair(name: Str, folder: Str = "slides") {
   Fs.write_file("{folder}/{name}.png", png(name))
   Fs.write_file("{folder}/{name}.json", note())
 }
 
-// Looks now and after each second, and returns the names of the slides that are then admitted.
+// Looks now and after each second, and returns the names of the pairs that are then admitted.
 fn Catalog.names_after(edit self, seconds: Int) -> Text {
   @look(_ => false, _ => false)
   for _ in 0..seconds {
@@ -19,18 +19,18 @@ fn Catalog.names_after(edit self, seconds: Int) -> Text {
     @look(_ => false, _ => false)
   }
 
-  @slides().map(slide => slide.name).join(" ")
+  @admitted().map(pair => pair.name).join(" ")
 }
 
 fn catalog_of(names: [Str]) -> Catalog {
-  for name in names { add_slide(name) }
+  for name in names { add_pair(name) }
   var catalog = Catalog.new("slides")
   expect catalog.names_after(2) == names.join(" ")
   catalog
 }
 
 test "a pair is admitted once it has stayed the same for two seconds" {
-  add_slide("a")
+  add_pair("a")
   var catalog = Catalog.new("slides")
   expect catalog.names_after(1) == ""
   expect catalog.names_after(1) == "a"
@@ -65,7 +65,7 @@ test "a flaw that lasts is logged once" {
 }
 
 test "a file that stays open is admitted when it's closed" {
-  add_slide("a")
+  add_pair("a")
   writer = io.open_to_write("slides/a.png")
   var catalog = Catalog.new("slides")
   expect catalog.names_after(60) == ""
@@ -75,7 +75,7 @@ test "a file that stays open is admitted when it's closed" {
 
 test "the folder may be missing, and may be replaced" {
   var catalog = catalog_of(["a"])
-  add_slide("b", "next")
+  add_pair("b", "next")
   io.rename("slides", "old")
   expect catalog.names_after(5) == ""
   expect Log.lines.count(line => line.starts_with("can't read the slides")) == 1
@@ -85,7 +85,7 @@ test "the folder may be missing, and may be replaced" {
 
 test "a new pair waits for the rest of an update, but not forever" {
   var catalog = catalog_of(["a"])
-  add_slide("b")
+  add_pair("b")
   for second in 1..=30 {
     Fs.write_file("slides/.upload", "x".repeat(second))
     expect catalog.names_after(1) == if second < 30 { "a" } else { "a b" }
@@ -93,25 +93,25 @@ test "a new pair waits for the rest of an update, but not forever" {
 }
 
 test "a known pair waits for a start, but not for a folder that keeps changing" {
-  add_slide("a")
+  add_pair("a")
   var catalog = Catalog.new("slides")
   for second in 0..=2 {
     Fs.write_file("slides/.upload", "x".repeat(second))
     catalog.look(_ => true, _ => false)
-    expect catalog.slides().is_empty() == (second < 2)
+    expect catalog.admitted().is_empty() == (second < 2)
     _ = tasks.sleep(1s)
   }
 }
 
 test "a slide that changed after the look can't be fetched" {
   var catalog = catalog_of(["a"])
-  slide = copy catalog.slides()[0]
-  expect catalog.fetch(slide) == png("a")
+  pair = copy catalog.admitted()[0]
+  expect catalog.fetch(pair) == png("a")
   match each("new picture", "new note", "folder gone") {
     "new picture" => io.save("slides/a.png", png("another"))
     "new note" => io.save("slides/a.json", note(1, ["Soup"]))
     else => io.remove_tree("slides")
   }
 
-  expect catalog.fetch(slide) is none and catalog.slides().is_empty()
+  expect catalog.fetch(pair) is none and catalog.admitted().is_empty()
 }

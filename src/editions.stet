@@ -2,19 +2,19 @@
 import time
 import zone
 import ./notes { is_in_dates }
-import ./slides { Slide, name_bytes }
+import ./pairs as slides { Pair, name_bytes }
 
 // All the pairs of one slide. A slide with no id has just one.
-pub type Editions { pub readonly pairs: List<Slide> } where pairs.size > 0
+pub type Editions { pub readonly pairs: List<Pair> } where pairs.size > 0
 
 // What the pairs of one slide have in common.
 type Identity = id(Text) | contents(picture_digest: Text, note_digest: Text)
 
-fn identity(pair: Slide) -> Identity {
+fn identity(pair: Pair) -> Identity {
   if pair.note.id is some(id) { :id(id) } else { :contents(pair.picture_digest, pair.note_digest) }
 }
 
-spec fn is_same_slide(a: Slide, b: Slide) -> Bool {
+spec fn is_same_slide(a: Pair, b: Pair) -> Bool {
   a.note.id == b.note.id
     and (a.note.id is not none
       or (a.picture_digest == b.picture_digest and a.note_digest == b.note_digest))
@@ -22,7 +22,7 @@ spec fn is_same_slide(a: Slide, b: Slide) -> Bool {
 
 // Sorts the pairs into slides. Of several copies with no id, only the first by name is kept. So a
 // slide that's renamed by copying it and then removing the original is never counted as two.
-pub fn group(admitted: [Slide]) -> List<Editions> {
+pub fn group(admitted: [Pair]) -> List<Editions> {
   // Each slide is there once, with all of its editions and nothing else.
   claim every slide in result {
     every pair in slide.pairs { admitted.has(pair) and is_same_slide(pair, slide.pairs[0]) }
@@ -43,12 +43,12 @@ pub fn group(admitted: [Slide]) -> List<Editions> {
   })
 }
 
-fn first_by_name(pairs: [Slide]) -> read Slide {
+fn first_by_name(pairs: [Pair]) -> read Pair {
   pairs.min_by(pair => name_bytes(pair.name)) else panic("a group is never empty")
 }
 
 // Returns the names of the pairs that come after another of the same slide only by their names.
-pub fn left_out(admitted: [Slide]) -> Set<Text> {
+pub fn left_out(admitted: [Pair]) -> Set<Text> {
   var names = Set<Text>()
   for _, tied in admitted.group_by(pair => (identity(pair), start(pair))) {
     first = first_by_name(tied)
@@ -63,10 +63,10 @@ pub fn report_left_out(name: Str) {
 }
 
 // Having no first day counts as earliest.
-fn start(pair: Slide) -> Int { pair.note.first_day?.day_number() else Int.min_value() }
+fn start(pair: Pair) -> Int { pair.note.first_day?.day_number() else Int.min_value() }
 
 // Returns whether an edition comes before another, on the dates that both allow.
-fn outranks(a: Slide, b: Slide) -> Bool {
+fn outranks(a: Pair, b: Pair) -> Bool {
   claim result
     == if a.note.first_day == b.note.first_day {
       name_bytes(a.name) < name_bytes(b.name)
@@ -79,7 +79,7 @@ fn outranks(a: Slide, b: Slide) -> Bool {
 
 // Only the dates count. If an edition that can't play let another stand in, that one could show the
 // wrong price.
-pub fn Editions.in_force(self, date: time.Date) -> read Slide? {
+pub fn Editions.in_force(self, date: time.Date) -> read Pair? {
   claim (result is not none) == any pair in @pairs { is_in_dates(pair.note, date) }
   claim if result is some(chosen) {
     @pairs.has(chosen) and is_in_dates(chosen.note, date) and every pair in @pairs {
@@ -87,7 +87,7 @@ pub fn Editions.in_force(self, date: time.Date) -> read Slide? {
     }
   }
 
-  var best: read Slide? = none
+  var best: read Pair? = none
   for pair in @pairs {
     if not pair.note.allows(date) { continue }
     if best is some(leader) and not outranks(pair, leader) { continue }
@@ -98,7 +98,7 @@ pub fn Editions.in_force(self, date: time.Date) -> read Slide? {
 }
 
 // Returns the pair that may be shown at this local time, as far as the notes can say.
-pub fn Editions.due_at(self, now: zone.LocalTime) -> read Slide? {
+pub fn Editions.due_at(self, now: zone.LocalTime) -> read Pair? {
   claim result
     == if @in_force(now.date) is some(pair) and pair.note.is_due(now) { some(pair) } else { none }
 
@@ -107,7 +107,7 @@ pub fn Editions.due_at(self, now: zone.LocalTime) -> read Slide? {
 }
 
 // Returns the editions that haven't expired, less those that the one in force will outlast.
-pub fn Editions.remaining(self, now: zone.LocalTime) -> List<Slide> {
+pub fn Editions.remaining(self, now: zone.LocalTime) -> List<Pair> {
   // None that may play again is missed.
   claim every later: zone.LocalTime {
     if later.date >= now.date and @due_at(later) is some(pair) { result.has(pair) }
@@ -119,7 +119,7 @@ pub fn Editions.remaining(self, now: zone.LocalTime) -> List<Slide> {
   })
 }
 
-fn outlasts(a: Slide, b: Slide) -> Bool {
+fn outlasts(a: Pair, b: Pair) -> Bool {
   outranks(a, b)
     and (a.note.last_day is none or (b.note.last_day is some(day) and a.note.allows(day)))
 }

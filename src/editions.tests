@@ -4,7 +4,7 @@ import ./samples { sample_pair }
 fn march(day: Int) -> time.Date { time.Date.of(2027, 3, day) else panic("that's in March") }
 
 // Its first and last days are in March 2027.
-fn edition(name: Str, first: Int? = none, last: Int? = none, id: Str = "x") -> Slide {
+fn edition(name: Str, first: Int? = none, last: Int? = none, id: Str = "x") -> Pair {
   days = [("first_day", first), ("last_day", last)].filter_map(
     ((field, day)) => "\"{field}\": \"{march(try day)}\""
   )
@@ -12,7 +12,7 @@ fn edition(name: Str, first: Int? = none, last: Int? = none, id: Str = "x") -> S
 }
 
 // Returns the name that's in force on each of the first five days, with - for none.
-fn calendar(pairs: [Slide]) -> Text {
+fn calendar(pairs: [Pair]) -> Text {
   [slide] = group(pairs) else panic("they have one id")
   [1, 2, 3, 4, 5].map(day => copy (slide.in_force(march(day))?.name else "-")).join(" ")
 }

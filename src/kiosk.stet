@@ -12,7 +12,7 @@ import ./misfits { Misfits }
 import ./records { Records }
 import ./rotation { Entrants, SlideNumber }
 import ./screen { Screen, opening_time }
-import ./slides { Slide }
+import ./pairs as slides { Pair }
 import ./sold_out { SoldOut }
 import ./turns { Turn }
 
@@ -24,7 +24,7 @@ const retrying_time = 250ms
 
 pub data Settings { slides: Path, sold_out: Path, state: Path, turn: TurnLength, zone: zone.Zone }
 
-data Choice { number: SlideNumber, slide: Slide, picture: List<u8>, entrants: Entrants }
+data Choice { number: SlideNumber, pair: Pair, picture: List<u8>, entrants: Entrants }
 
 type Kiosk {
   settings: Settings,
@@ -34,7 +34,7 @@ type Kiosk {
   records: Records,
   sold_out: SoldOut = SoldOut.new(),
   ledger: Ledger = Ledger.new(),
-  admitted: List<Slide> = [],
+  admitted: List<Pair> = [],
   numbered: Map<SlideNumber, Editions> = Map(),
   turn: Turn? = none,
   misfits: Misfits = Misfits.new(),
@@ -184,7 +184,7 @@ fn Kiosk.step(edit self) {
     Kiosk.change_turn called
       or (@turn is some(turn)
         and not turn.is_held_over
-        and not @sold_out.rules_out(turn.slide.note)
+        and not @sold_out.rules_out(turn.pair.note)
         and any Clock.monotonic returned now { now < turn.planned_end })
   }
 
@@ -223,15 +223,15 @@ fn Kiosk.look(edit self) {
   claim identical(@records, old @records) and identical(@screen, old @screen) and @turn == old @turn
 
   @alarm.aim([@settings.slides, @settings.sold_out])
-  @catalog.look(slide => @ledger.knows(slide), slide => @ledger.knows_others(slide))
-  admitted = @catalog.slides()
+  @catalog.look(pair => @ledger.knows(pair), pair => @ledger.knows_others(pair))
+  admitted = @catalog.admitted()
   if admitted != @admitted { @identify(admitted) }
 
   // This comes last, so that it's fresh when a slide is chosen.
   @sold_out.look(@settings.sold_out)
 }
 
-fn Kiosk.identify(edit self, take admitted: List<Slide>) {
+fn Kiosk.identify(edit self, take admitted: List<Pair>) {
   for name in editions.left_out(admitted).difference(editions.left_out(@admitted)) {
     editions.report_left_out(name)
   }
@@ -244,7 +244,7 @@ fn Kiosk.today(self) -> time.Date { @settings.zone.to_local(Clock.now()).date }
 
 fn Kiosk.reason_to_choose(self) -> Ending? {
   turn = @turn else return :finished
-  is_sold_out = @sold_out.rules_out(turn.slide.note)
+  is_sold_out = @sold_out.rules_out(turn.pair.note)
   if turn.is_held_over {
     return if is_sold_out { :sold_out } else { :held_over }
   }
@@ -268,28 +268,28 @@ fn Kiosk.change_turn(edit self, ending: Ending) {
   claim before Screen.remove_copy(_, name) { is_off_the_screen(old @screen, name) }
 
   // Only the slide that was last chosen is handed to the player, with the picture that was checked.
-  claim before Screen.keep_copy(_, slide, picture) {
-    last Kiosk.choose returned some(choice) and choice.slide == slide and choice.picture == picture
+  claim before Screen.keep_copy(_, pair, picture) {
+    last Kiosk.choose returned some(choice) and choice.pair == pair and choice.picture == picture
   }
 
   // The only other draft is for the slide that's held over.
-  claim before Screen.prepare(_, slide, _, _) {
+  claim before Screen.prepare(_, pair, _, _) {
     last Kiosk.choose returned chosen
-      and slide == if chosen is some(choice) { some(choice.slide) } else { (old @turn)?.slide }
+      and pair == if chosen is some(choice) { some(choice.pair) } else { (old @turn)?.pair }
   }
 
   // The turn that's accounted for is the one that was chosen, among the same entrants.
-  claim before Ledger.begin_turn(_, number, slide, entrants, _, planned) {
+  claim before Ledger.begin_turn(_, number, pair, entrants, _, planned) {
     last Kiosk.choose returned some(choice)
       and choice.number == number
-      and choice.slide == slide
+      and choice.pair == pair
       and identical(choice.entrants, entrants)
       and planned == old @settings.turn
   }
 
   // No turn is accounted for until the player has a copy of its picture.
-  claim before Ledger.begin_turn(_, _, slide, _, _, _) {
-    last Screen.keep_copy(_, _, picture) returned _ and slide.is_pictured_by(picture)
+  claim before Ledger.begin_turn(_, _, pair, _, _, _) {
+    last Screen.keep_copy(_, _, picture) returned _ and pair.is_pictured_by(picture)
   }
 
   // That copy is still there when the slide goes up.
@@ -315,7 +315,7 @@ fn Kiosk.change_turn(edit self, ending: Ending) {
   // The last slide that's chosen is shown, unless its dish has sold out in between.
   claim if succeeds {
     last Kiosk.choose returned chosen
-      and if chosen is some(choice) { Screen.show called or @sold_out.rules_out(choice.slide.note) }
+      and if chosen is some(choice) { Screen.show called or @sold_out.rules_out(choice.pair.note) }
   }
 
   // A turn is held over only when no slide can be chosen, and never once its dish has sold out.
@@ -335,7 +335,7 @@ fn Kiosk.change_turn(edit self, ending: Ending) {
   (turn, ledger_in_turn) = (copy @turn, copy @ledger)
   ended = @end_turn(ending)
   next = @choose_and_copy()
-  prove last Kiosk.choose returned chosen and chosen?.slide == next?.0.slide
+  prove last Kiosk.choose returned chosen and chosen?.pair == next?.0.pair
   if next is none and turn is some(current) and @may_hold(current, ledger_in_turn) {
     @ledger = ledger_in_turn
     @hold(current)
@@ -343,7 +343,7 @@ fn Kiosk.change_turn(edit self, ending: Ending) {
   }
 
   if next is some((choice, started, _)) {
-    @ledger.begin_turn(choice.number, choice.slide, choice.entrants, started, @settings.turn)
+    @ledger.begin_turn(choice.number, choice.pair, choice.entrants, started, @settings.turn)
   }
 
   // A turn is saved before it's shown, so that no crash can keep it out of the log.
@@ -360,7 +360,7 @@ fn Kiosk.change_turn(edit self, ending: Ending) {
 // Returns whether a turn that no slide can follow is to keep the screen.
 fn Kiosk.may_hold(self, turn: Turn, ledger_in_turn: Ledger) -> Bool {
   claim if result {
-    not @sold_out.rules_out(turn.slide.note)
+    not @sold_out.rules_out(turn.pair.note)
       and last Clock.monotonic returned tick
       and turn.planned_end <= tick
       and tick - turn.planned_end < 60s
@@ -371,7 +371,7 @@ fn Kiosk.may_hold(self, turn: Turn, ledger_in_turn: Ledger) -> Bool {
     @numbered.get(number) is some(slide) and slide.pairs.any(pair => @catalog.admits(pair))
 
   not has_admitted_pair
-    and not @sold_out.rules_out(turn.slide.note)
+    and not @sold_out.rules_out(turn.pair.note)
     and turn.may_stay_up(Clock.monotonic(), Clock.now())
 }
 
@@ -382,14 +382,12 @@ fn Kiosk.hold(edit self, turn: Turn) {
   claim identical(@screen, old @screen)
 
   // now.json changes only in its `until`, and only if the one that it has hasn't passed.
-  claim before Screen.prepare(_, slide, started, _) {
-    slide == turn.slide and started == turn.started
-  }
+  claim before Screen.prepare(_, pair, started, _) { pair == turn.pair and started == turn.started }
 
   claim before Screen.renew(_, _) { last Clock.now returned now and now < turn.until }
 
   if not turn.is_held_over {
-    Log.line("{turn.slide.name}: held over, because it isn't ready and no slide can follow it")
+    Log.line("{turn.pair.name}: held over, because it isn't ready and no slide can follow it")
   }
 
   held = Turn { ..turn, is_held_over: true }
@@ -399,7 +397,7 @@ fn Kiosk.hold(edit self, turn: Turn) {
   // The time is saved before the player is allowed it, so that no crash can keep it out of the log.
   @ledger.extend_turn(renewed.overtime)
   @save(none)
-  prepared = @screen.prepare(held.slide, held.started, renewed.until)
+  prepared = @screen.prepare(held.pair, held.started, renewed.until)
 
   // A slow disk may have taken so long that the player has taken the picture down.
   if not held.may_stay_up(Clock.monotonic(), Clock.now()) { return }
@@ -416,7 +414,7 @@ fn Kiosk.choose_and_copy(edit self) -> (Choice, Moment, MonotonicTime)? {
     // counting from here comes closest to the time that it's really on the screen.
     (started, began) = (Clock.now(), Clock.monotonic())
     choice = try @choose(@settings.zone.to_local(started))
-    if @try_to_copy(choice.slide, choice.picture) { return (choice, started, began) }
+    if @try_to_copy(choice.pair, choice.picture) { return (choice, started, began) }
 
     // The next copy, or the ledger, may need the room.
     @sweep()
@@ -427,21 +425,21 @@ fn Kiosk.choose_and_copy(edit self) -> (Choice, Moment, MonotonicTime)? {
 }
 
 // Returns whether the player now has a copy of the picture. If not, its slides sit out.
-fn Kiosk.try_to_copy(edit self, slide: Slide, picture: [u8]) -> Bool {
-  proved require slide.is_pictured_by(picture)
+fn Kiosk.try_to_copy(edit self, pair: Pair, picture: [u8]) -> Bool {
+  proved require pair.is_pictured_by(picture)
 
   // A slide is passed over exactly if its copy fails, and no slide with another picture is.
-  claim result == (Screen.keep_copy returned _) and @misfits.has(slide) == not result
-  claim every other: Slide {
-    other.picture_digest == slide.picture_digest or @misfits.has(other) == (old @misfits).has(other)
+  claim result == (Screen.keep_copy returned _) and @misfits.has(pair) == not result
+  claim every other: Pair {
+    other.picture_digest == pair.picture_digest or @misfits.has(other) == (old @misfits).has(other)
   }
 
-  @screen.keep_copy(slide, picture) catch e {
-    @misfits.add(slide, e.reason, Clock.monotonic())
+  @screen.keep_copy(pair, picture) catch e {
+    @misfits.add(pair, e.reason, Clock.monotonic())
     return false
   }
 
-  @misfits.remove(slide)
+  @misfits.remove(pair)
   true
 }
 
@@ -450,10 +448,10 @@ fn Kiosk.try_to_copy(edit self, slide: Slide, picture: [u8]) -> Bool {
 fn Kiosk.retry_copies(edit self) {
   now = Clock.monotonic()
   @has_retries_left = false
-  for slide in @misfits.due_for_retry(@pairs_needing_copies(), now) {
+  for pair in @misfits.due_for_retry(@pairs_needing_copies(), now) {
     @has_retries_left = Clock.monotonic() - now >= retrying_time
     if @has_retries_left { break }
-    if @catalog.fetch(slide) is some(picture) { _ = @try_to_copy(slide, picture) }
+    if @catalog.fetch(pair) is some(picture) { _ = @try_to_copy(pair, picture) }
   }
 
   @misfits.report(@numbered, @today())
@@ -462,9 +460,9 @@ fn Kiosk.retry_copies(edit self) {
 
 // Returns the pairs that may be shown now or later, and so need copies. If the edition in force is
 // passed over, its slide's others don't count, since it may be waiting for their room.
-fn Kiosk.pairs_needing_copies(self) -> List<Slide> {
+fn Kiosk.pairs_needing_copies(self) -> List<Pair> {
   now = @settings.zone.to_local(Clock.now())
-  var needed = List<Slide>()
+  var needed = List<Pair>()
   for _, slide in @numbered {
     var pairs = slide.remaining(now)
     if slide.in_force(now.date) is some(current) and @misfits.has(current) {
@@ -480,10 +478,10 @@ fn Kiosk.pairs_needing_copies(self) -> List<Slide> {
 // Trouble here stops nothing, since the slides that have their copies can still play.
 fn Kiosk.sweep(edit self, is_disk_full: Bool = false) {
   var needed = @pairs_needing_copies()
-  is_short_of_room = is_disk_full or needed.any(slide => @misfits.has(slide))
+  is_short_of_room = is_disk_full or needed.any(pair => @misfits.has(pair))
 
   // Whatever is left under the name of a copy that has failed goes too.
-  needed.retain(slide => not @misfits.has(slide))
+  needed.retain(pair => not @misfits.has(pair))
   earlier_trouble = @sweep_trouble.take()
   @screen.sweep(needed, is_short_of_room) catch e {
     if earlier_trouble != e.reason { Log.line("can't remove old copies: {e}") }
@@ -508,24 +506,22 @@ fn Kiosk.show(edit self, choice: Choice, started: Moment, began: MonotonicTime) 
   claim Screen.remove_copy never called
 
   // The turn is timed from its choice, and goes up unless its dish has sold out.
-  claim if succeeds { Screen.show called or @sold_out.rules_out(choice.slide.note) }
+  claim if succeeds { Screen.show called or @sold_out.rules_out(choice.pair.note) }
   claim if @turn is some(turn) {
-    turn.slide == choice.slide
-      and turn.began == began
-      and turn.planned_end == began + @settings.turn
+    turn.pair == choice.pair and turn.began == began and turn.planned_end == began + @settings.turn
   }
 
   // The list is read again after the slow part, and has none of the slide's dishes.
   claim before SoldOut.look(_, _) { Screen.prepare returned _ }
   claim before SoldOut.rules_out(_, _) { SoldOut.look called }
-  claim before Screen.show(_, _) { last SoldOut.rules_out(_, choice.slide.note) returned false }
+  claim before Screen.show(_, _) { last SoldOut.rules_out(_, choice.pair.note) returned false }
 
-  turn = Turn.new(choice.number, choice.slide, started, began, @settings.turn)
-  prepared = @screen.prepare(choice.slide, started, turn.until)
+  turn = Turn.new(choice.number, choice.pair, started, began, @settings.turn)
+  prepared = @screen.prepare(choice.pair, started, turn.until)
 
   // A slow disk may have taken long enough since the choice for a dish to sell out.
   @sold_out.look(@settings.sold_out)
-  if @sold_out.rules_out(choice.slide.note) {
+  if @sold_out.rules_out(choice.pair.note) {
     @screen.clear()
     prove @screen.last_shown() == (old @screen).last_shown()
     return @save(@ledger.end_turn(0s, :sold_out))
@@ -547,13 +543,13 @@ fn Kiosk.end_turn(edit self, ending: Ending) -> Played? {
   @ledger.end_turn(turn.time_on_screen(Clock.monotonic()), ending)
 }
 
-spec fn has_changed(slide: Slide) -> Bool { Catalog.fetch(_, slide) returned none }
+spec fn has_changed(pair: Pair) -> Bool { Catalog.fetch(_, pair) returned none }
 
 // Passes over any slide whose files have changed since the last look.
 fn Kiosk.choose(edit self, now: zone.LocalTime) -> Choice? {
-  claim if result is some(choice) { @sold_out.clears(choice.slide.note) }
-  claim if result is some(choice) { choice.slide.note.is_due(now) }
-  claim if result is some(choice) { choice.slide.is_pictured_by(choice.picture) }
+  claim if result is some(choice) { @sold_out.clears(choice.pair.note) }
+  claim if result is some(choice) { choice.pair.note.is_due(now) }
+  claim if result is some(choice) { choice.pair.is_pictured_by(choice.picture) }
   claim identical(self, Kiosk { ..old self, catalog: @catalog })
 
   // Every slide that may be shown is an entrant, with the share of its edition in force, unless
@@ -578,7 +574,7 @@ fn Kiosk.choose(edit self, now: zone.LocalTime) -> Choice? {
   // The turn goes to the entrant that's owed the most, and to no edition but the one in force.
   claim if result is some(choice) {
     @numbered.get(choice.number) is some(slide)
-      and slide.in_force(now.date) == choice.slide
+      and slide.in_force(now.date) == choice.pair
       and @ledger.rotation.is_most_owed(choice.number, choice.entrants, @settings.turn.ms())
   }
 
@@ -587,8 +583,8 @@ fn Kiosk.choose(edit self, now: zone.LocalTime) -> Choice? {
   while @ledger.next(entrants, @settings.turn) is some(number) {
     invariant every each, share in entrants { all_entrants.get(each) == share }
 
-    slide = @numbered[number].due_at(now) else panic("every entrant is due")
-    if @catalog.fetch(slide) is some(picture) { return Choice { number, slide, picture, entrants } }
+    pair = @numbered[number].due_at(now) else panic("every entrant is due")
+    if @catalog.fetch(pair) is some(picture) { return Choice { number, pair, picture, entrants } }
     entrants.swap_remove(number)
   }
 

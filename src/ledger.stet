@@ -3,7 +3,7 @@ import json { Json }
 import ./editions { Editions }
 import ./roster { Roster }
 import ./rotation { Entrants, Rotation, SlideNumber }
-import ./slides { Sighting, Slide }
+import ./pairs as slides { Sighting, Pair }
 
 pub type TurnLength = Duration where 100ms <= it <= 1h
 type TurnLengthMs = Int where 100 <= it <= 3_600_000
@@ -116,8 +116,8 @@ pub proof fn the_log_adds_up(
   claim later.is_told_by(if ended is some(line) { log + [line] } else { log }, slide)
 }
 
-pub fn Ledger.knows(self, slide: Slide) -> Bool { @roster.knows(slide) }
-pub fn Ledger.knows_others(self, slide: Slide) -> Bool { @roster.knows_others(slide) }
+pub fn Ledger.knows(self, pair: Pair) -> Bool { @roster.knows(pair) }
+pub fn Ledger.knows_others(self, pair: Pair) -> Bool { @roster.knows_others(pair) }
 
 pub fn Ledger.current_number(self, number: SlideNumber) -> SlideNumber {
   @roster.current_number(number)
@@ -137,7 +137,7 @@ fn Ledger.survivor(self, numbers: [SlideNumber]) -> SlideNumber {
 // Returns the admitted slides by their numbers.
 pub fn Ledger.identify(
   edit self,
-  admitted: [Slide],
+  admitted: [Pair],
   unfinished: [Sighting] = [],
 ) -> Map<SlideNumber, Editions> {
   // Nothing that happens in the folder changes what any slide is owed, or has had.
@@ -161,7 +161,7 @@ pub fn Ledger.next(self, entrants: Entrants, planned: TurnLength) -> SlideNumber
 pub fn Ledger.begin_turn(
   edit self,
   number: SlideNumber,
-  slide: Slide,
+  pair: Pair,
   take entrants: Entrants,
   now: Moment,
   planned: TurnLength,
@@ -171,8 +171,8 @@ pub fn Ledger.begin_turn(
   claim identical(self, Ledger { ..old self, turn: @turn })
   claim @turn is some(turn)
     and turn.slide == number
-    and turn.name == slide.name
-    and turn.picture_sha256 == slide.picture_digest
+    and turn.name == pair.name
+    and turn.picture_sha256 == pair.picture_digest
     and identical(turn.entrants, old entrants)
     and turn.started == now
     and turn.planned_ms == planned.ms()
@@ -180,8 +180,8 @@ pub fn Ledger.begin_turn(
 
   @turn = Turn {
     slide: number,
-    name: slide.name,
-    picture_sha256: slide.picture_digest,
+    name: pair.name,
+    picture_sha256: pair.picture_digest,
     entrants,
     started: now,
     planned_ms: planned.ms(),

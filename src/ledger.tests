@@ -1,6 +1,6 @@
 import json
 import ./samples { sample_pair }
-import ./slides { Slide }
+import ./pairs as slides { Pair }
 
 // Begins a turn of ten seconds among the named slides, and returns the name of the one that has it.
 fn Ledger.begin_among(edit self, names: [Str]) -> Text {
@@ -125,7 +125,7 @@ data Round { changes: [Change; 4], next: Spot?, seconds: Spot }
 // pair's name.
 data Model { numbers: Map<Text, Int> = Map(), totals: Map<Int, Int> = Map(), last: Int = 0 }
 
-fn Model.look(edit self, folder: [Slide]) {
+fn Model.look(edit self, folder: [Pair]) {
   for key, pairs in folder.group_by(pair => pair.note.id else pair.name) {
     had = (pairs.map(pair => pair.name) + [key]).filter_map(name => @numbers.swap_remove(name))
     if had.is_empty() { @last += 1 }
@@ -173,7 +173,7 @@ test "whenever pairs gain ids, each slide has the larger total, and no number co
 }
 
 // Returns the numbers in the last folder, which follows a turn of burger's beside a deal.
-fn numbers_after(folders: [List<Slide>]) -> Text {
+fn numbers_after(folders: [List<Pair>]) -> Text {
   var ledger = Ledger.new()
   ledger.play_for_hours("burger", 1)
   var numbered = ledger.identify([sample_pair("burger"), sample_pair("deal", id: "x")])
@@ -199,7 +199,7 @@ test "a pair that took another slide's number before slides could become one sta
   var ledger = Ledger.new()
   ledger.play_for_hours("burger", 1)
   _ = ledger.identify([sample_pair("deal", id: "x")])
-  editions: List<Slide> = [sample_pair("burger", id: "x"), sample_pair("deal", id: "x")]
+  editions: List<Pair> = [sample_pair("burger", id: "x"), sample_pair("deal", id: "x")]
   _ = ledger.roster.identify(editions)
   expect ledger.identify(editions).keys() == [2]
 }

@@ -3,7 +3,7 @@
 // machine's clock starts just after 09:00 UTC on 2027-03-01.
 import unix
 import server/scenarios { run_command, wait }
-import ./scenes/helpers/folders { put_slide }
+import ./scenes/helpers/folders { put_pair }
 import ./scenes/helpers/machine { arguments, start_kiosk, stat_of }
 import ./scenes/helpers/outputs { endings, on_screen, played, showing }
 
@@ -17,7 +17,7 @@ pub fn with_kiosk(settings: [Str] = [], scene: fn()) {
 
 test "a signal clears the screen" {
   with_kiosk(() => {
-    put_slide("a")
+    put_pair("a")
     process = start_kiosk()
     process.signal(:term)
     expect process.wait_for_exit(1s) == 143 and on_screen() == "-"
@@ -26,7 +26,7 @@ test "a signal clears the screen" {
 
 test "SIGINT and SIGHUP end the turn, and then the program by the same signal" {
   with_kiosk(() => {
-    put_slide("a")
+    put_pair("a")
     process = start_kiosk()
     wait(2.5s)
     (signal, exit_code) = each((unix.SignalKind.int, 130), (:hup, 129))
@@ -38,7 +38,7 @@ test "SIGINT and SIGHUP end the turn, and then the program by the same signal" {
 
 test "a second copy refuses to start, and leaves the screen alone" {
   with_kiosk(() => {
-    put_slide("a")
+    put_pair("a")
     _ = start_kiosk()
     expect run_command(arguments).exit_code == 1 and on_screen() == "a"
   })
@@ -54,7 +54,7 @@ test "a wrong command line is refused" {
 
 test "a turn may last from 100 ms to an hour" {
   with_kiosk(() => {
-    put_slide("a")
+    put_pair("a")
     _ = start_kiosk("--turn {each("100ms", "1h")}")
     expect on_screen() == "a"
   })
@@ -62,7 +62,7 @@ test "a turn may last from 100 ms to an hour" {
 
 test "any other turn, or an unknown time zone, is refused before the state folder is made" {
   with_kiosk(() => {
-    put_slide("a")
+    put_pair("a")
     command = each("{arguments} --turn 99ms", "{arguments} --turn 61m", "TZ=No/Where {arguments}")
     expect run_command(command).exit_code == 2 and stat_of("state") is none
   })
@@ -70,7 +70,7 @@ test "any other turn, or an unknown time zone, is refused before the state folde
 
 test "a preview needs a real date and no kiosk's files, and a kiosk still needs both of its own" {
   with_kiosk(() => {
-    put_slide("a")
+    put_pair("a")
     options = each(
       "--preview 2027-02-30",
       "--preview 2027-3-1",

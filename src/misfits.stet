@@ -4,7 +4,7 @@ import system
 import time
 import ./editions { Editions }
 import ./rotation { SlideNumber }
-import ./slides { Slide }
+import ./pairs { Pair }
 
 // How long a copy that has failed is left alone, which spares the kiosk's flash memory.
 const retry_interval = 30s
@@ -20,33 +20,33 @@ pub type Misfits {
 
 pub fn Misfits.new() -> Misfits { Misfits {} }
 
-pub fn Misfits.has(self, slide: Slide) -> Bool { @failures.has(slide.picture_digest) }
+pub fn Misfits.has(self, pair: Pair) -> Bool { @failures.has(pair.picture_digest) }
 
-pub fn Misfits.add(edit self, slide: Slide, reason: system.FsError, now: MonotonicTime) {
-  @failures[slide.picture_digest] = Failure { at: now, reason }
+pub fn Misfits.add(edit self, pair: Pair, reason: system.FsError, now: MonotonicTime) {
+  @failures[pair.picture_digest] = Failure { at: now, reason }
 }
 
-pub fn Misfits.remove(edit self, slide: Slide) { @failures.swap_remove(slide.picture_digest) }
+pub fn Misfits.remove(edit self, pair: Pair) { @failures.swap_remove(pair.picture_digest) }
 
-// Returns a slide for each copy that may be tried again, with the longest wait first.
-pub fn Misfits.due_for_retry(self, candidates: [Slide], now: MonotonicTime) -> List<Slide> {
-  var due = Map<Text, Slide>()
-  for slide in candidates {
-    failure = @failures.get(slide.picture_digest) else continue
-    if now - failure.at >= retry_interval { due[slide.picture_digest] = slide }
+// Returns a pair for each copy that may be tried again, with the longest wait first.
+pub fn Misfits.due_for_retry(self, candidates: [Pair], now: MonotonicTime) -> List<Pair> {
+  var due = Map<Text, Pair>()
+  for pair in candidates {
+    failure = @failures.get(pair.picture_digest) else continue
+    if now - failure.at >= retry_interval { due[pair.picture_digest] = pair }
   }
 
-  due.values().sorted_by(slide => @failures[slide.picture_digest].at)
+  due.values().sorted_by(pair => @failures[pair.picture_digest].at)
 }
 
 // Names the slides that have begun to sit out.
 pub fn Misfits.report(edit self, numbered: Map<SlideNumber, Editions>, today: time.Date) {
   for number, editions in numbered {
-    slide = editions.in_force(today) else continue
-    failure = @failures.get(slide.picture_digest) else continue
-    if @reported.get(number) == slide.picture_digest { continue }
-    @reported[number] = slide.picture_digest
-    Log.line("{slide.name}: passed over, because its picture can't be copied: {failure.reason}")
+    pair = editions.in_force(today) else continue
+    failure = @failures.get(pair.picture_digest) else continue
+    if @reported.get(number) == pair.picture_digest { continue }
+    @reported[number] = pair.picture_digest
+    Log.line("{pair.name}: passed over, because its picture can't be copied: {failure.reason}")
   }
 }
 

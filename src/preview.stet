@@ -6,7 +6,7 @@ import ./catalog
 import ./editions { Editions }
 import ./notes { Minute, format_minute, minutes_in_day }
 import ./rotation { Share }
-import ./slides { Slide, name_bytes }
+import ./pairs as slides { Pair, name_bytes }
 
 data Entrant { name: Text, share: Share }
 
@@ -27,7 +27,7 @@ pub fn run(folder: Path, date: time.Date) -> u8 {
 }
 
 // Returns a line for each stretch of the day.
-fn of_day(admitted: [Slide], date: time.Date) -> Text {
+fn of_day(admitted: [Pair], date: time.Date) -> Text {
   stretches(editions.group(admitted), date).map(stretch => "{line_for(stretch)}\n").join("")
 }
 

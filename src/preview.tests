@@ -1,7 +1,7 @@
 import system
 import ./samples { sample_pair }
 
-fn lines_on(date: Str, pairs: [Slide]) -> List<Text> {
+fn lines_on(date: Str, pairs: [Pair]) -> List<Text> {
   of_day(pairs, time.Date.parse(date) else panic("that's a date")).lines().map(line => copy line)
 }
 

@@ -9,11 +9,11 @@ with Fs, Disk, FileInfo, FileControl = FakeDisk.new()
 fn record_two_turns() -> (Ledger, Text) {
   io.make_folders("state")
   var records = Records.new("state"), current = Ledger.new()
-  slide = sample_pair("a")
-  _ = current.identify([slide])
+  pair = sample_pair("a")
+  _ = current.identify([pair])
   entrants: Entrants = Map.of_pairs([(1, 1), (2, 3)])
   for _ in 0..2 {
-    current.begin_turn(1, slide, entrants, Moment.epoch(), 10s)
+    current.begin_turn(1, pair, entrants, Moment.epoch(), 10s)
     records.save(current, none)
     ended = current.end_turn(10s, :finished)
     records.save(current, ended)

@@ -3,14 +3,14 @@
 import json { Json }
 import ./editions { Editions }
 import ./rotation { SlideNumber }
-import ./slides { Sighting, Slide }
+import ./pairs as slides { Sighting, Pair }
 
 // What one edition of a slide looked like when it was last seen.
 data Traits { id: Text?, name: Text, picture_digest: Text, note_digest: Text, note_file: Text }
 
-fn traits_of(slide: Slide) -> Traits {
+fn traits_of(pair: Pair) -> Traits {
   // What's remembered of a slide is all that's seen of it.
-  claim slide.sighting() == Sighting {
+  claim pair.sighting() == Sighting {
     name: result.name,
     id: result.id,
     picture_digest: result.picture_digest,
@@ -19,11 +19,11 @@ fn traits_of(slide: Slide) -> Traits {
   }
 
   Traits {
-    id: slide.note.id,
-    name: slide.name,
-    picture_digest: slide.picture_digest,
-    note_digest: slide.note_digest,
-    note_file: slide.note_file,
+    id: pair.note.id,
+    name: pair.name,
+    picture_digest: pair.picture_digest,
+    note_digest: pair.note_digest,
+    note_file: pair.note_file,
   }
 }
 
@@ -340,15 +340,15 @@ fn Member.has_edition(self, test: fn(Traits) -> Bool) -> Bool {
   test(@traits) or @other_editions.any(test)
 }
 
-fn Traits.are_of(self, pair: Slide) -> Bool {
+fn Traits.are_of(self, pair: Pair) -> Bool {
   @picture_digest == pair.picture_digest and @note_digest == pair.note_digest
 }
 
-fn Traits.are_kept_by(self, pair: Slide) -> Bool {
+fn Traits.are_kept_by(self, pair: Pair) -> Bool {
   @name == pair.name and @picture_digest == pair.picture_digest
 }
 
-fn Member.knows(self, pair: Slide) -> Bool { @has_edition(was => was.are_of(pair)) }
+fn Member.knows(self, pair: Pair) -> Bool { @has_edition(was => was.are_of(pair)) }
 
 // Returns the editions that have left and are worth remembering. A folder that's emptied and filled
 // again loses them one at a time, and if one had to settle again, another would play in its place.
@@ -390,11 +390,11 @@ pub Roster is Json, Equal
 pub fn Roster.new() -> Roster { Roster {} }
 
 // Returns whether this very picture has been admitted with this very note.
-pub fn Roster.knows(self, slide: Slide) -> Bool { @members.any(member => member.knows(slide)) }
+pub fn Roster.knows(self, pair: Pair) -> Bool { @members.any(member => member.knows(pair)) }
 
 // Returns whether the pair is known as one of several editions.
-pub fn Roster.knows_others(self, slide: Slide) -> Bool {
-  @members.any(member => not member.other_editions.is_empty() and member.knows(slide))
+pub fn Roster.knows_others(self, pair: Pair) -> Bool {
+  @members.any(member => not member.other_editions.is_empty() and member.knows(pair))
 }
 
 // Known slides that are now one, because pairs that had no id have gained this one.
@@ -402,7 +402,7 @@ pub data Union { id: Text, numbers: List<SlideNumber> }
 
 // A pair that has gained an id brings its old slide along, if it has kept its name and its picture
 // and nothing else in the folder is more like that slide.
-pub fn Roster.unions(self, admitted: [Slide], unfinished: [Sighting]) -> List<Union> {
+pub fn Roster.unions(self, admitted: [Pair], unfinished: [Sighting]) -> List<Union> {
   // This spares most changes the slow part.
   names = Set.of(@members.filter(member => member.traits.id is none).map(each => each.traits.name))
   if not admitted.any(pair => pair.note.id is not none and names.has(pair.name)) { return [] }
@@ -464,7 +464,7 @@ pub fn Roster.current_number(self, number: SlideNumber) -> SlideNumber {
 // An unfinished slide gets no number, but it keeps the one that it had from going to another.
 pub fn Roster.identify(
   edit self,
-  admitted: [Slide],
+  admitted: [Pair],
   unfinished: [Sighting] = [],
 ) -> Map<SlideNumber, Editions> {
   // Nobody is dropped or renumbered.

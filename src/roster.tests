@@ -1,13 +1,13 @@
 import ./samples { sample_pair }
 
 // Shows the roster one folder after another, and returns the numbers of the slides in the last.
-fn numbers(folders: [List<Slide>]) -> Text {
+fn numbers(folders: [List<Pair>]) -> Text {
   var roster = Roster.new(), numbered = Map<SlideNumber, Editions>()
   for folder in folders { numbered = roster.identify(folder) }
   numbered.map((number, each) => "{each.pairs.map(pair => pair.name).join("+")}={number}").join(" ")
 }
 
-fn a_and_b() -> List<Slide> { [sample_pair("a", "apple"), sample_pair("b", "bun")] }
+fn a_and_b() -> List<Pair> { [sample_pair("a", "apple"), sample_pair("b", "bun")] }
 
 test "a replaced slide keeps its number, and a new one gets the next" {
   expect numbers([a_and_b(), [sample_pair("b", "new bun", share: 5), sample_pair("c", "cake")]])
@@ -23,12 +23,12 @@ test "a slide that's renamed and given a new picture is known by its note's file
 }
 
 test "a slide that's given the picture of one that has left keeps its own number" {
-  before: List<Slide> = [sample_pair("a", "apple", share: 1), sample_pair("b", "bun", share: 2)]
+  before: List<Pair> = [sample_pair("a", "apple", share: 1), sample_pair("b", "bun", share: 2)]
   expect numbers([before, [sample_pair("a", "bun", share: 1)]]) == "a=1"
 }
 
 test "slides that are renumbered keep their numbers" {
-  shifted: List<Slide> = [
+  shifted: List<Pair> = [
     sample_pair("a", "cake"),
     sample_pair("b", "apple"),
     sample_pair("c", "bun"),
@@ -41,8 +41,8 @@ test "a slide keeps its number while it's away" {
 }
 
 test "an id follows a slide through any change, and tells it from one with another id" {
-  before: List<Slide> = [sample_pair("a", "apple", id: "fruit")]
-  after: List<Slide> = [sample_pair("a", "apple", id: "pie"), sample_pair("z", "pear", id: "fruit")]
+  before: List<Pair> = [sample_pair("a", "apple", id: "fruit")]
+  after: List<Pair> = [sample_pair("a", "apple", id: "pie"), sample_pair("z", "pear", id: "fruit")]
   expect numbers([before, after]) == "a=2 z=1"
 }
 
@@ -51,13 +51,13 @@ test "an id can be added to a slide, or dropped" {
 }
 
 test "editions share a number, whichever of them come and go" {
-  both: List<Slide> = [sample_pair("b", "bun", id: "bread"), sample_pair("z", "roll", id: "bread")]
+  both: List<Pair> = [sample_pair("b", "bun", id: "bread"), sample_pair("z", "roll", id: "bread")]
   expect numbers([a_and_b(), both]) == "b+z=2"
   expect numbers([a_and_b(), both, [sample_pair("a", "apple", id: "bread")]]) == "a=2"
 }
 
 test "a slide keeps its number if it gains an id and an edition at once, or loses both" {
-  both: List<Slide> = [sample_pair("0", "roll", id: "bread"), sample_pair("b", "bun", id: "bread")]
+  both: List<Pair> = [sample_pair("0", "roll", id: "bread"), sample_pair("b", "bun", id: "bread")]
   folder = each(both, both.reversed())
   expect numbers([a_and_b(), folder]).ends_with("=2")
   expect numbers([a_and_b(), folder, a_and_b()]) == "a=1 b=2"
@@ -65,7 +65,7 @@ test "a slide keeps its number if it gains an id and an edition at once, or lose
 
 test "an edition that has left is known until its slide has a new pair or its name is taken" {
   var roster = Roster.new()
-  pairs: List<Slide> = [sample_pair("a", "bun", id: "bread"), sample_pair("b", "roll", id: "bread")]
+  pairs: List<Pair> = [sample_pair("a", "bun", id: "bread"), sample_pair("b", "roll", id: "bread")]
   (stays, leaves) = each((0, 1), (1, 0))
   for folder in [pairs, [pairs[stays]], [], [pairs[stays]]] { _ = roster.identify(folder) }
   expect roster.knows(pairs[leaves])
@@ -89,13 +89,13 @@ test "editions don't pile up, however often they're renamed or replaced" {
 }
 
 test "a slide that's copied and then removed is one slide throughout" {
-  both: List<Slide> = [sample_pair("b", "bun"), sample_pair("z", "bun")]
+  both: List<Pair> = [sample_pair("b", "bun"), sample_pair("z", "bun")]
   expect numbers([a_and_b(), both]) == "b=2"
   expect numbers([a_and_b(), both, [sample_pair("z", "bun")]]) == "z=2"
 }
 
 test "two slides may share a picture" {
-  before: List<Slide> = [
+  before: List<Pair> = [
     sample_pair("dinner", "bun", share: 1),
     sample_pair("lunch", "bun", share: 2),
   ]
@@ -103,14 +103,14 @@ test "two slides may share a picture" {
 }
 
 test "of two slides that have had a name, the later keeps its number when it's replaced" {
-  renamed: List<Slide> = [sample_pair("a", "bun", note_file: "b")]
-  replaced: List<Slide> = [sample_pair("a", "cake", share: 2)]
+  renamed: List<Pair> = [sample_pair("a", "bun", note_file: "b")]
+  replaced: List<Pair> = [sample_pair("a", "cake", share: 2)]
   expect numbers([a_and_b(), renamed, [], replaced]) == "a=2"
 }
 
 test "of two slides that have had a picture, the later keeps its number when it's renamed" {
-  both: List<Slide> = [sample_pair("a", "bun", share: 1), sample_pair("b", "bun", share: 2)]
-  renamed: List<Slide> = [sample_pair("z", "bun", share: 3)]
+  both: List<Pair> = [sample_pair("a", "bun", share: 1), sample_pair("b", "bun", share: 2)]
+  renamed: List<Pair> = [sample_pair("z", "bun", share: 3)]
   kept = each(0, 1)
   expect numbers([both, [both[kept]], [], renamed]) == "z={kept + 1}"
 }

@@ -1,7 +1,7 @@
 // Pictures, notes and pairs for the other tests.
 import crc
 import json
-import ./slides { Slide }
+import ./pairs { Pair }
 
 pub const sample_png: [u8] = embed "../test/pictures/sample.png"
 pub const sample_jpeg: [u8] = embed "../test/pictures/sample.jpg"
@@ -33,9 +33,9 @@ pub fn sample_pair(
   id: Str? = none,
   more: Str = "",
   note_file: Str? = none,
-) -> Slide {
+) -> Pair {
   var fields = List<Text>()
   if id is some(given) { fields.push("\"id\": {json.quote(given)}") }
   if not more.is_empty() { fields.push(more) }
-  Slide.of(name, png(picture else name), note(share, more: fields.join(", ")), note_file else name)
+  Pair.of(name, png(picture else name), note(share, more: fields.join(", ")), note_file else name)
 }

@@ -4,7 +4,7 @@ import file_trees
 import io
 import json { Json }
 import ./pictures { Format }
-import ./slides { Slide }
+import ./pairs { Pair }
 
 // The contents of now.json.
 pub data Showing {
@@ -36,8 +36,8 @@ pub fn Screen.open(folder: Path) -> Screen {
   screen
 }
 
-// A copy is named after its contents, so a new version of a slide never overwrites an old one.
-fn copy_name(slide: Slide) -> Text { "{slide.picture_digest}.{slide.format.name}" }
+// A copy is named after its contents, so a new version of a pair never overwrites an old one.
+fn copy_name(pair: Pair) -> Text { "{pair.picture_digest}.{pair.format.name}" }
 
 const hex_digits = ascii_set("0123456789abcdef")
 
@@ -55,30 +55,30 @@ fn Screen.draft(self) -> Path { "{@folder}/.next.json" }
 fn Screen.copies(self) -> Path { "{@folder}/pictures" }
 fn Screen.copy_path(self, name: Str) -> Path { "{@folder}/pictures/{name}" }
 
-// Makes sure that pictures/ has the slide's picture. It's synced before the player can find it, so
+// Makes sure that pictures/ has the pair's picture. It's synced before the player can find it, so
 // that it never finds part of one after a power cut. A good copy isn't written again, which spares
 // the kiosk's flash memory.
-pub fn Screen.keep_copy(self, slide: Slide, picture: [u8]) {
-  proved require slide.is_pictured_by(picture)
+pub fn Screen.keep_copy(self, pair: Pair, picture: [u8]) {
+  proved require pair.is_pictured_by(picture)
 
   // The copy holds the picture.
   claim if succeeds {
     (any io.save(path, saved, durable) returned _ {
-      path == @copy_path(copy_name(slide)) and saved == picture and durable
+      path == @copy_path(copy_name(pair)) and saved == picture and durable
     })
       or any io.read(path, _) returned found {
-        path == @copy_path(copy_name(slide)) and found == picture
+        path == @copy_path(copy_name(pair)) and found == picture
       }
   }
 
   // Nothing else is written, and a copy's name is never used for another picture.
   claim before io.save(path, saved, _) {
-    path == @copy_path("{slide.picture_digest}.{slide.format.name}") and saved == picture
+    path == @copy_path("{pair.picture_digest}.{pair.format.name}") and saved == picture
   }
 
   claim never uses files except [files.read, io.save, io.make_folders]
 
-  path = @copy_path(copy_name(slide))
+  path = @copy_path(copy_name(pair))
   existing = io.read(path) catch io.Error { reason: :missing, .. } { none }
   if existing is some(contents) and contents == picture { return }
   io.make_folders(@copies())
@@ -88,26 +88,26 @@ pub fn Screen.keep_copy(self, slide: Slide, picture: [u8]) {
 // A turn whose files are on the disk, where the player doesn't look yet.
 pub unique type Prepared { pub readonly copy_name: Text }
 
-// Writes and syncs the next now.json, for a slide whose picture has been copied.
-pub fn Screen.prepare(self, slide: Slide, started: Moment, until: Moment) -> Prepared {
-  // The draft of now.json names the slide and its copy.
+// Writes and syncs the next now.json, for a pair whose picture has been copied.
+pub fn Screen.prepare(self, pair: Pair, started: Moment, until: Moment) -> Prepared {
+  // The draft of now.json names the pair and its copy.
   claim if succeeds {
     last io.save(path, text, _) returned _
       and path == @draft()
       and text
-        == "{json.encode(Showing { slide: slide.name, picture: "pictures/{result.copy_name}", started, until })}\n".bytes
+        == "{json.encode(Showing { slide: pair.name, picture: "pictures/{result.copy_name}", started, until })}\n".bytes
   }
 
   claim if succeeds {
-    result.copy_name == "{slide.picture_digest}.{slide.format.name}"
+    result.copy_name == "{pair.picture_digest}.{pair.format.name}"
   }
 
   // Nothing else is written.
   claim before io.save(path, _, _) { path == @draft() }
   claim never uses files except [io.save, io.sync]
 
-  name = copy_name(slide)
-  showing = Showing { slide: slide.name, picture: "pictures/{name}", started, until }
+  name = copy_name(pair)
+  showing = Showing { slide: pair.name, picture: "pictures/{name}", started, until }
   io.save(@draft(), "{json.encode(showing)}\n", durable: false)
   io.sync(@draft())
   Prepared { copy_name: name }
@@ -163,7 +163,7 @@ pub spec fn Screen.is_blank(self) -> Bool { @on_screen is none }
 
 // Removes the copies that are no longer needed. It goes on past any that it can't remove, and then
 // fails.
-pub fn Screen.sweep(self, needed: [Slide], is_short_of_room: Bool = false) {
+pub fn Screen.sweep(self, needed: [Pair], is_short_of_room: Bool = false) {
   claim before Screen.remove_copy(_, name) { @on_screen != name }
   claim before Screen.remove_copy(_, name) {
     @previous != name

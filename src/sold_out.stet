@@ -8,7 +8,7 @@ import system
 import ./catalog { settle_time }
 import ./dishes { DishKey }
 import ./notes { Note }
-import ./slides { Slide }
+import ./pairs { Pair }
 
 // How long a dish has to stay off a list that, for all the system will say, is still being written.
 const unchecked_wait = 30s
@@ -110,11 +110,11 @@ pub fn SoldOut.look(edit self, path: Path) {
 
 // No way of comparing names catches every misspelling, so this says which new lines matched
 // nothing.
-pub fn SoldOut.report_unknown_dishes(edit self, admitted: [Slide]) {
+pub fn SoldOut.report_unknown_dishes(edit self, admitted: [Pair]) {
   @looked_up.retain(dish => @lines.has(dish))
   if @looked_up.size == @lines.size { return }
 
-  featured = Set.of(admitted.flat_map(slide => slide.note.dishes.map(dish => dishes.key(dish))))
+  featured = Set.of(admitted.flat_map(pair => pair.note.dishes.map(dish => dishes.key(dish))))
   for dish, line in @lines {
     if @looked_up.add(dish) and not featured.has(dish) {
       Log.line("{line} is listed as sold out, but no slide features a dish of that name")

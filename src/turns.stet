@@ -3,7 +3,7 @@
 // Lengths go by the monotonic clock, here called `tick`. But the player goes by the date, `now`.
 import ./ledger { Overtime, TurnLength, longest_hold, usual_overtime }
 import ./rotation { SlideNumber }
-import ./slides { Slide }
+import ./pairs { Pair }
 
 // During a hold, `until` is put this far ahead.
 const longest_lead = 9s
@@ -19,7 +19,7 @@ const clock_tolerance = 100ms
 
 pub data Turn {
   number: SlideNumber,
-  slide: Slide,  // as it was chosen, though it may have changed since
+  pair: Pair,  // as it was chosen, though it may have changed since
   started: Moment,
   began: MonotonicTime,
   planned_end: MonotonicTime,
@@ -30,14 +30,14 @@ pub data Turn {
 
 pub fn Turn.new(
   number: SlideNumber,
-  slide: Slide,
+  pair: Pair,
   started: Moment,
   began: MonotonicTime,
   planned: TurnLength,
 ) -> Turn {
   Turn {
     number,
-    slide,
+    pair,
     started,
     began,
     planned_end: began + planned,

@@ -2,7 +2,7 @@
 """Plays head office, the kitchen and the player at once, with real files, links and signals."""
 import collections, hashlib, os, pathlib, shutil, signal, threading, time
 from helpers import (
-    assert_adds_up, kiosk, next_turns, on_screen, played, png, put_slide, showing, stderr, wait_for,
+    assert_adds_up, kiosk, next_turns, on_screen, played, png, put_pair, showing, stderr, wait_for,
     write,
 )
 
@@ -23,8 +23,8 @@ def player():
 
 
 def fill(folder, prefix):
-    put_slide(folder, f"{prefix}burger", png("burger"), 3, ["Burger"])
-    put_slide(folder, f"{prefix}soup", png("soup"), 1, ["Soup"])
+    put_pair(folder, f"{prefix}burger", png("burger"), 3, ["Burger"])
+    put_pair(folder, f"{prefix}soup", png("soup"), 1, ["Soup"])
 
 
 def counts(turns):

@@ -21,14 +21,14 @@ def write(path, contents):
     path.write_bytes(contents if isinstance(contents, bytes) else contents.encode())
 
 
-def put_slide(folder, name, picture, share=1, dishes=(), **more):
+def put_pair(folder, name, picture, share=1, dishes=(), **more):
     write(f"{folder}/{name}.png", picture)
     write(f"{folder}/{name}.json", json.dumps({"share": share, "dishes": list(dishes), **more}))
 
 
 def put_largest_and_too_large():
-    put_slide("slides", "largest", largest_png())
-    put_slide("slides", "too-large", b"")
+    put_pair("slides", "largest", largest_png())
+    put_pair("slides", "too-large", b"")
     os.truncate("slides/too-large.png", LARGEST + 1)
 
 

@@ -1,7 +1,7 @@
 #!/usr/bin/env python3
 """Holds turns over with real files and signals, and watches now.json as the player would."""
 import datetime, pathlib, shutil, signal, time
-from helpers import kiosk, on_screen, played, png, put_slide, showing, stderr, wait_for, write
+from helpers import kiosk, on_screen, played, png, put_pair, showing, stderr, wait_for, write
 
 
 def ahead(now):
@@ -24,7 +24,7 @@ def is_up(turn):
 
 
 write("sold-out.txt", "")
-put_slide("slides", "a", png("a"))
+put_pair("slides", "a", png("a"))
 
 with kiosk("500ms") as process:
     wait_for(on_screen)
@@ -40,7 +40,7 @@ with kiosk("500ms") as process:
     wait_for(lambda: holds() == 2)
     turn = showing()
     for number in range(12):
-        put_slide("slides", f"b{number}", png(str(number)))
+        put_pair("slides", f"b{number}", png(str(number)))
         time.sleep(0.5)
         assert is_up(turn)
     wait_for(lambda: not is_up(turn))

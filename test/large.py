@@ -2,7 +2,7 @@
 """Runs far more slides than a kiosk would have, and then the largest picture that's allowed."""
 import os, shutil
 from helpers import (
-    kiosk, next_turns, on_screen, png, put_largest_and_too_large, put_slide, stderr, wait_for,
+    kiosk, next_turns, on_screen, png, put_largest_and_too_large, put_pair, stderr, wait_for,
     write,
 )
 
@@ -11,8 +11,8 @@ SLIDES = 2000
 write("sold-out.txt", "".join(f"dish {number}\n" for number in range(1, 2 * SLIDES, 2)))
 for number in range(SLIDES):
     picture = png(str(number), 20_000)
-    put_slide("slides", f"a{number}", picture, 1, [f"Dish {number}"])
-    put_slide("next", f"b{number}", picture, 1, [f"Dish {number}"])
+    put_pair("slides", f"a{number}", picture, 1, [f"Dish {number}"])
+    put_pair("next", f"b{number}", picture, 1, [f"Dish {number}"])
 
 with kiosk("100ms"):
     wait_for(lambda: stderr().count("admitted") == SLIDES)

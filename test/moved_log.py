@@ -1,7 +1,7 @@
 #!/usr/bin/env python3
 """Renames the log as fast as it can while turns end, and then removes and empties it."""
 import contextlib, json, os, pathlib, time
-from helpers import assert_adds_up, kiosk, next_turns, png, put_slide, write
+from helpers import assert_adds_up, kiosk, next_turns, png, put_pair, write
 
 LOG = "state/played.jsonl"
 
@@ -28,7 +28,7 @@ write("sold-out.txt", "")
 os.mkdir("old")
 renamed = []
 for name in ["a", "b"]:
-    put_slide("slides", name, png(name))
+    put_pair("slides", name, png(name))
 
 with kiosk("100ms") as process:
     next_turns(1)

@@ -1,7 +1,7 @@
 #!/usr/bin/env python3
 """Previews thousands of slides and editions beside a running kiosk, and then the largest picture."""
 import datetime, os, pathlib, shutil, subprocess
-from helpers import kiosk, next_turns, png, put_largest_and_too_large, put_slide, write
+from helpers import kiosk, next_turns, png, put_largest_and_too_large, put_pair, write
 
 SLIDES = 1000
 EDITIONS = 1000
@@ -20,11 +20,11 @@ def clock(minute):
 first = datetime.date(2400, 1, 1)
 for number in range(SLIDES):
     hours = [f"{clock(number)}-{clock(number + 1)}"]
-    put_slide("slides", f"a{number}", png(str(number)), 3, hours=hours, first_day=str(first))
-put_slide("slides", "standing", png("standing"), id="b")
+    put_pair("slides", f"a{number}", png(str(number)), 3, hours=hours, first_day=str(first))
+put_pair("slides", "standing", png("standing"), id="b")
 for number in range(EDITIONS):
     day = first + datetime.timedelta(number)
-    put_slide("slides", f"b{number}", png(str(day)), id="b", first_day=str(day))
+    put_pair("slides", f"b{number}", png(str(day)), id="b", first_day=str(day))
 
 write("sold-out.txt", "")
 with kiosk("100ms"):

@@ -1,12 +1,12 @@
 #!/usr/bin/env python3
 """Adds today's deal while a kiosk with 100 large pictures is off, and starts it again."""
 import datetime
-from helpers import kiosk, next_turns, on_screen, played, png, put_slide, wait_for, write
+from helpers import kiosk, next_turns, on_screen, played, png, put_pair, wait_for, write
 
 write("sold-out.txt", "")
-put_slide("slides", "burger", png("burger"), id="b")
+put_pair("slides", "burger", png("burger"), id="b")
 for number in range(100):
-    put_slide("slides", f"c{number}", png(str(number), 5 << 20), hours=[])
+    put_pair("slides", f"c{number}", png(str(number), 5 << 20), hours=[])
 
 with kiosk("100ms") as process:
     assert next_turns(1)[0]["name"] == "burger"
@@ -14,7 +14,7 @@ with kiosk("100ms") as process:
     process.wait(30)
 
 turns_before = len(played())
-put_slide("slides", "deal", png("deal"), id="b", first_day=str(datetime.date.today()))
+put_pair("slides", "deal", png("deal"), id="b", first_day=str(datetime.date.today()))
 with kiosk("100ms"):
     wait_for(lambda: on_screen() == "deal")
     next_turns(1)

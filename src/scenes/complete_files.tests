@@ -3,7 +3,7 @@ import server/scenarios { read_file_bytes, start_command, wait, write_file }
 import /src/main { with_kiosk }
 import /src/samples { note, png }
 import /src/screen { Showing }
-import ./helpers/folders { put_slide }
+import ./helpers/folders { put_pair }
 import ./helpers/machine { arguments, start_kiosk }
 import ./helpers/outputs { expect_log_adds_up, on_screen, played, showing, watch }
 import ./helpers/world { Act, Dish, Spot, World }
@@ -54,8 +54,8 @@ fn expect_only_fit_slides_are_shown(acts: [Act]) {
 
 test "an incomplete slide waits until it's whole" {
   with_kiosk(() => {
-    put_slide("a")
-    put_slide("b", note(100))
+    put_pair("a")
+    put_pair("b", note(100))
     write_file("slides/b.png", png("b")[..100])
     _ = start_kiosk()
     expect watch(3) == "a a a"

@@ -2,7 +2,7 @@
 import server/scenarios { move_clock, remove_file, wait }
 import /src/main { with_kiosk }
 import /src/samples { note }
-import ./helpers/folders { put_coffee_pancakes_and_wings, put_slide }
+import ./helpers/folders { put_coffee_pancakes_and_wings, put_pair }
 import ./helpers/machine { set_clock, start_kiosk }
 import ./helpers/outputs { names_of, played_on, watch }
 
@@ -11,8 +11,8 @@ with scenarios
 test "hours and last days go by the kiosk's own time zone" {
   with_kiosk(settings: ["TZ=EST5"], () => {
     remove_file("sold-out.txt")  // Slides with no dishes need no list.
-    put_slide("early", note(more: `"hours": ["04:00-05:00"]`))
-    put_slide("late", note(more: `"hours": ["22:00-02:00"], "last_day": "2027-03-01"`))
+    put_pair("early", note(more: `"hours": ["04:00-05:00"]`))
+    put_pair("late", note(more: `"hours": ["22:00-02:00"], "last_day": "2027-03-01"`))
     _ = start_kiosk()
     expect watch(2) == "early early"
     move_clock(1h)
@@ -36,8 +36,8 @@ test "Friday night's slide plays on into Saturday, but not past its last day" {
 
 test "a slide that's sent ahead waits for its first day, and has no backlog" {
   with_kiosk(() => {
-    put_slide("plain")
-    put_slide("launch", note(more: `"first_day": "2027-03-02"`))
+    put_pair("plain")
+    put_pair("launch", note(more: `"first_day": "2027-03-02"`))
     set_clock("01T23:58:00")
     _ = start_kiosk("--turn 1s")
     wait(140s)

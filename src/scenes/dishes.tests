@@ -4,7 +4,7 @@ import io
 import server/scenarios { HostProcess, consistently, main_host, set_disk_fault, wait, write_file }
 import /src/main { with_kiosk }
 import /src/samples { note }
-import ./helpers/folders { put_slide }
+import ./helpers/folders { put_pair }
 import ./helpers/machine { on_machine, start_kiosk }
 import ./helpers/outputs { endings, on_screen, played, watch }
 
@@ -18,8 +18,8 @@ fn give_list_to_another_user() {
 
 // Returns once the list has said Burger for the first 10 seconds.
 fn start_burger_and_fries() -> HostProcess {
-  put_slide("burger", note(1, ["Burger"]))
-  put_slide("fries", note(1, ["Fries"]))
+  put_pair("burger", note(1, ["Burger"]))
+  put_pair("fries", note(1, ["Fries"]))
   write_file("sold-out.txt", "Burger\n")
   process = start_kiosk("--turn 1s")
   wait(7.5s)
@@ -28,8 +28,8 @@ fn start_burger_and_fries() -> HostProcess {
 
 test "a slide comes off when its dish sells out, and returns with it" {
   with_kiosk(() => {
-    put_slide("a", note(1, ["Soup"]))
-    put_slide("b", note(1, ["Pie"]))
+    put_pair("a", note(1, ["Soup"]))
+    put_pair("b", note(1, ["Pie"]))
     _ = start_kiosk()
     expect on_screen() == "a"
     write_file("sold-out.txt", "soup\n")
@@ -46,8 +46,8 @@ test "a slide comes off when its dish sells out, and returns with it" {
 
 test "a turn runs on if its note gains a sold-out dish, and then the slide sits out" {
   with_kiosk(() => {
-    put_slide("a", note(9))
-    put_slide("b")
+    put_pair("a", note(9))
+    put_pair("b")
     write_file("sold-out.txt", "Burger\n")
     _ = start_kiosk()
     wait(500ms)
@@ -59,8 +59,8 @@ test "a turn runs on if its note gains a sold-out dish, and then the slide sits 
 
 test "a turn runs on if the list becomes unreadable, and then no dish is promoted" {
   with_kiosk(() => {
-    put_slide("a", note(9, ["Soup"]))
-    put_slide("b")
+    put_pair("a", note(9, ["Soup"]))
+    put_pair("b")
     process = start_kiosk()
     wait(500ms)
     write_file("sold-out.txt", concat(["Caf", [0xe9]]))
@@ -100,7 +100,7 @@ test "a dish is back after 30 seconds, or after 2 if the system says that the li
 test "with another user's list, a start still takes 2 seconds and a dish comes off at once" {
   with_kiosk(() => {
     give_list_to_another_user()
-    put_slide("a", note(1, ["Soup"]))
+    put_pair("a", note(1, ["Soup"]))
     _ = start_kiosk()
     expect on_screen() == "a"
     write_file("sold-out.txt", "Soup")
@@ -111,7 +111,7 @@ test "with another user's list, a start still takes 2 seconds and a dish comes o
 
 test "a slide comes off however the kitchen has typed its dish" {
   with_kiosk(() => {
-    put_slide("a", note(1, ["Chef's Big Café"]))
+    put_pair("a", note(1, ["Chef's Big Café"]))
     _ = start_kiosk()
     expect on_screen() == "a"
     write_file(
@@ -130,7 +130,7 @@ test "a slide comes off however the kitchen has typed its dish" {
 
 test "a Turkish dish comes off when it's listed in capitals" {
   with_kiosk(() => {
-    put_slide("a", note(1, ["Kıymalı pide"]))
+    put_pair("a", note(1, ["Kıymalı pide"]))
     _ = start_kiosk()
     expect on_screen() == "a"
     write_file("sold-out.txt", "KIYMALI PİDE\n")
@@ -153,7 +153,7 @@ test "quotation marks, dashes and controls hide no dish, and other differences s
       ("Combo 1+1", "Combo 11", false),
       ("Café", "Cafe", false),
     )
-    put_slide("a", note(1, [dish]))
+    put_pair("a", note(1, [dish]))
     write_file("sold-out.txt", line)
     process = start_kiosk("--turn 1s")
     expect watch(3, 1s) == if is_same { "- - -" } else { "a a a" }
@@ -163,7 +163,7 @@ test "quotation marks, dashes and controls hide no dish, and other differences s
 
 test "the operator is told once each time that a dish is listed and no slide features it" {
   with_kiosk(() => {
-    put_slide("a", note(1, ["Café", "Soup"]))
+    put_pair("a", note(1, ["Café", "Soup"]))
     write_file("sold-out.txt", "Cafe\nsoup\n")
     process = start_kiosk()
     for list in ["Cafe\n", "", "Cafe\n"] {
@@ -179,8 +179,8 @@ test "the operator is told once each time that a dish is listed and no slide fea
 
 test "a dish that sells out while a slow disk saves its turn isn't shown" {
   with_kiosk(() => {
-    put_slide("a")
-    put_slide("b", note(1, ["Soup"]))
+    put_pair("a")
+    put_pair("b", note(1, ["Soup"]))
     _ = start_kiosk()
     set_disk_fault(:slow(1s))
     wait(10s)

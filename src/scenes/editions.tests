@@ -2,7 +2,7 @@
 import server/scenarios { remove_file, start_command, wait, write_file }
 import /src/main { with_kiosk }
 import /src/samples { note, png }
-import ./helpers/folders { deal_fields, put_burger_deal_and_plain, put_misfit, put_slide }
+import ./helpers/folders { deal_fields, put_burger_deal_and_plain, put_misfit, put_pair }
 import ./helpers/machine { arguments, rename, set_clock, start_kiosk, stop }
 import ./helpers/outputs { expect_log_adds_up, names_of, numbers_played, played, played_on, watch }
 
@@ -46,9 +46,9 @@ test "no other edition stands in for one that's sold out, out of hours or passed
     put_burger_deal_and_plain()
     write_file("sold-out.txt", "Bacon\n")
     match each("sold out", "out of hours", "no hours", "passed over") {
-      "sold out" => put_slide("deal", note(3, ["Bacon"], deal_fields))
-      "out of hours" => put_slide("deal", note(3, more: deal_fields + `, "hours": ["17:00-19:00"]`))
-      "no hours" => put_slide("deal", note(3, more: deal_fields + `, "hours": []`))
+      "sold out" => put_pair("deal", note(3, ["Bacon"], deal_fields))
+      "out of hours" => put_pair("deal", note(3, more: deal_fields + `, "hours": ["17:00-19:00"]`))
+      "no hours" => put_pair("deal", note(3, more: deal_fields + `, "hours": []`))
       else => put_misfit("deal", note(3, more: deal_fields))
     }
 
@@ -95,8 +95,8 @@ test "a folder that's replaced by one with the same editions never lets the wron
 
 test "next month's edition takes over when this month's expires, and the turn at midnight runs on" {
   with_kiosk(() => {
-    put_slide("march", note(more: `"id": "burger", "last_day": "2027-03-01"`))
-    put_slide("next", note(more: `"id": "burger"` + each("", `, "first_day": "2027-03-02"`)))
+    put_pair("march", note(more: `"id": "burger", "last_day": "2027-03-01"`))
+    put_pair("next", note(more: `"id": "burger"` + each("", `, "first_day": "2027-03-02"`)))
     set_clock("01T23:59:45")
     _ = start_kiosk()
     expect watch(4) == "march march next next"

@@ -4,7 +4,7 @@ import server/scenarios {
 }
 import /src/main { with_kiosk }
 import /src/samples { png }
-import ./helpers/folders { delete_folder, put_slide, start_a }
+import ./helpers/folders { delete_folder, put_pair, start_a }
 import ./helpers/machine { kiosk_time, rename, start_kiosk, stop, sync_disk }
 import ./helpers/outputs {
   endings, expect_log_adds_up, is_up, on_screen, played, showing, time_until_down,
@@ -96,7 +96,7 @@ test "a date that's set back doesn't lengthen a hold, or leave until far ahead" 
 
 test "whatever fails during a hold, its picture is whole and its time is logged once" {
   with_kiosk(() => {
-    put_slide("a")
+    put_pair("a")
     sync_disk()
     (process, turn) = start_a()
     rename("slides", "away")

@@ -4,7 +4,7 @@ import server/scenarios {
 }
 import /src/main { with_kiosk }
 import /src/samples { note, png }
-import ./helpers/folders { delete_folder, put_large_slide, put_slide, start_a }
+import ./helpers/folders { delete_folder, put_large_pair, put_pair, start_a }
 import ./helpers/machine {
   arguments, kiosk_time, rename, set_clock, set_free_bytes, start_kiosk, stop,
 }
@@ -20,7 +20,7 @@ test "the last picture stays up until a new folder's slide can follow it" {
   with_kiosk(() => {
     (process, turn) = start_a(others: ["b"])
     delete_folder()
-    put_slide("c", folder: "next")
+    put_pair("c", folder: "next")
     expect consistently(10s, () => is_up(turn))
     rename("next", "slides")
     expect time_until_down(turn) <= 4s
@@ -34,7 +34,7 @@ test "the last picture stays up until a new folder's slide can follow it" {
 
 test "the screen is never blank while eight slides are replaced at a file a second" {
   with_kiosk(() => {
-    for number in 1..=8 { put_slide("old{number}") }
+    for number in 1..=8 { put_pair("old{number}") }
     _ = start_kiosk("--turn 2s")
     wait(16s)
     delete_folder()
@@ -89,7 +89,7 @@ test "a hold ends when its slide is admitted again, though it may not be shown" 
 
 test "a hold ends when its slide is admitted again, though under another's number" {
   with_kiosk(() => {
-    put_slide("0", note(more: `"id": "x", "first_day": "2027-04-01"`))
+    put_pair("0", note(more: `"id": "x", "first_day": "2027-04-01"`))
     (_, turn) = start_a()
     write_file("slides/a.json", note(more: `"id": "x", "hours": []`))
     expect time_until_down(turn) <= 4s
@@ -150,7 +150,7 @@ test "a hold ends as soon as a slide that was waiting may be shown" {
   with_kiosk(() => {
     (text, free_after) =
       each((note(1, ["Soup"]), 22s), (note(more: `"hours": ["09:01-10:00"]`), 28s))
-    put_slide("b", text)
+    put_pair("b", text)
     write_file("sold-out.txt", "Soup")
     set_clock("01T09:00:29")
     (_, turn) = start_a()
@@ -164,7 +164,7 @@ test "a hold ends as soon as a slide that was waiting may be shown" {
 
 test "a slide that has another edition admitted isn't held over" {
   with_kiosk(() => {
-    put_slide("later", note(more: `"id": "x", "first_day": "2027-04-01"`))
+    put_pair("later", note(more: `"id": "x", "first_day": "2027-04-01"`))
     (process, turn) = start_a(note(more: `"id": "x"`))
     remove_file("slides/a.png")
     _ = time_until_down(turn)
@@ -191,12 +191,12 @@ test "each hold is reported, and none costs its slide a turn" {
 
 test "a hold goes on past a slide that's passed over, and old copies still give it their room" {
   with_kiosk(() => {
-    for name in ["b", "c"] { put_large_slide(name) }
+    for name in ["b", "c"] { put_large_pair(name) }
     (process, _) = start_a()
     wait(6s)
     turn = showing() else panic("a is on screen again")
     delete_folder()
-    put_slide("new", picture: "new".pad_end(200_000))
+    put_pair("new", picture: "new".pad_end(200_000))
     set_free_bytes(50_000)
 
     expect 30s <= time_until_down(turn) <= 35s and on_screen() == "new"

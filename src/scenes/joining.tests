@@ -2,7 +2,7 @@
 import server/scenarios { move_clock, wait, wait_for, write_file }
 import /src/main { with_kiosk }
 import /src/samples { note }
-import ./helpers/folders { put_slide }
+import ./helpers/folders { put_pair }
 import ./helpers/machine { kiosk_time, start_kiosk, stop }
 import ./helpers/outputs { expect_log_adds_up, names_of, numbers_played, played }
 
@@ -11,12 +11,12 @@ with scenarios
 const burger_id = `"id": "burger"`
 
 fn put_deal(first_day: Str) {
-  put_slide("deal", note(more: "{burger_id}, \"first_day\": \"{first_day}\""))
+  put_pair("deal", note(more: "{burger_id}, \"first_day\": \"{first_day}\""))
 }
 
 test "a slide keeps its number and its total if its deal arrives before its id" {
   with_kiosk(() => {
-    for name in ["burger", "fries"] { put_slide(name) }
+    for name in ["burger", "fries"] { put_pair(name) }
     process = start_kiosk("--turn 1s")
     wait(20s)
     put_deal("2027-05-01")
@@ -36,7 +36,7 @@ test "a slide keeps its number and its total if its deal arrives before its id" 
 
 test "a deal that has played as a new slide joins the slide that gains its id, whoever is on screen" {
   with_kiosk(() => {
-    for name in ["burger", "fries"] { put_slide(name) }
+    for name in ["burger", "fries"] { put_pair(name) }
     process = start_kiosk("--turn 1s")
     wait(20s)
     put_deal("2027-03-01")
@@ -49,7 +49,7 @@ test "a deal that has played as a new slide joins the slide that gains its id, w
       _ = start_kiosk("--turn 1s")
     }
 
-    put_slide("new")
+    put_pair("new")
     wait(10s)
     later = played().filter(turn => turn.started > admitted_at)
     expect later.all(turn => turn.name != "burger" and turn.slide != 3)
@@ -61,10 +61,10 @@ test "a deal that has played as a new slide joins the slide that gains its id, w
 test "a deal keeps its own number and total if the slide that gains its id has had less" {
   with_kiosk(() => {
     put_deal("2027-03-01")
-    put_slide("fries")
+    put_pair("fries")
     _ = start_kiosk("--turn 1s")
     wait(20s)
-    put_slide("burger")
+    put_pair("burger")
     wait(8s)
     write_file("slides/burger.json", note(more: burger_id))
     wait(8s)

@@ -8,7 +8,7 @@ import server/scenarios {
 import /src/ledger { Played }
 import /src/main { with_kiosk }
 import /src/samples { note, png }
-import ./helpers/folders { put_slide, rename_pair, start_a }
+import ./helpers/folders { put_pair, rename_pair, start_a }
 import ./helpers/machine { arguments, kiosk_time, on_machine, start_kiosk, stop, sync_disk }
 import ./helpers/outputs { endings, expect_log_adds_up, played, showing }
 
@@ -16,8 +16,8 @@ with scenarios
 
 test "the log has each turn's time, and how it ended" {
   with_kiosk(() => {
-    put_slide("a")
-    put_slide("b", note(1, ["Soup"]))
+    put_pair("a")
+    put_pair("b", note(1, ["Soup"]))
     process = start_kiosk()
     wait(13s)
     write_file("sold-out.txt", "Soup")
@@ -33,7 +33,7 @@ test "the log has each turn's time, and how it ended" {
 
 test "an interrupted turn keeps its time, though the kiosk comes back with an earlier date" {
   with_kiosk(() => {
-    put_slide("a")
+    put_pair("a")
     process = start_kiosk()
     wait(8s)
     process.signal(:kill)
@@ -45,7 +45,7 @@ test "an interrupted turn keeps its time, though the kiosk comes back with an ea
 
 test "a slow disk doesn't make turns longer than the log says" {
   with_kiosk(() => {
-    for name in ["a", "b"] { put_slide(name) }
+    for name in ["a", "b"] { put_pair(name) }
     _ = start_kiosk()
     set_disk_fault(:slow(500ms))
     wait(55s)
@@ -60,7 +60,7 @@ test "a slow disk doesn't make turns longer than the log says" {
 
 test "whatever fails, the picture is whole and the log has each turn once" {
   with_kiosk(() => {
-    for name in ["a", "b"] { put_slide(name) }
+    for name in ["a", "b"] { put_pair(name) }
     sync_disk()
     var seen = List<Moment>()
     simulate(() => {

@@ -6,7 +6,7 @@ import server/scenarios {
 }
 import /src/ledger { Played }
 import /src/main { with_kiosk }
-import ./helpers/folders { put_slide }
+import ./helpers/folders { put_pair }
 import ./helpers/machine { arguments, rename, start_kiosk, stop }
 import ./helpers/outputs { expect_to_add_up, on_screen, played, showing }
 
@@ -45,7 +45,7 @@ fn interrupt(operation: Int, within: Duration, act: concurrent fn()) -> Bool {
 
 test "the log can be moved away while the loop plays" {
   with_kiosk(() => {
-    put_slide("a")
+    put_pair("a")
     process = start_kiosk()
     wait(10s)
     rename("state/played.jsonl", "first.jsonl")
@@ -59,7 +59,7 @@ test "the log can be moved away while the loop plays" {
 
 test "the log can be renamed or emptied just as a turn ends" {
   with_kiosk(() => {
-    for name in ["a", "b"] { put_slide(name) }
+    for name in ["a", "b"] { put_pair(name) }
     process = start_kiosk("--turn 2s")
     wait(3s)
     set_disk_fault(:slow(100ms))
@@ -85,7 +85,7 @@ test "the log can be renamed or emptied just as a turn ends" {
 test "however the log is moved, at any step of a turn's end, the loop goes on and no turn is lost" {
   set_time_limit(120s)
   with_kiosk(() => {
-    put_slide("a")
+    put_pair("a")
     process = start_kiosk("--turn 1s")
     lines_before = each(0, 1, 2)
     wait(1s * lines_before + 400ms)
@@ -112,7 +112,7 @@ test "however the log is moved, at any step of a turn's end, the loop goes on an
 
 test "a log with only one line can be moved after a crash, and the line isn't repeated" {
   with_kiosk(() => {
-    put_slide("a")
+    put_pair("a")
     process = start_kiosk("--turn 1s")
     wait(1s)
     process.signal(:kill)
@@ -125,7 +125,7 @@ test "a log with only one line can be moved after a crash, and the line isn't re
 test "however the log is moved, at any step of a restart, the loop goes on and no turn is repeated" {
   set_time_limit(120s)
   with_kiosk(() => {
-    put_slide("a")
+    put_pair("a")
     killed = start_kiosk("--turn 1s")
     wait(2s)
     killed.signal(:kill)

@@ -5,7 +5,7 @@ import server/scenarios {
 }
 import /src/main { with_kiosk }
 import /src/samples { note, png }
-import ./helpers/folders { put_slide, rename_pair }
+import ./helpers/folders { put_pair, rename_pair }
 import ./helpers/machine { arguments, on_machine, rename, start_kiosk, stop, sync_disk }
 import ./helpers/outputs { expect_log_adds_up, numbers_played, on_screen, played, watch }
 import ./helpers/world { Spot }
@@ -14,8 +14,8 @@ with scenarios
 
 // Returns once lunch and tea have each had a turn.
 fn start_lunch_and_tea() -> HostProcess {
-  put_slide("lunch", picture: "bun")
-  put_slide("tea")
+  put_pair("lunch", picture: "bun")
+  put_pair("tea")
   process = start_kiosk()
   wait(20s)
   process
@@ -31,10 +31,10 @@ type Update =
 
 test "a folder that's replaced just before a turn carries on from where it was" {
   with_kiosk(() => {
-    for name in ["a", "b", "c"] { put_slide(name) }
+    for name in ["a", "b", "c"] { put_pair(name) }
     _ = start_kiosk()
     for (name, picture) in [("a", "c"), ("b", "a"), ("c", "b")] {
-      put_slide(name, picture: picture, folder: "next")
+      put_pair(name, picture: picture, folder: "next")
     }
 
     wait(9.4s)
@@ -47,8 +47,8 @@ test "a folder that's replaced just before a turn carries on from where it was" 
 
 test "a slide that's replaced or renamed in every turn gets the same turns as if it weren't" {
   with_kiosk(() => {
-    put_slide("a", note(4))
-    put_slide("b0")
+    put_pair("a", note(4))
+    put_pair("b0")
     _ = start_kiosk()
     var shown = "", name = "b0"
     change = each("none", "replace", "rename", "both")
@@ -77,7 +77,7 @@ test "a slide keeps its number while it's unfinished, though another arrives wit
       else => write_file("slides/lunch.jpg", "a second picture")
     }
 
-    put_slide("dinner", note(3), "bun")
+    put_pair("dinner", note(3), "bun")
     match each("short", "long", "restart") {
       "short" => wait(4s)
       "long" => {
@@ -91,7 +91,7 @@ test "a slide keeps its number while it's unfinished, though another arrives wit
     }
 
     if read_file("slides/lunch.jpg") is not none { remove_file("slides/lunch.jpg") }
-    put_slide("lunch", note(2), "bun")
+    put_pair("lunch", note(2), "bun")
     wait(1m)
     expect numbers_played() == "dinner=3 lunch=1 tea=2"
     expect_log_adds_up()
@@ -104,7 +104,7 @@ test "a renamed slide keeps its number while it's unfinished, though another tak
     rename_pair("lunch", "supper")
     (file, whole) = each(("supper.json", copy note(2).bytes), ("supper.png", png("new bun")))
     write_file("slides/{file}", whole[..9])
-    put_slide("lunch", note(3), "soup")
+    put_pair("lunch", note(3), "soup")
     wait(4s)
     write_file("slides/{file}", whole)
     wait(1m)
@@ -117,9 +117,9 @@ test "files that a change leaves behind don't keep a slide from its number" {
     _ = start_lunch_and_tea()
     rename("slides/lunch.png", "slides/supper.png")
     write_file("slides/supper.json", note(2))
-    if each(false, true) { put_slide("lunch", note(3)[..9], "soup") }
+    if each(false, true) { put_pair("lunch", note(3)[..9], "soup") }
     rename("slides/tea.png", "slides/old tea.png")
-    put_slide("tea", note(2), "new tea")
+    put_pair("tea", note(2), "new tea")
     wait(1m)
     expect numbers_played() == "lunch=1 supper=1 tea=2"
   })
@@ -127,7 +127,7 @@ test "files that a change leaves behind don't keep a slide from its number" {
 
 test "a replaced slide keeps its number, though its note is a hard link to another's" {
   with_kiosk(() => {
-    put_slide("a")
+    put_pair("a")
     write_file("slides/b.png", png("b"))
     on_machine(() => file_details.make_hard_link("slides/a.json", "slides/b.json"))
     _ = start_kiosk()
@@ -141,9 +141,9 @@ test "a replaced slide keeps its number, though its note is a hard link to anoth
 
 test "a second copy of a slide gets no extra time, and the operator is told once" {
   with_kiosk(() => {
-    for name in ["a", "a2"] { put_slide(name, picture: "a") }
+    for name in ["a", "a2"] { put_pair(name, picture: "a") }
     process = start_kiosk()
-    put_slide("b")
+    put_pair("b")
     expect watch(5) == "a a b a b"
     expect process.stderr().count("left out") == 1
   })
@@ -151,7 +151,7 @@ test "a second copy of a slide gets no extra time, and the operator is told once
 
 test "the rotation carries on after a signal, a kill or a power cut, and a rename meanwhile" {
   with_kiosk(() => {
-    for name in ["a", "b", "c"] { put_slide(name) }
+    for name in ["a", "b", "c"] { put_pair(name) }
     process = start_kiosk()
     expect watch(1) == "a"
     match each("signal", "kill", "power cut") {
@@ -180,7 +180,7 @@ test "however updates stall and overlap, each slide keeps one number" (updates: 
     for step, update in finishes[..1] + updates[..] + finishes {
       match update {
         :finish(spot) => {
-          put_slide(names.get_or_insert(spot.name, spot.name), note(100 + step), "bun")
+          put_pair(names.get_or_insert(spot.name, spot.name), note(100 + step), "bun")
           stalled.swap_remove(spot.name)
         }
         :stall_note(spot) | :stall_picture(spot) => {

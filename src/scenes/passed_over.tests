@@ -7,7 +7,7 @@ import server/scenarios {
 import /src/main { with_kiosk }
 import /src/rotation { Rotation }
 import /src/samples { note }
-import ./helpers/folders { put_misfit, put_slide, rename_pair }
+import ./helpers/folders { put_misfit, put_pair, rename_pair }
 import ./helpers/machine {
   arguments, limit_files_to, megabyte, on_machine, set_free_bytes, set_mode, start_kiosk, stat_of,
 }
@@ -35,7 +35,7 @@ fn owed(slide: Int) -> Int {
 
 test "the other slides play on past a picture that won't fit" {
   with_kiosk(() => {
-    for name in ["a", "b"] { put_slide(name) }
+    for name in ["a", "b"] { put_pair(name) }
     put_misfit("big")
     process = start_kiosk("--turn 1s")
     expect watch(40, 1s) == "a b ".repeat(20).trim()
@@ -48,7 +48,7 @@ test "the other slides play on past a picture that won't fit" {
 
 test "a slide comes back when there's room for its picture, with no backlog" {
   with_kiosk(() => {
-    for name in ["a", "b"] { put_slide(name) }
+    for name in ["a", "b"] { put_pair(name) }
     put_misfit("big")
     _ = start_kiosk("--turn 1s")
     wait(each(40s, 32s))
@@ -62,13 +62,13 @@ test "a slide comes back when there's room for its picture, with no backlog" {
 
 test "a slide keeps its number and its total while its picture won't fit" {
   with_kiosk(() => {
-    for name in ["a", "b", "big"] { put_slide(name) }
+    for name in ["a", "b", "big"] { put_pair(name) }
     process = start_kiosk("--turn 1s")
     wait(6s)
     put_misfit("big")
     wait(10s)
     expect times_passed_over(process, "big") == 1
-    put_slide("big", picture: "small again")
+    put_pair("big", picture: "small again")
     wait_for(8s, () => on_screen() == "big")
     wait(1s)
     turns = played().filter(turn => turn.name == "big")
@@ -89,8 +89,8 @@ test "the screen stays clear if the only picture won't fit" {
 
 test "what a slide is owed doesn't change while it's passed over, whatever its share" {
   with_kiosk(() => {
-    put_slide("a", note(each(1, 7)))
-    put_slide("b")
+    put_pair("a", note(each(1, 7)))
+    put_pair("b")
     put_misfit("big", note(each(1, 3)))
     process = start_kiosk("--turn 1s")
     wait_for(20s, () => times_passed_over(process, "big") == 1)
@@ -102,7 +102,7 @@ test "what a slide is owed doesn't change while it's passed over, whatever its s
 test "a copy that fails is tried once in 30 seconds, even if two slides have that picture" {
   with_kiosk(() => {
     picture = "huge".pad_end(100_000)
-    for (name, share) in [("big", 1), ("twin", 2)] { put_slide(name, note(share), picture) }
+    for (name, share) in [("big", 1), ("twin", 2)] { put_pair(name, note(share), picture) }
     set_free_bytes(50_000)
     process = start_kiosk("--turn 1s")
 
@@ -121,7 +121,7 @@ test "a copy that fails is tried once in 30 seconds, even if two slides have tha
 
 test "a slide that's passed over is reported again only once it has played or has a new picture" {
   with_kiosk(() => {
-    put_slide("a")
+    put_pair("a")
     put_misfit("big")
     process = start_kiosk("--turn 1s")
     wait(5s)
@@ -147,12 +147,12 @@ test "a slide that's passed over is reported again only once it has played or ha
 
 test "whatever keeps a picture from being copied, its slide gets no time and the others play" {
   with_kiosk(() => {
-    for name in ["a", "b", "leaving"] { put_slide(name) }
+    for name in ["a", "b", "leaving"] { put_pair(name) }
     process = start_kiosk("--turn 1s")
     wait(3s)
     remove_file("slides/leaving.png")
     picture = "big".pad_end(100_000)
-    put_slide("big", note(each(1, 50)), picture)
+    put_pair("big", note(each(1, 50)), picture)
     match each("too large", "no room", "denied", "full folder", "empty folder", "read-only") {
       "too large" => limit_files_to(50_000)
       "no room" => set_free_bytes(50_000)
@@ -171,7 +171,7 @@ test "whatever keeps a picture from being copied, its slide gets no time and the
 
 test "whichever change to the disk fails, no part of a failed copy is left" {
   with_kiosk(() => {
-    put_slide("a")
+    put_pair("a")
     process = start_command(arguments)
     wait(1s)
     passing = each(0..10)

@@ -4,7 +4,7 @@ import sha256
 import server/scenarios { consistently, read_file, read_file_bytes, wait, wait_for, write_file }
 import /src/main { with_kiosk }
 import /src/samples { note, png, sample_jpeg }
-import ./helpers/folders { put_large_slide, put_slide }
+import ./helpers/folders { put_large_pair, put_pair }
 import ./helpers/machine { rename, set_free_bytes, start_kiosk }
 import ./helpers/outputs { copy_of, on_screen, played, showing, watch }
 
@@ -12,7 +12,7 @@ with scenarios
 
 test "now.json lets the player keep the picture up until five seconds after its turn" {
   with_kiosk(() => {
-    put_slide("a")
+    put_pair("a")
     _ = start_kiosk()
     now = showing() else panic("a is on screen")
     wait(10s)
@@ -38,12 +38,12 @@ test "a copy is named by its picture's digest and real format, whatever the file
 
 test "the picture on screen outlasts its slide" {
   with_kiosk(() => {
-    put_slide("a")
+    put_pair("a")
     _ = start_kiosk()
     before = showing() else panic("a is on screen")
     match each("emptied", "replaced", "folder gone") {
       "emptied" => write_file("slides/a.png", "")
-      "replaced" => put_slide("a", picture: "another")
+      "replaced" => put_pair("a", picture: "another")
       else => rename("slides", "old")
     }
 
@@ -56,7 +56,7 @@ test "what the state folder already had in pictures/ is left alone" {
   with_kiosk(() => {
     path = each("state/pictures/logo.png", "state/pictures/holiday/beach.jpg")
     write_file(path, "the operator's own")
-    put_slide("a")
+    put_pair("a")
     _ = start_kiosk()
     expect watch(3) == "a a a" and read_file(path) == "the operator's own"
   })
@@ -64,10 +64,10 @@ test "what the state folder already had in pictures/ is left alone" {
 
 test "the picture on screen stays to the end of its turn, though its room is needed" {
   with_kiosk(() => {
-    put_large_slide("old")
+    put_large_pair("old")
     _ = start_kiosk("--turn 1m")
     rename("slides", "gone")
-    put_large_slide("new")
+    put_large_pair("new")
     set_free_bytes(50_000)
     path = copy_of("old".pad_end(100_000))
 

@@ -8,7 +8,7 @@ import /src/main { with_kiosk }
 import /src/samples { note, png }
 import ./helpers/campaigns { Campaign, Day }
 import ./helpers/folders {
-  deal_fields, put_burger_deal_and_plain, put_coffee_pancakes_and_wings, put_slide,
+  deal_fields, put_burger_deal_and_plain, put_coffee_pancakes_and_wings, put_pair,
 }
 import ./helpers/machine { on_machine, set_clock, start_kiosk }
 import ./helpers/outputs { expect_log_adds_up, played, preview_of, prints, watch }
@@ -76,9 +76,9 @@ test "the preview has a line for each stretch of the day" {
 
 test "the preview joins hours that meet, and counts a copy once" {
   with_kiosk(() => {
-    put_slide("a", note(more: `"hours": ["Sat-Mon"]`))
+    put_pair("a", note(more: `"hours": ["Sat-Mon"]`))
     for name in ["b", "c"] {
-      put_slide(name, note(15, more: `"hours": ["00:00-10:00", "10:00-24:00"]`), "b")
+      put_pair(name, note(15, more: `"hours": ["00:00-10:00", "10:00-24:00"]`), "b")
     }
 
     (date, line) = each(
@@ -102,7 +102,7 @@ test "the preview lists the edition in force, as if nothing were sold out, besid
 
 test "the preview doesn't wait, needs no room, and goes by the clock's face in any time zone" {
   with_kiosk(() => {
-    put_slide("a", note(more: `"hours": ["02:00-03:00"]`))
+    put_pair("a", note(more: `"hours": ["02:00-03:00"]`))
     set_disk_fault(:full, optional: true)
     began = Clock.monotonic()
     place = each("EST5EDT,M3.2.0,M11.1.0", "No/Where")
@@ -114,12 +114,12 @@ test "the preview doesn't wait, needs no room, and goes by the clock's face in a
 
 test "wrong days hold a slide back, and the preview gives the kiosk's reasons" {
   with_kiosk(() => {
-    put_slide("plain")
+    put_pair("plain")
     for at, hours in ["Friday 10:00-11:00", "fri 10:00-11:00", "Mon-Mon", "Mon,Tue"] {
-      put_slide("wrong{at}", note(more: "\"hours\": [\"{hours}\"]"))
+      put_pair("wrong{at}", note(more: "\"hours\": [\"{hours}\"]"))
     }
 
-    put_slide("backward", note(more: `"first_day": "2027-03-09", "last_day": "2027-03-08"`))
+    put_pair("backward", note(more: `"first_day": "2027-03-09", "last_day": "2027-03-08"`))
     expect_held_back_by_both(5)
   })
 }
@@ -127,10 +127,10 @@ test "wrong days hold a slide back, and the preview gives the kiosk's reasons" {
 test "the preview holds back every other kind of flawed pair, and ignores what a kiosk does" {
   with_kiosk(() => {
     for name in ["plain", "cut", "two", "no note", "no picture", "link", ".hidden", "sub/a"] {
-      put_slide(name)
+      put_pair(name)
     }
 
-    put_slide("other", note(more: `"picture_sha256": "00"`))
+    put_pair("other", note(more: `"picture_sha256": "00"`))
     write_file("slides/cut.png", png("cut")[..100])
     write_file("slides/two.jpg", "a second picture")
     write_file("slides/readme.txt", "")
@@ -159,7 +159,7 @@ test "the preview, a kiosk and a plain model agree on what may play" (
 ) {
   set_time_limit(120s)
   with_kiosk(() => {
-    for at, campaign in campaigns { put_slide(campaign_names[at], campaign.note_text()) }
+    for at, campaign in campaigns { put_pair(campaign_names[at], campaign.note_text()) }
     lines = preview_of("2027-03-0{day}").stdout.lines().map(line => copy line)
     _ = start_kiosk("--turn 1s")
     for quarter in 0..4 {

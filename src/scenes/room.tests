@@ -5,7 +5,7 @@ import server/scenarios {
 }
 import /src/main { with_kiosk }
 import /src/samples { note }
-import ./helpers/folders { deal_fields, put_large_slide, put_slide }
+import ./helpers/folders { deal_fields, put_large_pair, put_pair }
 import ./helpers/machine {
   arguments, limit_files_to, rename, set_clock, set_free_bytes, start_kiosk, stop,
 }
@@ -33,13 +33,13 @@ fn supervise(edit process: HostProcess, seconds: Int) -> Set<Text> {
 test "new slides play after a restart, though they fit only once the old copies are gone" {
   with_kiosk(() => {
     write_file("state/pictures/logo.png", "the operator's own")
-    for name in ["old1", "old2"] { put_large_slide(name) }
+    for name in ["old1", "old2"] { put_large_pair(name) }
     process = start_kiosk("--turn 1s")
     wait(2s)
     stop(process)
 
     rename("slides", "old")
-    for name in ["new1", "new2"] { put_large_slide(name) }
+    for name in ["new1", "new2"] { put_large_pair(name) }
     set_free_bytes(each(50_000, 20_000))
     _ = start_kiosk("--turn 1s")
     wait(60s)
@@ -51,16 +51,16 @@ test "new slides play after a restart, though they fit only once the old copies 
 test "however a copy stops being needed, its room goes to a slide that needs it" {
   set_time_limit(120s)
   with_kiosk(() => {
-    put_large_slide("old", note(more: `"id": "x", "last_day": "2027-03-01"`))
+    put_large_pair("old", note(more: `"id": "x", "last_day": "2027-03-01"`))
     has_company = each(false, true)
-    if has_company { put_slide("small") }
+    if has_company { put_pair("small") }
     var process = start_kiosk("--turn 1s")
     wait(2s)
     interruption = each("none", "stop", "kill")
     if interruption == "stop" { stop(process) }
     if interruption == "kill" { process.signal(:kill) }
 
-    put_slide("new", picture: "new".pad_end(80_000))
+    put_pair("new", picture: "new".pad_end(80_000))
     match each("removed", "expired", "no hours", "superseded") {
       "removed" => remove_file("slides/old.png")
       "expired" => move_clock(24h)
@@ -78,9 +78,9 @@ test "however a copy stops being needed, its room goes to a slide that needs it"
 
 test "a slide that's only sold out or out of hours keeps its room from one that won't fit" {
   with_kiosk(() => {
-    put_large_slide("a", note(1, ["Soup"], `"hours": ["09:00-10:00"]`))
+    put_large_pair("a", note(1, ["Soup"], `"hours": ["09:00-10:00"]`))
     _ = start_kiosk("--turn 1s")
-    put_large_slide("big")
+    put_large_pair("big")
     set_free_bytes(50_000)
     if each(false, true) { write_file("sold-out.txt", "Soup") } else { move_clock(1h) }
     wait(70s)
@@ -90,10 +90,10 @@ test "a slide that's only sold out or out of hours keeps its room from one that 
 
 test "a standing edition keeps its room during a deal, and returns on a full disk" {
   with_kiosk(() => {
-    put_large_slide("burger", note(more: `"id": "burger"`))
-    put_slide("deal", note(more: deal_fields))
+    put_large_pair("burger", note(more: `"id": "burger"`))
+    put_pair("deal", note(more: deal_fields))
     _ = start_kiosk("--turn 1s")
-    put_large_slide("big")
+    put_large_pair("big")
     set_free_bytes(50_000)
     set_clock("02T12:00:00")
     wait(70s)
@@ -105,8 +105,8 @@ test "a standing edition keeps its room during a deal, and returns on a full dis
 
 test "editions that don't both fit each get the room while they're in force" {
   with_kiosk(() => {
-    put_large_slide("burger", note(more: `"id": "burger"`))
-    put_large_slide("deal", note(more: deal_fields))
+    put_large_pair("burger", note(more: `"id": "burger"`))
+    put_large_pair("deal", note(more: deal_fields))
     process = start_kiosk("--turn 1s")
     set_free_bytes(50_000)
     for (day, edition) in [("02", "deal"), ("03", "burger")] {
@@ -121,7 +121,7 @@ test "editions that don't both fit each get the room while they're in force" {
 
 test "a full disk clears the screen and ends the program" {
   with_kiosk(() => {
-    put_slide("a")
+    put_pair("a")
     process = start_kiosk()
     set_disk_fault(:full)
     expect process.wait_for_exit(20s) == 1 and on_screen() == "-"
@@ -130,7 +130,7 @@ test "a full disk clears the screen and ends the program" {
 
 test "nothing plays if nothing at all can be written" {
   with_kiosk(() => {
-    put_slide("a")
+    put_pair("a")
     write_file("state/now.json", "an earlier run's")
     if each(false, true) { set_free_bytes(0) } else { limit_files_to(0) }
     expect run_command(arguments).exit_code == 1 and read_file("state/now.json") is none

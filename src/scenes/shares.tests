@@ -2,7 +2,7 @@
 import server/scenarios { move_clock, remove_file, wait }
 import /src/main { with_kiosk }
 import /src/samples { note }
-import ./helpers/folders { put_slide }
+import ./helpers/folders { put_pair }
 import ./helpers/machine { start_kiosk }
 import ./helpers/outputs { on_screen, watch }
 
@@ -10,8 +10,8 @@ with scenarios
 
 test "slides take turns by their shares" {
   with_kiosk(() => {
-    put_slide("a", note(2))
-    put_slide("b")
+    put_pair("a", note(2))
+    put_pair("b")
     _ = start_kiosk()
     expect watch(6) == "a b a a b a"
   })
@@ -19,10 +19,10 @@ test "slides take turns by their shares" {
 
 test "slides join and leave without upsetting the rest" {
   with_kiosk(() => {
-    for name in ["a", "b", "c"] { put_slide(name) }
+    for name in ["a", "b", "c"] { put_pair(name) }
     _ = start_kiosk()
     expect watch(1) == "a"
-    put_slide("d")
+    put_pair("d")
     remove_file("slides/a.json")
     expect watch(7) == "b c d b c d b"
   })
@@ -30,9 +30,9 @@ test "slides join and leave without upsetting the rest" {
 
 test "a slide gets the same turns, however many editions it has and however often they change" {
   with_kiosk(() => {
-    put_slide("a", note(4))
+    put_pair("a", note(4))
     for day in 1..=each(1, 9) {
-      put_slide("b{day}", note(more: "\"id\": \"b\", \"first_day\": \"2027-03-0{day}\""))
+      put_pair("b{day}", note(more: "\"id\": \"b\", \"first_day\": \"2027-03-0{day}\""))
     }
 
     _ = start_kiosk()

@@ -3,7 +3,7 @@ import server/scenarios { consistently, set_disk_fault, start_command, wait }
 import /src/main { with_kiosk }
 import /src/samples { note }
 import ./helpers/campaigns { Campaign, Day }
-import ./helpers/folders { put_burger_deal_and_plain, put_slide }
+import ./helpers/folders { put_burger_deal_and_plain, put_pair }
 import ./helpers/machine { arguments, rename, set_clock, start_kiosk, stop }
 import ./helpers/outputs { names_of, numbers_played, on_screen, played, preview_of }
 
@@ -27,13 +27,13 @@ fn Found.put(self, name: Str) {
     slots: none,
   }
 
-  put_slide(name, campaign.note_text())
+  put_pair(name, campaign.note_text())
 }
 
 test "after a restart, no edition plays just because a slow disk has kept the rest unread" {
   with_kiosk(() => {
     put_burger_deal_and_plain()
-    for name in ["c", "cc"] { put_slide(name, note(more: `"hours": []`)) }
+    for name in ["c", "cc"] { put_pair(name, note(more: `"hours": []`)) }
     set_clock("02T12:00:00")
     stop(start_kiosk("--turn 1s"))
 
@@ -53,13 +53,13 @@ test "after a restart, no edition plays just because a slow disk has kept the re
 test "a deal that came while the kiosk was off has the first turn, though the disk is slow" {
   with_kiosk(() => {
     set_clock("06T12:00:00")
-    put_slide("burger", note(more: `"id": "b"`))
-    for number in 0..10 { put_slide("c{number}", note(more: `"hours": ["Mon"]`)) }
+    put_pair("burger", note(more: `"id": "b"`))
+    for number in 0..10 { put_pair("c{number}", note(more: `"hours": ["Mon"]`)) }
     process = start_kiosk("--turn 1s")
     wait(5.5s)
     stop(process)
     turns_before = played().size
-    put_slide("deal", note(more: `"id": "b", "first_day": "2027-03-06"`))
+    put_pair("deal", note(more: `"id": "b", "first_day": "2027-03-06"`))
     wait(5s)
 
     // Each of the ten pictures takes a second to read.
@@ -77,12 +77,12 @@ test "a deal that came while the kiosk was off has the first turn, though the di
 
 test "a start waits for no more than 30 seconds, if pairs change faster than they can be read" {
   with_kiosk(() => {
-    put_slide("a")
+    put_pair("a")
     stop(start_kiosk("--turn 1h"))
     _ = start_command("{arguments} --turn 1h")
     for second in 0..35 {
       // Each look runs out of time at b or c, and never reaches d.
-      for name in ["b", "c", "d"] { put_slide(name, picture: "{name}{second}") }
+      for name in ["b", "c", "d"] { put_pair(name, picture: "{name}{second}") }
       set_disk_fault(
         :stalled("slides/{if second % 2 == 0 { "b" } else { "c" }}.png"),
         optional: true,

@@ -1,7 +1,7 @@
 // One file that can't be read never keeps another pair from playing.
 import server/scenarios { CommandResult, main_host, start_command, wait, wait_for, write_file }
 import /src/main { with_kiosk }
-import ./helpers/folders { put_slide }
+import ./helpers/folders { put_pair }
 import ./helpers/machine { arguments, set_mode, start_kiosk }
 import ./helpers/outputs {
   expect_log_adds_up, numbers_played, on_screen, preview_of, prints, watch,
@@ -21,7 +21,7 @@ type Damage = details | contents | details_on_and_off
 
 test "a Thumbs.db that can't be read holds nothing back" {
   with_kiosk(() => {
-    for name in ["a", "b", "c"] { put_slide(name) }
+    for name in ["a", "b", "c"] { put_pair(name) }
     write_file("slides/Thumbs.db", "")
     damage(["Thumbs.db"])
     _ = start_kiosk("--turn 1s")
@@ -32,7 +32,7 @@ test "a Thumbs.db that can't be read holds nothing back" {
 
 test "a picture that can't be read holds back only its own slide, and only for that long" {
   with_kiosk(() => {
-    for name in ["a", "b", "c"] { put_slide(name) }
+    for name in ["a", "b", "c"] { put_pair(name) }
     process = start_command("{arguments} --turn 1s")
     if each(false, true) { wait(5s) }
     damage(["c.png"])
@@ -61,7 +61,7 @@ test "whichever files can't be read, and however, all other pairs play and are a
 ) {
   set_time_limit(120s)
   with_kiosk(() => {
-    for name in ["a", "b"] { put_slide(name) }
+    for name in ["a", "b"] { put_pair(name) }
     for file in ["a.txt", ".b.png", "c/inside", "a.jpg/inside"] { write_file("slides/{file}", "") }
     process = start_kiosk("--turn 1s")
     damaged = entries.filter(entry => is_damaged[entries.find(entry) else panic("it's there")])
@@ -73,7 +73,7 @@ test "whichever files can't be read, and however, all other pairs play and are a
       for file in damaged { set_mode("slides/{file}", 0) }
     }
 
-    put_slide("new")
+    put_pair("new")
     for second in 0..3 {
       if how is not :contents { damage(damaged) }
       if how is :details_on_and_off and second == 1 { damage([]) }

@@ -1,7 +1,7 @@
 // Makes generated changes to the files, and keeps its own account of what may be shown.
 import server/scenarios { remove_file, write_file }
 import /src/samples { note, png }
-import ./folders { put_slide, rename_pair }
+import ./folders { put_pair, rename_pair }
 import ./machine { rename }
 
 pub table Spot {
@@ -32,7 +32,7 @@ pub data World { slides: Map<Text, (List<u8>, Dish)> = Map(), sold_out: Dish? = 
 pub fn World.act(edit self, act: Act, step: Int) {
   match act {
     :put(spot, dish) => {
-      put_slide(spot.name, note(1, [dish.name]), "picture {step}")
+      put_pair(spot.name, note(1, [dish.name]), "picture {step}")
       @slides[spot.name] = (png("picture {step}"), dish)
     }
     :cut_picture(spot) => @spoil(spot, () => write_file("slides/{spot.name}.png", png("")[..99]))

@@ -5,7 +5,7 @@ import ./samples { note, png }
 
 with Fs, Disk, FileInfo, FileControl = FakeDisk.new()
 
-fn read_files(files: [(Text, List<u8>)]) -> Slide {
+fn read_files(files: [(Text, List<u8>)]) -> Pair {
   io.make_folders("slides")
   for (name, contents) in files { io.save("slides/{name}", contents) }
   folder = io.Folder.open_to_read("slides")
@@ -15,14 +15,14 @@ fn read_files(files: [(Text, List<u8>)]) -> Slide {
 fn picture_file(name: Str = "a.png") -> (Text, List<u8>) { (name, png("a")) }
 fn note_file(text: Str = note()) -> (Text, List<u8>) { ("a.json", text.bytes) }
 
-test "only pictures and notes that aren't hidden belong to slides" {
-  expect slide_name(each("a.b.png", "a.b.JPG", "a.b.jpeg", "a.b.json")) == "a.b"
-  expect slide_name(each("png", ".png", ".a.png", "a.png.part", "a.png~", "a.txt")) is none
+test "only pictures and notes that aren't hidden belong to pairs" {
+  expect pair_name(each("a.b.png", "a.b.JPG", "a.b.jpeg", "a.b.json")) == "a.b"
+  expect pair_name(each("png", ".png", ".a.png", "a.png.part", "a.png~", "a.txt")) is none
 }
 
-test "a picture and a note make a slide" {
-  slide = read_files([picture_file(), note_file(note(3, ["Soup"]))])
-  expect slide.name == "a" and slide.format == :png and slide.note.dishes == ["Soup"]
+test "a picture and a note make a pair" {
+  pair = read_files([picture_file(), note_file(note(3, ["Soup"]))])
+  expect pair.name == "a" and pair.format == :png and pair.note.dishes == ["Soup"]
 }
 
 test "a picture needs a note" { expect read_files([picture_file()]) fails Flaw.no_note }
@@ -33,14 +33,14 @@ test "a note can't have two pictures" {
 }
 
 test "both files have to be whole" {
-  expect Slide.of("a", png("a")[..100], note()) fails Flaw.bad_picture
-  expect Slide.of("a", png("a"), note()[..10]) fails Flaw.bad_note(_)
+  expect Pair.of("a", png("a")[..100], note()) fails Flaw.bad_picture
+  expect Pair.of("a", png("a"), note()[..10]) fails Flaw.bad_note(_)
 }
 
 test "a note that names its picture is paired with no other" {
   tied = note(more: "\"picture_sha256\": \"{digest(png("new")).upper_ascii()}\"")
-  expect Slide.of("a", png("old"), tied) fails Flaw.other_picture
-  expect Slide.of("a", png("new"), tied).name == "a"
+  expect Pair.of("a", png("old"), tied) fails Flaw.other_picture
+  expect Pair.of("a", png("new"), tied).name == "a"
 }
 
 test "a file that's open for writing isn't complete, however it looks" {

@@ -1,4 +1,4 @@
-// A slide is a picture and a note with the same name, such as burger.png and burger.json.
+// A pair is a picture and a note with the same name, such as burger.png and burger.json.
 import codec
 import io
 import sha256
@@ -10,8 +10,8 @@ import ./pictures
 // Files are read whole, so this keeps a stray one from using up the kiosk's memory.
 const max_file_bytes = 256 << 20
 
-// A complete pair. Only this module can make one.
-pub type Slide {
+// Both files are complete. Only this module can make one.
+pub type Pair {
   pub readonly name: Text,
   pub readonly note: Note,
   pub readonly format: pictures.Format,
@@ -21,24 +21,25 @@ pub type Slide {
   pub readonly note_file: Text,
 }
 
-pub Slide is Equal
+pub Pair is Equal
 
 // What names are ordered by. A name that isn't UTF-8 has escapes, which would sort elsewhere.
 pub fn name_bytes(name: Str) -> List<u8> { system.raw_name_bytes(name) }
 
-// Whether this is the slide's own picture, and whole.
-pub fn Slide.is_pictured_by(self, picture: [u8]) -> Bool {
+// Whether this is the pair's own picture, and whole.
+pub fn Pair.is_pictured_by(self, picture: [u8]) -> Bool {
   @picture_digest == digest(picture) and pictures.whole_format(picture) == @format
 }
 
-pub fn Slide.has_same_contents(self, other: Slide) -> Bool {
+pub fn Pair.has_same_contents(self, other: Pair) -> Bool {
   @picture_digest == other.picture_digest
     and @note_digest == other.note_digest
     and @format == other.format
     and @note == other.note
 }
 
-// What there is to recognize a slide by. For an unfinished one, whatever can't be told is none.
+// What there is to recognize a pair's slide by. If it's unfinished, whatever can't be told is
+// none.
 pub data Sighting {
   name: Text,
   id: Text? = none,
@@ -47,7 +48,7 @@ pub data Sighting {
   note_file: Text? = none,
 }
 
-pub fn Slide.sighting(self) -> Sighting {
+pub fn Pair.sighting(self) -> Sighting {
   Sighting {
     name: @name,
     id: @note.id,
@@ -57,7 +58,7 @@ pub fn Slide.sighting(self) -> Sighting {
   }
 }
 
-// Why some files don't make a slide.
+// Why some files don't make a pair.
 pub type Flaw =
   | no_note
   | no_picture
@@ -94,9 +95,9 @@ fn role_of(file: Str) -> Role? {
   }
 }
 
-// Returns the name of the slide that a file is part of, if any. Programs that copy files hide them
+// Returns the name of the pair that a file is part of, if any. Programs that copy files hide them
 // behind a leading dot until they're done.
-pub fn slide_name(file: Str) -> Str? {
+pub fn pair_name(file: Str) -> Str? {
   if file.starts_with(".") or role_of(file) is none { return none }
   file.cut_last('.').0
 }
@@ -105,8 +106,8 @@ pub fn has_picture(files: [Text]) -> Bool { files.any(file => role_of(file) == :
 
 fn digest(contents: [u8]) -> Text { codec.hex(sha256.sha256(contents)) }
 
-// Makes a slide from the contents of its files, or fails with a Flaw.
-pub fn Slide.of(name: Str, picture: [u8], note_contents: [u8], note_file: Str = "") -> Slide {
+// Makes a pair from the contents of its files, or fails with a Flaw.
+pub fn Pair.of(name: Str, picture: [u8], note_contents: [u8], note_file: Str = "") -> Pair {
   claim if succeeds { result.name == name and result.is_pictured_by(picture) }
   claim if succeeds {
     notes.parse(note_contents) == result.note and result.note_digest == digest(note_contents)
@@ -124,11 +125,11 @@ pub fn Slide.of(name: Str, picture: [u8], note_contents: [u8], note_file: Str = 
     fail Flaw.other_picture
   }
 
-  Slide { name, note, format, picture_digest, note_digest: digest(note_contents), note_file }
+  Pair { name, note, format, picture_digest, note_digest: digest(note_contents), note_file }
 }
 
-// Reads the slide that these files make, and returns it with its picture. Fails with a Flaw.
-pub fn read(folder: io.Folder, name: Str, files: [Text]) -> (Slide, List<u8>) {
+// Reads the pair that these files make, and returns it with its picture. Fails with a Flaw.
+pub fn read(folder: io.Folder, name: Str, files: [Text]) -> (Pair, List<u8>) {
   claim if succeeds { result.0.name == name and result.0.is_pictured_by(result.1) }
 
   // Linux has been asked about each file, and hasn't said that it's open for writing.
@@ -145,7 +146,7 @@ pub fn read(folder: io.Folder, name: Str, files: [Text]) -> (Slide, List<u8>) {
   }
 }
 
-fn read_pair(folder: io.Folder, name: Str, picture_file: Str, note_file: Str) -> (Slide, List<u8>) {
+fn read_pair(folder: io.Folder, name: Str, picture_file: Str, note_file: Str) -> (Pair, List<u8>) {
   // Linux can't always tell, so the catalog also waits for the files to stop changing.
   for file in [picture_file, note_file] {
     if folder.is_open_for_writing(file) == true { fail Flaw.being_written }
@@ -153,7 +154,7 @@ fn read_pair(folder: io.Folder, name: Str, picture_file: Str, note_file: Str) ->
 
   note = folder.read(note_file, max_file_bytes)
   picture = folder.read(picture_file, max_file_bytes)
-  (Slide.of(name, picture, note, identity_of(folder, note_file)), picture)
+  (Pair.of(name, picture, note, identity_of(folder, note_file)), picture)
 }
 
 // A removed file's inode is soon used again, so it takes the time to tell the two apart. An archive
@@ -168,7 +169,7 @@ fn identity_of(folder: io.Folder, name: Str) -> Text {
   "{stat.inode} {stat.modified}"
 }
 
-// Finds out what it can about files that don't make a slide. `read` has already said what's wrong
+// Finds out what it can about files that don't make a pair. `read` has already said what's wrong
 // with them, so here a file that can't be read just tells nothing.
 pub fn glimpse(folder: io.Folder, name: Str, files: [Text]) -> Sighting {
   var sighting = Sighting { name }
