@@ -4,7 +4,7 @@ import file_details
 import io
 import system
 import unix { FileInfo }
-import ./pairs { Flaw, Sighting, Pair }
+import ./pairs { Flaw, Pair, Sighting }
 
 // How long files have to stay the same before they're admitted. A new picture and its note seldom
 // arrive at the same instant, and the picture mustn't be shown with the old note's dishes.

@@ -6,13 +6,13 @@ import time
 import zone
 import ./alarm { Alarm }
 import ./catalog { Catalog, settle_time }
-import ./editions { Editions }
 import ./ledger { Ending, Ledger, Played, TurnLength }
 import ./misfits { Misfits }
+import ./pairs { Pair }
 import ./records { Records }
 import ./rotation { Entrants, SlideNumber }
 import ./screen { Screen, opening_time }
-import ./pairs as slides { Pair }
+import ./slides { Slide }
 import ./sold_out { SoldOut }
 import ./turns { Turn }
 
@@ -35,7 +35,7 @@ type Kiosk {
   sold_out: SoldOut = SoldOut.new(),
   ledger: Ledger = Ledger.new(),
   admitted: List<Pair> = [],
-  numbered: Map<SlideNumber, Editions> = Map(),
+  numbered: Map<SlideNumber, Slide> = Map(),
   turn: Turn? = none,
   misfits: Misfits = Misfits.new(),
   has_retries_left: Bool = false,
@@ -232,8 +232,8 @@ fn Kiosk.look(edit self) {
 }
 
 fn Kiosk.identify(edit self, take admitted: List<Pair>) {
-  for name in editions.left_out(admitted).difference(editions.left_out(@admitted)) {
-    editions.report_left_out(name)
+  for name in slides.left_out(admitted).difference(slides.left_out(@admitted)) {
+    slides.report_left_out(name)
   }
 
   @numbered = @ledger.identify(admitted, @catalog.unfinished())
@@ -368,7 +368,7 @@ fn Kiosk.may_hold(self, turn: Turn, ledger_in_turn: Ledger) -> Bool {
 
   number = ledger_in_turn.current_number(turn.number)
   has_admitted_pair =
-    @numbered.get(number) is some(slide) and slide.pairs.any(pair => @catalog.admits(pair))
+    @numbered.get(number) is some(slide) and slide.editions.any(pair => @catalog.admits(pair))
 
   not has_admitted_pair
     and not @sold_out.rules_out(turn.pair.note)
@@ -594,7 +594,7 @@ fn Kiosk.choose(edit self, now: zone.LocalTime) -> Choice? {
 // Returns the slides that may be shown now, with their shares.
 fn entrants_at(
   now: zone.LocalTime,
-  numbered: Map<SlideNumber, Editions>,
+  numbered: Map<SlideNumber, Slide>,
   list: SoldOut,
   misfits: Misfits,
 ) -> Entrants {

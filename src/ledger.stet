@@ -1,9 +1,9 @@
 // All that outlasts a restart: who the slides are, what each is owed, and whose turn it is.
 import json { Json }
-import ./editions { Editions }
+import ./pairs { Pair, Sighting }
 import ./roster { Roster }
 import ./rotation { Entrants, Rotation, SlideNumber }
-import ./pairs as slides { Sighting, Pair }
+import ./slides { Slide }
 
 pub type TurnLength = Duration where 100ms <= it <= 1h
 type TurnLengthMs = Int where 100 <= it <= 3_600_000
@@ -139,7 +139,7 @@ pub fn Ledger.identify(
   edit self,
   admitted: [Pair],
   unfinished: [Sighting] = [],
-) -> Map<SlideNumber, Editions> {
+) -> Map<SlideNumber, Slide> {
   // Nothing that happens in the folder changes what any slide is owed, or has had.
   claim identical(self, Ledger { ..old self, roster: @roster })
 

@@ -1,13 +1,13 @@
 import json
+import ./pairs { Pair }
 import ./samples { sample_pair }
-import ./pairs as slides { Pair }
 
 // Begins a turn of ten seconds among the named slides, and returns the name of the one that has it.
 fn Ledger.begin_among(edit self, names: [Str]) -> Text {
   numbered = @identify(names.map(name => sample_pair(name)))
   entrants: Entrants = Map.of(numbered.keys(), number => (number, 1))
   number = @next(entrants, 10s) else panic("there are entrants")
-  chosen = numbered[number].pairs[0]
+  chosen = numbered[number].editions[0]
   @begin_turn(number, chosen, entrants, Moment.epoch(), 10s)
   chosen.name
 }
@@ -149,8 +149,8 @@ test "whenever pairs gain ids, each slide has the larger total, and no number co
     before = copy ledger.rotation
     numbered = ledger.identify(folder)
     model.look(folder)
-    for number, each in numbered {
-      expect each.pairs.all(pair => model.numbers[pair.note.id else pair.name] == number)
+    for number, slide in numbered {
+      expect slide.editions.all(pair => model.numbers[pair.note.id else pair.name] == number)
       expect ledger.rotation.owed(number) == before.owed(number)
     }
 
@@ -168,7 +168,7 @@ test "whenever pairs gain ids, each slide has the larger total, and no number co
     }
 
     entrants: Entrants = Map.of(numbered.keys(), each => (each, 1))
-    ledger.begin_turn(number, numbered[number].pairs[0], entrants, Moment.epoch(), 10s)
+    ledger.begin_turn(number, numbered[number].editions[0], entrants, Moment.epoch(), 10s)
   }
 }
 
@@ -178,7 +178,7 @@ fn numbers_after(folders: [List<Pair>]) -> Text {
   ledger.play_for_hours("burger", 1)
   var numbered = ledger.identify([sample_pair("burger"), sample_pair("deal", id: "x")])
   for folder in folders { numbered = ledger.identify(folder) }
-  numbered.map((number, each) => "{each.pairs[0].name}={number}").join(" ")
+  numbered.map((number, slide) => "{slide.editions[0].name}={number}").join(" ")
 }
 
 test "slides become one only if a pair with no id keeps both its name and its picture" {

@@ -2,9 +2,9 @@
 // other reason. Their slides sit out until a later try succeeds.
 import system
 import time
-import ./editions { Editions }
-import ./rotation { SlideNumber }
 import ./pairs { Pair }
+import ./rotation { SlideNumber }
+import ./slides { Slide }
 
 // How long a copy that has failed is left alone, which spares the kiosk's flash memory.
 const retry_interval = 30s
@@ -40,9 +40,9 @@ pub fn Misfits.due_for_retry(self, candidates: [Pair], now: MonotonicTime) -> Li
 }
 
 // Names the slides that have begun to sit out.
-pub fn Misfits.report(edit self, numbered: Map<SlideNumber, Editions>, today: time.Date) {
-  for number, editions in numbered {
-    pair = editions.in_force(today) else continue
+pub fn Misfits.report(edit self, numbered: Map<SlideNumber, Slide>, today: time.Date) {
+  for number, slide in numbered {
+    pair = slide.in_force(today) else continue
     failure = @failures.get(pair.picture_digest) else continue
     if @reported.get(number) == pair.picture_digest { continue }
     @reported[number] = pair.picture_digest

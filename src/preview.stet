@@ -3,10 +3,10 @@ import io
 import time
 import zone
 import ./catalog
-import ./editions { Editions }
 import ./notes { Minute, format_minute, minutes_in_day }
+import ./pairs { Pair, name_bytes }
 import ./rotation { Share }
-import ./pairs as slides { Pair, name_bytes }
+import ./slides { Slide }
 
 data Entrant { name: Text, share: Share }
 
@@ -21,14 +21,14 @@ pub fn run(folder: Path, date: time.Date) -> u8 {
     return io.report(1, "slideloop: can't read the slides: {e}")
   }
 
-  for name in editions.left_out(survey.admitted) { editions.report_left_out(name) }
+  for name in slides.left_out(survey.admitted) { slides.report_left_out(name) }
   io.write_stdout(of_day(survey.admitted, date)) catch e { return io.report(1, "slideloop: {e}") }
   if survey.has_held_back { 1 } else { 0 }
 }
 
 // Returns a line for each stretch of the day.
 fn of_day(admitted: [Pair], date: time.Date) -> Text {
-  stretches(editions.group(admitted), date).map(stretch => "{line_for(stretch)}\n").join("")
+  stretches(slides.group(admitted), date).map(stretch => "{line_for(stretch)}\n").join("")
 }
 
 // The day goes by the clock's face, so it has each minute once, even if the clocks change.
@@ -42,22 +42,22 @@ fn local_time(date: time.Date, minute: Int) -> zone.LocalTime {
   }
 }
 
-fn entrants_at(slides: [Editions], now: zone.LocalTime) -> List<Entrant> {
+fn entrants_at(grouped: [Slide], now: zone.LocalTime) -> List<Entrant> {
   claim every entrant: Entrant {
-    result.has(entrant) == any slide in slides {
+    result.has(entrant) == any slide in grouped {
       slide.due_at(now) is some(pair)
         and entrant.name == pair.name
         and entrant.share == pair.note.share
     }
   }
 
-  slides.filter_map(slide => {
+  grouped.filter_map(slide => {
     pair = try slide.due_at(now)
     Entrant { name: pair.name, share: pair.note.share }
   })
 }
 
-fn stretches(slides: [Editions], date: time.Date) -> List<Stretch> {
+fn stretches(grouped: [Slide], date: time.Date) -> List<Stretch> {
   // They cover the day, and none could be longer.
   claim result.size > 0 and result[0].begins == 0 and result[result.size - 1].ends == 1440
   claim every i in 1..result.size {
@@ -67,13 +67,13 @@ fn stretches(slides: [Editions], date: time.Date) -> List<Stretch> {
   // Each has just the pairs that may play, at every one of its minutes.
   claim every stretch in result {
     stretch.begins < stretch.ends and every minute in stretch.begins..stretch.ends {
-      stretch.entrants == entrants_at(slides, local_time(date, minute))
+      stretch.entrants == entrants_at(grouped, local_time(date, minute))
     }
   }
 
   var found = List<Stretch>()
   for minute in 0..minutes_in_day {
-    entrants = entrants_at(slides, local_time(date, minute))
+    entrants = entrants_at(grouped, local_time(date, minute))
     if found.size > 0 and found[found.size - 1].entrants == entrants {
       found[found.size - 1].ends = minute + 1
     } else {

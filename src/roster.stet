@@ -1,9 +1,9 @@
 // Recognizes slides after they've been replaced or renamed, so that each keeps its number, and with
 // it its place in the rotation.
 import json { Json }
-import ./editions { Editions }
+import ./pairs { Pair, Sighting }
 import ./rotation { SlideNumber }
-import ./pairs as slides { Sighting, Pair }
+import ./slides { Slide }
 
 // What one edition of a slide looked like when it was last seen.
 data Traits { id: Text?, name: Text, picture_digest: Text, note_digest: Text, note_file: Text }
@@ -353,17 +353,17 @@ fn Member.knows(self, pair: Pair) -> Bool { @has_edition(was => was.are_of(pair)
 // Returns the editions that have left and are worth remembering. A folder that's emptied and filled
 // again loses them one at a time, and if one had to settle again, another would play in its place.
 // A new pair clears them, so that they never pile up.
-fn Member.departed(self, slide: Editions, names_in_use: Set<Text>) -> List<Traits> {
-  if not slide.pairs.all(pair => @knows(pair)) { return [] }
+fn Member.departed(self, slide: Slide, names_in_use: Set<Text>) -> List<Traits> {
+  if not slide.editions.all(pair => @knows(pair)) { return [] }
 
   (@other_editions + [@traits]).filter(
-    was => not names_in_use.has(was.name) and not slide.pairs.any(pair => was.are_of(pair))
+    was => not names_in_use.has(was.name) and not slide.editions.any(pair => was.are_of(pair))
   )
 }
 
-spec fn Member.adds_only(self, slide: Editions, earlier: Member?) -> Bool {
+spec fn Member.adds_only(self, slide: Slide, earlier: Member?) -> Bool {
   every was in @other_editions {
-    (any pair in slide.pairs { was == traits_of(pair) })
+    (any pair in slide.editions { was == traits_of(pair) })
       or (earlier is some(member) and member.editions().has(was))
   }
 }
@@ -407,13 +407,13 @@ pub fn Roster.unions(self, admitted: [Pair], unfinished: [Sighting]) -> List<Uni
   names = Set.of(@members.filter(member => member.traits.id is none).map(each => each.traits.name))
   if not admitted.any(pair => pair.note.id is not none and names.has(pair.name)) { return [] }
 
-  slides = editions.group(admitted)
-  pairing = recognize_by_notes(@members, sightings(slides, unfinished))
+  grouped = slides.group(admitted)
+  pairing = recognize_by_notes(@members, sightings(grouped, unfinished))
   var unions = List<Union>()
-  for at, slide in slides {
-    id = slide.pairs[0].note.id else continue
+  for at, slide in grouped {
+    id = slide.editions[0].note.id else continue
     owner = pairing.known_as[at]
-    var found = slide.pairs.filter_map(pair => {
+    var found = slide.editions.filter_map(pair => {
       if owner is some(k) and @members[k].has_edition(was => was.are_kept_by(pair)) { return none }
       pairing.find_unpaired(:picture_and_name, @members, [pair.sighting()])
     })
@@ -466,23 +466,23 @@ pub fn Roster.identify(
   edit self,
   admitted: [Pair],
   unfinished: [Sighting] = [],
-) -> Map<SlideNumber, Editions> {
+) -> Map<SlideNumber, Slide> {
   // Nobody is dropped or renumbered.
   claim @members.size >= (old @members).size
   claim every at, member in old @members { @members[at].number == member.number }
 
   // Each slide gets the number of the known slide that it's recognized as, or else an unused one.
   spec before = old @members
-  spec slides = editions.group(admitted)
-  spec matches = recognize(before, sightings(slides, unfinished)).known_as
-  claim result.size == slides.size
-  claim every at, slide in slides { result.get(number_for(at, matches, old self)) == slide }
+  spec grouped = slides.group(admitted)
+  spec matches = recognize(before, sightings(grouped, unfinished)).known_as
+  claim result.size == grouped.size
+  claim every at, slide in grouped { result.get(number_for(at, matches, old self)) == slide }
 
   // Each is remembered as it is now, with any editions that have left, and any other as it was.
   claim every member in @members {
     if result.get(member.number) is some(slide) {
-      member.traits == traits_of(slide.pairs[0])
-        and (every pair in slide.pairs[1..] { member.other_editions.has(traits_of(pair)) })
+      member.traits == traits_of(slide.editions[0])
+        and (every pair in slide.editions[1..] { member.other_editions.has(traits_of(pair)) })
         and member.absent_ms is none
         and member.last_call == @roll_calls
     }
@@ -499,14 +499,14 @@ pub fn Roster.identify(
     }
   }
 
-  distinct = editions.group(admitted)
+  distinct = slides.group(admitted)
   pairing = recognize(@members, sightings(distinct, unfinished))
   names = Set.of(admitted.map(pair => pair.name))
 
   @roll_calls += 1
   for edit member in @members { member.absent_ms = member.absent_ms else 0 }
 
-  var numbered = Map<SlideNumber, Editions>()
+  var numbered = Map<SlideNumber, Slide>()
   for at, slide in distinct {
     invariant numbered.size == at and @last_number == old @last_number + newcomers(matches[..at])
     invariant every number, _ in numbered { number <= @last_number }
@@ -526,8 +526,8 @@ pub fn Roster.identify(
       }
     }
 
-    traits = traits_of(slide.pairs[0])
-    var other_editions = slide.pairs[1..].map(traits_of)
+    traits = traits_of(slide.editions[0])
+    var other_editions = slide.editions[1..].map(traits_of)
     if pairing.known_as[at] is some(known) {
       number = @members[known].number
       other_editions += @members[known].departed(slide, names)
@@ -555,8 +555,8 @@ spec fn number_for(at: Int, matches: [Size?], roster: Roster) -> Int {
 }
 
 // The admitted slides come first, so that they win a tie.
-fn sightings(admitted: [Editions], unfinished: [Sighting]) -> List<Sightings> {
-  admitted.map(slide => slide.pairs.map(pair => pair.sighting()))
+fn sightings(admitted: [Slide], unfinished: [Sighting]) -> List<Sightings> {
+  admitted.map(slide => slide.editions.map(pair => pair.sighting()))
     + unfinished.map(pair => List.filled(1, pair))
 }
 

@@ -2,9 +2,11 @@ import ./samples { sample_pair }
 
 // Shows the roster one folder after another, and returns the numbers of the slides in the last.
 fn numbers(folders: [List<Pair>]) -> Text {
-  var roster = Roster.new(), numbered = Map<SlideNumber, Editions>()
+  var roster = Roster.new(), numbered = Map<SlideNumber, Slide>()
   for folder in folders { numbered = roster.identify(folder) }
-  numbered.map((number, each) => "{each.pairs.map(pair => pair.name).join("+")}={number}").join(" ")
+  numbered
+    .map((number, slide) => "{slide.editions.map(pair => pair.name).join("+")}={number}")
+    .join(" ")
 }
 
 fn a_and_b() -> List<Pair> { [sample_pair("a", "apple"), sample_pair("b", "bun")] }
@@ -140,7 +142,7 @@ test "every slide keeps its number through any run of edits" (rounds: List<([Edi
     )
     numbered = roster.identify(folder)
     for at, (name, _, _) in files {
-      expect numbered[at + 1].pairs.map(pair => pair.name) == [name]
+      expect numbered[at + 1].editions.map(pair => pair.name) == [name]
     }
   }
 }

@@ -3,8 +3,8 @@
 import file_trees
 import io
 import json { Json }
-import ./pictures { Format }
 import ./pairs { Pair }
+import ./pictures { Format }
 
 // The contents of now.json.
 pub data Showing {

@@ -2,8 +2,8 @@
 //
 // Lengths go by the monotonic clock, here called `tick`. But the player goes by the date, `now`.
 import ./ledger { Overtime, TurnLength, longest_hold, usual_overtime }
-import ./rotation { SlideNumber }
 import ./pairs { Pair }
+import ./rotation { SlideNumber }
 
 // During a hold, `until` is put this far ahead.
 const longest_lead = 9s

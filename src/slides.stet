@@ -1,11 +1,12 @@
-// Admitted pairs with the same id are editions of one slide. On each date, at most one is in force.
+// A slide is what has a number and a share of time. Admitted pairs with the same id are its
+// editions, and on each date at most one of them is in force.
 import time
 import zone
 import ./notes { is_in_dates }
-import ./pairs as slides { Pair, name_bytes }
+import ./pairs { Pair, name_bytes }
 
-// All the pairs of one slide. A slide with no id has just one.
-pub type Editions { pub readonly pairs: List<Pair> } where pairs.size > 0
+// A slide with no id has just one edition.
+pub type Slide { pub readonly editions: List<Pair> } where editions.size > 0
 
 // What the pairs of one slide have in common.
 type Identity = id(Text) | contents(picture_digest: Text, note_digest: Text)
@@ -22,24 +23,28 @@ spec fn is_same_slide(a: Pair, b: Pair) -> Bool {
 
 // Sorts the pairs into slides. Of several copies with no id, only the first by name is kept. So a
 // slide that's renamed by copying it and then removing the original is never counted as two.
-pub fn group(admitted: [Pair]) -> List<Editions> {
+pub fn group(admitted: [Pair]) -> List<Slide> {
   // Each slide is there once, with all of its editions and nothing else.
   claim every slide in result {
-    every pair in slide.pairs { admitted.has(pair) and is_same_slide(pair, slide.pairs[0]) }
+    every pair in slide.editions {
+      admitted.has(pair) and is_same_slide(pair, slide.editions[0])
+    }
   }
 
   claim every pair in admitted {
     any slide in result {
-      is_same_slide(pair, slide.pairs[0]) and (pair.note.id is none or slide.pairs.has(pair))
+      is_same_slide(pair, slide.editions[0]) and (pair.note.id is none or slide.editions.has(pair))
     }
   }
 
   claim every i in 0..result.size {
-    every j in 0..i { not is_same_slide(result[i].pairs[0], result[j].pairs[0]) }
+    every j in 0..i {
+      not is_same_slide(result[i].editions[0], result[j].editions[0])
+    }
   }
 
   admitted.group_by(identity).map((common, pairs) => {
-    Editions { pairs: if common is :id(_) { pairs } else { [first_by_name(pairs)] } }
+    Slide { editions: if common is :id(_) { pairs } else { [first_by_name(pairs)] } }
   })
 }
 
@@ -79,16 +84,16 @@ fn outranks(a: Pair, b: Pair) -> Bool {
 
 // Only the dates count. If an edition that can't play let another stand in, that one could show the
 // wrong price.
-pub fn Editions.in_force(self, date: time.Date) -> read Pair? {
-  claim (result is not none) == any pair in @pairs { is_in_dates(pair.note, date) }
+pub fn Slide.in_force(self, date: time.Date) -> read Pair? {
+  claim (result is not none) == any pair in @editions { is_in_dates(pair.note, date) }
   claim if result is some(chosen) {
-    @pairs.has(chosen) and is_in_dates(chosen.note, date) and every pair in @pairs {
+    @editions.has(chosen) and is_in_dates(chosen.note, date) and every pair in @editions {
       if is_in_dates(pair.note, date) { not outranks(pair, chosen) }
     }
   }
 
   var best: read Pair? = none
-  for pair in @pairs {
+  for pair in @editions {
     if not pair.note.allows(date) { continue }
     if best is some(leader) and not outranks(pair, leader) { continue }
     best = pair
@@ -98,7 +103,7 @@ pub fn Editions.in_force(self, date: time.Date) -> read Pair? {
 }
 
 // Returns the pair that may be shown at this local time, as far as the notes can say.
-pub fn Editions.due_at(self, now: zone.LocalTime) -> read Pair? {
+pub fn Slide.due_at(self, now: zone.LocalTime) -> read Pair? {
   claim result
     == if @in_force(now.date) is some(pair) and pair.note.is_due(now) { some(pair) } else { none }
 
@@ -107,14 +112,14 @@ pub fn Editions.due_at(self, now: zone.LocalTime) -> read Pair? {
 }
 
 // Returns the editions that haven't expired, less those that the one in force will outlast.
-pub fn Editions.remaining(self, now: zone.LocalTime) -> List<Pair> {
+pub fn Slide.remaining(self, now: zone.LocalTime) -> List<Pair> {
   // None that may play again is missed.
   claim every later: zone.LocalTime {
     if later.date >= now.date and @due_at(later) is some(pair) { result.has(pair) }
   }
 
   current = @in_force(now.date)
-  @pairs.filter(pair => {
+  @editions.filter(pair => {
     not pair.note.has_expired(now) and not (current is some(rival) and outlasts(rival, pair))
   })
 }

@@ -17,8 +17,8 @@ fn calendar(pairs: [Pair]) -> Text {
   [1, 2, 3, 4, 5].map(day => copy (slide.in_force(march(day))?.name else "-")).join(" ")
 }
 
-fn names(slides: [Editions]) -> Text {
-  slides.map(slide => slide.pairs.map(pair => pair.name).join("+")).join(" ")
+fn names(slides: [Slide]) -> Text {
+  slides.map(slide => slide.editions.map(pair => pair.name).join("+")).join(" ")
 }
 
 test "pairs with one id are one slide, and so are copies" {
