@@ -366,7 +366,7 @@ fn Kiosk.may_hold(self, turn: Turn, ledger_in_turn: Ledger) -> Bool {
       and tick - turn.planned_end < 60s
   }
 
-  number = ledger_in_turn.current_number(turn.number)
+  number = ledger_in_turn.current_number(turn.slide_number)
   has_admitted_pair =
     @numbered.get(number) is some(slide) and slide.editions.any(pair => @catalog.admits(pair))
 

@@ -16,8 +16,9 @@ type OvertimeMs = Int where 5000 <= it <= 60_000
 pub const usual_overtime = 5s
 pub const longest_hold = 60s
 
-data Turn {
-  slide: SlideNumber,
+// The turn that's under way, as far as a restart needs to know of it.
+data OpenTurn {
+  slide_number: SlideNumber,
   name: Text,
   picture_sha256: Text,
   entrants: Entrants,
@@ -25,6 +26,8 @@ data Turn {
   planned_ms: TurnLengthMs,
   overtime_ms: OvertimeMs = 5000,
 }
+
+OpenTurn is Json { slide_number as "slide" }
 
 pub type Ending =
   | finished
@@ -40,37 +43,40 @@ pub data Played {
   started: Moment,
   ms: Int,
   ending: Ending,
-  slide: SlideNumber,
+  slide_number: SlideNumber,
   name: Text,
   total_ms: Int,  // for this slide, under all of its names
   picture_sha256: Text,
 }
 
-pub Played is Json { is_saved = true }
+pub Played is Json {
+  is_saved = true
+  slide_number as "slide"
+}
 
 pub type Ledger {
   roster: Roster = Roster.new(),
   pub readonly rotation: Rotation = Rotation.new(),
   totals_ms: Map<SlideNumber, Int> = Map(),
   turns_ended: Int = 0,
-  turn: Turn? = none,
+  turn: OpenTurn? = none,
 }
 
 pub Ledger is Json, Equal
 
 pub fn Ledger.new() -> Ledger { Ledger {} }
 
-pub spec fn Ledger.total_ms(self, slide: Int) -> Int { @totals_ms.get(slide) else 0 }
+pub spec fn Ledger.total_ms(self, number: Int) -> Int { @totals_ms.get(number) else 0 }
 
 // The slide that has the turn that's under way, and when that began.
 pub spec fn Ledger.open_turn(self) -> (SlideNumber, Moment)? {
-  if @turn is some(turn) { (turn.slide, turn.started) } else { none }
+  if @turn is some(turn) { (turn.slide_number, turn.started) } else { none }
 }
 
 // Whether the two have counted the same turns.
 pub spec fn Ledger.has_same_totals(self, other: Ledger) -> Bool {
   @turns_ended == other.turns_ended
-    and every slide: Int { @total_ms(slide) == other.total_ms(slide) }
+    and every number: Int { @total_ms(number) == other.total_ms(number) }
 }
 
 // Whether this line, or none, is just what the log needs to get from an earlier ledger to this one.
@@ -79,26 +85,27 @@ pub spec fn Ledger.follows(self, earlier: Ledger, ended: Played?) -> Bool {
     else return @has_same_totals(earlier)
       and (earlier.open_turn() is none or @open_turn() == earlier.open_turn())
 
-  earlier.open_turn() == (line.slide, line.started)
+  earlier.open_turn() == (line.slide_number, line.started)
     and line.turn == earlier.turns_ended + 1
     and line.turn == @turns_ended
-    and line.total_ms == earlier.total_ms(line.slide) + line.ms
-    and every slide: Int {
-      @total_ms(slide)
-          == (if slide == line.slide { line.total_ms } else { earlier.total_ms(slide) })
-        or @roster.has_forgotten(slide)
+    and line.total_ms == earlier.total_ms(line.slide_number) + line.ms
+    and every number: Int {
+      @total_ms(number)
+          == (if number == line.slide_number { line.total_ms } else { earlier.total_ms(number) })
+        or @roster.has_forgotten(number)
     }
 }
 
 // Whether a log has each of the ledger's turns once and in order, and adds up for this slide.
-spec fn Ledger.is_told_by(self, log: [Played], slide: Int) -> Bool {
-  log.size == @turns_ended and @total_ms(slide) == time_in(log, slide) and every at, line in log {
-    line.turn == at + 1 and (line.slide != slide or line.total_ms == time_in(log[..at + 1], slide))
+spec fn Ledger.is_told_by(self, log: [Played], number: Int) -> Bool {
+  log.size == @turns_ended and @total_ms(number) == time_in(log, number) and every at, line in log {
+    line.turn == at + 1
+      and (line.slide_number != number or line.total_ms == time_in(log[..at + 1], number))
   }
 }
 
-spec fn time_in(log: [Played], slide: Int) -> Int {
-  log.sum(line => if line.slide == slide { line.ms } else { 0 })
+spec fn time_in(log: [Played], number: Int) -> Int {
+  log.sum(line => if line.slide_number == number { line.ms } else { 0 })
 }
 
 // A log that begins empty, and only gets the lines that `follows` allows, always adds up.
@@ -107,13 +114,13 @@ pub proof fn the_log_adds_up(
   earlier: Ledger,
   later: Ledger,
   ended: Played?,
-  slide: SlideNumber,
+  number: SlideNumber,
 ) {
-  require earlier.is_told_by(log, slide) and later.follows(earlier, ended)
-  require not later.roster.has_forgotten(slide)
+  require earlier.is_told_by(log, number) and later.follows(earlier, ended)
+  require not later.roster.has_forgotten(number)
 
-  claim Ledger.new().is_told_by([], slide)
-  claim later.is_told_by(if ended is some(line) { log + [line] } else { log }, slide)
+  claim Ledger.new().is_told_by([], number)
+  claim later.is_told_by(if ended is some(line) { log + [line] } else { log }, number)
 }
 
 pub fn Ledger.knows(self, pair: Pair) -> Bool { @roster.knows(pair) }
@@ -170,7 +177,7 @@ pub fn Ledger.begin_turn(
   proved require @open_turn() is none
   claim identical(self, Ledger { ..old self, turn: @turn })
   claim @turn is some(turn)
-    and turn.slide == number
+    and turn.slide_number == number
     and turn.name == pair.name
     and turn.picture_sha256 == pair.picture_digest
     and identical(turn.entrants, old entrants)
@@ -178,8 +185,8 @@ pub fn Ledger.begin_turn(
     and turn.planned_ms == planned.ms()
     and turn.overtime_ms == 5000
 
-  @turn = Turn {
-    slide: number,
+  @turn = OpenTurn {
+    slide_number: number,
     name: pair.name,
     picture_sha256: pair.picture_digest,
     entrants,
@@ -193,7 +200,8 @@ pub fn Ledger.begin_turn(
 pub fn Ledger.extend_turn(edit self, overtime: Overtime) {
   proved require @open_turn() is not none
   claim identical(self, Ledger { ..old self, turn: @turn })
-  claim old @turn is some(turn) and identical(@turn, Turn { ..turn, overtime_ms: overtime.ms() })
+  claim old @turn is some(turn)
+    and identical(@turn, OpenTurn { ..turn, overtime_ms: overtime.ms() })
 
   edit turn = @turn else panic("a turn is under way")
   turn.overtime_ms = overtime.ms()
@@ -216,11 +224,14 @@ pub fn Ledger.end_turn(edit self, elapsed: Duration, ending: Ending) -> Played? 
   // The rotation is charged for this turn, and that's all that changes what a slide is owed, until
   // it's forgotten.
   claim if old @turn is some(turn) and result is some(played) {
-    every slide: Int {
-      (old @roster).outlasts(slide, played.ms)
-        or @rotation.owed(slide)
-          == (old @rotation).charged(turn.entrants, turn.slide, min(played.ms, turn.planned_ms))
-            .owed(slide)
+    every number: Int {
+      (old @roster).outlasts(number, played.ms)
+        or @rotation.owed(number)
+          == (old @rotation).charged(
+            turn.entrants,
+            turn.slide_number,
+            min(played.ms, turn.planned_ms),
+          ).owed(number)
     }
   }
 
@@ -228,26 +239,26 @@ pub fn Ledger.end_turn(edit self, elapsed: Duration, ending: Ending) -> Played? 
 
   // Every turn ends a little late. Charging for that would let a millisecond decide each tie, and
   // slides with equal shares would lose their order.
-  @rotation.charge(turn.entrants, turn.slide, elapsed.ms().clamp(0, turn.planned_ms))
+  @rotation.charge(turn.entrants, turn.slide_number, elapsed.ms().clamp(0, turn.planned_ms))
 
   // If the watcher was held up for longer than this, the player took the picture down by itself.
   ms = elapsed.ms().clamp(0, turn.planned_ms + turn.overtime_ms)
-  @totals_ms.get_or_insert(turn.slide, 0) += ms
+  @totals_ms.get_or_insert(turn.slide_number, 0) += ms
   @turns_ended += 1
   played = Played {
     turn: @turns_ended,
     started: turn.started,
     ms,
     ending,
-    slide: turn.slide,
+    slide_number: turn.slide_number,
     name: turn.name,
-    total_ms: @totals_ms[turn.slide],
+    total_ms: @totals_ms[turn.slide_number],
     picture_sha256: turn.picture_sha256,
   }
 
-  for slide in @roster.pass_time(ms) {
-    @rotation.forget(slide)
-    @totals_ms.swap_remove(slide)
+  for number in @roster.pass_time(ms) {
+    @rotation.forget(number)
+    @totals_ms.swap_remove(number)
   }
 
   played

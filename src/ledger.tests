@@ -157,8 +157,8 @@ test "whenever pairs gain ids, each slide has the larger total, and no number co
     ledger = json.decode<Ledger>(json.encode(ledger))
     number = numbered.keys().get(round.next else continue) else continue
     if ledger.end_turn(1s * round.seconds, :finished) is some(line) {
-      model.totals.get_or_insert(line.slide, 0) += line.ms
-      expect line.total_ms == model.totals[line.slide]
+      model.totals.get_or_insert(line.slide_number, 0) += line.ms
+      expect line.total_ms == model.totals[line.slide_number]
 
       // Nothing is kept for a number that has been given up.
       for old_number in 1..=model.last {

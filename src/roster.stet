@@ -562,23 +562,23 @@ fn sightings(admitted: [Slide], unfinished: [Sighting]) -> List<Sightings> {
 
 // Whether a slide has joined another, or a turn of this length takes it to thirty days of play
 // without it.
-pub spec fn Roster.outlasts(self, slide: Int, ms: Int) -> Bool {
-  @joined.has(slide) or any member in @members {
-    member.number == slide and member.absent_ms is some(so_far) and so_far + ms >= 2_592_000_000
+pub spec fn Roster.outlasts(self, number: Int, ms: Int) -> Bool {
+  @joined.has(number) or any member in @members {
+    member.number == number and member.absent_ms is some(so_far) and so_far + ms >= 2_592_000_000
   }
 }
 
 // Whether this number has been given out, and can't be again.
-pub spec fn Roster.has_forgotten(self, slide: Int) -> Bool {
-  slide <= @last_number and every member in @members { member.number != slide }
+pub spec fn Roster.has_forgotten(self, number: Int) -> Bool {
+  number <= @last_number and every member in @members { member.number != number }
 }
 
 // Counts a turn against the slides that are absent, and returns those that are now forgotten.
 // That includes any that have joined others, since the turn may still have been theirs.
 pub fn Roster.pass_time(edit self, ms: Int) -> List<SlideNumber> {
-  claim every slide in result { (old self).outlasts(slide, ms) and @has_forgotten(slide) }
-  claim every slide: Int {
-    if (old self).outlasts(slide, ms) { result.has(slide) }
+  claim every number in result { (old self).outlasts(number, ms) and @has_forgotten(number) }
+  claim every number: Int {
+    if (old self).outlasts(number, ms) { result.has(number) }
   }
 
   // The rest are remembered as they were.

@@ -27,20 +27,20 @@ pub Rotation is Json, Equal
 pub fn Rotation.new() -> Rotation { Rotation {} }
 
 // Returns the microseconds that a slide is behind its share, which are negative if it's ahead.
-pub fn Rotation.owed(self, slide: SlideNumber) -> Int { @balances.get(slide) else 0 }
+pub fn Rotation.owed(self, number: SlideNumber) -> Int { @balances.get(number) else 0 }
 
 // Returns the microseconds that a share earns in a turn.
 fn earnings(share: Share, all_shares: Int, length: TurnMs) -> Int {
   length * 1000 * share / all_shares
 }
 
-spec fn Rotation.owed_after_waiting(self, slide: Int, entrants: Entrants, length: Int) -> Int {
-  @owed(slide) + length * 1000 * (entrants.get(slide) else 0) / max(entrants.values().sum(), 1)
+spec fn Rotation.owed_after_waiting(self, number: Int, entrants: Entrants, length: Int) -> Int {
+  @owed(number) + length * 1000 * (entrants.get(number) else 0) / max(entrants.values().sum(), 1)
 }
 
 pub spec fn Rotation.is_most_owed(self, chosen: Int, entrants: Entrants, length: Int) -> Bool {
-  entrants.has(chosen) and every slide, _ in entrants {
-    @owed_after_waiting(slide, entrants, length) <= @owed_after_waiting(chosen, entrants, length)
+  entrants.has(chosen) and every number, _ in entrants {
+    @owed_after_waiting(number, entrants, length) <= @owed_after_waiting(chosen, entrants, length)
   }
 }
 
@@ -52,7 +52,7 @@ pub fn Rotation.next(self, entrants: Entrants, length: TurnMs) -> SlideNumber? {
 
   all_shares = entrants.values().sum()
   var best: (Int, SlideNumber)? = none
-  for slide, share in entrants {
+  for number, share in entrants {
     invariant if best is some((most, leader)) {
       entrants.has(leader) and most == @owed_after_waiting(leader, entrants, length)
     }
@@ -62,12 +62,12 @@ pub fn Rotation.next(self, entrants: Entrants, length: TurnMs) -> SlideNumber? {
         or (best is some((most, _)) and @owed_after_waiting(other, entrants, length) <= most)
     }
 
-    behind = @owed(slide) + earnings(share, all_shares, length)
-    if best is some((most, leader)) and (behind < most or (behind == most and leader < slide)) {
+    behind = @owed(number) + earnings(share, all_shares, length)
+    if best is some((most, leader)) and (behind < most or (behind == most and leader < number)) {
       continue
     }
 
-    best = (behind, slide)
+    best = (behind, number)
   }
 
   best?.1
@@ -79,9 +79,9 @@ pub fn Rotation.charge(edit self, entrants: Entrants, shown: SlideNumber, length
   claim @balances.values().sum() == (old @balances).values().sum()
 
   // Each slide that waited is owed its share of the turn.
-  claim every slide, share in entrants {
-    if slide != shown {
-      @owed(slide) == (old self).owed(slide) + length * 1000 * share / entrants.values().sum()
+  claim every number, share in entrants {
+    if number != shown {
+      @owed(number) == (old self).owed(number) + length * 1000 * share / entrants.values().sum()
     }
   }
 
@@ -91,17 +91,17 @@ pub fn Rotation.charge(edit self, entrants: Entrants, shown: SlideNumber, length
   }
 
   // A slide that sat out is left alone.
-  claim every slide, _ in @balances {
-    slide == shown or entrants.has(slide) or (old @balances).has(slide)
+  claim every number, _ in @balances {
+    number == shown or entrants.has(number) or (old @balances).has(number)
   }
 
-  claim every slide: Int {
-    if slide != shown and not entrants.has(slide) { @owed(slide) == (old self).owed(slide) }
+  claim every number: Int {
+    if number != shown and not entrants.has(number) { @owed(number) == (old self).owed(number) }
   }
 
   all_shares = entrants.values().sum()
   spec var paid = 0
-  for slide, share in entrants {
+  for number, share in entrants {
     invariant every other, other_share in entrants {
       if other != shown {
         @owed(other)
@@ -123,7 +123,7 @@ pub fn Rotation.charge(edit self, entrants: Entrants, shown: SlideNumber, length
 
     earned = earnings(share, all_shares, length)
     spec paid += earned
-    @balances.get_or_insert(slide, 0) += earned
+    @balances.get_or_insert(number, 0) += earned
     @balances.get_or_insert(shown, 0) -= earned
   }
 }
@@ -135,17 +135,17 @@ pub fn Rotation.charged(self, entrants: Entrants, shown: SlideNumber, length: Tu
   after
 }
 
-pub fn Rotation.forget(edit self, slide: SlideNumber) { @balances.swap_remove(slide) }
+pub fn Rotation.forget(edit self, number: SlideNumber) { @balances.swap_remove(number) }
 
 // While the same slides take turns, none ever gets more than one turn ahead of its share. This
 // function is only here to say so.
 pub fn after_steady_turns(entrants: Entrants, length: TurnMs, turns: Size) -> Rotation {
-  claim every slide: Int { result.owed(slide) >= -length * 1000 }
+  claim every number: Int { result.owed(number) >= -length * 1000 }
 
   var rotation = Rotation.new()
   for _ in 0..turns {
     invariant rotation.balances.values().sum() == 0
-    invariant every slide, _ in rotation.balances { entrants.has(slide) }
+    invariant every number, _ in rotation.balances { entrants.has(number) }
 
     shown = rotation.next(entrants, length) else break
 

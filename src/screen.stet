@@ -8,7 +8,7 @@ import ./pictures { Format }
 
 // The contents of now.json.
 pub data Showing {
-  slide: Text,
+  name: Text,
   picture: Text,  // relative to the folder that now.json is in
   started: Moment,
   // A newer now.json normally comes before this. If none has, the watcher has stopped, and nobody
@@ -16,7 +16,7 @@ pub data Showing {
   until: Moment,
 }
 
-pub Showing is Json
+pub Showing is Json { name as "slide" }
 
 // How long a player may take to open a picture after it has read now.json.
 pub const opening_time = 2s
@@ -95,7 +95,7 @@ pub fn Screen.prepare(self, pair: Pair, started: Moment, until: Moment) -> Prepa
     last io.save(path, text, _) returned _
       and path == @draft()
       and text
-        == "{json.encode(Showing { slide: pair.name, picture: "pictures/{result.copy_name}", started, until })}\n".bytes
+        == "{json.encode(Showing { name: pair.name, picture: "pictures/{result.copy_name}", started, until })}\n".bytes
   }
 
   claim if succeeds {
@@ -107,7 +107,7 @@ pub fn Screen.prepare(self, pair: Pair, started: Moment, until: Moment) -> Prepa
   claim never uses files except [io.save, io.sync]
 
   name = copy_name(pair)
-  showing = Showing { slide: pair.name, picture: "pictures/{name}", started, until }
+  showing = Showing { name: pair.name, picture: "pictures/{name}", started, until }
   io.save(@draft(), "{json.encode(showing)}\n", durable: false)
   io.sync(@draft())
   Prepared { copy_name: name }

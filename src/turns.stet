@@ -18,7 +18,7 @@ const closing_time = 200ms
 const clock_tolerance = 100ms
 
 pub data Turn {
-  number: SlideNumber,
+  slide_number: SlideNumber,
   pair: Pair,  // as it was chosen, though it may have changed since
   started: Moment,
   began: MonotonicTime,
@@ -36,7 +36,7 @@ pub fn Turn.new(
   planned: TurnLength,
 ) -> Turn {
   Turn {
-    number,
+    slide_number: number,
     pair,
     started,
     began,

@@ -38,16 +38,16 @@ fn expect_only_fit_slides_are_shown(acts: [Act]) {
 
       // A turn that's held over gets a new `until`, but isn't chosen again.
       if last.map(seen => Showing { ..seen.0, until: now.until }) != now {
-        expect world.allows(now.slide, picture)
-          or (now.started <= acted_at and before.allows(now.slide, picture))
+        expect world.allows(now.name, picture)
+          or (now.started <= acted_at and before.allows(now.name, picture))
       }
 
       last = (now, picture)
     }
 
     // Once all is quiet, and any hold is over, the screen is blank only if it has to be.
-    wait(if world.slides.any((_, slide) => world.sold_out != slide.1) { 5s } else { 62s })
-    expect (on_screen() != "-") == world.slides.any((_, slide) => world.sold_out != slide.1)
+    wait(if world.pairs.any((_, pair) => world.sold_out != pair.1) { 5s } else { 62s })
+    expect (on_screen() != "-") == world.pairs.any((_, pair) => world.sold_out != pair.1)
     expect_log_adds_up()
   })
 }

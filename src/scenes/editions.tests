@@ -100,6 +100,7 @@ test "next month's edition takes over when this month's expires, and the turn at
     set_clock("01T23:59:45")
     _ = start_kiosk()
     expect watch(4) == "march march next next"
-    expect played().all(turn => turn.slide == 1 and turn.ending == :finished and turn.ms >= 10_000)
+    expect played()
+      .all(turn => turn.slide_number == 1 and turn.ending == :finished and turn.ms >= 10_000)
   })
 }

@@ -26,7 +26,7 @@ test "the last picture stays up until a new folder's slide can follow it" {
     expect time_until_down(turn) <= 4s
 
     next = showing() else panic("the screen is blank")
-    expect next.slide == "c" and endings() == "a held_over"
+    expect next.name == "c" and endings() == "a held_over"
     expect (played()[0].ms - (next.started - turn.started).ms()).abs() <= 500
     expect times_held_over(process) == 1 and process.stderr().contains(`"a": held over`)
   })
@@ -222,13 +222,13 @@ test "whatever is done to the files, a hold bridges an empty folder and keeps no
       last = showing()
       wait(4.4s)
 
-      if world.slides.any((_, slide) => world.sold_out != slide.1) {
+      if world.pairs.any((_, pair) => world.sold_out != pair.1) {
         now = showing() else panic("the screen is blank")
         expect kiosk_time() - now.started <= 1.1s
-        expect world.allows(now.slide, read_file_bytes("state/{now.picture}") else [])
+        expect world.allows(now.name, read_file_bytes("state/{now.picture}") else [])
       } else if was_blank {
         expect showing() is none
-      } else if world.slides.is_empty() and act is not :sell_out(some(_)) {
+      } else if world.pairs.is_empty() and act is not :sell_out(some(_)) {
         expect last is some(turn) and is_up(turn)
       }
     }

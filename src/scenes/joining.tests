@@ -52,7 +52,7 @@ test "a deal that has played as a new slide joins the slide that gains its id, w
     put_pair("new")
     wait(10s)
     later = played().filter(turn => turn.started > admitted_at)
-    expect later.all(turn => turn.name != "burger" and turn.slide != 3)
+    expect later.all(turn => turn.name != "burger" and turn.slide_number != 3)
     expect numbers_played() == "burger=1 deal=1 deal=3 fries=2 new=4"
     expect_log_adds_up()
   })

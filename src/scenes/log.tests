@@ -25,7 +25,8 @@ test "the log has each turn's time, and how it ended" {
     wait(7s)
     stop(process)
 
-    turns = played().map(turn => "{turn.slide} {turn.name} {turn.ms / 1000}s {turn.ending.name}")
+    turns =
+      played().map(turn => "{turn.slide_number} {turn.name} {turn.ms / 1000}s {turn.ending.name}")
     expect turns == ["1 a 10s finished", "2 b 3s sold_out", "1 z 6s stopped"]
     expect_log_adds_up()
   })
@@ -69,7 +70,7 @@ test "whatever fails, the picture is whole and the log has each turn once" {
       for _ in 0..3 {
         if showing() is some(now) {
           seen.push(now.started)
-          expect read_file_bytes("state/{now.picture}") == png(now.slide)
+          expect read_file_bytes("state/{now.picture}") == png(now.name)
         }
 
         wait(1s)

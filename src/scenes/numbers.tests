@@ -205,9 +205,9 @@ test "however updates stall and overlap, each slide keeps one number" (updates: 
     }
 
     wait(15s)
-    identities = Set.of(played().map(turn => (copy turn.name[..1], turn.slide))).keys()
-    expect identities.map(pair => pair.0).sorted() == ["a", "b", "c"]
-    expect identities.map(pair => pair.1).sorted() == [1, 2, 3]
+    identities = Set.of(played().map(turn => (copy turn.name[..1], turn.slide_number))).keys()
+    expect identities.map(identity => identity.0).sorted() == ["a", "b", "c"]
+    expect identities.map(identity => identity.1).sorted() == [1, 2, 3]
     expect_log_adds_up()
   })
 }

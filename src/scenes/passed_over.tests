@@ -28,9 +28,9 @@ data SavedLedger { rotation: Rotation }
 
 SavedRotation is json.Json
 
-fn owed(slide: Int) -> Int {
+fn owed(number: Int) -> Int {
   saved = read_file("state/rotation.json") else panic("the ledger has been saved")
-  json.decode<SavedRotation>(saved).ledger.rotation.owed(slide)
+  json.decode<SavedRotation>(saved).ledger.rotation.owed(number)
 }
 
 test "the other slides play on past a picture that won't fit" {
@@ -72,7 +72,7 @@ test "a slide keeps its number and its total while its picture won't fit" {
     wait_for(8s, () => on_screen() == "big")
     wait(1s)
     turns = played().filter(turn => turn.name == "big")
-    expect turns.map(turn => turn.slide) == [3, 3, 3]
+    expect turns.map(turn => turn.slide_number) == [3, 3, 3]
     expect turns[2].total_ms == turns[1].total_ms + turns[2].ms
     expect_log_adds_up()
   })

@@ -177,11 +177,11 @@ test "the preview, a kiosk and a plain model agree on what may play" (
     // The editions have had one number between them, and every other pair one of its own.
     owners = Set.of(played().map(turn => {
       is_edition = campaigns[campaign_names.find(turn.name) else panic("it was sent")].is_edition
-      (if is_edition { "x" } else { copy turn.name }, turn.slide)
+      (if is_edition { "x" } else { copy turn.name }, turn.slide_number)
     }))
 
-    expect Set.of(owners.map(pair => pair.0)).size == owners.size
-    expect Set.of(owners.map(pair => pair.1)).size == owners.size
+    expect Set.of(owners.map(owner => owner.0)).size == owners.size
+    expect Set.of(owners.map(owner => owner.1)).size == owners.size
     expect_log_adds_up()
   })
 }

@@ -24,7 +24,7 @@ fn supervise(edit process: HostProcess, seconds: Int) -> Set<Text> {
     if process.exit_code() is not none { process = start_command("{arguments} --turn 1s") }
     now = showing() else continue
     expect read_file_bytes("state/{now.picture}") is not none
-    if left < 5 { seen.add(now.slide) }
+    if left < 5 { seen.add(now.name) }
   }
 
   seen

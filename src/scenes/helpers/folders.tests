@@ -49,6 +49,6 @@ pub fn start_a(text: Str = note(), others: [Str] = []) -> (HostProcess, Showing)
   process = start_kiosk("--turn 2s")
   wait(500ms)
   turn = showing() else panic("a is on screen")
-  expect turn.slide == "a"
+  expect turn.name == "a"
   (process, turn)
 }

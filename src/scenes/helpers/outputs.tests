@@ -13,7 +13,7 @@ import ./machine { kiosk_time }
 
 pub fn showing() -> Showing? { json.decode<Showing>(try read_file("state/now.json")) }
 
-pub fn on_screen() -> Text { showing()?.slide else "-" }
+pub fn on_screen() -> Text { showing()?.name else "-" }
 
 // Returns the name that's on the screen in each of some turns, with - for none.
 pub fn watch(turns: Int, each_lasting: Duration = 10s) -> Text {
@@ -65,7 +65,7 @@ pub fn names_of(turns: [Played]) -> Text { turns.map(turn => turn.name).join(" "
 
 // Returns each slide and number that the log has had, once.
 pub fn numbers_played() -> Text {
-  Set.of(played().map(turn => "{turn.name}={turn.slide}")).keys().sorted().join(" ")
+  Set.of(played().map(turn => "{turn.name}={turn.slide_number}")).keys().sorted().join(" ")
 }
 
 pub fn endings() -> Text {
@@ -78,8 +78,8 @@ pub fn expect_log_adds_up() { expect_to_add_up(played()) }
 pub fn expect_to_add_up(turns: [Played]) {
   var totals = Map<Int, Int>()
   for at, turn in turns {
-    totals.get_or_insert(turn.slide, 0) += turn.ms
-    expect turn.turn == at + 1 and turn.total_ms == totals[turn.slide]
+    totals.get_or_insert(turn.slide_number, 0) += turn.ms
+    expect turn.turn == at + 1 and turn.total_ms == totals[turn.slide_number]
   }
 }
 

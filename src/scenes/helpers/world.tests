@@ -26,26 +26,26 @@ pub type Act =
   | sell_out(Dish?)
   | idle
 
-// What the test knows of the files. Only complete slides are in it.
-pub data World { slides: Map<Text, (List<u8>, Dish)> = Map(), sold_out: Dish? = none }
+// What the test knows of the files. Only complete pairs are in it.
+pub data World { pairs: Map<Text, (List<u8>, Dish)> = Map(), sold_out: Dish? = none }
 
 pub fn World.act(edit self, act: Act, step: Int) {
   match act {
     :put(spot, dish) => {
       put_pair(spot.name, note(1, [dish.name]), "picture {step}")
-      @slides[spot.name] = (png("picture {step}"), dish)
+      @pairs[spot.name] = (png("picture {step}"), dish)
     }
     :cut_picture(spot) => @spoil(spot, () => write_file("slides/{spot.name}.png", png("")[..99]))
     :cut_note(spot) => @spoil(spot, () => write_file("slides/{spot.name}.json", note()[..9]))
     :remove_picture(spot) => @spoil(spot, () => remove_file("slides/{spot.name}.png"))
-    :rename(from, to) => if @slides.swap_remove(from.name) is some(slide) {
+    :rename(from, to) => if @pairs.swap_remove(from.name) is some(pair) {
       if from != to { rename_pair(from.name, to.name) }
-      @slides[to.name] = slide
+      @pairs[to.name] = pair
     }
     :replace_folder(kept) => {
-      @slides.retain((name, _) => name == kept.name)
+      @pairs.retain((name, _) => name == kept.name)
       write_file("next/readme.txt", "")
-      for name, (picture, dish) in @slides {
+      for name, (picture, dish) in @pairs {
         write_file("next/{name}.png", picture)
         write_file("next/{name}.json", note(1, [dish.name]))
       }
@@ -63,9 +63,9 @@ pub fn World.act(edit self, act: Act, step: Int) {
 
 fn World.spoil(edit self, spot: Spot, how: fn()) {
   how()
-  @slides.swap_remove(spot.name)
+  @pairs.swap_remove(spot.name)
 }
 
 pub fn World.allows(self, name: Str, picture: [u8]) -> Bool {
-  @slides.get(name) is some((whole, dish)) and whole == picture and @sold_out != dish
+  @pairs.get(name) is some((whole, dish)) and whole == picture and @sold_out != dish
 }
