@@ -225,7 +225,8 @@ pub fn Ledger.end_turn(edit self, elapsed: Duration, ending: Ending) -> Played? 
   // it's forgotten.
   claim if old @turn is some(turn) and result is some(played) {
     every number: Int {
-      (old @roster).outlasts(number, played.ms)
+      (old @roster).is_long_gone_after(number, played.ms)
+        or (old @roster).has_joined(number)
         or @rotation.owed(number)
           == (old @rotation).charged(
             turn.entrants,
@@ -256,7 +257,8 @@ pub fn Ledger.end_turn(edit self, elapsed: Duration, ending: Ending) -> Played? 
     picture_sha256: turn.picture_sha256,
   }
 
-  for number in @roster.pass_time(ms) {
+  long_gone = @roster.pass_time(ms)
+  for number in long_gone + @roster.forget_joined() {
     @rotation.forget(number)
     @totals_ms.swap_remove(number)
   }

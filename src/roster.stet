@@ -560,13 +560,15 @@ fn sightings(admitted: [Slide], unfinished: [Sighting]) -> List<Sightings> {
     + unfinished.map(pair => List.filled(1, pair))
 }
 
-// Whether a slide has joined another, or a turn of this length takes it to thirty days of play
-// without it.
-pub spec fn Roster.outlasts(self, number: Int, ms: Int) -> Bool {
-  @joined.has(number) or any member in @members {
+// Whether a turn of this length takes a slide to thirty days of play without it.
+pub spec fn Roster.is_long_gone_after(self, number: Int, ms: Int) -> Bool {
+  any member in @members {
     member.number == number and member.absent_ms is some(so_far) and so_far + ms >= 2_592_000_000
   }
 }
+
+// Whether this number has been given up for another's since the last turn ended.
+pub spec fn Roster.has_joined(self, number: Int) -> Bool { @joined.has(number) }
 
 // Whether this number has been given out, and can't be again.
 pub spec fn Roster.has_forgotten(self, number: Int) -> Bool {
@@ -574,15 +576,17 @@ pub spec fn Roster.has_forgotten(self, number: Int) -> Bool {
 }
 
 // Counts a turn against the slides that are absent, and returns those that are now forgotten.
-// That includes any that have joined others, since the turn may still have been theirs.
 pub fn Roster.pass_time(edit self, ms: Int) -> List<SlideNumber> {
-  claim every number in result { (old self).outlasts(number, ms) and @has_forgotten(number) }
+  claim every number in result {
+    (old self).is_long_gone_after(number, ms) and @has_forgotten(number)
+  }
+
   claim every number: Int {
-    if (old self).outlasts(number, ms) { result.has(number) }
+    if (old self).is_long_gone_after(number, ms) { result.has(number) }
   }
 
   // The rest are remembered as they were.
-  claim @last_number == old @last_number
+  claim @last_number == old @last_number and identical(@joined, old @joined)
   claim every member in old @members {
     result.has(member.number) or any kept in @members {
       kept.number == member.number
@@ -598,7 +602,20 @@ pub fn Roster.pass_time(edit self, ms: Int) -> List<SlideNumber> {
 
   forgotten = @members.filter(member => member.is_long_gone()).map(member => member.number)
   @members.retain(member => not member.is_long_gone())
-  forgotten + replace(edit @joined, Map()).keys()
+  forgotten
+}
+
+// Forgets the numbers that have joined others, and returns them. That has to wait for a turn's end,
+// since the turn may be theirs.
+pub fn Roster.forget_joined(edit self) -> List<SlideNumber> {
+  claim every number in result { (old self).has_joined(number) and @has_forgotten(number) }
+  claim every number: Int {
+    if (old self).has_joined(number) { result.has(number) }
+  }
+
+  claim identical(self, Roster { ..old self, joined: @joined })
+
+  replace(edit @joined, Map()).keys()
 }
 
 fn Member.is_long_gone(self) -> Bool { @absent_ms is some(ms) and ms >= longest_absence_ms }
