@@ -1,0 +1,306 @@
+// Recognizes slides after they've been replaced or renamed, by matching what's in the folder with
+// what the roster remembers.
+import ./members { Member, Traits }
+import ./pairs { Sighting }
+import ./slides { Slide }
+
+// What two sightings of one slide may have in common.
+pub table Clue       | weight: Int {
+  id                 | 7
+  contents           | 6
+  note_file_and_name | 5
+  note_file          | 4
+  picture_and_name   | 3
+  picture            | 2
+  name               | 1
+}
+
+fn Clue.links(self, a: Traits, b: Sighting) -> Bool {
+  if a.id is not none and b.id is not none { return self is :id and a.id == b.id }
+
+  match self {
+    :id => false
+    :contents => a.picture_digest == b.picture_digest and a.note_digest == b.note_digest
+    // Hard links let several slides have one note.
+    :note_file_and_name =>
+      a.name == b.name and a.note_file == b.note_file and a.note_digest == b.note_digest
+    :note_file => a.note_file == b.note_file and a.note_digest == b.note_digest
+    // A picture that's still arriving may turn out to be the same one.
+    :picture_and_name =>
+      a.name == b.name and (b.picture_digest is none or a.picture_digest == b.picture_digest)
+    // A picture with no note may be an old one that has been put aside.
+    :picture => a.picture_digest == b.picture_digest and b.note_digest is not none
+    :name => a.name == b.name
+  }
+}
+
+// What's seen of each of one slide's editions.
+pub type Sightings = List<Sighting>
+
+// The admitted slides come first, so that they win a tie.
+pub fn sightings(admitted: [Slide], unfinished: [Sighting]) -> List<Sightings> {
+  admitted.map(slide => slide.editions.map(pair => pair.sighting()))
+    + unfinished.map(pair => List.filled(1, pair))
+}
+
+fn Clue.links_any(self, known: Member, seen: [Sighting]) -> Bool {
+  claim if result { likeness(known, seen) >= @weight }
+  claim if likeness(known, seen) == @weight { result }
+
+  seen.any(edition => known.has_edition(was => @links(was, edition)))
+}
+
+// How strong the case is that a slide is a known one, going by the editions that are most alike.
+spec fn likeness(known: Member, seen: [Sighting]) -> Int {
+  claim every was in known.editions() {
+    every edition in seen { pair_likeness(was, edition) <= result }
+  }
+
+  claim result == 0 or are_alike(known, seen, result)
+
+  best_likeness(known, seen, 7)
+}
+
+spec fn best_likeness(known: Member, seen: [Sighting], most: Int) -> Int {
+  claim result >= 0 and (result == 0 or are_alike(known, seen, result))
+  claim every was in known.editions() {
+    every edition in seen { not (result < pair_likeness(was, edition) <= most) }
+  }
+
+  if most <= 0 { return 0 }
+  if are_alike(known, seen, most) { most } else { best_likeness(known, seen, most - 1) }
+}
+
+spec fn are_alike(known: Member, seen: [Sighting], just: Int) -> Bool {
+  any was in known.editions() {
+    any edition in seen { pair_likeness(was, edition) == just }
+  }
+}
+
+// The same for one edition of each, in the order that NOTES.md gives. It's 0 if they can't be of
+// the same slide.
+spec fn pair_likeness(was: Traits, seen: Sighting) -> Int {
+  if was.id is not none and seen.id is not none {
+    return if was.id == seen.id { 7 } else { 0 }
+  }
+
+  same_picture = seen.picture_digest == was.picture_digest
+  same_note = seen.note_digest == was.note_digest
+  if same_note and same_picture { return 6 }
+  if same_note and seen.note_file == was.note_file {
+    return if seen.name == was.name { 5 } else { 4 }
+  }
+
+  if seen.name == was.name {
+    return if same_picture or seen.picture_digest is none { 3 } else { 1 }
+  }
+
+  if same_picture and seen.note_digest is not none { 2 } else { 0 }
+}
+
+// Matches slides that are present with known ones, by their positions in the two lists.
+pub data Matching { known_as: List<Size?>, present_as: List<Size?> }
+
+// Whether the two lists agree, and match only slides that are at least this alike.
+spec fn Matching.is_sound(self, known: [Member], present: [Sightings], least: Int) -> Bool {
+  @known_as.size == present.size
+    and @present_as.size == known.size
+    and (every p in 0..present.size {
+      if @known_as[p] is some(k) {
+        k < known.size and @present_as[k] == p and likeness(known[k], present[p]) >= least
+      }
+    })
+    and (every k in 0..known.size {
+      if @present_as[k] is some(p) { p < present.size and @known_as[p] == k }
+    })
+}
+
+// Whether these two are matched, or one of them has a better match. Between equal matches, the
+// better is the known slide that was here last, or the sighting that's listed first.
+spec fn Matching.settles(self, known: [Member], present: [Sightings], k: Int, p: Int) -> Bool {
+  wanted = likeness(known[k], present[p])
+  if @known_as[p] is some(other) {
+    got = likeness(known[other], present[p])
+    if got > wanted or (got == wanted and known[other].last_call >= known[k].last_call) {
+      return true
+    }
+  }
+
+  rival = @present_as[k] else return false
+  got = likeness(known[k], present[rival])
+  got > wanted or (got == wanted and rival < p)
+}
+
+// Whether every match that's at least this strong has been made, or has lost to a better one.
+pub spec fn Matching.is_best(self, known: [Member], present: [Sightings], least: Int) -> Bool {
+  @is_sound(known, present, least) and every p in 0..present.size {
+    every k in 0..known.size {
+      if likeness(known[k], present[p]) >= least { @settles(known, present, k, p) }
+    }
+  }
+}
+
+// Matches the slides that are still unmatched, wherever the clue links them.
+fn Matching.follow(edit self, clue: Clue, known: [Member], present: [Sightings]) {
+  proved require @is_best(known, present, clue.weight + 1)
+  claim @is_best(known, present, clue.weight)
+
+  for at, seen in present {
+    invariant @is_sound(known, present, clue.weight)
+
+    invariant every p in 0..present.size {
+      every k in 0..known.size {
+        if likeness(known[k], present[p]) >= clue.weight + if p < at { 0 } else { 1 } {
+          @settles(known, present, k, p)
+        }
+      }
+    }
+
+    if @known_as[at] is none and @find_unmatched(clue, known, seen) is some(found) {
+      @known_as[at] = found
+      @present_as[found] = at
+    }
+  }
+}
+
+// Several slides may have had one name or one picture. Then it's the one that had it last.
+pub fn Matching.find_unmatched(self, clue: Clue, known: [Member], seen: [Sighting]) -> Size? {
+  proved require @present_as.size == known.size
+  claim if result is some(k) {
+    k < known.size and @present_as[k] is none and clue.links_any(known[k], seen)
+  }
+
+  claim every k in 0..known.size {
+    if @present_as[k] is none and clue.links_any(known[k], seen) {
+      result is some(best) and known[k].last_call <= known[best].last_call
+    }
+  }
+
+  var found: Size? = none
+  for at, member in known {
+    if @present_as[at] is not none { continue }
+    if found is some(best) and member.last_call <= known[best].last_call { continue }
+    if clue.links_any(member, seen) { found = at }
+  }
+
+  found
+}
+
+// Makes the matches that count for more than a picture and a name.
+pub fn recognize_by_notes(known: [Member], present: [Sightings]) -> Matching {
+  claim result.is_best(known, present, 4)
+
+  var matching = Matching {
+    known_as: List<Size?>.filled(present.size, none),
+    present_as: List<Size?>.filled(known.size, none),
+  }
+
+  matching.follow(:id, known, present)
+  matching.follow(:contents, known, present)
+  matching.follow(:note_file_and_name, known, present)
+  matching.follow(:note_file, known, present)
+  matching
+}
+
+// Works out which of the known slides each of those that are present is.
+pub fn recognize(known: [Member], present: [Sightings]) -> Matching {
+  // No two slides are taken for the same one, and none for one that it's nothing like. A match is
+  // passed over only for a better one, so a slide is new only if all that it resembles are taken.
+  claim result.is_best(known, present, 1)
+
+  // The name is the last resort, because slides that are renumbered take each other's names.
+  var matching = recognize_by_notes(known, present)
+  matching.follow(:picture_and_name, known, present)
+  matching.follow(:picture, known, present)
+  matching.follow(:name, known, present)
+  matching
+}
+
+// Whether any editions of the two have a name, an id, a note file or all of their contents in
+// common.
+spec fn share_more_than_a_picture(known: Member, editions: [Sighting]) -> Bool {
+  any was in known.editions() {
+    any seen in editions {
+      seen.name == was.name
+        or (seen.id is not none and seen.id == was.id)
+        or (seen.note_digest == was.note_digest
+          and (seen.note_file == was.note_file or seen.picture_digest == was.picture_digest))
+    }
+  }
+}
+
+// A slide that has kept its name and its picture, finished or not, keeps its number, however many
+// others have that picture. It's enough that one of its editions has.
+pub proof fn staying_keeps_the_number(
+  known: List<Member>,
+  present: List<Sightings>,
+  k: Size,
+  p: Size,
+  was: Traits,
+  seen: Sighting,
+) {
+  require k < known.size and p < present.size
+  require known[k].editions().has(was) and present[p].has(seen)
+  require seen.name == was.name and seen.picture_digest == was.picture_digest
+  require seen.id is none or seen.id == was.id
+  require every at, other in known { at == k or not share_more_than_a_picture(other, present[p]) }
+  require every at, other in present { at == p or not share_more_than_a_picture(known[k], other) }
+
+  claim recognize(known, present).known_as[p] == k
+}
+
+// Whether any editions of the two have a name, an id or all of their contents in common.
+spec fn share_more_than_one_file(known: Member, editions: [Sighting]) -> Bool {
+  any was in known.editions() {
+    any seen in editions {
+      seen.name == was.name
+        or (seen.id is not none and seen.id == was.id)
+        or (seen.note_digest == was.note_digest and seen.picture_digest == was.picture_digest)
+    }
+  }
+}
+
+// A slide whose note is untouched keeps its number when its picture is replaced, however many
+// others have that note, or seem to have that very file.
+pub proof fn a_new_picture_keeps_the_number(
+  known: List<Member>,
+  present: List<Sightings>,
+  k: Size,
+  p: Size,
+  was: Traits,
+  seen: Sighting,
+) {
+  require k < known.size and p < present.size
+  require known[k].editions().has(was) and present[p].has(seen)
+  require seen.name == was.name and seen.id == was.id
+  require seen.note_digest == was.note_digest and seen.note_file == was.note_file
+  require every at, other in known { at == k or not share_more_than_one_file(other, present[p]) }
+  require every at, other in present { at == p or not share_more_than_one_file(known[k], other) }
+
+  claim recognize(known, present).known_as[p] == k
+}
+
+// A slide keeps its number while its id stays, whichever of its editions come and go.
+pub proof fn a_new_edition_keeps_the_number(
+  known: List<Member>,
+  present: List<Sightings>,
+  k: Size,
+  p: Size,
+  id: Text,
+) {
+  require k < known.size and p < present.size
+  require every at, other in known {
+    (at == k) == any was in other.editions() { was.id == id }
+  }
+
+  require any seen in present[p] { seen.id == id }
+  require every was in known[k].editions() { was.id == id }
+  require every seen in present[p] { seen.id == id }
+
+  // An unfinished edition, which is listed later, may have the id too.
+  require every other in present[..p] {
+    every seen in other { seen.id != id }
+  }
+
+  claim recognize(known, present).known_as[p] == k
+}

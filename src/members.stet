@@ -1,0 +1,74 @@
+// What the roster remembers of one slide.
+import ./pairs { Pair, Sighting }
+import ./rotation { SlideNumber }
+import ./slides { Slide }
+
+// What one edition of a slide looked like when it was last seen.
+pub data Traits { id: Text?, name: Text, picture_digest: Text, note_digest: Text, note_file: Text }
+
+pub fn traits_of(pair: Pair) -> Traits {
+  // What's remembered of a slide is all that's seen of it.
+  claim pair.sighting() == Sighting {
+    name: result.name,
+    id: result.id,
+    picture_digest: result.picture_digest,
+    note_digest: result.note_digest,
+    note_file: result.note_file,
+  }
+
+  Traits {
+    id: pair.note.id,
+    name: pair.name,
+    picture_digest: pair.picture_digest,
+    note_digest: pair.note_digest,
+    note_file: pair.note_file,
+  }
+}
+
+pub data Member {
+  number: SlideNumber,
+  traits: Traits,
+  other_editions: List<Traits> = [],
+  absent_ms: Int? = none,  // none while it's in the folder
+  last_call: Int = 0,      // the last roll call that it was admitted for
+}
+
+pub spec fn Member.editions(self) -> [Traits] { [@traits] + @other_editions }
+
+pub fn Member.has_edition(self, test: fn(Traits) -> Bool) -> Bool {
+  test(@traits) or @other_editions.any(test)
+}
+
+pub fn Traits.are_of(self, pair: Pair) -> Bool {
+  @picture_digest == pair.picture_digest and @note_digest == pair.note_digest
+}
+
+pub fn Traits.are_kept_by(self, pair: Pair) -> Bool {
+  @name == pair.name and @picture_digest == pair.picture_digest
+}
+
+pub fn Member.knows(self, pair: Pair) -> Bool { @has_edition(was => was.are_of(pair)) }
+
+// Returns the editions that have left and are worth remembering. A folder that's emptied and filled
+// again loses them one at a time, and if one had to settle again, another would play in its place.
+// A new pair clears them, so that they never pile up.
+pub fn Member.departed(self, slide: Slide, names_in_use: Set<Text>) -> List<Traits> {
+  if not slide.editions.all(pair => @knows(pair)) { return [] }
+
+  (@other_editions + [@traits]).filter(
+    was => not names_in_use.has(was.name) and not slide.editions.any(pair => was.are_of(pair))
+  )
+}
+
+pub spec fn Member.adds_only(self, slide: Slide, earlier: Member?) -> Bool {
+  every was in @other_editions {
+    (any pair in slide.editions { was == traits_of(pair) })
+      or (earlier is some(member) and member.editions().has(was))
+  }
+}
+
+// A slide is forgotten once others have played for this long without it in the folder. That doesn't
+// go by the date, which a kiosk may have wrong.
+const longest_absence_ms = 30 * 24 * 60 * 60 * 1000
+
+pub fn Member.is_long_gone(self) -> Bool { @absent_ms is some(ms) and ms >= longest_absence_ms }
