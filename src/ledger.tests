@@ -75,6 +75,20 @@ test "a ledger that was saved before roll calls were counted keeps its slides" {
   expect ledger.identify([sample_pair("a"), sample_pair("b")]).keys() == [7, 8]
 }
 
+test "a ledger is read and written with the fields that rotation.json has always had" {
+  files = `"picture_digest":"p","note_digest":"n","note_file":"f"`
+  saved = `{"roster":{"members":[`
+    + `{"number":1,"traits":{"id":"x","name":"a",FILES},`
+    + `"other_editions":[{"id":"x","name":"b",FILES}],"last_call":4},`
+    + `{"number":3,"traits":{"name":"c",FILES},"other_editions":[],"absent_ms":9,"last_call":2}],`
+    + `"last_number":3,"roll_calls":4,"joined":[[2,1]]},`
+    + `"rotation":{"balances":[[1,-5],[3,5]]},"totals_ms":[[1,20],[3,10]],"turns_ended":3,`
+    + `"turn":{"slide":2,"name":"b","picture_sha256":"p","entrants":[[2,1]],`
+    + `"started":"1970-01-01T00:00:00.000Z","planned_ms":10000,"overtime_ms":5000}}`
+  text = saved.replace("FILES", files)
+  expect json.encode(json.decode<Ledger>(text)) == text
+}
+
 fn Ledger.play_for_hours(edit self, name: Str, hours: Int) {
   number = @identify([sample_pair(name)]).keys()[0]
   for _ in 0..hours {

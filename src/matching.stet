@@ -47,12 +47,12 @@ fn Clue.links_any(self, known: Member, seen: [Sighting]) -> Bool {
   claim if result { likeness(known, seen) >= @weight }
   claim if likeness(known, seen) == @weight { result }
 
-  seen.any(edition => known.has_edition(was => @links(was, edition)))
+  seen.any(edition => known.known_editions.any(was => @links(was, edition)))
 }
 
 // How strong the case is that a slide is a known one, going by the editions that are most alike.
 spec fn likeness(known: Member, seen: [Sighting]) -> Int {
-  claim every was in known.editions() {
+  claim every was in known.known_editions {
     every edition in seen { pair_likeness(was, edition) <= result }
   }
 
@@ -63,7 +63,7 @@ spec fn likeness(known: Member, seen: [Sighting]) -> Int {
 
 spec fn best_likeness(known: Member, seen: [Sighting], most: Int) -> Int {
   claim result >= 0 and (result == 0 or are_alike(known, seen, result))
-  claim every was in known.editions() {
+  claim every was in known.known_editions {
     every edition in seen { not (result < pair_likeness(was, edition) <= most) }
   }
 
@@ -72,7 +72,7 @@ spec fn best_likeness(known: Member, seen: [Sighting], most: Int) -> Int {
 }
 
 spec fn are_alike(known: Member, seen: [Sighting], just: Int) -> Bool {
-  any was in known.editions() {
+  any was in known.known_editions {
     any edition in seen { pair_likeness(was, edition) == just }
   }
 }
@@ -219,7 +219,7 @@ pub fn recognize(known: [Member], present: [Sightings]) -> Matching {
 // Whether any editions of the two have a name, an id, a note file or all of their contents in
 // common.
 spec fn share_more_than_a_picture(known: Member, editions: [Sighting]) -> Bool {
-  any was in known.editions() {
+  any was in known.known_editions {
     any seen in editions {
       seen.name == was.name
         or (seen.id is not none and seen.id == was.id)
@@ -240,7 +240,7 @@ pub proof fn staying_keeps_the_number(
   seen: Sighting,
 ) {
   require k < known.size and p < present.size
-  require known[k].editions().has(was) and present[p].has(seen)
+  require known[k].known_editions.has(was) and present[p].has(seen)
   require seen.name == was.name and seen.picture_digest == was.picture_digest
   require seen.id is none or seen.id == was.id
   require every at, other in known { at == k or not share_more_than_a_picture(other, present[p]) }
@@ -251,7 +251,7 @@ pub proof fn staying_keeps_the_number(
 
 // Whether any editions of the two have a name, an id or all of their contents in common.
 spec fn share_more_than_one_file(known: Member, editions: [Sighting]) -> Bool {
-  any was in known.editions() {
+  any was in known.known_editions {
     any seen in editions {
       seen.name == was.name
         or (seen.id is not none and seen.id == was.id)
@@ -271,7 +271,7 @@ pub proof fn a_new_picture_keeps_the_number(
   seen: Sighting,
 ) {
   require k < known.size and p < present.size
-  require known[k].editions().has(was) and present[p].has(seen)
+  require known[k].known_editions.has(was) and present[p].has(seen)
   require seen.name == was.name and seen.id == was.id
   require seen.note_digest == was.note_digest and seen.note_file == was.note_file
   require every at, other in known { at == k or not share_more_than_one_file(other, present[p]) }
@@ -290,11 +290,11 @@ pub proof fn a_new_edition_keeps_the_number(
 ) {
   require k < known.size and p < present.size
   require every at, other in known {
-    (at == k) == any was in other.editions() { was.id == id }
+    (at == k) == any was in other.known_editions { was.id == id }
   }
 
   require any seen in present[p] { seen.id == id }
-  require every was in known[k].editions() { was.id == id }
+  require every was in known[k].known_editions { was.id == id }
   require every seen in present[p] { seen.id == id }
 
   // An unfinished edition, which is listed later, may have the id too.

@@ -25,20 +25,6 @@ pub fn traits_of(pair: Pair) -> Traits {
   }
 }
 
-pub data Member {
-  number: SlideNumber,
-  traits: Traits,
-  other_editions: List<Traits> = [],
-  absent_ms: Int? = none,  // none while it's in the folder
-  last_call: Int = 0,      // the last roll call that it was admitted for
-}
-
-pub spec fn Member.editions(self) -> [Traits] { [@traits] + @other_editions }
-
-pub fn Member.has_edition(self, test: fn(Traits) -> Bool) -> Bool {
-  test(@traits) or @other_editions.any(test)
-}
-
 pub fn Traits.are_of(self, pair: Pair) -> Bool {
   @picture_digest == pair.picture_digest and @note_digest == pair.note_digest
 }
@@ -47,7 +33,41 @@ pub fn Traits.are_kept_by(self, pair: Pair) -> Bool {
   @name == pair.name and @picture_digest == pair.picture_digest
 }
 
-pub fn Member.knows(self, pair: Pair) -> Bool { @has_edition(was => was.are_of(pair)) }
+pub data Member {
+  number: SlideNumber,
+  // The editions that it had when it was last admitted, followed by any `departed` ones.
+  known_editions: List<Traits>,
+  absent_ms: Int? = none,  // none while it's in the folder
+  last_call: Int = 0,      // the last roll call that it was admitted for
+} where known_editions.size > 0
+
+// rotation.json is older than editions, so it has the first one apart from the rest.
+pub data SavedMember {
+  number: SlideNumber,
+  traits: Traits,
+  other_editions: List<Traits> = [],
+  absent_ms: Int? = none,
+  last_call: Int = 0,
+}
+
+pub Member is StandIn {
+  fn stand_in(self) -> SavedMember {
+    SavedMember {
+      number: @number,
+      traits: @known_editions[0],
+      other_editions: @known_editions[1..],
+      absent_ms: @absent_ms,
+      last_call: @last_call,
+    }
+  }
+
+  fn from_stand_in(take saved: SavedMember) -> Member? {
+    SavedMember { number, traits, other_editions, absent_ms, last_call } = take saved
+    Member { number, known_editions: [traits] + other_editions, absent_ms, last_call }
+  }
+}
+
+pub fn Member.knows(self, pair: Pair) -> Bool { @known_editions.any(was => was.are_of(pair)) }
 
 // Returns the editions that have left and are worth remembering. A folder that's emptied and filled
 // again loses them one at a time, and if one had to settle again, another would play in its place.
@@ -55,15 +75,16 @@ pub fn Member.knows(self, pair: Pair) -> Bool { @has_edition(was => was.are_of(p
 pub fn Member.departed(self, slide: Slide, names_in_use: Set<Text>) -> List<Traits> {
   if not slide.editions.all(pair => @knows(pair)) { return [] }
 
-  (@other_editions + [@traits]).filter(
+  @known_editions.filter(
     was => not names_in_use.has(was.name) and not slide.editions.any(pair => was.are_of(pair))
   )
 }
 
+// Whether it remembers no edition but those of this slide, and those that it remembered earlier.
 pub spec fn Member.adds_only(self, slide: Slide, earlier: Member?) -> Bool {
-  every was in @other_editions {
+  every was in @known_editions {
     (any pair in slide.editions { was == traits_of(pair) })
-      or (earlier is some(member) and member.editions().has(was))
+      or (earlier is some(member) and member.known_editions.has(was))
   }
 }
 

@@ -33,7 +33,7 @@ pub fn Roster.knows(self, pair: Pair) -> Bool { @members.any(member => member.kn
 
 // Returns whether the pair is known as one of several editions.
 pub fn Roster.knows_others(self, pair: Pair) -> Bool {
-  @members.any(member => not member.other_editions.is_empty() and member.knows(pair))
+  @members.any(member => member.known_editions.size > 1 and member.knows(pair))
 }
 
 // Known slides that are now one, because pairs that had no id have gained this one.
@@ -43,7 +43,10 @@ pub data Union { id: Text, numbers: List<SlideNumber> }
 // and nothing else in the folder is more like that slide.
 pub fn Roster.unions(self, admitted: [Pair], unfinished: [Sighting]) -> List<Union> {
   // This spares most changes the slow part.
-  names = Set.of(@members.filter(member => member.traits.id is none).map(each => each.traits.name))
+  names = Set.of(@members.filter_map(member => {
+    if member.known_editions[0].id is none { member.known_editions[0].name } else { none }
+  }))
+
   if not admitted.any(pair => pair.note.id is not none and names.has(pair.name)) { return [] }
 
   grouped = slides.group(admitted)
@@ -53,7 +56,10 @@ pub fn Roster.unions(self, admitted: [Pair], unfinished: [Sighting]) -> List<Uni
     id = slide.editions[0].note.id else continue
     owner = matched.known_as[at]
     var found = slide.editions.filter_map(pair => {
-      if owner is some(k) and @members[k].has_edition(was => was.are_kept_by(pair)) { return none }
+      if owner is some(k) and @members[k].known_editions.any(was => was.are_kept_by(pair)) {
+        return none
+      }
+
       matched.find_unmatched(:picture_and_name, @members, [pair.sighting()])
     })
 
@@ -72,7 +78,11 @@ pub fn Roster.join(edit self, union: Union, kept: SlideNumber) {
   claim @last_number == old @last_number
   claim every member in old @members {
     if member.number == kept {
-      @members.has(Member { ..member, traits: Traits { ..member.traits, id: union.id } })
+      @members.has(Member {
+        ..member,
+        known_editions: [Traits { ..member.known_editions[0], id: union.id }]
+          + member.known_editions[1..],
+      })
     } else if union.numbers.has(member.number) {
       @has_forgotten(member.number)
     } else {
@@ -83,7 +93,7 @@ pub fn Roster.join(edit self, union: Union, kept: SlideNumber) {
   leaving = @members.filter(member => member.number != kept and union.numbers.has(member.number))
   @members.retain(member => member.number == kept or not union.numbers.has(member.number))
   if @members.find_where(member => member.number == kept) is some(at) {
-    @members[at].traits.id = union.id
+    @members[at].known_editions[0].id = union.id
   }
 
   for _, edit number in @joined {
@@ -120,8 +130,7 @@ pub fn Roster.identify(
   // Each is remembered as it is now, with any editions that have left, and any other as it was.
   claim every member in @members {
     if result.get(member.number) is some(slide) {
-      member.traits == traits_of(slide.editions[0])
-        and (every pair in slide.editions[1..] { member.other_editions.has(traits_of(pair)) })
+      (every pair in slide.editions { member.known_editions.has(traits_of(pair)) })
         and member.absent_ms is none
         and member.last_call == @roll_calls
     }
@@ -161,20 +170,19 @@ pub fn Roster.identify(
       if numbered.get(member.number) is some(done) {
         member.adds_only(done, before.get(k))
       } else {
-        k < before.size and member.editions() == before[k].editions()
+        k < before.size and member.known_editions == before[k].known_editions
       }
     }
 
-    traits = traits_of(slide.editions[0])
-    var other_editions = slide.editions[1..].map(traits_of)
+    var known_editions = slide.editions.map(traits_of)
     if matched.known_as[at] is some(known) {
       number = @members[known].number
-      other_editions += @members[known].departed(slide, names)
-      @members[known] = Member { number, traits, other_editions, last_call: @roll_calls }
+      known_editions += @members[known].departed(slide, names)
+      @members[known] = Member { number, known_editions, last_call: @roll_calls }
       numbered[number] = slide
     } else {
       @last_number += 1
-      @members.push(Member { number: @last_number, traits, other_editions, last_call: @roll_calls })
+      @members.push(Member { number: @last_number, known_editions, last_call: @roll_calls })
       numbered[@last_number] = slide
     }
   }
@@ -223,8 +231,7 @@ pub fn Roster.pass_time(edit self, ms: Int) -> List<SlideNumber> {
   claim every member in old @members {
     result.has(member.number) or any kept in @members {
       kept.number == member.number
-        and kept.traits == member.traits
-        and kept.other_editions == member.other_editions
+        and kept.known_editions == member.known_editions
         and (kept.absent_ms is none) == (member.absent_ms is none)
     }
   }

@@ -86,7 +86,7 @@ test "editions don't pile up, however often they're renamed or replaced" {
       sample_pair("a{day}", "bun", id: "bread"),
       sample_pair("b{day}", "roll {day / 3}", id: "bread"),
     ])
-    expect roster.members.map(member => member.other_editions.size) == [1]
+    expect roster.members.map(member => member.known_editions.size) == [2]
   }
 }
 
