@@ -130,17 +130,6 @@ pub fn Ledger.current_number(self, number: SlideNumber) -> SlideNumber {
   @roster.current_number(number)
 }
 
-// Of several slides that become one, returns the one whose number, total and balance are kept.
-fn Ledger.survivor(self, numbers: [SlideNumber]) -> SlideNumber {
-  require not numbers.is_empty()
-  claim numbers.has(result) and every other in numbers {
-    @total_ms(other) < @total_ms(result)
-      or (@total_ms(other) == @total_ms(result) and result <= other)
-  }
-
-  numbers.max_by(number => (@totals_ms.get(number) else 0, -number)) else panic("it isn't empty")
-}
-
 // Returns the admitted slides by their numbers.
 pub fn Ledger.identify(
   edit self,
@@ -150,15 +139,10 @@ pub fn Ledger.identify(
   // Nothing that happens in the folder changes what any slide is owed, or has had.
   claim identical(self, Ledger { ..old self, roster: @roster })
 
-  claim before Roster.join(_, union, kept) {
-    last Ledger.survivor(_, numbers) returned best and numbers == union.numbers and kept == best
-  }
+  // Slides that become one are compared by what they've really had.
+  claim before Roster.identify(_, _, _, totals_ms) { identical(totals_ms, old @totals_ms) }
 
-  for union in @roster.unions(admitted, unfinished) {
-    @roster.join(union, @survivor(union.numbers))
-  }
-
-  @roster.identify(admitted, unfinished)
+  @roster.identify(admitted, unfinished, @totals_ms)
 }
 
 pub fn Ledger.next(self, entrants: Entrants, planned: TurnLength) -> SlideNumber? {

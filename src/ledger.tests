@@ -208,12 +208,3 @@ test "a pair that gains an id takes its slide along, unless another pair is more
   twin = sample_pair("twin", "burger", share)
   expect numbers_after([[sample_pair("burger", id: "x"), twin]]) == numbers
 }
-
-test "a pair that took another slide's number before slides could become one stays with it" {
-  var ledger = Ledger.new()
-  ledger.play_for_hours("burger", 1)
-  _ = ledger.identify([sample_pair("deal", id: "x")])
-  editions: List<Pair> = [sample_pair("burger", id: "x"), sample_pair("deal", id: "x")]
-  _ = ledger.roster.identify(editions)
-  expect ledger.identify(editions).keys() == [2]
-}

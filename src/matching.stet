@@ -5,7 +5,7 @@ import ./pairs { Sighting }
 import ./slides { Slide }
 
 // What two sightings of one slide may have in common.
-pub table Clue       | weight: Int {
+table Clue           | weight: Int {
   id                 | 7
   contents           | 6
   note_file_and_name | 5
@@ -99,20 +99,45 @@ spec fn pair_likeness(was: Traits, seen: Sighting) -> Int {
 }
 
 // Matches slides that are present with known ones, by their positions in the two lists.
-pub data Matching { known_as: List<Size?>, present_as: List<Size?> }
+pub data Matching {
+  // For each that's present, the known slide that's most like it.
+  known_as: List<Size?>,
+  // For each known slide, the one that it is now. Several that have become one have the same.
+  present_as: List<Size?>,
+}
 
-// Whether the two lists agree, and match only slides that are at least this alike.
+// Whether the two lists agree, and there are this many known slides.
+pub spec fn Matching.is_consistent(self, known_count: Int) -> Bool {
+  @present_as.size == known_count
+    and (every p, best in @known_as {
+      if best is some(k) { k < known_count and @present_as[k] == p }
+    })
+    and (every slot in @present_as {
+      if slot is some(p) { p < @known_as.size and @known_as[p] is not none }
+    })
+}
+
+// Whether it matches only slides that are at least this alike, and gives a slide no second match
+// but one that has gained its id.
 spec fn Matching.is_sound(self, known: [Member], present: [Sightings], least: Int) -> Bool {
-  @known_as.size == present.size
-    and @present_as.size == known.size
-    and (every p in 0..present.size {
-      if @known_as[p] is some(k) {
-        k < known.size and @present_as[k] == p and likeness(known[k], present[p]) >= least
-      }
-    })
-    and (every k in 0..known.size {
-      if @present_as[k] is some(p) { p < present.size and @known_as[p] == k }
-    })
+  @known_as.size == present.size and @is_consistent(known.size) and every k in 0..known.size {
+    if @present_as[k] is some(p) and @known_as[p] is some(best) {
+      least <= likeness(known[k], present[p]) <= likeness(known[best], present[p])
+        and (k == best or gains_id(known[k], present[p]))
+    }
+  }
+}
+
+// Whether a pair that had no id has one now, under the same name and with no other picture.
+spec fn gains_id(known: Member, seen: [Sighting]) -> Bool {
+  any was in known.known_editions {
+    any edition in seen {
+      was.id is none
+        and edition.id is not none
+        and edition.name == was.name
+        and (edition.picture_digest is none or edition.picture_digest == was.picture_digest)
+    }
+  }
 }
 
 // Whether these two are matched, or one of them has a better match. Between equal matches, the
@@ -147,6 +172,9 @@ fn Matching.follow(edit self, clue: Clue, known: [Member], present: [Sightings])
 
   for at, seen in present {
     invariant @is_sound(known, present, clue.weight)
+    invariant every k in 0..known.size {
+      if @present_as[k] is some(p) and p >= at { likeness(known[k], present[p]) > clue.weight }
+    }
 
     invariant every p in 0..present.size {
       every k in 0..known.size {
@@ -164,7 +192,7 @@ fn Matching.follow(edit self, clue: Clue, known: [Member], present: [Sightings])
 }
 
 // Several slides may have had one name or one picture. Then it's the one that had it last.
-pub fn Matching.find_unmatched(self, clue: Clue, known: [Member], seen: [Sighting]) -> Size? {
+fn Matching.find_unmatched(self, clue: Clue, known: [Member], seen: [Sighting]) -> Size? {
   proved require @present_as.size == known.size
   claim if result is some(k) {
     k < known.size and @present_as[k] is none and clue.links_any(known[k], seen)
@@ -186,9 +214,46 @@ pub fn Matching.find_unmatched(self, clue: Clue, known: [Member], seen: [Sightin
   found
 }
 
-// Makes the matches that count for more than a picture and a name.
-pub fn recognize_by_notes(known: [Member], present: [Sightings]) -> Matching {
-  claim result.is_best(known, present, 4)
+// A pair that has gained an id brings its old slide along, if it has kept its name and its picture
+// and nothing else in the folder is more like that slide. Only an admitted pair does.
+fn Matching.bring_along(edit self, known: [Member], present: [Sightings], admitted: Size) {
+  proved require @is_best(known, present, 3)
+  claim @is_best(known, present, 3)
+
+  // The proofs about `recognize` need to know that it returns.
+  claim never panics
+  claim terminates
+
+  // This spares most pairs the search.
+  var unmatched_names = Set<Text>()
+  for at, member in known {
+    for was in member.known_editions {
+      if @present_as[at] is none and was.id is none { unmatched_names.add(was.name) }
+    }
+  }
+
+  for at, seen in present.first_items(admitted) {
+    invariant @is_best(known, present, 3)
+
+    best = @known_as[at] else continue
+    for edition in seen {
+      invariant @is_best(known, present, 3) and @known_as[at] == best
+
+      if edition.id is none or not unmatched_names.has(edition.name) { continue }
+      if known[best].known_editions.any(was => was.are_kept_by(edition)) { continue }
+      if @find_unmatched(:picture_and_name, known, [edition]) is some(found) {
+        @present_as[found] = at
+      }
+    }
+  }
+}
+
+// Works out which of the known slides each of those that are present is. `admitted` is how many of
+// those are admitted, and the rest are unfinished.
+pub fn recognize(known: [Member], present: [Sightings], admitted: Size) -> Matching {
+  // No two slides are taken for the same one, and none for one that it's nothing like. A match is
+  // passed over only for a better one, so a slide is new only if all that it resembles are taken.
+  claim result.is_best(known, present, 1)
 
   var matching = Matching {
     known_as: List<Size?>.filled(present.size, none),
@@ -199,19 +264,11 @@ pub fn recognize_by_notes(known: [Member], present: [Sightings]) -> Matching {
   matching.follow(:contents, known, present)
   matching.follow(:note_file_and_name, known, present)
   matching.follow(:note_file, known, present)
-  matching
-}
-
-// Works out which of the known slides each of those that are present is.
-pub fn recognize(known: [Member], present: [Sightings]) -> Matching {
-  // No two slides are taken for the same one, and none for one that it's nothing like. A match is
-  // passed over only for a better one, so a slide is new only if all that it resembles are taken.
-  claim result.is_best(known, present, 1)
+  matching.follow(:picture_and_name, known, present)
+  matching.bring_along(known, present, admitted)
+  matching.follow(:picture, known, present)
 
   // The name is the last resort, because slides that are renumbered take each other's names.
-  var matching = recognize_by_notes(known, present)
-  matching.follow(:picture_and_name, known, present)
-  matching.follow(:picture, known, present)
   matching.follow(:name, known, present)
   matching
 }
@@ -234,6 +291,7 @@ spec fn share_more_than_a_picture(known: Member, editions: [Sighting]) -> Bool {
 pub proof fn staying_keeps_the_number(
   known: List<Member>,
   present: List<Sightings>,
+  admitted: Size,
   k: Size,
   p: Size,
   was: Traits,
@@ -246,7 +304,10 @@ pub proof fn staying_keeps_the_number(
   require every at, other in known { at == k or not share_more_than_a_picture(other, present[p]) }
   require every at, other in present { at == p or not share_more_than_a_picture(known[k], other) }
 
-  claim recognize(known, present).known_as[p] == k
+  claim recognize(known, present, admitted).known_as[p] == k
+
+  prove likeness(known[k], present[p]) >= 3
+  prove if recognize(known, present, admitted) returns found { found.settles(known, present, k, p) }
 }
 
 // Whether any editions of the two have a name, an id or all of their contents in common.
@@ -265,6 +326,7 @@ spec fn share_more_than_one_file(known: Member, editions: [Sighting]) -> Bool {
 pub proof fn a_new_picture_keeps_the_number(
   known: List<Member>,
   present: List<Sightings>,
+  admitted: Size,
   k: Size,
   p: Size,
   was: Traits,
@@ -277,13 +339,17 @@ pub proof fn a_new_picture_keeps_the_number(
   require every at, other in known { at == k or not share_more_than_one_file(other, present[p]) }
   require every at, other in present { at == p or not share_more_than_one_file(known[k], other) }
 
-  claim recognize(known, present).known_as[p] == k
+  claim recognize(known, present, admitted).known_as[p] == k
+
+  prove likeness(known[k], present[p]) >= 5
+  prove if recognize(known, present, admitted) returns found { found.settles(known, present, k, p) }
 }
 
 // A slide keeps its number while its id stays, whichever of its editions come and go.
 pub proof fn a_new_edition_keeps_the_number(
   known: List<Member>,
   present: List<Sightings>,
+  admitted: Size,
   k: Size,
   p: Size,
   id: Text,
@@ -302,5 +368,8 @@ pub proof fn a_new_edition_keeps_the_number(
     every seen in other { seen.id != id }
   }
 
-  claim recognize(known, present).known_as[p] == k
+  claim recognize(known, present, admitted).known_as[p] == k
+
+  prove likeness(known[k], present[p]) >= 7
+  prove if recognize(known, present, admitted) returns found { found.settles(known, present, k, p) }
 }

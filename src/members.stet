@@ -29,8 +29,8 @@ pub fn Traits.are_of(self, pair: Pair) -> Bool {
   @picture_digest == pair.picture_digest and @note_digest == pair.note_digest
 }
 
-pub fn Traits.are_kept_by(self, pair: Pair) -> Bool {
-  @name == pair.name and @picture_digest == pair.picture_digest
+pub fn Traits.are_kept_by(self, seen: Sighting) -> Bool {
+  @name == seen.name and @picture_digest == seen.picture_digest
 }
 
 pub data Member {

@@ -1,8 +1,8 @@
 // Remembers the slides that have been admitted, so that each keeps its number, and with it its
 // place in the rotation.
 import json { Json }
-import ./matching { recognize, recognize_by_notes, sightings }
-import ./members { Member, Traits, traits_of }
+import ./matching { Matching, recognize, sightings }
+import ./members { Member, traits_of }
 import ./pairs { Pair, Sighting }
 import ./rotation { SlideNumber }
 import ./slides { Slide }
@@ -36,96 +36,120 @@ pub fn Roster.knows_others(self, pair: Pair) -> Bool {
   @members.any(member => member.known_editions.size > 1 and member.knows(pair))
 }
 
-// Known slides that are now one, because pairs that had no id have gained this one.
-pub data Union { id: Text, numbers: List<SlideNumber> }
-
-// A pair that has gained an id brings its old slide along, if it has kept its name and its picture
-// and nothing else in the folder is more like that slide.
-pub fn Roster.unions(self, admitted: [Pair], unfinished: [Sighting]) -> List<Union> {
-  // This spares most changes the slow part.
-  names = Set.of(@members.filter_map(member => {
-    if member.known_editions[0].id is none { member.known_editions[0].name } else { none }
-  }))
-
-  if not admitted.any(pair => pair.note.id is not none and names.has(pair.name)) { return [] }
-
-  grouped = slides.group(admitted)
-  matched = recognize_by_notes(@members, sightings(grouped, unfinished))
-  var unions = List<Union>()
-  for at, slide in grouped {
-    id = slide.editions[0].note.id else continue
-    owner = matched.known_as[at]
-    var found = slide.editions.filter_map(pair => {
-      if owner is some(k) and @members[k].known_editions.any(was => was.are_kept_by(pair)) {
-        return none
-      }
-
-      matched.find_unmatched(:picture_and_name, @members, [pair.sighting()])
-    })
-
-    if owner is some(k) { found.push(k) }
-    if found.size > 1 {
-      unions.push(Union { id, numbers: found.map(k => @members[k].number) })
-    }
-  }
-
-  unions
-}
-
-// Leaves just one of a union's slides, and gives that the id, by which `identify` will find it.
-pub fn Roster.join(edit self, union: Union, kept: SlideNumber) {
-  // The others' numbers are never used again, and no other slide is touched.
-  claim @last_number == old @last_number
-  claim every member in old @members {
-    if member.number == kept {
-      @members.has(Member {
-        ..member,
-        known_editions: [Traits { ..member.known_editions[0], id: union.id }]
-          + member.known_editions[1..],
-      })
-    } else if union.numbers.has(member.number) {
-      @has_forgotten(member.number)
-    } else {
-      @members.has(member)
-    }
-  }
-
-  leaving = @members.filter(member => member.number != kept and union.numbers.has(member.number))
-  @members.retain(member => member.number == kept or not union.numbers.has(member.number))
-  if @members.find_where(member => member.number == kept) is some(at) {
-    @members[at].known_editions[0].id = union.id
-  }
-
-  for _, edit number in @joined {
-    if union.numbers.has(number) { number = kept }
-  }
-
-  for member in leaving { @joined[member.number] = kept }
-}
-
 // Returns the number that a slide goes by now, given the one that it had as this turn began.
 pub fn Roster.current_number(self, number: SlideNumber) -> SlideNumber {
   @joined.get(number) else number
 }
 
-// Returns the slides by their numbers. All the editions of a slide share one.
+// Returns the slides by their numbers. All the editions of a slide share one. If several known
+// slides have become one, their totals decide whose number that is.
 //
 // An unfinished slide gets no number, but it keeps the one that it had from going to another.
 pub fn Roster.identify(
   edit self,
   admitted: [Pair],
   unfinished: [Sighting] = [],
+  totals_ms: Map<SlideNumber, Int> = Map(),
 ) -> Map<SlideNumber, Slide> {
-  // Nobody is dropped or renumbered.
-  claim @members.size >= (old @members).size
-  claim every at, member in old @members { @members[at].number == member.number }
-
-  // Each slide gets the number of the known slide that it's recognized as, or else an unused one.
   spec before = old @members
-  spec grouped = slides.group(admitted)
-  spec matches = recognize(before, sightings(grouped, unfinished)).known_as
-  claim result.size == grouped.size
-  claim every at, slide in grouped { result.get(number_for(at, matches, old self)) == slide }
+  spec present = slides.group(admitted)
+  spec found = recognize(before, sightings(present, unfinished), present.size)
+  spec matches = survivors(before, found, totals_ms)
+
+  // Each slide gets the number of a known slide that it's recognized as, or else an unused one.
+  claim result.size == present.size
+  claim every at, slide in present { result.get(number_for(at, matches, old self)) == slide }
+
+  // Each is remembered under that number.
+  claim Roster.call_roll.calls.size == 1
+  claim before Roster.call_roll(_, called, kept, _) { called == present and kept == matches }
+
+  // A slide is dropped only as it becomes one with another, and then for the one that's kept.
+  claim before Roster.join(_, leaving, kept) {
+    any k, member in before {
+      member.number == leaving
+        and found.present_as[k] is some(p)
+        and matches[p] is some(survivor)
+        and survivor != k
+        and before[survivor].number == kept
+    }
+  }
+
+  grouped = slides.group(admitted)
+  matching = recognize(@members, sightings(grouped, unfinished), grouped.size)
+  kept = survivors(@members, matching, totals_ms)
+  numbers = @members.map(member => member.number)
+  numbered = @call_roll(grouped, kept, Set.of(admitted.map(pair => pair.name)))
+  for at, number in numbers {
+    if matching.present_as[at] is some(p) and kept[p] is some(survivor) and survivor != at {
+      @join(number, numbers[survivor])
+    }
+  }
+
+  numbered
+}
+
+// For each slide that's present, returns the known one whose number, total and balance it keeps.
+fn survivors(known: [Member], matching: Matching, totals_ms: Map<SlideNumber, Int>) -> List<Size?> {
+  proved require matching.is_consistent(known.size)
+
+  // It's one of those that the slide is recognized as, if there are any.
+  claim result.size == matching.known_as.size
+  claim every p, kept in result {
+    if kept is some(k) {
+      k < known.size and matching.present_as[k] == p
+    } else {
+      matching.known_as[p] is none
+    }
+  }
+
+  // It has the largest total of them, and on a tie the lowest number.
+  claim every k, other in known {
+    if matching.present_as[k] is some(p) {
+      result[p] is some(kept) and ranks_first(known[kept].number, other.number, totals_ms)
+    }
+  }
+
+  var kept = copy matching.known_as
+  for at, member in known {
+    p = matching.present_as[at] else continue
+    leader = kept[p] else panic("a slide that's recognized has a best match")
+    if rank(member, totals_ms) > rank(known[leader], totals_ms) { kept[p] = at }
+  }
+
+  kept
+}
+
+fn rank(member: Member, totals_ms: Map<SlideNumber, Int>) -> (Int, Int) {
+  (totals_ms.get(member.number) else 0, -member.number)
+}
+
+spec fn ranks_first(kept: Int, other: Int, totals_ms: Map<SlideNumber, Int>) -> Bool {
+  kept_ms = totals_ms.get(kept) else 0
+  other_ms = totals_ms.get(other) else 0
+  other_ms < kept_ms or (other_ms == kept_ms and kept <= other)
+}
+
+// Remembers each slide as the member that it's matched with, or else as a new one, and returns them
+// by their numbers. The other members are absent.
+fn Roster.call_roll(
+  edit self,
+  present: [Slide],
+  matches: [Size?],
+  names_in_use: Set<Text>,
+) -> Map<SlideNumber, Slide> {
+  proved require present.size <= matches.size and every at, known in matches {
+    if known is some(k) { k < @members.size and not matches[..at].has(k) }
+  }
+
+  // Nobody is dropped or renumbered.
+  spec before = old @members
+  claim @members.size >= before.size
+  claim every at, member in before { @members[at].number == member.number }
+
+  // Each slide gets the number of its match, or else an unused one.
+  claim result.size == present.size
+  claim every at, slide in present { result.get(number_for(at, matches, old self)) == slide }
 
   // Each is remembered as it is now, with any editions that have left, and any other as it was.
   claim every member in @members {
@@ -147,23 +171,16 @@ pub fn Roster.identify(
     }
   }
 
-  distinct = slides.group(admitted)
-  matched = recognize(@members, sightings(distinct, unfinished))
-  names = Set.of(admitted.map(pair => pair.name))
-
   @roll_calls += 1
   for edit member in @members { member.absent_ms = member.absent_ms else 0 }
 
   var numbered = Map<SlideNumber, Slide>()
-  for at, slide in distinct {
+  for at, slide in present {
     invariant numbered.size == at and @last_number == old @last_number + newcomers(matches[..at])
     invariant every number, _ in numbered { number <= @last_number }
-    invariant every k, member in before {
-      numbered.has(member.number) == (matched.present_as[k] is some(p) and p < at)
-    }
-
+    invariant every k, member in before { numbered.has(member.number) == matches[..at].has(k) }
     invariant every done in 0..at {
-      numbered.get(number_for(done, matches, old self)) == distinct[done]
+      numbered.get(number_for(done, matches, old self)) == present[done]
     }
 
     invariant every k, member in @members {
@@ -175,9 +192,9 @@ pub fn Roster.identify(
     }
 
     var known_editions = slide.editions.map(traits_of)
-    if matched.known_as[at] is some(known) {
+    if matches[at] is some(known) {
       number = @members[known].number
-      known_editions += @members[known].departed(slide, names)
+      known_editions += @members[known].departed(slide, names_in_use)
       @members[known] = Member { number, known_editions, last_call: @roll_calls }
       numbered[number] = slide
     } else {
@@ -188,6 +205,21 @@ pub fn Roster.identify(
   }
 
   numbered
+}
+
+// Drops a slide that has become one with another.
+fn Roster.join(edit self, leaving: SlideNumber, kept: SlideNumber) {
+  // Its number is never used again, and no other slide is touched.
+  claim @last_number == old @last_number and @has_forgotten(leaving)
+  claim every member in old @members { member.number == leaving or @members.has(member) }
+
+  at = @members.find_where(member => member.number == leaving) else panic("it's a member")
+  @members.remove(at)
+  for _, edit number in @joined {
+    if number == leaving { number = kept }
+  }
+
+  @joined[leaving] = kept
 }
 
 spec fn newcomers(matches: [Size?]) -> Int { matches.count(known => known is none) }

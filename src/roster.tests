@@ -1,9 +1,9 @@
 import ./samples { sample_pair }
 
 // Shows the roster one folder after another, and returns the numbers of the slides in the last.
-fn numbers(folders: [List<Pair>]) -> Text {
+fn numbers(folders: [List<Pair>], totals_ms: Map<SlideNumber, Int> = Map()) -> Text {
   var roster = Roster.new(), numbered = Map<SlideNumber, Slide>()
-  for folder in folders { numbered = roster.identify(folder) }
+  for folder in folders { numbered = roster.identify(folder, [], totals_ms) }
   numbered
     .map((number, slide) => "{slide.editions.map(pair => pair.name).join("+")}={number}")
     .join(" ")
@@ -55,7 +55,10 @@ test "an id can be added to a slide, or dropped" {
 test "editions share a number, whichever of them come and go" {
   both: List<Pair> = [sample_pair("b", "bun", id: "bread"), sample_pair("z", "roll", id: "bread")]
   expect numbers([a_and_b(), both]) == "b+z=2"
-  expect numbers([a_and_b(), both, [sample_pair("a", "apple", id: "bread")]]) == "a=2"
+
+  // This edition brings slide 1 along, which has had less time.
+  last: List<Pair> = [sample_pair("a", "apple", id: "bread")]
+  expect numbers([a_and_b(), both, last], Map.of_pairs([(2, 1)])) == "a=2"
 }
 
 test "a slide keeps its number if it gains an id and an edition at once, or loses both" {
@@ -63,6 +66,17 @@ test "a slide keeps its number if it gains an id and an edition at once, or lose
   folder = each(both, both.reversed())
   expect numbers([a_and_b(), folder]).ends_with("=2")
   expect numbers([a_and_b(), folder, a_and_b()]) == "a=1 b=2"
+}
+
+test "a pair that took another slide's number before slides could become one stays with it" {
+  var roster = Roster.new()
+  editions: List<Pair> = [sample_pair("burger", id: "x"), sample_pair("deal", id: "x")]
+  _ = roster.identify([sample_pair("burger")])
+  _ = roster.identify([editions[1]])
+
+  // The program then went by the id alone.
+  _ = roster.call_roll(slides.group(editions), [1], Set.of(editions.map(pair => pair.name)))
+  expect roster.identify(editions, totals_ms: Map.of_pairs([(1, 3_600_000)])).keys() == [2]
 }
 
 test "an edition that has left is known until its slide has a new pair or its name is taken" {
