@@ -66,6 +66,7 @@ pub fn run(settings: Settings) {
     Screen.remove_copy,
     Records.recover,
     Records.save,
+    Records.close,
   ]
 
   var kiosk = Kiosk {
@@ -152,15 +153,10 @@ fn Kiosk.play(edit self) {
   tasks.uncanceled(forever, () => @stop())
 }
 
-// Whether every turn that has begun is on the disk, and every one that has ended is in the log.
-spec fn Kiosk.is_recorded(self) -> Bool {
-  @ledger.has_same_totals(@records.saved) and @ledger.open_turn() == @records.saved.open_turn()
-}
-
 // Whether the ledger has a turn under way just when the screen has.
 spec fn Kiosk.is_in_step(self) -> Bool {
   opaque
-  @is_recorded() and (@turn is none) == (@ledger.open_turn() is none)
+  @records.has_turns_of(@ledger) and (@turn is none) == (@ledger.open_turn() is none)
 }
 
 fn Kiosk.start(edit self) {
@@ -168,8 +164,9 @@ fn Kiosk.start(edit self) {
   claim if succeeds { Records.recover returned _ and @is_in_step() }
 
   @records.recover()
-  @ledger = @records.saved
-  @save(@ledger.end_interrupted_turn(Clock.now()))
+  @ledger = @records.ledger()
+  ended = @ledger.end_interrupted_turn(Clock.now())
+  @records.save(@ledger, ended)
   @look()
 }
 
@@ -194,28 +191,18 @@ fn Kiosk.step(edit self) {
 
   @look()
   if @reason_to_choose() is some(ending) { @change_turn(ending) }
-  @save(none)
+  @records.save(@ledger, none)
   @retry_copies()
   if not @catalog.is_behind { @sold_out.report_unknown_dishes(@admitted) }
 }
 
 fn Kiosk.stop(edit self) {
   proved require @is_in_step()
-  claim if succeeds { @records.saved.open_turn() is none }
+  claim if succeeds { @records.ledger().open_turn() is none }
 
   @screen.clear()
-  @save(@end_turn(:stopped))
-
-  // With no last line in the ledger, the log can be moved away and the line won't be repeated.
-  @records.save(@ledger, none)
-}
-
-fn Kiosk.save(edit self, ended: Played?) {
-  proved require @ledger.follows(@records.saved, ended)
-  claim if succeeds { @is_recorded() }
-  claim identical(self, Kiosk { ..old self, records: @records })
-
-  if @ledger != @records.saved or @records.has_first_entry { @records.save(@ledger, ended) }
+  ended = @end_turn(:stopped)
+  @records.close(@ledger, ended)
 }
 
 fn Kiosk.look(edit self) {
@@ -347,7 +334,7 @@ fn Kiosk.change_turn(edit self, ending: Ending) {
   }
 
   // A turn is saved before it's shown, so that no crash can keep it out of the log.
-  @save(ended)
+  @records.save(@ledger, ended)
   if next is some((choice, started, began)) {
     @show(choice, started, began)
   } else {
@@ -377,7 +364,7 @@ fn Kiosk.may_hold(self, turn: Turn, ledger_in_turn: Ledger) -> Bool {
 
 // Keeps a turn's picture up for a little longer.
 fn Kiosk.hold(edit self, turn: Turn) {
-  proved require @is_recorded() and @ledger.open_turn() is not none
+  proved require @records.has_turns_of(@ledger) and @ledger.open_turn() is not none
   claim if succeeds { @is_in_step() }
   claim identical(@screen, old @screen)
 
@@ -392,11 +379,11 @@ fn Kiosk.hold(edit self, turn: Turn) {
 
   held = Turn { ..turn, is_held_over: true }
   @turn = held
-  renewed = held.renewed(Clock.monotonic(), Clock.now()) else return @save(none)
+  renewed = held.renewed(Clock.monotonic(), Clock.now()) else return @records.save(@ledger, none)
 
   // The time is saved before the player is allowed it, so that no crash can keep it out of the log.
   @ledger.extend_turn(renewed.overtime)
-  @save(none)
+  @records.save(@ledger, none)
   prepared = @screen.prepare(held.pair, held.started, renewed.until)
 
   // A slow disk may have taken so long that the player has taken the picture down.
@@ -491,7 +478,7 @@ fn Kiosk.sweep(edit self, is_disk_full: Bool = false) {
 
 fn Kiosk.show(edit self, choice: Choice, started: Moment, began: MonotonicTime) {
   // No turn is shown before it has been saved.
-  proved require @is_recorded()
+  proved require @records.has_turns_of(@ledger)
     and @ledger.open_turn() == (choice.number, started)
     and @turn is none
   claim if succeeds { @is_in_step() }
@@ -524,7 +511,8 @@ fn Kiosk.show(edit self, choice: Choice, started: Moment, began: MonotonicTime) 
   if @sold_out.rules_out(choice.pair.note) {
     @screen.clear()
     prove @screen.last_shown() == (old @screen).last_shown()
-    return @save(@ledger.end_turn(0s, :sold_out))
+    ended = @ledger.end_turn(0s, :sold_out)
+    return @records.save(@ledger, ended)
   }
 
   @turn = turn

@@ -2,6 +2,10 @@
 //
 // The two can't be written in one step. So the ledger is saved first, along with the line that's
 // about to be logged and where it goes, and the next run finishes the job if it has to.
+//
+// That run could take a new, empty log for one that never got its first line, and repeat the line.
+// So the next save drops a log's first line from rotation.json, even if nothing else has changed,
+// and the last save of a run drops any line.
 import io
 import json { Json }
 import ./ledger { Ledger, Played }
@@ -25,13 +29,18 @@ const longest_lock_wait = 5s
 
 pub type Records {
   folder: Path,
-  pub readonly saved: Ledger = Ledger.new(),  // the ledger as it is on the disk
-  // Whether that's saved with the first line of a log. If so it should be saved again without it,
-  // or the next run could take a new, empty log for one that never got the line.
-  pub readonly has_first_entry: Bool = false,
+  saved: Saved = Saved { ledger: Ledger.new() },  // what rotation.json has
 }
 
 pub fn Records.new(folder: Path) -> Records { Records { folder } }
+
+// Returns the ledger as it is on the disk.
+pub fn Records.ledger(self) -> read Ledger { @saved.ledger }
+
+// Whether every turn that has begun is on the disk, and every one that has ended is in the log.
+pub spec fn Records.has_turns_of(self, current: Ledger) -> Bool {
+  current.has_same_totals(@saved.ledger) and current.open_turn() == @saved.ledger.open_turn()
+}
 
 fn Records.ledger_path(self) -> Path { "{@folder}/rotation.json" }
 fn Records.log_path(self) -> Path { "{@folder}/played.jsonl" }
@@ -50,7 +59,7 @@ pub fn Records.recover(edit self) {
       or (last io.read(path, _) returned contents
         and path == @ledger_path()
         and json.decode_saved<Saved>(contents) returns found
-        and identical(@saved, found.ledger)
+        and identical(@saved, found)
         and if found.last_entry is some(entry) {
           Records.finish_logging(_, entry) returned _
             or Records.finish_logging(_, entry) failed io.Error { reason: :changed, .. }
@@ -66,12 +75,11 @@ pub fn Records.recover(edit self) {
 
   // The last run may have been killed before this was synced, and the log mustn't get ahead of it.
   io.sync_parent(@ledger_path())
-  @saved = saved.ledger
-  entry = saved.last_entry else return
+  @saved = saved
+  entry = @saved.last_entry else return
 
   // A log that's moved meanwhile is left as it is, just as if it had gone before the start.
   @finish_logging(entry) catch io.Error { reason: :changed, .. } {}
-  @has_first_entry = entry.at == 0
 }
 
 fn Records.finish_logging(self, entry: LogEntry) {
@@ -123,12 +131,29 @@ fn has_only_zeros(log: io.File) -> Bool {
 
 fn line_of(played: Played) -> Text { "{json.encode(played)}\n" }
 
-// Saves the ledger, and logs the turn that has just ended in it, if any. After a failure, the only
-// safe thing to call is `recover`.
+// Saves the ledger, and logs the turn that has just ended in it, if any. It writes nothing if the
+// disk is up to date. After a failure, the only safe thing to call is `recover`.
 pub fn Records.save(edit self, current: Ledger, ended: Played?) {
+  proved require current.follows(@ledger(), ended)
+  claim if succeeds { @has_turns_of(current) }
+
+  is_first_line_saved = @saved.last_entry?.at == 0
+  if current != @saved.ledger or is_first_line_saved { @write(current, ended) }
+}
+
+// Saves for the last time in a run.
+pub fn Records.close(edit self, current: Ledger, ended: Played?) {
+  proved require current.follows(@ledger(), ended)
+  claim if succeeds { @has_turns_of(current) and @saved.last_entry is none }
+
+  @save(current, ended)
+  @write(current, none)
+}
+
+fn Records.write(edit self, current: Ledger, ended: Played?) {
   // No turn is left out of the log, or logged again.
-  proved require current.follows(@saved, ended)
-  claim if succeeds { identical(@saved, current) }
+  proved require current.follows(@ledger(), ended)
+  claim if succeeds { identical(@saved.ledger, current) }
 
   // The ledger is saved with the line and its place, and then the line is logged, once.
   claim before io.save(path, _, durable) { path == (old self).ledger_path() and durable }
@@ -157,12 +182,12 @@ pub fn Records.save(edit self, current: Ledger, ended: Played?) {
 
   claim never uses files except [io.save, Records.log_size, io.append_lines]
 
-  @saved = current
-  @has_first_entry = false
-  played = ended else return io.save(@ledger_path(), json.encode(Saved { ledger: current }))
+  @saved = Saved { ledger: current }
+  played = ended else return io.save(@ledger_path(), json.encode(@saved))
 
   entry = LogEntry { at: @log_size(), line: line_of(played) }
-  io.save(@ledger_path(), json.encode(Saved { ledger: current, last_entry: entry }))
+  @saved.last_entry = entry
+  io.save(@ledger_path(), json.encode(@saved))
 
   // The line goes with a log that's renamed during this call. It fails with `changed` if the log is
   // removed or emptied, and then the line isn't written again, since a copy may have it.
@@ -171,5 +196,4 @@ pub fn Records.save(edit self, current: Ledger, ended: Played?) {
     entry.line,
     wait: longest_lock_wait,
   ) catch io.Error { reason: :changed, .. } {}
-  @has_first_entry = entry.at == 0
 }

@@ -27,7 +27,7 @@ fn recover_from(log: [u8]) -> (Ledger, Text) {
   io.save("state/played.jsonl", log)
   var records = Records.new("state")
   records.recover()
-  (records.saved, io.read_text("state/played.jsonl"))
+  (records.ledger(), io.read_text("state/played.jsonl"))
 }
 
 test "wherever the last line was cut off, a restart leaves it in the log once" {
