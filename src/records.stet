@@ -82,12 +82,21 @@ pub fn Records.recover(edit self) {
   @finish_logging(entry) catch io.Error { reason: :changed, .. } {}
 }
 
+// Whether the log has just been read whole, and had no line in it, nor any part of one.
+spec fn was_read_as_zeros(log: io.File) -> Bool {
+  last io.File.read_all(file) returned contents
+    and file.name == log.name
+    and every byte in contents { byte == 0 }
+}
+
 fn Records.finish_logging(self, entry: LogEntry) {
-  // The line is only ever written in its own place, and no line before that is cut.
+  // The line is only ever written in its own place.
   claim before io.Appender.add(log, line) { log.size == entry.at and line == entry.line.bytes }
+
+  // No earlier line is ever cut. A cut takes just this line's place, or else nothing but zeros.
   claim before io.Appender.cut_to(log, size) {
     (size == entry.at and log.size <= entry.at + entry.line.size)
-      or last has_only_zeros returned true
+      or (was_read_as_zeros(log.file) and io.Appender.add never called)
   }
 
   claim never uses files except [
@@ -101,10 +110,9 @@ fn Records.finish_logging(self, entry: LogEntry) {
   // It's written unless it's there already, or this is another log.
   claim if succeeds {
     io.Appender.add returned _
-      or has_only_zeros returned true
       or (any io.File.read_exact returned some(found) { found == entry.line.bytes })
       or any Records.open_log returned log {
-        not (entry.at <= log.size <= entry.at + entry.line.size)
+        not (entry.at <= log.size <= entry.at + entry.line.size) or was_read_as_zeros(log.file)
       }
   }
 

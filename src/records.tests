@@ -39,6 +39,13 @@ test "wherever the last line was cut off, a restart leaves it in the log once" {
   }
 }
 
+test "a restart cuts no earlier line, however much of that has turned to zeros" {
+  (current, log) = record_two_turns()
+  zeros = each(1, log.lines()[0].size)
+  damaged = "\u{0}".repeat(zeros) + log[zeros..]
+  expect recover_from(damaged[..damaged.size - 9]) == (current, damaged)
+}
+
 test "a restart leaves another log alone" {
   (current, log) = record_two_turns()
   other = each("", "a new log\n", log + log)
