@@ -1,11 +1,10 @@
 // The loop that looks at the folder and the sold-out list, and ends and begins turns.
 import io
-import system
 import tasks
-import time
 import zone
 import ./alarm { Alarm }
 import ./catalog { Catalog, settle_time }
+import ./copies { Copies }
 import ./ledger { Ending, Ledger, Played, TurnLength }
 import ./misfits { Misfits }
 import ./pairs { Pair }
@@ -19,9 +18,6 @@ import ./turns { Turn }
 // How often the files are looked at if no change is reported.
 const look_interval = 1s
 
-// A step puts off the copies that it hasn't tried again by then, so that they hold up no turn.
-const retrying_time = 250ms
-
 pub data Settings { slides: Path, sold_out: Path, state: Path, turn: TurnLength, zone: zone.Zone }
 
 data Choice { number: SlideNumber, pair: Pair, picture: List<u8>, entrants: Entrants }
@@ -31,15 +27,13 @@ type Kiosk {
   alarm: Alarm,
   catalog: Catalog,
   screen: Screen,
+  copies: Copies,
   records: Records,
   sold_out: SoldOut = SoldOut.new(),
   ledger: Ledger = Ledger.new(),
   admitted: List<Pair> = [],
   numbered: Map<SlideNumber, Slide> = Map(),
   turn: Turn? = none,
-  misfits: Misfits = Misfits.new(),
-  has_retries_left: Bool = false,
-  sweep_trouble: system.FsError? = none,  // the last that was logged, if it still stands
 }
 
 // Plays slides until the task is canceled. If its records or now.json can't be written, it clears
@@ -48,8 +42,8 @@ pub fn run(settings: Settings) {
   // Nothing gets around the claims on these.
   claim never uses Records.recover except [Kiosk.start]
   claim never uses Ledger.begin_turn except [Kiosk.change_turn]
-  claim never uses Screen.keep_copy except [Kiosk.try_to_copy]
-  claim never uses Misfits.add except [Kiosk.try_to_copy]
+  claim never uses Screen.keep_copy except [Copies.try_to_copy]
+  claim never uses Misfits.add except [Copies.try_to_copy]
   claim never uses Screen.prepare except [Kiosk.change_turn]
   claim never uses Screen.show except [Kiosk.show]
   claim never uses Screen.show except [Kiosk.play]
@@ -74,6 +68,7 @@ pub fn run(settings: Settings) {
     alarm: Alarm.new(),
     catalog: Catalog.new(settings.slides),
     screen: Screen.open(settings.state),
+    copies: Copies.new(settings.zone),
     records: Records.new(settings.state),
   }
 
@@ -94,7 +89,7 @@ fn Kiosk.give_up(edit self, is_disk_full: Bool) {
   @look()
   _ = tasks.sleep(max(opening_time, settle_time))
   @look()
-  @sweep(is_disk_full)
+  @copies.sweep(@screen, @numbered, is_disk_full)
 }
 
 spec fn was_shown_last(copy_name: Str) -> Bool {
@@ -192,7 +187,7 @@ fn Kiosk.step(edit self) {
   @look()
   if @reason_to_choose() is some(ending) { @change_turn(ending) }
   @records.save(@ledger, none)
-  @retry_copies()
+  @copies.retry(@screen, @numbered, edit @catalog)
   if not @catalog.is_behind { @sold_out.report_unknown_dishes(@admitted) }
 }
 
@@ -227,8 +222,6 @@ fn Kiosk.identify(edit self, take admitted: List<Pair>) {
   @admitted = admitted
 }
 
-fn Kiosk.today(self) -> time.Date { @settings.zone.to_local(Clock.now()).date }
-
 fn Kiosk.reason_to_choose(self) -> Ending? {
   turn = @turn else return :finished
   is_sold_out = @sold_out.rules_out(turn.pair.note)
@@ -241,7 +234,7 @@ fn Kiosk.reason_to_choose(self) -> Ending? {
 }
 
 fn Kiosk.time_to_wait(self) -> Duration {
-  if @catalog.is_behind or @has_retries_left { return 0s }
+  if @catalog.is_behind or @copies.has_retries_left { return 0s }
   turn = @turn else return look_interval
   turn.time_left(Clock.monotonic()).clamp(0s, look_interval)
 }
@@ -326,7 +319,7 @@ fn Kiosk.change_turn(edit self, ending: Ending) {
   if next is none and turn is some(current) and @may_hold(current, ledger_in_turn) {
     @ledger = ledger_in_turn
     @hold(current)
-    return @sweep()
+    return @copies.sweep(@screen, @numbered)
   }
 
   if next is some((choice, started, _)) {
@@ -341,7 +334,7 @@ fn Kiosk.change_turn(edit self, ending: Ending) {
     @screen.clear()
   }
 
-  @sweep()
+  @copies.sweep(@screen, @numbered)
 }
 
 // Returns whether a turn that no slide can follow is to keep the screen.
@@ -401,78 +394,13 @@ fn Kiosk.choose_and_copy(edit self) -> (Choice, Moment, MonotonicTime)? {
     // counting from here comes closest to the time that it's really on the screen.
     (started, began) = (Clock.now(), Clock.monotonic())
     choice = try @choose(@settings.zone.to_local(started))
-    if @try_to_copy(choice.pair, choice.picture) { return (choice, started, began) }
+    if @copies.try_to_copy(@screen, choice.pair, choice.picture) { return (choice, started, began) }
 
     // The next copy, or the ledger, may need the room.
-    @sweep()
+    @copies.sweep(@screen, @numbered)
 
     // A dish may have sold out while that was failing.
     @sold_out.look(@settings.sold_out)
-  }
-}
-
-// Returns whether the player now has a copy of the picture. If not, its slides sit out.
-fn Kiosk.try_to_copy(edit self, pair: Pair, picture: [u8]) -> Bool {
-  proved require pair.is_pictured_by(picture)
-
-  // A slide is passed over exactly if its copy fails, and no slide with another picture is.
-  claim result == (Screen.keep_copy returned _) and @misfits.has(pair) == not result
-  claim every other: Pair {
-    other.picture_digest == pair.picture_digest or @misfits.has(other) == (old @misfits).has(other)
-  }
-
-  @screen.keep_copy(pair, picture) catch e {
-    @misfits.add(pair, e.reason, Clock.monotonic())
-    return false
-  }
-
-  @misfits.remove(pair)
-  true
-}
-
-// A slide that was passed over enters no turn until this has copied its picture, or it would earn
-// time while it waits.
-fn Kiosk.retry_copies(edit self) {
-  now = Clock.monotonic()
-  @has_retries_left = false
-  for pair in @misfits.due_for_retry(@pairs_needing_copies(), now) {
-    @has_retries_left = Clock.monotonic() - now >= retrying_time
-    if @has_retries_left { break }
-    if @catalog.fetch(pair) is some(picture) { _ = @try_to_copy(pair, picture) }
-  }
-
-  @misfits.report(@numbered, @today())
-  @misfits.forget_replaced(now)
-}
-
-// Returns the pairs that may be shown now or later, and so need copies. If the edition in force is
-// passed over, its slide's others don't count, since it may be waiting for their room.
-fn Kiosk.pairs_needing_copies(self) -> List<Pair> {
-  now = @settings.zone.to_local(Clock.now())
-  var needed = List<Pair>()
-  for _, slide in @numbered {
-    var pairs = slide.remaining(now)
-    if slide.in_force(now.date) is some(current) and @misfits.has(current) {
-      pairs.retain(pair => pair.name == current.name)
-    }
-
-    needed.append(pairs)
-  }
-
-  needed
-}
-
-// Trouble here stops nothing, since the slides that have their copies can still play.
-fn Kiosk.sweep(edit self, is_disk_full: Bool = false) {
-  var needed = @pairs_needing_copies()
-  is_short_of_room = is_disk_full or needed.any(pair => @misfits.has(pair))
-
-  // Whatever is left under the name of a copy that has failed goes too.
-  needed.retain(pair => not @misfits.has(pair))
-  earlier_trouble = @sweep_trouble.take()
-  @screen.sweep(needed, is_short_of_room) catch e {
-    if earlier_trouble != e.reason { Log.line("can't remove old copies: {e}") }
-    @sweep_trouble = e.reason
   }
 }
 
@@ -516,7 +444,7 @@ fn Kiosk.show(edit self, choice: Choice, started: Moment, began: MonotonicTime) 
   }
 
   @turn = turn
-  @misfits.note_played(choice.number)
+  @copies.note_played(choice.number)
   @screen.show(prepared)
 }
 
@@ -543,7 +471,9 @@ fn Kiosk.choose(edit self, now: zone.LocalTime) -> Choice? {
   // Every slide that may be shown is an entrant, with the share of its edition in force, unless
   // that one's files have changed or its picture couldn't be copied.
   claim every number, slide in @numbered {
-    if slide.due_at(now) is some(pair) and @sold_out.clears(pair.note) and not @misfits.has(pair) {
+    if slide.due_at(now) is some(pair)
+        and @sold_out.clears(pair.note)
+        and not @copies.misfits.has(pair) {
       has_changed(pair)
         or (result is some(choice) and choice.entrants.get(number) == pair.note.share)
     }
@@ -555,7 +485,7 @@ fn Kiosk.choose(edit self, now: zone.LocalTime) -> Choice? {
       @numbered.get(number) is some(slide)
         and slide.due_at(now) is some(pair)
         and @sold_out.clears(pair.note)
-        and not @misfits.has(pair)
+        and not @copies.misfits.has(pair)
     }
   }
 
@@ -566,7 +496,7 @@ fn Kiosk.choose(edit self, now: zone.LocalTime) -> Choice? {
       and @ledger.rotation.is_most_owed(choice.number, choice.entrants, @settings.turn.ms())
   }
 
-  var entrants = entrants_at(now, @numbered, @sold_out, @misfits)
+  var entrants = entrants_at(now, @numbered, @sold_out, @copies.misfits)
   spec all_entrants = entrants
   while @ledger.next(entrants, @settings.turn) is some(number) {
     invariant every each, share in entrants { all_entrants.get(each) == share }
