@@ -4,12 +4,13 @@ import tasks
 import zone
 import ./alarm { Alarm }
 import ./catalog { Catalog, settle_time }
+import ./choices { Choice }
 import ./copies { Copies }
 import ./ledger { Ending, Ledger, Played, TurnLength }
 import ./misfits { Misfits }
 import ./pairs { Pair }
 import ./records { Records }
-import ./rotation { Entrants, SlideNumber }
+import ./rotation { SlideNumber }
 import ./screen { Screen, opening_time }
 import ./slides { Slide }
 import ./sold_out { SoldOut }
@@ -20,7 +21,8 @@ const look_interval = 1s
 
 pub data Settings { slides: Path, sold_out: Path, state: Path, turn: TurnLength, zone: zone.Zone }
 
-data Choice { number: SlideNumber, pair: Pair, picture: List<u8>, entrants: Entrants }
+// A choice, and when it was made by each of the two clocks.
+data NextTurn { choice: Choice, started: Moment, began: MonotonicTime }
 
 type Kiosk {
   settings: Settings,
@@ -41,6 +43,7 @@ type Kiosk {
 pub fn run(settings: Settings) {
   // Nothing gets around the claims on these.
   claim never uses Records.recover except [Kiosk.start]
+  claim never uses choices.choose except [Kiosk.choose]
   claim never uses Ledger.begin_turn except [Kiosk.change_turn]
   claim never uses Screen.keep_copy except [Copies.try_to_copy]
   claim never uses Misfits.add except [Copies.try_to_copy]
@@ -181,7 +184,7 @@ fn Kiosk.step(edit self) {
   }
 
   // A slide is chosen only after a fresh look at the files.
-  claim before Kiosk.choose(_, _) { Catalog.look called and SoldOut.look called }
+  claim before choices.choose(_) { Catalog.look called and SoldOut.look called }
   claim before SoldOut.look(_, path) { path == old @settings.sold_out }
 
   @look()
@@ -249,18 +252,18 @@ fn Kiosk.change_turn(edit self, ending: Ending) {
 
   // Only the slide that was last chosen is handed to the player, with the picture that was checked.
   claim before Screen.keep_copy(_, pair, picture) {
-    last Kiosk.choose returned some(choice) and choice.pair == pair and choice.picture == picture
+    last choices.choose returned some(choice) and choice.pair == pair and choice.picture == picture
   }
 
   // The only other draft is for the slide that's held over.
   claim before Screen.prepare(_, pair, _, _) {
-    last Kiosk.choose returned chosen
+    last choices.choose returned chosen
       and pair == if chosen is some(choice) { some(choice.pair) } else { (old @turn)?.pair }
   }
 
   // The turn that's accounted for is the one that was chosen, among the same entrants.
   claim before Ledger.begin_turn(_, number, pair, entrants, _, planned) {
-    last Kiosk.choose returned some(choice)
+    last choices.choose returned some(choice)
       and choice.number == number
       and choice.pair == pair
       and identical(choice.entrants, entrants)
@@ -283,24 +286,24 @@ fn Kiosk.change_turn(edit self, ending: Ending) {
   }
 
   // The choice goes by the local time at that moment.
-  claim before Kiosk.choose(_, now) {
+  claim before choices.choose(now) {
     last Clock.now returned moment and now == (old @settings).zone.to_local(moment)
   }
 
   // The list is read again after each copy that fails.
-  claim before Kiosk.choose(_, _) {
+  claim before choices.choose(_) {
     after Screen.keep_copy failed _ { SoldOut.look called }
   }
 
   // The last slide that's chosen is shown, unless its dish has sold out in between.
   claim if succeeds {
-    last Kiosk.choose returned chosen
+    last choices.choose returned chosen
       and if chosen is some(choice) { Screen.show called or @sold_out.rules_out(choice.pair.note) }
   }
 
   // A turn is held over only when no slide can be chosen, and never once its dish has sold out.
   claim before Kiosk.hold(_, held) {
-    last Kiosk.choose returned none
+    last choices.choose returned none
       and old @turn == held
       and last Kiosk.may_hold(_, held, _) returned true
   }
@@ -315,25 +318,20 @@ fn Kiosk.change_turn(edit self, ending: Ending) {
   (turn, ledger_in_turn) = (copy @turn, copy @ledger)
   ended = @end_turn(ending)
   next = @choose_and_copy()
-  prove last Kiosk.choose returned chosen and chosen?.pair == next?.0.pair
+  prove last choices.choose returned chosen and chosen?.pair == next?.choice.pair
   if next is none and turn is some(current) and @may_hold(current, ledger_in_turn) {
     @ledger = ledger_in_turn
     @hold(current)
     return @copies.sweep(@screen, @numbered)
   }
 
-  if next is some((choice, started, _)) {
+  if next is some(NextTurn { choice, started, .. }) {
     @ledger.begin_turn(choice.number, choice.pair, choice.entrants, started, @settings.turn)
   }
 
   // A turn is saved before it's shown, so that no crash can keep it out of the log.
   @records.save(@ledger, ended)
-  if next is some((choice, started, began)) {
-    @show(choice, started, began)
-  } else {
-    @screen.clear()
-  }
-
+  if next is some(chosen) { @show(chosen) } else { @screen.clear() }
   @copies.sweep(@screen, @numbered)
 }
 
@@ -385,16 +383,13 @@ fn Kiosk.hold(edit self, turn: Turn) {
   @turn = renewed
 }
 
-// Chooses until a slide's picture can be copied, and returns that choice with its time.
-fn Kiosk.choose_and_copy(edit self) -> (Choice, Moment, MonotonicTime)? {
+// Chooses until a slide's picture can be copied.
+fn Kiosk.choose_and_copy(edit self) -> NextTurn? {
   loop {
     invariant Screen.keep_copy never returned _
 
-    // Each picture goes up a little after this, and comes down about as long after its turn. So
-    // counting from here comes closest to the time that it's really on the screen.
-    (started, began) = (Clock.now(), Clock.monotonic())
-    choice = try @choose(@settings.zone.to_local(started))
-    if @copies.try_to_copy(@screen, choice.pair, choice.picture) { return (choice, started, began) }
+    next = try @choose()
+    if @copies.try_to_copy(@screen, next.choice.pair, next.choice.picture) { return next }
 
     // The next copy, or the ledger, may need the room.
     @copies.sweep(@screen, @numbered)
@@ -404,10 +399,39 @@ fn Kiosk.choose_and_copy(edit self) -> (Choice, Moment, MonotonicTime)? {
   }
 }
 
-fn Kiosk.show(edit self, choice: Choice, started: Moment, began: MonotonicTime) {
+fn Kiosk.choose(edit self) -> NextTurn? {
+  // The choice goes by all that the kiosk knows, and changes nothing but the catalog.
+  claim before choices.choose(_, numbered, list, misfits, ledger, planned, catalog) {
+    identical(numbered, old @numbered)
+      and identical(list, old @sold_out)
+      and identical(misfits, old @copies.misfits)
+      and identical(ledger, old @ledger)
+      and planned == old @settings.turn
+      and identical(catalog, old @catalog)
+  }
+
+  claim identical(self, Kiosk { ..old self, catalog: @catalog })
+
+  // Each picture goes up a little after this, and comes down about as long after its turn. So
+  // counting from here comes closest to the time that it's really on the screen.
+  (started, began) = (Clock.now(), Clock.monotonic())
+  now = @settings.zone.to_local(started)
+  choice = try choices.choose(
+    now,
+    @numbered,
+    @sold_out,
+    @copies.misfits,
+    @ledger,
+    @settings.turn,
+    edit @catalog,
+  )
+  NextTurn { choice, started, began }
+}
+
+fn Kiosk.show(edit self, next: NextTurn) {
   // No turn is shown before it has been saved.
   proved require @records.has_turns_of(@ledger)
-    and @ledger.open_turn() == (choice.number, started)
+    and @ledger.open_turn() == (next.choice.number, next.started)
     and @turn is none
   claim if succeeds { @is_in_step() }
   claim if succeeds { follows_the_screen(old @screen, @screen) }
@@ -421,16 +445,24 @@ fn Kiosk.show(edit self, choice: Choice, started: Moment, began: MonotonicTime) 
   claim Screen.remove_copy never called
 
   // The turn is timed from its choice, and goes up unless its dish has sold out.
-  claim if succeeds { Screen.show called or @sold_out.rules_out(choice.pair.note) }
+  claim if succeeds {
+    Screen.show called or @sold_out.rules_out(next.choice.pair.note)
+  }
+
   claim if @turn is some(turn) {
-    turn.pair == choice.pair and turn.began == began and turn.planned_end == began + @settings.turn
+    turn.pair == next.choice.pair
+      and turn.began == next.began
+      and turn.planned_end == next.began + @settings.turn
   }
 
   // The list is read again after the slow part, and has none of the slide's dishes.
   claim before SoldOut.look(_, _) { Screen.prepare returned _ }
   claim before SoldOut.rules_out(_, _) { SoldOut.look called }
-  claim before Screen.show(_, _) { last SoldOut.rules_out(_, choice.pair.note) returned false }
+  claim before Screen.show(_, _) {
+    last SoldOut.rules_out(_, next.choice.pair.note) returned false
+  }
 
+  NextTurn { choice, started, began } = next
   turn = Turn.new(choice.number, choice.pair, started, began, @settings.turn)
   prepared = @screen.prepare(choice.pair, started, turn.until)
 
@@ -457,80 +489,4 @@ fn Kiosk.end_turn(edit self, ending: Ending) -> Played? {
 
   turn = try @turn.take()
   @ledger.end_turn(turn.time_on_screen(Clock.monotonic()), ending)
-}
-
-spec fn has_changed(pair: Pair) -> Bool { Catalog.fetch(_, pair) returned none }
-
-// Passes over any slide whose files have changed since the last look.
-fn Kiosk.choose(edit self, now: zone.LocalTime) -> Choice? {
-  claim if result is some(choice) { @sold_out.clears(choice.pair.note) }
-  claim if result is some(choice) { choice.pair.note.is_due(now) }
-  claim if result is some(choice) { choice.pair.is_pictured_by(choice.picture) }
-  claim identical(self, Kiosk { ..old self, catalog: @catalog })
-
-  // Every slide that may be shown is an entrant, with the share of its edition in force, unless
-  // that one's files have changed or its picture couldn't be copied.
-  claim every number, slide in @numbered {
-    if slide.due_at(now) is some(pair)
-        and @sold_out.clears(pair.note)
-        and not @copies.misfits.has(pair) {
-      has_changed(pair)
-        or (result is some(choice) and choice.entrants.get(number) == pair.note.share)
-    }
-  }
-
-  // No other slide is.
-  claim if result is some(choice) {
-    every number, _ in choice.entrants {
-      @numbered.get(number) is some(slide)
-        and slide.due_at(now) is some(pair)
-        and @sold_out.clears(pair.note)
-        and not @copies.misfits.has(pair)
-    }
-  }
-
-  // The turn goes to the entrant that's owed the most, and to no edition but the one in force.
-  claim if result is some(choice) {
-    @numbered.get(choice.number) is some(slide)
-      and slide.in_force(now.date) == choice.pair
-      and @ledger.rotation.is_most_owed(choice.number, choice.entrants, @settings.turn.ms())
-  }
-
-  var entrants = entrants_at(now, @numbered, @sold_out, @copies.misfits)
-  spec all_entrants = entrants
-  while @ledger.next(entrants, @settings.turn) is some(number) {
-    invariant every each, share in entrants { all_entrants.get(each) == share }
-
-    pair = @numbered[number].due_at(now) else panic("every entrant is due")
-    if @catalog.fetch(pair) is some(picture) { return Choice { number, pair, picture, entrants } }
-    entrants.swap_remove(number)
-  }
-
-  none
-}
-
-// Returns the slides that may be shown now, with their shares.
-fn entrants_at(
-  now: zone.LocalTime,
-  numbered: Map<SlideNumber, Slide>,
-  list: SoldOut,
-  misfits: Misfits,
-) -> Entrants {
-  claim every number, slide in numbered {
-    result.has(number)
-      == (slide.due_at(now) is some(pair) and list.clears(pair.note) and not misfits.has(pair))
-  }
-
-  claim every number, share in result {
-    numbered.has(number) and share == numbered[number].due_at(now)?.note.share
-  }
-
-  var entrants: Entrants = Map()
-  for number, slide in numbered {
-    if slide.due_at(now) is some(pair) and list.clears(pair.note) and not misfits.has(pair) {
-      entrants[number] = pair.note.share
-    }
-  }
-
-  entrants
 }
