@@ -6,12 +6,15 @@ import ./alarm { Alarm }
 import ./catalog { Catalog, settle_time }
 import ./choices { Choice }
 import ./copies { Copies }
+import ./holds
 import ./ledger { Ending, Ledger, Played, TurnLength }
 import ./misfits { Misfits }
 import ./pairs { Pair }
 import ./records { Records }
 import ./rotation { SlideNumber }
-import ./screen { Screen, opening_time }
+import ./screen {
+  Screen, follows_the_screen, has_been_cleared, is_off_the_screen, opening_time, was_shown_last,
+}
 import ./slides { Slide }
 import ./sold_out { SoldOut }
 import ./turns { Turn }
@@ -50,8 +53,8 @@ pub fn run(settings: Settings) {
   claim never uses Screen.prepare except [Kiosk.change_turn]
   claim never uses Screen.show except [Kiosk.show]
   claim never uses Screen.show except [Kiosk.play]
-  claim never uses Screen.renew except [Kiosk.hold]
-  claim never uses Kiosk.hold except [Kiosk.change_turn]
+  claim never uses Screen.renew except [holds.hold]
+  claim never uses holds.hold except [Kiosk.change_turn]
   claim never uses Screen.remove_copy except [Kiosk.play, Kiosk.give_up]
   claim never uses files except [
     files.read,
@@ -93,36 +96,6 @@ fn Kiosk.give_up(edit self, is_disk_full: Bool) {
   _ = tasks.sleep(max(opening_time, settle_time))
   @look()
   @copies.sweep(@screen, @numbered, is_disk_full)
-}
-
-spec fn was_shown_last(copy_name: Str) -> Bool {
-  last Screen.show(_, prepared) returned _ and prepared.copy_name == copy_name
-}
-
-// Whether now.json has been removed since it was last written.
-spec fn has_been_cleared() -> Bool {
-  after Screen.show returned _ { Screen.clear returned _ }
-}
-
-// Whether the screen's record of its last copy has changed just as now.json has.
-spec fn follows_the_screen(before: Screen, after: Screen) -> Bool {
-  if Screen.show returned _ {
-    not after.is_blank() and after.last_shown() is some(name) and was_shown_last(name)
-  } else {
-    Screen.show never called
-      and after.last_shown() == before.last_shown()
-      and if after.is_blank() { before.is_blank() or Screen.clear returned _ }
-  }
-}
-
-// Whether now.json doesn't name this copy, given how the screen was at first.
-spec fn is_off_the_screen(before: Screen, name: Str) -> Bool {
-  if Screen.show returned _ {
-    not was_shown_last(name)
-  } else {
-    Screen.show never called
-      and (before.last_shown() != name or before.is_blank() or Screen.clear returned _)
-  }
 }
 
 // A signal only ends the waits between steps, so that no step is left half done.
@@ -199,7 +172,9 @@ fn Kiosk.stop(edit self) {
   claim if succeeds { @records.ledger().open_turn() is none }
 
   @screen.clear()
-  ended = @end_turn(:stopped)
+  (ledger_after, ended) = @ledger_after_turn(:stopped)
+  @ledger = ledger_after
+  @turn = none
   @records.close(@ledger, ended)
 }
 
@@ -290,6 +265,15 @@ fn Kiosk.change_turn(edit self, ending: Ending) {
     last Clock.now returned moment and now == (old @settings).zone.to_local(moment)
   }
 
+  // It goes by the ledger in which the last turn has ended, and its own turn begins in that one.
+  claim before choices.choose(ledger: given) {
+    last Kiosk.ledger_after_turn returned (after, _) and identical(given, after)
+  }
+
+  claim before Ledger.begin_turn(given) {
+    last Kiosk.ledger_after_turn returned (after, _) and identical(given, after)
+  }
+
   // The list is read again after each copy that fails.
   claim before choices.choose(_) {
     after Screen.keep_copy failed _ { SoldOut.look called }
@@ -302,29 +286,35 @@ fn Kiosk.change_turn(edit self, ending: Ending) {
   }
 
   // A turn is held over only when no slide can be chosen, and never once its dish has sold out.
-  claim before Kiosk.hold(_, held) {
+  claim before holds.hold(held) {
     last choices.choose returned none
       and old @turn == held
-      and last Kiosk.may_hold(_, held, _) returned true
+      and last holds.may_hold(held) returned true
+  }
+
+  claim if holds.hold called {
+    old @turn is some(turn) and not @sold_out.rules_out(turn.pair.note)
   }
 
   // Otherwise the picture is replaced or taken down.
   claim if succeeds {
-    Kiosk.hold called or Screen.show called or Screen.clear returned _
+    holds.hold called or Screen.show called or Screen.clear returned _
   }
 
-  // The choice goes by what's owed after this turn, so the turn is ended first, and that's undone
-  // if it's held over.
-  (turn, ledger_in_turn) = (copy @turn, copy @ledger)
-  ended = @end_turn(ending)
-  next = @choose_and_copy()
+  // The choice goes by what will be owed after this turn, but the turn doesn't end if it's held
+  // over.
+  (ledger_after, ended) = @ledger_after_turn(ending)
+  next = @choose_and_copy(ledger_after)
   prove last choices.choose returned chosen and chosen?.pair == next?.choice.pair
-  if next is none and turn is some(current) and @may_hold(current, ledger_in_turn) {
-    @ledger = ledger_in_turn
-    @hold(current)
+  if next is none
+      and edit @turn is some(turn)
+      and holds.may_hold(turn, @ledger, @numbered, @catalog, @sold_out) {
+    holds.hold(edit turn, edit @ledger, edit @records, @screen)
     return @copies.sweep(@screen, @numbered)
   }
 
+  @ledger = ledger_after
+  @turn = none
   if next is some(NextTurn { choice, started, .. }) {
     @ledger.begin_turn(choice.number, choice.pair, choice.entrants, started, @settings.turn)
   }
@@ -335,60 +325,12 @@ fn Kiosk.change_turn(edit self, ending: Ending) {
   @copies.sweep(@screen, @numbered)
 }
 
-// Returns whether a turn that no slide can follow is to keep the screen.
-fn Kiosk.may_hold(self, turn: Turn, ledger_in_turn: Ledger) -> Bool {
-  claim if result {
-    not @sold_out.rules_out(turn.pair.note)
-      and last Clock.monotonic returned tick
-      and turn.planned_end <= tick
-      and tick - turn.planned_end < 60s
-  }
-
-  number = ledger_in_turn.current_number(turn.slide_number)
-  has_admitted_pair =
-    @numbered.get(number) is some(slide) and slide.editions.any(pair => @catalog.admits(pair))
-
-  not has_admitted_pair
-    and not @sold_out.rules_out(turn.pair.note)
-    and turn.may_stay_up(Clock.monotonic(), Clock.now())
-}
-
-// Keeps a turn's picture up for a little longer.
-fn Kiosk.hold(edit self, turn: Turn) {
-  proved require @records.has_turns_of(@ledger) and @ledger.open_turn() is not none
-  claim if succeeds { @is_in_step() }
-  claim identical(@screen, old @screen)
-
-  // now.json changes only in its `until`, and only if the one that it has hasn't passed.
-  claim before Screen.prepare(_, pair, started, _) { pair == turn.pair and started == turn.started }
-
-  claim before Screen.renew(_, _) { last Clock.now returned now and now < turn.until }
-
-  if not turn.is_held_over {
-    Log.line("{turn.pair.name}: held over, because it isn't ready and no slide can follow it")
-  }
-
-  held = Turn { ..turn, is_held_over: true }
-  @turn = held
-  renewed = held.renewed(Clock.monotonic(), Clock.now()) else return @records.save(@ledger, none)
-
-  // The time is saved before the player is allowed it, so that no crash can keep it out of the log.
-  @ledger.extend_turn(renewed.overtime)
-  @records.save(@ledger, none)
-  prepared = @screen.prepare(held.pair, held.started, renewed.until)
-
-  // A slow disk may have taken so long that the player has taken the picture down.
-  if not held.may_stay_up(Clock.monotonic(), Clock.now()) { return }
-  @screen.renew(prepared)
-  @turn = renewed
-}
-
 // Chooses until a slide's picture can be copied.
-fn Kiosk.choose_and_copy(edit self) -> NextTurn? {
+fn Kiosk.choose_and_copy(edit self, ledger: Ledger) -> NextTurn? {
   loop {
     invariant Screen.keep_copy never returned _
 
-    next = try @choose()
+    next = try @choose(ledger)
     if @copies.try_to_copy(@screen, next.choice.pair, next.choice.picture) { return next }
 
     // The next copy, or the ledger, may need the room.
@@ -399,13 +341,12 @@ fn Kiosk.choose_and_copy(edit self) -> NextTurn? {
   }
 }
 
-fn Kiosk.choose(edit self) -> NextTurn? {
+fn Kiosk.choose(edit self, ledger: Ledger) -> NextTurn? {
   // The choice goes by all that the kiosk knows, and changes nothing but the catalog.
-  claim before choices.choose(_, numbered, list, misfits, ledger, planned, catalog) {
+  claim before choices.choose(_, numbered, list, misfits, _, planned, catalog) {
     identical(numbered, old @numbered)
       and identical(list, old @sold_out)
       and identical(misfits, old @copies.misfits)
-      and identical(ledger, old @ledger)
       and planned == old @settings.turn
       and identical(catalog, old @catalog)
   }
@@ -421,7 +362,7 @@ fn Kiosk.choose(edit self) -> NextTurn? {
     @numbered,
     @sold_out,
     @copies.misfits,
-    @ledger,
+    ledger,
     @settings.turn,
     edit @catalog,
   )
@@ -480,13 +421,16 @@ fn Kiosk.show(edit self, next: NextTurn) {
   @screen.show(prepared)
 }
 
-fn Kiosk.end_turn(edit self, ending: Ending) -> Played? {
+// Returns what the ledger would be if the turn ended now, and the turn's line for the log.
+fn Kiosk.ledger_after_turn(self, ending: Ending) -> (Ledger, Played?) {
   claim before Ledger.end_turn(_, elapsed, _) {
-    old @turn is some(turn)
+    @turn is some(turn)
       and last Clock.monotonic returned now
       and elapsed == min(now, turn.planned_end + turn.overtime) - turn.began
   }
 
-  turn = try @turn.take()
-  @ledger.end_turn(turn.time_on_screen(Clock.monotonic()), ending)
+  var after = copy @ledger
+  turn = @turn else return (after, none)
+  ended = after.end_turn(turn.time_on_screen(Clock.monotonic()), ending)
+  (after, ended)
 }

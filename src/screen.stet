@@ -161,6 +161,36 @@ pub spec fn Screen.last_shown(self) -> Text? { @on_screen else @previous }
 
 pub spec fn Screen.is_blank(self) -> Bool { @on_screen is none }
 
+pub spec fn was_shown_last(copy_name: Str) -> Bool {
+  last Screen.show(_, prepared) returned _ and prepared.copy_name == copy_name
+}
+
+// Whether now.json has been removed since it was last written.
+pub spec fn has_been_cleared() -> Bool {
+  after Screen.show returned _ { Screen.clear returned _ }
+}
+
+// Whether the screen's record of its last copy has changed just as now.json has.
+pub spec fn follows_the_screen(before: Screen, after: Screen) -> Bool {
+  if Screen.show returned _ {
+    not after.is_blank() and after.last_shown() is some(name) and was_shown_last(name)
+  } else {
+    Screen.show never called
+      and after.last_shown() == before.last_shown()
+      and if after.is_blank() { before.is_blank() or Screen.clear returned _ }
+  }
+}
+
+// Whether now.json doesn't name this copy, given how the screen was at first.
+pub spec fn is_off_the_screen(before: Screen, name: Str) -> Bool {
+  if Screen.show returned _ {
+    not was_shown_last(name)
+  } else {
+    Screen.show never called
+      and (before.last_shown() != name or before.is_blank() or Screen.clear returned _)
+  }
+}
+
 // Removes the copies that are no longer needed. It goes on past any that it can't remove, and then
 // fails.
 pub fn Screen.sweep(self, needed: [Pair], is_short_of_room: Bool = false) {
