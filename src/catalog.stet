@@ -4,15 +4,8 @@ import file_details
 import io
 import system
 import unix { FileInfo }
+import ./admission { Familiarity, FolderState, Start, has_waited, may_skip_wait, settle_time }
 import ./pairs { Flaw, Pair, Sighting }
-
-// How long files have to stay the same before they're admitted. A new picture and its note seldom
-// arrive at the same instant, and the picture mustn't be shown with the old note's dishes.
-pub const settle_time = 2s
-
-// While the rest of the folder is changing, an update may still be on its way, so a pair waits for
-// it to finish. But it waits no longer than this.
-const longest_wait = 30s
 
 // A look puts off the files that it hasn't read by then, so that a large update holds up no turn.
 const reading_time = 250ms
@@ -37,10 +30,6 @@ type Candidate {
   is_admitted: Bool = false,
   glimpse: Sighting? = none,  // of files that have settled with a flaw
 }
-
-// No pair is admitted until the folder that a run begins with has been read. Any file in it may be
-// an edition that's in force, and another would play in its place.
-type Start = unlisted | reading(since: MonotonicTime) | over
 
 pub type Catalog {
   path: Path,
@@ -75,56 +64,45 @@ pub fn Catalog.unfinished(self) -> List<Sighting> {
   })
 }
 
-// Brings the catalog up to date. A folder that can't be read has no pairs. `is_known` says
-// whether a picture and a note have been admitted together before, in which case they needn't
-// settle. `had_others` says whether their slide had other editions then.
-pub fn Catalog.look(edit self, is_known: fn(Pair) -> Bool, had_others: fn(Pair) -> Bool) {
-  @look_in(io.Folder.open_to_read(@path), is_known, had_others) catch e {
-    if @trouble != e.reason { Log.line("can't read the slides: {e}") }
-    @trouble = e.reason
-    @is_behind = false
-    if @start is :reading(_) { @start = :unlisted }
-    @update_listing([], Clock.monotonic())
-  }
+// Brings the catalog up to date. A folder that can't be read has no pairs.
+pub fn Catalog.look(edit self, familiarity: fn(Pair) -> Familiarity) {
+  folder = @read_folder() catch e { return @lose_folder(e) }
+  @start = @start.after_look(folder)
+  if @start is :over { @admit(folder, familiarity) }
 }
 
-fn Catalog.look_in(
-  edit self,
-  folder: io.Folder,
-  is_known: fn(Pair) -> Bool,
-  had_others: fn(Pair) -> Bool,
-) {
+// Lists the folder, and reads what has changed in it.
+fn Catalog.read_folder(edit self) -> FolderState {
+  folder = io.Folder.open_to_read(@path)
   listing = list_stamps(folder)
   now = Clock.monotonic()
   @trouble = none
   @update_listing(listing, now)
   @read_changes(folder, now)
-  if @start is :unlisted { @start = :reading(now) }
-  if @start is :reading(since) and not @may_end_start(since, now) { return }
-  @start = :over
 
-  // New pairs are admitted together, so that none takes the place of one that's yet to be read.
-  is_quiet = now - @changed_at >= settle_time and not @is_behind
-
-  // So are known editions, or one could play while the one that's in force is yet to be read.
   has_unread = @candidates.any((_, candidate) => candidate.reading is :unread)
+  FolderState { now, changed_at: @changed_at, is_behind: @is_behind, has_unread }
+}
+
+fn Catalog.lose_folder(edit self, failure: io.Error) {
+  if @trouble != failure.reason { Log.line("can't read the slides: {failure}") }
+  @trouble = failure.reason
+  @is_behind = false
+  @start = @start.after_failed_look()
+  @update_listing([], Clock.monotonic())
+}
+
+fn Catalog.admit(edit self, folder: FolderState, familiarity: fn(Pair) -> Familiarity) {
   for name, edit candidate in @candidates {
     :complete(pair) = candidate.reading else continue
     if candidate.is_admitted { continue }
 
-    has_waited = candidate.is_settled and (is_quiet or now - candidate.changed_at >= longest_wait)
-    if has_waited or (is_known(pair) and not (has_unread and had_others(pair))) {
+    if has_waited(folder, candidate.is_settled, candidate.changed_at)
+        or may_skip_wait(folder, familiarity(pair)) {
       candidate.is_admitted = true
       Log.line("{name}: admitted")
     }
   }
-}
-
-// A folder that stays the same is read to its end, however long that takes. One that's changing may
-// never be.
-fn Catalog.may_end_start(self, since: MonotonicTime, now: MonotonicTime) -> Bool {
-  (now - since >= settle_time and not @is_behind)
-    or (now - since >= longest_wait and @changed_at > since)
 }
 
 fn Catalog.read_changes(edit self, folder: io.Folder, now: MonotonicTime) {

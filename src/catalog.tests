@@ -13,10 +13,10 @@ fn add_pair(name: Str, folder: Str = "slides") {
 
 // Looks now and after each second, and returns the names of the pairs that are then admitted.
 fn Catalog.names_after(edit self, seconds: Int) -> Text {
-  @look(_ => false, _ => false)
+  @look(_ => :unknown)
   for _ in 0..seconds {
     _ = tasks.sleep(1s)
-    @look(_ => false, _ => false)
+    @look(_ => :unknown)
   }
 
   @admitted().map(pair => pair.name).join(" ")
@@ -97,7 +97,7 @@ test "a known pair waits for a start, but not for a folder that keeps changing" 
   var catalog = Catalog.new("slides")
   for second in 0..=2 {
     Fs.write_file("slides/.upload", "x".repeat(second))
-    catalog.look(_ => true, _ => false)
+    catalog.look(_ => :only_edition)
     expect catalog.admitted().is_empty() == (second < 2)
     _ = tasks.sleep(1s)
   }

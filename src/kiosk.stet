@@ -2,8 +2,9 @@
 import io
 import tasks
 import zone
+import ./admission
 import ./alarm { Alarm }
-import ./catalog { Catalog, settle_time }
+import ./catalog { Catalog }
 import ./choices { Choice }
 import ./copies { Copies }
 import ./holds
@@ -91,9 +92,9 @@ fn Kiosk.give_up(edit self, is_disk_full: Bool) {
   @screen.clear()
   if not is_disk_full { return }
 
-  // The first look may be this run's first, and then no new slide is admitted until the second.
+  // The first look may be this run's first, and then no pair is admitted until the second.
   @look()
-  _ = tasks.sleep(max(opening_time, settle_time))
+  _ = tasks.sleep(max(opening_time, admission.start_time))
   @look()
   @copies.sweep(@screen, @numbered, is_disk_full)
 }
@@ -106,9 +107,7 @@ fn Kiosk.play(edit self) {
   claim before Screen.remove_copy(_, name) { not was_shown_last(name) or has_been_cleared() }
 
   tasks.uncanceled(forever, () => @start())
-
-  // The first turn waits for the files to settle, so that every slide can enter it.
-  _ = tasks.sleep(settle_time)
+  admission.wait_out_start()
 
   while tasks.yield_now() {
     // Between steps, the screen, the ledger and the disk all agree.
@@ -183,7 +182,7 @@ fn Kiosk.look(edit self) {
   claim identical(@records, old @records) and identical(@screen, old @screen) and @turn == old @turn
 
   @alarm.aim([@settings.slides, @settings.sold_out])
-  @catalog.look(pair => @ledger.knows(pair), pair => @ledger.knows_others(pair))
+  @catalog.look(pair => @ledger.familiarity(pair))
   admitted = @catalog.admitted()
   if admitted != @admitted { @identify(admitted) }
 

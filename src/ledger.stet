@@ -1,5 +1,6 @@
 // All that outlasts a restart: who the slides are, what each is owed, and whose turn it is.
 import json { Json }
+import ./admission { Familiarity }
 import ./pairs { Pair, Sighting }
 import ./roster { Roster }
 import ./rotation { Entrants, Rotation, SlideNumber }
@@ -123,8 +124,7 @@ pub proof fn the_log_adds_up(
   claim later.is_told_by(if ended is some(line) { log + [line] } else { log }, number)
 }
 
-pub fn Ledger.knows(self, pair: Pair) -> Bool { @roster.knows(pair) }
-pub fn Ledger.knows_others(self, pair: Pair) -> Bool { @roster.knows_others(pair) }
+pub fn Ledger.familiarity(self, pair: Pair) -> Familiarity { @roster.familiarity(pair) }
 
 pub fn Ledger.current_number(self, number: SlideNumber) -> SlideNumber {
   @roster.current_number(number)

@@ -102,11 +102,11 @@ test "a slide is forgotten after thirty days away in a row, and its number isn't
   for _ in 0..2 {
     ledger.play_for_hours("a", 1)
     ledger.play_for_hours("b", 719)
-    expect ledger.knows(sample_pair("a"))
+    expect ledger.familiarity(sample_pair("a")) is not :unknown
   }
 
   ledger.play_for_hours("b", 1)
-  expect not ledger.knows(sample_pair("a")) and ledger.totals_ms.keys() == [2]
+  expect ledger.familiarity(sample_pair("a")) is :unknown and ledger.totals_ms.keys() == [2]
   expect ledger.identify([sample_pair("a"), sample_pair("b")]).keys() == [3, 2]
 }
 

@@ -1,6 +1,7 @@
 // Remembers the slides that have been admitted, so that each keeps its number, and with it its
 // place in the rotation.
 import json { Json }
+import ./admission { Familiarity }
 import ./matching { Matching, recognize, sightings }
 import ./members { Member, traits_of }
 import ./pairs { Pair, Sighting }
@@ -28,12 +29,11 @@ pub Roster is Json, Equal
 
 pub fn Roster.new() -> Roster { Roster {} }
 
-// Returns whether this very picture has been admitted with this very note.
-pub fn Roster.knows(self, pair: Pair) -> Bool { @members.any(member => member.knows(pair)) }
-
-// Returns whether the pair is known as one of several editions.
-pub fn Roster.knows_others(self, pair: Pair) -> Bool {
-  @members.any(member => member.known_editions.size > 1 and member.knows(pair))
+pub fn Roster.familiarity(self, pair: Pair) -> Familiarity {
+  // Only a slide with an id has several editions, and then no other slide knows them. So if several
+  // know the pair, any of them will do.
+  member = @members.first_where(member => member.knows(pair)) else return :unknown
+  if member.known_editions.size > 1 { :one_of_several_editions } else { :only_edition }
 }
 
 // Returns the number that a slide goes by now, given the one that it had as this turn began.

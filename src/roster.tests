@@ -84,13 +84,14 @@ test "an edition that has left is known until its slide has a new pair or its na
   pairs: List<Pair> = [sample_pair("a", "bun", id: "bread"), sample_pair("b", "roll", id: "bread")]
   (stays, leaves) = each((0, 1), (1, 0))
   for folder in [pairs, [pairs[stays]], [], [pairs[stays]]] { _ = roster.identify(folder) }
-  expect roster.knows(pairs[leaves])
+  expect roster.familiarity(pairs[leaves]) is not :unknown
 
   _ = roster.identify([
     pairs[stays],
     each(sample_pair("c", "bap", id: "bread"), sample_pair(pairs[leaves].name, "pie")),
   ])
-  expect roster.knows(pairs[stays]) and not roster.knows(pairs[leaves])
+  expect roster.familiarity(pairs[stays]) is not :unknown
+    and roster.familiarity(pairs[leaves]) is :unknown
 }
 
 test "editions don't pile up, however often they're renamed or replaced" {

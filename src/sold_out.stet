@@ -5,13 +5,19 @@
 import file_details
 import io
 import system
-import ./catalog { settle_time }
 import ./dishes { DishKey }
 import ./notes { Note }
 import ./pairs { Pair }
 
+// How long the list has to have been closed, and without a dish, before that's back.
+const closed_wait = 2s
+
 // How long a dish has to stay off a list that, for all the system will say, is still being written.
 const unchecked_wait = 30s
+
+// How long the list has to have been whole, after a start, before any dish is promoted. It's no
+// longer than the first turn waits anyway, so that slides with dishes can enter that turn.
+const trust_wait = 2s
 
 type Lines = Map<DishKey, Text>
 
@@ -29,7 +35,7 @@ pub type SoldOut {
   whole_since: MonotonicTime? = none,  // closed or unchecked
   closed_since: MonotonicTime? = none,
   // Until the list has been followed for a while, there's no knowing what it had a moment ago.
-  has_settled: Bool = false,
+  is_trusted: Bool = false,
   is_readable: Bool = false,
   lines: Lines = Map(),             // of the last whole list
   looked_up: Set<DishKey> = Set(),  // those of its dishes that have been looked for in the notes
@@ -54,10 +60,10 @@ pub fn SoldOut.clears(self, note: Note) -> Bool {
 
   claim if not @is_readable { result == note.dishes.is_empty() }
 
-  // Once the list has settled, nothing else holds a slide back.
-  claim if @is_readable and @has_settled { result == not @rules_out(note) }
+  // Once the list is trusted, nothing else holds a slide back.
+  claim if @is_readable and @is_trusted { result == not @rules_out(note) }
 
-  note.dishes.is_empty() or (@is_readable and @has_settled and not @rules_out(note))
+  note.dishes.is_empty() or (@is_readable and @is_trusted and not @rules_out(note))
 }
 
 pub fn SoldOut.look(edit self, path: Path) {
@@ -100,7 +106,7 @@ pub fn SoldOut.look(edit self, path: Path) {
     @has_announced_longer_wait = true
   }
 
-  if reading is :being_written(_) and not @has_settled { complaint = "is open for writing" }
+  if reading is :being_written(_) and not @is_trusted { complaint = "is open for writing" }
   if complaint != @complaint and complaint is some(why) {
     Log.line("no dish is promoted while the sold-out list {system.unquoted_line(why)}")
   }
@@ -201,8 +207,8 @@ fn SoldOut.update(edit self, reading: Reading, now: MonotonicTime) {
 
 fn SoldOut.replace_list(edit self, listed: Set<DishKey>, now: MonotonicTime) {
   // One answer isn't enough, since it may have come just before a writer opened the list.
-  has_stayed_closed = @closed_since is some(closed) and now - closed >= settle_time
-  wait = if has_stayed_closed { settle_time } else { unchecked_wait }
+  has_stayed_closed = @closed_since is some(closed) and now - closed >= closed_wait
+  wait = if has_stayed_closed { closed_wait } else { unchecked_wait }
 
   var taken_off = Map<DishKey, MonotonicTime>()
   unlisted = @dishes.difference(listed)
@@ -224,5 +230,5 @@ fn SoldOut.replace_list(edit self, listed: Set<DishKey>, now: MonotonicTime) {
 
   whole_since = @whole_since else now
   @whole_since = whole_since
-  if now - whole_since >= settle_time { @has_settled = true }
+  if now - whole_since >= trust_wait { @is_trusted = true }
 }

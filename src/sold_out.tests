@@ -2,6 +2,7 @@ import file_details
 import io
 import system { FakeDisk, FakeLog }
 import tasks
+import ./admission
 import ./notes
 import ./samples { note }
 
@@ -91,6 +92,8 @@ test "a list that was empty for a moment as the watcher started isn't trusted" {
   list.follow(1)
   expect not list.clears_dishes(["Soup"])
 }
+
+test "the list is trusted in time for the first turn" { expect trust_wait <= admission.start_time }
 
 test "a list that's open for writing as the watcher starts isn't trusted, and it says so once" {
   _writer = io.open_to_write("list")
