@@ -320,7 +320,15 @@ fn Kiosk.change_turn(edit self, ending: Ending) {
 
   // A turn is saved before it's shown, so that no crash can keep it out of the log.
   @records.save(@ledger, ended)
-  if next is some(chosen) { @show(chosen) } else { @screen.clear() }
+  if next is some(chosen) {
+    @show(chosen)
+  } else {
+    @screen.clear()
+
+    // Without this step, the claims on the screen need the prover's longer search.
+    prove @screen.last_shown() == (old @screen).last_shown()
+  }
+
   @copies.sweep(@screen, @numbered)
 }
 
