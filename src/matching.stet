@@ -47,6 +47,8 @@ fn Clue.links_any(self, known: Member, seen: [Sighting]) -> Bool {
   claim if result { likeness(known, seen) >= @weight }
   claim if likeness(known, seen) == @weight { result }
 
+  // Most slides have one edition, and this is by far the hottest line in a large update.
+  if seen is [edition] and known.known_editions is [was] { return @links(was, edition) }
   seen.any(edition => known.known_editions.any(was => @links(was, edition)))
 }
 
@@ -203,6 +205,9 @@ fn Matching.find_unmatched(self, clue: Clue, known: [Member], seen: [Sighting]) 
       result is some(best) and known[k].last_call <= known[best].last_call
     }
   }
+
+  // This spares most slides one search.
+  if clue is :id and seen.all(edition => edition.id is none) { return none }
 
   var found: Size? = none
   for at, member in known {
