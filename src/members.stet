@@ -88,6 +88,24 @@ pub spec fn Member.adds_only(self, slide: Slide, earlier: Member?) -> Bool {
   }
 }
 
+// Whether a roll call that found these slides has left it as it should be.
+pub spec fn Member.follows_roll_call(
+  self,
+  before: [Member],
+  numbered: Map<SlideNumber, Slide>,
+  roll_call: Int,
+) -> Bool {
+  if numbered.get(@number) is some(slide) {
+    (every pair in slide.editions { @known_editions.has(traits_of(pair)) })
+      and (@adds_only(slide, none)
+        or any was in before { was.number == @number and @adds_only(slide, was) })
+      and @absent_ms is none
+      and @last_call == roll_call
+  } else {
+    any was in before { self == Member { ..was, absent_ms: was.absent_ms else 0 } }
+  }
+}
+
 // A slide is forgotten once others have played for this long without it in the folder. That doesn't
 // go by the date, which a kiosk may have wrong.
 const longest_absence_ms = 30 * 24 * 60 * 60 * 1000

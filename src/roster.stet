@@ -60,11 +60,19 @@ pub fn Roster.identify(
   claim result.size == present.size
   claim every at, slide in present { result.get(number_for(at, matches, old self)) == slide }
 
-  // Each is remembered under that number.
-  claim Roster.call_roll.calls.size == 1
-  claim before Roster.call_roll(_, called, kept, _) { called == present and kept == matches }
+  // Each is remembered as it is now, with any editions that have left, and any other as it was.
+  claim every member in @members { member.follows_roll_call(before, result, @roll_calls) }
 
-  // A slide is dropped only as it becomes one with another, and then for the one that's kept.
+  // Nobody is dropped or renumbered, but those that join another.
+  claim every k, member in before {
+    if found.present_as[k] is some(p) and matches[p] != k {
+      @has_forgotten(member.number)
+    } else {
+      not @has_forgotten(member.number)
+    }
+  }
+
+  // They join the one that's kept.
   claim before Roster.join(_, leaving, kept) {
     any k, member in before {
       member.number == leaving
@@ -81,6 +89,12 @@ pub fn Roster.identify(
   numbers = @members.map(member => member.number)
   numbered = @call_roll(grouped, kept, Set.of(admitted.map(pair => pair.name)))
   for at, number in numbers {
+    invariant every member in @members { member.follows_roll_call(before, numbered, @roll_calls) }
+    invariant every k, member in before {
+      @has_forgotten(member.number)
+        == (k < at and found.present_as[k] is some(p) and matches[p] != k)
+    }
+
     if matching.present_as[at] is some(p) and kept[p] is some(survivor) and survivor != at {
       @join(number, numbers[survivor])
     }
@@ -151,25 +165,7 @@ fn Roster.call_roll(
   claim result.size == present.size
   claim every at, slide in present { result.get(number_for(at, matches, old self)) == slide }
 
-  // Each is remembered as it is now, with any editions that have left, and any other as it was.
-  claim every member in @members {
-    if result.get(member.number) is some(slide) {
-      (every pair in slide.editions { member.known_editions.has(traits_of(pair)) })
-        and member.absent_ms is none
-        and member.last_call == @roll_calls
-    }
-  }
-
-  // No edition is remembered but those that it has now, and those that it had.
-  claim every at, member in @members {
-    if result.get(member.number) is some(slide) { member.adds_only(slide, before.get(at)) }
-  }
-
-  claim every at, member in before {
-    if not result.has(member.number) {
-      @members[at] == Member { ..member, absent_ms: member.absent_ms else 0 }
-    }
-  }
+  claim every member in @members { member.follows_roll_call(before, result, @roll_calls) }
 
   @roll_calls += 1
   for edit member in @members { member.absent_ms = member.absent_ms else 0 }
@@ -194,6 +190,11 @@ fn Roster.call_roll(
     var known_editions = slide.editions.map(traits_of)
     if matches[at] is some(known) {
       number = @members[known].number
+
+      // No earlier slide had this match.
+      prove not matches[..at].has(known)
+      prove number == before[known].number and not numbered.has(number)
+
       known_editions += @members[known].departed(slide, names_in_use)
       @members[known] = Member { number, known_editions, last_call: @roll_calls }
       numbered[number] = slide
@@ -212,6 +213,7 @@ fn Roster.join(edit self, leaving: SlideNumber, kept: SlideNumber) {
   // Its number is never used again, and no other slide is touched.
   claim @last_number == old @last_number and @has_forgotten(leaving)
   claim every member in old @members { member.number == leaving or @members.has(member) }
+  claim @roll_calls == old @roll_calls and every member in @members { (old @members).has(member) }
 
   at = @members.find_where(member => member.number == leaving) else panic("it's a member")
   @members.remove(at)
