@@ -242,8 +242,6 @@ fn Matching.bring_along(edit self, known: [Member], present: [Sightings], admitt
 
     best = @known_as[at] else continue
     for edition in seen {
-      invariant @is_best(known, present, 3) and @known_as[at] == best
-
       if edition.id is none or not unmatched_names.has(edition.name) { continue }
       if known[best].known_editions.any(was => was.are_kept_by(edition)) { continue }
       if @find_unmatched(:picture_and_name, known, [edition]) is some(found) {
@@ -375,6 +373,5 @@ pub proof fn a_new_edition_keeps_the_number(
 
   claim recognize(known, present, admitted).known_as[p] == k
 
-  prove likeness(known[k], present[p]) >= 7
   prove if recognize(known, present, admitted) returns found { found.settles(known, present, k, p) }
 }

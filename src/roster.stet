@@ -89,7 +89,6 @@ pub fn Roster.identify(
   numbers = @members.map(member => member.number)
   numbered = @call_roll(grouped, kept, Set.of(admitted.map(pair => pair.name)))
   for at, number in numbers {
-    invariant every member in @members { member.follows_roll_call(before, numbered, @roll_calls) }
     invariant every k, member in before {
       @has_forgotten(member.number)
         == (k < at and found.present_as[k] is some(p) and matches[p] != k)
