@@ -66,8 +66,7 @@ pub fn run(settings: Settings) {
     Screen.clear,
     Screen.remove_copy,
     Records.recover,
-    Records.save,
-    Records.close,
+    Records.write,
   ]
 
   var kiosk = Kiosk {

@@ -144,6 +144,12 @@ fn line_of(played: Played) -> Text { "{json.encode(played)}\n" }
 pub fn Records.save(edit self, current: Ledger, ended: Played?) {
   proved require current.follows(@ledger(), ended)
   claim if succeeds { @has_turns_of(current) }
+  claim if succeeds {
+    (last Records.write(_, written, line) returned _
+        and identical(written, current)
+        and line == ended)
+      or (ended is none and identical(self, old self))
+  }
 
   is_first_line_saved = @saved.last_entry?.at == 0
   if current != @saved.ledger or is_first_line_saved { @write(current, ended) }
@@ -153,6 +159,9 @@ pub fn Records.save(edit self, current: Ledger, ended: Played?) {
 pub fn Records.close(edit self, current: Ledger, ended: Played?) {
   proved require current.follows(@ledger(), ended)
   claim if succeeds { @has_turns_of(current) and @saved.last_entry is none }
+  claim if succeeds {
+    Records.save(ended: ended) returned _ and last Records.write(ended: none) returned _
+  }
 
   @save(current, ended)
   @write(current, none)
